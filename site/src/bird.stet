@@ -1,0 +1,107 @@
+// One father's body and mind: how warm he is, how much fat he has left, and what he chooses to do.
+// It's all in whole numbers. Where he stands is the colony's business.
+
+// Fat is counted in milligrams.
+pub type Fat = Int where 0 <= it <= 20_000_000
+
+// This runs from 0, for a bird who's wrapped in others, to 1,000, for one who's alone in a
+// blizzard.
+pub type Exposure = Int where 0 <= it <= 1000
+
+pub const most_warmth = 10_000
+pub type Warmth = Int where 0 <= it <= most_warmth
+
+const freezing_below = 2000
+const cold_below = 4000
+const cooled_off_below = 6500
+const overheated_from = 9000
+
+// A bird warms up when he's less exposed than this, and cools down when he's more so.
+const bearable_exposure = 170
+
+// These are the milligrams that it costs to live for a turn, to bear each unit of exposure for a
+// turn, and to move a millimeter.
+const resting_cost = 500
+const exposure_cost = 3
+const moving_cost = 4
+
+pub type Feeling = freezing | cold | snug | warm | overheated
+
+pub type Doing = holding | shuffling_closer | walking_around | getting_out | giving_way | spent
+
+pub fn Doing.seeks_shelter(self) -> Bool { self is :shuffling_closer | :walking_around }
+
+pub fn Doing.is_still(self) -> Bool { self is :holding | :spent }
+
+// Where a bird finds himself. He's `in_the_open` if the wind or a lack of company gives him a
+// reason to walk, and `on_the_way` if that's not so bad, but he wouldn't end a walk there.
+pub type Place = in_the_open | on_the_way | near_a_gap | tucked_in
+
+// A bird is nudged when a neighbor steps or leans on him.
+pub data Senses { exposure: Exposure, place: Place, is_nudged: Bool = false }
+
+pub type Bird { pub readonly fat: Fat, pub readonly warmth: Warmth, pub readonly doing: Doing }
+  // A bird seeks more shelter only when he's cold.
+  claim if @doing.seeks_shelter() { @warmth < cold_below }
+  // A bird does nothing more once his fat has gone, and never gives up before that.
+  claim (@doing == :spent) == (@fat == 0)
+
+pub fn Bird.new(fat: Fat, warmth: Warmth) -> Bird {
+  claim result.fat == fat and result.warmth == warmth
+
+  Bird { fat, warmth, doing: if fat == 0 { :spent } else { :holding } }
+}
+
+pub fn feeling_at(warmth: Warmth) -> Feeling {
+  if warmth < freezing_below { return :freezing }
+  if warmth < cold_below { return :cold }
+  if warmth < cooled_off_below { return :snug }
+  if warmth < overheated_from { :warm } else { :overheated }
+}
+
+pub fn Bird.is_cold(self) -> Bool { @warmth < cold_below }
+
+// The first row that matches wins. A bird who has set out goes on for longer than it took to start
+// him, so that he doesn't dither.
+table choose(feeling: Feeling, was: Doing, place: Place, is_nudged: Bool) -> Doing {
+  :overheated        | _               | _                           | _                => :getting_out
+  :warm              | :getting_out    | _                           | _                => :getting_out
+  :freezing          | _               | :in_the_open                | _                => :walking_around
+  :freezing or :cold | :walking_around | :in_the_open or :on_the_way | _                => :walking_around
+  _                  | _               | _                           | true             => :giving_way
+  :freezing or :cold | _               | :in_the_open or :on_the_way or :near_a_gap | _ => :shuffling_closer
+  _                  | _               | _                           | _                => :holding
+}
+
+pub fn standing_cost(exposure: Exposure) -> Int {
+  claim result == resting_cost + exposure * exposure_cost
+
+  resting_cost + exposure * exposure_cost
+}
+
+// The bird bears the weather for a turn, and then chooses what to do.
+pub fn Bird.live_a_turn(edit self, senses: Senses) {
+  claim @fat == max(old @fat - standing_cost(senses.exposure), 0)
+  claim @fat <= old @fat
+  claim if @fat > 0 and @warmth >= overheated_from { @doing == :getting_out }
+  claim if @fat > 0 and @warmth < freezing_below and senses.place == :in_the_open {
+    @doing == :walking_around
+  }
+
+  @fat = max(@fat - standing_cost(senses.exposure), 0)
+  if @fat == 0 {
+    (@warmth, @doing) = (0, :spent)
+    return
+  }
+
+  @warmth = (@warmth + (bearable_exposure - senses.exposure) / 12).clamp(0, most_warmth)
+  @doing = choose(feeling_at(@warmth), @doing, senses.place, senses.is_nudged)
+}
+
+pub fn Bird.pay_for_moving(edit self, millimeters: u16) {
+  claim @fat == max(old @fat - millimeters * moving_cost, 0)
+  claim @fat <= old @fat and @warmth == old @warmth
+
+  @fat = max(@fat - Int(millimeters) * moving_cost, 0)
+  if @fat == 0 { @doing = :spent }
+}
