@@ -23,7 +23,7 @@ const bearable_exposure = 170
 // turn, and to move a millimeter.
 const resting_cost = 500
 const exposure_cost = 3
-const moving_cost = 4
+pub const moving_cost = 4
 
 pub type Feeling = freezing | cold | snug | warm | overheated
 

@@ -1,0 +1,110 @@
+// The fathers, their eggs and the blocks of ice, all on one floe. Other modules only propose steps.
+// These methods decide whether they're taken, so no steering can break the rules here.
+import ./bird { Bird, Senses }
+import ./floe { Floe, Spot, are_apart }
+
+// How far a step goes along one axis. It's too short to hop over a body.
+pub const longest_stride = 120
+pub type Stride = Int where -longest_stride <= it <= longest_stride
+pub data Step { x: Stride, y: Stride }
+
+pub data Egg { father: Size, at: Spot }
+
+// Bird number k is the floe's body number k. The bodies after the last bird are blocks of ice.
+pub type Colony {
+  pub readonly floe: Floe,
+  pub readonly birds: List<Bird>,
+  pub readonly eggs: List<Egg>,
+}
+  claim @eggs.size == @birds.size <= @floe.spots.size
+  // Each bird has his own egg, and it's on his feet.
+  claim every id, egg in @eggs { egg.father == id and egg.at == @floe.spots[id] }
+
+// Anyone who would stand on an earlier arrival is left out.
+pub fn Colony.new(arrivals: [(Spot, Bird)]) -> Colony {
+  var ground = Floe(), birds = List<Bird>(), eggs = List<Egg>()
+  for (spot, arrival) in arrivals {
+    if not ground.add(spot) { continue }
+    eggs.push(Egg { father: birds.size, at: spot })
+    birds.push(arrival)
+  }
+
+  Colony { floe: ground, birds, eggs }
+}
+
+pub fn Colony.is_ice(self, body: Int) -> Bool { body >= @birds.size }
+
+pub fn Colony.ice(self) -> [Spot] { @floe.spots[@birds.size..] }
+
+// This is what every change to a colony keeps: the same birds, none of whom has gained any fat.
+pub spec fn no_fat_gained(before: [Bird], after: [Bird]) -> Bool {
+  after.size == before.size and every id in 0..after.size { after[id].fat <= before[id].fat }
+}
+
+pub fn Colony.live_a_turn(edit self, id: Size, senses: Senses) {
+  require id < @birds.size
+  claim no_fat_gained(old @birds, @birds)
+  claim @birds[id].fat == max(old @birds[id].fat - bird.standing_cost(senses.exposure), 0)
+  claim every other in 0..@birds.size { other == id or @birds[other] == (old @birds)[other] }
+  claim @floe.spots == old @floe.spots
+
+  @birds[id].live_a_turn(senses)
+}
+
+// A step's length to within a few percent, in whole millimeters.
+pub fn Step.length(self) -> u16 {
+  claim max(@x.abs(), @y.abs()) <= result <= @x.abs() + @y.abs()
+
+  u16(max(@x.abs(), @y.abs()) + min(@x.abs(), @y.abs()) * 3 / 8)
+}
+
+// Whether a spot is on the floe, and clear of every body but this one.
+spec fn is_free(spots: [Spot], body: Size, spot: Spot?) -> Bool {
+  spot is some(to) and every other in 0..spots.size { other == body or are_apart(spots[other], to) }
+}
+
+// The bird takes the step, with his egg, if he has chosen to move and there's room for him.
+pub fn Colony.try_step(edit self, id: Size, step: Step) -> Bool {
+  require id < @birds.size
+  spec from = old @floe.spots[id]
+  spec goal = Spot.on_floe(from.x + step.x, from.y + step.y)
+  claim result == (not old @birds[id].doing.is_still() and is_free(old @floe.spots, id, goal))
+  claim no_fat_gained(old @birds, @birds)
+  claim if result {
+    goal == @floe.spots[id]
+      and @birds[id].fat == max(old @birds[id].fat - bird.moving_cost * step.length(), 0)
+  } else {
+    @floe.spots[id] == from and @birds[id] == old @birds[id]
+  }
+
+  // He pushes nobody, and no ice.
+  claim @floe.spots.size == old @floe.spots.size
+  claim every other in 0..@floe.spots.size {
+    other == id or @floe.spots[other] == (old @floe.spots)[other]
+  }
+
+  claim every other in 0..@birds.size { other == id or @birds[other] == (old @birds)[other] }
+
+  if @birds[id].doing.is_still() { return false }
+  to = Spot.on_floe(@floe.spots[id].x + step.x, @floe.spots[id].y + step.y) else return false
+  if not @floe.move(id, to) { return false }
+  @eggs[id].at = to
+  @birds[id].pay_for_moving(step.length())
+  true
+}
+
+// Ice only rises where nothing stands.
+pub fn Colony.raise_ice(edit self, spot: Spot) -> Bool {
+  claim result == every other in old @floe.spots { are_apart(other, spot) }
+  claim @floe.spots == if result { old @floe.spots + [spot] } else { old @floe.spots }
+  claim @birds == old @birds
+
+  @floe.add(spot)
+}
+
+pub fn Colony.level_ice(edit self) {
+  claim @floe.spots == (old @floe.spots)[..@birds.size]
+  claim @birds == old @birds
+
+  @floe.keep_first(@birds.size)
+}
