@@ -1,0 +1,54 @@
+// The snow, and the open water and icebergs beyond it.
+import shading { Rgb, Vec2, noise, rgb, saturate, smoothstep, vec2 }
+import ../life/meters { floe_middle, floe_side }
+import ./camera { Camera, horizon }
+import ./light { Light }
+
+// Everything that's behind the birds. `shade` is how much of the beam they keep from this point.
+pub fn backdrop_at(point: Vec2, shade: F32, camera: Camera, light: Light) -> Rgb {
+  if point.y < horizon { return skyline_at(point, camera, light) }
+
+  place = camera.ground_at(point)
+  nearby = snow_at(place, point, shade, light).mix(water_at(place, point, light), offshore(place))
+  nearby.mix(light.haze_at(point.x), smoothstep(horizon + 0.11, horizon - 0.01, point.y).powi(3))
+}
+
+// The sky, with a row of flat-topped icebergs that are frozen into the sea.
+fn skyline_at(point: Vec2, camera: Camera, light: Light) -> Rgb {
+  along = point.x * 7 + camera.focus.x * 0.012
+  outline = noise(vec2(along, 3.5)) + noise(vec2(along * 9, 1.5)) * 0.06
+  top = smoothstep(0.6, 0.63, outline) * (0.008 + noise(vec2(along * 0.8, 9.5)) * 0.016)
+  facets = noise(vec2(along * 22, point.y * 60))
+  berg = (light.ambient * (0.6 + facets * 0.35)).mix(light.haze_at(point.x), 0.4)
+  light.sky_at(point).mix(berg, smoothstep(0, 0.0012, top - (horizon - point.y)))
+}
+
+// The height of the long, low ridges that the wind has carved.
+fn relief(place: Vec2) -> F32 {
+  bent = place.rotate(vec2(0.97, 0.22)) + vec2(0, noise(place * 0.23) * 1.6)
+  noise(bent * vec2(0.07, 0.16)) * 1.1
+    + (noise(bent * vec2(0.3, 1.1)) - 0.5).abs() * -0.26
+    + noise(bent * vec2(1.5, 4.3)) * 0.035
+}
+
+fn snow_at(place: Vec2, point: Vec2, shade: F32, light: Light) -> Rgb {
+  slope = (relief(place) - relief(place - light.shadow().normalize_or_zero() * 0.12)) / 0.12
+  sheen = 1 / (1 + ((point - light.source) * vec2(2.2, 1)).length_squared() * 2.5)
+  glint = smoothstep(0.93, 1, noise(place * 19)) * noise(place * 3 + vec2(light.time * 0.7, 0))
+  lit = saturate(0.45 + slope * 0.9) * (0.75 + sheen * 0.9) + glint * 1.5
+  light.ambient * (1 - shade * 0.16)
+    + light.beam * (lit * (1 - shade))
+    + light.aurora_at(point.x + point.y * 0.4) * 0.09
+}
+
+// This is 1.0 beyond the floe's ragged shore, which is a little past where a bird can walk.
+fn offshore(place: Vec2) -> F32 {
+  beyond = (place - floe_middle).max_abs_component() - floe_side / 2
+  smoothstep(0, 0.15, beyond - 1 - noise(place * 0.05) * 14 - noise(place * 0.5) * 1.5)
+}
+
+fn water_at(place: Vec2, point: Vec2, light: Light) -> Rgb {
+  ripple = noise(place * vec2(0.5, 1.8) + vec2(light.time * 0.3, 0))
+  light.zenith * 0.3
+    + (light.haze_at(point.x) + light.aurora_at(point.x)) * (0.04 + ripple.powi(4) * 0.2)
+}

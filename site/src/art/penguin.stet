@@ -1,0 +1,102 @@
+// An emperor penguin, painted on a card. He can face any way, because his markings are laid around
+// an imagined round body.
+import shading { Rgb, Rgba, Vec2, mix, noise, rgb, saturate, smoothstep, vec2 }
+import ./camera { Card }
+import ./light { Light }
+import ./shapes { blend, cover, limb, oval }
+
+pub const card = Card { half_width: 0.42, below: 0.1, above: 1.14 }
+
+const slate = rgb(0.085, 0.105, 0.15)
+const ink = rgb(0.008, 0.009, 0.014)
+const ivory = rgb(0.95, 0.93, 0.86)
+const gold = rgb(1.5, 0.72, 0.06)
+
+// `facing` is a direction on the floe, and `lean` is how far he rocks to the right. The last four
+// run from 0.0 to 1.0: how far he has lifted his head and his flippers, how closely others stand
+// around him, and how much snow has stuck to him.
+pub data Penguin {
+  at: Vec2,
+  facing: Vec2,
+  height: F32,
+  lean: F32 = 0,
+  alertness: F32 = 0,
+  flippers: F32 = 0,
+  crowding: F32 = 0,
+  frost: F32 = 0,
+}
+
+// `blur` is the size of a pixel, in meters.
+pub fn Penguin.color_at(self, uv: Vec2, blur: F32, light: Light) -> Rgba? {
+  upright = card.point(uv) / vec2(1, @height)
+  point = upright - vec2(@lean * upright.y, 0)
+  (trunk, limbs) = (@distance_to_trunk(point), @distance_to_limbs(point))
+  coverage = cover(min(trunk, limbs), blur)
+  if coverage == 0 { return none }
+
+  feathers = ink.mix(@plumage_at(point, blur), cover(trunk, blur))
+  @lit(feathers, point, trunk, light).with_alpha(coverage)
+}
+
+// A resting bird sinks his head forward between his shoulders.
+fn Penguin.head(self) -> Vec2 {
+  vec2(0, mix(0.8, 0.93, @alertness))
+    + vec2(@facing.x, @facing.y * -0.4) * mix(0.08, 0.035, @alertness)
+}
+
+fn Penguin.distance_to_trunk(self, point: Vec2) -> F32 {
+  girth = 0.225 + 0.04 * saturate(1 - point.y * 3) - 0.04 * saturate(point.y * 2 - 0.7)
+  body = oval(point, vec2(0, 0.37), vec2(girth, 0.41))
+  neck = limb(point, vec2(0, 0.6), @head(), 0.135, 0.082)
+  blend(body, neck, 0.05)
+}
+
+fn Penguin.distance_to_limbs(self, point: Vec2) -> F32 {
+  forward = vec2(@facing.x, @facing.y * -0.5)
+  tip = @head() + forward * 0.19 + vec2(0, mix(-0.11, 0.02, @alertness))
+  var nearest = limb(point, @head(), tip, 0.04, 0.006)
+  nearest = min(
+    nearest,
+    limb(point, vec2(0, 0.14), forward * vec2(-0.27, -0.18) + vec2(0, 0.02), 0.11, 0.02),
+  )
+  for side in 0..2 {
+    outward = vec2(@facing.y, @facing.x * 0.4) * (F32(side) * 2 - 1)
+    wingtip = outward * mix(0.215, 0.37, @flippers) + vec2(0, mix(0.24, 0.36, @flippers))
+    nearest = min(nearest, limb(point, outward * 0.15 + vec2(0, 0.6), wingtip, 0.04, 0.016))
+    nearest =
+      min(nearest, oval(point, outward * 0.085 + forward * vec2(0.11, 0.06), vec2(0.07, 0.035)))
+  }
+
+  nearest
+}
+
+// Which way the feathers at this point face on the floe. Only those toward the viewer show.
+fn Penguin.outward_at(self, point: Vec2) -> Vec2 {
+  up_the_neck = smoothstep(0.5, @head().y, point.y)
+  across = ((point.x - @head().x * up_the_neck) / mix(0.225, 0.095, up_the_neck)).clamp(-1, 1)
+  vec2(across, saturate(1 - across * across).sqrt())
+}
+
+fn Penguin.plumage_at(self, point: Vec2, blur: F32) -> Rgb {
+  (frontness, below_head) = (@outward_at(point).dot(@facing), @head().y - point.y)
+  soft = min(blur * 4, 0.3) + 0.02
+  rime = @frost * smoothstep(0.25, 0.8, noise(point * 24 + @height * 900) * 0.5 + point.y * 0.6)
+  back = slate.mix(rgb(0.6, 0.68, 0.8), rime * 0.7).mix(ink, smoothstep(-0.15, 0.2, frontness))
+  front = ivory.mix(gold, smoothstep(0.32, 0.05, below_head) * 0.45)
+  body = back.mix(front, cover(0.3 - frontness, soft))
+  hooded = body.mix(ink, cover((point - @head()).length() - 0.105, blur + 0.01))
+
+  // The ear patches are on the sides of his neck, so a sliver of each shows even from behind.
+  patch = oval(vec2(frontness * 0.1, below_head), vec2(0, 0.07), vec2(0.05, 0.062))
+  hooded.mix(gold.mix(ivory, smoothstep(0.06, 0.2, below_head)), cover(patch, blur * 0.6 + 0.008))
+}
+
+// The beam comes from behind, so it only catches his edge. The snow throws light back at his front,
+// unless others stand in the way.
+fn Penguin.lit(self, feathers: Rgb, point: Vec2, trunk: F32, light: Light) -> Rgb {
+  openness = mix(1, smoothstep(0.15, 0.85, point.y), @crowding * 0.85)
+  sunward = saturate(0.5 - @outward_at(point).x * light.shadow().normalize_or_zero().x * 0.8)
+  rim = smoothstep(-0.05, 0, trunk) * sunward * saturate(point.y * 1.3) * cover(trunk, 0.02)
+  fill = light.ambient * (1 + light.night * 0.9) + light.beam * (0.35 + sunward * 0.7)
+  (feathers * fill + light.beam * (rim * 0.3)) * openness
+}
