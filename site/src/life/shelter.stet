@@ -1,0 +1,78 @@
+// Where the crowd is, and where it and the ice keep the wind off.
+import shading { Vec2, mix, saturate }
+import ../rules/colony { Colony }
+import ./field { Field, across }
+import ./meters
+
+// The square meters that one body takes up in a tight huddle.
+const footprint: F32 = 0.16
+
+// How much of the wind a meter of tight huddle stops, and how much of a lee is left a meter on.
+const stopping: F32 = 0.36
+const lingering: F32 = 0.955
+
+// A block of ice stops as much wind as this many birds.
+const ice_weight: F32 = 6
+
+// `mass` is about 1.0 in a huddle and 0.0 in the open, and counts ice but not birds who are
+// walking. `lee` is the share of the wind that has been stopped. `middle` is the huddle's.
+pub type Shelter {
+  pub readonly mass: Field = Field(),
+  pub readonly lee: Field = Field(),
+  pub readonly middle: Vec2 = meters.floe_middle,
+  obstacles: Field = Field(),
+}
+
+pub fn Shelter.new(colony: Colony, downwind: Vec2) -> Shelter {
+  var shelter = Shelter {}
+  shelter.survey(colony, downwind)
+  shelter
+}
+
+// `downwind` is a direction, of length 1.
+pub fn Shelter.survey(edit self, colony: Colony, downwind: Vec2) {
+  @mass.clear()
+  @obstacles.clear()
+  var sum = Vec2.zero(), living: F32 = 0
+  for id, father in colony.birds {
+    if father.doing == :spent { continue }
+    place = meters.of(colony.floe.spots[id])
+    (sum, living) = (sum + place, living + 1)
+    if father.doing == :walking_around { continue }
+    @mass.add(place, footprint)
+    @obstacles.add(place, footprint)
+  }
+
+  for spot in colony.ice() {
+    @mass.add(meters.of(spot), footprint * 2)
+    @obstacles.add(meters.of(spot), footprint * ice_weight)
+  }
+
+  if living > 0 { @middle = sum / living }
+  @mass.blur()
+  @blow(downwind)
+}
+
+// Sweeps across the floe from the windward edge, along whichever axis is nearer to the wind. Each
+// line of squares inherits the lee of the line before, shifted sideways and spread a little.
+fn Shelter.blow(edit self, downwind: Vec2) {
+  is_level = downwind.x.abs() >= downwind.y.abs()
+  (forward, sideways) = if is_level { (downwind.x, downwind.y) } else { (downwind.y, downwind.x) }
+  (line_stride, side_stride) = if is_level { (1, across) } else { (across, 1) }
+  upwind = if forward > 0 { -line_stride } else { line_stride }
+  (path, drift) = (1 / forward.abs(), sideways / forward.abs())
+  (drifts_from, kept) = (if drift > 0 { -side_stride } else { side_stride }, lingering.pow(path))
+
+  @lee.clear()
+  for count in 1..across {
+    line = if forward > 0 { count } else { across - 1 - count }
+    for side in 1..across - 1 {
+      here = line * line_stride + side * side_stride
+      behind = here + upwind
+      straight = mix(@lee.values[behind], @lee.values[behind + drifts_from], drift.abs())
+      spread = (@lee.values[behind - side_stride] + @lee.values[behind + side_stride]) / 2
+      stopped = saturate(@obstacles.values[here] * stopping * path)
+      @lee.values[here] = mix(mix(straight, spread, 0.15) * kept, 1, stopped)
+    }
+  }
+}

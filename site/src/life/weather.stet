@@ -1,0 +1,51 @@
+// The wind. It wanders through lulls and blizzards by itself, unless the viewer has hold of it.
+import math { pi, tau }
+import shading { Vec2, direction, modulo, noise, saturate, smoothstep, vec2 }
+import ./meters { floe_middle }
+
+// The viewer's wind lasts this many seconds before the weather takes over again.
+const held_seconds: F32 = 60
+
+// `angle` is the way that the wind blows, clockwise from east, and `strength` runs from 0.0 to 1.0.
+pub data Wind { angle: F32, strength: F32 }
+
+pub fn Wind.downwind(self) -> Vec2 { direction(@angle) }
+
+pub type Weather {
+  pub readonly wind: Wind = Wind { angle: 0.15, strength: 0.6 },
+  wanted: Wind = Wind { angle: 0, strength: 0 },
+  held_for: F32 = 0,
+  time: F32 = 0,
+  luck: F32,
+}
+
+pub fn Weather.new(seed: Int) -> Weather { Weather { luck: F32(seed.floor_mod(1000)) * 3.7 } }
+
+pub fn Weather.is_held(self) -> Bool { @held_for > 0 }
+
+pub fn Weather.hold(edit self, wind: Wind) {
+  @wanted = Wind { angle: wind.angle, strength: saturate(wind.strength) }
+  @held_for = held_seconds
+}
+
+pub fn Weather.pass(edit self, seconds: F32, huddle: Vec2) {
+  @time += seconds
+  @held_for = max(@held_for - seconds, 0)
+  (goal, haste) = if @is_held() { (@wanted, F32(5)) } else { (@own_wind(huddle), F32(0.12)) }
+  @wind.angle += turn_between(@wind.angle, goal.angle) * haste * seconds
+  @wind.strength += (goal.strength - @wind.strength) * haste * seconds
+}
+
+// The wind is mostly from the west, but it turns inland before it drives the huddle to the shore.
+fn Weather.own_wind(self, huddle: Vec2) -> Wind {
+  roaming = (noise(vec2(@time / 70, @luck)) - 0.5) * 3
+  inland = (floe_middle - huddle).normalize_or_zero()
+  heading = direction(roaming).mix(inland, smoothstep(55, 85, (floe_middle - huddle).length()))
+  Wind {
+    angle: heading.y.atan2(heading.x),
+    strength: 0.3 + smoothstep(0.1, 0.9, noise(vec2(@luck, @time / 40))) * 0.65,
+  }
+}
+
+// The shorter way round from one angle to another.
+fn turn_between(from: F32, to: F32) -> F32 { modulo(to - from + pi, tau) - pi }

@@ -1,0 +1,20 @@
+fn Weather.run_for(edit self, seconds: u16, huddle: Vec2 = floe_middle) {
+  for _ in 0..Int(seconds) * 20 { @pass(0.05, huddle) }
+}
+
+test "the wind goes where the viewer swings it, and is its own again after a minute" {
+  var weather = Weather(1)
+  weather.hold(Wind { angle: -2.5, strength: 7 })
+  weather.run_for(2)
+  expect weather.wind.downwind().dot(direction(-2.5)) > 0.999 and 0.99 < weather.wind.strength <= 1
+  weather.run_for(57)
+  expect weather.is_held()
+  weather.run_for(2)
+  expect not weather.is_held()
+}
+
+test "the wind turns a huddle back from the shore" (seed: Int) {
+  var weather = Weather(seed)
+  weather.run_for(60, huddle: vec2(190, 100))
+  expect weather.wind.downwind().x < -0.9
+}
