@@ -1,6 +1,7 @@
 // Where the crowd is, and where it and the ice keep the wind off.
 import shading { Vec2, mix, saturate }
 import ../rules/colony { Colony }
+import ./arrival
 import ./field { Field, across }
 import ./meters
 
@@ -14,12 +15,15 @@ const lingering: F32 = 0.955
 // A block of ice stops as much wind as this many birds.
 const ice_weight: F32 = 6
 
-// `mass` is about 1.0 in a huddle and 0.0 in the open, and counts ice but not birds who are
-// walking. `lee` is the share of the wind that has been stopped. `middle` is the huddle's.
+// `mass` is about 1.0 in a huddle and 0.0 in the open, and counts ice, but hardly birds who are
+// walking. `lee` is the share of the wind that has been stopped. `middle` and `radius` are those of
+// the living birds, as if they stood in a circle.
 pub type Shelter {
   pub readonly mass: Field = Field(),
   pub readonly lee: Field = Field(),
   pub readonly middle: Vec2 = meters.floe_middle,
+  pub readonly radius: F32 = 0,
+  pub readonly downwind: Vec2 = Vec2.zero(),
   obstacles: Field = Field(),
 }
 
@@ -38,8 +42,7 @@ pub fn Shelter.survey(edit self, colony: Colony, downwind: Vec2) {
     if father.doing == :spent { continue }
     place = meters.of(colony.floe.spots[id])
     (sum, living) = (sum + place, living + 1)
-    if father.doing == :walking_around { continue }
-    @mass.add(place, footprint)
+    @mass.add(place, if father.doing == :walking_around { footprint * 0.1 } else { footprint })
     @obstacles.add(place, footprint)
   }
 
@@ -49,9 +52,13 @@ pub fn Shelter.survey(edit self, colony: Colony, downwind: Vec2) {
   }
 
   if living > 0 { @middle = sum / living }
+  (@radius, @downwind) = (arrival.radius_of(living.to_int_clamped(0, 1_000_000)), downwind)
+  @mass.blur()
   @mass.blur()
   @blow(downwind)
 }
+
+pub fn Shelter.toward_middle(self, place: Vec2) -> Vec2 { (@middle - place).normalize_or_zero() }
 
 // Sweeps across the floe from the windward edge, along whichever axis is nearer to the wind. Each
 // line of squares inherits the lee of the line before, shifted sideways and spread a little.

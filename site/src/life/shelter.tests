@@ -1,6 +1,5 @@
 import math { tau }
 import shading { direction, vec2 }
-import ./arrival
 
 test "a huddle has a lee behind it, whichever way the wind blows" {
   (middle, downwind) = (vec2(80, 120), direction(F32(each(0..12)) * tau / 12))

@@ -8,16 +8,16 @@ pub type Fat = Int where 0 <= it <= 20_000_000
 // blizzard.
 pub type Exposure = Int where 0 <= it <= 1000
 
-pub const most_warmth = 10_000
+pub const most_warmth = 100_000
 pub type Warmth = Int where 0 <= it <= most_warmth
 
-const freezing_below = 2000
-const cold_below = 4000
-const cooled_off_below = 6500
-const overheated_from = 9000
+const freezing_below = 20_000
+const cold_below = 40_000
+const cooled_off_below = 55_000
+const overheated_from = 90_000
 
-// A bird warms up when he's less exposed than this, and cools down when he's more so.
-const bearable_exposure = 170
+// A bird's warmth drifts toward a level that his exposure sets, and takes about this many turns.
+const settling_turns = 650
 
 // These are the milligrams that it costs to live for a turn, to bear each unit of exposure for a
 // turn, and to move a millimeter.
@@ -94,7 +94,8 @@ pub fn Bird.live_a_turn(edit self, senses: Senses) {
     return
   }
 
-  @warmth = (@warmth + (bearable_exposure - senses.exposure) / 12).clamp(0, most_warmth)
+  level = 130_000 - senses.exposure * 600
+  @warmth = (@warmth + (level - @warmth) / settling_turns).clamp(0, most_warmth)
   @doing = choose(feeling_at(@warmth), @doing, senses.place, senses.is_nudged)
 }
 

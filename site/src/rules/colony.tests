@@ -1,7 +1,7 @@
 const nudge = Senses { exposure: 0, place: :tucked_in, is_nudged: true }
 
 fn row_of(count: Size) -> Colony {
-  Colony(List.filled_by(count, k => (Spot { x: 400 * k, y: 1000 }, Bird(1_000_000, 5000))))
+  Colony(List.filled_by(count, k => (Spot { x: 400 * k, y: 1000 }, Bird(1_000_000, 50_000))))
 }
 
 test "a bird who's holding still takes no step" {

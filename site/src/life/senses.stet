@@ -1,0 +1,48 @@
+// Turns a bird's company and the wind into the whole numbers and cases that he chooses by.
+import shading { Vec2, random }
+import ../rules/bird { Exposure, Place, Senses }
+import ./company { Company }
+import ./shelter { Shelter }
+import ./weather { Wind }
+
+// A bird gives way to a push that's harder than this.
+const tolerated_push: F32 = 0.07
+
+// How birds differ, from 0.0 to 1.0. One with a thick `coat` is the first to overheat. `fussiness`
+// is how squarely he wants to be behind the huddle, which spreads the walkers along its back.
+pub data Nature { coat: F32, fussiness: F32 }
+
+pub fn Nature.of(id: Size) -> Nature {
+  Nature { coat: random(2 * id).powi(12), fussiness: 0.995 - random(2 * id + 1).powi(3) * 0.65 }
+}
+
+// `gust` is the strength of the wind that reaches him.
+pub fn exposure(cover: F32, gust: F32, coat: F32) -> Exposure {
+  (76 - coat * 72 + (1 - cover) * 260 + gust * (660 - cover * 330)).to_int_clamped(0, 1000)
+}
+
+pub fn at(place: Vec2, company: Company, shelter: Shelter, wind: Wind, nature: Nature) -> Senses {
+  gust = wind.strength * (1 - shelter.lee.at(place - shelter.downwind * 0.6))
+  Senses {
+    exposure: exposure(company.cover, gust, nature.coat),
+    place: place_of(
+      company,
+      gust,
+      shelter.mass.at(place),
+      nature.is_far_enough_round(place, shelter),
+    ),
+    is_nudged: company.push.length() > tolerated_push,
+  }
+}
+
+pub fn Nature.is_far_enough_round(self, place: Vec2, shelter: Shelter) -> Bool {
+  (place - shelter.middle).normalize_or_zero().dot(shelter.downwind) >= @fussiness
+}
+
+// A place where the huddle's mass is thin is a spur, and a bird who stayed there would only make it
+// grow. Walking on from those is what keeps the huddle round.
+fn place_of(company: Company, gust: F32, mass: F32, is_behind: Bool) -> Place {
+  if company.cover > 0.85 or company.jostling >= 5 { return :tucked_in }
+  if company.touching >= 2 and is_behind and mass > 0.5 { return :near_a_gap }
+  if company.cover < 0.78 and (gust > 0.13 or mass < 0.42) { :in_the_open } else { :on_the_way }
+}

@@ -1,0 +1,84 @@
+// One winter, played a turn at a time. In each turn every bird feels, chooses and tries to step.
+import shading { Vec2, vec2 }
+import ../rules/bird { Exposure }
+import ../rules/colony { Colony }
+import ./arrival
+import ./company { Company }
+import ./meters
+import ./senses { Nature }
+import ./shelter { Shelter }
+import ./steering
+import ./weather { Weather }
+
+pub const turns_a_second = 20
+pub const turn_seconds = 1 / F32(turns_a_second)
+const turns_between_surveys = 5
+
+// The huddle starts in the west, since the wind mostly drives it east.
+const starting_place = vec2(55, 100)
+
+// What's kept of a bird from turn to turn, beyond what the rules need.
+pub data Memory { nature: Nature, exposure: Exposure = 0, cover: F32 = 1 }
+
+pub type Winter {
+  pub readonly colony: Colony,
+  pub readonly memories: List<Memory>,
+  pub readonly shelter: Shelter,
+  pub weather: Weather,
+  pub readonly turn: Int = 0,
+}
+
+pub fn Winter.new(fathers: Size, seed: Int) -> Winter {
+  (crowd, sky) = (arrival.gather(fathers, starting_place, seed), Weather(seed))
+  Winter {
+    memories: List.filled_by(crowd.birds.size, id => Memory { nature: Nature.of(id) }),
+    shelter: Shelter(crowd, sky.wind.downwind()),
+    colony: crowd,
+    weather: sky,
+  }
+}
+
+pub fn Winter.play_turn(edit self) {
+  @turn += 1
+  @weather.pass(turn_seconds, @shelter.middle)
+  if @turn % turns_between_surveys == 0 { @shelter.survey(@colony, @weather.wind.downwind()) }
+
+  var nearby = List<Int>()
+  for id in 0..@colony.birds.size {
+    @colony.floe.find_near(@colony.floe.spots[id], edit nearby)
+    @play_bird(id, Company(@colony, id, nearby))
+  }
+}
+
+fn Winter.play_bird(edit self, id: Size, company: Company) {
+  place = meters.of(@colony.floe.spots[id])
+  felt = senses.at(place, company, @shelter, @weather.wind, @memories[id].nature)
+  (@memories[id].exposure, @memories[id].cover) = (felt.exposure, company.cover)
+  @colony.live_a_turn(id, felt)
+  if not @colony.birds[id].doing.is_still() { @step(id, @wish(id, place, company) * turn_seconds) }
+}
+
+fn Winter.wish(self, id: Size, place: Vec2, company: Company) -> Vec2 {
+  match @colony.birds[id].doing {
+    :walking_around => if @memories[id].nature.is_far_enough_round(place, @shelter) {
+      steering.tuck_in(place, company, @shelter)
+    } else {
+      steering.walk_around(place, company, @shelter)
+    }
+    :shuffling_closer => steering.shuffle_closer(place, company, @shelter)
+    :getting_out => steering.get_out(place, company, @shelter)
+    :giving_way => steering.give_way(company)
+    :holding | :spent => Vec2.zero()
+  }
+}
+
+// If the way ahead is blocked, a bird tries shorter steps to each side, which slide him past.
+const sidesteps: [Vec2; _] = [
+  vec2(1, 0), vec2(0.55, 0.45), vec2(0.55, -0.45), vec2(0.12, 0.4), vec2(0.12, -0.4),
+]
+
+fn Winter.step(edit self, id: Size, offset: Vec2) {
+  for sidestep in sidesteps {
+    if @colony.try_step(id, meters.to_step(offset.rotate(sidestep))) { return }
+  }
+}

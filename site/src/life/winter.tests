@@ -1,0 +1,64 @@
+import ../rules/bird { Doing }
+import ./weather { Wind }
+
+fn Winter.play_in(edit self, wind: Wind, seconds: Size) {
+  for _ in 0..seconds * turns_a_second {
+    @weather.hold(wind)
+    @play_turn()
+  }
+}
+
+fn Winter.place_of(self, id: Size) -> Vec2 { meters.of(@colony.floe.spots[id]) }
+
+// How far downwind of the huddle's middle a bird is.
+fn Winter.leeway_of(self, id: Size) -> F32 {
+  (@place_of(id) - @shelter.middle).dot(@weather.wind.downwind())
+}
+
+test "the huddle wanders downwind in one piece" {
+  wind = Wind { angle: each(F32(0), 2, 4.5), strength: 0.6 }
+  var winter = Winter(500, 1)
+  winter.play_in(wind, 60)
+  travel = winter.shelter.middle - starting_place
+  expect travel.length() > 4 and travel.normalize_or_zero().dot(wind.downwind()) > 0.9
+  expect every id in 0..500 { (winter.place_of(id) - winter.shelter.middle).length() < 9 }
+}
+
+test "birds peel off the windward side, and settle on the sheltered one" {
+  var winter = Winter(500, 2), set_out = List<F32>(), settled = List<F32>()
+  for _ in 0..30 * turns_a_second {
+    before = winter.colony.birds.map(father => father.doing == :walking_around)
+    winter.play_turn()
+    for id, father in winter.colony.birds {
+      if father.doing == :walking_around and not before[id] { set_out.push(winter.leeway_of(id)) }
+      if father.doing != :walking_around and before[id] { settled.push(winter.leeway_of(id)) }
+    }
+  }
+
+  expect set_out.count(leeway => leeway < -2) > 60
+  expect settled.count(leeway => leeway > 2) > 3 * settled.count(leeway => leeway < -2)
+}
+
+test "in a calm, overheated birds work their way outward" {
+  var winter = Winter(500, 1), outward: F32 = 0
+  for _ in 0..60 * turns_a_second {
+    before = winter.colony.floe.spots.map(meters.of)
+    winter.weather.hold(Wind { angle: 0, strength: 0 })
+    winter.play_turn()
+    for id, father in winter.colony.birds {
+      if father.doing != :getting_out { continue }
+      outward -= (winter.place_of(id) - before[id]).dot(winter.shelter.toward_middle(before[id]))
+    }
+  }
+
+  expect outward > 30
+}
+
+test "a gale costs more fat than a breeze" {
+  var breeze = Winter(300, 1), gale = Winter(300, 1)
+  start = breeze.colony.birds.sum(father => father.fat)
+  breeze.play_in(Wind { angle: 0, strength: 0.2 }, 20)
+  gale.play_in(Wind { angle: 0, strength: 1 }, 20)
+  lost_in_gale = start - gale.colony.birds.sum(father => father.fat)
+  expect lost_in_gale * 2 > 3 * (start - breeze.colony.birds.sum(father => father.fat))
+}
