@@ -24,8 +24,13 @@ task play {
   run while @has_gpu == true and @screen is some(canvas)
 
   var world = World.new(1)
+  var last_frame = await Window.next_frame()
   loop {
-    _ = await Window.next_frame()
+    now = await Window.next_frame()
+
+    // A hidden tab gets no frames, so the gap is limited.
+    world.pass(F32(min(now - last_frame, 250.0) / 1000.0))
+    last_frame = now
     graphics.resize_to_display(canvas, most_pixels: 2_600_000)
     world.resize(F32(canvas.width) / F32(max(canvas.height, 1)))
     world.draw(canvas)

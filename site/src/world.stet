@@ -1,32 +1,44 @@
-// The colony, and the camera that looks at it. app.stet calls these methods.
+// A winter, and the camera that watches it. app.stet calls these methods.
 import browser
-import shading { direction, random }
+import shading { exp }
 import ./art/camera { Camera }
+import ./art/figure { Figure }
 import ./art/light { Light }
-import ./art/penguin { Penguin }
 import ./art/scene { Scene }
-import ./life/arrival
-import ./life/meters
-import ./rules/colony { Colony }
+import ./life/winter { Winter, turn_seconds }
 
-pub type World { colony: Colony, camera: Camera }
+const fathers = 2400
+
+// `unplayed` is the seconds that have passed since the last turn.
+pub type World { winter: Winter, figures: List<Figure>, camera: Camera, unplayed: F32 = 0 }
 
 pub fn World.new(seed: Int) -> World {
+  season = Winter(fathers, seed)
   World {
-    colony: arrival.gather(2400, meters.floe_middle, seed),
-    camera: Camera { focus: meters.floe_middle, span: 28, aspect: 1.6 },
+    figures: List.filled_by(season.colony.birds.size, id => Figure(season, id)),
+    camera: Camera { focus: season.shelter.middle, span: 26, aspect: 1.6 },
+    winter: season,
   }
 }
 
 // `aspect` is the window's width over its height.
 pub fn World.resize(edit self, aspect: F32) { @camera.aspect = aspect }
 
-pub fn World.draw(self, canvas: HTMLCanvasElement) {
-  penguins = @colony.floe.spots.sorted_by(spot => spot.y).map(spot => Penguin {
-    at: meters.of(spot),
-    facing: direction(random(spot.x) * 6.28),
-    height: 0.94 + random(spot.y) * 0.12,
-  })
+pub fn World.pass(edit self, seconds: F32) {
+  @unplayed += seconds
+  while @unplayed >= turn_seconds {
+    @unplayed -= turn_seconds
+    @winter.play_turn()
+    for id, edit figure in @figures { figure.follow(@winter, id) }
+  }
 
+  @camera.focus = @winter.shelter.middle.mix(@camera.focus, exp(-seconds))
+}
+
+pub fn World.draw(self, canvas: HTMLCanvasElement) {
+  lag = 1 - @unplayed / turn_seconds
+  var penguins = @figures.map(figure => figure.pose_at(lag))
+  penguins.retain(father => @camera.can_see(father.at))
+  penguins.sort_with((a, b) => a.at.y < b.at.y)
   Scene { camera: @camera, light: Light(0, 0, @camera.aspect), penguins }.draw(canvas)
 }

@@ -35,8 +35,8 @@ fn snow_at(place: Vec2, point: Vec2, shade: F32, light: Light) -> Rgb {
   slope = (relief(place) - relief(place - light.shadow().normalize_or_zero() * 0.12)) / 0.12
   sheen = 1 / (1 + ((point - light.source) * vec2(2.2, 1)).length_squared() * 2.5)
   glint = smoothstep(0.93, 1, noise(place * 19)) * noise(place * 3 + vec2(light.time * 0.7, 0))
-  lit = saturate(0.45 + slope * 0.9) * (0.75 + sheen * 0.9) + glint * 1.5
-  light.ambient * (1 - shade * 0.16)
+  lit = saturate(0.4 + slope * 1.1) * (0.55 + sheen * 1.5) + glint * 1.5
+  light.ambient * (0.82 - shade * 0.24)
     + light.beam * (lit * (1 - shade))
     + light.aurora_at(point.x + point.y * 0.4) * 0.09
 }

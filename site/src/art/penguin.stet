@@ -12,9 +12,9 @@ const ink = rgb(0.008, 0.009, 0.014)
 const ivory = rgb(0.95, 0.93, 0.86)
 const gold = rgb(1.5, 0.72, 0.06)
 
-// `facing` is a direction on the floe, and `lean` is how far he rocks to the right. The last four
+// `facing` is a direction on the floe, and `lean` is how far he rocks to the right. The last five
 // run from 0.0 to 1.0: how far he has lifted his head and his flippers, how closely others stand
-// around him, and how much snow has stuck to him.
+// around him, how much snow has stuck to him, and how warm he is.
 pub data Penguin {
   at: Vec2,
   facing: Vec2,
@@ -24,6 +24,7 @@ pub data Penguin {
   flippers: F32 = 0,
   crowding: F32 = 0,
   frost: F32 = 0,
+  warmth: F32 = 0,
 }
 
 // `blur` is the size of a pixel, in meters.
@@ -40,7 +41,7 @@ pub fn Penguin.color_at(self, uv: Vec2, blur: F32, light: Light) -> Rgba? {
 
 // A resting bird sinks his head forward between his shoulders.
 fn Penguin.head(self) -> Vec2 {
-  vec2(0, mix(0.8, 0.93, @alertness))
+  vec2(0, mix(0.76, 0.93, @alertness))
     + vec2(@facing.x, @facing.y * -0.4) * mix(0.08, 0.035, @alertness)
 }
 
@@ -86,17 +87,28 @@ fn Penguin.plumage_at(self, point: Vec2, blur: F32) -> Rgb {
   body = back.mix(front, cover(0.3 - frontness, soft))
   hooded = body.mix(ink, cover((point - @head()).length() - 0.105, blur + 0.01))
 
-  // The ear patches are on the sides of his neck, so a sliver of each shows even from behind.
-  patch = oval(vec2(frontness * 0.1, below_head), vec2(0, 0.07), vec2(0.05, 0.062))
+  // The ear patches are on the sides of his neck, so a sliver of each shows even from behind. They
+  // half vanish when he hunches.
+  patch = oval(
+    vec2(frontness * 0.1, below_head),
+    vec2(0, 0.07),
+    vec2(0.05, 0.062) * mix(0.62, 1.1, @alertness),
+  )
   hooded.mix(gold.mix(ivory, smoothstep(0.06, 0.2, below_head)), cover(patch, blur * 0.6 + 0.008))
 }
 
 // The beam comes from behind, so it only catches his edge. The snow throws light back at his front,
 // unless others stand in the way.
 fn Penguin.lit(self, feathers: Rgb, point: Vec2, trunk: F32, light: Light) -> Rgb {
-  openness = mix(1, smoothstep(0.15, 0.85, point.y), @crowding * 0.85)
+  openness = mix(1, smoothstep(0.4, 0.95, point.y + @alertness * 0.1), @crowding * 0.93)
   sunward = saturate(0.5 - @outward_at(point).x * light.shadow().normalize_or_zero().x * 0.8)
   rim = smoothstep(-0.05, 0, trunk) * sunward * saturate(point.y * 1.3) * cover(trunk, 0.02)
   fill = light.ambient * (1 + light.night * 0.9) + light.beam * (0.35 + sunward * 0.7)
-  (feathers * fill + light.beam * (rim * 0.3)) * openness
+  (feathers * fill + light.beam * (rim * 0.3)) * openness + @ember_at(point, feathers)
+}
+
+// Warmth is shown as if it were firelight, which comes up from between the birds.
+fn Penguin.ember_at(self, point: Vec2, feathers: Rgb) -> Rgb {
+  heat = smoothstep(0.5, 1, @warmth) * smoothstep(0.68, 0.3, point.y)
+  rgb(1, 0.36, 0.05) * (feathers * 0.3 + rgb(0.8, 0.8, 0.8)) * heat
 }

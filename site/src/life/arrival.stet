@@ -5,26 +5,26 @@ import ../rules/bird { Bird }
 import ../rules/colony { Colony }
 import ./meters
 
-const spacing: F32 = 0.43
+const spacing: F32 = 0.435
 
 // A ragged crowd that's warmest in the middle.
 pub fn gather(count: Size, middle: Vec2, seed: Int) -> Colony {
   var dice = random.new(seed)
-  arrivals = places(count, seed).filter_map(offset => {
-    jitter = vec2(F32(dice.float()) - 0.5, F32(dice.float()) - 0.5) * 0.045
+  arrivals = places(count * 2, seed).filter_map(offset => {
+    jitter = vec2(F32(dice.float()) - 0.5, F32(dice.float()) - 0.5) * 0.07
     depth = max(1 - offset.length() / radius_of(count), 0)
     warmth = (15_000 + depth.sqrt() * 45_000).to_int_clamped(0, 60_000) + dice.below(32_000)
     fat = dice.between(15_000_000, 19_000_000)
     meters.to_spot(middle + offset + jitter).map(spot => (spot, Bird(fat, warmth)))
   })
 
-  Colony(arrivals)
+  Colony(arrivals, count)
 }
 
 // About how many meters it is from the middle of a round huddle to its edge.
-pub fn radius_of(count: Size) -> F32 { F32(count).sqrt() * spacing * 0.53 }
+pub fn radius_of(count: Size) -> F32 { F32(count).sqrt() * 0.228 }
 
-// The places in a honeycomb that are nearest to its middle, by a measure that makes a lumpy
+// The places in a warped honeycomb that are nearest to its middle, by a measure that makes a lumpy
 // outline.
 fn places(count: Size, seed: Int) -> List<Vec2> {
   reach = F32(count).sqrt().to_int_clamped(1, 200)
@@ -32,7 +32,9 @@ fn places(count: Size, seed: Int) -> List<Vec2> {
   for row in -reach..=reach {
     for column in -reach..=reach {
       place = vec2(F32(column) + F32(row.floor_mod(2)) / 2, F32(row) * 0.866) * spacing
-      honeycomb.push(place.rotate(direction(0.3)))
+      honeycomb.push(
+        place + direction(noise(place * 0.16) * 9) * 0.16 + direction(noise(place * 0.5) * 7) * 0.05
+      )
     }
   }
 

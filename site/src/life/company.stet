@@ -24,17 +24,17 @@ pub fn Company.new(colony: Colony, id: Size, nearby: [Int]) -> Company {
     there = colony.floe.spots[other]
     offset = vec2(F32(there.x - here.x), F32(there.y - here.y)) / 1000
     theirs = if colony.is_ice(other) { Doing.spent } else { colony.birds[other].doing }
-    company.meet(offset, doing, theirs)
+    company.meet(offset, elbow_room(doing, theirs) + stoutness(id) + stoutness(other), theirs)
   }
 
   company.cover = saturate(company.cover)
   company
 }
 
-fn Company.meet(edit self, offset: Vec2, mine: Doing, theirs: Doing) {
+fn Company.meet(edit self, offset: Vec2, room: F32, theirs: Doing) {
   distance = offset.length()
   toward = offset / distance
-  @push -= toward * (max(elbow_room(mine, theirs) - distance, 0) * 10)
+  @push -= toward * (max(room - distance, 0) * 10)
   if theirs == :spent { return }
   if distance < 0.45 { @jostling += 1 }
   if theirs == :walking_around { return }
@@ -55,3 +55,6 @@ table elbow_room(mine: Doing, theirs: Doing) -> F32 {
   _               | :getting_out    => 0.5
   _               | _               => 0.42
 }
+
+// Some birds want a little more room than others, which keeps the huddle from setting into rows.
+fn stoutness(id: Int) -> F32 { F32(id * 37 % 11 - 5) * 0.005 }

@@ -42,6 +42,8 @@ pub fn get_out(place: Vec2, company: Company, shelter: Shelter) -> Vec2 {
 }
 
 // This is all that a bird who's neither cold nor hot ever does, so it isn't told of any shelter.
-pub fn give_way(company: Company) -> Vec2 { limit(company.push * 1.1) * barging_speed }
+pub fn give_way(company: Company, wave: Vec2) -> Vec2 {
+  wave + limit(company.push * 1.1) * barging_speed
+}
 
 fn limit(wish: Vec2) -> Vec2 { wish / max(wish.length(), 1) }

@@ -8,17 +8,19 @@ import ./meters
 import ./senses { Nature }
 import ./shelter { Shelter }
 import ./steering
+import ./wave { Wave }
 import ./weather { Weather }
 
 pub const turns_a_second = 20
 pub const turn_seconds = 1 / F32(turns_a_second)
 const turns_between_surveys = 5
+const turns_between_waves = 56
 
 // The huddle starts in the west, since the wind mostly drives it east.
 const starting_place = vec2(55, 100)
 
 // What's kept of a bird from turn to turn, beyond what the rules need.
-pub data Memory { nature: Nature, exposure: Exposure = 0, cover: F32 = 1 }
+pub data Memory { nature: Nature, exposure: Exposure = 0, cover: F32 = 1, wave: Wave = Wave {} }
 
 pub type Winter {
   pub readonly colony: Colony,
@@ -26,6 +28,7 @@ pub type Winter {
   pub readonly shelter: Shelter,
   pub weather: Weather,
   pub readonly turn: Int = 0,
+  waves_begun: Int = 0,
 }
 
 pub fn Winter.new(fathers: Size, seed: Int) -> Winter {
@@ -43,16 +46,61 @@ pub fn Winter.play_turn(edit self) {
   @weather.pass(turn_seconds, @shelter.middle)
   if @turn % turns_between_surveys == 0 { @shelter.survey(@colony, @weather.wind.downwind()) }
 
+  if @turn % turns_between_waves == 1 and @impatient_bird() is some(id) { @begin_wave(id) }
+
   var nearby = List<Int>()
   for id in 0..@colony.birds.size {
     @colony.floe.find_near(@colony.floe.spots[id], edit nearby)
+    @catch_wave(id, nearby)
     @play_bird(id, Company(@colony, id, nearby))
+  }
+}
+
+// Some cold bird who's well into the crowd on its windward side.
+fn Winter.impatient_bird(self) -> Size? {
+  count = @colony.birds.size
+  for k in 0..count {
+    id = (@turn * 31 + k) % count
+    (father, place) = (@colony.birds[id], meters.of(@colony.floe.spots[id]))
+    is_windward = @shelter.toward_middle(place).dot(@shelter.downwind) > 0.3
+    if father.is_cold()
+        and father.doing.is_standing()
+        and is_windward
+        and @memories[id].cover > 0.7 {
+      return id
+    }
+  }
+
+  none
+}
+
+fn Winter.begin_wave(edit self, id: Size) {
+  @waves_begun += 1
+  way = @shelter.toward_middle(meters.of(@colony.floe.spots[id]))
+  @memories[id].wave = Wave { number: @waves_begun, turn: @turn, way }
+}
+
+fn Winter.catch_wave(edit self, id: Size, nearby: [Int]) {
+  if @memories[id].wave.number == @waves_begun or not @colony.birds[id].doing.is_standing() {
+    return
+  }
+
+  for other in nearby {
+    if @colony.is_ice(other) { continue }
+    theirs = @memories[other].wave
+    if not theirs.spreads_to(@memories[id].wave, @turn) { continue }
+    offset = meters.of(@colony.floe.spots[id]) - meters.of(@colony.floe.spots[other])
+    if offset.length() < wave.reach {
+      @memories[id].wave = theirs.passed_on(offset.normalize_or_zero(), @turn)
+      return
+    }
   }
 }
 
 fn Winter.play_bird(edit self, id: Size, company: Company) {
   place = meters.of(@colony.floe.spots[id])
-  felt = senses.at(place, company, @shelter, @weather.wind, @memories[id].nature)
+  var felt = senses.at(place, company, @shelter, @weather.wind, @memories[id].nature)
+  if @memories[id].wave.is_stepping(@turn) { felt.is_nudged = true }
   (@memories[id].exposure, @memories[id].cover) = (felt.exposure, company.cover)
   @colony.live_a_turn(id, felt)
   if not @colony.birds[id].doing.is_still() { @step(id, @wish(id, place, company) * turn_seconds) }
@@ -67,7 +115,7 @@ fn Winter.wish(self, id: Size, place: Vec2, company: Company) -> Vec2 {
     }
     :shuffling_closer => steering.shuffle_closer(place, company, @shelter)
     :getting_out => steering.get_out(place, company, @shelter)
-    :giving_way => steering.give_way(company)
+    :giving_way => steering.give_way(company, @memories[id].wave.velocity(@turn))
     :holding | :spent => Vec2.zero()
   }
 }

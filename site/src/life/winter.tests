@@ -1,4 +1,3 @@
-import ../rules/bird { Doing }
 import ./weather { Wind }
 
 fn Winter.play_in(edit self, wind: Wind, seconds: Size) {
@@ -61,4 +60,24 @@ test "a gale costs more fat than a breeze" {
   gale.play_in(Wind { angle: 0, strength: 1 }, 20)
   lost_in_gale = start - gale.colony.birds.sum(father => father.fat)
   expect lost_in_gale * 2 > 3 * (start - breeze.colony.birds.sum(father => father.fat))
+}
+
+test "a wave crosses the huddle at a steady pace, as one tiny step for each bird" {
+  var winter = Winter(500, 1)
+  winter.play_turn()
+  origin = winter.memories.find_where(memory => memory.wave.number == 1) else panic("no wave began")
+  expect winter.colony.birds[origin].is_cold()
+  before = winter.colony.floe.spots.map(meters.of)
+  for _ in 1..turns_between_waves { winter.play_turn() }
+
+  var reached = 0, carried: F32 = 0
+  for id, memory in winter.memories {
+    distance = (before[id] - before[origin]).length()
+    if memory.wave.number == 0 or not winter.colony.birds[id].doing.is_standing() { continue }
+    expect distance * 3 - 2 < F32(memory.wave.turn) < distance * 7 + 8
+    reached += 1
+    carried += (winter.place_of(id) - before[id]).dot(memory.wave.way)
+  }
+
+  expect reached > 400 and 0.04 < carried / F32(reached) < 0.12
 }

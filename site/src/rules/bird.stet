@@ -31,6 +31,9 @@ pub type Doing = holding | shuffling_closer | walking_around | getting_out | giv
 
 pub fn Doing.seeks_shelter(self) -> Bool { self is :shuffling_closer | :walking_around }
 
+// Whether he keeps his place in the crowd, give or take a shuffle.
+pub fn Doing.is_standing(self) -> Bool { self is :holding | :shuffling_closer | :giving_way }
+
 pub fn Doing.is_still(self) -> Bool { self is :holding | :spent }
 
 // Where a bird finds himself. He's `in_the_open` if the wind or a lack of company gives him a

@@ -20,10 +20,12 @@ pub type Colony {
   // Each bird has his own egg, and it's on his feet.
   claim every id, egg in @eggs { egg.father == id and egg.at == @floe.spots[id] }
 
-// Anyone who would stand on an earlier arrival is left out.
-pub fn Colony.new(arrivals: [(Spot, Bird)]) -> Colony {
+// Takes arrivals in order until there are `most`. Any who would stand on an earlier one is left
+// out.
+pub fn Colony.new(arrivals: [(Spot, Bird)], most: Size) -> Colony {
   var ground = Floe(), birds = List<Bird>(), eggs = List<Egg>()
   for (spot, arrival) in arrivals {
+    if birds.size == most { break }
     if not ground.add(spot) { continue }
     eggs.push(Egg { father: birds.size, at: spot })
     birds.push(arrival)

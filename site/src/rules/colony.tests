@@ -1,7 +1,7 @@
 const nudge = Senses { exposure: 0, place: :tucked_in, is_nudged: true }
 
 fn row_of(count: Size) -> Colony {
-  Colony(List.filled_by(count, k => (Spot { x: 400 * k, y: 1000 }, Bird(1_000_000, 50_000))))
+  Colony(List.filled_by(count, k => (Spot { x: 400 * k, y: 1000 }, Bird(1_000_000, 50_000))), count)
 }
 
 test "a bird who's holding still takes no step" {
@@ -36,6 +36,6 @@ test "ice doesn't rise under a bird" {
 
 test "a bird who arrives on top of another is left out, and so is his egg" {
   arrival = (Spot { x: 5, y: 5 }, Bird(1000, 0))
-  colony = Colony([arrival, arrival])
+  colony = Colony([arrival, arrival], 2)
   expect colony.birds.size == 1 and colony.eggs.size == 1
 }
