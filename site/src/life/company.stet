@@ -1,5 +1,5 @@
 // What a bird feels of the bodies around him.
-import shading { Vec2, saturate, smoothstep, vec2 }
+import shading { Vec2, saturate, vec2 }
 import ../rules/bird { Doing }
 import ../rules/colony { Colony }
 
@@ -15,46 +15,53 @@ pub data Company {
   push: Vec2 = Vec2.zero(),
 }
 
-// `nearby` has the numbers of the bodies around bird `id`, and may include his own.
+// `nearby` has the numbers of the bodies around bird `id`, and may include his own. This is the
+// page's hottest loop, so it adds up plain numbers and builds no vectors.
 pub fn Company.new(colony: Colony, id: Size, nearby: [Int]) -> Company {
-  var company = Company {}
-  (here, doing) = (colony.floe.spots[id], colony.birds[id].doing)
+  (here, mine) = (colony.floe.spots[id], colony.birds[id].doing)
+  var cover = 0.0, touching = 0, jostling = 0
+  var pull_x = 0.0, pull_y = 0.0, push_x = 0.0, push_y = 0.0
   for other in nearby {
     if other == id { continue }
-    there = colony.floe.spots[other]
-    offset = vec2(F32(there.x - here.x), F32(there.y - here.y)) / 1000
     theirs = if colony.is_ice(other) { Doing.spent } else { colony.birds[other].doing }
-    company.meet(offset, elbow_room(doing, theirs) + stoutness(id) + stoutness(other), theirs)
+    x = F64(colony.floe.spots[other].x - here.x) / 1000.0
+    y = F64(colony.floe.spots[other].y - here.y) / 1000.0
+    distance = (x * x + y * y).sqrt()
+    crowding = elbow_room(mine, theirs) + stoutness(id) + stoutness(other) - distance
+    if crowding > 0.0 {
+      push_x -= x * crowding * 10.0 / distance
+      push_y -= y * crowding * 10.0 / distance
+    }
+
+    if theirs == :spent { continue }
+    if distance < 0.45 { jostling += 1 }
+    if theirs == :walking_around { continue }
+    if distance < 0.52 { touching += 1 }
+    closeness = ((0.68 - distance) / 0.19).clamp(0.0, 1.0)
+    cover += closeness / 5.5
+    pull_x += x * closeness / distance
+    pull_y += y * closeness / distance
   }
 
-  company.cover = saturate(company.cover)
-  company
-}
-
-fn Company.meet(edit self, offset: Vec2, room: F32, theirs: Doing) {
-  distance = offset.length()
-  toward = offset / distance
-  @push -= toward * (max(room - distance, 0) * 10)
-  if theirs == :spent { return }
-  if distance < 0.45 { @jostling += 1 }
-  if theirs == :walking_around { return }
-
-  closeness = smoothstep(0.72, 0.46, distance)
-  @cover += closeness / 5.5
-  @pull += toward * closeness
-  if distance < 0.52 { @touching += 1 }
+  Company {
+    cover: saturate(F32(cover)),
+    touching,
+    jostling,
+    pull: vec2(F32(pull_x), F32(pull_y)),
+    push: vec2(F32(push_x), F32(push_y)),
+  }
 }
 
 // How many meters a bird likes to have between his middle and another's. Everyone makes room for a
 // bird who's too hot. The spent are only obstacles, and so is ice.
-table elbow_room(mine: Doing, theirs: Doing) -> F32 {
+table elbow_room(mine: Doing, theirs: Doing) -> F64 {
   :walking_around | :walking_around => 0.62
   :walking_around | :spent          => 0.6
   :walking_around | _               => 0.5
-  :getting_out    | :getting_out    => 0.7
+  :getting_out    | :getting_out    => 0.62
   _               | :getting_out    => 0.5
   _               | _               => 0.42
 }
 
 // Some birds want a little more room than others, which keeps the huddle from setting into rows.
-fn stoutness(id: Int) -> F32 { F32(id * 37 % 11 - 5) * 0.005 }
+fn stoutness(id: Int) -> F64 { F64(id % 11 - 5) * 0.005 }

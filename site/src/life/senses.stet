@@ -18,7 +18,7 @@ pub fn Nature.of(id: Size) -> Nature {
 
 // `gust` is the strength of the wind that reaches him.
 pub fn exposure(cover: F32, gust: F32, coat: F32) -> Exposure {
-  (76 - coat * 72 + (1 - cover) * 260 + gust * (660 - cover * 370)).to_int_clamped(0, 1000)
+  (76 - coat * 72 + (1 - cover) * 260 + gust * (660 - cover * 320)).to_int_clamped(0, 1000)
 }
 
 pub fn at(place: Vec2, company: Company, shelter: Shelter, wind: Wind, nature: Nature) -> Senses {

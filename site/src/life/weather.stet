@@ -43,7 +43,7 @@ fn Weather.own_wind(self, huddle: Vec2) -> Wind {
   heading = direction(roaming).mix(inland, smoothstep(55, 85, (floe_middle - huddle).length()))
   Wind {
     angle: heading.y.atan2(heading.x),
-    strength: 0.3 + smoothstep(0.1, 0.9, noise(vec2(@luck, @time / 40))) * 0.65,
+    strength: 0.42 + smoothstep(0.1, 0.9, noise(vec2(@luck, @time / 40))) * 0.53,
   }
 }
 

@@ -13,7 +13,7 @@ import ./weather { Weather }
 
 pub const turns_a_second = 20
 pub const turn_seconds = 1 / F32(turns_a_second)
-const turns_between_surveys = 5
+const turns_between_surveys = 6
 const turns_between_waves = 56
 
 // The huddle starts in the west, since the wind mostly drives it east.

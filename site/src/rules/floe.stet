@@ -4,6 +4,7 @@
 
 pub const side = 200_000
 pub const body_width = 360
+pub const neighborhood = 680
 
 // A cell is so small that two bodies can't both have their centers in it.
 const cell_side = 250
@@ -144,7 +145,7 @@ pub fn Floe.keep_first(edit self, count: Size) {
   @spots.truncate(count)
 }
 
-// Replaces `found` with the bodies around a spot, which include all those within 750 mm of it.
+// Replaces `found` with the bodies around a spot, which are all those within `neighborhood` of it.
 pub fn Floe.find_near(self, spot: Spot, edit found: List<Int>) {
   found.clear()
   (top, bottom) = span(spot.y, 3)
@@ -152,7 +153,9 @@ pub fn Floe.find_near(self, spot: Spot, edit found: List<Int>) {
   for row in top..=bottom {
     for column in left..=right {
       body = @cells[row * cells_across + column]
-      if body != vacant { found.push(body) }
+      if body == vacant { continue }
+      (across, down) = (@spots[body].x - spot.x, @spots[body].y - spot.y)
+      if across * across + down * down < neighborhood * neighborhood { found.push(body) }
     }
   }
 }

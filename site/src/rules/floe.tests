@@ -28,14 +28,13 @@ test "bodies that are taken away leave room" {
   expect floe.add(spot(510, 0)) and not floe.add(spot(10, 0))
 }
 
-test "a search finds every body within 750 mm" (places: List<(u8, u8)>, x: u8, y: u8) {
+test "a search finds just the bodies in the neighborhood" (places: List<(u8, u8)>, x: u8, y: u8) {
   var floe = Floe(), found = List<Int>()
   for (across, down) in places { _ = floe.add(spot(Int(across) * 11, Int(down) * 11)) }
   middle = spot(Int(x) * 11, Int(y) * 11)
   floe.find_near(middle, edit found)
   for body, other in floe.spots {
-    if (other.x - middle.x).abs() <= 750 and (other.y - middle.y).abs() <= 750 {
-      expect found.has(body)
-    }
+    distance = F64((other.x - middle.x).pow(2) + (other.y - middle.y).pow(2)).sqrt()
+    expect found.has(body) == (distance < 680.0)
   }
 }
