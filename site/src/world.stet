@@ -1,5 +1,4 @@
 // A winter, and the camera that watches it. app.stet calls these methods.
-import browser
 import shading { exp }
 import ./art/camera { Camera }
 import ./art/figure { Figure }
@@ -10,7 +9,13 @@ import ./life/winter { Winter, turn_seconds }
 const fathers = 2400
 
 // `unplayed` is the seconds that have passed since the last turn.
-pub type World { winter: Winter, figures: List<Figure>, camera: Camera, unplayed: F32 = 0 }
+pub type World {
+  pub readonly winter: Winter,
+  figures: List<Figure>,
+  camera: Camera,
+  unplayed: F32 = 0,
+  time: F64 = 0.0,
+}
 
 pub fn World.new(seed: Int) -> World {
   season = Winter(fathers, seed)
@@ -25,6 +30,7 @@ pub fn World.new(seed: Int) -> World {
 pub fn World.resize(edit self, aspect: F32) { @camera.aspect = aspect }
 
 pub fn World.pass(edit self, seconds: F32) {
+  @time += seconds
   @unplayed += seconds
   while @unplayed >= turn_seconds {
     @unplayed -= turn_seconds
@@ -35,10 +41,10 @@ pub fn World.pass(edit self, seconds: F32) {
   @camera.focus = @winter.shelter.middle.mix(@camera.focus, exp(-seconds))
 }
 
-pub fn World.draw(self, canvas: HTMLCanvasElement) {
+pub fn World.scene(self) -> Scene {
   lag = 1 - @unplayed / turn_seconds
   var penguins = @figures.map(figure => figure.pose_at(lag))
   penguins.retain(father => @camera.can_see(father.at))
   penguins.sort_with((a, b) => a.at.y < b.at.y)
-  Scene { camera: @camera, light: Light(0, 0, @camera.aspect), penguins }.draw(canvas)
+  Scene { camera: @camera, light: Light(@winter.season(), F32(@time), @camera.aspect), penguins }
 }

@@ -1,15 +1,18 @@
 // The snow, and the open water and icebergs beyond it.
-import shading { Rgb, Vec2, noise, rgb, saturate, smoothstep, vec2 }
+import shading { Rgb, Vec2, direction, mix, noise, rgb, saturate, smoothstep, vec2 }
 import ../life/meters { floe_middle, floe_side }
 import ./camera { Camera, horizon }
 import ./light { Light }
+import ./maps { Maps, Patch }
 
 // Everything that's behind the birds. `shade` is how much of the beam they keep from this point.
-pub fn backdrop_at(point: Vec2, shade: F32, camera: Camera, light: Light) -> Rgb {
+pub fn backdrop_at(point: Vec2, shade: F32, camera: Camera, light: Light, maps: Maps) -> Rgb {
   if point.y < horizon { return skyline_at(point, camera, light) }
 
   place = camera.ground_at(point)
-  nearby = snow_at(place, point, shade, light).mix(water_at(place, point, light), offshore(place))
+  patch = maps.at(place + direction(noise(place * 3.1) * 9) * 0.12)
+  snow = snow_at(place, point, shade, patch, light) * tint_of(patch, place)
+  nearby = snow.mix(water_at(place, point, light), offshore(place))
   nearby.mix(light.haze_at(point.x), smoothstep(horizon + 0.11, horizon - 0.01, point.y).powi(3))
 }
 
@@ -31,14 +34,30 @@ fn relief(place: Vec2) -> F32 {
     + noise(bent * vec2(1.5, 4.3)) * 0.035
 }
 
-fn snow_at(place: Vec2, point: Vec2, shade: F32, light: Light) -> Rgb {
-  slope = (relief(place) - relief(place - light.shadow().normalize_or_zero() * 0.12)) / 0.12
+fn snow_at(place: Vec2, point: Vec2, shade: F32, patch: Patch, light: Light) -> Rgb {
+  // Feet flatten the ridges, and leave the snow rough.
+  carved = (relief(place) - relief(place - light.shadow().normalize_or_zero() * 0.12)) / 0.12
+  slope = mix(
+    carved,
+    noise(place * vec2(7, 11)) * 0.5 - 0.3,
+    saturate(patch.trodden * 5 + patch.stained * 4) * 0.55,
+  )
   sheen = 1 / (1 + ((point - light.source) * vec2(2.2, 1)).length_squared() * 2.5)
   glint = smoothstep(0.93, 1, noise(place * 19)) * noise(place * 3 + vec2(light.time * 0.7, 0))
   lit = saturate(0.4 + slope * 1.1) * (0.55 + sheen * 1.5) + glint * 1.5
   light.ambient * (0.82 - shade * 0.24)
     + light.beam * (lit * (1 - shade))
-    + light.aurora_at(point.x + point.y * 0.4) * 0.09
+    + light.aurora_at(point.x + point.y * 0.4) * (0.06 + sheen * 0.16)
+}
+
+// A thin stain is ochre and a thick one is brown. Fresh snow has blown across it in streaks.
+fn tint_of(patch: Patch, place: Vec2) -> Rgb {
+  streaks = noise(place.rotate(vec2(0.97, 0.22)) * vec2(0.22, 1.3)) + noise(place * 0.3) * 0.6
+  stain = (patch.stained + 0.03) * smoothstep(0, 0.05, patch.stained) * (0.35 + streaks)
+  rgb(1, 1, 1)
+      .mix(rgb(0.74, 0.63, 0.47), smoothstep(0, 0.35, stain))
+      .mix(rgb(0.42, 0.29, 0.17), smoothstep(0.25, 1, stain))
+    * (1 - saturate(patch.trodden * 2) * 0.14) * (1 - smoothstep(0.35, 0.9, patch.mass) * 0.55)
 }
 
 // This is 1.0 beyond the floe's ragged shore, which is a little past where a bird can walk.

@@ -29,10 +29,10 @@ pub fn Light.new(season: F32, time: F32, aspect: F32) -> Light {
     source: vec2((season - 0.5) * 0.6 * aspect, horizon - height),
     beam: rgb(0.5, 0.2, 0.22)
       .mix(rgb(1.15, 0.62, 0.26), sunshine)
-      .mix(rgb(0.13, 0.19, 0.25), night),
+      .mix(rgb(0.15, 0.21, 0.27), night),
     ambient: rgb(0.24, 0.27, 0.58)
       .mix(rgb(0.36, 0.48, 0.85), sunshine)
-      .mix(rgb(0.09, 0.16, 0.34), night),
+      .mix(rgb(0.05, 0.105, 0.27), night),
     zenith: rgb(0.05, 0.06, 0.22)
       .mix(rgb(0.16, 0.26, 0.56), sunshine)
       .mix(rgb(0.003, 0.008, 0.035), night),
@@ -47,6 +47,9 @@ pub fn Light.shadow(self) -> Vec2 {
   vec2(-@source.x * 2.4, 0.8).normalize_or_zero() * (2.8 - 1.3 * @night)
 }
 
+// The color of snow that's in the air.
+pub fn Light.on_snow(self) -> Rgb { @ambient + @beam * 0.8 }
+
 // The color of the air along the horizon, which glows near the sun.
 pub fn Light.haze_at(self, x: F32) -> Rgb {
   @haze + @beam * (0.9 * exp(-(x - @source.x).abs() * 2.6))
@@ -54,7 +57,7 @@ pub fn Light.haze_at(self, x: F32) -> Rgb {
 
 // The aurora's color and strength above this part of the horizon.
 pub fn Light.aurora_at(self, x: F32) -> Rgb {
-  strength = smoothstep(0.2, 0.9, noise(vec2(x * 1.7 - @time * 0.04, @time * 0.06)))
+  strength = smoothstep(0.05, 0.85, noise(vec2(x * 1.7 - @time * 0.04, @time * 0.06)))
   rgb(0.03, 0.75, 0.36) * (strength * @night)
 }
 

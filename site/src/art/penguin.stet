@@ -103,8 +103,13 @@ fn Penguin.lit(self, feathers: Rgb, point: Vec2, trunk: F32, light: Light) -> Rg
   openness = mix(1, smoothstep(0.4, 0.95, point.y + @alertness * 0.1), @crowding * 0.93)
   sunward = saturate(0.5 - @outward_at(point).x * light.shadow().normalize_or_zero().x * 0.8)
   rim = smoothstep(-0.05, 0, trunk) * sunward * saturate(point.y * 1.3) * cover(trunk, 0.02)
-  fill = light.ambient * (1 + light.night * 0.9) + light.beam * (0.35 + sunward * 0.7)
-  (feathers * fill + light.beam * (rim * 0.3)) * openness + @ember_at(point, feathers)
+  roundness = 0.6 + 0.4 * @outward_at(point).y
+  fill = (
+    light.ambient * (1 + light.night * 0.5) + light.beam * (0.35 + sunward * 0.8)
+      + light.night * 0.07
+  ) * roundness
+  (feathers * fill + light.beam * (rim * (0.3 + light.night * 0.4))) * openness
+    + @ember_at(point, feathers)
 }
 
 // Warmth is shown as if it were firelight, which comes up from between the birds.

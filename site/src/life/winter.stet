@@ -8,12 +8,18 @@ import ./meters
 import ./senses { Nature }
 import ./shelter { Shelter }
 import ./steering
+import ./track { Track }
 import ./wave { Wave }
 import ./weather { Weather }
 
 pub const turns_a_second = 20
 pub const turn_seconds = 1 / F32(turns_a_second)
-const turns_between_surveys = 6
+
+// A father keeps the egg for 64 days.
+pub const days = 64
+const turns_a_day = 8 * turns_a_second
+
+pub const turns_between_surveys = 6
 const turns_between_waves = 56
 
 // The huddle starts in the west, since the wind mostly drives it east.
@@ -26,6 +32,7 @@ pub type Winter {
   pub readonly colony: Colony,
   pub readonly memories: List<Memory>,
   pub readonly shelter: Shelter,
+  pub readonly track: Track,
   pub weather: Weather,
   pub readonly turn: Int = 0,
   waves_begun: Int = 0,
@@ -36,10 +43,14 @@ pub fn Winter.new(fathers: Size, seed: Int) -> Winter {
   Winter {
     memories: List.filled_by(crowd.birds.size, id => Memory { nature: Nature.of(id) }),
     shelter: Shelter(crowd, sky.wind.downwind()),
+    track: Track(crowd),
     colony: crowd,
     weather: sky,
   }
 }
+
+// This runs from 0.0 to 1.0 through the winter.
+pub fn Winter.season(self) -> F32 { F32(@turn) / F32(days * turns_a_day) }
 
 pub fn Winter.play_turn(edit self) {
   @turn += 1
@@ -54,6 +65,8 @@ pub fn Winter.play_turn(edit self) {
     @catch_wave(id, nearby)
     @play_bird(id, Company(@colony, id, nearby))
   }
+
+  @track.follow(@colony, @turn)
 }
 
 // Some cold bird who's well into the crowd on its windward side.

@@ -1,0 +1,106 @@
+// Draws a scene, from far to near. A Painter has all that's kept on the GPU between frames, so if
+// the GPU is lost, a new one takes up the same winter.
+import browser
+import gpu
+import graphics { Frame, RenderPass, Texture }
+import shading { black, transparent }
+import ../life/winter { Winter, turns_between_surveys }
+import ./ground
+import ./light { develop }
+import ./maps { Maps }
+import ./penguin
+import ./scene { Scene }
+import ./shadows { Caster }
+import ./spindrift { Snow }
+
+pub type Painter {
+  maps: Maps,
+  mapped_turn: Int,
+  painted_time: F32,
+  flakes: gpu.Buffer<Snow>,
+  wisps: gpu.Buffer<Snow>,
+}
+
+pub fn Painter.new(winter: Winter, scene: Scene) -> Painter {
+  Painter {
+    maps: Maps(winter),
+    mapped_turn: winter.turn,
+    painted_time: scene.light.time,
+    flakes: spindrift.scatter(3600, scene.camera),
+    wisps: spindrift.scatter(420, scene.camera),
+  }
+}
+
+pub fn Painter.paint(edit self, canvas: HTMLCanvasElement, winter: Winter, scene: Scene) {
+  @catch_up(winter, scene)
+  var frame = Frame.new(canvas)
+  (maps, camera, light, rows) = (@maps, scene.camera, scene.light, F32(frame.height))
+  shade = draw_shadows(edit frame, scene)
+  picture = frame.render_to_texture(frame.width, frame.height, transparent, (edit pass) => {
+    pass.camera = camera.frame()
+    pass.fill(
+      pixel => ground.backdrop_at(
+        pixel.position_2d(),
+        shade.sample(pixel.uv).r,
+        camera,
+        light,
+        maps,
+      )
+    )
+    pass.draw_quads(
+      @wisps,
+      :alpha,
+      wisp => wisp.wisp_quad(camera),
+      (pixel, wisp) => wisp.wisp_color(pixel.uv, light),
+    )
+    draw_standing(edit pass, scene, rows)
+    pass.draw_quads(
+      @flakes,
+      :alpha,
+      flake => flake.flake_quad(camera),
+      (pixel, flake) => flake.flake_color(pixel.uv, light),
+    )
+  })
+
+  frame.render_to_screen(black, (edit pass) => pass.fill(pixel => {
+    vignette = 1.05 - (pixel.uv - 0.5).length_squared() * 0.55
+    develop(picture.sample(pixel.uv).rgb() * vignette)
+  }))
+}
+
+fn Painter.catch_up(edit self, winter: Winter, scene: Scene) {
+  if winter.turn / turns_between_surveys != @mapped_turn / turns_between_surveys {
+    (@maps, @mapped_turn) = (Maps(winter), winter.turn)
+  }
+
+  seconds = max(scene.light.time - replace(edit @painted_time, scene.light.time), 0)
+  spindrift.blow(edit @flakes, seconds, winter.weather.wind, @maps, scene.camera)
+  spindrift.blow(edit @wisps, seconds, winter.weather.wind, @maps, scene.camera)
+}
+
+// Shadows are soft, so half as many pixels each way will do. Where they cross, the darkest wins.
+fn draw_shadows(edit frame: Frame, scene: Scene) -> Texture {
+  (camera, light) = (scene.camera, scene.light)
+  (width, height) = (frame.width.ceil_div(2), frame.height.ceil_div(2))
+  casters = scene.penguins.map(father => Caster { at: father.at, height: father.height })
+  frame.render_to_texture(width, height, transparent, format: :r8, (edit pass) => {
+    pass.camera = camera.frame()
+    pass.draw_quads(
+      gpu.Buffer.of(casters),
+      :max,
+      caster => caster.quad(camera, light),
+      (pixel, _) => shadows.darkness_at(pixel.uv),
+    )
+  })
+}
+
+// `rows` is the picture's height in pixels.
+fn draw_standing(edit pass: RenderPass, scene: Scene, rows: F32) {
+  (camera, light) = (scene.camera, scene.light)
+  pass.draw_quads(
+    gpu.Buffer.of(scene.penguins),
+    :alpha,
+    father => penguin.card.quad(father.at, camera),
+    (pixel, father) => father.color_at(pixel.uv, 1 / (rows * camera.scale_at(father.at)), light),
+  )
+}
