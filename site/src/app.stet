@@ -1,8 +1,11 @@
-// The page: it finds a GPU, and draws the world on each frame.
+// The page: it finds a GPU, passes the viewer's requests to the world, and paints it on each frame.
 import browser
 import gpu
 import graphics
+import widgets/tooltips
 import ./art/painter { Painter }
+import ./page/controls
+import ./page/toolbar { Help, Toolbar, WindArrow }
 import ./world { World }
 
 var screen: HTMLCanvasElement? = none
@@ -41,24 +44,36 @@ task play {
     loop {
       now = await Window.next_frame()
       if @graphics_card != card { break }
-
-      // A hidden tab gets no frames, so the gap is limited.
-      world.pass(F32(min(now - last_frame, 250.0) / 1000.0))
-      last_frame = now
       graphics.resize_to_display(canvas, most_pixels: 2_600_000)
-      world.resize(F32(canvas.width) / F32(max(canvas.height, 1)))
+      world.resize(F32(max(canvas.width, 1)) / F32(max(canvas.height, 1)))
+      for request in controls.take_requests() { world.grant(request) }
+      world.pass(F32((now - last_frame) / 1000.0), controls.pace.rate)
+      last_frame = now
       painter.paint(canvas, world.winter, world.scene())
     }
   }
 }
 
 view Page() {
-  <main>
+  <main class="dark" on.keydown={controls.press_key(event)}>
     <canvas
       role="img"
-      aria-label="Thousands of emperor penguins huddle on the sea ice."
+      aria-label="Thousands of emperor penguins huddle on the sea ice, in blowing snow."
+      data-tool={controls.tool.name}
       on.mount={@screen = element}
+      on.pointerdown={controls.press(event)}
+      on.pointermove={controls.move(event)}
+      on.pointerup={controls.lift(event)}
+      on.pointercancel={controls.cancel(event)}
+      on.wheel={controls.scroll(event)}
     ></canvas>
-    if @graphics_card == :missing { <p>"This page needs WebGPU."</p> }
+    if controls.drag is some(drag) { <WindArrow drag={drag}/> }
+    if @graphics_card == :missing {
+      <p class="notice glass">"This page needs WebGPU."</p>
+    } else {
+      <Toolbar/>
+    }
+    if controls.shows_help { <Help/> }
+    <tooltips.Tooltips/>
   </main>
 }

@@ -1,50 +1,85 @@
-// A winter, and the camera that watches it. app.stet calls these methods.
-import shading { exp }
-import ./art/camera { Camera }
+// A winter, and the viewer's part in it.
+import shading { Vec2, vec2 }
+import ./art/camera { tilt }
 import ./art/figure { Figure }
 import ./art/light { Light }
 import ./art/scene { Scene }
+import ./life/weather { Wind }
 import ./life/winter { Winter, turn_seconds }
+import ./viewpoint { Viewpoint }
 
 const fathers = 2400
 
-// `unplayed` is the seconds that have passed since the last turn.
+// A slow machine, or a tab that was hidden, lets the winter fall behind and doesn't try to catch
+// up.
+const most_seconds_at_once: F32 = 0.25
+
+// A drag of this share of the window's height makes the strongest wind.
+const blizzard_drag: F32 = 0.45
+
+// What the viewer can ask for. Points run from (0, 0) to (1, 1) across the window.
+pub type Request =
+  | blow(from: Vec2, to: Vec2)
+  | adjust_wind(turn: F32, stronger: F32)
+  | pan(by: Vec2)
+  | zoom(scale: F32, at: Vec2)
+  | show_huddle
+
+// `unplayed` is the seconds that have passed since the last turn, and `time` is all that have.
 pub type World {
   pub readonly winter: Winter,
   figures: List<Figure>,
-  camera: Camera,
+  eye: Viewpoint,
   unplayed: F32 = 0,
   time: F64 = 0.0,
 }
 
-pub fn World.new(seed: Int) -> World {
-  season = Winter(fathers, seed)
+pub fn World.new(seed: Int, count: Size = fathers) -> World {
+  season = Winter(count, seed)
   World {
     figures: List.filled_by(season.colony.birds.size, id => Figure(season, id)),
-    camera: Camera { focus: season.shelter.middle, span: 26, aspect: 1.6 },
+    eye: Viewpoint(season.shelter.middle, 1.6),
     winter: season,
   }
 }
 
 // `aspect` is the window's width over its height.
-pub fn World.resize(edit self, aspect: F32) { @camera.aspect = aspect }
+pub fn World.resize(edit self, aspect: F32) { @eye.resize(aspect) }
 
-pub fn World.pass(edit self, seconds: F32) {
-  @time += seconds
-  @unplayed += seconds
+pub fn World.grant(edit self, request: Request) {
+  match request {
+    :blow(from, to) => @winter.weather.hold(@wind_of(to - from))
+    :adjust_wind(turn, stronger) => @winter.weather.adjust(turn, stronger)
+    :pan(by) => @eye.pan(by)
+    :zoom(scale, at) => @eye.zoom(scale, at)
+    :show_huddle => @eye.reset()
+  }
+}
+
+// The wind that looks, on the slanted ground, as if it blows along a drag.
+fn World.wind_of(self, drag: Vec2) -> Wind {
+  seen = drag * vec2(@eye.camera.aspect, 1)
+  Wind { angle: (seen.y / tilt).atan2(seen.x), strength: seen.length() / blizzard_drag }
+}
+
+// The winter goes `pace` times as fast as the viewer's clock.
+pub fn World.pass(edit self, seconds: F32, pace: F32) {
+  played = min(seconds * pace, most_seconds_at_once)
+  @time += played
+  @unplayed += played
   while @unplayed >= turn_seconds {
     @unplayed -= turn_seconds
     @winter.play_turn()
     for id, edit figure in @figures { figure.follow(@winter, id) }
   }
 
-  @camera.focus = @winter.shelter.middle.mix(@camera.focus, exp(-seconds))
+  @eye.follow(@winter.shelter.middle, seconds)
 }
 
 pub fn World.scene(self) -> Scene {
-  lag = 1 - @unplayed / turn_seconds
+  (lens, lag) = (@eye.camera, 1 - @unplayed / turn_seconds)
   var penguins = @figures.map(figure => figure.pose_at(lag))
-  penguins.retain(father => @camera.can_see(father.at))
+  penguins.retain(father => lens.can_see(father.at))
   penguins.sort_with((a, b) => a.at.y < b.at.y)
-  Scene { camera: @camera, light: Light(@winter.season(), F32(@time), @camera.aspect), penguins }
+  Scene { camera: lens, light: Light(@winter.season(), F32(@time), lens.aspect), penguins }
 }

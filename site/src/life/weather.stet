@@ -28,6 +28,11 @@ pub fn Weather.hold(edit self, wind: Wind) {
   @held_for = held_seconds
 }
 
+pub fn Weather.adjust(edit self, turn: F32, stronger: F32) {
+  latest = if @is_held() { @wanted } else { @wind }
+  @hold(Wind { angle: latest.angle + turn, strength: latest.strength + stronger })
+}
+
 pub fn Weather.pass(edit self, seconds: F32, huddle: Vec2) {
   @time += seconds
   @held_for = max(@held_for - seconds, 0)

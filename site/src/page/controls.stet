@@ -1,0 +1,115 @@
+// What the viewer has chosen, and the pointer's and the keyboard's requests of the world.
+import shading { Vec2, vec2 }
+import extra/gestures { Motion }
+import widgets/shortcuts { Command }
+import ../world { Request }
+
+pub table Tool | label: Str | hint: Str {
+  wind         | "Wind"     | "Drag the way the wind should blow. The longer the drag, the harder it blows."
+  look         | "Look"     | "Drag to look around, and scroll or pinch to zoom."
+}
+
+pub table Pace | label: Str | rate: F32 {
+  paused       | "Pause"    | 0
+  steady       | "Play"     | 1
+  fast         | "Hurry"    | 4
+}
+
+// A drag's ends are in pixels.
+pub data Drag { from: Vec2, to: Vec2 }
+
+pub var tool = Tool.wind
+pub var pace = Pace.steady
+pub var drag: Drag? = none
+pub var shows_help = false
+
+var pointers = gestures.Pointers()
+var listener = shortcuts.Listener()
+var requests: List<Request> = []
+
+pub fn ask(request: Request) { @requests.push(request) }
+
+pub fn take_requests() -> List<Request> { replace(edit @requests, []) }
+
+// ## The pointer
+
+fn size_of(event: PointerEvent) -> Vec2 {
+  vec2(F32(max(event.width, 1.0)), F32(max(event.height, 1.0)))
+}
+
+pub fn press(event: PointerEvent) {
+  if event.button == 0 { @pointers.press(event) }
+}
+
+// One pointer works the tool, and two move the camera whatever the tool is.
+pub fn move(event: PointerEvent) {
+  motion = @pointers.move(event) else return
+  if motion.pointer_count > 1 or @tool == :look {
+    @drag = none
+    move_camera(motion, size_of(event))
+    return
+  }
+
+  to = vec2(F32(motion.x), F32(motion.y))
+  from = @drag?.from else (to - vec2(F32(motion.dx), F32(motion.dy)))
+  @drag = Drag { from, to }
+  ask(:blow(from / size_of(event), to / size_of(event)))
+}
+
+pub fn lift(event: PointerEvent) {
+  @drag = none
+  @pointers.lift(event)
+}
+
+pub fn cancel(event: PointerEvent) {
+  @drag = none
+  @pointers.cancel(event)
+}
+
+pub fn scroll(event: PointerEvent) {
+  event.prevent_default()
+  move_camera(gestures.wheel(event, always_zooms: true), size_of(event))
+}
+
+fn move_camera(motion: Motion, size: Vec2) {
+  ask(:pan(vec2(F32(motion.dx), F32(motion.dy)) / size))
+  ask(:zoom(F32(motion.scale), vec2(F32(motion.x), F32(motion.y)) / size))
+}
+
+// ## Buttons and keys
+
+pub type Order = use_tool(Tool) | set_pace(Pace) | toggle_pause | toggle_help | send(Request)
+
+const picture_middle = vec2(0.5, 0.63)
+
+pub const commands: List<Command<Order>> = [
+  Command {
+    id: :send(:adjust_wind(-0.4, 0)),
+    label: "Swing the wind counterclockwise",
+    keys: "left",
+  },
+  Command { id: :send(:adjust_wind(0.4, 0)), label: "Swing the wind clockwise", keys: "right" },
+  Command { id: :send(:adjust_wind(0, 0.2)), label: "Blow harder", keys: "up" },
+  Command { id: :send(:adjust_wind(0, -0.2)), label: "Blow more gently", keys: "down" },
+  Command { id: :use_tool(:wind), label: "Drag to blow", keys: "w" },
+  Command { id: :use_tool(:look), label: "Drag to look around", keys: "l" },
+  Command { id: :send(:zoom(1.5, picture_middle)), label: "Zoom in", keys: "plus" },
+  Command { id: :send(:zoom(1 / 1.5, picture_middle)), label: "Zoom out", keys: "-" },
+  Command { id: :send(:show_huddle), label: "Show the huddle", keys: "escape" },
+  Command { id: :toggle_pause, label: "Pause or play", keys: "p" },
+  Command { id: :toggle_help, label: "Help", keys: "?" },
+]
+
+pub fn press_key(event: KeyEvent) {
+  if @listener.press(event, commands) is some(order) { obey(order) }
+}
+
+pub fn obey(order: Order) {
+  match order {
+    :use_tool(chosen) => @tool = chosen
+    :set_pace(chosen) => @pace = chosen
+    :toggle_pause => @pace = if @pace == :paused { :steady } else { :paused }
+    :toggle_help => @shows_help = not @shows_help
+    :send(request) => ask(request)
+  }
+}

@@ -1,0 +1,75 @@
+// The buttons along the bottom, the arrow that a drag of the wind draws, and the help.
+import icons { Icon }
+import widgets/dialog
+import widgets/shortcuts
+import ./controls { Drag, Pace, Tool }
+
+table tool_icon(tool: Tool) -> icons.Drawing {
+  :wind => icons.wind
+  :look => icons.move
+}
+
+table pace_icon(pace: Pace) -> icons.Drawing {
+  :paused => icons.pause
+  :steady => icons.play
+  :fast   => icons.fast_forward
+}
+
+pub view Toolbar() {
+  <footer class="dock">
+    <p class="hint">{controls.tool.hint}</p>
+    <div class="toolbar glass">
+      <div class="segmented" role="group" aria-label="What a drag does">
+        for tool in Tool.all {
+          <button aria-pressed={controls.tool == tool} on.click={controls.obey(:use_tool(tool))}>
+            <Icon name={tool_icon(tool)}/>{tool.label}
+          </button>
+        }
+      </div>
+      <div class="segmented" role="group" aria-label="Pace">
+        for pace in Pace.all {
+          <IconButton
+            label={pace.label}
+            icon={pace_icon(pace)}
+            aria-pressed={controls.pace == pace}
+            on.click={controls.obey(:set_pace(pace))}
+          />
+        }
+      </div>
+      <IconButton
+        label="Show the huddle"
+        icon={icons.locate_fixed}
+        on.click={controls.ask(:show_huddle)}
+      />
+      <IconButton label="Help" icon={icons.info} on.click={controls.obey(:toggle_help)}/>
+    </div>
+  </footer>
+}
+
+view IconButton(label: Str, icon: icons.Drawing, ...button) {
+  <button class="ghost icon" aria-label={label} data-tip={label} ...><Icon name={icon}/></button>
+}
+
+pub view WindArrow(drag: Drag) {
+  back = (drag.from - drag.to).normalize_or_zero() * 16
+  (left, right) =
+    (drag.to + back + back.perpendicular() * 0.7, drag.to + back - back.perpendicular() * 0.7)
+
+  <svg class="wind-arrow" aria-hidden="true">
+    <line x1={drag.from.x} y1={drag.from.y} x2={drag.to.x} y2={drag.to.y}/>
+    <polyline points="{left.x},{left.y} {drag.to.x},{drag.to.y} {right.x},{right.y}"/>
+  </svg>
+}
+
+pub view Help() {
+  <dialog.Dialog aria-label="About the huddle" on.close={controls.obey(:toggle_help)}>
+    <h2>"One Coat for Everyone"</h2>
+    <p>
+      "Each father keeps an egg on his feet for 64 days, and eats nothing. The cold ones peel off the "
+      "windward side and walk round to the back, where they become someone else's shelter. The glow "
+      "is their warmth, and those who get too much of it push their way out."
+    </p>
+    <shortcuts.Sheet commands={controls.commands}/>
+    <button class="primary" on.click={controls.obey(:toggle_help)}>"Close"</button>
+  </dialog.Dialog>
+}

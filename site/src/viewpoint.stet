@@ -1,0 +1,50 @@
+// The camera, as it follows its subject and is panned and zoomed.
+import shading { Vec2, exp, mix, vec2 }
+import ./art/camera { Camera, tilt }
+import ./life/meters { floe_side }
+
+// These are meters of height in a landscape window.
+const usual_span: F32 = 26
+const closest_span: F32 = 4.5
+const widest_span: F32 = 120
+
+// `offset` is how far the viewer has moved the camera from its subject.
+pub type Viewpoint {
+  pub readonly camera: Camera,
+  span: F32 = usual_span,
+  offset: Vec2 = Vec2.zero(),
+}
+
+pub fn Viewpoint.new(subject: Vec2, aspect: F32) -> Viewpoint {
+  Viewpoint { camera: Camera { focus: subject, span: usual_span * widening(aspect), aspect } }
+}
+
+// A tall window zooms out, so that the huddle still fits across it.
+fn widening(aspect: F32) -> F32 { max(1, 1.05 / aspect) }
+
+pub fn Viewpoint.resize(edit self, aspect: F32) {
+  @camera.span *= widening(aspect) / widening(@camera.aspect)
+  @camera.aspect = aspect
+}
+
+pub fn Viewpoint.follow(edit self, subject: Vec2, seconds: F32) {
+  @offset = (subject + @offset).map(coordinate => coordinate.clamp(0, floe_side)) - subject
+  @camera.focus = (subject + @offset).mix(@camera.focus, exp(-seconds * 5))
+  @camera.span = mix(@span * widening(@camera.aspect), @camera.span, exp(-seconds * 5))
+}
+
+// Moves the ground by a share of the window.
+pub fn Viewpoint.pan(edit self, by: Vec2) {
+  shift = by * vec2(@camera.aspect, 1 / tilt) * @camera.span
+  @offset -= shift
+  @camera.focus -= shift
+}
+
+// Zooms in on a point of the window, or out if `scale` is under 1.0.
+pub fn Viewpoint.zoom(edit self, scale: F32, at: Vec2) {
+  (point, span) = (@camera.from_window(at), (@span / scale).clamp(closest_span, widest_span))
+  @offset += vec2(point.x, max(point.y, -0.3) / tilt) * ((@span - span) * widening(@camera.aspect))
+  @span = span
+}
+
+pub fn Viewpoint.reset(edit self) { (@span, @offset) = (usual_span, Vec2.zero()) }

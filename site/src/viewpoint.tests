@@ -1,0 +1,21 @@
+const subject = vec2(100, 100)
+
+test "a pan takes the ground along, and a zoom keeps it under the pointer" {
+  var eye = Viewpoint(subject, 1.6)
+  eye.pan(vec2(0.25, 0))
+  eye.follow(subject, 5)
+  pointer = eye.camera.to_window(eye.camera.project(subject))
+  expect (pointer.x - 0.75).abs() < 0.001
+  eye.zoom(2, pointer)
+  eye.follow(subject, 5)
+  expect (eye.camera.to_window(eye.camera.project(subject)) - pointer).length() < 0.001
+  expect (eye.camera.span - 13).abs() < 0.001
+}
+
+test "the camera can't be lost" {
+  var eye = Viewpoint(subject, 1.6)
+  eye.zoom(0, vec2(0.5, 0.5))
+  eye.pan(vec2(50, -50))
+  eye.follow(subject, 5)
+  expect (eye.camera.focus - vec2(0, 200)).length() < 0.01 and eye.camera.span < 121
+}
