@@ -16,6 +16,32 @@ canvas[data-tool="look"] { cursor: grab; }
 
 .notice { position: fixed; top: 50%; left: 50%; translate: -50% -50%; padding: 1rem 1.5rem; }
 
+.masthead {
+  position: fixed;
+  inset: 0.75rem 0.75rem auto 1.1rem;
+  display: flex;
+  justify-content: space-between;
+  align-items: start;
+  gap: 0.5rem;
+  pointer-events: none;
+  user-select: none;
+}
+
+.masthead h1, .masthead p { margin: 0; }
+.masthead h1 { font-size: clamp(1.05rem, 3vw, 1.6rem); font-weight: 500; }
+.masthead h1, .day { text-shadow: 0 1px 2px rgb(14 20 44 / 0.8), 0 0 14px rgb(14 20 44 / 0.7); }
+.day, .wind, .tally { font-variant-numeric: tabular-nums; }
+
+.wind { display: flex; align-items: center; gap: 0.6rem; min-width: 11.5rem; padding: 0.45rem 0.7rem; font-size: 0.85rem; }
+.wind p { display: grid; line-height: 1.25; }
+.vane { display: grid; place-items: center; width: 2rem; height: 2rem; border: 1px solid rgb(255 255 255 / 0.3); border-radius: 50%; color: #f2c260; }
+
+.tally { position: fixed; left: 0.75rem; bottom: 0.75rem; display: block; min-width: 13rem; margin: 0; padding: 0.6rem 0.85rem; font-size: 0.82rem; pointer-events: none; }
+.tally div { display: flex; justify-content: space-between; gap: 1rem; }
+.tally dt { color: #b9c3e4; font-weight: 400; }
+.tally dd { margin: 0; }
+
+
 /* Only the buttons take the pointer, so a drag can begin anywhere else. */
 .dock {
   position: fixed;
@@ -27,7 +53,7 @@ canvas[data-tool="look"] { cursor: grab; }
   user-select: none;
 }
 
-.hint { margin: 0; padding: 0.15rem 0.8rem; border-radius: 1rem; font-size: 0.8rem; text-align: center; background: rgb(14 20 44 / 0.6); }
+.hint { margin: 0; padding: 0.15rem 0.8rem; border-radius: 1rem; font-size: 0.8rem; text-align: center; background: rgb(14 20 44 / 0.78); }
 .toolbar { display: flex; flex-wrap: wrap; justify-content: center; align-items: center; gap: 0.35rem; padding: 0.35rem; pointer-events: auto; }
 .toolbar .segmented { background: rgb(255 255 255 / 0.07); }
 .toolbar button { color: inherit; }
@@ -45,4 +71,13 @@ canvas[data-tool="look"] { cursor: grab; }
   stroke-linejoin: round;
   filter: drop-shadow(0 1px 3px rgb(14 20 44 / 0.9));
   pointer-events: none;
+}
+
+@media (max-width: 1050px) and (min-height: 500px) {
+  .tally { top: 4.5rem; bottom: auto; }
+}
+
+@media (max-height: 499px) {
+  .dock { justify-items: end; }
+  .tally { min-width: 0; font-size: 0.7rem; }
 }

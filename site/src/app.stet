@@ -5,11 +5,17 @@ import graphics
 import widgets/tooltips
 import ./art/painter { Painter }
 import ./page/controls
+import ./page/panels { Masthead, Tally }
+import ./page/report { Report }
 import ./page/toolbar { Help, Toolbar, WindArrow }
 import ./world { World }
 
 var screen: HTMLCanvasElement? = none
 var graphics_card: GraphicsCard = :unknown
+var latest: Report? = none
+
+// Figures that changed on every frame couldn't be read.
+const milliseconds_between_reports = 200.0
 
 // Each GPU that the page is given has a new number, since nothing carries over from the last.
 type GraphicsCard = unknown | missing | found(number: Int)
@@ -35,7 +41,7 @@ task find_gpu {
 task play {
   run while @screen is some(canvas)
 
-  var world = World.new(1)
+  var world = World.new(1), reported_at = -milliseconds_between_reports
   loop {
     var last_frame = await Window.next_frame()
     card = @graphics_card
@@ -50,6 +56,9 @@ task play {
       world.pass(F32((now - last_frame) / 1000.0), controls.pace.rate)
       last_frame = now
       painter.paint(canvas, world.winter, world.scene())
+      if now - reported_at >= milliseconds_between_reports {
+        (@latest, reported_at) = (Report.of(world.winter), now)
+      }
     }
   }
 }
@@ -70,7 +79,9 @@ view Page() {
     if controls.drag is some(drag) { <WindArrow drag={drag}/> }
     if @graphics_card == :missing {
       <p class="notice glass">"This page needs WebGPU."</p>
-    } else {
+    } else if @latest is some(news) {
+      <Masthead news={news}/>
+      <Tally news={news}/>
       <Toolbar/>
     }
     if controls.shows_help { <Help/> }

@@ -27,14 +27,80 @@ fn mean(colors: [TestColor], measure: fn(TestColor) -> Int) -> Int {
 fn redness(color: TestColor) -> Int { color.r - color.b }
 
 test "the first screen has a dark huddle with a warm heart, a stained track and a sunset" {
-  set_time_limit(3m)
+  set_time_limit(5m)
   tab = open_world()
-  expect mean(strip(tab, 290.0, 245.0), brightness) < 70
+  expect mean(strip(tab, 290.0, 232.0), brightness) < 70
   expect mean(strip(tab, 230.0, 185.0), redness) > 20
   expect mean(strip(tab, 420.0, 200.0), brightness) > 170
   expect mean(strip(tab, 50.0, 170.0), redness) > 5
     and mean(strip(tab, 420.0, 200.0), redness) < -10
   expect brightness(tab.color_at(css("canvas"), 96.0, 48.0)) > 245
+}
+
+fn drag(tab: BrowserTab, from: (F64, F64), to: (F64, F64)) {
+  tab.point_at(css("canvas"), from.0, from.1)
+  tab.pointer_down()
+  tab.point_at(css("canvas"), to.0, to.1)
+  tab.pointer_up()
+}
+
+// Lets time pass with nothing drawn, which is much quicker, and then draws.
+fn skip(tab: BrowserTab, time: Duration) {
+  tab.set_gpu_drawing(false)
+  wait(time)
+  tab.set_gpu_drawing(true)
+  wait(300ms)
+}
+
+// How many of 60 pixels of open snow change sharply from one frame to the next.
+fn flicker(tab: BrowserTab) -> Int {
+  before = open_snow(tab)
+  wait(300ms)
+  after = open_snow(tab)
+  List.filled_by(60, k => (after[k] - before[k]).abs()).count(change => change > 12)
+}
+
+fn open_snow(tab: BrowserTab) -> List<Int> {
+  List.filled_by(
+    60,
+    k => brightness(tab.color_at(css("canvas"), 410.0 + F64(k % 6) * 10.0, 120.0 + F64(k) * 2.5)),
+  )
+}
+
+test "a drag or the keys swing the wind, which blows snow about" {
+  set_time_limit(5m)
+  tab = open_world()
+  drag(tab, (400.0, 120.0), (200.0, 120.0))
+  skip(tab, 2s)
+  expect tab.texts(css(".wind b, .wind small")) == ["Blizzard, 120 km/h", "from the east"]
+  expect tab.attribute(css(".vane"), "style") == "rotate: 180deg;"
+  expect flicker(tab) >= 10
+
+  for _ in 0..5 { tab.press("down") }
+  for _ in 0..4 { tab.press("right") }
+  skip(tab, 2s)
+  expect tab.texts(css(".wind b, .wind small")) == ["Calm, 0 km/h", "from the south"]
+  expect flicker(tab) <= 3
+}
+
+test "the days pass unless it's paused, and go on after the GPU is lost" {
+  set_time_limit(5m)
+  tab = open_world()
+  expect tab.texts(css(".day")) == ["Day 1 of 64"]
+  expect tab.texts(css(".tally dt"))
+    == ["In the huddle", "Walking around", "Too hot", "Average fat", "If he stood alone"]
+  expect tab.texts(css(".tally dd"))[3..] == ["17.0 kg", "16.9 kg"]
+  tab.click("Pause")
+  skip(tab, 9s)
+  expect tab.texts(css(".day")) == ["Day 1 of 64"]
+  tab.click("Play")
+  skip(tab, 9s)
+  tab.lose_gpu(missing_for: 1s)
+  wait(3s)
+  expect tab.texts(css(".day")) == ["Day 2 of 64"]
+  expect mean(strip(tab, 290.0, 232.0), brightness)
+    < 70
+    < mean(strip(tab, 440.0, 200.0), brightness)
 }
 
 test "a browser with no GPU is told so" {

@@ -4,7 +4,7 @@ import ./art/camera { Camera, tilt }
 import ./life/meters { floe_side }
 
 // These are meters of height in a landscape window.
-const usual_span: F32 = 26
+const usual_span: F32 = 27
 const closest_span: F32 = 4.5
 const widest_span: F32 = 120
 

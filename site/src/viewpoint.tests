@@ -9,7 +9,7 @@ test "a pan takes the ground along, and a zoom keeps it under the pointer" {
   eye.zoom(2, pointer)
   eye.follow(subject, 5)
   expect (eye.camera.to_window(eye.camera.project(subject)) - pointer).length() < 0.001
-  expect (eye.camera.span - 13).abs() < 0.001
+  expect (eye.camera.span - 13.5).abs() < 0.001
 }
 
 test "the camera can't be lost" {

@@ -81,5 +81,6 @@ pub fn World.scene(self) -> Scene {
   var penguins = @figures.map(figure => figure.pose_at(lag))
   penguins.retain(father => lens.can_see(father.at))
   penguins.sort_with((a, b) => a.at.y < b.at.y)
-  Scene { camera: lens, light: Light(@winter.season(), F32(@time), lens.aspect), penguins }
+  light = Light(@winter.season(), F32(@time), @winter.weather.wind.strength, lens.aspect)
+  Scene { camera: lens, light, penguins }
 }

@@ -5,8 +5,8 @@ import shading { Camera2d, Quad, Vec2, mix, vec2 }
 
 // A meter to the south is only this far down the picture, as if it were seen from above at a slant.
 pub const tilt: F32 = 0.62
-pub const horizon: F32 = -0.44
-const top: F32 = -0.63
+pub const horizon: F32 = -0.41
+pub const top: F32 = -0.6
 
 // Things look this much smaller for each picture's height that they stand behind the focus.
 const perspective: F32 = 0.5

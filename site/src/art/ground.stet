@@ -13,7 +13,13 @@ pub fn backdrop_at(point: Vec2, shade: F32, camera: Camera, light: Light, maps: 
   patch = maps.at(place + direction(noise(place * 3.1) * 9) * 0.12)
   snow = snow_at(place, point, shade, patch, light) * tint_of(patch, place)
   nearby = snow.mix(water_at(place, point, light), offshore(place))
-  nearby.mix(light.haze_at(point.x), smoothstep(horizon + 0.11, horizon - 0.01, point.y).powi(3))
+
+  // A storm veils the ground in drift, except in a lee.
+  veiled = nearby.mix(light.on_snow() * 1.2, light.storm * smoothstep(0.6, 0, patch.lee) * 0.2)
+  veiled.mix(
+    light.haze_at(point.x),
+    smoothstep(horizon + 0.11 + light.storm * 0.1, horizon - 0.01, point.y).powi(3),
+  )
 }
 
 // The sky, with a row of flat-topped icebergs that are frozen into the sea.
@@ -22,7 +28,8 @@ fn skyline_at(point: Vec2, camera: Camera, light: Light) -> Rgb {
   outline = noise(vec2(along, 3.5)) + noise(vec2(along * 9, 1.5)) * 0.06
   top = smoothstep(0.6, 0.63, outline) * (0.008 + noise(vec2(along * 0.8, 9.5)) * 0.016)
   facets = noise(vec2(along * 22, point.y * 60))
-  berg = (light.ambient * (0.6 + facets * 0.35)).mix(light.haze_at(point.x), 0.4)
+  berg =
+    (light.ambient * (0.6 + facets * 0.35)).mix(light.haze_at(point.x), 0.3 + light.storm * 0.45)
   light.sky_at(point).mix(berg, smoothstep(0, 0.0012, top - (horizon - point.y)))
 }
 

@@ -5,11 +5,13 @@ import shading { Rgb, Vec2, exp, noise, random, rgb, saturate, sin, smoothstep, 
 import ./camera { horizon }
 
 // `beam` comes from the sun or the moon, which is at `source` in the picture, and `ambient` comes
-// from the whole sky. `sunshine` and `night` run from 0.0 to 1.0, and `time` is in seconds.
+// from the whole sky. `sunshine`, `night` and `storm` run from 0.0 to 1.0, and `time` is in
+// seconds.
 pub data Light {
   time: F32,
   sunshine: F32,
   night: F32,
+  storm: F32,
   source: Vec2,
   beam: Rgb,
   ambient: Rgb,
@@ -18,7 +20,7 @@ pub data Light {
 }
 
 // `season` runs from 0.0 to 1.0 through the winter.
-pub fn Light.new(season: F32, time: F32, aspect: F32) -> Light {
+pub fn Light.new(season: F32, time: F32, wind_strength: F32, aspect: F32) -> Light {
   depth = min(season, 1 - season)
   (sunshine, night) = (smoothstep(0.2, 0.03, depth), smoothstep(0.17, 0.3, depth))
   height = 0.03 - 0.3 * min(depth, 0.2) + 0.14 * smoothstep(0.2, 0.45, depth)
@@ -26,6 +28,7 @@ pub fn Light.new(season: F32, time: F32, aspect: F32) -> Light {
     time,
     sunshine,
     night,
+    storm: smoothstep(0.3, 1.1, wind_strength),
     source: vec2((season - 0.5) * 0.6 * aspect, horizon - height),
     beam: rgb(0.5, 0.2, 0.22)
       .mix(rgb(1.15, 0.62, 0.26), sunshine)

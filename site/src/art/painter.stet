@@ -27,7 +27,7 @@ pub fn Painter.new(winter: Winter, scene: Scene) -> Painter {
     mapped_turn: winter.turn,
     painted_time: scene.light.time,
     flakes: spindrift.scatter(3600, scene.camera),
-    wisps: spindrift.scatter(420, scene.camera),
+    wisps: spindrift.scatter(900, scene.camera),
   }
 }
 
@@ -63,7 +63,7 @@ pub fn Painter.paint(edit self, canvas: HTMLCanvasElement, winter: Winter, scene
   })
 
   frame.render_to_screen(black, (edit pass) => pass.fill(pixel => {
-    vignette = 1.05 - (pixel.uv - 0.5).length_squared() * 0.55
+    vignette = 1.05 - (pixel.uv - 0.5).length_squared() * 0.85
     develop(picture.sample(pixel.uv).rgb() * vignette)
   }))
 }

@@ -75,5 +75,5 @@ pub fn Snow.wisp_color(self, uv: Vec2, light: Light) -> Rgba {
   across = uv.y * 2 - 1 + sin(uv.x * 7 + phase + @age * 5) * 0.3
   threads = noise(vec2(uv.x * 3 + phase, across * 6))
   shape = sin(uv.x * pi).powi(2) * smoothstep(0.7, 0, across.abs()) * threads
-  (light.on_snow() * 1.5).with_alpha(shape * @strength * 0.6)
+  (light.on_snow() * 1.9).with_alpha(shape * @strength * (0.25 + light.storm * 0.45))
 }

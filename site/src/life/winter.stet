@@ -4,6 +4,7 @@ import ../rules/bird { Exposure }
 import ../rules/colony { Colony }
 import ./arrival
 import ./company { Company }
+import ./loner { Loner }
 import ./meters
 import ./senses { Nature }
 import ./shelter { Shelter }
@@ -34,6 +35,7 @@ pub type Winter {
   pub readonly shelter: Shelter,
   pub readonly track: Track,
   pub weather: Weather,
+  pub readonly loner: Loner = Loner {},
   pub readonly turn: Int = 0,
   waves_begun: Int = 0,
 }
@@ -52,6 +54,8 @@ pub fn Winter.new(fathers: Size, seed: Int) -> Winter {
 // This runs from 0.0 to 1.0 through the winter.
 pub fn Winter.season(self) -> F32 { F32(@turn) / F32(days * turns_a_day) }
 
+pub fn Winter.day(self) -> Int { min(@turn / turns_a_day + 1, days) }
+
 pub fn Winter.play_turn(edit self) {
   @turn += 1
   @weather.pass(turn_seconds, @shelter.middle)
@@ -67,6 +71,7 @@ pub fn Winter.play_turn(edit self) {
   }
 
   @track.follow(@colony, @turn)
+  @loner.endure(@weather.wind, @day())
 }
 
 // Some cold bird who's well into the crowd on its windward side.

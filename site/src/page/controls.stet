@@ -2,6 +2,7 @@
 import shading { Vec2, vec2 }
 import extra/gestures { Motion }
 import widgets/shortcuts { Command }
+import ../art/camera
 import ../world { Request }
 
 pub table Tool | label: Str | hint: Str {
@@ -22,6 +23,9 @@ pub var tool = Tool.wind
 pub var pace = Pace.steady
 pub var drag: Drag? = none
 pub var shows_help = false
+
+// A tool's hint shows until it has been used.
+pub var shows_hint = true
 
 var pointers = gestures.Pointers()
 var listener = shortcuts.Listener()
@@ -44,6 +48,7 @@ pub fn press(event: PointerEvent) {
 // One pointer works the tool, and two move the camera whatever the tool is.
 pub fn move(event: PointerEvent) {
   motion = @pointers.move(event) else return
+  @shows_hint = false
   if motion.pointer_count > 1 or @tool == :look {
     @drag = none
     move_camera(motion, size_of(event))
@@ -80,7 +85,7 @@ fn move_camera(motion: Motion, size: Vec2) {
 
 pub type Order = use_tool(Tool) | set_pace(Pace) | toggle_pause | toggle_help | send(Request)
 
-const picture_middle = vec2(0.5, 0.63)
+const picture_middle = vec2(0.5, -camera.top)
 
 pub const commands: List<Command<Order>> = [
   Command {
@@ -106,7 +111,7 @@ pub fn press_key(event: KeyEvent) {
 
 pub fn obey(order: Order) {
   match order {
-    :use_tool(chosen) => @tool = chosen
+    :use_tool(chosen) => (@tool, @shows_hint) = (chosen, true)
     :set_pace(chosen) => @pace = chosen
     :toggle_pause => @pace = if @pace == :paused { :steady } else { :paused }
     :toggle_help => @shows_help = not @shows_help

@@ -17,7 +17,7 @@ table pace_icon(pace: Pace) -> icons.Drawing {
 
 pub view Toolbar() {
   <footer class="dock">
-    <p class="hint">{controls.tool.hint}</p>
+    if controls.shows_hint { <p class="hint">{controls.tool.hint}</p> }
     <div class="toolbar glass">
       <div class="segmented" role="group" aria-label="What a drag does">
         for tool in Tool.all {

@@ -1,0 +1,12 @@
+// An imaginary father who stands alone in the same wind, to show what the huddle is worth.
+import ../rules/bird { Bird, Senses }
+import ./senses
+import ./weather { Wind }
+
+// `last_day` is the latest on which he had any fat.
+pub data Loner { body: Bird = Bird(17_000_000, 50_000), last_day: Int = 1 }
+
+pub fn Loner.endure(edit self, wind: Wind, day: Int) {
+  if @body.fat > 0 { @last_day = day }
+  @body.live_a_turn(Senses { exposure: senses.exposure(0, wind.strength, 0), place: :in_the_open })
+}

@@ -1,0 +1,38 @@
+// The title, the day, the wind and the colony's figures, in the corners of the window.
+import icons { Icon }
+import ../art/camera { tilt }
+import ../life/winter { days }
+import ./report { Report, kilograms }
+
+pub view Masthead(news: Report) {
+  way = news.wind.downwind()
+  degrees = F64((way.y * tilt).atan2(way.x).to_degrees()).round()
+
+  <header class="masthead">
+    <div>
+      <h1>"One Coat for Everyone"</h1>
+      <p class="day">"Day {news.day} of {days}"</p>
+    </div>
+    <div class="wind glass">
+      <span class="vane" style.rotate="{degrees}deg"><Icon name={icons.arrow_right}/></span>
+      <p><b>{news.wind_force()}</b> <small>{news.wind_origin()}</small></p>
+    </div>
+  </header>
+}
+
+pub view Tally(news: Report) {
+  <dl class="tally glass">
+    <Row label="In the huddle" figure={news.standing.with_commas()}/>
+    <Row label="Walking around" figure={news.walking.with_commas()}/>
+    <Row label="Too hot" figure={news.overheated.with_commas()}/>
+    if news.spent > 0 {
+      <Row label="Out of fat" figure={news.spent.with_commas()}/>
+    }
+    <Row label="Average fat" figure={kilograms(news.mean_fat)}/>
+    <Row label="If he stood alone" figure={news.loners_fate()}/>
+  </dl>
+}
+
+view Row(label: Str, figure: Str) {
+  <div><dt>{label}</dt><dd>{figure}</dd></div>
+}

@@ -1,0 +1,60 @@
+// The figures and words that the page shows about a winter.
+import math { tau }
+import ../life/loner { Loner }
+import ../life/weather { Wind }
+import ../life/winter { Winter }
+
+// `mean_fat` is in milligrams, and is over the birds who have any left.
+pub data Report {
+  day: Int,
+  wind: Wind,
+  standing: Int,
+  walking: Int,
+  overheated: Int,
+  spent: Int,
+  mean_fat: Int,
+  loner: Loner,
+}
+
+pub fn Report.of(season: Winter) -> Report {
+  birds = season.colony.birds
+  spent = birds.count(father => father.doing == :spent)
+  Report {
+    day: season.day(),
+    wind: season.weather.wind,
+    standing: birds.count(father => father.doing.is_standing()),
+    walking: birds.count(father => father.doing == :walking_around),
+    overheated: birds.count(father => father.doing == :getting_out),
+    spent,
+    mean_fat: birds.sum(father => father.fat) / max(birds.size - spent, 1),
+    loner: season.loner,
+  }
+}
+
+pub fn kilograms(milligrams: Int) -> Text { "{(F64(milligrams) / 1e6).to_fixed(1)} kg" }
+
+pub fn Report.loners_fate(self) -> Text {
+  if @loner.body.fat > 0 { kilograms(@loner.body.fat) } else { "gone on day {@loner.last_day}" }
+}
+
+// The points that a wind comes from, as its angle goes round from blowing east.
+const origins: List<Text> = [
+  "west", "northwest", "north", "northeast", "east", "southeast", "south", "southwest",
+]
+
+pub fn Report.wind_origin(self) -> Text {
+  "from the {origins[(@wind.angle / tau * 8).round().to_int_clamped().floor_mod(8)]}"
+}
+
+pub fn Report.wind_force(self) -> Text {
+  speed = (@wind.strength * 24).round().to_int_clamped(0, 24) * 5
+  "{force_name(speed)}, {speed} km/h"
+}
+
+table force_name(kilometers_an_hour: Int) -> Str {
+  0..=9   => "Calm"
+  10..=39 => "Breeze"
+  40..=64 => "Wind"
+  65..=99 => "Gale"
+  else    => "Blizzard"
+}
