@@ -82,7 +82,7 @@ view Page() {
     } else if @latest is some(news) {
       <Masthead news={news}/>
       <Tally news={news}/>
-      <Toolbar/>
+      <Toolbar ice_blocks={news.ice_blocks}/>
     }
     if controls.shows_help { <Help/> }
     <tooltips.Tooltips/>

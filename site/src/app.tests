@@ -103,6 +103,20 @@ test "the days pass unless it's paused, and go on after the GPU is lost" {
     < mean(strip(tab, 440.0, 200.0), brightness)
 }
 
+test "a drag raises a ridge of blue ice, which can be leveled" {
+  set_time_limit(5m)
+  tab = open_world()
+  expect tab.is_disabled("Level the ice")
+  tab.click("Ice")
+  expect tab.texts(css(".hint")) == ["Draw across the snow to raise a ridge of ice."]
+  drag(tab, (390.0, 140.0), (460.0, 140.0))
+  skip(tab, 1s)
+  expect mean(strip(tab, 410.0, 136.0), color => color.g - color.r) > 25
+  tab.click("Level the ice")
+  wait(300ms)
+  expect mean(strip(tab, 410.0, 136.0), color => color.g - color.r) < 5
+}
+
 test "a browser with no GPU is told so" {
   tab = open_tab("/")
   expect tab.is_visible("This page needs WebGPU.")

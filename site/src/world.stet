@@ -2,8 +2,10 @@
 import shading { Vec2, vec2 }
 import ./art/camera { tilt }
 import ./art/figure { Figure }
+import ./art/ice { Block }
 import ./art/light { Light }
-import ./art/scene { Scene }
+import ./art/scene { Scene, Thing }
+import ./life/meters
 import ./life/weather { Wind }
 import ./life/winter { Winter, turn_seconds }
 import ./viewpoint { Viewpoint }
@@ -21,6 +23,8 @@ const blizzard_drag: F32 = 0.45
 pub type Request =
   | blow(from: Vec2, to: Vec2)
   | adjust_wind(turn: F32, stronger: F32)
+  | raise_ridge(from: Vec2, to: Vec2)
+  | level_ice
   | pan(by: Vec2)
   | zoom(scale: F32, at: Vec2)
   | show_huddle
@@ -29,6 +33,7 @@ pub type Request =
 pub type World {
   pub readonly winter: Winter,
   figures: List<Figure>,
+  blocks: List<Block> = [],
   eye: Viewpoint,
   unplayed: F32 = 0,
   time: F64 = 0.0,
@@ -50,6 +55,8 @@ pub fn World.grant(edit self, request: Request) {
   match request {
     :blow(from, to) => @winter.weather.hold(@wind_of(to - from))
     :adjust_wind(turn, stronger) => @winter.weather.adjust(turn, stronger)
+    :raise_ridge(from, to) => @raise_ridge(from, to)
+    :level_ice => @level_ice()
     :pan(by) => @eye.pan(by)
     :zoom(scale, at) => @eye.zoom(scale, at)
     :show_huddle => @eye.reset()
@@ -60,6 +67,19 @@ pub fn World.grant(edit self, request: Request) {
 fn World.wind_of(self, drag: Vec2) -> Wind {
   seen = drag * vec2(@eye.camera.aspect, 1)
   Wind { angle: (seen.y / tilt).atan2(seen.x), strength: seen.length() / blizzard_drag }
+}
+
+fn World.raise_ridge(edit self, from: Vec2, to: Vec2) {
+  start = @eye.camera.ground_under(from) else return
+  @winter.raise_ridge(start, @eye.camera.ground_under(to) else return)
+  for spot in @winter.colony.ice()[@blocks.size..] {
+    @blocks.push(Block(meters.of(spot), @blocks.size))
+  }
+}
+
+fn World.level_ice(edit self) {
+  @winter.level_ice()
+  @blocks.clear()
 }
 
 // The winter goes `pace` times as fast as the viewer's clock.
@@ -73,14 +93,14 @@ pub fn World.pass(edit self, seconds: F32, pace: F32) {
     for id, edit figure in @figures { figure.follow(@winter, id) }
   }
 
+  for edit block in @blocks { block.rise(seconds) }
   @eye.follow(@winter.shelter.middle, seconds)
 }
 
 pub fn World.scene(self) -> Scene {
-  (lens, lag) = (@eye.camera, 1 - @unplayed / turn_seconds)
-  var penguins = @figures.map(figure => figure.pose_at(lag))
-  penguins.retain(father => lens.can_see(father.at))
-  penguins.sort_with((a, b) => a.at.y < b.at.y)
-  light = Light(@winter.season(), F32(@time), @winter.weather.wind.strength, lens.aspect)
-  Scene { camera: lens, light, penguins }
+  lag = 1 - @unplayed / turn_seconds
+  var things = @blocks.map(block => Thing.block(block))
+  for figure in @figures { things.push(:father(figure.pose_at(lag))) }
+  light = Light(@winter.season(), F32(@time), @winter.weather.wind.strength, @eye.camera.aspect)
+  Scene(@eye.camera, light, things)
 }

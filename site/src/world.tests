@@ -24,6 +24,18 @@ test "the pace sets how many turns are played, but a long gap isn't made up" {
 }
 
 test "birds are drawn from north to south, so that near ones hide far ones" {
-  penguins = World(1, count: 50).scene().penguins
-  expect penguins.size == 50 and every k in 1..50 { penguins[k - 1].at.y <= penguins[k].at.y }
+  things = World(1, count: 50).scene().things
+  expect things.size == 50 and every k in 1..50 { things[k - 1].foot().y <= things[k].foot().y }
+}
+
+test "a ridge rises where it's drawn, but not in the sky" {
+  var world = World(1, count: 50)
+  world.grant(:raise_ridge(vec2(0.1, 0.1), vec2(0.9, 0.1)))
+  expect world.blocks.is_empty()
+  world.grant(:raise_ridge(vec2(0.2, 0.4), vec2(0.2, 0.8)))
+  lens = world.eye.camera
+  expect world.blocks.size == world.winter.colony.ice().size > 60
+  expect world.blocks.all(block => (lens.to_window(lens.project(block.at)).x - 0.2).abs() < 0.03)
+  world.grant(:level_ice)
+  expect world.blocks.is_empty() and world.winter.colony.ice().is_empty()
 }

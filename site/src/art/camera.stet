@@ -44,9 +44,15 @@ pub fn Camera.ground_at(self, point: Vec2) -> Vec2 {
   @focus + vec2(point.x * (1 + perspective * max(depth, -1)), -depth / tilt) * @span
 }
 
-// Whether something that stands here, and is up to two meters tall, could be in the picture.
+// The place under a point of the window, or none for the sky and the haze just below it.
+pub fn Camera.ground_under(self, uv: Vec2) -> Vec2? {
+  point = @from_window(uv)
+  if point.y > horizon + 0.02 { @ground_at(point) } else { none }
+}
+
+// Whether something that stands here, and is up to three meters tall, could be in the picture.
 pub fn Camera.can_see(self, place: Vec2) -> Bool {
-  (point, margin) = (@project(place), @scale_at(place) * 2)
+  (point, margin) = (@project(place), @scale_at(place) * 3)
   point.x.abs() < @aspect / 2 + margin and point.y < top + 1 + margin
 }
 

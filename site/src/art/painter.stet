@@ -2,15 +2,15 @@
 // the GPU is lost, a new one takes up the same winter.
 import browser
 import gpu
-import graphics { Frame, RenderPass, Texture }
+import graphics { Frame, Texture }
 import shading { black, transparent }
 import ../life/winter { Winter, turns_between_surveys }
+import ./camera { Camera }
 import ./ground
-import ./light { develop }
+import ./light { Light, develop }
 import ./maps { Maps }
-import ./penguin
-import ./scene { Scene }
-import ./shadows { Caster }
+import ./scene { Scene, Thing }
+import ./shadows
 import ./spindrift { Snow }
 
 pub type Painter {
@@ -35,7 +35,8 @@ pub fn Painter.paint(edit self, canvas: HTMLCanvasElement, winter: Winter, scene
   @catch_up(winter, scene)
   var frame = Frame.new(canvas)
   (maps, camera, light, rows) = (@maps, scene.camera, scene.light, F32(frame.height))
-  shade = draw_shadows(edit frame, scene)
+  things = gpu.Buffer.of(scene.things)
+  shade = draw_shadows(edit frame, things, camera, light)
   picture = frame.render_to_texture(frame.width, frame.height, transparent, (edit pass) => {
     pass.camera = camera.frame()
     pass.fill(
@@ -53,7 +54,12 @@ pub fn Painter.paint(edit self, canvas: HTMLCanvasElement, winter: Winter, scene
       wisp => wisp.wisp_quad(camera),
       (pixel, wisp) => wisp.wisp_color(pixel.uv, light),
     )
-    draw_standing(edit pass, scene, rows)
+    pass.draw_quads(
+      things,
+      :alpha,
+      thing => thing.quad(camera),
+      (pixel, thing) => thing.color_at(pixel.uv, 1 / (rows * camera.scale_at(thing.foot())), light),
+    )
     pass.draw_quads(
       @flakes,
       :alpha,
@@ -79,28 +85,20 @@ fn Painter.catch_up(edit self, winter: Winter, scene: Scene) {
 }
 
 // Shadows are soft, so half as many pixels each way will do. Where they cross, the darkest wins.
-fn draw_shadows(edit frame: Frame, scene: Scene) -> Texture {
-  (camera, light) = (scene.camera, scene.light)
+fn draw_shadows(
+  edit frame: Frame,
+  things: gpu.Buffer<Thing>,
+  camera: Camera,
+  light: Light,
+) -> Texture {
   (width, height) = (frame.width.ceil_div(2), frame.height.ceil_div(2))
-  casters = scene.penguins.map(father => Caster { at: father.at, height: father.height })
   frame.render_to_texture(width, height, transparent, format: :r8, (edit pass) => {
     pass.camera = camera.frame()
     pass.draw_quads(
-      gpu.Buffer.of(casters),
+      things,
       :max,
-      caster => caster.quad(camera, light),
+      thing => thing.caster().quad(camera, light),
       (pixel, _) => shadows.darkness_at(pixel.uv),
     )
   })
-}
-
-// `rows` is the picture's height in pixels.
-fn draw_standing(edit pass: RenderPass, scene: Scene, rows: F32) {
-  (camera, light) = (scene.camera, scene.light)
-  pass.draw_quads(
-    gpu.Buffer.of(scene.penguins),
-    :alpha,
-    father => penguin.card.quad(father.at, camera),
-    (pixel, father) => father.color_at(pixel.uv, 1 / (rows * camera.scale_at(father.at)), light),
-  )
 }

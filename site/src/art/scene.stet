@@ -1,7 +1,48 @@
 // What there is to see at one moment.
+import shading { Quad, Rgba, Vec2 }
 import ./camera { Camera }
+import ./ice { Block }
 import ./light { Light }
 import ./penguin { Penguin }
+import ./shadows { Caster }
 
-// `penguins` are in order from north to south.
-pub data Scene { camera: Camera, light: Light, penguins: List<Penguin> }
+// Anything that stands on the floe. These are drawn together, so that each can hide the others.
+pub type Thing = father(Penguin) | block(Block)
+
+// `things` are in order from north to south.
+pub data Scene { camera: Camera, light: Light, things: List<Thing> }
+
+pub fn Scene.new(lens: Camera, light: Light, take things: List<Thing>) -> Scene {
+  things.retain(thing => lens.can_see(thing.foot()))
+  things.sort_with((a, b) => a.foot().y < b.foot().y)
+  Scene { camera: lens, light, things }
+}
+
+pub fn Thing.foot(self) -> Vec2 {
+  match self {
+    :father(father) => father.at
+    :block(block) => block.at
+  }
+}
+
+pub fn Thing.caster(self) -> Caster {
+  match self {
+    :father(father) => Caster { at: father.at, height: father.height }
+    :block(block) => Caster { at: block.at, height: block.showing() }
+  }
+}
+
+pub fn Thing.quad(self, lens: Camera) -> Quad {
+  match self {
+    :father(father) => penguin.card.quad(father.at, lens)
+    :block(block) => ice.card.quad(block.at, lens)
+  }
+}
+
+// `blur` is the size of a pixel, in meters.
+pub fn Thing.color_at(self, uv: Vec2, blur: F32, light: Light) -> Rgba? {
+  match self {
+    :father(father) => father.color_at(uv, blur, light)
+    :block(block) => block.color_at(uv, blur, light)
+  }
+}

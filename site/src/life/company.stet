@@ -33,11 +33,11 @@ pub fn Company.new(colony: Colony, id: Size, nearby: [Int]) -> Company {
       push_y -= y * crowding * 10.0 / distance
     }
 
-    if theirs == :spent { continue }
     if distance < 0.45 { jostling += 1 }
     if theirs == :walking_around { continue }
     if distance < 0.52 { touching += 1 }
-    closeness = ((0.68 - distance) / 0.19).clamp(0.0, 1.0)
+    closeness =
+      ((0.68 - distance) / 0.19).clamp(0.0, 1.0) * (if theirs == :spent { 0.6 } else { 1.0 })
     cover += closeness / 5.5
     pull_x += x * closeness / distance
     pull_y += y * closeness / distance
@@ -53,7 +53,7 @@ pub fn Company.new(colony: Colony, id: Size, nearby: [Int]) -> Company {
 }
 
 // How many meters a bird likes to have between his middle and another's. Everyone makes room for a
-// bird who's too hot. The spent are only obstacles, and so is ice.
+// bird who's too hot. Ice counts as a bird who's spent.
 table elbow_room(mine: Doing, theirs: Doing) -> F64 {
   :walking_around | :walking_around => 0.62
   :walking_around | :spent          => 0.6

@@ -6,6 +6,7 @@ import ./arrival
 import ./company { Company }
 import ./loner { Loner }
 import ./meters
+import ./ridge
 import ./senses { Nature }
 import ./shelter { Shelter }
 import ./steering
@@ -22,6 +23,8 @@ const turns_a_day = 8 * turns_a_second
 
 pub const turns_between_surveys = 6
 const turns_between_waves = 56
+
+pub const most_ice = 4000
 
 // The huddle starts in the west, since the wind mostly drives it east.
 const starting_place = vec2(55, 100)
@@ -55,6 +58,14 @@ pub fn Winter.new(fathers: Size, seed: Int) -> Winter {
 pub fn Winter.season(self) -> F32 { F32(@turn) / F32(days * turns_a_day) }
 
 pub fn Winter.day(self) -> Int { min(@turn / turns_a_day + 1, days) }
+
+pub fn Winter.raise_ridge(edit self, from: Vec2, to: Vec2) {
+  for spot in ridge.spots_along(from, to) {
+    if @colony.ice().size < most_ice { _ = @colony.raise_ice(spot) }
+  }
+}
+
+pub fn Winter.level_ice(edit self) { @colony.level_ice() }
 
 pub fn Winter.play_turn(edit self) {
   @turn += 1

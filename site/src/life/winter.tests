@@ -81,3 +81,39 @@ test "a wave crosses the huddle at a steady pace, as one tiny step for each bird
 
   expect reached > 400 and 0.04 < carried / F32(reached) < 0.12
 }
+
+fn Winter.fat(self) -> Int { @colony.birds.sum(father => father.fat) }
+
+test "a ridge upwind saves fat, and lets the huddle rest" {
+  var open = Winter(300, 1), walled = Winter(300, 1)
+  walled.raise_ridge(starting_place + vec2(-6, -9), starting_place + vec2(-6, 9))
+  open.play_in(Wind { angle: 0, strength: 0.9 }, 30)
+  walled.play_in(Wind { angle: 0, strength: 0.9 }, 30)
+  expect walled.fat() > open.fat() + 300 * 200_000
+  expect walled.shelter.middle.x < open.shelter.middle.x - 2
+}
+
+test "a huddle flows round a ridge that's in its way, and never through it" {
+  var winter = Winter(300, 1)
+  wall = starting_place + vec2(6, 0)
+  winter.raise_ridge(wall + vec2(0, -5), wall + vec2(0, 5))
+  for _ in 0..70 {
+    before = winter.colony.floe.spots.map(meters.of)
+    winter.play_in(Wind { angle: 0, strength: 0.9 }, 1)
+    expect every id in 0..300 {
+      (before[id].x < wall.x) == (winter.place_of(id).x < wall.x)
+        or (before[id].y - wall.y).abs() > 4
+    }
+  }
+
+  expect winter.shelter.middle.x > wall.x + 1
+}
+
+test "there's a limit to the ice" {
+  var winter = Winter(10, 1)
+  for row in 0..12 {
+    winter.raise_ridge(vec2(-50, F32(row) * 3), vec2(1e9, F32(row) * 3))
+  }
+
+  expect winter.colony.ice().size == most_ice
+}

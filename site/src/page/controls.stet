@@ -7,6 +7,7 @@ import ../world { Request }
 
 pub table Tool | label: Str | hint: Str {
   wind         | "Wind"     | "Drag the way the wind should blow. The longer the drag, the harder it blows."
+  ice          | "Ice"      | "Draw across the snow to raise a ridge of ice."
   look         | "Look"     | "Drag to look around, and scroll or pinch to zoom."
 }
 
@@ -16,7 +17,7 @@ pub table Pace | label: Str | rate: F32 {
   fast         | "Hurry"    | 4
 }
 
-// A drag's ends are in pixels.
+// A drag of the wind, whose ends are in pixels.
 pub data Drag { from: Vec2, to: Vec2 }
 
 pub var tool = Tool.wind
@@ -55,10 +56,15 @@ pub fn move(event: PointerEvent) {
     return
   }
 
-  to = vec2(F32(motion.x), F32(motion.y))
-  from = @drag?.from else (to - vec2(F32(motion.dx), F32(motion.dy)))
-  @drag = Drag { from, to }
-  ask(:blow(from / size_of(event), to / size_of(event)))
+  (to, size) = (vec2(F32(motion.x), F32(motion.y)), size_of(event))
+  last = to - vec2(F32(motion.dx), F32(motion.dy))
+  if @tool == :ice {
+    ask(:raise_ridge(last / size, to / size))
+  } else {
+    from = @drag?.from else last
+    @drag = Drag { from, to }
+    ask(:blow(from / size, to / size))
+  }
 }
 
 pub fn lift(event: PointerEvent) {
@@ -97,6 +103,7 @@ pub const commands: List<Command<Order>> = [
   Command { id: :send(:adjust_wind(0, 0.2)), label: "Blow harder", keys: "up" },
   Command { id: :send(:adjust_wind(0, -0.2)), label: "Blow more gently", keys: "down" },
   Command { id: :use_tool(:wind), label: "Drag to blow", keys: "w" },
+  Command { id: :use_tool(:ice), label: "Drag to raise ice", keys: "i" },
   Command { id: :use_tool(:look), label: "Drag to look around", keys: "l" },
   Command { id: :send(:zoom(1.5, picture_middle)), label: "Zoom in", keys: "plus" },
   Command { id: :send(:zoom(1 / 1.5, picture_middle)), label: "Zoom out", keys: "-" },

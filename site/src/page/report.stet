@@ -14,6 +14,7 @@ pub data Report {
   spent: Int,
   mean_fat: Int,
   loner: Loner,
+  ice_blocks: Int,
 }
 
 pub fn Report.of(season: Winter) -> Report {
@@ -28,6 +29,7 @@ pub fn Report.of(season: Winter) -> Report {
     spent,
     mean_fat: birds.sum(father => father.fat) / max(birds.size - spent, 1),
     loner: season.loner,
+    ice_blocks: season.colony.ice().size,
   }
 }
 

@@ -2,10 +2,12 @@
 import icons { Icon }
 import widgets/dialog
 import widgets/shortcuts
+import ../life/winter { most_ice }
 import ./controls { Drag, Pace, Tool }
 
 table tool_icon(tool: Tool) -> icons.Drawing {
   :wind => icons.wind
+  :ice  => icons.mountain
   :look => icons.move
 }
 
@@ -15,9 +17,13 @@ table pace_icon(pace: Pace) -> icons.Drawing {
   :fast   => icons.fast_forward
 }
 
-pub view Toolbar() {
+pub view Toolbar(ice_blocks: Int) {
   <footer class="dock">
-    if controls.shows_hint { <p class="hint">{controls.tool.hint}</p> }
+    if controls.tool == :ice and ice_blocks >= most_ice {
+      <p class="hint">"That's all the ice there is. Level it to raise more."</p>
+    } else if controls.shows_hint {
+      <p class="hint">{controls.tool.hint}</p>
+    }
     <div class="toolbar glass">
       <div class="segmented" role="group" aria-label="What a drag does">
         for tool in Tool.all {
@@ -26,6 +32,12 @@ pub view Toolbar() {
           </button>
         }
       </div>
+      <IconButton
+        label="Level the ice"
+        icon={icons.eraser}
+        disabled={ice_blocks == 0}
+        on.click={controls.ask(:level_ice)}
+      />
       <div class="segmented" role="group" aria-label="Pace">
         for pace in Pace.all {
           <IconButton
