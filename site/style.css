@@ -36,10 +36,17 @@ canvas[data-tool="look"] { cursor: grab; }
 .wind p { display: grid; line-height: 1.25; }
 .vane { display: grid; place-items: center; width: 2rem; height: 2rem; border: 1px solid rgb(255 255 255 / 0.3); border-radius: 50%; color: #f2c260; }
 
-.tally { position: fixed; left: 0.75rem; bottom: 0.75rem; display: block; min-width: 13rem; margin: 0; padding: 0.6rem 0.85rem; font-size: 0.82rem; pointer-events: none; }
-.tally div { display: flex; justify-content: space-between; gap: 1rem; }
-.tally dt { color: #b9c3e4; font-weight: 400; }
-.tally dd { margin: 0; }
+.tally, .father { position: fixed; left: 0.75rem; bottom: 0.75rem; display: block; min-width: 13rem; margin: 0; padding: 0.6rem 0.85rem; font-size: 0.82rem; pointer-events: none; }
+.tally div, .father dl div { display: flex; justify-content: space-between; gap: 1rem; }
+.tally dt, .father dt { color: #b9c3e4; font-weight: 400; }
+.tally dd, .father dd, .father h2, .father p { margin: 0; }
+.father h2 { font-size: 1.1rem; font-weight: 500; }
+.father dl { display: block; margin: 0 0 0.5rem; }
+.father button { width: 100%; background: rgb(255 255 255 / 0.12); pointer-events: auto; }
+.doing { color: #f2c260; }
+
+.thermometer { position: relative; height: 5px; margin: 0.55rem 0; border-radius: 3px; background: linear-gradient(to right, #2a56e8, #62c8f0 35%, #f4e9c4 50%, #f7a325 75%, #ee3d1c); }
+.thermometer span { position: absolute; top: -3px; width: 11px; height: 11px; translate: -50%; border: 2px solid #0e142c; border-radius: 50%; background: white; }
 
 
 /* Only the buttons take the pointer, so a drag can begin anywhere else. */
@@ -73,11 +80,13 @@ canvas[data-tool="look"] { cursor: grab; }
   pointer-events: none;
 }
 
-@media (max-width: 1050px) and (min-height: 500px) {
-  .tally { top: 4.5rem; bottom: auto; }
+@media (max-width: 1050px) {
+  .tally, .father { top: 4.5rem; bottom: auto; }
 }
 
 @media (max-height: 499px) {
-  .dock { justify-items: end; }
-  .tally { min-width: 0; font-size: 0.7rem; }
+  .tally, .father { min-width: 0; font-size: 0.7rem; }
 }
+
+dialog { background: #141c3a; }
+dialog p { color: #d5dcf5; }

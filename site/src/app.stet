@@ -5,7 +5,7 @@ import graphics
 import widgets/tooltips
 import ./art/painter { Painter }
 import ./page/controls
-import ./page/panels { Masthead, Tally }
+import ./page/panels { Father, Masthead, Tally }
 import ./page/report { Report }
 import ./page/toolbar { Help, Toolbar, WindArrow }
 import ./world { World }
@@ -57,7 +57,7 @@ task play {
       last_frame = now
       painter.paint(canvas, world.winter, world.scene())
       if now - reported_at >= milliseconds_between_reports {
-        (@latest, reported_at) = (Report.of(world.winter), now)
+        (@latest, reported_at) = (Report.of(world.winter, followed: world.followed), now)
       }
     }
   }
@@ -81,7 +81,11 @@ view Page() {
       <p class="notice glass">"This page needs WebGPU."</p>
     } else if @latest is some(news) {
       <Masthead news={news}/>
-      <Tally news={news}/>
+      if news.portrait is some(portrait) {
+        <Father portrait={portrait}/>
+      } else {
+        <Tally news={news}/>
+      }
       <Toolbar ice_blocks={news.ice_blocks}/>
     }
     if controls.shows_help { <Help/> }

@@ -117,6 +117,24 @@ test "a drag raises a ridge of blue ice, which can be leveled" {
   expect mean(strip(tab, 410.0, 136.0), color => color.g - color.r) < 5
 }
 
+test "a tapped bird is pinned and described, with his own egg" {
+  set_time_limit(5m)
+  tab = open_world()
+  tab.click("Pause")
+  tab.point_at(css("canvas"), 240.0, 170.0)
+  tab.pointer_down()
+  tab.pointer_up()
+  skip(tab, 2s)
+  number = tab.texts(css(".father h2"))[0].strip_prefix("Father ") else panic("he has no name")
+  expect tab.texts(css(".father dt")) == ["Feeling", "Fat", "On his feet"]
+  expect tab.texts(css(".father dd"))[2] == "egg {number}"
+  pin = tab.color_at(css("canvas"), 240.0, 139.0)
+  expect pin.r > 245 and pin.g < 200 and pin.b < 90
+  tab.click("Back to the huddle")
+  skip(tab, 1s)
+  expect tab.count(css(".father")) == 0 and tab.count(css(".tally")) == 1
+}
+
 test "a browser with no GPU is told so" {
   tab = open_tab("/")
   expect tab.is_visible("This page needs WebGPU.")

@@ -5,7 +5,8 @@ import ./life/meters { floe_side }
 
 // These are meters of height in a landscape window.
 const usual_span: F32 = 27
-const closest_span: F32 = 4.5
+const portrait_span: F32 = 10
+const closest_span: F32 = 4
 const widest_span: F32 = 120
 
 // `offset` is how far the viewer has moved the camera from its subject.
@@ -48,3 +49,7 @@ pub fn Viewpoint.zoom(edit self, scale: F32, at: Vec2) {
 }
 
 pub fn Viewpoint.reset(edit self) { (@span, @offset) = (usual_span, Vec2.zero()) }
+
+pub fn Viewpoint.close_in(edit self) {
+  (@span, @offset) = (min(@span, portrait_span / widening(@camera.aspect)), Vec2.zero())
+}

@@ -27,6 +27,8 @@ pub type Request =
   | level_ice
   | pan(by: Vec2)
   | zoom(scale: F32, at: Vec2)
+  | follow(at: Vec2)
+  | follow_a_walker
   | show_huddle
 
 // `unplayed` is the seconds that have passed since the last turn, and `time` is all that have.
@@ -35,6 +37,7 @@ pub type World {
   figures: List<Figure>,
   blocks: List<Block> = [],
   eye: Viewpoint,
+  pub readonly followed: Size? = none,
   unplayed: F32 = 0,
   time: F64 = 0.0,
 }
@@ -58,8 +61,11 @@ pub fn World.grant(edit self, request: Request) {
     :raise_ridge(from, to) => @raise_ridge(from, to)
     :level_ice => @level_ice()
     :pan(by) => @eye.pan(by)
-    :zoom(scale, at) => @eye.zoom(scale, at)
-    :show_huddle => @eye.reset()
+    :zoom(scale, at) =>
+      @eye.zoom(scale, if @followed is none { at } else { camera.focus_in_window })
+    :follow(at) => if @bird_at(at) is some(id) { @follow(id) }
+    :follow_a_walker => @follow(@next_walker())
+    :show_huddle => @show_huddle()
   }
 }
 
@@ -82,6 +88,39 @@ fn World.level_ice(edit self) {
   @blocks.clear()
 }
 
+// The bird whose shoulders are nearest to a point of the window, if any is within a finger's width.
+fn World.bird_at(self, uv: Vec2) -> Size? {
+  lens = @eye.camera
+  var nearest: Size? = none, least = 0.025 + 0.5 / lens.span
+  for id, figure in @figures {
+    shoulders = lens.project(figure.pose.at) - vec2(0, 0.65 * lens.scale_at(figure.pose.at))
+    distance = (shoulders - lens.from_window(uv)).length()
+    if distance < least { (nearest, least) = (id, distance) }
+  }
+
+  nearest
+}
+
+// The first walker after the bird who's followed now, or just the next bird if nobody's walking.
+fn World.next_walker(self) -> Size {
+  (birds, first) = (@winter.colony.birds, @followed.map(id => id + 1) else 0)
+  for id in first..first + birds.size {
+    if birds[id % birds.size].doing == :walking_around { return id % birds.size }
+  }
+
+  first % birds.size
+}
+
+fn World.follow(edit self, id: Size) {
+  @followed = id
+  @eye.close_in()
+}
+
+fn World.show_huddle(edit self) {
+  @followed = none
+  @eye.reset()
+}
+
 // The winter goes `pace` times as fast as the viewer's clock.
 pub fn World.pass(edit self, seconds: F32, pace: F32) {
   played = min(seconds * pace, most_seconds_at_once)
@@ -94,13 +133,23 @@ pub fn World.pass(edit self, seconds: F32, pace: F32) {
   }
 
   for edit block in @blocks { block.rise(seconds) }
-  @eye.follow(@winter.shelter.middle, seconds)
+  @eye.follow(@pinned() else @winter.shelter.middle, seconds)
 }
 
+// The share of the last turn that has still to be shown.
+fn World.lag(self) -> F32 { 1 - @unplayed / turn_seconds }
+
+fn World.pinned(self) -> Vec2? { @followed.map(id => @figures[id].pose_at(@lag()).at) }
+
 pub fn World.scene(self) -> Scene {
-  lag = 1 - @unplayed / turn_seconds
   var things = @blocks.map(block => Thing.block(block))
-  for figure in @figures { things.push(:father(figure.pose_at(lag))) }
+  for figure in @figures { things.push(:father(figure.pose_at(@lag()))) }
+  for kept in @winter.colony.eggs {
+    if @figures[kept.father].egg_at(meters.of(kept.at), @lag()) is some(egg) {
+      things.push(:egg(egg))
+    }
+  }
+
   light = Light(@winter.season(), F32(@time), @winter.weather.wind.strength, @eye.camera.aspect)
-  Scene(@eye.camera, light, things)
+  Scene(@eye.camera, light, things, @pinned())
 }

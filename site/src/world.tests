@@ -25,7 +25,8 @@ test "the pace sets how many turns are played, but a long gap isn't made up" {
 
 test "birds are drawn from north to south, so that near ones hide far ones" {
   things = World(1, count: 50).scene().things
-  expect things.size == 50 and every k in 1..50 { things[k - 1].foot().y <= things[k].foot().y }
+  expect things.count(thing => thing is :father(_)) == 50
+  expect every k in 1..things.size { things[k - 1].foot().y <= things[k].foot().y }
 }
 
 test "a ridge rises where it's drawn, but not in the sky" {
@@ -38,4 +39,30 @@ test "a ridge rises where it's drawn, but not in the sky" {
   expect world.blocks.all(block => (lens.to_window(lens.project(block.at)).x - 0.2).abs() < 0.03)
   world.grant(:level_ice)
   expect world.blocks.is_empty() and world.winter.colony.ice().is_empty()
+}
+
+test "a tap on a bird follows him, and a tap on the snow follows nobody" {
+  var world = World(1, count: 50)
+  world.grant(:follow(vec2(0.1, 0.9)))
+  expect world.followed is none
+  (lens, foot) = (world.eye.camera, world.figures[33].pose.at)
+  world.grant(:follow(lens.to_window(lens.project(foot) - vec2(0, 0.65 / lens.span))))
+  world.run_for(5)
+  expect world.followed == 33
+    and (world.eye.camera.focus - world.figures[33].pose.at).length() < 0.5
+  world.grant(:show_huddle)
+  expect world.scene().pinned is none
+}
+
+test "every egg that's drawn is on some father's toes" {
+  var world = World(1, count: 200)
+  world.run_for(10)
+  things = world.scene().things
+  eggs = things.filter(thing => thing is :egg(_))
+  expect eggs.size > 10
+  expect eggs.all(
+    egg => things.any(
+      thing => thing is :father(father) and (father.at - egg.foot()).length() < 0.17
+    )
+  )
 }

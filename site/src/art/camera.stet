@@ -6,7 +6,8 @@ import shading { Camera2d, Quad, Vec2, mix, vec2 }
 // A meter to the south is only this far down the picture, as if it were seen from above at a slant.
 pub const tilt: F32 = 0.62
 pub const horizon: F32 = -0.41
-pub const top: F32 = -0.6
+const top: F32 = -0.6
+pub const focus_in_window = vec2(0.5, -top)
 
 // Things look this much smaller for each picture's height that they stand behind the focus.
 const perspective: F32 = 0.5

@@ -1,8 +1,9 @@
 // How a bird carries himself. This follows what he does, a little behind, and never affects it.
-import shading { Vec2, direction, mix, random, saturate, sin, smoothstep }
+import shading { Vec2, direction, mix, random, saturate, sin, smoothstep, vec2 }
 import ../life/meters
 import ../life/winter { Winter }
 import ../rules/bird { Doing, most_warmth }
+import ./egg { Egg }
 import ./penguin { Penguin }
 
 // `gait` is the angle that he has reached in his waddle, and `sway` is how far that rocks him.
@@ -66,4 +67,11 @@ fn Figure.turn_toward(edit self, way: Vec2, haste: F32) {
 // His pose between two turns, when the share `lag` of the last one has still to be shown.
 pub fn Figure.pose_at(self, lag: F32) -> Penguin {
   Penguin { ..@pose, at: @pose.at - @stride * lag, lean: sin(@gait - gait_a_turn * lag) * @sway }
+}
+
+// An egg that's kept at this place is drawn on his toes. It's none if he, or the crowd, would hide
+// it.
+pub fn Figure.egg_at(self, place: Vec2, lag: F32) -> Egg? {
+  if @pose.facing.y < -0.1 or @pose.crowding > 0.9 { return none }
+  Egg { at: place - @stride * lag + @pose.facing * vec2(0.15, 0.03) + vec2(0, 0.01) }
 }

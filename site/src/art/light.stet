@@ -53,6 +53,10 @@ pub fn Light.shadow(self) -> Vec2 {
 // The color of snow that's in the air.
 pub fn Light.on_snow(self) -> Rgb { @ambient + @beam * 0.8 }
 
+// The light on the side of a bird that we see. It's brighter at night than it should be, so that
+// his markings still show.
+pub fn Light.on_birds(self) -> Rgb { @ambient * (1 + @night * 0.5) + @beam * 0.35 + @night * 0.07 }
+
 // The color of the air along the horizon, which glows near the sun.
 pub fn Light.haze_at(self, x: F32) -> Rgb {
   @haze + @beam * (0.9 * exp(-(x - @source.x).abs() * 2.6))

@@ -9,6 +9,7 @@ import ./camera { Camera }
 import ./ground
 import ./light { Light, develop }
 import ./maps { Maps }
+import ./pin
 import ./scene { Scene, Thing }
 import ./shadows
 import ./spindrift { Snow }
@@ -66,6 +67,14 @@ pub fn Painter.paint(edit self, canvas: HTMLCanvasElement, winter: Winter, scene
       flake => flake.flake_quad(camera),
       (pixel, flake) => flake.flake_color(pixel.uv, light),
     )
+    if scene.pinned is some(pinned) {
+      pass.draw_quads(
+        gpu.Buffer.of([pinned]),
+        :alpha,
+        foot => pin.quad(foot, camera),
+        (pixel, _) => pin.color_at(pixel.uv),
+      )
+    }
   })
 
   frame.render_to_screen(black, (edit pass) => pass.fill(pixel => {

@@ -81,8 +81,9 @@ fn Penguin.outward_at(self, point: Vec2) -> Vec2 {
 fn Penguin.plumage_at(self, point: Vec2, blur: F32) -> Rgb {
   (frontness, below_head) = (@outward_at(point).dot(@facing), @head().y - point.y)
   soft = min(blur * 4, 0.3) + 0.02
-  rime = @frost * smoothstep(0.25, 0.8, noise(point * 24 + @height * 900) * 0.5 + point.y * 0.6)
-  back = slate.mix(rgb(0.6, 0.68, 0.8), rime * 0.7).mix(ink, smoothstep(-0.15, 0.2, frontness))
+  rime = @frost
+    * smoothstep(0.3, 0.75, noise(point * vec2(60, 30) + @height * 900) * 0.25 + point.y * 0.7)
+  back = slate.mix(rgb(0.6, 0.68, 0.8), rime * 0.6).mix(ink, smoothstep(-0.15, 0.2, frontness))
   front = ivory.mix(gold, smoothstep(0.32, 0.05, below_head) * 0.45)
   body = back.mix(front, cover(0.3 - frontness, soft))
   hooded = body.mix(ink, cover((point - @head()).length() - 0.105, blur + 0.01))
@@ -104,10 +105,7 @@ fn Penguin.lit(self, feathers: Rgb, point: Vec2, trunk: F32, light: Light) -> Rg
   sunward = saturate(0.5 - @outward_at(point).x * light.shadow().normalize_or_zero().x * 0.8)
   rim = smoothstep(-0.05, 0, trunk) * sunward * saturate(point.y * 1.3) * cover(trunk, 0.02)
   roundness = 0.6 + 0.4 * @outward_at(point).y
-  fill = (
-    light.ambient * (1 + light.night * 0.5) + light.beam * (0.35 + sunward * 0.8)
-      + light.night * 0.07
-  ) * roundness
+  fill = (light.on_birds() + light.beam * (sunward * 0.8)) * roundness
   (feathers * fill + light.beam * (rim * (0.3 + light.night * 0.4))) * openness
     + @ember_at(point, feathers)
 }

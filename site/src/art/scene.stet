@@ -1,26 +1,28 @@
 // What there is to see at one moment.
 import shading { Quad, Rgba, Vec2 }
 import ./camera { Camera }
+import ./egg { Egg }
 import ./ice { Block }
 import ./light { Light }
 import ./penguin { Penguin }
 import ./shadows { Caster }
 
 // Anything that stands on the floe. These are drawn together, so that each can hide the others.
-pub type Thing = father(Penguin) | block(Block)
+pub type Thing = father(Penguin) | egg(Egg) | block(Block)
 
-// `things` are in order from north to south.
-pub data Scene { camera: Camera, light: Light, things: List<Thing> }
+// `things` are in order from north to south, and `pinned` is where the followed bird stands.
+pub data Scene { camera: Camera, light: Light, things: List<Thing>, pinned: Vec2? }
 
-pub fn Scene.new(lens: Camera, light: Light, take things: List<Thing>) -> Scene {
+pub fn Scene.new(lens: Camera, light: Light, take things: List<Thing>, pinned: Vec2?) -> Scene {
   things.retain(thing => lens.can_see(thing.foot()))
   things.sort_with((a, b) => a.foot().y < b.foot().y)
-  Scene { camera: lens, light, things }
+  Scene { camera: lens, light, things, pinned }
 }
 
 pub fn Thing.foot(self) -> Vec2 {
   match self {
     :father(father) => father.at
+    :egg(laid) => laid.at
     :block(block) => block.at
   }
 }
@@ -28,6 +30,7 @@ pub fn Thing.foot(self) -> Vec2 {
 pub fn Thing.caster(self) -> Caster {
   match self {
     :father(father) => Caster { at: father.at, height: father.height }
+    :egg(laid) => Caster { at: laid.at, height: 0.1 }
     :block(block) => Caster { at: block.at, height: block.showing() }
   }
 }
@@ -35,6 +38,7 @@ pub fn Thing.caster(self) -> Caster {
 pub fn Thing.quad(self, lens: Camera) -> Quad {
   match self {
     :father(father) => penguin.card.quad(father.at, lens)
+    :egg(laid) => egg.card.quad(laid.at, lens)
     :block(block) => ice.card.quad(block.at, lens)
   }
 }
@@ -43,6 +47,7 @@ pub fn Thing.quad(self, lens: Camera) -> Quad {
 pub fn Thing.color_at(self, uv: Vec2, blur: F32, light: Light) -> Rgba? {
   match self {
     :father(father) => father.color_at(uv, blur, light)
+    :egg(laid) => laid.color_at(uv, blur, light)
     :block(block) => block.color_at(uv, blur, light)
   }
 }

@@ -2,11 +2,11 @@
 import shading { Vec2, vec2 }
 import extra/gestures { Motion }
 import widgets/shortcuts { Command }
-import ../art/camera
+import ../art/camera { focus_in_window }
 import ../world { Request }
 
 pub table Tool | label: Str | hint: Str {
-  wind         | "Wind"     | "Drag the way the wind should blow. The longer the drag, the harder it blows."
+  wind         | "Wind"     | "Drag to swing the wind. A longer drag blows harder. Tap a bird to follow him."
   ice          | "Ice"      | "Draw across the snow to raise a ridge of ice."
   look         | "Look"     | "Drag to look around, and scroll or pinch to zoom."
 }
@@ -69,7 +69,9 @@ pub fn move(event: PointerEvent) {
 
 pub fn lift(event: PointerEvent) {
   @drag = none
-  @pointers.lift(event)
+  if @pointers.lift(event) {
+    ask(:follow(vec2(F32(event.x), F32(event.y)) / size_of(event)))
+  }
 }
 
 pub fn cancel(event: PointerEvent) {
@@ -91,8 +93,6 @@ fn move_camera(motion: Motion, size: Vec2) {
 
 pub type Order = use_tool(Tool) | set_pace(Pace) | toggle_pause | toggle_help | send(Request)
 
-const picture_middle = vec2(0.5, -camera.top)
-
 pub const commands: List<Command<Order>> = [
   Command {
     id: :send(:adjust_wind(-0.4, 0)),
@@ -105,8 +105,9 @@ pub const commands: List<Command<Order>> = [
   Command { id: :use_tool(:wind), label: "Drag to blow", keys: "w" },
   Command { id: :use_tool(:ice), label: "Drag to raise ice", keys: "i" },
   Command { id: :use_tool(:look), label: "Drag to look around", keys: "l" },
-  Command { id: :send(:zoom(1.5, picture_middle)), label: "Zoom in", keys: "plus" },
-  Command { id: :send(:zoom(1 / 1.5, picture_middle)), label: "Zoom out", keys: "-" },
+  Command { id: :send(:zoom(1.5, focus_in_window)), label: "Zoom in", keys: "plus" },
+  Command { id: :send(:zoom(1 / 1.5, focus_in_window)), label: "Zoom out", keys: "-" },
+  Command { id: :send(:follow_a_walker), label: "Follow a walker", keys: "f" },
   Command { id: :send(:show_huddle), label: "Show the huddle", keys: "escape" },
   Command { id: :toggle_pause, label: "Pause or play", keys: "p" },
   Command { id: :toggle_help, label: "Help", keys: "?" },

@@ -2,7 +2,9 @@
 import icons { Icon }
 import ../art/camera { tilt }
 import ../life/winter { days }
-import ./report { Report, kilograms }
+import ../rules/bird { feeling_at, most_warmth }
+import ./controls
+import ./report { Portrait, Report, describe, kilograms }
 
 pub view Masthead(news: Report) {
   way = news.wind.downwind()
@@ -31,6 +33,22 @@ pub view Tally(news: Report) {
     <Row label="Average fat" figure={kilograms(news.mean_fat)}/>
     <Row label="If he stood alone" figure={news.loners_fate()}/>
   </dl>
+}
+
+pub view Father(portrait: Portrait) {
+  father = portrait.father
+
+  <section class="father glass" aria-label="The bird that you're following">
+    <h2>"Father {portrait.number.with_commas()}"</h2>
+    <p class="doing">{describe(father.doing)}</p>
+    <div class="thermometer"><span style.left="{father.warmth * 100 / most_warmth}%"></span></div>
+    <dl>
+      <Row label="Feeling" figure={feeling_at(father.warmth).name}/>
+      <Row label="Fat" figure={kilograms(father.fat)}/>
+      <Row label="On his feet" figure="egg {portrait.egg_number.with_commas()}"/>
+    </dl>
+    <button class="small" on.click={controls.ask(:show_huddle)}>"Back to the huddle"</button>
+  </section>
 }
 
 view Row(label: Str, figure: Str) {

@@ -3,6 +3,7 @@ import math { tau }
 import ../life/loner { Loner }
 import ../life/weather { Wind }
 import ../life/winter { Winter }
+import ../rules/bird { Bird, Doing }
 
 // `mean_fat` is in milligrams, and is over the birds who have any left.
 pub data Report {
@@ -15,9 +16,19 @@ pub data Report {
   mean_fat: Int,
   loner: Loner,
   ice_blocks: Int,
+  portrait: Portrait?,
 }
 
-pub fn Report.of(season: Winter) -> Report {
+// The bird who's being followed. People count him and his egg from 1.
+pub data Portrait { number: Int, egg_number: Int, father: Bird }
+
+fn Portrait.of(season: Winter, id: Size) -> Portrait {
+  egg = season.colony.eggs.find_where(egg => egg.at == season.colony.floe.spots[id])
+    else panic("every father has an egg on his feet")
+  Portrait { number: id + 1, egg_number: egg + 1, father: season.colony.birds[id] }
+}
+
+pub fn Report.of(season: Winter, followed: Size? = none) -> Report {
   birds = season.colony.birds
   spent = birds.count(father => father.doing == :spent)
   Report {
@@ -30,6 +41,7 @@ pub fn Report.of(season: Winter) -> Report {
     mean_fat: birds.sum(father => father.fat) / max(birds.size - spent, 1),
     loner: season.loner,
     ice_blocks: season.colony.ice().size,
+    portrait: followed.map(id => Portrait.of(season, id)),
   }
 }
 
@@ -59,4 +71,13 @@ table force_name(kilometers_an_hour: Int) -> Str {
   40..=64 => "Wind"
   65..=99 => "Gale"
   else    => "Blizzard"
+}
+
+pub table describe(doing: Doing) -> Str {
+  :holding          => "Holding still"
+  :shuffling_closer => "Shuffling closer"
+  :walking_around   => "Walking around to the lee"
+  :getting_out      => "Trying to get out"
+  :giving_way       => "Making room for a neighbor"
+  :spent            => "Out of fat, and still"
 }
