@@ -14,7 +14,7 @@ pub fn gather(count: Size, middle: Vec2, seed: Int) -> Colony {
     jitter = vec2(F32(dice.float()) - 0.5, F32(dice.float()) - 0.5) * 0.07
     depth = max(1 - offset.length() / radius_of(count), 0)
     warmth = (15_000 + depth.sqrt() * 45_000).to_int_clamped(0, 60_000) + dice.below(32_000)
-    fat = dice.between(15_000_000, 19_000_000)
+    fat = dice.between(14_000_000, 20_000_000)
     meters.to_spot(middle + offset + jitter).map(spot => (spot, Bird(fat, warmth)))
   })
 

@@ -8,12 +8,12 @@ import ./weather { Wind }
 // A bird gives way to a push that's harder than this.
 const tolerated_push: F32 = 0.07
 
-// How birds differ, from 0.0 to 1.0. One with a thick `coat` is the first to overheat. `fussiness`
-// is how squarely he wants to be behind the huddle, which spreads the walkers along its back.
-pub data Nature { coat: F32, fussiness: F32 }
+// How birds differ, from 0.0 to 1.0. One with a thick `coat` is the first to overheat. `lane` is
+// how far to the side of the huddle's back he'll settle, which spreads the walkers across it.
+pub data Nature { coat: F32, lane: F32 }
 
 pub fn Nature.of(id: Size) -> Nature {
-  Nature { coat: random(2 * id).powi(12), fussiness: 0.995 - random(2 * id + 1).powi(3) * 0.65 }
+  Nature { coat: random(2 * id).powi(12), lane: random(2 * id + 1).pow(1.25) * 0.95 }
 }
 
 // `gust` is the strength of the wind that reaches him.
@@ -36,13 +36,18 @@ pub fn at(place: Vec2, company: Company, shelter: Shelter, wind: Wind, nature: N
 }
 
 pub fn Nature.is_far_enough_round(self, place: Vec2, shelter: Shelter) -> Bool {
-  (place - shelter.middle).normalize_or_zero().dot(shelter.downwind) >= @fussiness
+  offset = place - shelter.middle
+  offset.dot(shelter.back) > shelter.radius * 0.1
+    and offset.cross(shelter.back).abs() < shelter.radius * @lane + 0.3
 }
 
 // A place where the huddle's mass is thin is a spur, and a bird who stayed there would only make it
 // grow. Walking on from those is what keeps the huddle round.
 fn place_of(company: Company, gust: F32, mass: F32, is_behind: Bool) -> Place {
-  if company.cover > 0.85 or company.jostling >= 5 { return :tucked_in }
+  if company.cover > 0.85 or (company.jostling >= 5 and (is_behind or mass > 0.6)) {
+    return :tucked_in
+  }
+
   if company.touching >= 2 and is_behind and mass > 0.5 { return :near_a_gap }
   if company.cover < 0.78 and (gust > 0.13 or mass < 0.42) { :in_the_open } else { :on_the_way }
 }

@@ -1,5 +1,5 @@
 // Where the crowd is, and where it and the ice keep the wind off.
-import shading { Vec2, mix, saturate }
+import shading { Vec2, mix, saturate, sign, smoothstep }
 import ../rules/colony { Colony }
 import ./arrival
 import ./field { Field, across }
@@ -17,13 +17,15 @@ const ice_weight: F32 = 6
 
 // `mass` is about 1.0 in a huddle and 0.0 in the open, and counts ice, but hardly birds who are
 // walking. `lee` is the share of the wind that has been stopped. `middle` and `radius` are those of
-// the living birds, as if they stood in a circle.
+// the living birds, as if they stood in a circle. `back` points to the side that they walk round
+// to.
 pub type Shelter {
   pub readonly mass: Field = Field(),
   pub readonly lee: Field = Field(),
   pub readonly middle: Vec2 = meters.floe_middle,
   pub readonly radius: F32 = 0,
   pub readonly downwind: Vec2 = Vec2.zero(),
+  pub readonly back: Vec2 = Vec2.zero(),
   obstacles: Field = Field(),
 }
 
@@ -53,9 +55,18 @@ pub fn Shelter.survey(edit self, colony: Colony, downwind: Vec2) {
 
   if living > 0 { @middle = sum / living }
   (@radius, @downwind) = (arrival.radius_of(living.to_int_clamped(0, 1_000_000)), downwind)
+  @back = (downwind + @away_from_shore()).normalize() else downwind
   @mass.blur()
   @mass.blur()
   @blow(downwind)
+}
+
+// There's no room behind a huddle that's on a lee shore, so it goes along the shore instead.
+fn Shelter.away_from_shore(self) -> Vec2 {
+  room = meters.floe_side / 2 - @radius
+  (meters.floe_middle - @middle).map(
+    inland => sign(inland) * smoothstep(room - 14, room - 2, inland.abs()) * 1.5
+  )
 }
 
 pub fn Shelter.toward_middle(self, place: Vec2) -> Vec2 { (@middle - place).normalize_or_zero() }

@@ -14,9 +14,9 @@ const edge_mass: F32 = 0.3
 // A walker heads for the back of the huddle. Where birds or ice are in his way, he follows their
 // edge round by the side that he's on.
 pub fn walk_around(place: Vec2, company: Company, shelter: Shelter) -> Vec2 {
-  goal = (shelter.middle + shelter.downwind * shelter.radius - place).normalize_or_zero()
+  goal = (shelter.middle + shelter.back * shelter.radius - place).normalize_or_zero()
   (inward, mass) = (shelter.mass.slope_at(place).normalize_or_zero(), shelter.mass.at(place))
-  side: F32 = if shelter.downwind.cross(place - shelter.middle) > 0 { 1 } else { -1 }
+  side: F32 = if shelter.back.cross(place - shelter.middle) > 0 { 1 } else { -1 }
   along_edge = inward.perpendicular() * side + inward * ((edge_mass - mass) * 2.2)
   blockage = smoothstep(0.01, 0.1, mass) * smoothstep(-0.3, 0.1, goal.dot(inward))
   route = goal.mix(along_edge, blockage).normalize_or_zero()

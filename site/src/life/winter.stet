@@ -91,7 +91,7 @@ fn Winter.impatient_bird(self) -> Size? {
   for k in 0..count {
     id = (@turn * 31 + k) % count
     (father, place) = (@colony.birds[id], meters.of(@colony.floe.spots[id]))
-    is_windward = @shelter.toward_middle(place).dot(@shelter.downwind) > 0.3
+    is_windward = @shelter.toward_middle(place).dot(@shelter.back) > 0.3
     if father.is_cold()
         and father.doing.is_standing()
         and is_windward

@@ -117,3 +117,13 @@ test "there's a limit to the ice" {
 
   expect winter.colony.ice().size == most_ice
 }
+
+test "a blizzard neither tears the huddle apart nor flattens it against the shore" {
+  set_time_limit(5m)
+  var winter = Winter(500, 1)
+  winter.play_in(Wind { angle: 3.14, strength: 1 }, 240)
+  expect winter.shelter.middle.x < 20
+  expect winter.colony.floe.spots.count(
+    spot => (meters.of(spot) - winter.shelter.middle).length() < 9
+  ) > 480
+}
