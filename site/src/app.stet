@@ -53,6 +53,7 @@ task play {
       graphics.resize_to_display(canvas, most_pixels: 2_600_000)
       world.resize(F32(max(canvas.width, 1)) / F32(max(canvas.height, 1)))
       for request in controls.take_requests() { world.grant(request) }
+      world.shows_heat = controls.shows_heat
       world.pass(F32((now - last_frame) / 1000.0), controls.pace.rate)
       last_frame = now
       painter.paint(canvas, world.winter, world.scene())

@@ -135,6 +135,19 @@ test "a tapped bird is pinned and described, with his own egg" {
   expect tab.count(css(".father")) == 0 and tab.count(css(".tally")) == 1
 }
 
+test "the heat camera shows a warm middle, and cold birds walking round it" {
+  set_time_limit(5m)
+  tab = open_world()
+  tab.click("Heat camera")
+  skip(tab, 8s)
+  expect mean(strip(tab, 230.0, 175.0), redness) > 50
+  expect mean(strip(tab, 440.0, 200.0), brightness) < 60
+
+  // Walkers leave from the west, and pass along the near side.
+  near_side = List.filled_by(16, k => tab.color_at(css("canvas"), 170.0, 215.0 + F64(k) * 3.0))
+  expect near_side.count(color => redness(color) < -80 and color.b > 150) >= 2
+}
+
 test "a browser with no GPU is told so" {
   tab = open_tab("/")
   expect tab.is_visible("This page needs WebGPU.")

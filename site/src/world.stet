@@ -1,11 +1,9 @@
 // A winter, and the viewer's part in it.
-import shading { Vec2, vec2 }
+import shading { Vec2, saturate, vec2 }
 import ./art/camera { tilt }
-import ./art/figure { Figure }
-import ./art/ice { Block }
+import ./art/cast { Cast }
 import ./art/light { Light }
-import ./art/scene { Scene, Thing }
-import ./life/meters
+import ./art/scene { Scene, arrange }
 import ./life/weather { Wind }
 import ./life/winter { Winter, turn_seconds }
 import ./viewpoint { Viewpoint }
@@ -34,21 +32,18 @@ pub type Request =
 // `unplayed` is the seconds that have passed since the last turn, and `time` is all that have.
 pub type World {
   pub readonly winter: Winter,
-  figures: List<Figure>,
-  blocks: List<Block> = [],
+  cast: Cast,
   eye: Viewpoint,
   pub readonly followed: Size? = none,
+  pub shows_heat: Bool = false,
+  heat_view: F32 = 0,
   unplayed: F32 = 0,
   time: F64 = 0.0,
 }
 
 pub fn World.new(seed: Int, count: Size = fathers) -> World {
   season = Winter(count, seed)
-  World {
-    figures: List.filled_by(season.colony.birds.size, id => Figure(season, id)),
-    eye: Viewpoint(season.shelter.middle, 1.6),
-    winter: season,
-  }
+  World { cast: Cast(season), eye: Viewpoint(season.shelter.middle, 1.6), winter: season }
 }
 
 // `aspect` is the window's width over its height.
@@ -63,7 +58,7 @@ pub fn World.grant(edit self, request: Request) {
     :pan(by) => @eye.pan(by)
     :zoom(scale, at) =>
       @eye.zoom(scale, if @followed is none { at } else { camera.focus_in_window })
-    :follow(at) => if @bird_at(at) is some(id) { @follow(id) }
+    :follow(at) => if @cast.bird_at(at, @eye.camera) is some(id) { @follow(id) }
     :follow_a_walker => @follow(@next_walker())
     :show_huddle => @show_huddle()
   }
@@ -78,27 +73,12 @@ fn World.wind_of(self, drag: Vec2) -> Wind {
 fn World.raise_ridge(edit self, from: Vec2, to: Vec2) {
   start = @eye.camera.ground_under(from) else return
   @winter.raise_ridge(start, @eye.camera.ground_under(to) else return)
-  for spot in @winter.colony.ice()[@blocks.size..] {
-    @blocks.push(Block(meters.of(spot), @blocks.size))
-  }
+  @cast.follow_ice(@winter)
 }
 
 fn World.level_ice(edit self) {
   @winter.level_ice()
-  @blocks.clear()
-}
-
-// The bird whose shoulders are nearest to a point of the window, if any is within a finger's width.
-fn World.bird_at(self, uv: Vec2) -> Size? {
-  lens = @eye.camera
-  var nearest: Size? = none, least = 0.025 + 0.5 / lens.span
-  for id, figure in @figures {
-    shoulders = lens.project(figure.pose.at) - vec2(0, 0.65 * lens.scale_at(figure.pose.at))
-    distance = (shoulders - lens.from_window(uv)).length()
-    if distance < least { (nearest, least) = (id, distance) }
-  }
-
-  nearest
+  @cast.follow_ice(@winter)
 }
 
 // The first walker after the bird who's followed now, or just the next bird if nobody's walking.
@@ -129,27 +109,27 @@ pub fn World.pass(edit self, seconds: F32, pace: F32) {
   while @unplayed >= turn_seconds {
     @unplayed -= turn_seconds
     @winter.play_turn()
-    for id, edit figure in @figures { figure.follow(@winter, id) }
+    @cast.follow_birds(@winter)
   }
 
-  for edit block in @blocks { block.rise(seconds) }
+  @cast.raise_blocks(seconds)
+  @heat_view = saturate(@heat_view + (if @shows_heat { seconds } else { -seconds }) * 3)
   @eye.follow(@pinned() else @winter.shelter.middle, seconds)
 }
 
 // The share of the last turn that has still to be shown.
 fn World.lag(self) -> F32 { 1 - @unplayed / turn_seconds }
 
-fn World.pinned(self) -> Vec2? { @followed.map(id => @figures[id].pose_at(@lag()).at) }
+fn World.pinned(self) -> Vec2? { @followed.map(id => @cast.figures[id].pose_at(@lag()).at) }
 
 pub fn World.scene(self) -> Scene {
-  var things = @blocks.map(block => Thing.block(block))
-  for figure in @figures { things.push(:father(figure.pose_at(@lag()))) }
-  for kept in @winter.colony.eggs {
-    if @figures[kept.father].egg_at(meters.of(kept.at), @lag()) is some(egg) {
-      things.push(:egg(egg))
-    }
+  (lens, time) = (@eye.camera, F32(@time))
+  light = Light(@winter.season(), time, @winter.weather.wind.strength, lens.aspect)
+  Scene {
+    camera: lens,
+    light: Light { ..light, heat_view: @heat_view },
+    things: arrange(@cast.things(@winter, @lag()), lens),
+    steam: @cast.steam(@winter, @lag(), time),
+    pinned: @pinned(),
   }
-
-  light = Light(@winter.season(), F32(@time), @winter.weather.wind.strength, @eye.camera.aspect)
-  Scene(@eye.camera, light, things, @pinned())
 }

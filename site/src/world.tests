@@ -32,24 +32,26 @@ test "birds are drawn from north to south, so that near ones hide far ones" {
 test "a ridge rises where it's drawn, but not in the sky" {
   var world = World(1, count: 50)
   world.grant(:raise_ridge(vec2(0.1, 0.1), vec2(0.9, 0.1)))
-  expect world.blocks.is_empty()
+  expect world.cast.blocks.is_empty()
   world.grant(:raise_ridge(vec2(0.2, 0.4), vec2(0.2, 0.8)))
   lens = world.eye.camera
-  expect world.blocks.size == world.winter.colony.ice().size > 60
-  expect world.blocks.all(block => (lens.to_window(lens.project(block.at)).x - 0.2).abs() < 0.03)
+  expect world.cast.blocks.size == world.winter.colony.ice().size > 60
+  expect world.cast.blocks.all(
+    block => (lens.to_window(lens.project(block.at)).x - 0.2).abs() < 0.03
+  )
   world.grant(:level_ice)
-  expect world.blocks.is_empty() and world.winter.colony.ice().is_empty()
+  expect world.cast.blocks.is_empty() and world.winter.colony.ice().is_empty()
 }
 
 test "a tap on a bird follows him, and a tap on the snow follows nobody" {
   var world = World(1, count: 50)
   world.grant(:follow(vec2(0.1, 0.9)))
   expect world.followed is none
-  (lens, foot) = (world.eye.camera, world.figures[33].pose.at)
+  (lens, foot) = (world.eye.camera, world.cast.figures[33].pose.at)
   world.grant(:follow(lens.to_window(lens.project(foot) - vec2(0, 0.65 / lens.span))))
   world.run_for(5)
   expect world.followed == 33
-    and (world.eye.camera.focus - world.figures[33].pose.at).length() < 0.5
+    and (world.eye.camera.focus - world.cast.figures[33].pose.at).length() < 0.5
   world.grant(:show_huddle)
   expect world.scene().pinned is none
 }

@@ -1,6 +1,7 @@
 // An egg, peeping out from under the fold of its father's belly.
 import shading { Rgba, Vec2, rgb, smoothstep, vec2 }
 import ./camera { Card }
+import ./heat
 import ./light { Light }
 import ./shapes { cover, oval }
 
@@ -19,5 +20,6 @@ pub fn Egg.color_at(self, uv: Vec2, blur: F32, light: Light) -> Rgba? {
 
   color =
     rgb(0.04, 0.03, 0.04).mix(rgb(0.85, 1.15, 0.8), shell * smoothstep(-0.01, 0.06, below_fold))
-  (color * light.on_birds() * 1.2).with_alpha(coverage)
+  (color * light.on_birds() * 1.2).mix(heat.color_of(0.75) * shell, light.heat_view)
+    .with_alpha(coverage)
 }

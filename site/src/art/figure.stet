@@ -7,8 +7,14 @@ import ./egg { Egg }
 import ./penguin { Penguin }
 
 // `gait` is the angle that he has reached in his waddle, and `sway` is how far that rocks him.
-// `stride` is how far he moved in the last turn.
-pub type Figure { pub readonly pose: Penguin, stride: Vec2 = Vec2.zero(), gait: F32, sway: F32 = 0 }
+// `stride` is how far he moved in the last turn, and `steam` runs from 0.0 to 1.0.
+pub type Figure {
+  pub readonly pose: Penguin,
+  stride: Vec2 = Vec2.zero(),
+  gait: F32,
+  sway: F32 = 0,
+  pub readonly steam: F32 = 0,
+}
 
 pub fn Figure.new(winter: Winter, id: Size) -> Figure {
   at = meters.of(winter.colony.floe.spots[id])
@@ -52,6 +58,7 @@ pub fn Figure.follow(edit self, winter: Winter, id: Size) {
   @pose.flippers = mix(@pose.flippers, flippers, 0.2)
   @pose.warmth = F32(father.warmth) / most_warmth
   @pose.crowding = mix(@pose.crowding, winter.memories[id].cover, 0.5)
+  @steam = mix(@steam, if father.doing == :getting_out { 1 } else { 0 }, 0.06)
 
   // Snow sticks to a bird who stands in the wind, and is shaken off as he walks.
   blast = saturate(F32(winter.memories[id].exposure - 130) / 160)

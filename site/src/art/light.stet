@@ -5,8 +5,8 @@ import shading { Rgb, Vec2, exp, noise, random, rgb, saturate, sin, smoothstep, 
 import ./camera { horizon }
 
 // `beam` comes from the sun or the moon, which is at `source` in the picture, and `ambient` comes
-// from the whole sky. `sunshine`, `night` and `storm` run from 0.0 to 1.0, and `time` is in
-// seconds.
+// from the whole sky. `time` is in seconds. The other numbers run from 0.0 to 1.0, and `heat_view`
+// fades the picture into a heat camera's.
 pub data Light {
   time: F32,
   sunshine: F32,
@@ -17,6 +17,7 @@ pub data Light {
   ambient: Rgb,
   zenith: Rgb,
   haze: Rgb,
+  heat_view: F32 = 0,
 }
 
 // `season` runs from 0.0 to 1.0 through the winter.
@@ -51,7 +52,9 @@ pub fn Light.shadow(self) -> Vec2 {
 }
 
 // The color of snow that's in the air.
-pub fn Light.on_snow(self) -> Rgb { @ambient + @beam * 0.8 }
+pub fn Light.on_snow(self) -> Rgb {
+  (@ambient + @beam * 0.8).mix(rgb(0.06, 0.1, 0.26), @heat_view)
+}
 
 // The light on the side of a bird that we see. It's brighter at night than it should be, so that
 // his markings still show.

@@ -2,11 +2,12 @@
 // the GPU is lost, a new one takes up the same winter.
 import browser
 import gpu
-import graphics { Frame, Texture }
-import shading { black, transparent }
+import graphics { Frame, RenderPass, Texture }
+import shading { Vec2, black, rgb, transparent }
 import ../life/winter { Winter, turns_between_surveys }
 import ./camera { Camera }
 import ./ground
+import ./heat { Puff }
 import ./light { Light, develop }
 import ./maps { Maps }
 import ./pin
@@ -35,46 +36,14 @@ pub fn Painter.new(winter: Winter, scene: Scene) -> Painter {
 pub fn Painter.paint(edit self, canvas: HTMLCanvasElement, winter: Winter, scene: Scene) {
   @catch_up(winter, scene)
   var frame = Frame.new(canvas)
-  (maps, camera, light, rows) = (@maps, scene.camera, scene.light, F32(frame.height))
-  things = gpu.Buffer.of(scene.things)
-  shade = draw_shadows(edit frame, things, camera, light)
+  (things, rows) = (gpu.Buffer.of(scene.things), F32(frame.height))
+  shade = draw_shadows(edit frame, things, scene.camera, scene.light)
   picture = frame.render_to_texture(frame.width, frame.height, transparent, (edit pass) => {
-    pass.camera = camera.frame()
-    pass.fill(
-      pixel => ground.backdrop_at(
-        pixel.position_2d(),
-        shade.sample(pixel.uv).r,
-        camera,
-        light,
-        maps,
-      )
-    )
-    pass.draw_quads(
-      @wisps,
-      :alpha,
-      wisp => wisp.wisp_quad(camera),
-      (pixel, wisp) => wisp.wisp_color(pixel.uv, light),
-    )
-    pass.draw_quads(
-      things,
-      :alpha,
-      thing => thing.quad(camera),
-      (pixel, thing) => thing.color_at(pixel.uv, 1 / (rows * camera.scale_at(thing.foot())), light),
-    )
-    pass.draw_quads(
-      @flakes,
-      :alpha,
-      flake => flake.flake_quad(camera),
-      (pixel, flake) => flake.flake_color(pixel.uv, light),
-    )
-    if scene.pinned is some(pinned) {
-      pass.draw_quads(
-        gpu.Buffer.of([pinned]),
-        :alpha,
-        foot => pin.quad(foot, camera),
-        (pixel, _) => pin.color_at(pixel.uv),
-      )
-    }
+    pass.camera = scene.camera.frame()
+    @draw_ground(edit pass, shade, scene.camera, scene.light)
+    draw_things(edit pass, things, rows, scene.camera, scene.light)
+    @draw_air(edit pass, scene.steam, scene.camera, scene.light)
+    if scene.pinned is some(foot) { draw_pin(edit pass, foot, scene.camera) }
   })
 
   frame.render_to_screen(black, (edit pass) => pass.fill(pixel => {
@@ -110,4 +79,58 @@ fn draw_shadows(
       (pixel, _) => shadows.darkness_at(pixel.uv),
     )
   })
+}
+
+fn Painter.draw_ground(self, edit pass: RenderPass, shade: Texture, camera: Camera, light: Light) {
+  pass.fill(pixel => {
+    color = ground.backdrop_at(pixel.position_2d(), shade.sample(pixel.uv).r, camera, light, @maps)
+    color.mix(rgb(0.05, 0.06, 0.16) * max(color.g, 0).sqrt(), light.heat_view)
+  })
+
+  pass.draw_quads(
+    @wisps,
+    :alpha,
+    wisp => wisp.wisp_quad(camera),
+    (pixel, wisp) => wisp.wisp_color(pixel.uv, light),
+  )
+}
+
+// `rows` is the picture's height in pixels.
+fn draw_things(
+  edit pass: RenderPass,
+  things: gpu.Buffer<Thing>,
+  rows: F32,
+  camera: Camera,
+  light: Light,
+) {
+  pass.draw_quads(
+    things,
+    :alpha,
+    thing => thing.quad(camera),
+    (pixel, thing) => thing.color_at(pixel.uv, 1 / (rows * camera.scale_at(thing.foot())), light),
+  )
+}
+
+fn Painter.draw_air(self, edit pass: RenderPass, steam: [Puff], camera: Camera, light: Light) {
+  pass.draw_quads(
+    gpu.Buffer.of(steam),
+    :alpha,
+    puff => puff.quad(camera),
+    (pixel, puff) => puff.color_at(pixel.uv, light),
+  )
+  pass.draw_quads(
+    @flakes,
+    :alpha,
+    flake => flake.flake_quad(camera),
+    (pixel, flake) => flake.flake_color(pixel.uv, light),
+  )
+}
+
+fn draw_pin(edit pass: RenderPass, foot: Vec2, camera: Camera) {
+  pass.draw_quads(
+    gpu.Buffer.of([foot]),
+    :alpha,
+    at => pin.quad(at, camera),
+    (pixel, _) => pin.color_at(pixel.uv),
+  )
 }

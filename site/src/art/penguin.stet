@@ -2,6 +2,7 @@
 // an imagined round body.
 import shading { Rgb, Rgba, Vec2, mix, noise, rgb, saturate, smoothstep, vec2 }
 import ./camera { Card }
+import ./heat
 import ./light { Light }
 import ./shapes { blend, cover, limb, oval }
 
@@ -36,7 +37,9 @@ pub fn Penguin.color_at(self, uv: Vec2, blur: F32, light: Light) -> Rgba? {
   if coverage == 0 { return none }
 
   feathers = ink.mix(@plumage_at(point, blur), cover(trunk, blur))
-  @lit(feathers, point, trunk, light).with_alpha(coverage)
+  radiant =
+    heat.color_of(@warmth) * (0.12 + smoothstep(0.3, 0.9, point.y) * (0.6 + @alertness * 0.5))
+  @lit(feathers, point, trunk, light).mix(radiant, light.heat_view).with_alpha(coverage)
 }
 
 // A resting bird sinks his head forward between his shoulders.
@@ -112,6 +115,6 @@ fn Penguin.lit(self, feathers: Rgb, point: Vec2, trunk: F32, light: Light) -> Rg
 
 // Warmth is shown as if it were firelight, which comes up from between the birds.
 fn Penguin.ember_at(self, point: Vec2, feathers: Rgb) -> Rgb {
-  heat = smoothstep(0.5, 1, @warmth) * smoothstep(0.68, 0.3, point.y)
-  rgb(1, 0.36, 0.05) * (feathers * 0.3 + rgb(0.8, 0.8, 0.8)) * heat
+  glow = smoothstep(0.5, 1, @warmth) * @crowding * smoothstep(0.68, 0.3, point.y)
+  rgb(1, 0.36, 0.05) * (feathers * 0.3 + rgb(0.8, 0.8, 0.8)) * glow
 }

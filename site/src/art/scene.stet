@@ -2,6 +2,7 @@
 import shading { Quad, Rgba, Vec2 }
 import ./camera { Camera }
 import ./egg { Egg }
+import ./heat { Puff }
 import ./ice { Block }
 import ./light { Light }
 import ./penguin { Penguin }
@@ -11,12 +12,19 @@ import ./shadows { Caster }
 pub type Thing = father(Penguin) | egg(Egg) | block(Block)
 
 // `things` are in order from north to south, and `pinned` is where the followed bird stands.
-pub data Scene { camera: Camera, light: Light, things: List<Thing>, pinned: Vec2? }
+pub data Scene {
+  camera: Camera,
+  light: Light,
+  things: List<Thing>,
+  steam: List<Puff>,
+  pinned: Vec2?,
+}
 
-pub fn Scene.new(lens: Camera, light: Light, take things: List<Thing>, pinned: Vec2?) -> Scene {
+// Leaves out what the camera can't see, and puts the rest in order.
+pub fn arrange(take things: List<Thing>, lens: Camera) -> List<Thing> {
   things.retain(thing => lens.can_see(thing.foot()))
   things.sort_with((a, b) => a.foot().y < b.foot().y)
-  Scene { camera: lens, light, things, pinned }
+  things
 }
 
 pub fn Thing.foot(self) -> Vec2 {

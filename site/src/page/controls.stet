@@ -23,6 +23,7 @@ pub data Drag { from: Vec2, to: Vec2 }
 pub var tool = Tool.wind
 pub var pace = Pace.steady
 pub var drag: Drag? = none
+pub var shows_heat = false
 pub var shows_help = false
 
 // A tool's hint shows until it has been used.
@@ -91,7 +92,13 @@ fn move_camera(motion: Motion, size: Vec2) {
 
 // ## Buttons and keys
 
-pub type Order = use_tool(Tool) | set_pace(Pace) | toggle_pause | toggle_help | send(Request)
+pub type Order =
+  | use_tool(Tool)
+  | set_pace(Pace)
+  | toggle_pause
+  | toggle_heat
+  | toggle_help
+  | send(Request)
 
 pub const commands: List<Command<Order>> = [
   Command {
@@ -109,6 +116,7 @@ pub const commands: List<Command<Order>> = [
   Command { id: :send(:zoom(1 / 1.5, focus_in_window)), label: "Zoom out", keys: "-" },
   Command { id: :send(:follow_a_walker), label: "Follow a walker", keys: "f" },
   Command { id: :send(:show_huddle), label: "Show the huddle", keys: "escape" },
+  Command { id: :toggle_heat, label: "Heat camera", keys: "h" },
   Command { id: :toggle_pause, label: "Pause or play", keys: "p" },
   Command { id: :toggle_help, label: "Help", keys: "?" },
 ]
@@ -122,6 +130,7 @@ pub fn obey(order: Order) {
     :use_tool(chosen) => (@tool, @shows_hint) = (chosen, true)
     :set_pace(chosen) => @pace = chosen
     :toggle_pause => @pace = if @pace == :paused { :steady } else { :paused }
+    :toggle_heat => @shows_heat = not @shows_heat
     :toggle_help => @shows_help = not @shows_help
     :send(request) => ask(request)
   }

@@ -49,6 +49,12 @@ pub view Toolbar(ice_blocks: Int) {
         }
       </div>
       <IconButton
+        label="Heat camera"
+        icon={icons.thermometer}
+        aria-pressed={controls.shows_heat}
+        on.click={controls.obey(:toggle_heat)}
+      />
+      <IconButton
         label="Show the huddle"
         icon={icons.locate_fixed}
         on.click={controls.ask(:show_huddle)}
