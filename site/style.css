@@ -10,7 +10,7 @@ canvas[data-tool="look"] { cursor: grab; }
 
 .glass {
   border-radius: 14px;
-  background: rgb(14 20 44 / 0.74);
+  background: rgb(14 20 44 / 0.85);
   box-shadow: 0 2px 14px rgb(8 12 30 / 0.25), inset 0 0 0 1px rgb(255 255 255 / 0.09);
 }
 
@@ -36,13 +36,15 @@ canvas[data-tool="look"] { cursor: grab; }
 .wind p { display: grid; line-height: 1.25; }
 .vane { display: grid; place-items: center; width: 2rem; height: 2rem; border: 1px solid rgb(255 255 255 / 0.3); border-radius: 50%; color: #f2c260; }
 
-.tally, .father { position: fixed; left: 0.75rem; bottom: 0.75rem; display: block; min-width: 13rem; margin: 0; padding: 0.6rem 0.85rem; font-size: 0.82rem; pointer-events: none; }
+.tally, .father, .spring { position: fixed; left: 0.75rem; bottom: 0.75rem; display: block; min-width: 13rem; margin: 0; padding: 0.6rem 0.85rem; font-size: 0.82rem; pointer-events: none; }
 .tally div, .father dl div { display: flex; justify-content: space-between; gap: 1rem; }
 .tally dt, .father dt { color: #b9c3e4; font-weight: 400; }
-.tally dd, .father dd, .father h2, .father p { margin: 0; }
-.father h2 { font-size: 1.1rem; font-weight: 500; }
+.tally dd, .father dd, .father h2, .father p, .spring h2 { margin: 0; }
+.father h2, .spring h2 { font-size: 1.1rem; font-weight: 500; }
 .father dl { display: block; margin: 0 0 0.5rem; }
 .father button { width: 100%; background: rgb(255 255 255 / 0.12); pointer-events: auto; }
+.spring p { margin: 0.2rem 0 0.6rem; }
+.spring button { width: 100%; pointer-events: auto; }
 .doing { color: #f2c260; }
 
 .thermometer { position: relative; height: 5px; margin: 0.55rem 0; border-radius: 3px; background: linear-gradient(to right, #2a56e8, #62c8f0 35%, #f4e9c4 50%, #f7a325 75%, #ee3d1c); }
@@ -81,12 +83,19 @@ canvas[data-tool="look"] { cursor: grab; }
 }
 
 @media (max-width: 1050px) {
-  .tally, .father { top: 4.5rem; bottom: auto; }
+  .tally, .father, .spring { top: 4.5rem; bottom: auto; }
 }
 
 @media (max-height: 499px) {
-  .tally, .father { min-width: 0; font-size: 0.7rem; }
+  .tally, .father, .spring { min-width: 0; font-size: 0.7rem; }
 }
 
 dialog { background: #141c3a; }
 dialog p { color: #d5dcf5; }
+
+/* On a phone the tools' names are only for screen readers, so that the buttons fit in one row. */
+@media (max-width: 560px) {
+  .toolbar { gap: 0.15rem; padding: 0.25rem; }
+  .toolbar button { width: 2rem; min-width: 0; padding: 0; }
+  .tool-name { position: absolute; width: 1px; height: 1px; overflow: hidden; clip-path: inset(50%); }
+}

@@ -2,13 +2,15 @@
 import browser
 import gpu
 import graphics
+import url
 import widgets/tooltips
 import ./art/painter { Painter }
+import ./life/calendar { Day }
 import ./page/controls
-import ./page/panels { Father, Masthead, Tally }
+import ./page/panels { Father, Masthead, Spring, Tally }
 import ./page/report { Report }
 import ./page/toolbar { Help, Toolbar, WindArrow }
-import ./world { World }
+import ./world { Fathers, World, usual_fathers }
 
 var screen: HTMLCanvasElement? = none
 var graphics_card: GraphicsCard = :unknown
@@ -37,11 +39,22 @@ task find_gpu {
   }
 }
 
+// An address such as /?fathers=600&day=30 sets the size of the colony and the day to begin on.
+fn first_world(address: Str) -> World {
+  count = Fathers.of(number_in(address, "fathers") else usual_fathers) else usual_fathers
+  World(1, count: count, first_day: Day.of(number_in(address, "day") else 1) else 1)
+}
+
+fn number_in(address: Str, name: Str) -> Int? {
+  parts = try url.parse(address)
+  (try url.find_param(try parts.query, name)).to_int()
+}
+
 // The winter waits while there's no GPU, and then goes on from where it was.
 task play {
   run while @screen is some(canvas)
 
-  var world = World.new(1), reported_at = -milliseconds_between_reports
+  var world = first_world(Window.address()), reported_at = -milliseconds_between_reports
   loop {
     var last_frame = await Window.next_frame()
     card = @graphics_card
@@ -82,7 +95,9 @@ view Page() {
       <p class="notice glass">"This page needs WebGPU."</p>
     } else if @latest is some(news) {
       <Masthead news={news}/>
-      if news.portrait is some(portrait) {
+      if news.is_spring {
+        <Spring news={news}/>
+      } else if news.portrait is some(portrait) {
         <Father portrait={portrait}/>
       } else {
         <Tally news={news}/>

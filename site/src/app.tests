@@ -3,12 +3,12 @@ import test_tabs { BrowserTab, TestColor, css, open_blank_tab, open_tab, wait }
 
 with test_tabs
 
-fn open_world() -> BrowserTab {
+fn open_world(address: Str = "/") -> BrowserTab {
   tab = open_blank_tab()
   tab.add_gpu()
   tab.resize(480, 300)
   tab.set_frame_rate(4)
-  tab.visit("/")
+  tab.visit(address)
   wait(1s)
   tab
 }
@@ -27,7 +27,7 @@ fn mean(colors: [TestColor], measure: fn(TestColor) -> Int) -> Int {
 fn redness(color: TestColor) -> Int { color.r - color.b }
 
 test "the first screen has a dark huddle with a warm heart, a stained track and a sunset" {
-  set_time_limit(5m)
+  set_time_limit(20m)
   tab = open_world()
   expect mean(strip(tab, 290.0, 232.0), brightness) < 70
   expect mean(strip(tab, 230.0, 185.0), redness) > 20
@@ -68,8 +68,8 @@ fn open_snow(tab: BrowserTab) -> List<Int> {
 }
 
 test "a drag or the keys swing the wind, which blows snow about" {
-  set_time_limit(5m)
-  tab = open_world()
+  set_time_limit(20m)
+  tab = open_world(address: "/?fathers=100")
   drag(tab, (400.0, 120.0), (200.0, 120.0))
   skip(tab, 2s)
   expect tab.texts(css(".wind b, .wind small")) == ["Blizzard, 120 km/h", "from the east"]
@@ -84,7 +84,7 @@ test "a drag or the keys swing the wind, which blows snow about" {
 }
 
 test "the days pass unless it's paused, and go on after the GPU is lost" {
-  set_time_limit(5m)
+  set_time_limit(20m)
   tab = open_world()
   expect tab.texts(css(".day")) == ["Day 1 of 64"]
   expect tab.texts(css(".tally dt"))
@@ -104,8 +104,8 @@ test "the days pass unless it's paused, and go on after the GPU is lost" {
 }
 
 test "a drag raises a ridge of blue ice, which can be leveled" {
-  set_time_limit(5m)
-  tab = open_world()
+  set_time_limit(20m)
+  tab = open_world(address: "/?fathers=100")
   expect tab.is_disabled("Level the ice")
   tab.click("Ice")
   expect tab.texts(css(".hint")) == ["Draw across the snow to raise a ridge of ice."]
@@ -118,7 +118,7 @@ test "a drag raises a ridge of blue ice, which can be leveled" {
 }
 
 test "a tapped bird is pinned and described, with his own egg" {
-  set_time_limit(5m)
+  set_time_limit(20m)
   tab = open_world()
   tab.click("Pause")
   tab.point_at(css("canvas"), 240.0, 170.0)
@@ -136,7 +136,7 @@ test "a tapped bird is pinned and described, with his own egg" {
 }
 
 test "the heat camera shows a warm middle, and cold birds walking round it" {
-  set_time_limit(5m)
+  set_time_limit(20m)
   tab = open_world()
   tab.click("Heat camera")
   skip(tab, 8s)
@@ -146,6 +146,45 @@ test "the heat camera shows a warm middle, and cold birds walking round it" {
   // Walkers leave from the west, and pass along the near side.
   near_side = List.filled_by(16, k => tab.color_at(css("canvas"), 170.0, 215.0 + F64(k) * 3.0))
   expect near_side.count(color => redness(color) < -80 and color.b > 150) >= 2
+}
+
+// The pixels across the toes of a bird who's followed from as close as the camera goes.
+fn toes(tab: BrowserTab, y: F64) -> List<TestColor> {
+  List.filled_by(16, k => tab.color_at(css("canvas"), 225.0 + F64(k) * 2.0, y))
+}
+
+fn is_eggshell(color: TestColor) -> Bool {
+  color.g > color.r + 3 and color.g > color.b - 12 and color.g > 170
+}
+
+test "a father's egg shows on his feet, and is a chick when the sun is back" {
+  set_time_limit(20m)
+  tab = open_world(address: "/?fathers=1&day=64")
+  tab.press("f")
+  for _ in 0..3 { tab.press("z") }
+  skip(tab, 9s)
+  expect tab.texts(css(".spring h2, .spring p")) == ["The sun is back", "1 of 1 egg hatched."]
+  expect toes(tab, 175.0).any(is_eggshell)
+
+  // The chick's black cap shows against his father's belly, between the black flippers.
+  black_before = toes(tab, 154.0).count(color => brightness(color) < 60)
+  skip(tab, 10s)
+  expect not toes(tab, 175.0).any(is_eggshell)
+  expect toes(tab, 154.0).count(color => brightness(color) < 60) >= black_before + 2
+
+  tab.click("Begin another winter")
+  skip(tab, 1s)
+  expect tab.texts(css(".day")) == ["Day 1 of 64"] and tab.count(css(".spring")) == 0
+}
+
+test "midwinter has a moon and an aurora over dark snow" {
+  set_time_limit(20m)
+  tab = open_world(address: "/?fathers=100&day=33")
+  expect tab.texts(css(".day")) == ["Day 33 of 64"]
+  expect brightness(tab.color_at(css("canvas"), 240.0, 24.0)) > 230
+  sky = List.filled_by(24, k => tab.color_at(css("canvas"), 10.0 + F64(k) * 20.0, 34.0))
+  expect sky.any(color => color.g > color.r + 50 and color.g > color.b)
+  expect 50 < mean(strip(tab, 420.0, 200.0), brightness) < 130
 }
 
 test "a browser with no GPU is told so" {

@@ -4,11 +4,13 @@ import ./art/camera { tilt }
 import ./art/cast { Cast }
 import ./art/light { Light }
 import ./art/scene { Scene, arrange }
+import ./life/calendar { Day, season_at, turn_seconds }
 import ./life/weather { Wind }
-import ./life/winter { Winter, turn_seconds }
+import ./life/winter { Winter }
 import ./viewpoint { Viewpoint }
 
-const fathers = 2400
+pub const usual_fathers = 2400
+pub type Fathers = Int where 1 <= it <= 6000
 
 // A slow machine, or a tab that was hidden, lets the winter fall behind and doesn't try to catch
 // up.
@@ -28,10 +30,13 @@ pub type Request =
   | follow(at: Vec2)
   | follow_a_walker
   | show_huddle
+  | begin_again
 
 // `unplayed` is the seconds that have passed since the last turn, and `time` is all that have.
 pub type World {
   pub readonly winter: Winter,
+  seed: Int,
+  count: Fathers,
   cast: Cast,
   eye: Viewpoint,
   pub readonly followed: Size? = none,
@@ -41,9 +46,15 @@ pub type World {
   time: F64 = 0.0,
 }
 
-pub fn World.new(seed: Int, count: Size = fathers) -> World {
-  season = Winter(count, seed)
-  World { cast: Cast(season), eye: Viewpoint(season.shelter.middle, 1.6), winter: season }
+pub fn World.new(seed: Int, count: Fathers = usual_fathers, first_day: Day = 1) -> World {
+  season = Winter(count, seed, first_day: first_day)
+  World {
+    cast: Cast(season),
+    eye: Viewpoint(season.shelter.middle, 1.6),
+    winter: season,
+    seed,
+    count,
+  }
 }
 
 // `aspect` is the window's width over its height.
@@ -61,6 +72,7 @@ pub fn World.grant(edit self, request: Request) {
     :follow(at) => if @cast.bird_at(at, @eye.camera) is some(id) { @follow(id) }
     :follow_a_walker => @follow(@next_walker())
     :show_huddle => @show_huddle()
+    :begin_again => self = World(@seed + 1, count: @count)
   }
 }
 
@@ -108,13 +120,28 @@ pub fn World.pass(edit self, seconds: F32, pace: F32) {
   @unplayed += played
   while @unplayed >= turn_seconds {
     @unplayed -= turn_seconds
-    @winter.play_turn()
-    @cast.follow_birds(@winter)
+    @play_turn()
   }
 
   @cast.raise_blocks(seconds)
   @heat_view = saturate(@heat_view + (if @shows_heat { seconds } else { -seconds }) * 3)
   @eye.follow(@pinned() else @winter.shelter.middle, seconds)
+}
+
+fn World.play_turn(edit self) {
+  was_over = @winter.is_over()
+  @winter.play_turn()
+  @cast.follow_birds(@winter)
+  if @winter.is_over() and not was_over and @followed is none { @show_chicks() }
+}
+
+// Chicks are too small to see from afar, so the camera goes to a father who's near the front.
+fn World.show_chicks(edit self) {
+  front = @winter.shelter.middle + vec2(0, @winter.shelter.radius * 1.6)
+  living =
+    List.filled_by(@cast.figures.size, id => id).filter(id => @winter.colony.birds[id].fat > 0)
+  nearest = living.min_by(id => (@cast.figures[id].pose.at - front).length().to_int_clamped())
+  @follow(nearest else return)
 }
 
 // The share of the last turn that has still to be shown.
@@ -124,7 +151,7 @@ fn World.pinned(self) -> Vec2? { @followed.map(id => @cast.figures[id].pose_at(@
 
 pub fn World.scene(self) -> Scene {
   (lens, time) = (@eye.camera, F32(@time))
-  light = Light(@winter.season(), time, @winter.weather.wind.strength, lens.aspect)
+  light = Light(season_at(@winter.turn), time, @winter.weather.wind.strength, lens.aspect)
   Scene {
     camera: lens,
     light: Light { ..light, heat_view: @heat_view },

@@ -68,3 +68,14 @@ test "every egg that's drawn is on some father's toes" {
     )
   )
 }
+
+test "a bird who runs out of fat is buried where he stands, and has no chick" {
+  set_time_limit(3m)
+  var world = World(1, count: 1)
+  while world.winter.colony.birds[0].fat > 0 { world.run_for(1) }
+  spot = world.winter.colony.floe.spots[0]
+  while not world.winter.is_over() { world.run_for(1) }
+  world.run_for(20)
+  expect world.winter.colony.eggs[0].at == spot
+  expect world.scene().things[..] is [:father(father)] and father.buried > 0.8
+}

@@ -1,5 +1,6 @@
 // The figures of all the birds and the blocks of ice, which follow a winter and never affect it.
 import shading { Vec2, vec2 }
+import ../life/calendar { thaw_at }
 import ../life/meters
 import ../life/winter { Winter }
 import ./camera { Camera }
@@ -35,7 +36,7 @@ pub fn Cast.things(self, winter: Winter, lag: F32) -> List<Thing> {
   var things = @blocks.map(block => Thing.block(block))
   for figure in @figures { things.push(:father(figure.pose_at(lag))) }
   for kept in winter.colony.eggs {
-    if @figures[kept.father].egg_at(meters.of(kept.at), lag) is some(egg) { things.push(:egg(egg)) }
+    if @figures[kept.father].young_at(meters.of(kept.at), lag) is some(young) { things.push(young) }
   }
 
   things
@@ -44,9 +45,10 @@ pub fn Cast.things(self, winter: Winter, lag: F32) -> List<Thing> {
 pub fn Cast.steam(self, winter: Winter, lag: F32, time: F32) -> List<Puff> {
   var puffs = List<Puff>()
   drift = winter.weather.wind.downwind() * (winter.weather.wind.strength * 4)
+  chill = 1 - thaw_at(winter.turn)
   for id, figure in @figures {
-    if figure.steam > 0.03 {
-      heat.add_steam(edit puffs, id, figure.pose_at(lag).at, figure.steam, time, drift)
+    if figure.steam * chill > 0.03 {
+      heat.add_steam(edit puffs, id, figure.pose_at(lag).at, figure.steam * chill, time, drift)
     }
   }
 

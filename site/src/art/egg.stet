@@ -5,7 +5,7 @@ import ./heat
 import ./light { Light }
 import ./shapes { cover, oval }
 
-pub const card = Card { half_width: 0.17, below: 0.04, above: 0.42 }
+pub const card = Card { half_width: 0.17, below: 0.04, above: 0.18 }
 
 pub data Egg { at: Vec2 }
 

@@ -1,19 +1,26 @@
 // How a bird carries himself. This follows what he does, a little behind, and never affects it.
+import math { pi }
 import shading { Vec2, direction, mix, random, saturate, sin, smoothstep, vec2 }
 import ../life/meters
 import ../life/winter { Winter }
 import ../rules/bird { Doing, most_warmth }
+import ./chick { Chick }
 import ./egg { Egg }
 import ./penguin { Penguin }
+import ./scene { Thing }
+
+const gait_a_turn: F32 = 0.7
 
 // `gait` is the angle that he has reached in his waddle, and `sway` is how far that rocks him.
-// `stride` is how far he moved in the last turn, and `steam` runs from 0.0 to 1.0.
+// `stride` is how far he moved in the last turn, and `steam` runs from 0.0 to 1.0. His egg opens
+// when `hatching` passes 1.0.
 pub type Figure {
   pub readonly pose: Penguin,
   stride: Vec2 = Vec2.zero(),
   gait: F32,
   sway: F32 = 0,
   pub readonly steam: F32 = 0,
+  hatching: F32 = 0,
 }
 
 pub fn Figure.new(winter: Winter, id: Size) -> Figure {
@@ -40,32 +47,60 @@ table bearing(doing: Doing) -> (F32, F32) {
 
 // Call this after each turn.
 pub fn Figure.follow(edit self, winter: Winter, id: Size) {
-  (father, at) = (winter.colony.birds[id], meters.of(winter.colony.floe.spots[id]))
+  @keep_up(meters.of(winter.colony.floe.spots[id]))
+  @pose.warmth = F32(winter.colony.birds[id].warmth) / most_warmth
+  @pose.crowding = mix(@pose.crowding, winter.memories[id].cover, 0.5)
+  if winter.colony.birds[id].doing == :spent {
+    @sink()
+  } else if winter.is_over() {
+    @greet_chick(id)
+  } else {
+    @carry_on(winter, id)
+  }
+}
+
+fn Figure.keep_up(edit self, at: Vec2) {
   (@stride, @pose.at) = (at - @pose.at, at)
   @gait += gait_a_turn
   @sway = mix(@sway, smoothstep(0.003, 0.05, @stride.length()) * 0.13, 0.3)
+}
 
-  if father.doing is :walking_around | :getting_out {
+fn Figure.carry_on(edit self, winter: Winter, id: Size) {
+  (doing, memory) = (winter.colony.birds[id].doing, winter.memories[id])
+  if doing.is_standing() {
+    @turn_toward(resting_way(winter, id, @pose.at), 0.04)
+  } else {
     @turn_toward(@stride.normalize_or_zero(), 0.25)
-  } else if father.doing != :spent {
-    @turn_toward(resting_way(winter, id, at), 0.04)
   }
 
   // Heads come up as a wave passes, which shows it as a ripple of gold.
-  is_in_wave = father.doing == :giving_way and winter.memories[id].wave.is_stepping(winter.turn)
-  (alertness, flippers) = if is_in_wave { (F32(1), F32(0)) } else { bearing(father.doing) }
-  @pose.alertness = mix(@pose.alertness, alertness, 0.3)
-  @pose.flippers = mix(@pose.flippers, flippers, 0.2)
-  @pose.warmth = F32(father.warmth) / most_warmth
-  @pose.crowding = mix(@pose.crowding, winter.memories[id].cover, 0.5)
-  @steam = mix(@steam, if father.doing == :getting_out { 1 } else { 0 }, 0.06)
+  is_in_wave = doing == :giving_way and memory.wave.is_stepping(winter.turn)
+  @ease_toward(if is_in_wave { (F32(1), F32(0)) } else { bearing(doing) }, doing == :getting_out)
 
   // Snow sticks to a bird who stands in the wind, and is shaken off as he walks.
-  blast = saturate(F32(winter.memories[id].exposure - 130) / 160)
-  @pose.frost = mix(@pose.frost, if father.doing == :walking_around { 0 } else { blast }, 0.025)
+  blast = saturate(F32(memory.exposure - 130) / 160)
+  @pose.frost = mix(@pose.frost, if doing == :walking_around { 0 } else { blast }, 0.025)
 }
 
-const gait_a_turn: F32 = 0.7
+// A bird who's spent slumps over his egg, and the snow covers him.
+fn Figure.sink(edit self) {
+  @ease_toward((0, 0), false)
+  @pose.height = mix(@pose.height, 0.5, 0.01)
+  @pose.buried = mix(@pose.buried, 1, 0.004)
+}
+
+// Each father turns to the viewer, and his egg hatches in its own time.
+fn Figure.greet_chick(edit self, id: Size) {
+  @turn_toward(direction(pi / 2 + (random(id) - 0.5) * 1.3), 0.12)
+  @ease_toward((saturate(sin(@gait * 0.06 + F32(id)) * 2), 0.15), false)
+  @hatching += 0.007 + random(id + 1) * 0.02
+}
+
+fn Figure.ease_toward(edit self, lifted: (F32, F32), is_steaming: Bool) {
+  @pose.alertness = mix(@pose.alertness, lifted.0, 0.3)
+  @pose.flippers = mix(@pose.flippers, lifted.1, 0.2)
+  @steam = mix(@steam, if is_steaming { 1 } else { 0 }, 0.06)
+}
 
 fn Figure.turn_toward(edit self, way: Vec2, haste: F32) {
   @pose.facing = (@pose.facing + way * haste).normalize() else @pose.facing
@@ -76,9 +111,11 @@ pub fn Figure.pose_at(self, lag: F32) -> Penguin {
   Penguin { ..@pose, at: @pose.at - @stride * lag, lean: sin(@gait - gait_a_turn * lag) * @sway }
 }
 
-// An egg that's kept at this place is drawn on his toes. It's none if he, or the crowd, would hide
-// it.
-pub fn Figure.egg_at(self, place: Vec2, lag: F32) -> Egg? {
-  if @pose.facing.y < -0.1 or @pose.crowding > 0.9 { return none }
-  Egg { at: place - @stride * lag + @pose.facing * vec2(0.15, 0.03) + vec2(0, 0.01) }
+// The egg that's kept at this place, or its chick, as it's drawn on his toes. It's none if he or
+// the crowd would hide it.
+pub fn Figure.young_at(self, place: Vec2, lag: F32) -> Thing? {
+  if @pose.facing.y < -0.1 or @pose.crowding > 0.9 or @pose.buried > 0.1 { return none }
+  at = place - @stride * lag + @pose.facing * vec2(0.15, 0.03) + vec2(0, 0.01)
+  if @hatching < 1 { return Thing.egg(Egg { at }) }
+  Thing.chick(Chick { at, size: smoothstep(1, 1.4, @hatching), phase: @pose.height * 900 })
 }

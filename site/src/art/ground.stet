@@ -15,7 +15,7 @@ pub fn backdrop_at(point: Vec2, shade: F32, camera: Camera, light: Light, maps: 
   nearby = snow.mix(water_at(place, point, light), offshore(place))
 
   // A storm veils the ground in drift, except in a lee.
-  veiled = nearby.mix(light.on_snow() * 1.2, light.storm * smoothstep(0.6, 0, patch.lee) * 0.2)
+  veiled = nearby.mix(light.on_snow() * 1.2, light.storm * smoothstep(0.6, 0, patch.lee) * 0.14)
   veiled.mix(
     light.haze_at(point.x),
     smoothstep(horizon + 0.11 + light.storm * 0.1, horizon - 0.01, point.y).powi(3),
@@ -63,7 +63,7 @@ fn tint_of(patch: Patch, place: Vec2) -> Rgb {
   stain = (patch.stained + 0.03) * smoothstep(0, 0.05, patch.stained) * (0.35 + streaks)
   rgb(1, 1, 1)
       .mix(rgb(0.74, 0.63, 0.47), smoothstep(0, 0.35, stain))
-      .mix(rgb(0.42, 0.29, 0.17), smoothstep(0.25, 1, stain))
+      .mix(rgb(0.4, 0.25, 0.15), smoothstep(0.25, 1, stain))
     * (1 - saturate(patch.trodden * 2) * 0.14) * (1 - smoothstep(0.35, 0.9, patch.mass) * 0.55)
 }
 

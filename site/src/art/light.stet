@@ -68,7 +68,7 @@ pub fn Light.haze_at(self, x: F32) -> Rgb {
 // The aurora's color and strength above this part of the horizon.
 pub fn Light.aurora_at(self, x: F32) -> Rgb {
   strength = smoothstep(0.05, 0.85, noise(vec2(x * 1.7 - @time * 0.04, @time * 0.06)))
-  rgb(0.03, 0.75, 0.36) * (strength * @night)
+  rgb(0.03, 1, 0.4) * (strength * @night)
 }
 
 pub fn Light.sky_at(self, point: Vec2) -> Rgb {

@@ -13,9 +13,9 @@ const ink = rgb(0.008, 0.009, 0.014)
 const ivory = rgb(0.95, 0.93, 0.86)
 const gold = rgb(1.5, 0.72, 0.06)
 
-// `facing` is a direction on the floe, and `lean` is how far he rocks to the right. The last five
-// run from 0.0 to 1.0: how far he has lifted his head and his flippers, how closely others stand
-// around him, how much snow has stuck to him, and how warm he is.
+// `facing` is a direction on the floe, and `lean` is how far he rocks to the right. The rest run
+// from 0.0 to 1.0. `alertness` lifts his head, `crowding` is how closely others stand around him,
+// `frost` whitens his back, and `buried` covers all of him.
 pub data Penguin {
   at: Vec2,
   facing: Vec2,
@@ -25,6 +25,7 @@ pub data Penguin {
   flippers: F32 = 0,
   crowding: F32 = 0,
   frost: F32 = 0,
+  buried: F32 = 0,
   warmth: F32 = 0,
 }
 
@@ -36,7 +37,9 @@ pub fn Penguin.color_at(self, uv: Vec2, blur: F32, light: Light) -> Rgba? {
   coverage = cover(min(trunk, limbs), blur)
   if coverage == 0 { return none }
 
-  feathers = ink.mix(@plumage_at(point, blur), cover(trunk, blur))
+  feathers = ink
+    .mix(@plumage_at(point, blur), cover(trunk, blur))
+    .mix(rgb(0.75, 0.8, 0.9), @buried * smoothstep(0, 0.6, point.y) * 0.85)
   radiant =
     heat.color_of(@warmth) * (0.12 + smoothstep(0.3, 0.9, point.y) * (0.6 + @alertness * 0.5))
   @lit(feathers, point, trunk, light).mix(radiant, light.heat_view).with_alpha(coverage)

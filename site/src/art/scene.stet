@@ -1,6 +1,7 @@
 // What there is to see at one moment.
 import shading { Quad, Rgba, Vec2 }
 import ./camera { Camera }
+import ./chick { Chick }
 import ./egg { Egg }
 import ./heat { Puff }
 import ./ice { Block }
@@ -9,7 +10,7 @@ import ./penguin { Penguin }
 import ./shadows { Caster }
 
 // Anything that stands on the floe. These are drawn together, so that each can hide the others.
-pub type Thing = father(Penguin) | egg(Egg) | block(Block)
+pub type Thing = father(Penguin) | egg(Egg) | chick(Chick) | block(Block)
 
 // `things` are in order from north to south, and `pinned` is where the followed bird stands.
 pub data Scene {
@@ -31,6 +32,7 @@ pub fn Thing.foot(self) -> Vec2 {
   match self {
     :father(father) => father.at
     :egg(laid) => laid.at
+    :chick(young) => young.at
     :block(block) => block.at
   }
 }
@@ -39,6 +41,7 @@ pub fn Thing.caster(self) -> Caster {
   match self {
     :father(father) => Caster { at: father.at, height: father.height }
     :egg(laid) => Caster { at: laid.at, height: 0.1 }
+    :chick(young) => Caster { at: young.at, height: 0.3 }
     :block(block) => Caster { at: block.at, height: block.showing() }
   }
 }
@@ -47,6 +50,7 @@ pub fn Thing.quad(self, lens: Camera) -> Quad {
   match self {
     :father(father) => penguin.card.quad(father.at, lens)
     :egg(laid) => egg.card.quad(laid.at, lens)
+    :chick(young) => chick.card.quad(young.at, lens)
     :block(block) => ice.card.quad(block.at, lens)
   }
 }
@@ -56,6 +60,7 @@ pub fn Thing.color_at(self, uv: Vec2, blur: F32, light: Light) -> Rgba? {
   match self {
     :father(father) => father.color_at(uv, blur, light)
     :egg(laid) => laid.color_at(uv, blur, light)
+    :chick(young) => young.color_at(uv, blur, light)
     :block(block) => block.color_at(uv, blur, light)
   }
 }

@@ -6,7 +6,8 @@ import ./weather { Wind }
 // `last_day` is the latest on which he had any fat.
 pub data Loner { body: Bird = Bird(17_000_000, 50_000), last_day: Int = 1 }
 
-pub fn Loner.endure(edit self, wind: Wind, day: Int) {
+pub fn Loner.endure(edit self, wind: Wind, day: Int, thaw: F32 = 0) {
   if @body.fat > 0 { @last_day = day }
-  @body.live_a_turn(Senses { exposure: senses.exposure(0, wind.strength, 0), place: :in_the_open })
+  exposure = senses.thawed(senses.exposure(0, wind.strength, 0), thaw)
+  @body.live_a_turn(Senses { exposure, place: :in_the_open })
 }

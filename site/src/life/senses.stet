@@ -21,6 +21,10 @@ pub fn exposure(cover: F32, gust: F32, coat: F32) -> Exposure {
   (76 - coat * 72 + (1 - cover) * 260 + gust * (660 - cover * 320)).to_int_clamped(0, 1000)
 }
 
+pub fn thawed(exposed: Exposure, thaw: F32) -> Exposure {
+  (F32(exposed) * (1 - thaw)).to_int_clamped(0, 1000)
+}
+
 pub fn at(place: Vec2, company: Company, shelter: Shelter, wind: Wind, nature: Nature) -> Senses {
   gust = wind.strength * (1 - shelter.lee.at(place - shelter.downwind * 0.6))
   Senses {

@@ -34,11 +34,12 @@ pub fn shuffle_closer(place: Vec2, company: Company, shelter: Shelter) -> Vec2 {
   limit(closer + company.push * 1.3) * shuffling_speed
 }
 
-// He makes for the open snow, and slows to a stroll once he's there.
+// He makes for wherever the crowd is thinner, and stops once he has air. Deep inside he can't tell
+// where that is, so he heads away from the middle.
 pub fn get_out(place: Vec2, company: Company, shelter: Shelter) -> Vec2 {
-  outward = shelter.toward_middle(place) * -0.25 - shelter.mass.slope_at(place)
-  urge = 0.3 + smoothstep(0, 0.3, shelter.mass.at(place)) * 0.7
-  limit(outward.normalize_or_zero() * urge + company.push * 0.35) * barging_speed
+  depth = smoothstep(0.4, 0.8, shelter.mass.at(place))
+  outward = -shelter.toward_middle(place) * depth - shelter.mass.slope_at(place) * 5
+  limit(limit(outward) + company.push * 0.35) * barging_speed
 }
 
 // This is all that a bird who's neither cold nor hot ever does, so it isn't told of any shelter.

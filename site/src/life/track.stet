@@ -8,7 +8,7 @@ pub const across = floe.side / patch_side
 
 // These are the turns between one bird's stains, and how dark each one is, out of 255.
 const turns_between_stains = 150
-const stain = 11
+const stain = 15
 
 // There's a number for each patch of the floe, in rows from the north. Its low byte says how
 // stained the patch is and the next how trodden, so the list can be drawn as the red and green of a

@@ -33,22 +33,23 @@ pub fn Weather.adjust(edit self, turn: F32, stronger: F32) {
   @hold(Wind { angle: latest.angle + turn, strength: latest.strength + stronger })
 }
 
-pub fn Weather.pass(edit self, seconds: F32, huddle: Vec2) {
+pub fn Weather.pass(edit self, seconds: F32, huddle: Vec2, thaw: F32 = 0) {
   @time += seconds
   @held_for = max(@held_for - seconds, 0)
-  (goal, haste) = if @is_held() { (@wanted, F32(5)) } else { (@own_wind(huddle), F32(0.12)) }
+  (goal, haste) = if @is_held() { (@wanted, F32(5)) } else { (@own_wind(huddle, thaw), F32(0.12)) }
   @wind.angle += turn_between(@wind.angle, goal.angle) * haste * seconds
   @wind.strength += (goal.strength - @wind.strength) * haste * seconds
 }
 
 // The wind is mostly from the west, but it turns inland before it drives the huddle to the shore.
-fn Weather.own_wind(self, huddle: Vec2) -> Wind {
+fn Weather.own_wind(self, huddle: Vec2, thaw: F32) -> Wind {
   roaming = (noise(vec2(@time / 70, @luck)) - 0.5) * 3
   inland = (floe_middle - huddle).normalize_or_zero()
   heading = direction(roaming).mix(inland, smoothstep(55, 85, (floe_middle - huddle).length()))
   Wind {
     angle: heading.y.atan2(heading.x),
-    strength: 0.42 + smoothstep(0.1, 0.9, noise(vec2(@luck, @time / 40))) * 0.53,
+    strength: (0.42 + smoothstep(0.1, 0.9, noise(vec2(@luck, @time / 40))) * 0.53)
+      * (1 - thaw * 0.8),
   }
 }
 

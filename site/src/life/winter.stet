@@ -3,6 +3,7 @@ import shading { Vec2, vec2 }
 import ../rules/bird { Exposure }
 import ../rules/colony { Colony }
 import ./arrival
+import ./calendar { Day, day_of, last_turn, thaw_at, turn_before, turn_seconds }
 import ./company { Company }
 import ./loner { Loner }
 import ./meters
@@ -13,13 +14,6 @@ import ./steering
 import ./track { Track }
 import ./wave { Wave }
 import ./weather { Weather }
-
-pub const turns_a_second = 20
-pub const turn_seconds = 1 / F32(turns_a_second)
-
-// A father keeps the egg for 64 days.
-pub const days = 64
-const turns_a_day = 8 * turns_a_second
 
 pub const turns_between_surveys = 6
 const turns_between_waves = 56
@@ -43,7 +37,7 @@ pub type Winter {
   waves_begun: Int = 0,
 }
 
-pub fn Winter.new(fathers: Size, seed: Int) -> Winter {
+pub fn Winter.new(fathers: Size, seed: Int, first_day: Day = 1) -> Winter {
   (crowd, sky) = (arrival.gather(fathers, starting_place, seed), Weather(seed))
   Winter {
     memories: List.filled_by(crowd.birds.size, id => Memory { nature: Nature.of(id) }),
@@ -51,13 +45,11 @@ pub fn Winter.new(fathers: Size, seed: Int) -> Winter {
     track: Track(crowd),
     colony: crowd,
     weather: sky,
+    turn: turn_before(first_day),
   }
 }
 
-// This runs from 0.0 to 1.0 through the winter.
-pub fn Winter.season(self) -> F32 { F32(@turn) / F32(days * turns_a_day) }
-
-pub fn Winter.day(self) -> Int { min(@turn / turns_a_day + 1, days) }
+pub fn Winter.is_over(self) -> Bool { @turn >= last_turn }
 
 pub fn Winter.raise_ridge(edit self, from: Vec2, to: Vec2) {
   for spot in ridge.spots_along(from, to) {
@@ -67,9 +59,11 @@ pub fn Winter.raise_ridge(edit self, from: Vec2, to: Vec2) {
 
 pub fn Winter.level_ice(edit self) { @colony.level_ice() }
 
+// Once the eggs have hatched, only the wind goes on.
 pub fn Winter.play_turn(edit self) {
+  @weather.pass(turn_seconds, @shelter.middle, thaw: thaw_at(@turn))
+  if @is_over() { return }
   @turn += 1
-  @weather.pass(turn_seconds, @shelter.middle)
   if @turn % turns_between_surveys == 0 { @shelter.survey(@colony, @weather.wind.downwind()) }
 
   if @turn % turns_between_waves == 1 and @impatient_bird() is some(id) { @begin_wave(id) }
@@ -82,7 +76,7 @@ pub fn Winter.play_turn(edit self) {
   }
 
   @track.follow(@colony, @turn)
-  @loner.endure(@weather.wind, @day())
+  @loner.endure(@weather.wind, day_of(@turn), thaw: thaw_at(@turn))
 }
 
 // Some cold bird who's well into the crowd on its windward side.
@@ -129,6 +123,7 @@ fn Winter.catch_wave(edit self, id: Size, nearby: [Int]) {
 fn Winter.play_bird(edit self, id: Size, company: Company) {
   place = meters.of(@colony.floe.spots[id])
   var felt = senses.at(place, company, @shelter, @weather.wind, @memories[id].nature)
+  felt.exposure = senses.thawed(felt.exposure, thaw_at(@turn))
   if @memories[id].wave.is_stepping(@turn) { felt.is_nudged = true }
   (@memories[id].exposure, @memories[id].cover) = (felt.exposure, company.cover)
   @colony.live_a_turn(id, felt)

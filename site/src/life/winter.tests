@@ -1,3 +1,4 @@
+import ./calendar { turns_a_second }
 import ./weather { Wind }
 
 fn Winter.play_in(edit self, wind: Wind, seconds: Size) {
@@ -126,4 +127,14 @@ test "a blizzard neither tears the huddle apart nor flattens it against the shor
   expect winter.colony.floe.spots.count(
     spot => (meters.of(spot) - winter.shelter.middle).length() < 9
   ) > 480
+}
+
+test "the huddle loosens in the thaw, and nobody moves or burns fat once the winter is over" {
+  var winter = Winter(300, 1, first_day: 56)
+  while not winter.is_over() { winter.play_turn() }
+  expect winter.memories.sum(memory => memory.cover) < 300 * 0.2
+  expect winter.shelter.mass.at(winter.shelter.middle) > 0.1
+  (spots, birds) = (copy winter.colony.floe.spots, copy winter.colony.birds)
+  winter.play_in(Wind { angle: 0, strength: 1 }, 5)
+  expect winter.colony.floe.spots == spots and winter.colony.birds == birds
 }

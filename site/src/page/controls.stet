@@ -26,8 +26,16 @@ pub var drag: Drag? = none
 pub var shows_heat = false
 pub var shows_help = false
 
-// A tool's hint shows until it has been used.
+// A tool's hint shows until it has been used, or for long enough to be read twice.
 pub var shows_hint = true
+
+task hide_hint {
+  restart on @tool
+  run while @shows_hint
+
+  await sleep(25s)
+  @shows_hint = false
+}
 
 var pointers = gestures.Pointers()
 var listener = shortcuts.Listener()
@@ -112,12 +120,13 @@ pub const commands: List<Command<Order>> = [
   Command { id: :use_tool(:wind), label: "Drag to blow", keys: "w" },
   Command { id: :use_tool(:ice), label: "Drag to raise ice", keys: "i" },
   Command { id: :use_tool(:look), label: "Drag to look around", keys: "l" },
-  Command { id: :send(:zoom(1.5, focus_in_window)), label: "Zoom in", keys: "plus" },
-  Command { id: :send(:zoom(1 / 1.5, focus_in_window)), label: "Zoom out", keys: "-" },
+  Command { id: :send(:zoom(1.5, focus_in_window)), label: "Zoom in", keys: "z" },
+  Command { id: :send(:zoom(1 / 1.5, focus_in_window)), label: "Zoom out", keys: "x" },
   Command { id: :send(:follow_a_walker), label: "Follow a walker", keys: "f" },
   Command { id: :send(:show_huddle), label: "Show the huddle", keys: "escape" },
   Command { id: :toggle_heat, label: "Heat camera", keys: "h" },
   Command { id: :toggle_pause, label: "Pause or play", keys: "p" },
+  Command { id: :send(:begin_again), label: "Begin another winter", keys: "shift+n" },
   Command { id: :toggle_help, label: "Help", keys: "?" },
 ]
 

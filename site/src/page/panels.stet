@@ -1,7 +1,7 @@
 // The title, the day, the wind and the colony's figures, in the corners of the window.
 import icons { Icon }
 import ../art/camera { tilt }
-import ../life/winter { days }
+import ../life/calendar { days }
 import ../rules/bird { feeling_at, most_warmth }
 import ./controls
 import ./report { Portrait, Report, describe, kilograms }
@@ -48,6 +48,14 @@ pub view Father(portrait: Portrait) {
       <Row label="On his feet" figure="egg {portrait.egg_number.with_commas()}"/>
     </dl>
     <button class="small" on.click={controls.ask(:show_huddle)}>"Back to the huddle"</button>
+  </section>
+}
+
+pub view Spring(news: Report) {
+  <section class="spring glass" role="status">
+    <h2>"The sun is back"</h2>
+    <p>{news.hatched()}</p>
+    <button class="primary" on.click={controls.ask(:begin_again)}>"Begin another winter"</button>
   </section>
 }
 

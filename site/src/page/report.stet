@@ -1,5 +1,6 @@
 // The figures and words that the page shows about a winter.
 import math { tau }
+import ../life/calendar { day_of }
 import ../life/loner { Loner }
 import ../life/weather { Wind }
 import ../life/winter { Winter }
@@ -8,6 +9,7 @@ import ../rules/bird { Bird, Doing }
 // `mean_fat` is in milligrams, and is over the birds who have any left.
 pub data Report {
   day: Int,
+  is_spring: Bool,
   wind: Wind,
   standing: Int,
   walking: Int,
@@ -32,7 +34,8 @@ pub fn Report.of(season: Winter, followed: Size? = none) -> Report {
   birds = season.colony.birds
   spent = birds.count(father => father.doing == :spent)
   Report {
-    day: season.day(),
+    day: day_of(season.turn),
+    is_spring: season.is_over(),
     wind: season.weather.wind,
     standing: birds.count(father => father.doing.is_standing()),
     walking: birds.count(father => father.doing == :walking_around),
@@ -43,6 +46,11 @@ pub fn Report.of(season: Winter, followed: Size? = none) -> Report {
     ice_blocks: season.colony.ice().size,
     portrait: followed.map(id => Portrait.of(season, id)),
   }
+}
+
+pub fn Report.hatched(self) -> Text {
+  living = @standing + @walking + @overheated
+  "{living.with_commas()} of {(living + @spent).with_noun("egg", "eggs")} hatched."
 }
 
 pub fn kilograms(milligrams: Int) -> Text { "{(F64(milligrams) / 1e6).to_fixed(1)} kg" }

@@ -28,7 +28,7 @@ pub view Toolbar(ice_blocks: Int) {
       <div class="segmented" role="group" aria-label="What a drag does">
         for tool in Tool.all {
           <button aria-pressed={controls.tool == tool} on.click={controls.obey(:use_tool(tool))}>
-            <Icon name={tool_icon(tool)}/>{tool.label}
+            <Icon name={tool_icon(tool)}/><span class="tool-name">{tool.label}</span>
           </button>
         }
       </div>
