@@ -187,6 +187,55 @@ test "midwinter has a moon and an aurora over dark snow" {
   expect 50 < mean(strip(tab, 420.0, 200.0), brightness) < 130
 }
 
+test "a wave passes through the huddle as a ripple of light" {
+  set_time_limit(20m)
+  tab = open_world()
+  levels = List.filled_by(14, _ => {
+    wait(260ms)
+    mean(strip(tab, 255.0, 142.0), brightness)
+  })
+
+  expect levels.sorted()[13] > levels.sorted()[6] + 15
+}
+
+fn has_black(tab: BrowserTab, x: F64, y: F64) -> Bool {
+  strip(tab, x, y).any(color => brightness(color) < 70)
+}
+
+test "a bird throws a shadow away from the sun, and the wheel and the Look tool move the camera" {
+  set_time_limit(20m)
+  tab = open_world(address: "/?fathers=1")
+  tab.click("Pause")
+  for _ in 0..5 { tab.press("z") }
+  skip(tab, 2s)
+  (shaded, sunlit) = (strip(tab, 275.0, 196.0), strip(tab, 185.0, 196.0))
+  expect mean(shaded, color => color.r) + 40 < mean(sunlit, color => color.r)
+
+  // His black head is the only dark thing in the picture.
+  expect has_black(tab, 230.0, 128.0) and not has_black(tab, 330.0, 128.0)
+  tab.click("Look")
+  drag(tab, (300.0, 120.0), (400.0, 120.0))
+  skip(tab, 1s)
+  expect has_black(tab, 330.0, 128.0) and not has_black(tab, 230.0, 128.0)
+  tab.scroll_by(css("canvas"), 0.0, 600.0)
+  skip(tab, 1s)
+  expect not has_black(tab, 330.0, 128.0)
+}
+
+test "the help lists the keys, and everything fits on a phone" {
+  set_time_limit(20m)
+  tab = open_world(address: "/?fathers=1")
+  tab.set_gpu_drawing(false)
+  tab.resize(390, 800)
+  toolbar = tab.bounding_box(css(".toolbar"))
+  expect toolbar.x >= 0.0 and toolbar.height < 60.0
+  expect not tab.bounding_box(css("h1")).overlaps(tab.bounding_box(css(".wind")))
+  tab.click("Help")
+  expect tab.has_text(css("dialog"), "Follow a walker")
+  tab.click("Close")
+  expect tab.count(css("dialog")) == 0
+}
+
 test "a browser with no GPU is told so" {
   tab = open_tab("/")
   expect tab.is_visible("This page needs WebGPU.")

@@ -79,3 +79,51 @@ test "a bird who runs out of fat is buried where he stands, and has no chick" {
   expect world.winter.colony.eggs[0].at == spot
   expect world.scene().things[..] is [:father(father)] and father.buried > 0.8
 }
+
+// These are the viewer's requests, with points that are anywhere in or near the window.
+type Whim = blow(i8, i8) | ridge(u8, u8, u8, u8) | level | zoom(u8) | tap(u8, u8) | again
+
+fn point(x: u8, y: u8) -> Vec2 { vec2(F32(x), F32(y)) / 200 - 0.1 }
+
+fn Whim.request(self) -> Request {
+  match self {
+    :blow(x, y) => :blow(vec2(0, 0), vec2(F32(x), F32(y)) / 100)
+    :ridge(a, b, c, d) => :raise_ridge(point(a, b), point(c, d))
+    :level => :level_ice
+    :zoom(scale) => :zoom(F32(scale) / 50, point(scale, 100))
+    :tap(x, y) => :follow(point(x, y))
+    :again => :begin_again
+  }
+}
+
+test "whatever the viewer does, what's drawn doesn't overlap and nothing panics" (
+  whims: [Whim; 6],
+) {
+  set_time_limit(5m)
+  var world = World(1, count: 40)
+  for whim in whims {
+    world.grant(whim.request())
+    world.pass(0.25, 1)
+    expect world.scene().things.all(thing => thing.foot().is_finite())
+    for id, figure in world.cast.figures {
+      expect world.cast.figures[..id].all(
+        other => (other.pose.at - figure.pose.at).length() > 0.359
+      )
+      expect world.cast.blocks.all(block => (block.at - figure.pose.at).length() > 0.359)
+    }
+  }
+}
+
+test "steam rises over a bird who's getting out, and over nobody at first" {
+  var world = World(1, count: 500)
+  expect world.scene().steam.is_empty()
+  world.grant(:adjust_wind(0, -1))
+  while not world.winter.colony.birds.any(father => father.doing == :getting_out) {
+    world.pass(0.05, 1)
+  }
+
+  world.run_for(1)
+  hot = world.winter.colony.birds.find_where(father => father.doing == :getting_out)
+    else panic("he cooled at once")
+  expect world.scene().steam.any(puff => (puff.at - world.cast.figures[hot].pose.at).length() < 0.2)
+}

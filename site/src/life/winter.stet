@@ -1,7 +1,7 @@
 // One winter, played a turn at a time. In each turn every bird feels, chooses and tries to step.
 import shading { Vec2, vec2 }
 import ../rules/bird { Exposure }
-import ../rules/colony { Colony }
+import ../rules/colony { Colony, no_fat_gained }
 import ./arrival
 import ./calendar { Day, day_of, last_turn, thaw_at, turn_before, turn_seconds }
 import ./company { Company }
@@ -17,7 +17,6 @@ import ./weather { Weather }
 
 pub const turns_between_surveys = 6
 const turns_between_waves = 56
-
 pub const most_ice = 4000
 
 // The huddle starts in the west, since the wind mostly drives it east.
@@ -52,15 +51,23 @@ pub fn Winter.new(fathers: Size, seed: Int, first_day: Day = 1) -> Winter {
 pub fn Winter.is_over(self) -> Bool { @turn >= last_turn }
 
 pub fn Winter.raise_ridge(edit self, from: Vec2, to: Vec2) {
+  claim @colony.birds == old @colony.birds
+
   for spot in ridge.spots_along(from, to) {
     if @colony.ice().size < most_ice { _ = @colony.raise_ice(spot) }
   }
 }
 
-pub fn Winter.level_ice(edit self) { @colony.level_ice() }
+pub fn Winter.level_ice(edit self) {
+  claim @colony.birds == old @colony.birds
+
+  @colony.level_ice()
+}
 
 // Once the eggs have hatched, only the wind goes on.
 pub fn Winter.play_turn(edit self) {
+  claim no_fat_gained(old @colony.birds, @colony.birds)
+
   @weather.pass(turn_seconds, @shelter.middle, thaw: thaw_at(@turn))
   if @is_over() { return }
   @turn += 1
@@ -70,6 +77,8 @@ pub fn Winter.play_turn(edit self) {
 
   var nearby = List<Int>()
   for id in 0..@colony.birds.size {
+    invariant no_fat_gained(old @colony.birds, @colony.birds)
+
     @colony.floe.find_near(@colony.floe.spots[id], edit nearby)
     @catch_wave(id, nearby)
     @play_bird(id, Company(@colony, id, nearby))
@@ -121,6 +130,8 @@ fn Winter.catch_wave(edit self, id: Size, nearby: [Int]) {
 }
 
 fn Winter.play_bird(edit self, id: Size, company: Company) {
+  claim no_fat_gained(old @colony.birds, @colony.birds)
+
   place = meters.of(@colony.floe.spots[id])
   var felt = senses.at(place, company, @shelter, @weather.wind, @memories[id].nature)
   felt.exposure = senses.thawed(felt.exposure, thaw_at(@turn))
@@ -150,7 +161,11 @@ const sidesteps: [Vec2; _] = [
 ]
 
 fn Winter.step(edit self, id: Size, offset: Vec2) {
+  claim no_fat_gained(old @colony.birds, @colony.birds)
+
   for sidestep in sidesteps {
+    invariant no_fat_gained(old @colony.birds, @colony.birds)
+
     if @colony.try_step(id, meters.to_step(offset.rotate(sidestep))) { return }
   }
 }

@@ -1,3 +1,5 @@
+import ../rules/bird { Bird }
+import ../rules/floe { Spot }
 import ./calendar { turns_a_second }
 import ./weather { Wind }
 
@@ -137,4 +139,18 @@ test "the huddle loosens in the thaw, and nobody moves or burns fat once the win
   (spots, birds) = (copy winter.colony.floe.spots, copy winter.colony.birds)
   winter.play_in(Wind { angle: 0, strength: 1 }, 5)
   expect winter.colony.floe.spots == spots and winter.colony.birds == birds
+}
+
+test "a bird who isn't cold or hot stays put, though the shelter's just behind him" {
+  var winter = Winter(1, 1)
+  snug = Bird(1_000_000, 60_000)
+  winter.colony = Colony([(Spot { x: 55_000, y: 100_000 }, snug)], 1)
+  winter.raise_ridge(starting_place + vec2(2, -1), starting_place + vec2(2, 1))
+  while not winter.colony.birds[0].is_cold() {
+    expect winter.place_of(0) == starting_place
+    winter.play_turn()
+  }
+
+  winter.play_in(Wind { angle: 0, strength: 0.8 }, 3)
+  expect winter.place_of(0) != starting_place
 }

@@ -76,10 +76,11 @@ table choose(feeling: Feeling, was: Doing, place: Place, is_nudged: Bool) -> Doi
   _                  | _               | _                           | _                => :holding
 }
 
-pub fn standing_cost(exposure: Exposure) -> Int {
-  claim result == resting_cost + exposure * exposure_cost
+pub fn standing_cost(exposure: Exposure) -> Int { resting_cost + exposure * exposure_cost }
 
-  resting_cost + exposure * exposure_cost
+// Living is never free, and shelter is always worth having.
+pub proof fn shelter_saves_fat(sheltered: Exposure, exposed: Exposure) {
+  claim if sheltered < exposed { 0 < standing_cost(sheltered) < standing_cost(exposed) }
 }
 
 // The bird bears the weather for a turn, and then chooses what to do.
