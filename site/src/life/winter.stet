@@ -77,8 +77,6 @@ pub fn Winter.play_turn(edit self) {
 
   var nearby = List<Int>()
   for id in 0..@colony.birds.size {
-    invariant no_fat_gained(old @colony.birds, @colony.birds)
-
     @colony.floe.find_near(@colony.floe.spots[id], edit nearby)
     @catch_wave(id, nearby)
     @play_bird(id, Company(@colony, id, nearby))
@@ -164,8 +162,6 @@ fn Winter.step(edit self, id: Size, offset: Vec2) {
   claim no_fat_gained(old @colony.birds, @colony.birds)
 
   for sidestep in sidesteps {
-    invariant no_fat_gained(old @colony.birds, @colony.birds)
-
     if @colony.try_step(id, meters.to_step(offset.rotate(sidestep))) { return }
   }
 }

@@ -82,10 +82,6 @@ pub fn Floe.has_room(self, spot: Spot, mover: Int) -> Bool {
   }
 
   for row in top..=bottom {
-    invariant every seen, other in @spots {
-      seen == mover or are_apart(other, spot) or other.y / cell_side >= row
-    }
-
     for column in left..=right {
       invariant every seen, other in @spots {
         seen == mover or are_apart(other, spot) or cell_of(other) >= row * cells_across + column
