@@ -88,7 +88,7 @@ test "the days pass unless it's paused, and go on after the GPU is lost" {
   tab = open_world()
   expect tab.texts(css(".day")) == ["Day 1 of 64"]
   expect tab.texts(css(".tally dt"))
-    == ["In the huddle", "Walking around", "Too hot", "Average fat", "If he stood alone"]
+    == ["In the huddle", "Walking around", "Too hot", "Average fat", "A lone bird's fat"]
   expect tab.texts(css(".tally dd"))[3..] == ["17.0 kg", "16.9 kg"]
   tab.click("Pause")
   skip(tab, 9s)

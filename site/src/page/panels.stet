@@ -31,7 +31,7 @@ pub view Tally(news: Report) {
       <Row label="Out of fat" figure={news.spent.with_commas()}/>
     }
     <Row label="Average fat" figure={kilograms(news.mean_fat)}/>
-    <Row label="If he stood alone" figure={news.loners_fate()}/>
+    <Row label="A lone bird's fat" figure={news.loners_fate()}/>
   </dl>
 }
 
