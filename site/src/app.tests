@@ -34,6 +34,8 @@ test "the first screen has a dark huddle with a warm heart, a stained track and 
   expect mean(strip(tab, 420.0, 200.0), brightness) > 170
   expect mean(strip(tab, 50.0, 170.0), redness) > 5
     and mean(strip(tab, 420.0, 200.0), redness) < -10
+  expect mean(strip(tab, 70.0, 194.0), color => color.b) + 25
+    < mean(strip(tab, 70.0, 238.0), color => color.b)
   expect brightness(tab.color_at(css("canvas"), 96.0, 48.0)) > 245
 }
 
@@ -192,10 +194,11 @@ test "a wave passes through the huddle as a ripple of light" {
   tab = open_world()
   levels = List.filled_by(14, _ => {
     wait(260ms)
-    mean(strip(tab, 255.0, 142.0), brightness)
+    mean(strip(tab, 240.0, 142.0) + strip(tab, 264.0, 142.0), brightness)
   })
 
-  expect levels.sorted()[13] > levels.sorted()[6] + 15
+  // The first wave takes nearly three seconds to get here.
+  expect levels[6..].any(level => level > levels[4] + 15)
 }
 
 fn has_black(tab: BrowserTab, x: F64, y: F64) -> Bool {

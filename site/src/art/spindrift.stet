@@ -24,7 +24,7 @@ fn somewhere(seed: u32, camera: Camera) -> Vec2 {
 }
 
 pub fn blow(edit snow: gpu.Buffer<Snow>, seconds: F32, wind: Wind, maps: Maps, camera: Camera) {
-  (downwind, speed) = (wind.downwind(), 1.5 + wind.strength * 13)
+  downwind = wind.downwind()
   snow.each((k, edit flake) => {
     flake.age += seconds * (0.4 + random(k) * 0.4)
     if flake.age >= 1 {
@@ -35,13 +35,16 @@ pub fn blow(edit snow: gpu.Buffer<Snow>, seconds: F32, wind: Wind, maps: Maps, c
     (ahead, aside) = (flake.at + downwind * 2.5, downwind.perpendicular())
     swerve = maps.at(ahead - aside * 2).mass - maps.at(ahead + aside * 2).mass
     eddy = noise(flake.at * 0.2 + F32(k % 3)) - 0.5
-    openness = 1 - maps.at(flake.at).lee
-    flake.velocity =
-      (downwind + aside * (swerve * 0.7 + eddy * 0.4)) * (speed * mix(0.25, 1, openness))
-    flake.at += flake.velocity * seconds
-    flake.strength =
-      openness * openness * sin(flake.age * pi) * smoothstep(-0.1, 0.9, wind.strength)
+    flake.fly(seconds, wind, swerve * 0.7 + eddy * 0.4, maps.at(flake.at).lee)
   })
+}
+
+// `veer` is how far it goes to the side for each meter downwind.
+fn Snow.fly(edit self, seconds: F32, wind: Wind, veer: F32, lee: F32) {
+  speed = (1.5 + wind.strength * 13) * mix(1, 0.25, lee)
+  @velocity = wind.downwind().rotate(vec2(1, veer)) * speed
+  @at += @velocity * seconds
+  @strength = (1 - lee).powi(2) * sin(@age * pi) * smoothstep(-0.1, 0.9, wind.strength)
 }
 
 // A flake flies at about head height, and is smeared by its speed.
