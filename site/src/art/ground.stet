@@ -11,7 +11,7 @@ pub fn backdrop_at(point: Vec2, shade: F32, camera: Camera, light: Light, maps: 
 
   place = camera.ground_at(point)
   patch = maps.at(place + direction(noise(place * 3.1) * 9) * 0.12)
-  snow = snow_at(place, point, shade, patch, light) * tint_of(patch, place)
+  snow = snow_at(place, point, shade, patch, light) * tint_of(patch, place, light)
   nearby = snow.mix(water_at(place, point, light), offshore(place))
 
   // A storm veils the ground in drift, except in a lee.
@@ -58,12 +58,14 @@ fn snow_at(place: Vec2, point: Vec2, shade: F32, patch: Patch, light: Light) -> 
 }
 
 // A thin stain is ochre and a thick one is brown. Fresh snow has blown across it in streaks.
-fn tint_of(patch: Patch, place: Vec2) -> Rgb {
+fn tint_of(patch: Patch, place: Vec2, light: Light) -> Rgb {
   streaks = noise(place.rotate(vec2(0.97, 0.22)) * vec2(0.22, 1.3)) + noise(place * 0.3) * 0.6
   stain = (patch.stained + 0.03) * smoothstep(0, 0.05, patch.stained) * (0.35 + streaks)
-  rgb(1, 1, 1)
-      .mix(rgb(0.74, 0.63, 0.47), smoothstep(0, 0.35, stain))
-      .mix(rgb(0.4, 0.25, 0.15), smoothstep(0.25, 1, stain))
+
+  // Ochre would look like moss under the aurora, so it's redder at night.
+  thin = rgb(0.74, 0.63, 0.47).mix(rgb(1, 0.5, 0.5), light.night)
+  thick = rgb(0.4, 0.25, 0.15).mix(rgb(0.8, 0.22, 0.2), light.night)
+  rgb(1, 1, 1).mix(thin, smoothstep(0, 0.35, stain)).mix(thick, smoothstep(0.25, 1, stain))
     * (1 - saturate(patch.trodden * 2) * 0.14) * (1 - smoothstep(0.35, 0.9, patch.mass) * 0.55)
 }
 

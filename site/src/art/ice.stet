@@ -39,9 +39,11 @@ pub fn Block.color_at(self, uv: Vec2, blur: F32, light: Light) -> Rgba? {
   cracks = noise(vec2(x * 5 + y * 4, y * 9 - x * 6) + @at * 7)
   depth = rgb(0.02, 0.22, 0.4)
     .mix(rgb(0.42, 0.8, 0.86), saturate(y * 0.45 + is_left * 0.2 + cracks * 0.3 - 0.15))
-  body = depth * (light.ambient * 0.9 + light.night * 0.14 + light.beam.g * mix(0.25, 0.9, sunward))
+  body = depth * (light.ambient * 0.9 + light.night * 0.36 + light.beam.g * mix(0.25, 0.9, sunward))
   snow =
     max(cover(below_top - 0.05 - cracks * 0.16, blur), smoothstep(0.16, -0.1, y - cracks * 0.2))
   edge = light.beam * (smoothstep(0.035 + blur, 0, inside) * saturate(y - 0.3) * 0.5)
-  (body.mix(light.ambient * 0.8 + light.beam * (sunward * 0.6), snow) + edge).with_alpha(coverage)
+  (
+    body.mix(light.ambient * 0.8 + light.beam * (sunward * 0.6 + light.night), snow) + edge
+  ).with_alpha(coverage)
 }
