@@ -53,11 +53,33 @@ pub fn Colony.live_a_turn(edit self, id: Size, senses: Senses) {
   @birds[id].live_a_turn(senses)
 }
 
-// A step's length to within a few percent, in whole millimeters.
+// A step's length, in whole millimeters.
 pub fn Step.length(self) -> u16 {
+  spec true_square = @x * @x + @y * @y
+
+  // It's at most 7% over the true length, and at most 3% under before it's rounded down.
+  claim 100 * 100 * (result * result) <= 107 * 107 * true_square
+  claim 100 * 100 * ((result + 1) * (result + 1)) > 97 * 97 * true_square
   claim max(@x.abs(), @y.abs()) <= result <= @x.abs() + @y.abs()
 
-  u16(max(@x.abs(), @y.abs()) + min(@x.abs(), @y.abs()) * 3 / 8)
+  (long, short) = (max(@x.abs(), @y.abs()), min(@x.abs(), @y.abs()))
+  proof octagon_is_nearly_round(long, short, long + short * 3 / 8)
+  prove long * long + short * short == true_square
+  u16(long + short * 3 / 8)
+}
+
+proof fn octagon_is_nearly_round(long: Int, short: Int, length: Int) {
+  require 0 <= short <= long, length == long + short * 3 / 8
+  claim 100 * 100 * (length * length) <= 107 * 107 * (long * long + short * short)
+  claim 100 * 100 * ((length + 1) * (length + 1)) > 97 * 97 * (long * long + short * short)
+
+  eighths = 8 * long + 3 * short
+  prove 64 * (length * length) <= eighths * eighths
+  prove eighths * eighths < 64 * ((length + 1) * (length + 1))
+  prove (3 * long - 8 * short) * (3 * long - 8 * short) >= 0
+  prove eighths * eighths <= 73 * (long * long + short * short)
+  prove short * short <= long * short <= long * long
+  prove 2 * (eighths * eighths) >= 121 * (long * long + short * short)
 }
 
 // Whether a spot is on the floe, and clear of every body but this one.

@@ -17,6 +17,11 @@ test "a step carries the egg and costs fat" {
   expect colony.birds[1].fat == 1_000_000 - 500 - 4 * 95
 }
 
+test "a step's length is the same whichever way it's turned or mirrored" (step: Step) {
+  expect Step { x: -step.y, y: step.x }.length() == step.length()
+  expect Step { x: step.y, y: step.x }.length() == step.length()
+}
+
 test "a bird can't step into a neighbor, into ice or off the floe" {
   var colony = row_of(2)
   colony.live_a_turn(0, nudge)
