@@ -29,12 +29,20 @@ pub type Feeling = freezing | cold | snug | warm | overheated
 
 pub type Doing = holding | shuffling_closer | walking_around | getting_out | giving_way | spent
 
-pub fn Doing.seeks_shelter(self) -> Bool { self is :shuffling_closer | :walking_around }
+pub fn Doing.seeks_shelter(self) -> Bool {
+  claim result == (self is not :holding | :getting_out | :giving_way | :spent)
+
+  self is :shuffling_closer | :walking_around
+}
 
 // Whether he keeps his place in the crowd, give or take a shuffle.
 pub fn Doing.is_standing(self) -> Bool { self is :holding | :shuffling_closer | :giving_way }
 
-pub fn Doing.is_still(self) -> Bool { self is :holding | :spent }
+pub fn Doing.is_still(self) -> Bool {
+  claim result == not (@seeks_shelter() or self is :getting_out | :giving_way)
+
+  self is :holding | :spent
+}
 
 // Where a bird finds himself. He's `in_the_open` if the wind or a lack of company gives him a
 // reason to walk, and `on_the_way` if that's not so bad, but he wouldn't end a walk there.
@@ -46,8 +54,11 @@ pub data Senses { exposure: Exposure, place: Place, is_nudged: Bool = false }
 pub type Bird { pub readonly fat: Fat, pub readonly warmth: Warmth, pub readonly doing: Doing }
   // A bird seeks more shelter only when he's cold.
   claim if @doing.seeks_shelter() { @warmth < cold_below }
+  // He never pushes out of the huddle unless he has warmth to spare.
+  claim if @doing == :getting_out { @warmth >= cooled_off_below > cold_below }
   // A bird does nothing more once his fat has gone, and never gives up before that.
   claim (@doing == :spent) == (@fat == 0)
+  claim every method { @fat <= old @fat }
 
 pub fn Bird.new(fat: Fat, warmth: Warmth) -> Bird {
   claim result.fat == fat and result.warmth == warmth
@@ -62,7 +73,11 @@ pub fn feeling_at(warmth: Warmth) -> Feeling {
   if warmth < overheated_from { :warm } else { :overheated }
 }
 
-pub fn Bird.is_cold(self) -> Bool { @warmth < cold_below }
+pub fn Bird.is_cold(self) -> Bool {
+  claim result == (feeling_at(@warmth) is :freezing | :cold)
+
+  @warmth < cold_below
+}
 
 // The first row that matches wins. A bird who has set out goes on for longer than it took to start
 // him, so that he doesn't dither.
@@ -86,11 +101,17 @@ pub proof fn shelter_saves_fat(sheltered: Exposure, exposed: Exposure) {
 // The bird bears the weather for a turn, and then chooses what to do.
 pub fn Bird.live_a_turn(edit self, senses: Senses) {
   claim @fat == max(old @fat - standing_cost(senses.exposure), 0)
-  claim @fat <= old @fat
   claim if @fat > 0 and @warmth >= overheated_from { @doing == :getting_out }
   claim if @fat > 0 and @warmth < freezing_below and senses.place == :in_the_open {
     @doing == :walking_around
   }
+
+  claim if @fat > 0 and @is_cold() and senses.place != :tucked_in and not senses.is_nudged {
+    @doing.seeks_shelter()
+  }
+
+  claim if @doing == :getting_out { @warmth >= overheated_from or old @doing == :getting_out }
+  claim if @doing == :giving_way { senses.is_nudged }
 
   @fat = max(@fat - standing_cost(senses.exposure), 0)
   if @fat == 0 {
@@ -105,7 +126,8 @@ pub fn Bird.live_a_turn(edit self, senses: Senses) {
 
 pub fn Bird.pay_for_moving(edit self, millimeters: u16) {
   claim @fat == max(old @fat - millimeters * moving_cost, 0)
-  claim @fat <= old @fat and @warmth == old @warmth
+  claim if millimeters > 0 and old @fat > 0 { @fat < old @fat }
+  claim @warmth == old @warmth and (@doing == old @doing or @fat == 0)
 
   @fat = max(@fat - Int(millimeters) * moving_cost, 0)
   if @fat == 0 { @doing = :spent }

@@ -19,6 +19,7 @@ pub type Colony {
   claim @eggs.size == @birds.size <= @floe.spots.size
   // Each bird has his own egg, and it's on his feet.
   claim every id, egg in @eggs { egg.father == id and egg.at == @floe.spots[id] }
+  claim every method { no_fat_gained(old @birds, @birds) }
 
 // Takes arrivals in order until there are `most`. Any who would stand on an earlier one is left
 // out.
@@ -45,7 +46,6 @@ pub spec fn no_fat_gained(before: [Bird], after: [Bird]) -> Bool {
 
 pub fn Colony.live_a_turn(edit self, id: Size, senses: Senses) {
   require id < @birds.size
-  claim no_fat_gained(old @birds, @birds)
   claim @birds[id].fat == max(old @birds[id].fat - bird.standing_cost(senses.exposure), 0)
   claim every other in 0..@birds.size { other == id or @birds[other] == (old @birds)[other] }
   claim @floe.spots == old @floe.spots
@@ -93,7 +93,8 @@ pub fn Colony.try_step(edit self, id: Size, step: Step) -> Bool {
   spec from = old @floe.spots[id]
   spec goal = Spot.on_floe(from.x + step.x, from.y + step.y)
   claim result == (not old @birds[id].doing.is_still() and is_free(old @floe.spots, id, goal))
-  claim no_fat_gained(old @birds, @birds)
+  claim @birds[id].warmth == old @birds[id].warmth
+  claim @birds[id].doing == old @birds[id].doing or @birds[id].fat == 0
   claim if result {
     goal == @floe.spots[id]
       and @birds[id].fat == max(old @birds[id].fat - bird.moving_cost * step.length(), 0)

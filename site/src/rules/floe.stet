@@ -16,6 +16,9 @@ pub data Spot { x: Coordinate, y: Coordinate }
 
 // Returns none for a place that's off the floe.
 pub fn Spot.on_floe(x: Int, y: Int) -> Spot? {
+  claim (result is not none) == (0 <= x < side and 0 <= y < side)
+  claim if result is some(spot) { spot.x == x and spot.y == y }
+
   Spot { x: try Coordinate.of(x), y: try Coordinate.of(y) }
 }
 
@@ -23,6 +26,11 @@ pub fn Spot.on_floe(x: Int, y: Int) -> Spot? {
 pub fn are_apart(a: Spot, b: Spot) -> Bool {
   (across, down) = (a.x - b.x, a.y - b.y)
   across * across + down * down >= body_width * body_width
+}
+
+// Whether a body at one of these spots can feel one at the other.
+pub spec fn are_neighbors(a: Spot, b: Spot) -> Bool {
+  (a.x - b.x) * (a.x - b.x) + (a.y - b.y) * (a.y - b.y) < neighborhood * neighborhood
 }
 
 // A body is known by its position in `spots`. `cells` is an index that says who stands where.
@@ -143,6 +151,10 @@ pub fn Floe.keep_first(edit self, count: Size) {
 
 // Replaces `found` with the bodies around a spot, which are all those within `neighborhood` of it.
 pub fn Floe.find_near(self, spot: Spot, edit found: List<Int>) {
+  claim every body in found {
+    0 <= body < @spots.size and are_neighbors(@spots[body], spot)
+  }
+
   found.clear()
   (top, bottom) = span(spot.y, 3)
   (left, right) = span(spot.x, 3)
