@@ -1,7 +1,7 @@
 // One winter, played a turn at a time. In each turn every bird feels, chooses and tries to step.
 import shading { Vec2, vec2 }
 import ../rules/bird { Exposure }
-import ../rules/colony { Colony, no_fat_gained }
+import ../rules/colony { Colony, had_one_turn, no_fat_gained, only_changed }
 import ./arrival
 import ./calendar { Day, day_of, last_turn, thaw_at, turn_before, turn_seconds }
 import ./company { Company }
@@ -35,6 +35,8 @@ pub type Winter {
   pub readonly turn: Int = 0,
   waves_begun: Int = 0,
 }
+  claim @memories.size == @colony.birds.size
+  claim every method { no_fat_gained(old @colony.birds, @colony.birds) }
 
 pub fn Winter.new(fathers: Size, seed: Int, first_day: Day = 1) -> Winter {
   (crowd, sky) = (arrival.gather(fathers, starting_place, seed), Weather(seed))
@@ -66,7 +68,15 @@ pub fn Winter.level_ice(edit self) {
 
 // Once the eggs have hatched, only the wind goes on.
 pub fn Winter.play_turn(edit self) {
-  claim no_fat_gained(old @colony.birds, @colony.birds)
+  claim @colony.ice() == old @colony.ice()
+
+  // No bird is passed over, and none has a second step.
+  claim if old @is_over() {
+    identical(@colony, old @colony) and @turn == old @turn
+  } else {
+    @turn == old @turn + 1
+      and every id, memory in @memories { had_one_turn(old @colony, @colony, id, memory.exposure) }
+  }
 
   @weather.pass(turn_seconds, @shelter.middle, thaw: thaw_at(@turn))
   if @is_over() { return }
@@ -75,15 +85,35 @@ pub fn Winter.play_turn(edit self) {
 
   if @turn % turns_between_waves == 1 and @impatient_bird() is some(id) { @begin_wave(id) }
 
+  @play_birds()
+  @track.follow(@colony, @turn)
+  @loner.endure(@weather.wind, day_of(@turn), thaw: thaw_at(@turn))
+}
+
+fn Winter.play_birds(edit self) {
+  claim @colony.ice() == old @colony.ice() and @turn == old @turn
+  claim every id, memory in @memories { had_one_turn(old @colony, @colony, id, memory.exposure) }
+
   var nearby = List<Int>()
   for id in 0..@colony.birds.size {
+    invariant @colony.birds.size == old @colony.birds.size
+    invariant every done in 0..id {
+      had_one_turn(old @colony, @colony, done, @memories[done].exposure)
+    }
+
+    invariant every later in id..@colony.birds.size {
+      @colony.birds[later] == (old @colony.birds)[later]
+    }
+
+    invariant @colony.floe.spots.size == old @colony.floe.spots.size
+    invariant every later in id..@colony.floe.spots.size {
+      @colony.floe.spots[later] == (old @colony.floe.spots)[later]
+    }
+
     @colony.floe.find_near(@colony.floe.spots[id], edit nearby)
     @catch_wave(id, nearby)
     @play_bird(id, Company(@colony, id, nearby))
   }
-
-  @track.follow(@colony, @turn)
-  @loner.endure(@weather.wind, day_of(@turn), thaw: thaw_at(@turn))
 }
 
 // Some cold bird who's well into the crowd on its windward side.
@@ -111,6 +141,10 @@ fn Winter.begin_wave(edit self, id: Size) {
 }
 
 fn Winter.catch_wave(edit self, id: Size, nearby: [Int]) {
+  claim every other, memory in @memories {
+    other == id or identical(memory, (old @memories)[other])
+  }
+
   if @memories[id].wave.number == @waves_begun or not @colony.birds[id].doing.is_standing() {
     return
   }
@@ -128,7 +162,24 @@ fn Winter.catch_wave(edit self, id: Size, nearby: [Int]) {
 }
 
 fn Winter.play_bird(edit self, id: Size, company: Company) {
-  claim no_fat_gained(old @colony.birds, @colony.birds)
+  require id < @colony.birds.size
+  claim had_one_turn(old @colony, @colony, id, @memories[id].exposure)
+  claim only_changed(old @colony, @colony, id)
+
+  // He pays for the weather where he stands.
+  claim @memories[id].exposure == senses.thawed(
+    senses.at(
+      meters.of(old @colony.floe.spots[id]),
+      company,
+      @shelter,
+      @weather.wind,
+      @memories[id].nature,
+    ).exposure,
+    thaw_at(@turn),
+  )
+  claim every other, memory in @memories {
+    other == id or identical(memory, (old @memories)[other])
+  }
 
   place = meters.of(@colony.floe.spots[id])
   var felt = senses.at(place, company, @shelter, @weather.wind, @memories[id].nature)
@@ -159,8 +210,6 @@ const sidesteps: [Vec2; _] = [
 ]
 
 fn Winter.step(edit self, id: Size, offset: Vec2) {
-  claim no_fat_gained(old @colony.birds, @colony.birds)
-
   for sidestep in sidesteps {
     if @colony.try_step(id, meters.to_step(offset.rotate(sidestep))) { return }
   }

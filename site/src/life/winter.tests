@@ -65,6 +65,27 @@ test "a gale costs more fat than a breeze" {
   expect lost_in_gale * 2 > 3 * (start - breeze.colony.birds.sum(father => father.fat))
 }
 
+// The costs are written out here, and a step's length is the true one.
+test "in each turn, every bird of a full colony takes one step at most, and pays for it" {
+  set_time_limit(3m)
+  (fathers, day) = each((2400, 1), (2400, 40), (6000, 20))
+  var winter = Winter(fathers, 1, first_day: day), has_moved = List.filled(fathers, false)
+  for _ in 0..60 {
+    (spots, birds) = (copy winter.colony.floe.spots, copy winter.colony.birds)
+    winter.play_turn()
+    for id, spot in winter.colony.floe.spots {
+      (across, down) = (spot.x - spots[id].x, spot.y - spots[id].y)
+      expect across.abs() <= 120 and down.abs() <= 120
+      length = F64(across * across + down * down).sqrt()
+      paid = birds[id].fat - winter.colony.birds[id].fat - 500 - 3 * winter.memories[id].exposure
+      expect length * 0.97 - 1.0 < F64(paid) / 4.0 <= length * 1.07
+      if length > 0.0 { has_moved[id] = true }
+    }
+  }
+
+  expect has_moved.chunks(100).all(hundred => hundred.count(it_did => it_did) > 50)
+}
+
 test "a wave crosses the huddle at a steady pace, as one tiny step for each bird" {
   var winter = Winter(500, 1)
   winter.play_turn()

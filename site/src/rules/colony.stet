@@ -1,6 +1,6 @@
 // The fathers, their eggs and the blocks of ice, all on one floe. Other modules only propose steps.
 // These methods decide whether they're taken, so no steering can break the rules here.
-import ./bird { Bird, Senses }
+import ./bird { Bird, Exposure, Senses }
 import ./floe { Floe, Spot, are_apart }
 
 // How far a step goes along one axis. It's too short to hop over a body.
@@ -44,10 +44,39 @@ pub spec fn no_fat_gained(before: [Bird], after: [Bird]) -> Bool {
   after.size == before.size and every id in 0..after.size { after[id].fat <= before[id].fat }
 }
 
+// Nothing has happened to any bird but this one, or to the ice.
+pub spec fn only_changed(before: Colony, after: Colony, id: Int) -> Bool {
+  after.birds.size == before.birds.size
+    and after.floe.spots.size == before.floe.spots.size
+    and (every other in 0..after.birds.size {
+      other == id or after.birds[other] == before.birds[other]
+    })
+    and every other in 0..after.floe.spots.size {
+      other == id or after.floe.spots[other] == before.floe.spots[other]
+    }
+}
+
+// Bird `id` is at most one step from where he was, and has burned just what that step and this
+// exposure cost.
+pub spec fn had_one_turn(before: Colony, after: Colony, id: Int, exposure: Exposure) -> Bool {
+  require 0 <= id < before.birds.size == after.birds.size
+
+  (from, to) = (before.floe.spots[id], after.floe.spots[id])
+  x = Stride.of(to.x - from.x) else return false
+  y = Stride.of(to.y - from.y) else return false
+  cost = bird.standing_cost(exposure) + bird.moving_cost * Step { x, y }.length()
+  after.birds[id].fat == max(before.birds[id].fat - cost, 0)
+}
+
+// No step can hop over a body, since it's shorter than half of one.
+pub proof fn steps_are_short(step: Step) {
+  claim 4 * (step.x * step.x + step.y * step.y) < floe.body_width * floe.body_width
+}
+
 pub fn Colony.live_a_turn(edit self, id: Size, senses: Senses) {
   require id < @birds.size
   claim @birds[id].fat == max(old @birds[id].fat - bird.standing_cost(senses.exposure), 0)
-  claim every other in 0..@birds.size { other == id or @birds[other] == (old @birds)[other] }
+  claim only_changed(old self, self, id)
   claim @floe.spots == old @floe.spots
 
   @birds[id].live_a_turn(senses)
@@ -103,12 +132,7 @@ pub fn Colony.try_step(edit self, id: Size, step: Step) -> Bool {
   }
 
   // He pushes nobody, and no ice.
-  claim @floe.spots.size == old @floe.spots.size
-  claim every other in 0..@floe.spots.size {
-    other == id or @floe.spots[other] == (old @floe.spots)[other]
-  }
-
-  claim every other in 0..@birds.size { other == id or @birds[other] == (old @birds)[other] }
+  claim only_changed(old self, self, id)
 
   if @birds[id].doing.is_still() { return false }
   to = Spot.on_floe(@floe.spots[id].x + step.x, @floe.spots[id].y + step.y) else return false
