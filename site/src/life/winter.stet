@@ -1,7 +1,8 @@
 // One winter, played a turn at a time. In each turn every bird feels, chooses and tries to step.
 import shading { Vec2, vec2 }
-import ../rules/bird { Exposure }
-import ../rules/colony { Colony, had_one_turn, no_fat_gained, only_changed }
+import ../rules/bird { Exposure, is_comfortable }
+import ../rules/colony { Colony, had_one_turn, landing, no_fat_gained, only_changed }
+import ../rules/floe { Spot, are_neighbors }
 import ./arrival
 import ./calendar { Day, day_of, last_turn, thaw_at, turn_before, turn_seconds }
 import ./company { Company }
@@ -70,6 +71,11 @@ pub fn Winter.level_ice(edit self) {
 pub fn Winter.play_turn(edit self) {
   claim @colony.ice() == old @colony.ice()
 
+  // Each bird is played once, in order, and nothing else moves him.
+  claim never uses Colony.try_step except [Winter.play_bird]
+  claim before Winter.play_bird(_, id, _) { id == Winter.play_bird.calls.size }
+  claim old @is_over() or Winter.play_bird.calls.size == @colony.birds.size
+
   // No bird is passed over, and none has a second step.
   claim if old @is_over() {
     identical(@colony, old @colony) and @turn == old @turn
@@ -110,9 +116,7 @@ fn Winter.play_birds(edit self) {
       @colony.floe.spots[later] == (old @colony.floe.spots)[later]
     }
 
-    @colony.floe.find_near(@colony.floe.spots[id], edit nearby)
-    @catch_wave(id, nearby)
-    @play_bird(id, Company(@colony, id, nearby))
+    @play_bird(id, edit nearby)
   }
 }
 
@@ -161,26 +165,54 @@ fn Winter.catch_wave(edit self, id: Size, nearby: [Int]) {
   }
 }
 
-fn Winter.play_bird(edit self, id: Size, company: Company) {
+// `nearby` is only lent to save making a list for each bird. It's left with his neighbors.
+fn Winter.play_bird(edit self, id: Size, edit nearby: List<Int>) {
   require id < @colony.birds.size
+  spec spots = old @colony.floe.spots
   claim had_one_turn(old @colony, @colony, id, @memories[id].exposure)
   claim only_changed(old @colony, @colony, id)
+  claim every other, memory in @memories {
+    other == id or identical(memory, (old @memories)[other])
+  }
+
+  claim every other in nearby {
+    0 <= other < spots.size and are_neighbors(spots[other], spots[id])
+  }
 
   // He pays for the weather where he stands.
   claim @memories[id].exposure == senses.thawed(
     senses.at(
-      meters.of(old @colony.floe.spots[id]),
-      company,
+      meters.of(spots[id]),
+      Company(old @colony, id, nearby),
       @shelter,
       @weather.wind,
       @memories[id].nature,
     ).exposure,
     thaw_at(@turn),
   )
-  claim every other, memory in @memories {
-    other == id or identical(memory, (old @memories)[other])
+
+  // He goes where his choice leads, if there's room.
+  claim if @colony.birds[id].fat > 0 {
+    wish = @wish(id, meters.of(spots[id]), Company(old @colony, id, nearby))
+    @colony.floe.spots[id]
+      == if @colony.birds[id].doing == :holding {
+        spots[id]
+      } else {
+        end_of_step(spots, id, wish * turn_seconds, sidesteps)
+      }
   }
 
+  // Whatever his choice is called, one who's neither cold nor hot goes only where his neighbors'
+  // push and their wave take him. No shelter comes into it.
+  claim if is_comfortable(old @colony.birds[id], @colony.birds[id]) {
+    wish = steering.give_way(Company(old @colony, id, nearby), @memories[id].wave.velocity(@turn))
+    @colony.floe.spots[id] == spots[id]
+      or @colony.floe.spots[id] == end_of_step(spots, id, wish * turn_seconds, sidesteps)
+  }
+
+  @colony.floe.find_near(@colony.floe.spots[id], edit nearby)
+  @catch_wave(id, nearby)
+  company = Company(@colony, id, nearby)
   place = meters.of(@colony.floe.spots[id])
   var felt = senses.at(place, company, @shelter, @weather.wind, @memories[id].nature)
   felt.exposure = senses.thawed(felt.exposure, thaw_at(@turn))
@@ -209,8 +241,25 @@ const sidesteps: [Vec2; _] = [
   vec2(1, 0), vec2(0.55, 0.45), vec2(0.55, -0.45), vec2(0.12, 0.4), vec2(0.12, -0.4),
 ]
 
+// The end of the first sidestep that there's room for, or else where he stands.
+spec fn end_of_step(spots: [Spot], id: Size, offset: Vec2, choices: [Vec2]) -> Spot {
+  require id < spots.size
+
+  sidestep = choices.first() else return spots[id]
+  landing(spots, id, meters.to_step(offset.rotate(sidestep)))
+    else end_of_step(spots, id, offset, choices[1..])
+}
+
 fn Winter.step(edit self, id: Size, offset: Vec2) {
-  for sidestep in sidesteps {
+  require id < @colony.birds.size
+  proved require not @colony.birds[id].doing.is_still()
+  spec end = end_of_step(old @colony.floe.spots, id, offset, sidesteps)
+  claim @colony.floe.spots[id] == end
+
+  for tried, sidestep in sidesteps {
+    invariant identical(@colony, old @colony)
+    invariant end == end_of_step(@colony.floe.spots, id, offset, sidesteps[tried..])
+
     if @colony.try_step(id, meters.to_step(offset.rotate(sidestep))) { return }
   }
 }

@@ -1,5 +1,4 @@
 import ../rules/bird { Bird }
-import ../rules/floe { Spot }
 import ./calendar { turns_a_second }
 import ./weather { Wind }
 
@@ -174,4 +173,32 @@ test "a bird who isn't cold or hot stays put, though the shelter's just behind h
 
   winter.play_in(Wind { angle: 0, strength: 0.8 }, 3)
   expect winter.place_of(0) != starting_place
+}
+
+// Nine warm birds stand too close together, and a colony of others stands well away from them.
+fn knot_beside(huddle: Vec2, day: Day) -> Winter {
+  knot = List.filled_by(
+    9,
+    k => (Spot { x: 100_000 + k % 3 * 365, y: 100_000 + k / 3 * 375 }, Bird(1_000_000, 70_000)),
+  )
+  others = arrival.gather(200, huddle, 1)
+  var winter = Winter(209, 1, first_day: day)
+  winter.colony =
+    Colony(knot + List.filled_by(200, id => (others.floe.spots[id], others.birds[id])), 209)
+  winter
+}
+
+test "warm birds make room for each other in just the same way, wherever the huddle is" {
+  day = each(1, 2, 30, 60)
+  var eastern = knot_beside(vec2(108, 100), day), western = knot_beside(vec2(92, 97), day)
+  start = copy eastern.colony.floe.spots
+  for _ in 0..2 {
+    eastern.play_in(Wind { angle: 0, strength: 0.2 }, 1)
+    western.play_in(Wind { angle: 1, strength: 0.3 }, 1)
+    expect eastern.colony.floe.spots[..9] == western.colony.floe.spots[..9]
+  }
+
+  expect every id in 0..9 { not eastern.colony.birds[id].is_cold() }
+  expect eastern.colony.floe.spots[0].x < start[0].x - 10
+    and eastern.colony.floe.spots[8].x > start[8].x + 10
 }

@@ -79,6 +79,12 @@ pub fn Bird.is_cold(self) -> Bool {
   @warmth < cold_below
 }
 
+// After a turn, he's neither cold nor overheated, nor still cooling off from that.
+pub spec fn is_comfortable(before: Bird, after: Bird) -> Bool {
+  cold_below <= after.warmth < overheated_from
+    and (after.warmth < cooled_off_below or before.doing != :getting_out)
+}
+
 // The first row that matches wins. A bird who has set out goes on for longer than it took to start
 // him, so that he doesn't dither.
 table choose(feeling: Feeling, was: Doing, place: Place, is_nudged: Bool) -> Doing {

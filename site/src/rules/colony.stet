@@ -116,6 +116,14 @@ spec fn is_free(spots: [Spot], body: Size, spot: Spot?) -> Bool {
   spot is some(to) and every other in 0..spots.size { other == body or are_apart(spots[other], to) }
 }
 
+// Where a step would take a body, or none if there's no room for it there.
+pub spec fn landing(spots: [Spot], body: Size, step: Step) -> Spot? {
+  require body < spots.size
+
+  goal = Spot.on_floe(spots[body].x + step.x, spots[body].y + step.y)
+  if is_free(spots, body, goal) { goal } else { none }
+}
+
 // The bird takes the step, with his egg, if he has chosen to move and there's room for him.
 pub fn Colony.try_step(edit self, id: Size, step: Step) -> Bool {
   require id < @birds.size
@@ -128,7 +136,7 @@ pub fn Colony.try_step(edit self, id: Size, step: Step) -> Bool {
     goal == @floe.spots[id]
       and @birds[id].fat == max(old @birds[id].fat - bird.moving_cost * step.length(), 0)
   } else {
-    @floe.spots[id] == from and @birds[id] == old @birds[id]
+    identical(self, old self)
   }
 
   // He pushes nobody, and no ice.

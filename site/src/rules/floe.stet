@@ -125,6 +125,7 @@ pub fn Floe.move(edit self, body: Size, to: Spot) -> Bool {
   require body < @spots.size
   claim result
     == every other in 0..@spots.size { other == body or are_apart((old @spots)[other], to) }
+  claim result or identical(self, old self)
   claim @spots.size == old @spots.size
   claim @spots[body] == if result { to } else { old @spots[body] }
   claim every other in 0..@spots.size { other == body or @spots[other] == (old @spots)[other] }
