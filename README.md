@@ -8,6 +8,16 @@ thaw. Then the egg of every father who still has any fat hatches.
 
     stet run    # serves it at http://127.0.0.1:8080, for a browser that has WebGPU
 
+## An open question
+Should a small colony be able to hold together? The brief has thousands of birds, and the usual 2,400
+do. But 600 or fewer can't stay warm through a gale, nor 1,000 through a long blizzard. Nearly all of
+them freeze and set out to walk, so there's no huddle left to walk behind. Then waves stop, and many
+starve. With `/?fathers=300` that begins in the first week, and the huddle never forms again.
+
+It follows from the rule that a bird who's freezing in the open walks. In a trial, having nobody set
+out while 40% were already walking kept the waves coming for 300 birds and up. That's an exception to
+the rule, so it's left for the owner to decide.
+
 ## What you can do
 - **Swing the wind** by dragging, or with the arrow keys. A longer drag blows harder. Your wind lasts
   a minute, and then the weather takes over again.

@@ -37,6 +37,8 @@ pub type Winter {
   waves_begun: Int = 0,
 }
   claim @memories.size == @colony.birds.size
+  // So a new wave is newer than every bird's last, and any of them can join it.
+  claim every memory in @memories { memory.wave.number <= @waves_begun }
   claim every method { no_fat_gained(old @colony.birds, @colony.birds) }
 
 pub fn Winter.new(fathers: Size, seed: Int, first_day: Day = 1) -> Winter {
@@ -84,6 +86,22 @@ pub fn Winter.play_turn(edit self) {
       and every id, memory in @memories { had_one_turn(old @colony, @colony, id, memory.exposure) }
   }
 
+  // Only a cold bird begins a wave. Any other can only join one that's going on.
+  claim every id, memory in @memories {
+    kept_or_joined(old @memories, id, memory.wave, @turn) or (old @colony.birds)[id].is_cold()
+  }
+
+  // A new wave begins whenever one is due and there's a bird to begin it.
+  claim if not old @is_over()
+      and @turn % turns_between_waves == 1
+      and (any id in 0..@memories.size {
+        is_impatient(old @colony, id, (old @memories)[id], @shelter)
+      }) {
+    @waves_begun == old @waves_begun + 1 and any memory in @memories {
+      memory.wave.number == @waves_begun and memory.wave.turn == @turn
+    }
+  }
+
   @weather.pass(turn_seconds, @shelter.middle, thaw: thaw_at(@turn))
   if @is_over() { return }
   @turn += 1
@@ -96,7 +114,19 @@ pub fn Winter.play_turn(edit self) {
   @loner.endure(@weather.wind, day_of(@turn), thaw: thaw_at(@turn))
 }
 
+// Bird `id` still has the wave that he had, or has now joined a newer one, which another bird was
+// already stepping in.
+spec fn kept_or_joined(before: [Memory], id: Int, wave: Wave, now: Int) -> Bool {
+  require 0 <= id < before.size
+
+  identical(wave, before[id].wave)
+    or (wave.turn == now and wave.number > before[id].wave.number and any other in before {
+      other.wave.number == wave.number and other.wave.turn < now and other.wave.is_stepping(now)
+    })
+}
+
 fn Winter.play_birds(edit self) {
+  claim every id, memory in @memories { kept_or_joined(old @memories, id, memory.wave, @turn) }
   claim @colony.ice() == old @colony.ice() and @turn == old @turn
   claim every id, memory in @memories { had_one_turn(old @colony, @colony, id, memory.exposure) }
 
@@ -116,23 +146,42 @@ fn Winter.play_birds(edit self) {
       @colony.floe.spots[later] == (old @colony.floe.spots)[later]
     }
 
+    invariant every done in 0..id {
+      kept_or_joined(old @memories, done, @memories[done].wave, @turn)
+    }
+
+    invariant every later in id..@memories.size {
+      identical(@memories[later], (old @memories)[later])
+    }
+
     @play_bird(id, edit nearby)
   }
 }
 
-// Some cold bird who's well into the crowd on its windward side.
+// Whether he's a cold bird who's well into the crowd on its windward side.
+fn is_impatient(colony: Colony, id: Size, memory: Memory, shelter: Shelter) -> Bool {
+  (father, place) = (colony.birds[id], meters.of(colony.floe.spots[id]))
+  is_windward = shelter.toward_middle(place).dot(shelter.back) > 0.3
+  father.is_cold() and father.doing.is_standing() and is_windward and memory.cover > 0.7
+}
+
+// The search starts from a different bird each time.
 fn Winter.impatient_bird(self) -> Size? {
+  claim if result is some(id) { id < @memories.size and @colony.birds[id].is_cold() }
+  claim (result is none)
+    == every id, memory in @memories { not is_impatient(@colony, id, memory, @shelter) }
+
   count = @colony.birds.size
+  if count == 0 { return none }
+  start = (@turn * 31).floor_mod(count)
   for k in 0..count {
-    id = (@turn * 31 + k) % count
-    (father, place) = (@colony.birds[id], meters.of(@colony.floe.spots[id]))
-    is_windward = @shelter.toward_middle(place).dot(@shelter.back) > 0.3
-    if father.is_cold()
-        and father.doing.is_standing()
-        and is_windward
-        and @memories[id].cover > 0.7 {
-      return id
+    invariant every id, memory in @memories {
+      (if id < start { id + count } else { id }) >= start + k
+        or not is_impatient(@colony, id, memory, @shelter)
     }
+
+    id = if start + k < count { start + k } else { start + k - count }
+    if is_impatient(@colony, id, @memories[id], @shelter) { return id }
   }
 
   none
@@ -144,7 +193,31 @@ fn Winter.begin_wave(edit self, id: Size) {
   @memories[id].wave = Wave { number: @waves_begun, turn: @turn, way }
 }
 
+// Bird `id` still has the wave that he had, or has taken his neighbor's, and its way with it.
+spec fn follows_a_neighbor(before: [Memory], spots: [Spot], id: Int, wave: Wave, now: Int) -> Bool {
+  require 0 <= id < before.size <= spots.size
+
+  identical(wave, before[id].wave) or any other, theirs in before {
+    are_neighbors(spots[other], spots[id])
+      and theirs.wave.spreads_to(before[id].wave, now)
+      and identical(
+        wave,
+        theirs.wave.passed_on(
+          (meters.of(spots[id]) - meters.of(spots[other])).normalize_or_zero(),
+          now,
+        ),
+      )
+  }
+}
+
 fn Winter.catch_wave(edit self, id: Size, nearby: [Int]) {
+  require id < @memories.size
+  proved require every other in nearby {
+    0 <= other < @colony.floe.spots.size
+      and are_neighbors(@colony.floe.spots[other], @colony.floe.spots[id])
+  }
+
+  claim follows_a_neighbor(old @memories, @colony.floe.spots, id, @memories[id].wave, @turn)
   claim every other, memory in @memories {
     other == id or identical(memory, (old @memories)[other])
   }
@@ -178,6 +251,8 @@ fn Winter.play_bird(edit self, id: Size, edit nearby: List<Int>) {
   claim every other in nearby {
     0 <= other < spots.size and are_neighbors(spots[other], spots[id])
   }
+
+  claim follows_a_neighbor(old @memories, spots, id, @memories[id].wave, @turn)
 
   // He pays for the weather where he stands.
   claim @memories[id].exposure == senses.thawed(

@@ -105,6 +105,42 @@ test "a wave crosses the huddle at a steady pace, as one tiny step for each bird
   expect reached > 400 and 0.04 < carried / F32(reached) < 0.12
 }
 
+// README.md has an open question about colonies that are far smaller than the spec's thousands.
+test "until the thaw the usual colony stays huddled, and waves from cold birds keep crossing it" {
+  set_time_limit(10m)
+  var winter = Winter(2400, 1), reached = List<Int>()
+  while winter.turn < turn_before(55) {
+    was_cold = winter.colony.birds.map(father => father.warmth < 40_000)
+    winter.play_turn()
+    for id, memory in winter.memories {
+      if memory.wave.turn != winter.turn { continue }
+      if memory.wave.number > reached.size {
+        expect was_cold[id] and winter.turn == 56 * reached.size + 1
+        reached.push(0)
+      }
+
+      reached[memory.wave.number - 1] += 1
+    }
+
+    if winter.turn % 160 == 0 {
+      expect winter.colony.birds.count(father => father.doing.is_standing()) > 1800
+      expect every id in 0..2400 { (winter.place_of(id) - winter.shelter.middle).length() < 20 }
+    }
+  }
+
+  // The last two are still on their way.
+  expect reached.size == 155 and reached[..153].all(birds => birds > 1800)
+  expect winter.colony.birds.all(father => father.fat > 0)
+}
+
+test "no wave begins in a huddle where nobody's cold" {
+  var winter = Winter(200, 1, first_day: each(1, 30))
+  winter.colony = Colony(winter.colony.floe.spots.map(spot => (spot, Bird(1_000_000, 85_000))), 200)
+  winter.play_in(Wind { angle: 0, strength: 0.3 }, 4)
+  expect not winter.colony.birds.any(father => father.is_cold())
+  expect winter.memories.all(memory => memory.wave.number == 0)
+}
+
 fn Winter.fat(self) -> Int { @colony.birds.sum(father => father.fat) }
 
 test "a ridge upwind saves fat, and lets the huddle rest" {
