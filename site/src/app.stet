@@ -12,6 +12,9 @@ import ./page/report { Report }
 import ./page/toolbar { Help, Toolbar, WindArrow }
 import ./world { Fathers, World, usual_fathers }
 
+// The page makes its first world, and only a request makes another.
+claim never uses World.new except [first_world, World.grant]
+
 var screen: HTMLCanvasElement? = none
 var graphics_card: GraphicsCard = :unknown
 var latest: Report? = none
@@ -53,6 +56,8 @@ fn number_in(address: Str, name: Str) -> Int? {
 // The winter waits while there's no GPU, and then goes on from where it was.
 task play {
   run while @screen is some(canvas)
+
+  claim first_world.calls.size <= 1
 
   var world = first_world(Window.address()), reported_at = -milliseconds_between_reports
   loop {

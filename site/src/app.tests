@@ -119,6 +119,43 @@ test "a drag raises a ridge of blue ice, which can be leveled" {
   expect mean(strip(tab, 410.0, 136.0), color => color.g - color.r) < 5
 }
 
+// The day, and the birds' average fat.
+fn progress(tab: BrowserTab) -> (Text, Text) {
+  wait(600ms)
+  (tab.texts(css(".day"))[0], tab.texts(css(".tally dd"))[3])
+}
+
+test "no button, key or drag gives fat back or turns back the days, but the one to begin again" {
+  set_time_limit(20m)
+  tab = open_world(address: "/?fathers=20&day=30")
+  tab.set_gpu_drawing(false)
+  fresh = progress(tab)
+  wait(10s)
+  tab.click("Pause")
+  paused = progress(tab)
+  expect paused.0 == "Day 31 of 64" and paused.1 < fresh.1
+
+  for tool in ["Wind", "Ice", "Look"] {
+    tab.click(tool)
+    drag(tab, (390.0, 140.0), (460.0, 140.0))
+    expect progress(tab) == paused
+  }
+
+  for label in ["Level the ice", "Heat camera", "Show the huddle", "Help", "Close"] {
+    tab.click(label)
+    expect progress(tab) == paused
+  }
+
+  for key in ["left", "right", "up", "down", "w", "i", "l", "z", "x", "h", "n", "f"] {
+    tab.press(key)
+    tab.press("escape")
+    expect progress(tab) == paused
+  }
+
+  tab.press("shift+n")
+  expect progress(tab).0 == "Day 1 of 64"
+}
+
 test "a tapped bird is pinned and described, with his own egg" {
   set_time_limit(20m)
   tab = open_world()

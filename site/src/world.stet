@@ -7,6 +7,7 @@ import ./art/scene { Scene, arrange }
 import ./life/calendar { Day, season_at, turn_seconds }
 import ./life/weather { Wind }
 import ./life/winter { Winter }
+import ./rules/colony { birds_untouched, no_fat_gained }
 import ./viewpoint { Viewpoint }
 
 pub const usual_fathers = 2400
@@ -45,6 +46,15 @@ pub type World {
   unplayed: F32 = 0,
   time: F64 = 0.0,
 }
+  claim every method except [grant] {
+    no_fat_gained(old @winter.colony.birds, @winter.colony.birds)
+  }
+  // Birds only move, and time only passes, as turns are played.
+  claim every method except [grant, pass, play_turn] { same_moment(old @winter, @winter) }
+
+spec fn same_moment(before: Winter, after: Winter) -> Bool {
+  birds_untouched(before.colony, after.colony) and after.turn == before.turn
+}
 
 pub fn World.new(seed: Int, count: Fathers = usual_fathers, first_day: Day = 1) -> World {
   season = Winter(count, seed, first_day: first_day)
@@ -61,6 +71,10 @@ pub fn World.new(seed: Int, count: Fathers = usual_fathers, first_day: Day = 1) 
 pub fn World.resize(edit self, aspect: F32) { @eye.resize(aspect) }
 
 pub fn World.grant(edit self, request: Request) {
+  // Short of beginning another winter, nothing that the viewer asks for feeds or moves a bird.
+  claim request is :begin_again or same_moment(old @winter, @winter)
+  claim if request is :level_ice { @winter.colony.ice().is_empty() }
+
   match request {
     :blow(from, to) => @winter.weather.hold(@wind_of(to - from))
     :adjust_wind(turn, stronger) => @winter.weather.adjust(turn, stronger)

@@ -1,7 +1,9 @@
 // One winter, played a turn at a time. In each turn every bird feels, chooses and tries to step.
 import shading { Vec2, vec2 }
 import ../rules/bird { Exposure, is_comfortable }
-import ../rules/colony { Colony, had_one_turn, landing, no_fat_gained, only_changed }
+import ../rules/colony {
+  Colony, birds_untouched, had_one_turn, landing, no_fat_gained, only_changed,
+}
 import ../rules/floe { Spot, are_neighbors }
 import ./arrival
 import ./calendar { Day, day_of, last_turn, thaw_at, turn_before, turn_seconds }
@@ -37,9 +39,14 @@ pub type Winter {
   waves_begun: Int = 0,
 }
   claim @memories.size == @colony.birds.size
+  claim @colony.ice().size <= most_ice
   // So a new wave is newer than every bird's last, and any of them can join it.
   claim every memory in @memories { memory.wave.number <= @waves_begun }
   claim every method { no_fat_gained(old @colony.birds, @colony.birds) }
+  // Birds only move, and time only passes, in a turn.
+  claim every pub method except [play_turn] {
+    birds_untouched(old @colony, @colony) and @turn == old @turn
+  }
 
 pub fn Winter.new(fathers: Size, seed: Int, first_day: Day = 1) -> Winter {
   (crowd, sky) = (arrival.gather(fathers, starting_place, seed), Weather(seed))
@@ -56,7 +63,7 @@ pub fn Winter.new(fathers: Size, seed: Int, first_day: Day = 1) -> Winter {
 pub fn Winter.is_over(self) -> Bool { @turn >= last_turn }
 
 pub fn Winter.raise_ridge(edit self, from: Vec2, to: Vec2) {
-  claim @colony.birds == old @colony.birds
+  claim @colony.floe.spots.starts_with(old @colony.floe.spots)
 
   for spot in ridge.spots_along(from, to) {
     if @colony.ice().size < most_ice { _ = @colony.raise_ice(spot) }
@@ -64,7 +71,7 @@ pub fn Winter.raise_ridge(edit self, from: Vec2, to: Vec2) {
 }
 
 pub fn Winter.level_ice(edit self) {
-  claim @colony.birds == old @colony.birds
+  claim @colony.ice().is_empty()
 
   @colony.level_ice()
 }

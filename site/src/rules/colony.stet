@@ -24,6 +24,8 @@ pub type Colony {
 // Takes arrivals in order until there are `most`. Any who would stand on an earlier one is left
 // out.
 pub fn Colony.new(arrivals: [(Spot, Bird)], most: Size) -> Colony {
+  claim result.ice().is_empty() and result.birds.size <= most
+
   var ground = Floe(), birds = List<Bird>(), eggs = List<Egg>()
   for (spot, arrival) in arrivals {
     if birds.size == most { break }
@@ -42,6 +44,12 @@ pub fn Colony.ice(self) -> [Spot] { @floe.spots[@birds.size..] }
 // This is what every change to a colony keeps: the same birds, none of whom has gained any fat.
 pub spec fn no_fat_gained(before: [Bird], after: [Bird]) -> Bool {
   after.size == before.size and every id in 0..after.size { after[id].fat <= before[id].fat }
+}
+
+// Every bird is just as he was, and where he was.
+pub spec fn birds_untouched(before: Colony, after: Colony) -> Bool {
+  after.birds == before.birds
+    and every id in 0..after.birds.size { after.floe.spots[id] == before.floe.spots[id] }
 }
 
 // Nothing has happened to any bird but this one, or to the ice.
