@@ -168,13 +168,16 @@ test "a huddle flows round a ridge that's in its way, and never through it" {
   expect winter.shelter.middle.x > wall.x + 1
 }
 
-test "there's a limit to the ice" {
+test "there's a limit to the ice, and leveling gives it back" {
   var winter = Winter(10, 1)
   for row in 0..12 {
     winter.raise_ridge(vec2(-50, F32(row) * 3), vec2(1e9, F32(row) * 3))
   }
 
-  expect winter.colony.ice().size == most_ice
+  expect winter.colony.ice().size == 4000
+  winter.level_ice()
+  winter.raise_ridge(vec2(10, 3), vec2(20, 3))
+  expect winter.colony.ice().size > 25
 }
 
 test "a blizzard neither tears the huddle apart nor flattens it against the shore" {

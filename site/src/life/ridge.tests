@@ -1,0 +1,62 @@
+import shading { direction, vec2 }
+import ../rules/colony { longest_stride }
+import ../rules/floe { Floe }
+
+const length: F32 = 8
+
+// A drag comes as a piece for each move of the pointer.
+fn drawn(from: Vec2, way: Vec2, pieces: Size) -> Floe {
+  var ice = Floe()
+  for k in 0..pieces {
+    (near, far) = (F32(k) / F32(pieces) * length, F32(k + 1) / F32(pieces) * length)
+    for spot in spots_along(from + way * near, from + way * far) { _ = ice.add(spot) }
+  }
+
+  ice
+}
+
+// Searches all that a bird could reach from one side, by steps of any length on a 2 cm grid,
+// without going round an end.
+fn can_be_crossed(ice: Floe, from: Vec2, way: Vec2) -> Bool {
+  start = meters.to_spot(from + way * (length / 2) - way.perpendicular()) else panic("off the floe")
+  var seen = Set.of([start]), frontier: List<Spot> = [start]
+  while frontier.pop() is some(here) {
+    for across in -longest_stride..=longest_stride by 20 {
+      for down in -longest_stride..=longest_stride by 20 {
+        spot = Spot.on_floe(here.x + across, here.y + down) else continue
+        if seen.has(spot) { continue }
+        seen.add(spot)
+        offset = meters.of(spot) - from
+        side = offset.dot(way.perpendicular())
+        if not (0.5 < offset.dot(way) < length - 0.5) or side < -1.1 or not ice.has_room(spot, -1) {
+          continue
+        }
+
+        if side > 0.95 { return true }
+        frontier.push(spot)
+      }
+    }
+  }
+
+  false
+}
+
+test "a ridge has no gap that a bird could get through, however it's drawn" (
+  east: u8,
+  south: u8,
+  angle: u8,
+  moves: u8,
+) {
+  set_time_limit(5m)
+  (from, way) = (vec2(F32(east), F32(south)) * 0.613 + 20, direction(F32(angle) / 40))
+  expect not can_be_crossed(drawn(from, way, Int(moves) * 2 + 1), from, way)
+}
+
+test "the search does find a gap that's a bird's width" {
+  var ice = Floe()
+  for x in 20_000..28_000 by 360 {
+    if x != 23_600 { expect ice.add(Spot { x, y: 20_000 }) }
+  }
+
+  expect can_be_crossed(ice, vec2(20, 20), vec2(1, 0))
+}
