@@ -262,6 +262,39 @@ test "a bird throws a shadow away from the sun, and the wheel and the Look tool 
   expect not has_black(tab, 330.0, 128.0)
 }
 
+test "the address sets the colony and the day, unless it asks for too much or too little" {
+  (query, fathers, day) = each(
+    ("fathers=6000&day=64", 6000, 64),
+    ("fathers=6001&day=65", 2400, 1),
+    ("fathers=0&day=0", 2400, 1),
+    ("day=x&fathers=7", 7, 1),
+  )
+  report = Report.of(first_world("http://127.0.0.1/?{query}").winter)
+  expect report.standing == fathers and report.day == day
+}
+
+test "a pinch zooms in, and leaves the wind alone" {
+  set_time_limit(20m)
+  tab = open_world(address: "/?fathers=1")
+  tab.click("Pause")
+  expect not has_black(tab, 231.0, 198.0)
+  tab.set_gpu_drawing(false)
+  tab.finger_down(css("canvas"), 225.0, 175.0, finger: 1)
+  tab.finger_down(css("canvas"), 255.0, 175.0, finger: 2)
+  for k in 1..=19 {
+    tab.finger_move(css("canvas"), 225.0 - F64(k) * 5.0, 175.0, finger: 1)
+    tab.finger_move(css("canvas"), 255.0 + F64(k) * 5.0, 175.0, finger: 2)
+  }
+
+  expect tab.count(css(".wind-arrow")) == 0
+  tab.finger_up(finger: 1)
+  tab.finger_up(finger: 2)
+  skip(tab, 2s)
+
+  // His flipper now reaches down to where there was only snow.
+  expect has_black(tab, 231.0, 198.0)
+}
+
 test "the help lists the keys, and everything fits on a phone" {
   set_time_limit(20m)
   tab = open_world(address: "/?fathers=1")

@@ -1,3 +1,5 @@
+import ./life/meters
+
 fn World.run_for(edit self, seconds: Size) {
   for _ in 0..seconds * 4 { @pass(0.25, 1) }
 }
@@ -67,6 +69,23 @@ test "every egg that's drawn is on some father's toes" {
       thing => thing is :father(father) and (father.at - egg.foot()).length() < 0.17
     )
   )
+}
+
+test "all through a full colony, each father is drawn where he stands, with his own egg" {
+  var world = World(1, first_day: 30)
+  world.run_for(5)
+  var owner = 0, eggs = 0
+  things = world.cast.things(world.winter, 0)
+  expect things[..2400].map(thing => thing.foot()) == world.winter.colony.floe.spots.map(meters.of)
+
+  // Eggs come in their fathers' order, and no other father stands as close to one as its own.
+  for thing in things[2400..] {
+    while (things[owner].foot() - thing.foot()).length() > 0.17 { owner += 1 }
+    expect thing is :egg(_) and owner < 2400
+    (owner, eggs) = (owner + 1, eggs + 1)
+  }
+
+  expect eggs > 100
 }
 
 test "a bird who runs out of fat is buried where he stands, and has no chick" {

@@ -9,6 +9,11 @@ fn Winter.play_in(edit self, wind: Wind, seconds: Size) {
   }
 }
 
+// A winter whose colony has been set out by hand.
+pub fn winter_of(crowd: Colony, first_day: Day = 1) -> Winter {
+  Winter { ..Winter(crowd.birds.size, 1, first_day: first_day), colony: crowd }
+}
+
 fn Winter.place_of(self, id: Size) -> Vec2 { meters.of(@colony.floe.spots[id]) }
 
 // How far downwind of the huddle's middle a bird is.
@@ -221,10 +226,8 @@ fn knot_beside(huddle: Vec2, day: Day) -> Winter {
     k => (Spot { x: 100_000 + k % 3 * 365, y: 100_000 + k / 3 * 375 }, Bird(1_000_000, 70_000)),
   )
   others = arrival.gather(200, huddle, 1)
-  var winter = Winter(209, 1, first_day: day)
-  winter.colony =
-    Colony(knot + List.filled_by(200, id => (others.floe.spots[id], others.birds[id])), 209)
-  winter
+  arrivals = knot + List.filled_by(200, id => (others.floe.spots[id], others.birds[id]))
+  winter_of(Colony(arrivals, 209), first_day: day)
 }
 
 test "warm birds make room for each other in just the same way, wherever the huddle is" {
