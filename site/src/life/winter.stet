@@ -1,15 +1,16 @@
 // One winter, played a turn at a time. In each turn every bird feels, chooses and tries to step.
 import shading { Vec2, vec2 }
 import ../rules/bird { Exposure, is_comfortable }
-import ../rules/colony {
-  Colony, birds_untouched, had_one_turn, landing, no_fat_gained, only_changed,
-}
-import ../rules/floe { Spot, are_neighbors }
+import ../rules/colony { Colony, birds_untouched, had_one_turn, no_fat_gained, only_changed }
 import ./arrival
 import ./calendar { Day, day_of, last_turn, thaw_at, turn_before, turn_seconds }
 import ./company { Company }
 import ./loner { Loner }
 import ./meters
+import ./promises {
+  are_his_neighbors, end_of_step, exposure_of, follows_a_neighbor, kept_or_joined,
+  other_memories_kept,
+}
 import ./ridge
 import ./senses { Nature }
 import ./shelter { Shelter }
@@ -121,17 +122,6 @@ pub fn Winter.play_turn(edit self) {
   @loner.endure(@weather.wind, day_of(@turn), thaw: thaw_at(@turn))
 }
 
-// Bird `id` still has the wave that he had, or has now joined a newer one, which another bird was
-// already stepping in.
-spec fn kept_or_joined(before: [Memory], id: Int, wave: Wave, now: Int) -> Bool {
-  require 0 <= id < before.size
-
-  identical(wave, before[id].wave)
-    or (wave.turn == now and wave.number > before[id].wave.number and any other in before {
-      other.wave.number == wave.number and other.wave.turn < now and other.wave.is_stepping(now)
-    })
-}
-
 fn Winter.play_birds(edit self) {
   claim every id, memory in @memories { kept_or_joined(old @memories, id, memory.wave, @turn) }
   claim @colony.ice() == old @colony.ice() and @turn == old @turn
@@ -172,7 +162,7 @@ fn is_impatient(colony: Colony, id: Size, memory: Memory, shelter: Shelter) -> B
   father.is_cold() and father.doing.is_standing() and is_windward and memory.cover > 0.7
 }
 
-// The search starts from a different bird each time.
+// The search starts from a different place each time, and goes once round the colony.
 fn Winter.impatient_bird(self) -> Size? {
   claim if result is some(id) { id < @memories.size and @colony.birds[id].is_cold() }
   claim (result is none)
@@ -200,34 +190,11 @@ fn Winter.begin_wave(edit self, id: Size) {
   @memories[id].wave = Wave { number: @waves_begun, turn: @turn, way }
 }
 
-// Bird `id` still has the wave that he had, or has taken his neighbor's, and its way with it.
-spec fn follows_a_neighbor(before: [Memory], spots: [Spot], id: Int, wave: Wave, now: Int) -> Bool {
-  require 0 <= id < before.size <= spots.size
-
-  identical(wave, before[id].wave) or any other, theirs in before {
-    are_neighbors(spots[other], spots[id])
-      and theirs.wave.spreads_to(before[id].wave, now)
-      and identical(
-        wave,
-        theirs.wave.passed_on(
-          (meters.of(spots[id]) - meters.of(spots[other])).normalize_or_zero(),
-          now,
-        ),
-      )
-  }
-}
-
 fn Winter.catch_wave(edit self, id: Size, nearby: [Int]) {
   require id < @memories.size
-  proved require every other in nearby {
-    0 <= other < @colony.floe.spots.size
-      and are_neighbors(@colony.floe.spots[other], @colony.floe.spots[id])
-  }
-
+  proved require are_his_neighbors(@colony.floe.spots, id, nearby)
   claim follows_a_neighbor(old @memories, @colony.floe.spots, id, @memories[id].wave, @turn)
-  claim every other, memory in @memories {
-    other == id or identical(memory, (old @memories)[other])
-  }
+  claim other_memories_kept(old @memories, @memories, id)
 
   if @memories[id].wave.number == @waves_begun or not @colony.birds[id].doing.is_standing() {
     return
@@ -251,27 +218,12 @@ fn Winter.play_bird(edit self, id: Size, edit nearby: List<Int>) {
   spec spots = old @colony.floe.spots
   claim had_one_turn(old @colony, @colony, id, @memories[id].exposure)
   claim only_changed(old @colony, @colony, id)
-  claim every other, memory in @memories {
-    other == id or identical(memory, (old @memories)[other])
-  }
-
-  claim every other in nearby {
-    0 <= other < spots.size and are_neighbors(spots[other], spots[id])
-  }
-
+  claim other_memories_kept(old @memories, @memories, id)
+  claim are_his_neighbors(spots, id, nearby)
   claim follows_a_neighbor(old @memories, spots, id, @memories[id].wave, @turn)
 
   // He pays for the weather where he stands.
-  claim @memories[id].exposure == senses.thawed(
-    senses.at(
-      meters.of(spots[id]),
-      Company(old @colony, id, nearby),
-      @shelter,
-      @weather.wind,
-      @memories[id].nature,
-    ).exposure,
-    thaw_at(@turn),
-  )
+  claim @memories[id].exposure == exposure_of(old self, id, Company(old @colony, id, nearby))
 
   // He goes where his choice leads, if there's room.
   claim if @colony.birds[id].fat > 0 {
@@ -322,15 +274,6 @@ fn Winter.wish(self, id: Size, place: Vec2, company: Company) -> Vec2 {
 const sidesteps: [Vec2; _] = [
   vec2(1, 0), vec2(0.55, 0.45), vec2(0.55, -0.45), vec2(0.12, 0.4), vec2(0.12, -0.4),
 ]
-
-// The end of the first sidestep that there's room for, or else where he stands.
-spec fn end_of_step(spots: [Spot], id: Size, offset: Vec2, choices: [Vec2]) -> Spot {
-  require id < spots.size
-
-  sidestep = choices.first() else return spots[id]
-  landing(spots, id, meters.to_step(offset.rotate(sidestep)))
-    else end_of_step(spots, id, offset, choices[1..])
-}
 
 fn Winter.step(edit self, id: Size, offset: Vec2) {
   require id < @colony.birds.size

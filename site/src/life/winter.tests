@@ -1,4 +1,5 @@
 import ../rules/bird { Bird }
+import ../rules/floe { Spot }
 import ./calendar { turns_a_second }
 import ./weather { Wind }
 

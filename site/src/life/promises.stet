@@ -1,0 +1,75 @@
+// The words that winter.stet's claims use. None of this runs.
+import shading { Vec2 }
+import ../rules/colony { landing }
+import ../rules/floe { Spot, are_neighbors }
+import ./calendar { thaw_at }
+import ./company { Company }
+import ./meters
+import ./senses
+import ./wave { Wave }
+import ./winter { Memory, Winter }
+
+pub spec fn are_his_neighbors(spots: [Spot], id: Size, bodies: [Int]) -> Bool {
+  require id < spots.size
+
+  every other in bodies {
+    0 <= other < spots.size and are_neighbors(spots[other], spots[id])
+  }
+}
+
+pub spec fn other_memories_kept(before: [Memory], after: [Memory], id: Int) -> Bool {
+  after.size == before.size
+    and every other, memory in after { other == id or identical(memory, before[other]) }
+}
+
+// How exposed a bird is where he stands, in this turn's wind.
+pub spec fn exposure_of(season: Winter, id: Size, company: Company) -> Int {
+  require id < season.memories.size
+
+  (place, nature) = (meters.of(season.colony.floe.spots[id]), season.memories[id].nature)
+  felt = senses.at(place, company, season.shelter, season.weather.wind, nature)
+  senses.thawed(felt.exposure, thaw_at(season.turn))
+}
+
+// The end of the first sidestep that there's room for, or else where he stands.
+pub spec fn end_of_step(spots: [Spot], id: Size, offset: Vec2, choices: [Vec2]) -> Spot {
+  require id < spots.size
+
+  sidestep = choices.first() else return spots[id]
+  landing(spots, id, meters.to_step(offset.rotate(sidestep)))
+    else end_of_step(spots, id, offset, choices[1..])
+}
+
+// Bird `id` still has the wave that he had, or has now joined a newer one, which another bird was
+// already stepping in.
+pub spec fn kept_or_joined(before: [Memory], id: Int, wave: Wave, now: Int) -> Bool {
+  require 0 <= id < before.size
+
+  identical(wave, before[id].wave)
+    or (wave.turn == now and wave.number > before[id].wave.number and any other in before {
+      other.wave.number == wave.number and other.wave.turn < now and other.wave.is_stepping(now)
+    })
+}
+
+// Bird `id` still has the wave that he had, or has taken his neighbor's, and its way with it.
+pub spec fn follows_a_neighbor(
+  before: [Memory],
+  spots: [Spot],
+  id: Int,
+  wave: Wave,
+  now: Int,
+) -> Bool {
+  require 0 <= id < before.size <= spots.size
+
+  identical(wave, before[id].wave) or any other, theirs in before {
+    are_neighbors(spots[other], spots[id])
+      and theirs.wave.spreads_to(before[id].wave, now)
+      and identical(
+        wave,
+        theirs.wave.passed_on(
+          (meters.of(spots[id]) - meters.of(spots[other])).normalize_or_zero(),
+          now,
+        ),
+      )
+  }
+}
