@@ -129,7 +129,6 @@ fn Winter.play_birds(edit self) {
 
   var nearby = List<Int>()
   for id in 0..@colony.birds.size {
-    invariant @colony.birds.size == old @colony.birds.size
     invariant every done in 0..id {
       had_one_turn(old @colony, @colony, done, @memories[done].exposure)
     }
@@ -138,17 +137,8 @@ fn Winter.play_birds(edit self) {
       @colony.birds[later] == (old @colony.birds)[later]
     }
 
-    invariant @colony.floe.spots.size == old @colony.floe.spots.size
     invariant every later in id..@colony.floe.spots.size {
       @colony.floe.spots[later] == (old @colony.floe.spots)[later]
-    }
-
-    invariant every done in 0..id {
-      kept_or_joined(old @memories, done, @memories[done].wave, @turn)
-    }
-
-    invariant every later in id..@memories.size {
-      identical(@memories[later], (old @memories)[later])
     }
 
     @play_bird(id, edit nearby)

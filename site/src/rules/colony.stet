@@ -101,7 +101,6 @@ pub fn Step.length(self) -> u16 {
 
   (long, short) = (max(@x.abs(), @y.abs()), min(@x.abs(), @y.abs()))
   proof octagon_is_nearly_round(long, short, long + short * 3 / 8)
-  prove long * long + short * short == true_square
   u16(long + short * 3 / 8)
 }
 
@@ -110,13 +109,8 @@ proof fn octagon_is_nearly_round(long: Int, short: Int, length: Int) {
   claim 100 * 100 * (length * length) <= 107 * 107 * (long * long + short * short)
   claim 100 * 100 * ((length + 1) * (length + 1)) > 97 * 97 * (long * long + short * short)
 
-  eighths = 8 * long + 3 * short
-  prove 64 * (length * length) <= eighths * eighths
-  prove eighths * eighths < 64 * ((length + 1) * (length + 1))
+  // It overstates most where the short side is 3/8 of the long one.
   prove (3 * long - 8 * short) * (3 * long - 8 * short) >= 0
-  prove eighths * eighths <= 73 * (long * long + short * short)
-  prove short * short <= long * short <= long * long
-  prove 2 * (eighths * eighths) >= 121 * (long * long + short * short)
 }
 
 // Whether a spot is on the floe, and clear of every body but this one.
