@@ -99,6 +99,17 @@ test "a bird who runs out of fat is buried where he stands, and has no chick" {
   expect world.scene().things[..] is [:father(father)] and father.buried > 0.8
 }
 
+test "in spring every father who has fat has a chick, and then another winter can begin" {
+  var world = World(1, count: 300, first_day: 60)
+  while not world.winter.is_over() { world.run_for(1) }
+  expect not world.cast.things(world.winter, 0).any(thing => thing is :chick(_))
+  world.run_for(10)
+  expect world.cast.things(world.winter, 0).count(thing => thing is :chick(_)) == 300
+
+  world.grant(:begin_again)
+  expect world.winter.turn == 0 and world.winter.colony.birds.size == 300 and world.followed is none
+}
+
 // These are the viewer's requests, with points that are anywhere in or near the window.
 type Whim = blow(i8, i8) | ridge(u8, u8, u8, u8) | level | zoom(u8) | tap(u8, u8) | again
 

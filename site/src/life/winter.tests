@@ -31,6 +31,20 @@ test "the huddle wanders downwind in one piece" {
   expect every id in 0..500 { (winter.place_of(id) - winter.shelter.middle).length() < 9 }
 }
 
+test "the huddle stains the snow that it moves onto, and walkers tread it" {
+  var winter = Winter(500, 1)
+  clean = winter.track.patches.map(patch => patch == 0)
+  winter.play_in(Wind { angle: 0, strength: 0.6 }, 60)
+  var stained = 0, trodden = 0
+  for index, patch in winter.track.patches {
+    if not clean[index] { continue }
+    if (patch & 255) > 0 { stained += 1 }
+    if (patch >> 8) > 0 { trodden += 1 }
+  }
+
+  expect stained > 300 and trodden > 300
+}
+
 test "birds peel off the windward side, and settle on the sheltered one" {
   var winter = Winter(500, 2), set_out = List<F32>(), settled = List<F32>()
   for _ in 0..30 * turns_a_second {
