@@ -29,37 +29,60 @@ the rule, so it's left for the owner to decide.
 - **Change the start** in the address, as in `/?fathers=600&day=30`. There can be 1 to 6,000 fathers.
 
 ## The rules
-These are proved, of the whole numbers in site/src/rules. The rest of the program can only propose a
-step, and can't write a bird's place, fat or egg.
+### Proved
+The claims are in site/src/rules for a bird and a step, in life/winter.stet for a turn, and in
+world.stet and app.stet for the viewer.
 
 - **A bird steps only into free space.** No two bodies, whether birds or ice, are ever closer than a
   body's width. A step is taken exactly when the bird has chosen to move and its end is free and on
-  the floe, and it moves nothing else. Ice rises only where nothing stands.
+  the floe, and it moves nothing else. Ice rises only where nothing stands, up to 4,000 blocks.
+- **Every bird has his turn, and one step at most.** That's shorter than half a body, so he can't
+  hop over one. He takes the first of five steps toward his goal that there's room for. Once the
+  winter is over, nobody moves or burns fat.
 - **A bird seeks more shelter only when he's cold.** He's never shuffling closer or walking around
-  otherwise, and one who's holding still takes no step. One who's freezing in the open does walk, and
-  one who's overheated does try to get out, as long as he has fat.
-- **Fat falls by whole milligrams, and never rises.** A turn costs an amount that grows with
-  exposure, and a step costs an amount in proportion to its length, down to zero. No turn of the
-  winter, and no raising or leveling of ice, gives any bird more. A bird is spent just when he has
-  none, and then never moves.
+  otherwise, and one who's holding still takes no step. One who's neither cold nor hot either stays
+  put or gives way, by a step that's worked out from his neighbors' push and his wave alone. One
+  who's freezing in the open does walk, and one who's overheated does try to get out, as long as he
+  has fat.
+- **Fat falls by whole milligrams, and never rises.** In each turn, every bird burns exactly what his
+  exposure and his step cost, down to zero. The first grows with exposure, and is never nothing. The
+  second is in proportion to the step's length, which is measured to between 3% under and 7% over,
+  and rounded down to a millimeter. A bird is spent just when he has no fat, and then never moves.
+- **The viewer can't feed or move a bird.** No request changes a bird, his place or the day, except
+  the one to begin another winter.
+- **Only a cold bird begins a wave.** Any other can only take one up from a neighbor who's stepping
+  in it. A new one begins every 2.8 seconds, if a cold bird stands well into the windward side.
 - **Every egg stays with its own father.** There's one egg for each bird, it names him, and it's
   always where he stands.
 
-These are only tested:
+### Where the proofs stop
+They show that a turn uses the formulas for exposure, pushing and steering, which are in floats, and
+not that those are right. They say nothing of what's drawn, or of which request a button sends.
 
-- How exposed a bird is, whether he's in the open, and which way each choice takes him, which are
-  worked out in floats. So it's proved that only a cold bird *chooses* shelter, and tested that
-  walkers end up in the lee, that hot birds go outward, and that a snug bird alone stays put.
-- That the huddle wanders downwind in one piece, that waves cross it, that ridges shelter it and
-  can't be walked through, and that it loosens in the thaw.
-- The picture and the page. Tests with a GPU look for the huddle, walkers, a wave, the track, blowing
-  snow, ice, a shadow, an egg, a chick, the sun, the moon and the aurora, and read the panels. For
-  steam and for a buried bird, they check only what's handed to the GPU. Nothing tests the open
-  water, the icebergs or a pinch, and it has only been run on a software GPU.
+They also don't rule out a panic. Indexes, sums and `require` lines that aren't proved safe are
+checked at run time, as is that a bird who's followed has an egg.
+
+### Only tested
+- How exposed a bird is, whether he's in the open or on the windward side, and which way each choice
+  takes him: that walkers end up in the lee, and that hot birds go outward.
+- That a bird finds all his neighbors, and that their push points away from them and owes nothing to
+  where the huddle is.
+- That the usual colony stays huddled until the thaw, that each wave reaches most of it, and that
+  nobody in it starves. That's one winter, in its own weather.
+- With a few hundred birds and for part of a winter, that the huddle wanders downwind in one piece,
+  that it stains the snow, that ridges shelter it, and that it loosens in the thaw.
+- That a straight ridge has no gap, however fast it's drawn. One that's drawn through birds does
+  have gaps where they stood.
+- That each father and his egg are drawn where he stands, that the panels' figures are right, and
+  that no button or key but the one for it begins a new winter.
+- The picture. Tests with a GPU look for the huddle, walkers, a wave, the track, blowing snow, ice, a
+  shadow, an egg, a chick, the sun, the moon and the aurora, and try a pinch. For steam and for a
+  buried bird, they check only what's handed to the GPU. Nothing tests the open water or the
+  icebergs, and it has only been run on a software GPU.
 
 ## Where the brief was silent
 - A bird who isn't cold still moves for a neighbor: he makes room when he's leaned on, and keeps in
-  step with a wave, which only a cold bird begins. That step depends on his neighbors alone.
+  step with a wave. That step depends on his neighbors alone, though a wave sets out toward the middle.
 - A bird whose fat runs out stays where he is, with his egg, and the snow covers him. The weather by
   itself seldom does that to a full colony. Driving it against the shore can.
 - The floe is 200 meters square. A huddle that's blown to its edge goes along the shore.
@@ -71,7 +94,7 @@ It's all in site/src.
 | | |
 |-|-|
 | rules/ | The floe, a bird and the colony, with their claims. Start here |
-| life/ | Wind, shelter, senses, steering and waves. winter.stet plays a turn |
+| life/ | Wind, shelter, senses, steering and waves. winter.stet plays a turn, and promises.stet has the words that its claims use |
 | art/ | The camera, the light and every shader. painter.stet draws a frame |
 | page/ | The pointer, the keys, the toolbar and the panels |
 | world.stet, app.stet | A winter with its viewer, and the page that runs it |
