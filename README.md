@@ -37,13 +37,13 @@ world.stet and app.stet for the viewer.
   body's width. A step is taken exactly when the bird has chosen to move and its end is free and on
   the floe, and it moves nothing else. Ice rises only where nothing stands, up to 4,000 blocks.
 - **Every bird has his turn, and one step at most.** That's shorter than half a body, so he can't
-  hop over one. He takes the first of five steps toward his goal that there's room for. Once the
-  winter is over, nobody moves or burns fat.
+  hop over one. While his fat lasts, he takes the first of five steps toward his goal that there's
+  room for. Once the winter is over, nobody moves or burns fat.
 - **A bird seeks more shelter only when he's cold.** He's never shuffling closer or walking around
-  otherwise, and one who's holding still takes no step. One who's neither cold nor hot either stays
-  put or gives way, by a step that's worked out from his neighbors' push and his wave alone. One
-  who's freezing in the open does walk, and one who's overheated does try to get out, as long as he
-  has fat.
+  otherwise, and one who's holding still takes no step. One who isn't cold, overheated or cooling
+  off either stays put or gives way, by a step that's worked out from his neighbors' push and his
+  wave alone. One who's freezing in the open does walk, and one who's overheated does try to get
+  out, as long as he has fat.
 - **Fat falls by whole milligrams, and never rises.** In each turn, every bird burns exactly what his
   exposure and his step cost, down to zero. The first grows with exposure, and is never nothing. The
   second is in proportion to the step's length, which is measured to between 3% under and 7% over,
