@@ -295,6 +295,20 @@ test "a pinch zooms in, and leaves the wind alone" {
   expect has_black(tab, 231.0, 198.0)
 }
 
+test "the gale goes on when one finger of a pinch lifts before the other" {
+  set_time_limit(20m)
+  tab = open_world(address: "/?fathers=1")
+  tab.set_gpu_drawing(false)
+  tab.finger_down(css("canvas"), 225.0, 175.0, finger: 1)
+  tab.finger_down(css("canvas"), 255.0, 175.0, finger: 2)
+  tab.finger_move(css("canvas"), 300.0, 175.0, finger: 2)
+  tab.finger_up(finger: 1)
+  tab.finger_move(css("canvas"), 302.0, 175.0, finger: 2)
+  tab.finger_up(finger: 2)
+  wait(2s)
+  expect tab.texts(css(".wind b"))[0].starts_with("Gale")
+}
+
 test "the help lists the keys, and everything fits on a phone" {
   set_time_limit(20m)
   tab = open_world(address: "/?fathers=1")
