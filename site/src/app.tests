@@ -309,6 +309,34 @@ test "the gale goes on when one finger of a pinch lifts before the other" {
   expect tab.texts(css(".wind b"))[0].starts_with("Gale")
 }
 
+type Finger = Int where 1 <= it <= 3
+
+// In each turn a finger lands or lifts, and then all that are down slide a little.
+test "fingers work the tool just when there has been only one since the screen was clear" (
+  turns: [Finger; 6],
+) {
+  set_time_limit(20m)
+  tab = open_tab("/")
+  var down = Set<Int>(), has_pinched = false
+  for turn, finger in turns {
+    y = 20.0 + F64(turn) * 20.0
+    if down.has(finger) {
+      tab.finger_up(finger: finger)
+      down.swap_remove(finger)
+    } else {
+      tab.finger_down(css("canvas"), F64(finger) * 50.0, y, finger: finger)
+      down.add(finger)
+    }
+
+    has_pinched = down.size > 1 or (has_pinched and down.size == 1)
+    for held in down {
+      tab.finger_move(css("canvas"), F64(held) * 50.0, y + 20.0, finger: held)
+    }
+
+    expect (tab.count(css(".wind-arrow")) == 1) == (down.size == 1 and not has_pinched)
+  }
+}
+
 test "the help lists the keys, and everything fits on a phone" {
   set_time_limit(20m)
   tab = open_world(address: "/?fathers=1")
