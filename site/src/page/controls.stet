@@ -37,6 +37,9 @@ task hide_hint {
   @shows_hint = false
 }
 
+// Fingers never lift together, so a pinch lasts until the last of them has.
+var is_pinch = false
+
 var pointers = gestures.Pointers()
 var listener = shortcuts.Listener()
 var requests: List<Request> = []
@@ -52,14 +55,16 @@ fn size_of(event: PointerEvent) -> Vec2 {
 }
 
 pub fn press(event: PointerEvent) {
-  if event.button == 0 { @pointers.press(event) }
+  if event.button != 0 { return }
+  @pointers.press(event)
+  @is_pinch = @pointers.count() > 1
 }
 
 // One pointer works the tool, and two move the camera whatever the tool is.
 pub fn move(event: PointerEvent) {
   motion = @pointers.move(event) else return
   @shows_hint = false
-  if motion.pointer_count > 1 or @tool == :look {
+  if @is_pinch or @tool == :look {
     @drag = none
     move_camera(motion, size_of(event))
     return
