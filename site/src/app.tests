@@ -309,14 +309,8 @@ test "the gale goes on when one finger of a pinch lifts before the other" {
   expect tab.texts(css(".wind b"))[0].starts_with("Gale")
 }
 
-type Finger = Int where 1 <= it <= 3
-
 // In each turn a finger lands or lifts, and then all that are down slide a little.
-test "fingers work the tool just when there has been only one since the screen was clear" (
-  turns: [Finger; 6],
-) {
-  set_time_limit(20m)
-  tab = open_tab("/")
+fn expect_only_a_lone_finger_to_blow(tab: BrowserTab, turns: [Int]) {
   var down = Set<Int>(), has_pinched = false
   for turn, finger in turns {
     y = 20.0 + F64(turn) * 20.0
@@ -334,6 +328,20 @@ test "fingers work the tool just when there has been only one since the screen w
     }
 
     expect (tab.count(css(".wind-arrow")) == 1) == (down.size == 1 and not has_pinched)
+  }
+
+  for held in down { tab.finger_up(finger: held) }
+}
+
+test "fingers work the tool just when there has been only one since the screen was clear" {
+  set_time_limit(20m)
+  tab = open_tab("/")
+
+  // These are all the orders of four turns, with the fingers numbered as they first land.
+  for order in 0..27 {
+    turns = [27, 9, 3, 1].map(place => order / place % 3 + 1)
+    if turns.first_where(finger => finger != 1) == 3 { continue }
+    expect_only_a_lone_finger_to_blow(tab, turns)
   }
 }
 
