@@ -45,6 +45,19 @@ test "a ridge rises where it's drawn, but not in the sky" {
   expect world.cast.blocks.is_empty() and world.winter.colony.ice().is_empty()
 }
 
+test "a quick drag raises all of its ridge, though it's long or ends in the sky" {
+  var world = World(1, count: 1)
+  if each(true, false) {
+    world.grant(:raise_ridge(vec2(0.3, 0.9), vec2(0.3, 0.15)))
+    expect world.winter.colony.ice().any(spot => spot.y < 70_000)
+  } else {
+    world.grant(:zoom(0.1, camera.focus_in_window))
+    world.pass(10, 0)
+    world.grant(:raise_ridge(vec2(0.02, 0.5), vec2(0.98, 0.5)))
+    expect world.winter.colony.ice().any(spot => spot.x > 150_000)
+  }
+}
+
 test "a tap on a bird follows him, and a tap on the snow follows nobody" {
   var world = World(1, count: 50)
   world.grant(:follow(vec2(0.1, 0.9)))
