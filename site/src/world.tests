@@ -139,6 +139,28 @@ fn Whim.request(self) -> Request {
   }
 }
 
+test "there's ice all along a drag, wherever it passes over open snow" (
+  start: (u8, u8),
+  end: (u8, u8),
+  zoom: u8,
+) {
+  set_time_limit(5m)
+  var world = World(1, count: 1)
+  world.grant(:zoom(F32(zoom) / 100, camera.focus_in_window))
+  world.pass(10, 0)
+  (from, to) = (point(start.0, start.1), point(end.0, end.1))
+  world.grant(:raise_ridge(from, to))
+  for k in 0..=200 {
+    uv = from.mix(to, F32(k) / 200)
+
+    // The haze ends at 0.21.
+    if uv.y < 0.215 { continue }
+    place = world.eye.camera.ground_under(uv) else panic("it's below the haze")
+    if not (1 < place.x < 199 and 1 < place.y < 199) { continue }
+    expect world.winter.colony.floe.spots.any(spot => (meters.of(spot) - place).length() < 0.45)
+  }
+}
+
 test "whatever the viewer does, what's drawn doesn't overlap and nothing panics" (
   whims: [Whim; 6],
 ) {
