@@ -78,7 +78,7 @@ pub fn World.grant(edit self, request: Request) {
   match request {
     :blow(from, to) => @winter.weather.hold(@wind_of(to - from))
     :adjust_wind(turn, stronger) => @winter.weather.adjust(turn, stronger)
-    :raise_ridge(from, to) => @raise_ridge(from, to)
+    :raise_ridge(from, to) => @raise_ridge(@eye.camera.path_under(from, to))
     :level_ice => @level_ice()
     :pan(by) => @eye.pan(by)
     :zoom(scale, at) =>
@@ -96,9 +96,8 @@ fn World.wind_of(self, drag: Vec2) -> Wind {
   Wind { angle: (seen.y / tilt).atan2(seen.x), strength: seen.length() / blizzard_drag }
 }
 
-fn World.raise_ridge(edit self, from: Vec2, to: Vec2) {
-  start = @eye.camera.ground_under(from) else return
-  @winter.raise_ridge(start, @eye.camera.ground_under(to) else return)
+fn World.raise_ridge(edit self, path: [Vec2]) {
+  @winter.raise_ridge(path)
   @cast.follow_ice(@winter)
 }
 

@@ -51,6 +51,13 @@ pub fn Camera.ground_under(self, uv: Vec2) -> Vec2? {
   if point.y > horizon + 0.02 { @ground_at(point) } else { none }
 }
 
+// The ground under a line across the window. It curves near the horizon, so it has many corners.
+pub fn Camera.path_under(self, from: Vec2, to: Vec2) -> List<Vec2> {
+  pieces = ((to - from).length() * 400).to_int_clamped() + 1
+  points = List.filled_by(pieces + 1, k => from.mix(to, F32(k) / F32(pieces)))
+  points.filter_map(uv => @ground_under(uv))
+}
+
 // Whether something that stands here, and is up to three meters tall, could be in the picture.
 pub fn Camera.can_see(self, place: Vec2) -> Bool {
   (point, margin) = (@project(place), @scale_at(place) * 3)

@@ -9,7 +9,7 @@ fn drawn(from: Vec2, way: Vec2, pieces: Size) -> Floe {
   var ice = Floe()
   for k in 0..pieces {
     (near, far) = (F32(k) / F32(pieces) * length, F32(k + 1) / F32(pieces) * length)
-    for spot in spots_along(from + way * near, from + way * far) { _ = ice.add(spot) }
+    for spot in spots_along([from + way * near, from + way * far]) { _ = ice.add(spot) }
   }
 
   ice

@@ -63,10 +63,10 @@ pub fn Winter.new(fathers: Size, seed: Int, first_day: Day = 1) -> Winter {
 
 pub fn Winter.is_over(self) -> Bool { @turn >= last_turn }
 
-pub fn Winter.raise_ridge(edit self, from: Vec2, to: Vec2) {
+pub fn Winter.raise_ridge(edit self, path: [Vec2]) {
   claim @colony.floe.spots.starts_with(old @colony.floe.spots)
 
-  for spot in ridge.spots_along(from, to) {
+  for spot in ridge.spots_along(path) {
     if @colony.ice().size < most_ice { _ = @colony.raise_ice(spot) }
   }
 }

@@ -165,7 +165,7 @@ fn Winter.fat(self) -> Int { @colony.birds.sum(father => father.fat) }
 
 test "a ridge upwind saves fat, and lets the huddle rest" {
   var open = Winter(300, 1), walled = Winter(300, 1)
-  walled.raise_ridge(starting_place + vec2(-6, -9), starting_place + vec2(-6, 9))
+  walled.raise_ridge([starting_place + vec2(-6, -9), starting_place + vec2(-6, 9)])
   open.play_in(Wind { angle: 0, strength: 0.9 }, 30)
   walled.play_in(Wind { angle: 0, strength: 0.9 }, 30)
   expect walled.fat() > open.fat() + 300 * 200_000
@@ -175,7 +175,7 @@ test "a ridge upwind saves fat, and lets the huddle rest" {
 test "a huddle flows round a ridge that's in its way, and never through it" {
   var winter = Winter(300, 1)
   wall = starting_place + vec2(6, 0)
-  winter.raise_ridge(wall + vec2(0, -5), wall + vec2(0, 5))
+  winter.raise_ridge([wall + vec2(0, -5), wall + vec2(0, 5)])
   for _ in 0..70 {
     before = winter.colony.floe.spots.map(meters.of)
     winter.play_in(Wind { angle: 0, strength: 0.9 }, 1)
@@ -191,12 +191,12 @@ test "a huddle flows round a ridge that's in its way, and never through it" {
 test "there's a limit to the ice, and leveling gives it back" {
   var winter = Winter(10, 1)
   for row in 0..12 {
-    winter.raise_ridge(vec2(-50, F32(row) * 3), vec2(1e9, F32(row) * 3))
+    winter.raise_ridge([vec2(-50, F32(row) * 3), vec2(1e9, F32(row) * 3)])
   }
 
   expect winter.colony.ice().size == 4000
   winter.level_ice()
-  winter.raise_ridge(vec2(10, 3), vec2(20, 3))
+  winter.raise_ridge([vec2(10, 3), vec2(20, 3)])
   expect winter.colony.ice().size > 25
 }
 
@@ -224,7 +224,7 @@ test "a bird who isn't cold or hot stays put, though the shelter's just behind h
   var winter = Winter(1, 1)
   snug = Bird(1_000_000, 60_000)
   winter.colony = Colony([(Spot { x: 55_000, y: 100_000 }, snug)], 1)
-  winter.raise_ridge(starting_place + vec2(2, -1), starting_place + vec2(2, 1))
+  winter.raise_ridge([starting_place + vec2(2, -1), starting_place + vec2(2, 1)])
   while not winter.colony.birds[0].is_cold() {
     expect winter.place_of(0) == starting_place
     winter.play_turn()
