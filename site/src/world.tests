@@ -71,6 +71,17 @@ test "a tap on a bird follows him, and a tap on the snow follows nobody" {
   expect world.scene().pinned is none
 }
 
+test "from close up, a tap on a bird's head follows him, and not the one behind" {
+  var world = World(1, count: 50)
+  world.grant(:zoom(7, camera.focus_in_window))
+  world.pass(10, 0)
+  id = each(0..10)
+  (lens, father) = (world.eye.camera, world.cast.figures[id].pose)
+  head = vec2(father.facing.x * 0.08, -0.8 * father.height) * lens.scale_at(father.at)
+  world.grant(:follow(lens.to_window(lens.project(father.at) + head)))
+  expect world.followed == id
+}
+
 test "every egg that's drawn is on some father's toes" {
   var world = World(1, count: 200)
   world.run_for(10)
