@@ -172,6 +172,33 @@ test "there's ice all along a drag, wherever it passes over open snow" (
   }
 }
 
+// Where the father stands who's painted last at a point of the window.
+fn father_seen_at(scene: Scene, uv: Vec2) -> Vec2? {
+  seen = scene.things.last_where(thing => {
+    quad = thing.quad(scene.camera)
+    within = (scene.camera.from_window(uv) - quad.center) / vec2(quad.across.x, quad.down.y)
+    thing is :father(_)
+      and within.max_abs_component() <= 1
+      and thing.color_at(within / 2 + 0.5, 1e-6, scene.light) is not none
+  })
+
+  seen.map(thing => thing.foot())
+}
+
+test "a tap follows the bird who's painted at that point" (x: u8, y: u8, zoom: u8, moment: u8) {
+  set_time_limit(5m)
+  var world = World(1, count: 100)
+  world.grant(:zoom(F32(zoom) / 36, camera.focus_in_window))
+  world.pass(10, 0)
+  world.pass(F32(moment) / 1000, 1)
+  scene = world.scene()
+
+  // This is within two meters of the huddle's middle.
+  tap = scene.camera.to_window((vec2(F32(x), F32(y)) / 64 - 2) / scene.camera.span)
+  world.grant(:follow(tap))
+  if father_seen_at(scene, tap) is some(foot) { expect world.pinned() == foot }
+}
+
 test "whatever the viewer does, what's drawn doesn't overlap and nothing panics" (
   whims: [Whim; 6],
 ) {
