@@ -83,7 +83,7 @@ pub fn World.grant(edit self, request: Request) {
     :pan(by) => @eye.pan(by)
     :zoom(scale, at) =>
       @eye.zoom(scale, if @followed is none { at } else { camera.focus_in_window })
-    :follow(at) => if @cast.bird_at(at, @eye.camera) is some(id) { @follow(id) }
+    :follow(at) => if @cast.bird_at(at, @eye.camera, @lag()) is some(id) { @follow(id) }
     :follow_a_walker => @follow(@next_walker())
     :show_huddle => @show_huddle()
     :begin_again => self = World(@seed + 1, count: @count)

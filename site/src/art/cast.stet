@@ -9,6 +9,9 @@ import ./heat { Puff }
 import ./ice { Block }
 import ./scene { Thing }
 
+// This is a share of the window's height.
+const finger_width: F32 = 0.025
+
 pub type Cast { pub readonly figures: List<Figure>, pub readonly blocks: List<Block> = [] }
 
 pub fn Cast.new(winter: Winter) -> Cast {
@@ -55,13 +58,17 @@ pub fn Cast.steam(self, winter: Winter, lag: F32, time: F32) -> List<Puff> {
   puffs
 }
 
-// The bird whose shoulders are nearest to a point of the window, if any is within a finger's width.
-pub fn Cast.bird_at(self, uv: Vec2, lens: Camera) -> Size? {
-  var nearest: Size? = none, least = 0.025 + 0.5 / lens.span
+// The bird who shows at a point of the window, or else the nearest within a finger's width.
+pub fn Cast.bird_at(self, uv: Vec2, lens: Camera, lag: F32) -> Size? {
+  var nearest: Size? = none, least = finger_width, front: F32 = 0
   for id, figure in @figures {
-    shoulders = lens.project(figure.pose.at) - vec2(0, 0.65 * lens.scale_at(figure.pose.at))
-    distance = (shoulders - lens.from_window(uv)).length()
-    if distance < least { (nearest, least) = (id, distance) }
+    pose = figure.pose_at(lag)
+    scale = lens.scale_at(pose.at)
+    on_card = (lens.from_window(uv) - lens.project(pose.at)) * vec2(1, -1) / scale
+    distance = pose.distance_to(on_card) * scale
+    if distance < least or (distance == least and pose.at.y >= front) {
+      (nearest, least, front) = (id, distance, pose.at.y)
+    }
   }
 
   nearest

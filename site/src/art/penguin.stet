@@ -31,8 +31,7 @@ pub data Penguin {
 
 // `blur` is the size of a pixel, in meters.
 pub fn Penguin.color_at(self, uv: Vec2, blur: F32, light: Light) -> Rgba? {
-  upright = card.point(uv) / vec2(1, @height)
-  point = upright - vec2(@lean * upright.y, 0)
+  point = @straightened(card.point(uv))
   (trunk, limbs) = (@distance_to_trunk(point), @distance_to_limbs(point))
   coverage = cover(min(trunk, limbs), blur)
   if coverage == 0 { return none }
@@ -43,6 +42,18 @@ pub fn Penguin.color_at(self, uv: Vec2, blur: F32, light: Light) -> Rgba? {
   radiant =
     heat.color_of(@warmth) * (0.12 + smoothstep(0.3, 0.9, point.y) * (0.6 + @alertness * 0.5))
   @lit(feathers, point, trunk, light).mix(radiant, light.heat_view).with_alpha(coverage)
+}
+
+// About how many meters a point of his card is from him. It's 0.0 wherever he's painted.
+pub fn Penguin.distance_to(self, on_card: Vec2) -> F32 {
+  point = @straightened(on_card)
+  max(min(@distance_to_trunk(point), @distance_to_limbs(point)), 0)
+}
+
+// Where a point of his card would be if he stood upright, and were of the usual height.
+fn Penguin.straightened(self, on_card: Vec2) -> Vec2 {
+  point = on_card / vec2(1, @height)
+  point - vec2(@lean * point.y, 0)
 }
 
 // A resting bird sinks his head forward between his shoulders.
