@@ -19,3 +19,17 @@ test "the camera can't be lost" {
   eye.follow(subject, 5)
   expect (eye.camera.focus - vec2(0, 200)).length() < 0.01 and eye.camera.span < 121
 }
+
+test "in a quick pinch, the ground stays under a finger that's held still" {
+  var eye = Viewpoint(subject, 1.6)
+  still = vec2(0.2, 0.6)
+  ground = eye.camera.ground_at(eye.camera.from_window(still))
+  for k in 1..6 {
+    eye.pan(vec2(0.05, 0))
+    eye.zoom(F32(k + 1) / F32(k), still + vec2(0.05 * F32(k + 1), 0))
+    eye.follow(subject, 0.06)
+  }
+
+  eye.follow(subject, 5)
+  expect (eye.camera.to_window(eye.camera.project(ground)) - still).length() < 0.001
+}
