@@ -33,3 +33,23 @@ test "in a quick pinch, the ground stays under a finger that's held still" {
   eye.follow(subject, 5)
   expect (eye.camera.to_window(eye.camera.project(ground)) - still).length() < 0.001
 }
+
+// This is anywhere in the window below the far distance.
+fn point(x: u8, y: u8) -> Vec2 { vec2(F32(x) / 255, 0.3 + F32(y) / 255 * 0.7) }
+
+test "the ground that a gesture takes hold of ends up under it, however it moves and zooms" (
+  start: (u8, u8),
+  moves: [(u8, u8, u8, u8); 4],
+) {
+  var eye = Viewpoint(subject, 1.6), at = point(start.0, start.1)
+  ground = eye.camera.ground_at(eye.camera.from_window(at))
+  for (x, y, scale, milliseconds) in moves {
+    eye.pan(point(x, y) - at)
+    at = point(x, y)
+    eye.zoom(0.9 + F32(scale) / 128, at)
+    eye.follow(subject, F32(milliseconds) / 1000)
+  }
+
+  eye.follow(subject, 5)
+  expect (eye.camera.to_window(eye.camera.project(ground)) - at).length() < 0.001
+}
