@@ -31,21 +31,32 @@ pub fn Viewpoint.resize(edit self, aspect: F32) {
 pub fn Viewpoint.follow(edit self, subject: Vec2, seconds: F32) {
   @offset = (subject + @offset).map(coordinate => coordinate.clamp(0, floe_side)) - subject
   @camera.focus = (subject + @offset).mix(@camera.focus, exp(-seconds * 5))
-  @camera.span = mix(@span * widening(@camera.aspect), @camera.span, exp(-seconds * 5))
+  @camera.span = mix(@settled_span(), @camera.span, exp(-seconds * 5))
 }
 
-// Moves the ground by a share of the window.
-pub fn Viewpoint.pan(edit self, by: Vec2) {
-  shift = by * vec2(@camera.aspect, 1 / tilt) * @camera.span
-  @offset -= shift
-  @camera.focus -= shift
+// Takes the ground that's under one point of the window to another.
+pub fn Viewpoint.pan(edit self, from: Vec2, to: Vec2) {
+  shift = @spans_to(to) - @spans_to(from)
+  @offset -= shift * @settled_span()
+  @camera.focus -= shift * @camera.span
 }
 
 // Zooms in on a point of the window, or out if `scale` is under 1.0.
 pub fn Viewpoint.zoom(edit self, scale: F32, at: Vec2) {
-  (point, span) = (@camera.from_window(at), (@span / scale).clamp(closest_span, widest_span))
-  @offset += vec2(point.x, max(point.y, -0.3) / tilt) * ((@span - span) * widening(@camera.aspect))
-  @span = span
+  before = @settled_span()
+  @span = (@span / scale).clamp(closest_span, widest_span)
+  @offset += @spans_to(at) * (before - @settled_span())
+}
+
+// The span that the camera is easing toward.
+fn Viewpoint.settled_span(self) -> F32 { @span * widening(@camera.aspect) }
+
+// The way from the focus to the ground under a point of the window, in spans. The far distance
+// counts as flat, or a touch there would fling the camera across the floe.
+fn Viewpoint.spans_to(self, uv: Vec2) -> Vec2 {
+  point = @camera.from_window(uv)
+  near = vec2(point.x, max(point.y, -0.3))
+  Camera { ..@camera, focus: Vec2.zero(), span: 1 }.ground_at(near) + (point - near) / tilt
 }
 
 pub fn Viewpoint.reset(edit self) { (@span, @offset) = (usual_span, Vec2.zero()) }

@@ -2,7 +2,7 @@ const subject = vec2(100, 100)
 
 test "a pan takes the ground along, and a zoom keeps it under the pointer" {
   var eye = Viewpoint(subject, 1.6)
-  eye.pan(vec2(0.25, 0))
+  eye.pan(vec2(0.5, 0.6), vec2(0.75, 0.6))
   eye.follow(subject, 5)
   pointer = eye.camera.to_window(eye.camera.project(subject))
   expect (pointer.x - 0.75).abs() < 0.001
@@ -15,7 +15,7 @@ test "a pan takes the ground along, and a zoom keeps it under the pointer" {
 test "the camera can't be lost" {
   var eye = Viewpoint(subject, 1.6)
   eye.zoom(0, vec2(0.5, 0.5))
-  eye.pan(vec2(50, -50))
+  eye.pan(vec2(0, 0), vec2(50, -50))
   eye.follow(subject, 5)
   expect (eye.camera.focus - vec2(0, 200)).length() < 0.01 and eye.camera.span < 121
 }
@@ -25,7 +25,7 @@ test "in a quick pinch, the ground stays under a finger that's held still" {
   still = vec2(0.2, 0.6)
   ground = eye.camera.ground_at(eye.camera.from_window(still))
   for k in 1..6 {
-    eye.pan(vec2(0.05, 0))
+    eye.pan(still + vec2(0.05 * F32(k), 0), still + vec2(0.05 * F32(k + 1), 0))
     eye.zoom(F32(k + 1) / F32(k), still + vec2(0.05 * F32(k + 1), 0))
     eye.follow(subject, 0.06)
   }
@@ -44,7 +44,7 @@ test "the ground that a gesture takes hold of ends up under it, however it moves
   var eye = Viewpoint(subject, 1.6), at = point(start.0, start.1)
   ground = eye.camera.ground_at(eye.camera.from_window(at))
   for (x, y, scale, milliseconds) in moves {
-    eye.pan(point(x, y) - at)
+    eye.pan(at, point(x, y))
     at = point(x, y)
     eye.zoom(0.9 + F32(scale) / 128, at)
     eye.follow(subject, F32(milliseconds) / 1000)

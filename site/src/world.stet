@@ -26,7 +26,7 @@ pub type Request =
   | adjust_wind(turn: F32, stronger: F32)
   | raise_ridge(from: Vec2, to: Vec2)
   | level_ice
-  | pan(by: Vec2)
+  | pan(from: Vec2, to: Vec2)
   | zoom(scale: F32, at: Vec2)
   | follow(at: Vec2)
   | follow_a_walker
@@ -80,7 +80,7 @@ pub fn World.grant(edit self, request: Request) {
     :adjust_wind(turn, stronger) => @winter.weather.adjust(turn, stronger)
     :raise_ridge(from, to) => @raise_ridge(@eye.camera.path_under(from, to))
     :level_ice => @level_ice()
-    :pan(by) => @eye.pan(by)
+    :pan(from, to) => @eye.pan(from, to)
     :zoom(scale, at) =>
       @eye.zoom(scale, if @followed is none { at } else { camera.focus_in_window })
     :follow(at) => if @cast.bird_at(at, @eye.camera, @lag()) is some(id) { @follow(id) }

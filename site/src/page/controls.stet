@@ -99,8 +99,9 @@ pub fn scroll(event: PointerEvent) {
 }
 
 fn move_camera(motion: Motion, size: Vec2) {
-  ask(:pan(vec2(F32(motion.dx), F32(motion.dy)) / size))
-  ask(:zoom(F32(motion.scale), vec2(F32(motion.x), F32(motion.y)) / size))
+  at = vec2(F32(motion.x), F32(motion.y)) / size
+  ask(:pan(at - vec2(F32(motion.dx), F32(motion.dy)) / size, at))
+  ask(:zoom(F32(motion.scale), at))
 }
 
 // ## Buttons and keys
