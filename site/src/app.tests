@@ -119,6 +119,48 @@ test "a drag raises a ridge of blue ice, which can be leveled" {
   expect mean(strip(tab, 410.0, 136.0), color => color.g - color.r) < 5
 }
 
+fn look_alike(first: [TestColor], second: [TestColor]) -> Bool {
+  List.filled_by(first.size, k => (first[k].b - second[k].b).abs()).all(change => change <= 2)
+}
+
+test "a ridge that's leveled during a pause leaves no mark" {
+  set_time_limit(20m)
+  tab = open_world(address: "/?fathers=1")
+  tab.click("Ice")
+  for y in [194.0, 200.0, 206.0] { drag(tab, (380.0, y), (460.0, y)) }
+  skip(tab, 1s)
+  tab.click("Pause")
+  tab.click("Level the ice")
+  wait(600ms)
+  expect mean(strip(tab, 410.0, 200.0), brightness) > 170
+}
+
+// A new GPU has nothing left from the last. The camera looks away meanwhile, so that the blowing
+// snow, which hangs still in a pause, is scattered out of sight.
+fn paint_afresh(tab: BrowserTab) {
+  tab.set_gpu_drawing(false)
+  tab.click("Look")
+  for _ in 0..3 { drag(tab, (470.0, 200.0), (200.0, 200.0)) }
+  wait(1s)
+  tab.lose_gpu(missing_for: 1s)
+  wait(4s)
+  tab.click("Show the huddle")
+  skip(tab, 3s)
+}
+
+test "a winter that's begun during a pause shows its own track" {
+  set_time_limit(20m)
+  tab = open_world(address: "/?fathers=600")
+  tab.click("Pause")
+  tab.press("shift+n")
+  paint_afresh(tab)
+  tab.press("shift+n")
+  skip(tab, 1s)
+  shown = strip(tab, 120.0, 170.0) + strip(tab, 150.0, 180.0)
+  paint_afresh(tab)
+  expect look_alike(shown, strip(tab, 120.0, 170.0) + strip(tab, 150.0, 180.0))
+}
+
 // The day, and the birds' average fat.
 fn progress(tab: BrowserTab) -> (Text, Text) {
   wait(600ms)
