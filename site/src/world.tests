@@ -1,4 +1,5 @@
 import ./life/meters
+import ./life/shelter { Shelter }
 
 fn World.run_for(edit self, seconds: Size) {
   for _ in 0..seconds * 4 { @pass(0.25, 1) }
@@ -197,6 +198,24 @@ test "a tap follows the bird who's painted at that point" (x: u8, y: u8, zoom: u
   tap = scene.camera.to_window((vec2(F32(x), F32(y)) / 64 - 2) / scene.camera.span)
   world.grant(:follow(tap))
   if father_seen_at(scene, tap) is some(foot) { expect world.pinned() == foot }
+}
+
+test "in a pause or in spring, the lee is still that of the ice and the wind that there are" (
+  whims: [Whim; 3],
+  is_spring: Bool,
+) {
+  set_time_limit(5m)
+  var world = World(1, count: 1, first_day: 64)
+  if is_spring { world.run_for(9) }
+  for whim in whims {
+    world.grant(whim.request())
+    world.pass(0.25, if world.winter.is_over() { 1 } else { 0 })
+    shown = world.winter.shelter
+    expect shown.downwind.dot(world.winter.weather.wind.downwind()) > 0.99
+    fresh = Shelter(world.winter.colony, shown.downwind)
+    is_fresh = shown.lee == fresh.lee and shown.mass == fresh.mass
+    expect is_fresh
+  }
 }
 
 test "whatever the viewer does, what's drawn doesn't overlap and nothing panics" (
