@@ -4,7 +4,7 @@ import browser
 import gpu
 import graphics { Frame, RenderPass, Texture }
 import shading { Vec2, black, rgb, transparent }
-import ../life/winter { Winter, turns_between_surveys }
+import ../life/winter { Winter }
 import ./camera { Camera }
 import ./ground
 import ./heat { Puff }
@@ -17,7 +17,7 @@ import ./spindrift { Snow }
 
 pub type Painter {
   maps: Maps,
-  mapped_turn: Int,
+  mapped_survey: (Int, Int),
   painted_time: F32,
   flakes: gpu.Buffer<Snow>,
   wisps: gpu.Buffer<Snow>,
@@ -26,7 +26,7 @@ pub type Painter {
 pub fn Painter.new(winter: Winter, scene: Scene) -> Painter {
   Painter {
     maps: Maps(winter),
-    mapped_turn: winter.turn,
+    mapped_survey: winter.latest_survey(),
     painted_time: scene.light.time,
     flakes: spindrift.scatter(3600, scene.camera),
     wisps: spindrift.scatter(900, scene.camera),
@@ -53,8 +53,8 @@ pub fn Painter.paint(edit self, canvas: HTMLCanvasElement, winter: Winter, scene
 }
 
 fn Painter.catch_up(edit self, winter: Winter, scene: Scene) {
-  if winter.turn / turns_between_surveys != @mapped_turn / turns_between_surveys {
-    (@maps, @mapped_turn) = (Maps(winter), winter.turn)
+  if winter.latest_survey() != @mapped_survey {
+    (@maps, @mapped_survey) = (Maps(winter), winter.latest_survey())
   }
 
   seconds = max(scene.light.time - replace(edit @painted_time, scene.light.time), 0)

@@ -19,7 +19,7 @@ import ./track { Track }
 import ./wave { Wave }
 import ./weather { Weather }
 
-pub const turns_between_surveys = 6
+const turns_between_surveys = 6
 const turns_between_waves = 56
 pub const most_ice = 4000
 
@@ -38,6 +38,8 @@ pub type Winter {
   pub readonly loner: Loner = Loner {},
   pub readonly turn: Int = 0,
   waves_begun: Int = 0,
+  seed: Int,
+  surveys: Int = 0,
 }
   claim @memories.size == @colony.birds.size
   claim @colony.ice().size <= most_ice
@@ -58,10 +60,19 @@ pub fn Winter.new(fathers: Size, seed: Int, first_day: Day = 1) -> Winter {
     colony: crowd,
     weather: sky,
     turn: turn_before(first_day),
+    seed,
   }
 }
 
 pub fn Winter.is_over(self) -> Bool { @turn >= last_turn }
+
+// This is different after each survey of the shelter, and in each winter.
+pub fn Winter.latest_survey(self) -> (Int, Int) { (@seed, @surveys) }
+
+fn Winter.survey(edit self) {
+  @shelter.survey(@colony, @weather.wind.downwind())
+  @surveys += 1
+}
 
 pub fn Winter.raise_ridge(edit self, path: [Vec2]) {
   claim @colony.floe.spots.starts_with(old @colony.floe.spots)
@@ -69,15 +80,18 @@ pub fn Winter.raise_ridge(edit self, path: [Vec2]) {
   for spot in ridge.spots_along(path) {
     if @colony.ice().size < most_ice { _ = @colony.raise_ice(spot) }
   }
+
+  @survey()
 }
 
 pub fn Winter.level_ice(edit self) {
   claim @colony.ice().is_empty()
 
   @colony.level_ice()
+  @survey()
 }
 
-// Once the eggs have hatched, only the wind goes on.
+// Once the eggs have hatched, only the wind goes on, and its lee swings with it.
 pub fn Winter.play_turn(edit self) {
   claim @colony.ice() == old @colony.ice()
 
@@ -111,9 +125,13 @@ pub fn Winter.play_turn(edit self) {
   }
 
   @weather.pass(turn_seconds, @shelter.middle, thaw: thaw_at(@turn))
-  if @is_over() { return }
+  if @is_over() {
+    if @shelter.downwind.dot(@weather.wind.downwind()) < 0.999 { @survey() }
+    return
+  }
+
   @turn += 1
-  if @turn % turns_between_surveys == 0 { @shelter.survey(@colony, @weather.wind.downwind()) }
+  if @turn % turns_between_surveys == 0 { @survey() }
 
   if @turn % turns_between_waves == 1 and @impatient_bird() is some(id) { @begin_wave(id) }
 
