@@ -161,6 +161,21 @@ test "a winter that's begun during a pause shows its own track" {
   expect look_alike(shown, strip(tab, 120.0, 170.0) + strip(tab, 150.0, 180.0))
 }
 
+test "what's at the floe's edge isn't smeared out to sea" {
+  set_time_limit(20m)
+  tab = open_world(address: "/?fathers=1")
+  tab.click("Pause")
+  tab.click("Look")
+  for _ in 0..4 { drag(tab, (200.0, 200.0), (470.0, 200.0)) }
+  skip(tab, 3s)
+  offshore = strip(tab, 175.0, 180.0)
+  tab.click("Ice")
+  for x in [243.0, 252.0] { drag(tab, (x, 150.0), (x, 210.0)) }
+  skip(tab, 1s)
+  expect not tab.is_disabled("Level the ice")
+  expect look_alike(offshore, strip(tab, 175.0, 180.0))
+}
+
 // The day, and the birds' average fat.
 fn progress(tab: BrowserTab) -> (Text, Text) {
   wait(600ms)
