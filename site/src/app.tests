@@ -161,19 +161,40 @@ test "a winter that's begun during a pause shows its own track" {
   expect look_alike(shown, strip(tab, 120.0, 170.0) + strip(tab, 150.0, 180.0))
 }
 
-test "what's at the floe's edge isn't smeared out to sea" {
+test "what's at the floe's edge isn't smeared out to sea, on any side" {
   set_time_limit(20m)
+  (east, south) = each((-1.0, 0.0), (1.0, 0.0), (0.0, -1.0), (0.0, 1.0))
   tab = open_world(address: "/?fathers=1")
+  tab.set_gpu_drawing(false)
   tab.click("Pause")
   tab.click("Look")
-  for _ in 0..4 { drag(tab, (200.0, 200.0), (470.0, 200.0)) }
+
+  // The camera stops with the edge at (240, 180), and this looks six meters beyond it.
+  for _ in 0..7 {
+    drag(
+      tab,
+      (240.0 + east * 130.0, 170.0 + south * 60.0),
+      (240.0 - east * 130.0, 170.0 - south * 60.0),
+    )
+  }
+
   skip(tab, 3s)
-  offshore = strip(tab, 175.0, 180.0)
+  (x, y) = (230.0 + east * 67.0, 180.0 + south * 41.0)
+  offshore = strip(tab, x, y)
+  tab.set_gpu_drawing(false)
   tab.click("Ice")
-  for x in [243.0, 252.0] { drag(tab, (x, 150.0), (x, 210.0)) }
+  for inland in [2.0, 8.0] {
+    (across, down) = (240.0 - east * inland, 180.0 - south * inland)
+    drag(
+      tab,
+      (across - south * 30.0, down - east * 30.0),
+      (across + south * 30.0, down + east * 30.0),
+    )
+  }
+
   skip(tab, 1s)
   expect not tab.is_disabled("Level the ice")
-  expect look_alike(offshore, strip(tab, 175.0, 180.0))
+  expect look_alike(offshore, strip(tab, x, y))
 }
 
 // The day, and the birds' average fat.
