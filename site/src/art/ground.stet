@@ -1,6 +1,6 @@
 // The snow, and the open water and icebergs beyond it.
 import shading { Rgb, Vec2, direction, mix, noise, rgb, saturate, smoothstep, vec2 }
-import ../life/meters { floe_middle, floe_side }
+import ../life/meters
 import ./camera { Camera, horizon }
 import ./light { Light }
 import ./maps { Maps, Patch }
@@ -71,7 +71,7 @@ fn tint_of(patch: Patch, place: Vec2, light: Light) -> Rgb {
 
 // This is 1.0 beyond the floe's ragged shore, which is a little past where a bird can walk.
 fn offshore(place: Vec2) -> F32 {
-  beyond = (place - floe_middle).max_abs_component() - floe_side / 2
+  beyond = meters.beyond_edge(place)
   smoothstep(0, 0.15, beyond - 1 - noise(place * 0.05) * 14 - noise(place * 0.5) * 1.5)
 }
 

@@ -1,6 +1,6 @@
 // Pictures of the whole floe, which tell shaders what's at each place.
 import graphics { Sampler, Texture, create_texture }
-import shading { Vec2 }
+import shading { Vec2, smoothstep }
 import ../life/field
 import ../life/meters { floe_side }
 import ../life/track
@@ -26,5 +26,14 @@ pub data Patch { stained: F32, trodden: F32, lee: F32, mass: F32 }
 
 pub fn Maps.at(self, place: Vec2) -> Patch {
   (marks, air) = (@marks.sample(place / floe_side), @air.sample((place + 0.5) / floe_side))
-  Patch { stained: marks.r, trodden: marks.g, lee: air.r, mass: air.g }
+
+  // A picture's edge goes on forever, so this ends it. Only a lee trails on for a few meters.
+  beyond = meters.beyond_edge(place)
+  (inside, trailing) = (smoothstep(0.5, 0, beyond), smoothstep(4, 0, beyond))
+  Patch {
+    stained: marks.r * inside,
+    trodden: marks.g * inside,
+    lee: air.r * trailing,
+    mass: air.g * inside,
+  }
 }

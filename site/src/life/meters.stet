@@ -6,6 +6,9 @@ import ../rules/floe { Spot }
 pub const floe_side = F32(floe.side) / 1000
 pub const floe_middle = vec2(floe_side / 2, floe_side / 2)
 
+// How far a place is off the floe. It's negative for one that's on it.
+pub fn beyond_edge(place: Vec2) -> F32 { (place - floe_middle).max_abs_component() - floe_side / 2 }
+
 pub fn of(spot: Spot) -> Vec2 { vec2(F32(spot.x), F32(spot.y)) / 1000 }
 
 // Returns none for a place that's off the floe.
