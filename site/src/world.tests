@@ -135,6 +135,15 @@ test "in spring every father who has fat has a chick, and then another winter ca
   expect world.winter.turn == 0 and world.winter.colony.birds.size == 300 and world.followed is none
 }
 
+test "a new winter's first picture fits the window, and keeps the heat camera on" {
+  var world = World(1, count: 1)
+  world.resize(0.5)
+  world.shows_heat = true
+  world.run_for(1)
+  world.grant(:begin_again)
+  expect world.scene().camera.aspect == 0.5 and world.scene().light.heat_view == 1
+}
+
 // These are the viewer's requests, with points that are anywhere in or near the window.
 type Whim = blow(i8, i8) | ridge(u8, u8, u8, u8) | level | zoom(u8) | tap(u8, u8) | again
 
