@@ -75,6 +75,10 @@ pub fn World.grant(edit self, request: Request) {
   claim request is :begin_again or same_moment(old @winter, @winter)
   claim if request is :level_ice { @winter.colony.ice().is_empty() }
 
+  // The window and the heat camera are the viewer's, and outlast a winter.
+  claim identical(@eye.camera.aspect, old @eye.camera.aspect)
+  claim @shows_heat == old @shows_heat and identical(@heat_view, old @heat_view)
+
   match request {
     :blow(from, to) => @winter.weather.hold(@wind_of(to - from))
     :adjust_wind(turn, stronger) => @winter.weather.adjust(turn, stronger)
