@@ -90,8 +90,15 @@ pub fn World.grant(edit self, request: Request) {
     :follow(at) => if @cast.bird_at(at, @eye.camera, @lag()) is some(id) { @follow(id) }
     :follow_a_walker => @follow(@next_walker())
     :show_huddle => @show_huddle()
-    :begin_again => self = World(@seed + 1, count: @count)
+    :begin_again => self = @next_winter()
   }
+}
+
+fn World.next_winter(self) -> World {
+  var next = World(@seed + 1, count: @count)
+  next.resize(@eye.camera.aspect)
+  (next.shows_heat, next.heat_view) = (@shows_heat, @heat_view)
+  next
 }
 
 // The wind that looks, on the slanted ground, as if it blows along a drag.
