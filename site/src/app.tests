@@ -437,6 +437,15 @@ test "the help lists the keys, and everything fits on a phone" {
   expect tab.count(css("dialog")) == 0
 }
 
+test "the help opens at its top, in any window" {
+  set_time_limit(20m)
+  (width, height) = each((320, 568), (800, 360), (1366, 650), (1920, 1080))
+  tab = open_tab("/")
+  tab.resize(width, height)
+  tab.press("?")
+  expect tab.bounding_box(css("dialog h2")).y >= tab.bounding_box(css("dialog")).y
+}
+
 test "a browser with no GPU is told so" {
   tab = open_tab("/")
   expect tab.is_visible("This page needs WebGPU.")
