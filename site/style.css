@@ -91,6 +91,7 @@ canvas[data-tool="look"] { cursor: grab; }
 }
 
 dialog { background: #141c3a; }
+dialog h2 { outline: none; }
 dialog p { color: #d5dcf5; }
 
 /* On a phone the tools' names are only for screen readers, so that the buttons fit in one row. */

@@ -81,7 +81,8 @@ pub view WindArrow(drag: Drag) {
 
 pub view Help() {
   <dialog.Dialog aria-label="About the huddle" on.close={controls.obey(:toggle_help)}>
-    <h2>"One Coat for Everyone"</h2>
+    // Otherwise Close would take the focus, and scroll a small window to the end.
+    <h2 tabindex="-1" autofocus>"One Coat for Everyone"</h2>
     <p>
       "Each father keeps an egg on his feet for 64 days, and eats nothing. The cold ones peel off the "
       "windward side and walk round to the back, where they become someone else's shelter. The glow "
