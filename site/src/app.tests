@@ -119,6 +119,30 @@ test "a drag raises a ridge of blue ice, which can be leveled" {
   expect mean(strip(tab, 410.0, 136.0), color => color.g - color.r) < 5
 }
 
+test "keys alone can follow the bird in the middle, look around and raise a ridge" {
+  set_time_limit(20m)
+  tab = open_world(address: "/?fathers=100")
+  tab.set_gpu_drawing(false)
+  tab.press("p")
+  tab.press("r")
+  wait(600ms)
+  expect not tab.is_disabled("Level the ice")
+
+  // The huddle moves from the middle of the window to its upper right.
+  for key in ["shift+left", "shift+left", "shift+left", "shift+down", "shift+down", "b"] {
+    tab.press(key)
+  }
+
+  skip(tab, 1s)
+  expect has_black(tab, 358.0, 122.0) and tab.count(css(".father")) == 0
+  for key in ["shift+right", "shift+right", "shift+right", "shift+up", "shift+up", "b"] {
+    tab.press(key)
+  }
+
+  skip(tab, 1s)
+  expect tab.count(css(".father")) == 1
+}
+
 fn look_alike(first: [TestColor], second: [TestColor]) -> Bool {
   List.filled_by(first.size, k => (first[k].b - second[k].b).abs()).all(change => change <= 2)
 }
