@@ -1,0 +1,15 @@
+// A new kind of request doesn't compile until it has an arm here.
+test "whatever the viewer can ask for, he can ask for with a keyboard" (wanted: Request) {
+  expect commands.any(command => {
+    :send(by_key) = command.id else return false
+    match wanted {
+      :blow(_, _) | :adjust_wind(_, _) => by_key is :adjust_wind(_, _)
+      :raise_ridge(_, _) => by_key is :raise_ridge(_, _)
+      :pan(_, _) => by_key is :pan(_, _)
+      :zoom(_, _) => by_key is :zoom(_, _)
+      :follow(_) => by_key is :follow(_)
+      :level_ice => true  // It has a button.
+      :follow_a_walker | :show_huddle | :begin_again => by_key == wanted
+    }
+  })
+}
