@@ -248,7 +248,9 @@ test "no button, key or drag gives fat back or turns back the days, but the one 
     expect progress(tab) == paused
   }
 
-  for key in ["left", "right", "up", "down", "w", "i", "l", "z", "x", "h", "n", "f"] {
+  for key in [
+    "left", "right", "up", "down", "w", "i", "l", "z", "x", "h", "n", "f", "r", "b", "shift+left",
+  ] {
     tab.press(key)
     tab.press("escape")
     expect progress(tab) == paused

@@ -25,6 +25,7 @@ pub type Request =
   | blow(from: Vec2, to: Vec2)
   | adjust_wind(turn: F32, stronger: F32)
   | raise_ridge(from: Vec2, to: Vec2)
+  | raise_windbreak
   | level_ice
   | pan(from: Vec2, to: Vec2)
   | zoom(scale: F32, at: Vec2)
@@ -83,6 +84,7 @@ pub fn World.grant(edit self, request: Request) {
     :blow(from, to) => @winter.weather.hold(@wind_of(to - from))
     :adjust_wind(turn, stronger) => @winter.weather.adjust(turn, stronger)
     :raise_ridge(from, to) => @raise_ridge(@eye.camera.path_under(from, to))
+    :raise_windbreak => @raise_ridge(@windbreak())
     :level_ice => @level_ice()
     :pan(from, to) => @eye.pan(from, to)
     :zoom(scale, at) =>
@@ -105,6 +107,13 @@ fn World.next_winter(self) -> World {
 fn World.wind_of(self, drag: Vec2) -> Wind {
   seen = drag * vec2(@eye.camera.aspect, 1)
   Wind { angle: (seen.y / tilt).atan2(seen.x), strength: seen.length() / blizzard_drag }
+}
+
+// A line across the wind that would shelter the huddle if it stood where the camera is looking.
+fn World.windbreak(self) -> List<Vec2> {
+  reach = @winter.weather.wind.downwind() * (@winter.shelter.radius * 1.2 + 2)
+  middle = @eye.camera.focus - reach
+  [middle - reach.perpendicular() * 0.8, middle + reach.perpendicular() * 0.8]
 }
 
 fn World.raise_ridge(edit self, path: [Vec2]) {

@@ -46,6 +46,16 @@ test "a ridge rises where it's drawn, but not in the sky" {
   expect world.cast.blocks.is_empty() and world.winter.colony.ice().is_empty()
 }
 
+test "a windbreak shelters the huddle, whichever way the wind blows" {
+  var world = World(1, count: 300)
+  world.grant(:adjust_wind(F32(each(0..6)), 0))
+  world.run_for(2)
+  edge = world.winter.shelter.middle - world.winter.weather.wind.downwind() * 5
+  expect world.winter.shelter.lee.at(edge) < 0.2
+  world.grant(:raise_windbreak)
+  expect world.winter.shelter.lee.at(edge) > 0.8
+}
+
 test "a quick drag raises all of its ridge, though it's long or ends in the sky" {
   var world = World(1, count: 1)
   if each(true, false) {

@@ -114,6 +114,10 @@ pub type Order =
   | toggle_help
   | send(Request)
 
+// A key moves the camera by a tenth of the window.
+const to_the_east = focus_in_window + vec2(0.1, 0)
+const to_the_south = focus_in_window + vec2(0, 0.1)
+
 pub const commands: List<Command<Order>> = [
   Command {
     id: :send(:adjust_wind(-0.4, 0)),
@@ -123,12 +127,30 @@ pub const commands: List<Command<Order>> = [
   Command { id: :send(:adjust_wind(0.4, 0)), label: "Swing the wind clockwise", keys: "right" },
   Command { id: :send(:adjust_wind(0, 0.2)), label: "Blow harder", keys: "up" },
   Command { id: :send(:adjust_wind(0, -0.2)), label: "Blow more gently", keys: "down" },
+  Command { id: :send(:raise_windbreak), label: "Raise a ridge upwind", keys: "r" },
   Command { id: :use_tool(:wind), label: "Drag to blow", keys: "w" },
   Command { id: :use_tool(:ice), label: "Drag to raise ice", keys: "i" },
   Command { id: :use_tool(:look), label: "Drag to look around", keys: "l" },
+  Command { id: :send(:pan(focus_in_window, to_the_east)), label: "Look west", keys: "shift+left" },
+  Command {
+    id: :send(:pan(to_the_east, focus_in_window)),
+    label: "Look east",
+    keys: "shift+right",
+  },
+  Command { id: :send(:pan(focus_in_window, to_the_south)), label: "Look north", keys: "shift+up" },
+  Command {
+    id: :send(:pan(to_the_south, focus_in_window)),
+    label: "Look south",
+    keys: "shift+down",
+  },
   Command { id: :send(:zoom(1.5, focus_in_window)), label: "Zoom in", keys: "z" },
   Command { id: :send(:zoom(1 / 1.5, focus_in_window)), label: "Zoom out", keys: "x" },
   Command { id: :send(:follow_a_walker), label: "Follow a walker", keys: "f" },
+  Command {
+    id: :send(:follow(focus_in_window)),
+    label: "Follow the bird in the middle",
+    keys: "b",
+  },
   Command { id: :send(:show_huddle), label: "Show the huddle", keys: "escape" },
   Command { id: :toggle_heat, label: "Heat camera", keys: "h" },
   Command { id: :toggle_pause, label: "Pause or play", keys: "p" },
