@@ -104,9 +104,25 @@ pub proof fn shelter_saves_fat(sheltered: Exposure, exposed: Exposure) {
   claim if sheltered < exposed { 0 < standing_cost(sheltered) < standing_cost(exposed) }
 }
 
+// A bird who's wrapped in others out of the wind bears under 100, and one alone in it over 300.
+fn warmth_after(warmth: Warmth, exposure: Exposure) -> Warmth {
+  claim if exposure <= 100 { result >= min(warmth + 40, cold_below) }
+  claim if exposure >= 300 { result <= max(warmth - 40, 0) }
+
+  level = 130_000 - exposure * 600
+  (warmth + (level - warmth) / settling_turns).clamp(0, most_warmth)
+}
+
+pub proof fn shelter_never_chills(warmth: Warmth, sheltered: Exposure, exposed: Exposure) {
+  claim if sheltered <= exposed {
+    warmth_after(warmth, sheltered) >= warmth_after(warmth, exposed)
+  }
+}
+
 // The bird bears the weather for a turn, and then chooses what to do.
 pub fn Bird.live_a_turn(edit self, senses: Senses) {
   claim @fat == max(old @fat - standing_cost(senses.exposure), 0)
+  claim if @fat > 0 { @warmth == warmth_after(old @warmth, senses.exposure) }
   claim if @fat > 0 and @warmth >= overheated_from { @doing == :getting_out }
   claim if @fat > 0 and @warmth < freezing_below and senses.place == :in_the_open {
     @doing == :walking_around
@@ -116,6 +132,7 @@ pub fn Bird.live_a_turn(edit self, senses: Senses) {
     @doing.seeks_shelter()
   }
 
+  claim if senses.place == :tucked_in { not @doing.seeks_shelter() }
   claim if @doing == :getting_out { @warmth >= overheated_from or old @doing == :getting_out }
   claim if @doing == :giving_way { senses.is_nudged }
 
@@ -125,8 +142,7 @@ pub fn Bird.live_a_turn(edit self, senses: Senses) {
     return
   }
 
-  level = 130_000 - senses.exposure * 600
-  @warmth = (@warmth + (level - @warmth) / settling_turns).clamp(0, most_warmth)
+  @warmth = warmth_after(@warmth, senses.exposure)
   @doing = choose(feeling_at(@warmth), @doing, senses.place, senses.is_nudged)
 }
 
