@@ -1,5 +1,6 @@
 // The words that winter.stet's claims use. None of this runs.
 import shading { Vec2 }
+import ../rules/bird { Place }
 import ../rules/colony { landing }
 import ../rules/floe { Spot, are_neighbors }
 import ./calendar { thaw_at }
@@ -29,6 +30,13 @@ pub spec fn exposure_of(season: Winter, id: Size, company: Company) -> Int {
   (place, nature) = (meters.of(season.colony.floe.spots[id]), season.memories[id].nature)
   felt = senses.at(place, company, season.shelter, season.weather.wind, nature)
   senses.thawed(felt.exposure, thaw_at(season.turn))
+}
+
+pub spec fn place_of(season: Winter, id: Size, company: Company) -> Place {
+  require id < season.memories.size
+
+  (place, nature) = (meters.of(season.colony.floe.spots[id]), season.memories[id].nature)
+  senses.at(place, company, season.shelter, season.weather.wind, nature).place
 }
 
 // The end of the first sidestep that there's room for, or else where he stands.

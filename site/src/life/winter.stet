@@ -1,6 +1,6 @@
 // One winter, played a turn at a time. In each turn every bird feels, chooses and tries to step.
 import shading { Vec2, vec2 }
-import ../rules/bird { Exposure, is_comfortable }
+import ../rules/bird { Exposure, feeling_at, is_comfortable, warmth_after }
 import ../rules/colony { Colony, birds_untouched, had_one_turn, no_fat_gained, only_changed }
 import ./arrival
 import ./calendar { Day, day_of, last_turn, thaw_at, turn_before, turn_seconds }
@@ -9,7 +9,7 @@ import ./loner { Loner }
 import ./meters
 import ./promises {
   are_his_neighbors, end_of_step, exposure_of, follows_a_neighbor, kept_or_joined,
-  other_memories_kept,
+  other_memories_kept, place_of,
 }
 import ./ridge
 import ./senses { Nature }
@@ -232,6 +232,22 @@ fn Winter.play_bird(edit self, id: Size, edit nearby: List<Int>) {
 
   // He pays for the weather where he stands.
   claim @memories[id].exposure == exposure_of(old self, id, Company(old @colony, id, nearby))
+
+  // His warmth and his choice follow from that same place, and he keeps in step with his wave.
+  claim if @colony.birds[id].fat > 0 {
+    father = @colony.birds[id]
+    where_he_is = place_of(old self, id, Company(old @colony, id, nearby))
+    father.warmth == warmth_after(old @colony.birds[id].warmth, @memories[id].exposure)
+      and (if feeling_at(father.warmth) == :freezing and where_he_is == :in_the_open {
+        father.doing == :walking_around
+      })
+      and (if where_he_is == :tucked_in { not father.doing.seeks_shelter() })
+  }
+
+  claim if is_comfortable(old @colony.birds[id], @colony.birds[id])
+      and @memories[id].wave.is_stepping(@turn) {
+    @colony.birds[id].doing is :giving_way | :spent
+  }
 
   // He goes where his choice leads, if there's room.
   claim if @colony.birds[id].fat > 0 {

@@ -105,7 +105,7 @@ pub proof fn shelter_saves_fat(sheltered: Exposure, exposed: Exposure) {
 }
 
 // A bird who's wrapped in others out of the wind bears under 100, and one alone in it over 300.
-fn warmth_after(warmth: Warmth, exposure: Exposure) -> Warmth {
+pub fn warmth_after(warmth: Warmth, exposure: Exposure) -> Warmth {
   claim if exposure <= 100 { result >= min(warmth + 40, cold_below) }
   claim if exposure >= 300 { result <= max(warmth - 40, 0) }
 
