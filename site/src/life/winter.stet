@@ -2,6 +2,7 @@
 import shading { Vec2, vec2 }
 import ../rules/bird { Exposure, feeling_at, is_comfortable, warmth_after }
 import ../rules/colony { Colony, birds_untouched, had_one_turn, no_fat_gained, only_changed }
+import ../rules/floe { Spot, are_apart }
 import ./arrival
 import ./calendar { Day, day_of, last_turn, thaw_at, turn_before, turn_seconds }
 import ./company { Company }
@@ -77,11 +78,19 @@ fn Winter.survey(edit self) {
 pub fn Winter.raise_ridge(edit self, path: [Vec2]) {
   claim @colony.floe.spots.starts_with(old @colony.floe.spots)
 
-  for spot in ridge.spots_along(path) {
-    if @colony.ice().size < most_ice { _ = @colony.raise_ice(spot) }
+  @raise_blocks(ridge.spots_along(path))
+  @survey()
+}
+
+fn Winter.raise_blocks(edit self, spots: [Spot]) {
+  // Until the ice runs out, no spot is left free.
+  claim @colony.ice().size == most_ice or every spot in spots {
+    any body in @colony.floe.spots { not are_apart(body, spot) }
   }
 
-  @survey()
+  for spot in spots {
+    if @colony.ice().size < most_ice { _ = @colony.raise_ice(spot) }
+  }
 }
 
 pub fn Winter.level_ice(edit self) {

@@ -1,5 +1,4 @@
 import ../rules/bird { Bird }
-import ../rules/floe { Spot }
 import ./calendar { turns_a_second }
 import ./weather { Wind }
 

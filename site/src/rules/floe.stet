@@ -24,6 +24,9 @@ pub fn Spot.on_floe(x: Int, y: Int) -> Spot? {
 
 // Whether bodies at these two spots are clear of each other. They may touch.
 pub fn are_apart(a: Spot, b: Spot) -> Bool {
+  // Every claim about free space rests on this, so it has the 36 cm written out.
+  claim result == ((a.x - b.x) * (a.x - b.x) + (a.y - b.y) * (a.y - b.y) >= 360 * 360)
+
   (across, down) = (a.x - b.x, a.y - b.y)
   across * across + down * down >= body_width * body_width
 }
