@@ -73,6 +73,12 @@ proof fn overlaps_are_near(a: Spot, b: Spot) {
   claim are_apart(a, b) or ((a.x - b.x).abs() < body_width and (a.y - b.y).abs() < body_width)
 }
 
+proof fn neighbors_are_near(a: Spot, b: Spot) {
+  claim if are_neighbors(a, b) {
+    (a.x - b.x).abs() < neighborhood and (a.y - b.y).abs() < neighborhood
+  }
+}
+
 // The first and last rows or columns that are within `reach` cells of a coordinate's own.
 fn span(coordinate: Coordinate, reach: u8) -> (Int, Int) {
   middle = coordinate / cell_side
@@ -159,11 +165,28 @@ pub fn Floe.find_near(self, spot: Spot, edit found: List<Int>) {
     0 <= body < @spots.size and are_neighbors(@spots[body], spot)
   }
 
+  claim every body, other in @spots {
+    if are_neighbors(other, spot) { found.has(body) }
+  }
+
   found.clear()
   (top, bottom) = span(spot.y, 3)
   (left, right) = span(spot.x, 3)
+  prove every other in @spots {
+    not are_neighbors(other, spot)
+      or (top <= other.y / cell_side <= bottom and left <= other.x / cell_side <= right)
+  } by {
+    neighbors_are_near(other, spot)
+  }
+
   for row in top..=bottom {
     for column in left..=right {
+      invariant every seen, other in @spots {
+        found.has(seen)
+          or not are_neighbors(other, spot)
+          or cell_of(other) >= row * cells_across + column
+      }
+
       body = @cells[row * cells_across + column]
       if body == vacant { continue }
       (across, down) = (@spots[body].x - spot.x, @spots[body].y - spot.y)
