@@ -8,22 +8,32 @@ thaw. Then the egg of every father who still has any fat hatches.
 
     stet run    # serves it at http://127.0.0.1:8080, for a browser that has WebGPU
 
-## An open question
-Should a small colony be able to hold together? The brief has thousands of birds, and the usual 2,400
-do. But 600 or fewer can't stay warm through a gale, nor 1,000 through a long blizzard. Nearly all of
-them freeze and set out to walk, so there's no huddle left to walk behind. Then waves stop, and many
-starve. With `/?fathers=300` that begins in the first week, and the huddle never forms again.
-
-It follows from the rule that a bird who's freezing in the open walks. In a trial, having nobody set
-out while 40% were already walking kept the waves coming for 300 birds and up. That's an exception to
-the rule, so it's left for the owner to decide.
+## Open questions
+1. **Should a small colony be able to hold together?** The brief has thousands of birds, and the usual
+   2,400 do. But 600 or fewer can't stay warm through a gale, nor 1,000 through a long blizzard. Nearly
+   all of them freeze and set out to walk, so there's no huddle left to walk behind. Then waves stop,
+   and many starve. With `/?fathers=300` that begins in the first week, and lasts all winter. It follows
+   from the rule that a bird who's freezing in the open walks. In a trial, having nobody set out while
+   40% were already walking kept the waves coming for 300 birds and up, but that weakens the rule.
+2. **May a bird who isn't cold be carried toward shelter?** He never seeks it, but he gives way to
+   neighbors and waves, which press inward. In a winter's first minute that takes the average bird
+   36 cm toward the middle. If he stood firm instead, waves couldn't cross the warm core.
+3. **Should birds find their way out of a bad place?** They plan no route. When a steady gale drove the
+   colony along a 47 m ridge that split it, 32 had starved by day 56. A blizzard held square onto the
+   shore all but pinned it there, and 119 had. The alternative is a search for a way round.
+4. **Should the viewer's wind still bite in the thaw?** From day 59 even a blizzard chills nobody. It
+   could be exempt from the thaw.
+5. **Should ridges be harder to lose?** The eraser and a new winter take them all, with no question and
+   no undo, and a reload keeps nothing.
 
 ## What you can do
 - **Swing the wind** by dragging, or with the arrow keys. A longer drag blows harder. Your wind lasts
   a minute, and then the weather takes over again.
-- **Raise ridges** with the Ice tool. One upwind lets the huddle rest, and it flows round one that's
-  in its way. There are 4,000 blocks, which the eraser gives back.
-- **Tap a bird** to follow him, and see what he's doing, how he feels and how much fat he has.
+- **Raise ridges** with the Ice tool, or press R for one upwind of where you're looking. One upwind
+  lets the huddle rest, and it flows round one that's in its way. There are 4,000 blocks, which the
+  eraser gives back.
+- **Tap a bird** to follow him, and see what he's doing, how he feels and how much fat he has. B
+  picks the one in the middle. Once the eggs hatch, their count takes the place of his figures.
 - **Switch on the heat camera,** zoom with the wheel or a pinch, look around, pause or hurry. `?`
   lists the keys.
 - **Change the start** in the address, as in `/?fathers=600&day=30`. There can be 1 to 6,000 fathers.
@@ -35,7 +45,8 @@ world.stet and app.stet for the viewer.
 
 - **A bird steps only into free space.** No two bodies, whether birds or ice, are ever closer than a
   body's width. A step is taken exactly when the bird has chosen to move and its end is free and on
-  the floe, and it moves nothing else. Ice rises only where nothing stands, up to 4,000 blocks.
+  the floe, and it moves nothing else. Ice rises only where nothing stands, and leaves none of a
+  ridge's spots free until there are 4,000 blocks.
 - **Every bird has his turn, and one step at most.** That's shorter than half a body, so he can't
   hop over one. While his fat lasts, he takes the first of five steps toward his goal that there's
   room for. Once the winter is over, nobody moves or burns fat.
@@ -43,7 +54,10 @@ world.stet and app.stet for the viewer.
   otherwise, and one who's holding still takes no step. One who isn't cold, overheated or cooling
   off either stays put or gives way, by a step that's worked out from his neighbors' push and his
   wave alone. One who's freezing in the open does walk, and one who's overheated does try to get
-  out, as long as he has fat.
+  out, as long as he has fat. One who's tucked in seeks no more.
+- **Exposure is what makes him cold.** While he has fat, less of it never leaves him colder. At a
+  tenth of the worst or less, he never turns cold, and warms up if he is. At three tenths or more, he
+  cools in every turn, down to nothing.
 - **Fat falls by whole milligrams, and never rises.** In each turn, every bird burns exactly what his
   exposure and his step cost, down to zero. The first grows with exposure, and is never nothing. The
   second is in proportion to the step's length, which is measured to between 3% under and 7% over,
@@ -58,6 +72,7 @@ world.stet and app.stet for the viewer.
 ### Where the proofs stop
 They show that a turn uses the formulas for exposure, pushing and steering, which are in floats, and
 not that those are right. They say nothing of what's drawn, or of which request a button sends.
+Only a step's end has to be free, so on the way a bird may brush a neighbor by up to a centimeter.
 
 They also don't rule out a panic. Indexes, sums and `require` lines that aren't proved safe are
 checked at run time, as is that a bird who's followed has an egg.
@@ -65,14 +80,18 @@ checked at run time, as is that a bird who's followed has an egg.
 ### Only tested
 - How exposed a bird is, whether he's in the open or on the windward side, and which way each choice
   takes him: that walkers end up in the lee, and that hot birds go outward.
-- That a bird finds all his neighbors, and that their push points away from them and owes nothing to
-  where the huddle is.
+- That the push of a bird's neighbors points away from them, and owes nothing to where the huddle
+  is. The search for them is proved to find them all.
+- That a wave spreads at all, and at a steady pace.
 - That the usual colony stays huddled until the thaw, that each wave reaches most of it, and that
   nobody in it starves. That's one winter, in its own weather.
 - With a few hundred birds and for part of a winter, that the huddle wanders downwind in one piece,
   that it stains the snow, that ridges shelter it, and that it loosens in the thaw.
-- That a straight ridge has no gap, however fast it's drawn. One that's drawn through birds does
-  have gaps where they stood.
+- That ice rises all along a drag, and that a straight ridge has no gap, however fast it's drawn. One
+  that's drawn through birds does have gaps where they stood.
+- That the lee follows the ice and the wind in a pause and in spring too.
+- That a tap picks the bird who's painted there, that a pinch keeps hold of the ground and works no
+  tool, and that every kind of request has a key or a button.
 - That each father and his egg are drawn where he stands, that the panels' figures are right, and
   that no button or key but the one for it begins a new winter.
 - The picture. Tests with a GPU look for the huddle, walkers, a wave, the track, blowing snow, ice, a
