@@ -72,7 +72,7 @@ world.stet and app.stet for the viewer.
 ### Where the proofs stop
 They show that a turn uses the formulas for exposure, pushing and steering, which are in floats, and
 not that those are right. They say nothing of what's drawn, or of which request a button sends.
-Only a step's end has to be free, so on the way a bird may brush a neighbor by up to a centimeter.
+Only a step's end has to be free, so on the way a bird may brush a neighbor by about a centimeter.
 
 They also don't rule out a panic. Indexes, sums and `require` lines that aren't proved safe are
 checked at run time, as is that a bird who's followed has an egg.
