@@ -192,17 +192,18 @@ test "there's ice all along a drag, wherever it passes over open snow" (
   }
 }
 
-// Where the father stands who's painted last at a point of the window.
+// Where the father stands who's painted last at a point of the window. It's none on the micron
+// of his edge that's blended with what's behind, since either bird would be right there.
 fn father_seen_at(scene: Scene, uv: Vec2) -> Vec2? {
-  seen = scene.things.last_where(thing => {
+  for thing in reverse scene.things {
     quad = thing.quad(scene.camera)
     within = (scene.camera.from_window(uv) - quad.center) / vec2(quad.across.x, quad.down.y)
-    thing is :father(_)
-      and within.max_abs_component() <= 1
-      and thing.color_at(within / 2 + 0.5, 1e-6, scene.light) is not none
-  })
+    if thing is not :father(_) or within.max_abs_component() > 1 { continue }
+    color = thing.color_at(within / 2 + 0.5, 1e-6, scene.light) else continue
+    return if color.a == 1 { thing.foot() } else { none }
+  }
 
-  seen.map(thing => thing.foot())
+  none
 }
 
 test "a tap follows the bird who's painted at that point" (x: u8, y: u8, zoom: u8, moment: u8) {
