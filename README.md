@@ -8,24 +8,6 @@ thaw. Then the egg of every father who still has any fat hatches.
 
     stet run    # serves it at http://127.0.0.1:8080, for a browser that has WebGPU
 
-## Open questions
-1. **Should a small colony be able to hold together?** The brief has thousands of birds, and the usual
-   2,400 do. But 600 or fewer can't stay warm through a gale, nor 1,000 through a long blizzard. Nearly
-   all of them freeze and set out to walk, so there's no huddle left to walk behind. Then waves stop,
-   and many starve. With `/?fathers=300` that begins in the first week, and lasts all winter. It follows
-   from the rule that a bird who's freezing in the open walks. In a trial, having nobody set out while
-   40% were already walking kept the waves coming for 300 birds and up, but that weakens the rule.
-2. **May a bird who isn't cold be carried toward shelter?** He never seeks it, but he gives way to
-   neighbors and waves, which press inward. In a winter's first minute that takes the average bird
-   36 cm toward the middle. If he stood firm instead, waves couldn't cross the warm core.
-3. **Should birds find their way out of a bad place?** They plan no route. When a steady gale drove the
-   colony along a 47 m ridge that split it, 32 had starved by day 56. A blizzard held square onto the
-   shore all but pinned it there, and 119 had. The alternative is a search for a way round.
-4. **Should the viewer's wind still bite in the thaw?** From day 59 even a blizzard chills nobody. It
-   could be exempt from the thaw.
-5. **Should ridges be harder to lose?** The eraser and a new winter take them all, with no question and
-   no undo, and a reload keeps nothing.
-
 ## What you can do
 - **Swing the wind** by dragging, or with the arrow keys. A longer drag blows harder. Your wind lasts
   a minute, and then the weather takes over again.
@@ -72,7 +54,6 @@ world.stet and app.stet for the viewer.
 ### Where the proofs stop
 They show that a turn uses the formulas for exposure, pushing and steering, which are in floats, and
 not that those are right. They say nothing of what's drawn, or of which request a button sends.
-Only a step's end has to be free, so on the way a bird may brush a neighbor by about a centimeter.
 
 They also don't rule out a panic. Indexes, sums and `require` lines that aren't proved safe are
 checked at run time, as is that a bird who's followed has an egg.
@@ -99,9 +80,14 @@ checked at run time, as is that a bird who's followed has an egg.
   buried bird, they check only what's handed to the GPU. Nothing tests the open water or the
   icebergs, and it has only been run on a software GPU.
 
-## Where the brief was silent
+## Other rules and limits
 - A bird who isn't cold still moves for a neighbor: he makes room when he's leaned on, and keeps in
-  step with a wave. That step depends on his neighbors alone, though a wave sets out toward the middle.
+  step with a wave. Both press toward the middle, so he may be carried inward as he gives way, though
+  he never seeks shelter.
+- Only a step's end has to be free, so on the way a bird may brush a neighbor by about a centimeter.
+- Birds plan no route, so ice can split or trap them.
+- Ridges stay as they are until the eraser or a new winter takes them all, with no question and no
+  undo. A reload keeps nothing.
 - A bird whose fat runs out stays where he is, with his egg, and the snow covers him. The weather by
   itself seldom does that to a full colony. Driving it against the shore can.
 - The floe is 200 meters square. A huddle that's blown to its edge goes along the shore.

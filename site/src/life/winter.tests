@@ -124,7 +124,6 @@ test "a wave crosses the huddle at a steady pace, as one tiny step for each bird
   expect reached > 400 and 0.04 < carried / F32(reached) < 0.12
 }
 
-// README.md has an open question about colonies that are far smaller than the spec's thousands.
 test "until the thaw the usual colony stays huddled, and waves from cold birds keep crossing it" {
   set_time_limit(10m)
   var winter = Winter(2400, 1), reached = List<Int>()
