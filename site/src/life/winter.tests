@@ -151,6 +151,80 @@ test "until the thaw the usual colony stays huddled, and waves from cold birds k
   expect winter.colony.birds.all(father => father.fat > 0)
 }
 
+fn Winter.living(self) -> Int { @colony.birds.count(father => father.fat > 0) }
+
+fn Winter.is_half_standing(self) -> Bool {
+  2 * @colony.birds.count(father => father.doing.is_standing()) >= @living()
+}
+
+// `walks` counts the birds who set out on the windward side and settled in the lee. `waves` has how
+// many birds each wave reached, of those that began in the week.
+data Week { walks: Int = 0, waves: Map<Int, Int> = Map(), was_half_standing: Bool = true }
+
+fn Winter.play_week(edit self) -> Week {
+  var week = Week {}, from_windward = Set<Int>()
+  earlier_waves = copy @waves_begun
+  for _ in 0..7 * 160 {
+    was_walking = @colony.birds.map(father => father.doing == :walking_around)
+    @play_turn()
+    for id, father in @colony.birds {
+      if father.doing == :walking_around {
+        if not was_walking[id] and @leeway_of(id) < 0 { from_windward.add(id) }
+      } else if from_windward.has(id) {
+        from_windward.swap_remove(id)
+        if father.doing.is_standing() and @leeway_of(id) > 0 { week.walks += 1 }
+      }
+
+      latest = @memories[id].wave
+      if latest.turn == @turn and latest.number > earlier_waves {
+        week.waves.get_or_insert(latest.number, 0) += 1
+      }
+    }
+
+    if @turn % 160 == 0 and not @is_half_standing() { week.was_half_standing = false }
+  }
+
+  week
+}
+
+// The last of the days is day 55.
+fn Winter.expect_half_to_stand_until_the_thaw(edit self) {
+  while @turn < turn_before(56) {
+    @play_turn()
+    if @turn % 160 == 0 { expect @is_half_standing() }
+  }
+}
+
+fn Winter.eggs_that_hatch(edit self) -> Int {
+  while not @is_over() { @play_turn() }
+  @living()
+}
+
+test "300 fathers keep a huddle all winter, with walkers going round it and waves crossing it" {
+  set_time_limit(10m)
+  var winter = Winter(300, each(1, 2, 3)), has_had_a_wide_wave = false
+  for number in 1..=7 {
+    living = winter.living()
+    week = winter.play_week()
+    expect week.was_half_standing
+    expect week.walks > 0 and week.waves.any((_, birds) => birds > 10)
+    if number > 3 and week.waves.any((_, birds) => 3 * birds >= living) {
+      has_had_a_wide_wave = true
+    }
+  }
+
+  expect has_had_a_wide_wave
+  winter.expect_half_to_stand_until_the_thaw()
+  expect winter.eggs_that_hatch() >= 180
+}
+
+test "600 fathers keep a huddle through the third winter" {
+  set_time_limit(10m)
+  var winter = Winter(600, 3)
+  winter.expect_half_to_stand_until_the_thaw()
+  expect winter.eggs_that_hatch() >= 510
+}
+
 test "no wave begins in a huddle where nobody's cold" {
   var winter = Winter(200, 1, first_day: each(1, 30))
   winter.colony = Colony(winter.colony.floe.spots.map(spot => (spot, Bird(1_000_000, 85_000))), 200)
