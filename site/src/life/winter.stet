@@ -1,7 +1,9 @@
 // One winter, played a turn at a time. In each turn every bird feels, chooses and tries to step.
 import shading { Vec2, vec2 }
 import ../rules/bird { Exposure, feeling_at, is_comfortable, warmth_after }
-import ../rules/colony { Colony, birds_untouched, had_one_turn, no_fat_gained, only_changed }
+import ../rules/colony {
+  Colony, birds_untouched, had_one_turn, no_fat_gained, no_stampede, only_changed,
+}
 import ../rules/floe { Spot, are_apart }
 import ./arrival
 import ./calendar { Day, day_of, last_turn, thaw_at, turn_before, turn_seconds }
@@ -116,6 +118,9 @@ pub fn Winter.play_turn(edit self) {
     @turn == old @turn + 1
       and every id, memory in @memories { had_one_turn(old @colony, @colony, id, memory.exposure) }
   }
+
+  // However cold it is, the birds never all set out and leave no huddle to walk behind.
+  claim no_stampede(old @colony.birds, @colony.birds)
 
   // Only a cold bird begins a wave. Any other can only join one that's going on.
   claim every id, memory in @memories {

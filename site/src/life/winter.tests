@@ -225,6 +225,18 @@ test "600 fathers keep a huddle through the third winter" {
   expect winter.eggs_that_hatch() >= 510
 }
 
+test "even in a blizzard, a colony of 300 or more keeps a huddle that waves cross" {
+  set_time_limit(10m)
+  (fathers, seed, angle) = each((300, 4, F32(0)), (350, 5, 1), (500, 6, 5), (1000, 7, 0.5))
+  var winter = Winter(fathers, seed)
+  for _ in 0..60 {
+    winter.play_in(Wind { angle, strength: 1 }, 1)
+    expect winter.is_half_standing()
+  }
+
+  expect 3 * winter.memories.count(memory => memory.wave.turn > winter.turn - 160) >= fathers
+}
+
 test "no wave begins in a huddle where nobody's cold" {
   var winter = Winter(200, 1, first_day: each(1, 30))
   winter.colony = Colony(winter.colony.floe.spots.map(spot => (spot, Bird(1_000_000, 85_000))), 200)

@@ -46,6 +46,16 @@ pub spec fn no_fat_gained(before: [Bird], after: [Bird]) -> Bool {
   after.size == before.size and every id in 0..after.size { after[id].fat <= before[id].fat }
 }
 
+pub spec fn walkers(birds: [Bird]) -> Int { birds.count(father => father.doing == :walking_around) }
+
+pub spec fn survivors(birds: [Bird]) -> Int { birds.count(father => father.fat > 0) }
+
+// If there are more walkers than there were, they're at most a third of the living, rounded up.
+pub spec fn no_stampede(before: [Bird], after: [Bird]) -> Bool {
+  survivors(after) <= survivors(before)
+    and (walkers(after) <= walkers(before) or 3 * walkers(after) < survivors(before) + 3)
+}
+
 // Every bird is just as he was, and where he was.
 pub spec fn birds_untouched(before: Colony, after: Colony) -> Bool {
   after.birds == before.birds
