@@ -35,8 +35,11 @@ world.stet and app.stet for the viewer.
 - **A bird seeks more shelter only when he's cold.** He's never shuffling closer or walking around
   otherwise, and one who's holding still takes no step. One who isn't cold, overheated or cooling
   off either stays put or gives way, by a step that's worked out from his neighbors' push and his
-  wave alone. One who's freezing in the open does walk, and one who's overheated does try to get
-  out, as long as he has fat. One who's tucked in seeks no more.
+  wave alone. One who's overheated does try to get out, as long as he has fat. One who's tucked in
+  seeks no more.
+- **A freezing bird in the open who has fat walks, unless a third of the living are walking
+  already.** Only then does he wait to set out, and that never stops one who's on his way. No turn
+  raises the number of walkers above a third of the living, rounded up.
 - **Exposure is what makes him cold.** While he has fat, less of it never leaves him colder. At a
   tenth of the worst or less, he never turns cold, and warms up if he is. At three tenths or more, he
   cools in every turn, down to nothing.
@@ -65,7 +68,10 @@ checked at run time, as is that a bird who's followed has an egg.
   is. The search for them is proved to find them all.
 - That a wave spreads at all, and at a steady pace.
 - That the usual colony stays huddled until the thaw, that each wave reaches most of it, and that
-  nobody in it starves. That's one winter, in its own weather.
+  it hatches every egg. That's one winter, in its own weather.
+- That 300 fathers keep at least half of the living standing until the thaw, with walkers and waves
+  in each of the first seven weeks, and hatch at least 180 eggs. That's three winters. 600 are tried
+  in one, and 300 to 1,000 in a minute of blizzard.
 - With a few hundred birds and for part of a winter, that the huddle wanders downwind in one piece,
   that it stains the snow, that ridges shelter it, and that it loosens in the thaw.
 - That ice rises all along a drag, and that a straight ridge has no gap, however fast it's drawn. One
@@ -88,6 +94,8 @@ checked at run time, as is that a bird who's followed has an egg.
 - Birds plan no route, so ice can split or trap them.
 - Ridges stay as they are until the eraser or a new winter takes them all, with no question and no
   undo. A reload keeps nothing.
+- A colony of 300 or more keeps a standing huddle, though a small one loses some birds even in its
+  own weather. One of fewer than 300 may perish.
 - A bird whose fat runs out stays where he is, with his egg, and the snow covers him. The weather by
   itself seldom does that to a full colony. Driving it against the shore can.
 - The floe is 200 meters square. A huddle that's blown to its edge goes along the shore.

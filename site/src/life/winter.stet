@@ -2,7 +2,8 @@
 import shading { Vec2, vec2 }
 import ../rules/bird { Exposure, feeling_at, is_comfortable, warmth_after }
 import ../rules/colony {
-  Colony, birds_untouched, had_one_turn, no_fat_gained, no_stampede, only_changed,
+  Colony, a_third_are_walking, birds_untouched, had_one_turn, no_fat_gained, no_stampede,
+  only_changed,
 }
 import ../rules/floe { Spot, are_apart }
 import ./arrival
@@ -158,9 +159,11 @@ fn Winter.play_birds(edit self) {
   claim every id, memory in @memories { kept_or_joined(old @memories, id, memory.wave, @turn) }
   claim @colony.ice() == old @colony.ice() and @turn == old @turn
   claim every id, memory in @memories { had_one_turn(old @colony, @colony, id, memory.exposure) }
+  claim no_stampede(old @colony.birds, @colony.birds)
 
   var nearby = List<Int>()
   for id in 0..@colony.birds.size {
+    invariant no_stampede(old @colony.birds, @colony.birds)
     invariant every done in 0..id {
       had_one_turn(old @colony, @colony, done, @memories[done].exposure)
     }
@@ -240,6 +243,7 @@ fn Winter.play_bird(edit self, id: Size, edit nearby: List<Int>) {
   spec spots = old @colony.floe.spots
   claim had_one_turn(old @colony, @colony, id, @memories[id].exposure)
   claim only_changed(old @colony, @colony, id)
+  claim no_stampede(old @colony.birds, @colony.birds)
   claim other_memories_kept(old @memories, @memories, id)
   claim are_his_neighbors(spots, id, nearby)
   claim follows_a_neighbor(old @memories, spots, id, @memories[id].wave, @turn)
@@ -254,6 +258,8 @@ fn Winter.play_bird(edit self, id: Size, edit nearby: List<Int>) {
     father.warmth == warmth_after(old @colony.birds[id].warmth, @memories[id].exposure)
       and (if feeling_at(father.warmth) == :freezing and where_he_is == :in_the_open {
         father.doing == :walking_around
+          or (old @colony.birds[id].doing != :walking_around
+            and a_third_are_walking(old @colony.birds))
       })
       and (if where_he_is == :tucked_in { not father.doing.seeks_shelter() })
   }

@@ -124,7 +124,7 @@ test "a wave crosses the huddle at a steady pace, as one tiny step for each bird
   expect reached > 400 and 0.04 < carried / F32(reached) < 0.12
 }
 
-test "until the thaw the usual colony stays huddled, and waves from cold birds keep crossing it" {
+test "the usual colony stays huddled, with waves from cold birds crossing it, and hatches every egg" {
   set_time_limit(10m)
   var winter = Winter(2400, 1), reached = List<Int>()
   while winter.turn < turn_before(55) {
@@ -148,7 +148,7 @@ test "until the thaw the usual colony stays huddled, and waves from cold birds k
 
   // The last two are still on their way.
   expect reached.size == 155 and reached[..153].all(birds => birds > 1800)
-  expect winter.colony.birds.all(father => father.fat > 0)
+  expect winter.eggs_that_hatch() == 2400
 }
 
 fn Winter.living(self) -> Int { @colony.birds.count(father => father.fat > 0) }

@@ -87,14 +87,20 @@ pub spec fn is_comfortable(before: Bird, after: Bird) -> Bool {
 
 // The first row that matches wins. A bird who has set out goes on for longer than it took to start
 // him, so that he doesn't dither.
-table choose(feeling: Feeling, was: Doing, place: Place, is_nudged: Bool) -> Doing {
-  :overheated        | _               | _                           | _                => :getting_out
-  :warm              | :getting_out    | _                           | _                => :getting_out
-  :freezing          | _               | :in_the_open                | _                => :walking_around
-  :freezing or :cold | :walking_around | :in_the_open or :on_the_way | _                => :walking_around
-  _                  | _               | _                           | true             => :giving_way
-  :freezing or :cold | _               | :in_the_open or :on_the_way or :near_a_gap | _ => :shuffling_closer
-  _                  | _               | _                           | _                => :holding
+table choose(
+  feeling: Feeling,
+  was: Doing,
+  place: Place,
+  is_nudged: Bool,
+  must_wait: Bool,
+) -> Doing {
+  :overheated        | _               | _                           | _                | _     => :getting_out
+  :warm              | :getting_out    | _                           | _                | _     => :getting_out
+  :freezing          | _               | :in_the_open                | _                | false => :walking_around
+  :freezing or :cold | :walking_around | :in_the_open or :on_the_way | _                | _     => :walking_around
+  _                  | _               | _                           | true             | _     => :giving_way
+  :freezing or :cold | _               | :in_the_open or :on_the_way or :near_a_gap | _ | _     => :shuffling_closer
+  _                  | _               | _                           | _                | _     => :holding
 }
 
 pub fn standing_cost(exposure: Exposure) -> Int { resting_cost + exposure * exposure_cost }
@@ -119,14 +125,17 @@ pub proof fn shelter_never_chills(warmth: Warmth, sheltered: Exposure, exposed: 
   }
 }
 
-// The bird bears the weather for a turn, and then chooses what to do.
-pub fn Bird.live_a_turn(edit self, senses: Senses) {
+// The bird bears the weather for a turn, and then chooses what to do. If he `must_wait`, he doesn't
+// set out on a walk, but goes on with one that he has begun.
+pub fn Bird.live_a_turn(edit self, senses: Senses, must_wait: Bool = false) {
   claim @fat == max(old @fat - standing_cost(senses.exposure), 0)
   claim if @fat > 0 { @warmth == warmth_after(old @warmth, senses.exposure) }
   claim if @fat > 0 and @warmth >= overheated_from { @doing == :getting_out }
   claim if @fat > 0 and @warmth < freezing_below and senses.place == :in_the_open {
-    @doing == :walking_around
+    (@doing == :walking_around) == (old @doing == :walking_around or not must_wait)
   }
+
+  claim if must_wait and @doing == :walking_around { old @doing == :walking_around }
 
   claim if @fat > 0 and @is_cold() and senses.place != :tucked_in and not senses.is_nudged {
     @doing.seeks_shelter()
@@ -143,7 +152,7 @@ pub fn Bird.live_a_turn(edit self, senses: Senses) {
   }
 
   @warmth = warmth_after(@warmth, senses.exposure)
-  @doing = choose(feeling_at(@warmth), @doing, senses.place, senses.is_nudged)
+  @doing = choose(feeling_at(@warmth), @doing, senses.place, senses.is_nudged, must_wait)
 }
 
 pub fn Bird.pay_for_moving(edit self, millimeters: u16) {

@@ -1,6 +1,6 @@
 // The fathers, their eggs and the blocks of ice, all on one floe. Other modules only propose steps.
 // These methods decide whether they're taken, so no steering can break the rules here.
-import ./bird { Bird, Exposure, Senses }
+import ./bird { Bird, Doing, Exposure, Senses, feeling_at }
 import ./floe { Floe, Spot, are_apart }
 
 // How far a step goes along one axis. It's too short to hop over a body.
@@ -10,12 +10,22 @@ pub data Step { x: Stride, y: Stride }
 
 pub data Egg { father: Size, at: Spot }
 
+// Every bird needs these figures in every turn, so they're kept up to date and not counted afresh.
+data Census { walking: Int = 0, living: Int = 0 }
+
+fn Census.count(edit self, doing: Doing, birds: Int) {
+  if doing == :walking_around { @walking += birds }
+  if doing != :spent { @living += birds }
+}
+
 // Bird number k is the floe's body number k. The bodies after the last bird are blocks of ice.
 pub type Colony {
   pub readonly floe: Floe,
   pub readonly birds: List<Bird>,
   pub readonly eggs: List<Egg>,
+  census: Census,
 }
+  claim @census.walking == walkers(@birds) and @census.living == survivors(@birds)
   claim @eggs.size == @birds.size <= @floe.spots.size
   // Each bird has his own egg, and it's on his feet.
   claim every id, egg in @eggs { egg.father == id and egg.at == @floe.spots[id] }
@@ -26,15 +36,16 @@ pub type Colony {
 pub fn Colony.new(arrivals: [(Spot, Bird)], most: Size) -> Colony {
   claim result.ice().is_empty() and result.birds.size <= most
 
-  var ground = Floe(), birds = List<Bird>(), eggs = List<Egg>()
+  var ground = Floe(), birds = List<Bird>(), eggs = List<Egg>(), census = Census {}
   for (spot, arrival) in arrivals {
     if birds.size == most { break }
     if not ground.add(spot) { continue }
     eggs.push(Egg { father: birds.size, at: spot })
+    census.count(arrival.doing, 1)
     birds.push(arrival)
   }
 
-  Colony { floe: ground, birds, eggs }
+  Colony { floe: ground, birds, eggs, census }
 }
 
 pub fn Colony.is_ice(self, body: Int) -> Bool { body >= @birds.size }
@@ -49,6 +60,9 @@ pub spec fn no_fat_gained(before: [Bird], after: [Bird]) -> Bool {
 pub spec fn walkers(birds: [Bird]) -> Int { birds.count(father => father.doing == :walking_around) }
 
 pub spec fn survivors(birds: [Bird]) -> Int { birds.count(father => father.fat > 0) }
+
+// This is the only reason that a freezing bird in the open ever has to wait.
+pub spec fn a_third_are_walking(birds: [Bird]) -> Bool { 3 * walkers(birds) >= survivors(birds) }
 
 // If there are more walkers than there were, they're at most a third of the living, rounded up.
 pub spec fn no_stampede(before: [Bird], after: [Bird]) -> Bool {
@@ -91,13 +105,24 @@ pub proof fn steps_are_short(step: Step) {
   claim 4 * (step.x * step.x + step.y * step.y) < floe.body_width * floe.body_width
 }
 
+// Nobody sets out while a third of the living are walking, so there's a huddle left to walk behind.
 pub fn Colony.live_a_turn(edit self, id: Size, senses: Senses) {
   require id < @birds.size
   claim @birds[id].fat == max(old @birds[id].fat - bird.standing_cost(senses.exposure), 0)
   claim only_changed(old self, self, id)
   claim @floe.spots == old @floe.spots
+  claim no_stampede(old @birds, @birds)
+  claim if @birds[id].fat > 0
+      and feeling_at(@birds[id].warmth) == :freezing
+      and senses.place == :in_the_open {
+    (@birds[id].doing == :walking_around)
+      == (old @birds[id].doing == :walking_around or not a_third_are_walking(old @birds))
+  }
 
-  @birds[id].live_a_turn(senses)
+  must_wait = 3 * @census.walking >= @census.living
+  @census.count(@birds[id].doing, -1)
+  @birds[id].live_a_turn(senses, must_wait: must_wait)
+  @census.count(@birds[id].doing, 1)
 }
 
 // A step's length, in whole millimeters.
@@ -158,7 +183,9 @@ pub fn Colony.try_step(edit self, id: Size, step: Step) -> Bool {
   to = Spot.on_floe(@floe.spots[id].x + step.x, @floe.spots[id].y + step.y) else return false
   if not @floe.move(id, to) { return false }
   @eggs[id].at = to
+  @census.count(@birds[id].doing, -1)
   @birds[id].pay_for_moving(step.length())
+  @census.count(@birds[id].doing, 1)
   true
 }
 
