@@ -1,3 +1,4 @@
+import math { pi }
 import ../rules/bird { Bird }
 import ./calendar { turns_a_second }
 import ./weather { Wind }
@@ -292,6 +293,16 @@ test "a blizzard neither tears the huddle apart nor flattens it against the shor
   expect winter.colony.floe.spots.count(
     spot => (meters.of(spot) - winter.shelter.middle).length() < 9
   ) > 480
+}
+
+test "the usual colony goes along the shore in a blizzard that blows due west all winter" {
+  set_time_limit(10m)
+  var winter = Winter(2400, 1)
+  start = copy winter.shelter.middle
+  winter.play_in(Wind { angle: pi, strength: 1 }, 48 * 8)
+  expect (winter.shelter.middle.y - start.y).abs() >= 15
+  winter.play_in(Wind { angle: pi, strength: 1 }, 16 * 8)
+  expect winter.is_over() and winter.living() >= 2400 - 24
 }
 
 test "the huddle loosens in the thaw, and nobody moves or burns fat once the winter is over" {
