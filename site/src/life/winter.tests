@@ -1,4 +1,5 @@
 import math { pi }
+import shading { direction }
 import ../rules/bird { Bird }
 import ./calendar { turns_a_second }
 import ./weather { Wind }
@@ -303,6 +304,26 @@ test "the usual colony goes along the shore in a blizzard that blows due west al
   expect (winter.shelter.middle.y - start.y).abs() >= 15
   winter.play_in(Wind { angle: pi, strength: 1 }, 16 * 8)
   expect winter.is_over() and winter.living() >= 2400 - 24
+}
+
+// `slant` is how many degrees off square the wind is, and `wobble` is how far to each side of that
+// it goes as the viewer renews it.
+test "a huddle goes along any shore, the way that the wind slants, however little that is" {
+  set_time_limit(10m)
+  square = F32(each(0..4)) * pi / 2
+  (slant, wobble) = each((F32(0), F32(0)), (0.2, 0), (-0.2, 0), (10, 0), (-10, 0), (0, 4))
+  var winter = winter_of(arrival.gather(300, meters.floe_middle + direction(square) * 80, 1))
+  var drift = List<F32>()
+  for drag in 0..24 {
+    degrees = slant + (if drag % 2 == 0 { wobble } else { -wobble })
+    winter.play_in(Wind { angle: square + degrees * pi / 180, strength: 1 }, 5)
+    drift.push((winter.shelter.middle - meters.floe_middle).dot(direction(square + pi / 2)))
+  }
+
+  // It has been at the shore for the last minute.
+  travel = drift[23] - drift[11]
+  expect meters.beyond_edge(winter.shelter.middle) > -12
+  expect travel.abs() > 10 and travel * slant >= 0
 }
 
 test "the huddle loosens in the thaw, and nobody moves or burns fat once the winter is over" {
