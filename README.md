@@ -74,6 +74,8 @@ checked at run time, as is that a bird who's followed has an egg.
   in one, and 300 to 1,000 in a minute of blizzard.
 - With a few hundred birds and for part of a winter, that the huddle wanders downwind in one piece,
   that it stains the snow, that ridges shelter it, and that it loosens in the thaw.
+- That a huddle goes along each of the four shores, either way, however squarely a blizzard blows
+  onto it. That's 300 birds, and the usual colony at the western shore, where at most 24 starve.
 - That ice rises all along a drag, and that a straight ridge has no gap, however fast it's drawn. One
   that's drawn through birds does have gaps where they stood.
 - That the lee follows the ice and the wind in a pause and in spring too.
@@ -97,8 +99,10 @@ checked at run time, as is that a bird who's followed has an egg.
 - A colony of 300 or more keeps a standing huddle, though a small one loses some birds even in its
   own weather. One of fewer than 300 may perish.
 - A bird whose fat runs out stays where he is, with his egg, and the snow covers him. The weather by
-  itself seldom does that to a full colony. Driving it against the shore can.
-- The floe is 200 meters square. A huddle that's blown to its edge goes along the shore.
+  itself seldom does that to a full colony. A long blizzard, ice or a corner can.
+- The floe is 200 meters square. A huddle that's blown to its edge goes along the shore, the way that
+  the wind slants. Within six degrees of square, it keeps on the way that it was going. A corner may
+  still trap it.
 - The glow between the birds is their warmth, drawn as if it were light.
 
 ## The code

@@ -15,6 +15,10 @@ const lingering: F32 = 0.955
 // A block of ice stops as much wind as this many birds.
 const ice_weight: F32 = 6
 
+// A wind that's nearer to square onto the shore than this sine, or about six degrees, is too unsure
+// a guide to which way to go along it.
+const least_slant: F32 = 0.1
+
 // `mass` is about 1.0 in a huddle and 0.0 in the open, and counts ice, but hardly birds who are
 // walking. `lee` is the share of the wind that has been stopped. `middle` and `radius` are those of
 // the living birds, as if they stood in a circle. `back` points to the side that they walk round
@@ -55,7 +59,7 @@ pub fn Shelter.survey(edit self, colony: Colony, downwind: Vec2) {
 
   if living > 0 { @middle = sum / living }
   (@radius, @downwind) = (arrival.radius_of(living.to_int_clamped(0, 1_000_000)), downwind)
-  @back = (downwind + @away_from_shore()).normalize() else downwind
+  @back = (downwind + @away_from_shore() + @along_shore(downwind)).normalize() else downwind
   @mass.blur()
   @mass.blur()
   @blow(downwind)
@@ -67,6 +71,17 @@ fn Shelter.away_from_shore(self) -> Vec2 {
   (meters.floe_middle - @middle).map(
     inland => sign(inland) * smoothstep(room - 14, room - 2, inland.abs()) * 1.5
   )
+}
+
+// In a wind that's square onto the shore, the way inland would cancel it and leave the huddle no
+// back to walk to. So this makes up the least slant, on the side that the huddle is already going
+// to.
+fn Shelter.along_shore(self, downwind: Vec2) -> Vec2 {
+  inland = @away_from_shore().normalize_or_zero()
+  along = inland.perpendicular()
+  slant = downwind.dot(along)
+  if downwind.dot(inland) >= 0 or slant.abs() >= least_slant { return Vec2.zero() }
+  along * ((if @back.dot(along) < 0 { -least_slant } else { least_slant }) - slant)
 }
 
 pub fn Shelter.toward_middle(self, place: Vec2) -> Vec2 { (@middle - place).normalize_or_zero() }
