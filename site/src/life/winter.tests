@@ -336,6 +336,31 @@ test "the huddle loosens in the thaw, and nobody moves or burns fat once the win
   expect winter.colony.floe.spots == spots and winter.colony.birds == birds
 }
 
+fn Winter.walking(self) -> Int {
+  @colony.birds.count(father => father.doing == :walking_around)
+}
+
+test "the viewer's blizzard chills the colony and the lone bird in the thaw" {
+  set_time_limit(5m)
+  var blizzard = Winter(2400, 1, first_day: 59), calm = copy blizzard
+  blizzard.play_in(Wind { angle: 0, strength: 1 }, 4 * 8)
+  calm.play_in(Wind { angle: 0, strength: 0 }, 4 * 8)
+  expect blizzard.walking() > 100
+  expect blizzard.fat() < calm.fat() and blizzard.loner.body.fat < calm.loner.body.fat
+}
+
+test "nobody's exposed in the thaw, in the weather's own wind or in the viewer's calm" {
+  set_time_limit(5m)
+  is_held = each(false, true)
+  var winter = Winter(2400, 1, first_day: 59)
+  while winter.turn < turn_before(63) {
+    if is_held { winter.weather.hold(Wind { angle: 0, strength: 0 }) }
+    winter.play_turn()
+  }
+
+  expect winter.memories.all(memory => memory.exposure == 0) and winter.walking() == 0
+}
+
 test "a bird who isn't cold or hot stays put, though the shelter's just behind him" {
   var winter = Winter(1, 1)
   snug = Bird(1_000_000, 60_000)
