@@ -361,6 +361,33 @@ test "nobody's exposed in the thaw, in the weather's own wind or in the viewer's
   expect winter.memories.all(memory => memory.exposure == 0) and winter.walking() == 0
 }
 
+// The figures are written out here. A bird who's alone in the open bears 660 for the strongest
+// wind, and 336 less his coat for the cold. Half of the cases are in the last twelve days.
+test "on any day the viewer's wind counts in full while it lasts, and all else thaws" (
+  any_day: Day,
+  is_late: Bool,
+  strength: u8,
+  has_let_go: Bool,
+) {
+  set_time_limit(5m)
+  day = if is_late { 64 - any_day % 12 } else { any_day }
+  var winter = Winter(1, 1, first_day: day)
+  winter.weather.hold(Wind { angle: 0, strength: F32(strength) / 255 })
+  for _ in 0..(if has_let_go { 61 } else { 59 }) * turns_a_second {
+    winter.weather.pass(turn_seconds, starting_place)
+  }
+
+  // This leaves out the little lee that he makes himself.
+  winter.shelter = Shelter(Colony([], 0), vec2(1, 0))
+  loners_fat = copy winter.loner.body.fat
+  winter.play_turn()
+  left = 1 - thaw_at(winter.turn)
+  wind = winter.weather.wind.strength * 660 * (if has_let_go { left } else { 1 })
+  cold = 336 - 72 * winter.memories[0].nature.coat
+  expect (F32(winter.memories[0].exposure) - (wind + cold * left)).abs() < 2
+  expect (F32(loners_fat - winter.loner.body.fat - 500) / 3 - (wind + 336 * left)).abs() < 2
+}
+
 test "a bird who isn't cold or hot stays put, though the shelter's just behind him" {
   var winter = Winter(1, 1)
   snug = Bird(1_000_000, 60_000)
