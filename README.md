@@ -10,7 +10,7 @@ thaw. Then the egg of every father who still has any fat hatches.
 
 ## What you can do
 - **Swing the wind** by dragging, or with the arrow keys. A longer drag blows harder. Your wind lasts
-  a minute, and then the weather takes over again.
+  a minute, and then the weather takes over again. It bites even in the thaw.
 - **Raise ridges** with the Ice tool, or press R for one upwind of where you're looking. One upwind
   lets the huddle rest, and it flows round one that's in its way. There are 4,000 blocks, which the
   eraser gives back.
@@ -76,6 +76,7 @@ checked at run time, as is that a bird who's followed has an egg.
   that it stains the snow, that ridges shelter it, and that it loosens in the thaw.
 - That a huddle goes along each of the four shores, either way, however squarely a blizzard blows
   onto it. That's 300 birds, and the usual colony at the western shore, where at most 24 starve.
+- That your wind counts in full in the thaw, for the colony and the lone bird, and nothing else does.
 - That ice rises all along a drag, and that a straight ridge has no gap, however fast it's drawn. One
   that's drawn through birds does have gaps where they stood.
 - That the lee follows the ice and the wind in a pause and in spring too.
@@ -98,6 +99,8 @@ checked at run time, as is that a bird who's followed has an egg.
   undo. A reload keeps nothing.
 - A colony of 300 or more keeps a standing huddle, though a small one loses some birds even in its
   own weather. One of fewer than 300 may perish.
+- The thaw takes away every bird's exposure from day 56 to day 58, and the lone bird's too. But while
+  your wind lasts, the part that comes from wind counts in full, on any day until the hatching.
 - A bird whose fat runs out stays where he is, with his egg, and the snow covers him. The weather by
   itself seldom does that to a full colony. A long blizzard, ice or a corner can.
 - The floe is 200 meters square. A huddle that's blown to its edge goes along the shore, the way that

@@ -6,8 +6,9 @@ import ./weather { Wind }
 // `last_day` is the latest on which he had any fat.
 pub data Loner { body: Bird = Bird(17_000_000, 50_000), last_day: Int = 1 }
 
-pub fn Loner.endure(edit self, wind: Wind, day: Int, thaw: F32 = 0) {
+// `is_held` says that the wind is the viewer's.
+pub fn Loner.endure(edit self, wind: Wind, day: Int, thaw: F32 = 0, is_held: Bool = false) {
   if @body.fat > 0 { @last_day = day }
-  exposure = senses.thawed(senses.exposure(0, wind.strength, 0), thaw)
+  exposure = senses.thawed_exposure(0, wind.strength, 0, thaw, is_held)
   @body.live_a_turn(Senses { exposure, place: :in_the_open })
 }

@@ -1,6 +1,6 @@
 // The words that winter.stet's claims use. None of this runs.
 import shading { Vec2 }
-import ../rules/bird { Place }
+import ../rules/bird { Senses }
 import ../rules/colony { landing }
 import ../rules/floe { Spot, are_neighbors }
 import ./calendar { thaw_at }
@@ -23,20 +23,12 @@ pub spec fn other_memories_kept(before: [Memory], after: [Memory], id: Int) -> B
     and every other, memory in after { other == id or identical(memory, before[other]) }
 }
 
-// How exposed a bird is where he stands, in this turn's wind.
-pub spec fn exposure_of(season: Winter, id: Size, company: Company) -> Int {
+// What a bird feels where he stands, in this turn's weather.
+pub spec fn senses_of(season: Winter, id: Size, company: Company) -> Senses {
   require id < season.memories.size
 
   (place, nature) = (meters.of(season.colony.floe.spots[id]), season.memories[id].nature)
-  felt = senses.at(place, company, season.shelter, season.weather.wind, nature)
-  senses.thawed(felt.exposure, thaw_at(season.turn))
-}
-
-pub spec fn place_of(season: Winter, id: Size, company: Company) -> Place {
-  require id < season.memories.size
-
-  (place, nature) = (meters.of(season.colony.floe.spots[id]), season.memories[id].nature)
-  senses.at(place, company, season.shelter, season.weather.wind, nature).place
+  senses.at(place, company, season.shelter, season.weather, thaw_at(season.turn), nature)
 }
 
 // The end of the first sidestep that there's room for, or else where he stands.

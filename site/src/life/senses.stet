@@ -3,7 +3,7 @@ import shading { Vec2, random }
 import ../rules/bird { Exposure, Place, Senses }
 import ./company { Company }
 import ./shelter { Shelter }
-import ./weather { Wind }
+import ./weather { Weather }
 
 // A bird gives way to a push that's harder than this.
 const tolerated_push: F32 = 0.07
@@ -17,18 +17,29 @@ pub fn Nature.of(id: Size) -> Nature {
 }
 
 // `gust` is the strength of the wind that reaches him.
-pub fn exposure(cover: F32, gust: F32, coat: F32) -> Exposure {
-  (76 - coat * 72 + (1 - cover) * 260 + gust * (660 - cover * 320)).to_int_clamped(0, 1000)
+fn wind_chill(cover: F32, gust: F32) -> F32 { gust * (660 - cover * 320) }
+
+fn exposure(cover: F32, gust: F32, coat: F32) -> Exposure {
+  (76 - coat * 72 + (1 - cover) * 260 + wind_chill(cover, gust)).to_int_clamped(0, 1000)
 }
 
-pub fn thawed(exposed: Exposure, thaw: F32) -> Exposure {
-  (F32(exposed) * (1 - thaw)).to_int_clamped(0, 1000)
+// The thaw takes away his exposure, except for the wind's part while the viewer has hold of it.
+pub fn thawed_exposure(cover: F32, gust: F32, coat: F32, thaw: F32, is_held: Bool) -> Exposure {
+  kept = if is_held { wind_chill(cover, gust).to_int_clamped(0, 1000) } else { 0 }
+  kept + (F32(exposure(cover, gust, coat) - kept) * (1 - thaw)).to_int_clamped(0, 1000 - kept)
 }
 
-pub fn at(place: Vec2, company: Company, shelter: Shelter, wind: Wind, nature: Nature) -> Senses {
-  gust = wind.strength * (1 - shelter.lee.at(place - shelter.downwind * 0.6))
+pub fn at(
+  place: Vec2,
+  company: Company,
+  shelter: Shelter,
+  weather: Weather,
+  thaw: F32,
+  nature: Nature,
+) -> Senses {
+  gust = weather.wind.strength * (1 - shelter.lee.at(place - shelter.downwind * 0.6))
   Senses {
-    exposure: exposure(company.cover, gust, nature.coat),
+    exposure: thawed_exposure(company.cover, gust, nature.coat, thaw, weather.is_held()),
     place: place_of(
       company,
       gust,

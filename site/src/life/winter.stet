@@ -12,8 +12,8 @@ import ./company { Company }
 import ./loner { Loner }
 import ./meters
 import ./promises {
-  are_his_neighbors, end_of_step, exposure_of, follows_a_neighbor, kept_or_joined,
-  other_memories_kept, place_of,
+  are_his_neighbors, end_of_step, follows_a_neighbor, kept_or_joined, other_memories_kept,
+  senses_of,
 }
 import ./ridge
 import ./senses { Nature }
@@ -152,7 +152,7 @@ pub fn Winter.play_turn(edit self) {
 
   @play_birds()
   @track.follow(@colony, @turn)
-  @loner.endure(@weather.wind, day_of(@turn), thaw: thaw_at(@turn))
+  @loner.endure(@weather.wind, day_of(@turn), thaw: thaw_at(@turn), is_held: @weather.is_held())
 }
 
 fn Winter.play_birds(edit self) {
@@ -249,12 +249,12 @@ fn Winter.play_bird(edit self, id: Size, edit nearby: List<Int>) {
   claim follows_a_neighbor(old @memories, spots, id, @memories[id].wave, @turn)
 
   // He pays for the weather where he stands.
-  claim @memories[id].exposure == exposure_of(old self, id, Company(old @colony, id, nearby))
+  claim @memories[id].exposure == senses_of(old self, id, Company(old @colony, id, nearby)).exposure
 
   // His warmth and his choice follow from that same place, and he keeps in step with his wave.
   claim if @colony.birds[id].fat > 0 {
     father = @colony.birds[id]
-    where_he_is = place_of(old self, id, Company(old @colony, id, nearby))
+    where_he_is = senses_of(old self, id, Company(old @colony, id, nearby)).place
     father.warmth == warmth_after(old @colony.birds[id].warmth, @memories[id].exposure)
       and (if feeling_at(father.warmth) == :freezing and where_he_is == :in_the_open {
         father.doing == :walking_around
@@ -292,8 +292,7 @@ fn Winter.play_bird(edit self, id: Size, edit nearby: List<Int>) {
   @catch_wave(id, nearby)
   company = Company(@colony, id, nearby)
   place = meters.of(@colony.floe.spots[id])
-  var felt = senses.at(place, company, @shelter, @weather.wind, @memories[id].nature)
-  felt.exposure = senses.thawed(felt.exposure, thaw_at(@turn))
+  var felt = senses.at(place, company, @shelter, @weather, thaw_at(@turn), @memories[id].nature)
   if @memories[id].wave.is_stepping(@turn) { felt.is_nudged = true }
   (@memories[id].exposure, @memories[id].cover) = (felt.exposure, company.cover)
   @colony.live_a_turn(id, felt)
