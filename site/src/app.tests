@@ -1,5 +1,5 @@
 // These tests look at the picture, in a window of 480 by 300.
-import test_tabs { BrowserTab, TestColor, css, open_blank_tab, open_tab, wait }
+import test_tabs { BrowserTab, TestColor, becomes_true, css, open_blank_tab, open_tab, wait }
 
 with test_tabs
 
@@ -289,6 +289,32 @@ test "the heat camera shows a warm middle, and cold birds walking round it" {
   // Walkers leave from the west, and pass along the near side.
   near_side = List.filled_by(16, k => tab.color_at(css("canvas"), 170.0, 215.0 + F64(k) * 3.0))
   expect near_side.count(color => redness(color) < -80 and color.b > 150) >= 2
+}
+
+// How much red there is in the air that's 1.5 to 1.8 meters over a followed bird's feet, or beside
+// it.
+fn red_overhead(tab: BrowserTab, x: F64) -> Int {
+  mean(
+    List.filled_by(8, k => tab.color_at(css("canvas"), x, 99.0 + F64(k) * 2.0)),
+    color => color.r,
+  )
+}
+
+test "steam shows above a bird who's overheated" {
+  set_time_limit(20m)
+  tab = open_world(address: "/?fathers=30&day=42")
+  tab.set_gpu_drawing(false)
+  for _ in 0..5 { tab.press("down") }
+
+  // With nobody walking, F goes from one bird to the next. The third has the thickest coat.
+  expect becomes_true(40s, () => tab.texts(css(".tally dd"))[1..3] == ["0", "1"])
+  for key in ["f", "f", "f", "z"] { tab.press(key) }
+  skip(tab, 2700ms)
+  expect tab.texts(css(".wind b")) == ["Calm, 0 km/h"]
+  expect tab.texts(css(".father dd"))[0] == "overheated"
+
+  // The steam is warmer in color than the moonlit snow behind it.
+  expect red_overhead(tab, 240.0) > (red_overhead(tab, 215.0) + red_overhead(tab, 265.0)) / 2 + 8
 }
 
 // The pixels across the toes of a bird who's followed from as close as the camera goes.
