@@ -346,6 +346,25 @@ test "a father's egg shows on his feet, and is a chick when the sun is back" {
   expect tab.texts(css(".day")) == ["Day 1 of 64"] and tab.count(css(".spring")) == 0
 }
 
+test "snow covers a bird who's out of fat, all but his feet" {
+  set_time_limit(20m)
+  tab = open_world(address: "/?fathers=1")
+  tab.set_gpu_drawing(false)
+  for key in ["f", "z", "z", "z"] { tab.press(key) }
+  expect becomes_true(6m, () => tab.texts(css(".doing")) == ["Out of fat, and still"])
+  skip(tab, 300ms)
+  expect has_black(tab, 231.0, 132.0) and mean(strip(tab, 231.0, 162.0), brightness) < 70
+
+  // He has slumped by now, so these rows cross his head and his back.
+  skip(tab, 30s)
+  for y in [152.0, 156.0, 162.0] {
+    expect strip(tab, 225.0, y).all(color => brightness(color) > 95)
+    expect mean(strip(tab, 231.0, y), brightness) > 120
+  }
+
+  expect has_black(tab, 225.0, 180.0)
+}
+
 test "midwinter has a moon and an aurora over dark snow" {
   set_time_limit(20m)
   tab = open_world(address: "/?fathers=100&day=33")
