@@ -85,9 +85,8 @@ checked at run time, as is that a bird who's followed has an egg.
 - That each father and his egg are drawn where he stands, that the panels' figures are right, and
   that no button or key but the one for it begins a new winter.
 - The picture. Tests with a GPU look for the huddle, walkers, a wave, the track, blowing snow, ice, a
-  shadow, an egg, a chick, steam, a buried bird, the sun, the moon and the aurora, and try a pinch.
-  Nothing tests the open water or the
-  icebergs, and it has only been run on a software GPU.
+  shadow, an egg, a chick, steam, a buried bird, open water on each side, the sun, the moon and the
+  aurora, and try a pinch. Nothing tests the icebergs, and it has only been run on a software GPU.
 
 ## Other rules and limits
 - A bird who isn't cold still moves for a neighbor: he makes room when he's leaned on, and keeps in

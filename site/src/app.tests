@@ -185,15 +185,9 @@ test "a winter that's begun during a pause shows its own track" {
   expect look_alike(shown, strip(tab, 120.0, 170.0) + strip(tab, 150.0, 180.0))
 }
 
-test "what's at the floe's edge isn't smeared out to sea, on any side" {
-  set_time_limit(20m)
-  (east, south) = each((-1.0, 0.0), (1.0, 0.0), (0.0, -1.0), (0.0, 1.0))
-  tab = open_world(address: "/?fathers=1")
-  tab.set_gpu_drawing(false)
-  tab.click("Pause")
+// The camera stops with the edge at (240, 180).
+fn look_at_edge(tab: BrowserTab, east: F64, south: F64) {
   tab.click("Look")
-
-  // The camera stops with the edge at (240, 180), and this looks six meters beyond it.
   for _ in 0..7 {
     drag(
       tab,
@@ -203,6 +197,33 @@ test "what's at the floe's edge isn't smeared out to sea, on any side" {
   }
 
   skip(tab, 3s)
+}
+
+test "dark water shows beyond each of the floe's four edges" {
+  set_time_limit(20m)
+  (east, south) = each((-1.0, 0.0), (1.0, 0.0), (0.0, -1.0), (0.0, 1.0))
+  tab = open_world(address: "/?fathers=1")
+  tab.set_gpu_drawing(false)
+  for key in ["p", "x", "x", "x"] { tab.press(key) }
+  look_at_edge(tab, east, south)
+
+  // From this far out, 25 meters is about 85 pixels across or 50 down. To the west and east,
+  // this looks a little lower, to be clear of the panel.
+  (x, y) = (230.0, if south == 0.0 { 200.0 } else { 180.0 })
+  water = mean(strip(tab, x + east * 85.0, y + south * 50.0), brightness)
+  snow = mean(strip(tab, x - east * 17.0, y - south * 10.0), brightness)
+  expect snow > 170 and water + 50 < snow
+}
+
+test "what's at the floe's edge isn't smeared out to sea, on any side" {
+  set_time_limit(20m)
+  (east, south) = each((-1.0, 0.0), (1.0, 0.0), (0.0, -1.0), (0.0, 1.0))
+  tab = open_world(address: "/?fathers=1")
+  tab.set_gpu_drawing(false)
+  tab.click("Pause")
+  look_at_edge(tab, east, south)
+
+  // This is six meters beyond it.
   (x, y) = (230.0 + east * 67.0, 180.0 + south * 41.0)
   offshore = strip(tab, x, y)
   tab.set_gpu_drawing(false)
