@@ -85,6 +85,30 @@ test "a drag or the keys swing the wind, which blows snow about" {
   expect flicker(tab) <= 3
 }
 
+// How many birds are in the huddle, and how many are walking around.
+fn standing_and_walking(tab: BrowserTab) -> (Int, Int) {
+  figures = tab.texts(css(".tally dd"))[..2]
+    .map(figure => figure.replace(",", "").to_int() else panic("it's a count"))
+  (figures[0], figures[1])
+}
+
+test "the panel shows two thirds of a small colony still huddled in its second week" {
+  set_time_limit(20m)
+  tab = open_world(address: "/?fathers=300")
+  skip(tab, 72s)
+  (standing, walking) = standing_and_walking(tab)
+  expect tab.texts(css(".day")) == ["Day 10 of 64"] and standing >= 190 and 0 < walking <= 100
+}
+
+test "a blizzard that's dragged up in the thaw sets birds walking" {
+  set_time_limit(20m)
+  tab = open_world(address: "/?day=59")
+  drag(tab, (200.0, 120.0), (400.0, 120.0))
+  skip(tab, 30s)
+  expect tab.texts(css(".day, .wind b")) == ["Day 62 of 64", "Blizzard, 120 km/h"]
+  expect standing_and_walking(tab).1 > 100
+}
+
 test "the days pass unless it's paused, and go on after the GPU is lost" {
   set_time_limit(20m)
   tab = open_world()
