@@ -38,7 +38,7 @@ world.stet and app.stet for the viewer.
   wave alone. One who's overheated does try to get out, as long as he has fat. One who's tucked in
   seeks no more.
 - **A freezing bird in the open who has fat walks, unless a third of the living are walking
-  already.** Only then does he wait to set out, and that never stops one who's on his way. No turn
+  already.** Only then does he wait to set out, and if he's walking he still goes on. No turn
   raises the number of walkers above a third of the living, rounded up.
 - **Exposure is what makes him cold.** While he has fat, less of it never leaves him colder. At a
   tenth of the worst or less, he never turns cold, and warms up if he is. At three tenths or more, he
@@ -96,8 +96,8 @@ checked at run time, as is that a bird who's followed has an egg.
 - Birds plan no route, so ice can split or trap them.
 - Ridges stay as they are until the eraser or a new winter takes them all, with no question and no
   undo. A reload keeps nothing.
-- A colony of 300 or more keeps a standing huddle, though a small one loses some birds even in its
-  own weather. One of fewer than 300 may perish.
+- A colony of 300 or more keeps a standing huddle until the thaw, though a small one loses some birds
+  even in its own weather. One of fewer than 300 may perish.
 - The thaw takes away every bird's exposure from day 56 to day 58, and the lone bird's too. But while
   your wind lasts, the part that comes from wind counts in full, on any day until the hatching.
 - A bird whose fat runs out stays where he is, with his egg, and the snow covers him. The weather by
