@@ -163,7 +163,6 @@ fn Winter.play_birds(edit self) {
 
   var nearby = List<Int>()
   for id in 0..@colony.birds.size {
-    invariant no_stampede(old @colony.birds, @colony.birds)
     invariant every done in 0..id {
       had_one_turn(old @colony, @colony, done, @memories[done].exposure)
     }
