@@ -3,7 +3,7 @@ import shading { Vec2, vec2 }
 import ../rules/bird { Exposure, feeling_at, is_comfortable, warmth_after }
 import ../rules/colony {
   Colony, a_third_are_walking, birds_untouched, had_one_turn, no_fat_gained, no_stampede,
-  only_changed,
+  only_changed, survivors, walkers,
 }
 import ../rules/floe { Spot, are_apart }
 import ./arrival
@@ -295,6 +295,9 @@ fn Winter.play_bird(edit self, id: Size, edit nearby: List<Int>) {
   if @memories[id].wave.is_stepping(@turn) { felt.is_nudged = true }
   (@memories[id].exposure, @memories[id].cover) = (felt.exposure, company.cover)
   @colony.live_a_turn(id, felt)
+
+  // Only his choice can add a walker, and not the step that follows.
+  prove no_stampede(old @colony.birds, @colony.birds)
   if not @colony.birds[id].doing.is_still() { @step(id, @wish(id, place, company) * turn_seconds) }
 }
 
@@ -322,6 +325,8 @@ fn Winter.step(edit self, id: Size, offset: Vec2) {
   proved require not @colony.birds[id].doing.is_still()
   spec end = end_of_step(old @colony.floe.spots, id, offset, sidesteps)
   claim @colony.floe.spots[id] == end
+  claim walkers(@colony.birds) <= walkers(old @colony.birds)
+  claim survivors(@colony.birds) <= survivors(old @colony.birds)
 
   for tried, sidestep in sidesteps {
     invariant identical(@colony, old @colony)
