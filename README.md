@@ -18,7 +18,13 @@ thaw. Then the egg of every father who still has any fat hatches.
   picks the one in the middle. Once the eggs hatch, their count takes the place of his figures.
 - **Switch on the heat camera,** zoom with the wheel or a pinch, look around, pause or hurry. `?`
   lists the keys.
-- **Change the start** in the address, as in `/?fathers=600&day=30`. There can be 1 to 6,000 fathers.
+- **Brave a storm winter.** The storm button, or Shift+S, begins the next winter as the other kind.
+  The button asks first, unless the eggs have hatched. "Begin another winter" keeps the kind.
+- **See what you changed.** Once you've touched the wind or raised ice, the tally shows the same
+  winter left alone beside yours. The ending says how many eggs you saved or lost, charts the average
+  fat in both, and lets you try the winter again.
+- **Change the start** in the address, as in `/?fathers=600&day=30`, or `/?storms=1` for a storm
+  winter. There can be 1 to 6,000 fathers.
 
 ## The rules
 ### Proved
@@ -106,6 +112,26 @@ checked at run time, as is that a bird who's followed has an egg.
   the wind slants. Within six degrees of square, it keeps on the way that it was going. A corner may
   still trap it.
 - The glow between the birds is their warmth, drawn as if it were light.
+
+### A storm winter
+- Each father, and the lone bird, begins with 3 kg less than in the ordinary winter of that number.
+- Storms blow at full strength on days 8–12, 18–22, 28–32, 38–42 and 48–52. In the first winter they
+  come from the north, southeast, west, northeast and south, and each later winter, of either kind,
+  turns them 45 degrees clockwise. One sets in within half a day, and dies down as your wind does.
+- For two days before each, the page warns of it, a dark bank of snow gathers on its side of the
+  picture, and R raises its ridge against it. While it blows, the snow is thicker and the page counts
+  the days left, including today.
+- A storm ends your wind as it begins. After that you can turn it for your usual minute, but not
+  weaken it. If your minute outlasts it, your wind goes on at the strength that you asked for.
+
+### Left alone
+- That's the same winter, with the same fathers and first day, had you never touched the wind or
+  raised ice. Looking, following, pausing and hurrying aren't touching. Nor is a ridge that raises no
+  block, such as one that's drawn in the sky.
+- Nothing that you do after the hatching changes the ending.
+- Average fat is that of the birds who have any left, so saving thin birds can lower it.
+- "Try this winter again" begins it from the same first day, with none of your ice or wind. Any other
+  new winter begins on day 1.
 
 ## The code
 It's all in site/src.
