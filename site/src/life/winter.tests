@@ -151,6 +151,9 @@ test "the usual colony stays huddled, with waves from cold birds crossing it, an
   // The last two are still on their way.
   expect reached.size == 155 and reached[..153].all(birds => birds > 1800)
   expect winter.eggs_that_hatch() == 2400
+
+  // Any change to an ordinary winter's weather or birds would show in this.
+  expect winter.fat() == 17_550_366_642
 }
 
 fn Winter.living(self) -> Int { @colony.birds.count(father => father.fat > 0) }
