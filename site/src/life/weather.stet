@@ -11,6 +11,15 @@ pub data Wind { angle: F32, strength: F32 }
 
 pub fn Wind.downwind(self) -> Vec2 { direction(@angle) }
 
+// The points that a wind comes from, as its angle goes round from blowing east.
+pub type Point = west | northwest | north | northeast | east | southeast | south | southwest
+
+pub fn Wind.origin(self) -> Point { Point.west.turned((@angle / tau * 8).round().to_int_clamped()) }
+
+pub fn Point.turned(self, clockwise: Int) -> Point {
+  Point.all[(Int(self) + clockwise.floor_mod(8)) % 8]
+}
+
 pub type Weather {
   pub readonly wind: Wind = Wind { angle: 0.15, strength: 0.6 },
   wanted: Wind = Wind { angle: 0, strength: 0 },

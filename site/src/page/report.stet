@@ -1,5 +1,4 @@
 // The figures and words that the page shows about a winter.
-import math { tau }
 import ../life/calendar { day_of }
 import ../life/loner { Loner }
 import ../life/weather { Wind }
@@ -59,14 +58,7 @@ pub fn Report.loners_fate(self) -> Text {
   if @loner.body.fat > 0 { kilograms(@loner.body.fat) } else { "gone on day {@loner.last_day}" }
 }
 
-// The points that a wind comes from, as its angle goes round from blowing east.
-const origins: List<Text> = [
-  "west", "northwest", "north", "northeast", "east", "southeast", "south", "southwest",
-]
-
-pub fn Report.wind_origin(self) -> Text {
-  "from the {origins[(@wind.angle / tau * 8).round().to_int_clamped().floor_mod(8)]}"
-}
+pub fn Report.wind_origin(self) -> Text { "from the {@wind.origin().name}" }
 
 pub fn Report.wind_force(self) -> Text {
   speed = (@wind.strength * 24).round().to_int_clamped(0, 24) * 5

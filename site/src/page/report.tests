@@ -1,4 +1,4 @@
-import math { pi }
+import math { pi, tau }
 import ../life/winter { winter_of }
 import ../rules/bird { Senses }
 import ../rules/colony { Colony }
