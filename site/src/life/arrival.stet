@@ -4,17 +4,18 @@ import shading { Vec2, direction, noise, vec2 }
 import ../rules/bird { Bird }
 import ../rules/colony { Colony }
 import ./meters
+import ./storms { Kind }
 
 const spacing: F32 = 0.435
 
 // A ragged crowd that's warmest in the middle.
-pub fn gather(count: Size, middle: Vec2, seed: Int) -> Colony {
+pub fn gather(count: Size, middle: Vec2, seed: Int, kind: Kind = :ordinary) -> Colony {
   var dice = random.new(seed)
   arrivals = places(count * 2, seed).filter_map(offset => {
     jitter = vec2(F32(dice.float()) - 0.5, F32(dice.float()) - 0.5) * 0.07
     depth = max(1 - offset.length() / radius_of(count), 0)
     warmth = (15_000 + depth.sqrt() * 45_000).to_int_clamped(0, 60_000) + dice.below(32_000)
-    fat = dice.between(14_000_000, 20_000_000)
+    fat = dice.between(14_000_000, 20_000_000) - kind.missing_fat
     meters.to_spot(middle + offset + jitter).map(spot => (spot, Bird(fat, warmth)))
   })
 

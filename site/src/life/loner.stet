@@ -1,10 +1,15 @@
 // An imaginary father who stands alone in the same wind, to show what the huddle is worth.
 import ../rules/bird { Bird, Senses }
 import ./senses
+import ./storms { Kind }
 import ./weather { Wind }
 
 // `last_day` is the latest on which he had any fat.
-pub data Loner { body: Bird = Bird(17_000_000, 50_000), last_day: Int = 1 }
+pub data Loner { body: Bird, last_day: Int = 1 }
+
+pub fn Loner.new(kind: Kind) -> Loner {
+  Loner { body: Bird(17_000_000 - kind.missing_fat, 50_000) }
+}
 
 // `is_held` says that the wind is the viewer's.
 pub fn Loner.endure(edit self, wind: Wind, day: Int, thaw: F32 = 0, is_held: Bool = false) {

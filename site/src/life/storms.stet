@@ -51,3 +51,8 @@ pub fn outlook_on(day: Day, storms: [Storm]) -> Outlook {
 
   :clear
 }
+
+// Where the storm that's blowing came from, if there is one.
+pub fn Outlook.storm(self) -> Point? {
+  if self is :blowing(origin, _) { origin } else { none }
+}

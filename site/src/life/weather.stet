@@ -1,4 +1,5 @@
-// The wind. It wanders through lulls and blizzards by itself, unless the viewer has hold of it.
+// The wind. It wanders through lulls and blizzards by itself, unless a storm is blowing or the
+// viewer has hold of it.
 import math { pi, tau }
 import shading { Vec2, direction, modulo, noise, saturate, smoothstep, vec2 }
 import ./meters { floe_middle }
@@ -14,14 +15,21 @@ pub fn Wind.downwind(self) -> Vec2 { direction(@angle) }
 // The points that a wind comes from, as its angle goes round from blowing east.
 pub type Point = west | northwest | north | northeast | east | southeast | south | southwest
 
-pub fn Wind.origin(self) -> Point { Point.west.turned((@angle / tau * 8).round().to_int_clamped()) }
+pub fn Wind.origin(self) -> Point {
+  Point.west.turned((@angle / tau * 8).round().to_int_clamped())
+}
 
 pub fn Point.turned(self, clockwise: Int) -> Point {
   Point.all[(Int(self) + clockwise.floor_mod(8)) % 8]
 }
 
+// The wind of a storm that comes from this point.
+pub fn Point.blizzard(self) -> Wind { Wind { angle: F32(Int(self)) * tau / 8, strength: 1 } }
+
+// `storm` is where the storm that's blowing came from, however the viewer has turned it.
 pub type Weather {
   pub readonly wind: Wind = Wind { angle: 0.15, strength: 0.6 },
+  pub readonly storm: Point? = none,
   wanted: Wind = Wind { angle: 0, strength: 0 },
   held_for: F32 = 0,
   time: F32 = 0,
@@ -42,12 +50,28 @@ pub fn Weather.adjust(edit self, turn: F32, stronger: F32) {
   @hold(Wind { angle: latest.angle + turn, strength: latest.strength + stronger })
 }
 
+// A storm ends the viewer's wind as it begins.
+pub fn Weather.set_storm(edit self, origin: Point?) {
+  if origin is not none and @storm is none { @held_for = 0 }
+  @storm = origin
+}
+
 pub fn Weather.pass(edit self, seconds: F32, huddle: Vec2, thaw: F32 = 0) {
   @time += seconds
   @held_for = max(@held_for - seconds, 0)
-  (goal, haste) = if @is_held() { (@wanted, F32(5)) } else { (@own_wind(huddle, thaw), F32(0.12)) }
+  (goal, haste) = @goal(huddle, thaw)
   @wind.angle += turn_between(@wind.angle, goal.angle) * haste * seconds
   @wind.strength += (goal.strength - @wind.strength) * haste * seconds
+}
+
+// The wind that this one is turning into, and how fast. The viewer can turn a storm, but his own
+// strength has to wait until it's over.
+fn Weather.goal(self, huddle: Vec2, thaw: F32) -> (Wind, F32) {
+  if @is_held() {
+    return (if @storm is none { @wanted } else { Wind { ..@wanted, strength: 1 } }, 5)
+  }
+
+  if @storm is some(origin) { (origin.blizzard(), 2) } else { (@own_wind(huddle, thaw), 0.12) }
 }
 
 // The wind is mostly from the west, but it turns inland before it drives the huddle to the shore.

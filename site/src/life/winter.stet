@@ -19,6 +19,7 @@ import ./ridge
 import ./senses { Nature }
 import ./shelter { Shelter }
 import ./steering
+import ./storms { Kind, Outlook, Storm, outlook_on }
 import ./track { Track }
 import ./wave { Wave }
 import ./weather { Weather }
@@ -39,7 +40,9 @@ pub type Winter {
   pub readonly shelter: Shelter,
   pub readonly track: Track,
   pub weather: Weather,
-  pub readonly loner: Loner = Loner {},
+  pub readonly kind: Kind,
+  pub readonly storms: List<Storm>,
+  pub readonly loner: Loner,
   pub readonly turn: Int = 0,
   waves_begun: Int = 0,
   seed: Int,
@@ -55,20 +58,28 @@ pub type Winter {
     birds_untouched(old @colony, @colony) and @turn == old @turn
   }
 
-pub fn Winter.new(fathers: Size, seed: Int, first_day: Day = 1) -> Winter {
-  (crowd, sky) = (arrival.gather(fathers, starting_place, seed), Weather(seed))
+pub fn Winter.new(fathers: Size, seed: Int, first_day: Day = 1, kind: Kind = :ordinary) -> Winter {
+  (crowd, due) =
+    (arrival.gather(fathers, starting_place, seed, kind: kind), storms.of_winter(kind, seed))
+  var sky = Weather(seed)
+  sky.set_storm(outlook_on(first_day, due).storm())
   Winter {
     memories: List.filled_by(crowd.birds.size, id => Memory { nature: Nature.of(id) }),
     shelter: Shelter(crowd, sky.wind.downwind()),
     track: Track(crowd),
     colony: crowd,
     weather: sky,
+    kind,
+    storms: due,
+    loner: Loner(kind),
     turn: turn_before(first_day),
     seed,
   }
 }
 
 pub fn Winter.is_over(self) -> Bool { @turn >= last_turn }
+
+pub fn Winter.outlook(self) -> Outlook { outlook_on(day_of(@turn), @storms) }
 
 // This is different after each survey of the shelter, and in each winter.
 pub fn Winter.latest_survey(self) -> (Int, Int) { (@seed, @surveys) }
@@ -146,6 +157,7 @@ pub fn Winter.play_turn(edit self) {
   }
 
   @turn += 1
+  @weather.set_storm(@outlook().storm())
   if @turn % turns_between_surveys == 0 { @survey() }
 
   if @turn % turns_between_waves == 1 and @impatient_bird() is some(id) { @begin_wave(id) }

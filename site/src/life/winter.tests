@@ -2,7 +2,7 @@ import math { pi }
 import shading { direction }
 import ../rules/bird { Bird }
 import ./calendar { turns_a_second }
-import ./weather { Wind }
+import ./weather { Point, Wind }
 
 fn Winter.play_in(edit self, wind: Wind, seconds: Size) {
   for _ in 0..seconds * turns_a_second {
@@ -429,4 +429,101 @@ test "warm birds make room for each other in just the same way, wherever the hud
   expect every id in 0..9 { not eastern.colony.birds[id].is_cold() }
   expect eastern.colony.floe.spots[0].x < start[0].x - 10
     and eastern.colony.floe.spots[8].x > start[8].x + 10
+}
+
+// ## Storm winters
+
+test "in a storm winter each father begins where he would have, with exactly 3 kg less" {
+  (fathers, seed, day) = each((2400, 1, 1), (2400, 2, 1), (600, 3, 45), (1, 4, 10), (6000, 5, 64))
+  ordinary = Winter(fathers, seed, first_day: day)
+  stormy = Winter(fathers, seed, first_day: day, kind: :stormy)
+  expect stormy.colony.floe.spots == ordinary.colony.floe.spots
+  expect stormy.colony.birds
+    == ordinary.colony.birds.map(father => Bird(father.fat - 3_000_000, father.warmth))
+  expect (ordinary.loner.body.fat, stormy.loner.body.fat) == (17_000_000, 14_000_000)
+}
+
+fn Winter.play_until(edit self, day: Day, turns_into_it: Int) {
+  while @turn < turn_before(day) + turns_into_it { @play_turn() }
+}
+
+fn Winter.is_in_a_blizzard(self, origin: Point) -> Bool {
+  @weather.wind.strength > 0.999
+    and @weather.wind.downwind().dot(direction(F32(Int(origin)) * pi / 4)) > 0.9999
+}
+
+test "each storm blows at full strength from the middle of its first day, and then dies down" {
+  seed = each(1, 2)
+  var winter = Winter(1, seed, kind: :stormy)
+  for (day, origin) in [
+    (8, Point.north),
+    (18, :southeast),
+    (28, :west),
+    (38, :northeast),
+    (48, :south),
+  ] {
+    winter.play_until(day, 0)
+    expect winter.weather.wind.strength < 0.96
+    for turn in 80..=5 * 160 {
+      winter.play_until(day, turn)
+      expect winter.is_in_a_blizzard(origin.turned(seed - 1))
+    }
+  }
+}
+
+test "a storm sets in within half a day, though the winter begins partway through it" {
+  (day, origin) = each((8, Point.north), (12, :north), (20, :southeast), (52, :south))
+  var winter = Winter(1, 1, first_day: day, kind: :stormy)
+  winter.play_until(day, 80)
+  expect winter.is_in_a_blizzard(origin)
+}
+
+test "between storms the weather is that of an ordinary winter" {
+  var stormy = Winter(1, 1, kind: :stormy), ordinary = Winter(1, 1)
+  stormy.play_until(8, 0)
+  ordinary.play_until(8, 0)
+  expect stormy.weather.wind == ordinary.weather.wind
+  stormy.play_until(18, 0)
+  ordinary.play_until(18, 0)
+  expect (stormy.weather.wind.strength - ordinary.weather.wind.strength).abs() < 0.01
+  expect stormy.weather.wind.downwind().dot(ordinary.weather.wind.downwind()) > 0.999
+}
+
+test "a storm can be turned but not calmed, a calm outlasts it, and the next storm ends that" {
+  calm_from_the_north = Wind { angle: pi / 2, strength: 0 }
+  var winter = Winter(2400, 1, first_day: 20, kind: :stormy)
+  set_time_limit(5m)
+  winter.play_until(20, 150)
+  expect winter.is_in_a_blizzard(:southeast)
+  winter.play_until(21, 10)
+  winter.weather.hold(calm_from_the_north)
+  winter.play_until(21, 150)
+  expect winter.is_in_a_blizzard(:north)
+  winter.play_until(23, 150)
+  expect winter.weather.wind.strength < 0.001 and winter.weather.wind.origin() == :north
+  winter.play_until(27, 10)
+  winter.weather.hold(calm_from_the_north)
+  winter.play_until(28, 80)
+  expect winter.is_in_a_blizzard(:west) and not winter.weather.is_held()
+}
+
+test "a storm ends a wind that's asked for just before it, but not one just after it has begun" {
+  (first_day, turn, origin) = each((7, -1, Point.north), (7, 0, :east), (8, 0, :east))
+  var winter = Winter(1, 1, first_day: first_day, kind: :stormy)
+  winter.play_until(8, turn)
+  winter.weather.hold(Wind { angle: pi, strength: 0.3 })
+  winter.play_until(8, 80)
+  expect winter.is_in_a_blizzard(origin)
+}
+
+test "whatever the viewer asks of it, a storm never weakens" (asks: [(i8, i8, u8); 4]) {
+  var winter = Winter(1, 1, first_day: 8, kind: :stormy)
+  for (turn, stronger, wait) in asks {
+    winter.weather.adjust(F32(turn) / 20, F32(stronger) / 100)
+    for _ in 0..wait / 4 {
+      before = copy winter.weather.wind.strength
+      winter.play_turn()
+      expect before <= winter.weather.wind.strength <= 1
+    }
+  }
 }
