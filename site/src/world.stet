@@ -5,6 +5,7 @@ import ./art/cast { Cast }
 import ./art/light { Light }
 import ./art/scene { Scene, arrange }
 import ./life/calendar { Day, season_at, turn_seconds }
+import ./life/storms { Kind }
 import ./life/weather { Wind }
 import ./life/winter { Winter }
 import ./rules/colony { birds_untouched, no_fat_gained }
@@ -57,8 +58,13 @@ spec fn same_moment(before: Winter, after: Winter) -> Bool {
   birds_untouched(before.colony, after.colony) and after.turn == before.turn
 }
 
-pub fn World.new(seed: Int, count: Fathers = usual_fathers, first_day: Day = 1) -> World {
-  season = Winter(count, seed, first_day: first_day)
+pub fn World.new(
+  seed: Int,
+  count: Fathers = usual_fathers,
+  first_day: Day = 1,
+  kind: Kind = :ordinary,
+) -> World {
+  season = Winter(count, seed, first_day: first_day, kind: kind)
   World {
     cast: Cast(season),
     eye: Viewpoint(season.shelter.middle, 1.6),
@@ -97,7 +103,7 @@ pub fn World.grant(edit self, request: Request) {
 }
 
 fn World.next_winter(self) -> World {
-  var next = World(@seed + 1, count: @count)
+  var next = World(@seed + 1, count: @count, kind: @winter.kind)
   next.resize(@eye.camera.aspect)
   (next.shows_heat, next.heat_view) = (@shows_heat, @heat_view)
   next
@@ -110,8 +116,15 @@ fn World.wind_of(self, drag: Vec2) -> Wind {
 }
 
 // A line across the wind that would shelter the huddle if it stood where the camera is looking.
+// If a storm is on its way, that's the wind to keep off.
 fn World.windbreak(self) -> List<Vec2> {
-  reach = @winter.weather.wind.downwind() * (@winter.shelter.radius * 1.2 + 2)
+  threat = if @winter.outlook() is :coming(origin, _) {
+    origin.blizzard()
+  } else {
+    @winter.weather.wind
+  }
+
+  reach = threat.downwind() * (@winter.shelter.radius * 1.2 + 2)
   middle = @eye.camera.focus - reach
   [middle - reach.perpendicular() * 0.8, middle + reach.perpendicular() * 0.8]
 }

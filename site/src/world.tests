@@ -269,3 +269,17 @@ test "steam rises over a bird who's getting out, and over nobody at first" {
     else panic("he cooled at once")
   expect world.scene().steam.any(puff => (puff.at - world.cast.figures[hot].pose.at).length() < 0.2)
 }
+
+// ## Storm winters
+
+test "during a warning a windbreak faces the coming storm, and at other times the wind" {
+  (day, upwind) =
+    each((5, vec2(1, 0)), (6, vec2(0, -1)), (7, vec2(0, -1)), (8, vec2(1, 0)), (26, vec2(-1, 0)))
+  var world = World(1, count: 300, first_day: day, kind: :stormy)
+  world.grant(:blow(vec2(0.8, 0.5), vec2(0.5, 0.5)))
+  world.run_for(2)
+  world.grant(:raise_windbreak)
+  ice = world.winter.colony.ice()
+  expect ice.size > 30
+  expect ice.all(spot => 6 < (meters.of(spot) - world.winter.shelter.middle).dot(upwind) < 7.5)
+}
