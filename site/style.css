@@ -29,7 +29,9 @@ canvas[data-tool="look"] { cursor: grab; }
 
 .masthead h1, .masthead p { margin: 0; }
 .masthead h1 { font-size: clamp(1.05rem, 3vw, 1.6rem); font-weight: 500; }
-.masthead h1, .day { text-shadow: 0 1px 2px rgb(14 20 44 / 0.8), 0 0 14px rgb(14 20 44 / 0.7); }
+.date { display: flex; flex-wrap: wrap; align-items: baseline; column-gap: 0.6rem; line-height: 1.25; }
+.kind { color: #f7d489; }
+.masthead h1, .date { text-shadow: 0 1px 2px rgb(14 20 44 / 0.8), 0 0 14px rgb(14 20 44 / 0.7); }
 .day, .wind, .tally { font-variant-numeric: tabular-nums; }
 
 .wind { display: flex; align-items: center; gap: 0.6rem; min-width: 11.5rem; padding: 0.45rem 0.7rem; font-size: 0.85rem; }
@@ -63,6 +65,7 @@ canvas[data-tool="look"] { cursor: grab; }
 }
 
 .hint { margin: 0; padding: 0.15rem 0.8rem; border-radius: 1rem; font-size: 0.8rem; text-align: center; background: rgb(14 20 44 / 0.78); }
+.storm { display: flex; align-items: center; gap: 0.45rem; margin: 0; padding: 0.3rem 0.9rem; border-radius: 1rem; font-weight: 600; color: #1a1405; background: #f2c260; }
 .toolbar { display: flex; flex-wrap: wrap; justify-content: center; align-items: center; gap: 0.35rem; padding: 0.35rem; pointer-events: auto; }
 .toolbar .segmented { background: rgb(255 255 255 / 0.07); }
 .toolbar button { color: inherit; }
@@ -96,7 +99,7 @@ dialog p { color: #d5dcf5; }
 
 /* On a phone the tools' names are only for screen readers, so that the buttons fit in one row. */
 @media (max-width: 560px) {
-  .toolbar { gap: 0.15rem; padding: 0.25rem; }
-  .toolbar button { width: 2rem; min-width: 0; padding: 0; }
+  .toolbar { gap: 0.1rem; padding: 0.25rem; }
+  .toolbar button { width: 1.9rem; min-width: 0; padding: 0; }
   .tool-name { position: absolute; width: 1px; height: 1px; overflow: hidden; clip-path: inset(50%); }
 }

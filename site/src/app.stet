@@ -3,9 +3,11 @@ import browser
 import gpu
 import graphics
 import url
+import widgets/dialog
 import widgets/tooltips
 import ./art/painter { Painter }
 import ./life/calendar { Day }
+import ./life/storms { Kind }
 import ./page/controls
 import ./page/panels { Father, Masthead, Spring, Tally }
 import ./page/report { Report }
@@ -42,10 +44,13 @@ task find_gpu {
   }
 }
 
-// An address such as /?fathers=600&day=30 sets the size of the colony and the day to begin on.
+// An address such as /?fathers=600&day=30&storms=1 sets the size of the colony, the day to begin on
+// and the kind of winter.
 fn first_world(address: Str) -> World {
   count = Fathers.of(number_in(address, "fathers") else usual_fathers) else usual_fathers
-  World(1, count: count, first_day: Day.of(number_in(address, "day") else 1) else 1)
+  first_day = Day.of(number_in(address, "day") else 1) else 1
+  kind: Kind = if number_in(address, "storms") == 1 { :stormy } else { :ordinary }
+  World(1, count: count, first_day: first_day, kind: kind)
 }
 
 fn number_in(address: Str, name: Str) -> Int? {
@@ -107,9 +112,10 @@ view Page() {
       } else {
         <Tally news={news}/>
       }
-      <Toolbar ice_blocks={news.ice_blocks}/>
+      <Toolbar news={news}/>
     }
     if controls.shows_help { <Help/> }
+    <dialog.ConfirmDialog/>
     <tooltips.Tooltips/>
   </main>
 }

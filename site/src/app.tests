@@ -272,7 +272,7 @@ fn progress(tab: BrowserTab) -> (Text, Text) {
   (tab.texts(css(".day"))[0], tab.texts(css(".tally dd"))[3])
 }
 
-test "no button, key or drag gives fat back or turns back the days, but the one to begin again" {
+test "no button, key or drag gives fat back or turns back the days, but those that begin a winter" {
   set_time_limit(20m)
   tab = open_world(address: "/?fathers=20&day=30")
   tab.set_gpu_drawing(false)
@@ -288,7 +288,15 @@ test "no button, key or drag gives fat back or turns back the days, but the one 
     expect progress(tab) == paused
   }
 
-  for label in ["Level the ice", "Heat camera", "Show the huddle", "Help", "Close"] {
+  for label in [
+    "Level the ice",
+    "Heat camera",
+    "Show the huddle",
+    "Help",
+    "Close",
+    "Begin a storm winter",
+    "Cancel",
+  ] {
     tab.click(label)
     expect progress(tab) == paused
   }
@@ -549,6 +557,7 @@ test "the help lists the keys, and everything fits on a phone" {
   expect not tab.bounding_box(css("h1")).overlaps(tab.bounding_box(css(".wind")))
   tab.click("Help")
   expect tab.has_text(css("dialog"), "Follow a walker")
+  expect tab.has_text(css("dialog"), "In a storm winter")
   tab.click("Close")
   expect tab.count(css("dialog")) == 0
 }
@@ -565,4 +574,91 @@ test "the help opens at its top, in any window" {
 test "a browser with no GPU is told so" {
   tab = open_tab("/")
   expect tab.is_visible("This page needs WebGPU.")
+}
+
+// ## Storm winters
+
+// A page whose figures are read, and whose picture isn't.
+fn open_unseen(address: Str) -> BrowserTab {
+  tab = open_blank_tab()
+  tab.add_gpu()
+  tab.resize(390, 800)
+  tab.set_frame_rate(4)
+  tab.set_gpu_drawing(false)
+  tab.visit(address)
+  wait(1s)
+  tab
+}
+
+fn wait_for_day(tab: BrowserTab, day: Int) {
+  while tab.texts(css(".day")) != ["Day {day} of 64"] { wait(1s) }
+}
+
+test "the address asks for a storm winter, with any colony and day" {
+  (query, kind) = each(
+    ("storms=1", Kind.stormy),
+    ("storms=0", :ordinary),
+    ("storms=x", :ordinary),
+    ("", :ordinary),
+  )
+  report = Report.of(first_world("http://127.0.0.1/?fathers=600&day=45&{query}").winter)
+  expect (report.kind, report.standing, report.day) == (kind, 600, 45)
+}
+
+test "the page warns of a storm for two days, and then counts the days that are left" {
+  set_time_limit(20m)
+  tab = open_unseen("/?storms=1&fathers=20")
+  expect tab.texts(css(".kind")) == ["Storm winter"]
+  wait_for_day(tab, 5)
+  expect tab.count(css(".storm")) == 0
+  wait_for_day(tab, 6)
+  expect tab.texts(css(".storm")) == ["Storm from the north in 2 days"]
+  wait_for_day(tab, 7)
+  expect tab.texts(css(".storm")) == ["Storm from the north in 1 day"]
+  for k, left in ["5 days", "4 days", "3 days", "2 days", "1 day"] {
+    wait_for_day(tab, 8 + k)
+    wait(6s)
+    expect tab.texts(css(".wind b, .wind small, .storm"))
+      == ["Blizzard, 120 km/h", "from the north", "Storm: {left} left"]
+  }
+
+  wait_for_day(tab, 13)
+  expect tab.count(css(".storm")) == 0
+  wait_for_day(tab, 16)
+  expect tab.texts(css(".storm")) == ["Storm from the southeast in 2 days"]
+  tab.press("shift+n")
+  wait_for_day(tab, 6)
+  expect tab.texts(css(".kind, .storm")) == ["Storm winter", "Storm from the northeast in 2 days"]
+}
+
+fn day_and_kind(tab: BrowserTab) -> List<Text> {
+  wait(600ms)
+  tab.texts(css(".day, .kind"))
+}
+
+test "the button for the other kind of winter asks first, and its key doesn't" {
+  set_time_limit(20m)
+  tab = open_unseen("/?fathers=20&day=30")
+  tab.click("Begin a storm winter")
+  expect tab.has_text(css("dialog"), "Begin a storm winter?")
+  tab.press("shift+s")
+  tab.click("Cancel")
+  expect day_and_kind(tab) == ["Day 30 of 64", "Ordinary winter"]
+  tab.click("Begin a storm winter")
+  tab.click("Begin")
+  expect day_and_kind(tab) == ["Day 1 of 64", "Storm winter"]
+
+  // It's the second winter.
+  wait_for_day(tab, 6)
+  expect tab.texts(css(".storm")) == ["Storm from the northeast in 2 days"]
+  tab.press("shift+s")
+  expect day_and_kind(tab) == ["Day 1 of 64", "Ordinary winter"]
+}
+
+test "once the eggs have hatched, the button for the other kind of winter doesn't ask" {
+  set_time_limit(20m)
+  tab = open_unseen("/?fathers=20&day=64&storms=1")
+  wait(9s)
+  tab.click("Begin an ordinary winter")
+  expect day_and_kind(tab) == ["Day 1 of 64", "Ordinary winter"] and tab.count(css("dialog")) == 0
 }

@@ -34,6 +34,7 @@ pub type Request =
   | follow_a_walker
   | show_huddle
   | begin_again
+  | begin_other_kind
 
 // `unplayed` is the seconds that have passed since the last turn, and `time` is all that have.
 pub type World {
@@ -79,7 +80,7 @@ pub fn World.resize(edit self, aspect: F32) { @eye.resize(aspect) }
 
 pub fn World.grant(edit self, request: Request) {
   // Short of beginning another winter, nothing that the viewer asks for feeds or moves a bird.
-  claim request is :begin_again or same_moment(old @winter, @winter)
+  claim request is :begin_again | :begin_other_kind or same_moment(old @winter, @winter)
   claim if request is :level_ice { @winter.colony.ice().is_empty() }
 
   // The window and the heat camera are the viewer's, and outlast a winter.
@@ -98,12 +99,13 @@ pub fn World.grant(edit self, request: Request) {
     :follow(at) => if @cast.bird_at(at, @eye.camera, @lag()) is some(id) { @follow(id) }
     :follow_a_walker => @follow(@next_walker())
     :show_huddle => @show_huddle()
-    :begin_again => self = @next_winter()
+    :begin_again => self = @next_winter(@winter.kind)
+    :begin_other_kind => self = @next_winter(@winter.kind.other())
   }
 }
 
-fn World.next_winter(self) -> World {
-  var next = World(@seed + 1, count: @count, kind: @winter.kind)
+fn World.next_winter(self, kind: Kind) -> World {
+  var next = World(@seed + 1, count: @count, kind: kind)
   next.resize(@eye.camera.aspect)
   (next.shows_heat, next.heat_view) = (@shows_heat, @heat_view)
   next

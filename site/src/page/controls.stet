@@ -1,8 +1,10 @@
 // What the viewer has chosen, and the pointer's and the keyboard's requests of the world.
 import shading { Vec2, vec2 }
 import extra/gestures { Motion }
+import widgets/dialog
 import widgets/shortcuts { Command }
 import ../art/camera { focus_in_window }
+import ../life/storms { Kind }
 import ../world { Request }
 
 pub table Tool | label: Str | hint: Str {
@@ -155,10 +157,36 @@ pub const commands: List<Command<Order>> = [
   Command { id: :toggle_heat, label: "Heat camera", keys: "h" },
   Command { id: :toggle_pause, label: "Pause or play", keys: "p" },
   Command { id: :send(:begin_again), label: "Begin another winter", keys: "shift+n" },
+  Command {
+    id: :send(:begin_other_kind),
+    label: "Begin the other kind of winter",
+    keys: "shift+s",
+  },
   Command { id: :toggle_help, label: "Help", keys: "?" },
 ]
 
+pub table invitation_to(kind: Kind) -> Str {
+  :ordinary => "Begin an ordinary winter"
+  :stormy   => "Begin a storm winter"
+}
+
+// Once the eggs have hatched there's nothing to lose, and so no question.
+pub action offer_other_kind(other: Kind, is_spring: Bool) {
+  skip if running
+
+  if is_spring
+      or await dialog.confirm(
+        "{invitation_to(other)}?",
+        detail: "This winter will be lost.",
+        accept: "Begin",
+      ) {
+    ask(:begin_other_kind)
+  }
+}
+
 pub fn press_key(event: KeyEvent) {
+  // A key could otherwise change the winter that the question is about.
+  if offer_other_kind.running { return }
   if @listener.press(event, commands) is some(order) { obey(order) }
 }
 

@@ -9,7 +9,7 @@ test "whatever the viewer can ask for, he can ask for with a keyboard" (wanted: 
       :zoom(_, _) => by_key is :zoom(_, _)
       :follow(_) => by_key is :follow(_)
       :level_ice => true  // It has a button.
-      :follow_a_walker | :show_huddle | :begin_again => by_key == wanted
+      :follow_a_walker | :show_huddle | :begin_again | :begin_other_kind => by_key == wanted
     }
   })
 }

@@ -13,7 +13,10 @@ pub view Masthead(news: Report) {
   <header class="masthead">
     <div>
       <h1>"One Coat for Everyone"</h1>
-      <p class="day">"Day {news.day} of {days}"</p>
+      <p class="date">
+        <span class="day">"Day {news.day} of {days}"</span>
+        <span class="kind">{news.kind.label}</span>
+      </p>
     </div>
     <div class="wind glass">
       <span class="vane" style.rotate="{degrees}deg"><Icon name={icons.arrow_right}/></span>

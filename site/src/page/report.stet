@@ -1,6 +1,7 @@
 // The figures and words that the page shows about a winter.
 import ../life/calendar { day_of }
 import ../life/loner { Loner }
+import ../life/storms { Kind, Outlook }
 import ../life/weather { Wind }
 import ../life/winter { Winter }
 import ../rules/bird { Bird, Doing }
@@ -9,6 +10,8 @@ import ../rules/bird { Bird, Doing }
 pub data Report {
   day: Int,
   is_spring: Bool,
+  kind: Kind,
+  outlook: Outlook,
   wind: Wind,
   standing: Int,
   walking: Int,
@@ -35,6 +38,8 @@ pub fn Report.of(season: Winter, followed: Size? = none) -> Report {
   Report {
     day: day_of(season.turn),
     is_spring: season.is_over(),
+    kind: season.kind,
+    outlook: season.outlook(),
     wind: season.weather.wind,
     standing: birds.count(father => father.doing.is_standing()),
     walking: birds.count(father => father.doing == :walking_around),
@@ -56,6 +61,14 @@ pub fn kilograms(milligrams: Int) -> Text { "{(F64(milligrams) / 1e6).to_fixed(1
 
 pub fn Report.loners_fate(self) -> Text {
   if @loner.body.fat > 0 { kilograms(@loner.body.fat) } else { "gone on day {@loner.last_day}" }
+}
+
+pub fn Report.storm_notice(self) -> Text? {
+  match @outlook {
+    :clear => none
+    :coming(origin, away) => "Storm from the {origin.name} in {away.with_noun("day", "days")}"
+    :blowing(_, left) => "Storm: {left.with_noun("day", "days")} left"
+  }
 }
 
 pub fn Report.wind_origin(self) -> Text { "from the {@wind.origin().name}" }

@@ -2,8 +2,10 @@
 import icons { Icon }
 import widgets/dialog
 import widgets/shortcuts
+import ../life/storms { Kind }
 import ../life/winter { most_ice }
 import ./controls { Drag, Pace, Tool }
+import ./report { Report }
 
 table tool_icon(tool: Tool) -> icons.Drawing {
   :wind => icons.wind
@@ -17,9 +19,21 @@ table pace_icon(pace: Pace) -> icons.Drawing {
   :fast   => icons.fast_forward
 }
 
-pub view Toolbar(ice_blocks: Int) {
+table kind_icon(kind: Kind) -> icons.Drawing {
+  :ordinary => icons.snowflake
+  :stormy   => icons.cloud_snow
+}
+
+pub view Toolbar(news: Report) {
+  other = news.kind.other()
+
   <footer class="dock">
-    if controls.tool == :ice and ice_blocks >= most_ice {
+    <div role="status">
+      if news.storm_notice() is some(notice) {
+        <p class="storm"><Icon name={icons.cloud_snow}/>{notice}</p>
+      }
+    </div>
+    if controls.tool == :ice and news.ice_blocks >= most_ice {
       <p class="hint">"That's all the ice there is. Level it to raise more."</p>
     } else if controls.shows_hint {
       <p class="hint">{controls.tool.hint}</p>
@@ -35,7 +49,7 @@ pub view Toolbar(ice_blocks: Int) {
       <IconButton
         label="Level the ice"
         icon={icons.eraser}
-        disabled={ice_blocks == 0}
+        disabled={news.ice_blocks == 0}
         on.click={controls.ask(:level_ice)}
       />
       <div class="segmented" role="group" aria-label="Pace">
@@ -58,6 +72,11 @@ pub view Toolbar(ice_blocks: Int) {
         label="Show the huddle"
         icon={icons.locate_fixed}
         on.click={controls.ask(:show_huddle)}
+      />
+      <IconButton
+        label={controls.invitation_to(other)}
+        icon={kind_icon(other)}
+        on.click={controls.offer_other_kind(other, news.is_spring)}
       />
       <IconButton label="Help" icon={icons.info} on.click={controls.obey(:toggle_help)}/>
     </div>
@@ -87,6 +106,12 @@ pub view Help() {
       "Each father keeps an egg on his feet for 64 days, and eats nothing. The cold ones peel off the "
       "windward side and walk round to the back, where they become someone else's shelter. The glow "
       "is their warmth, and those who get too much of it push their way out."
+    </p>
+    <p>
+      "In an ordinary winter a full colony gets by without you. In a storm winter each father "
+      "arrives 3 kg lighter, and five storms blow for five days each, so some will starve. You get two "
+      "days' warning of each, to raise a ridge against it. A storm ends your wind as it begins, and "
+      "then you can turn it, but not weaken it."
     </p>
     <shortcuts.Sheet commands={controls.commands}/>
     <button class="primary" on.click={controls.obey(:toggle_help)}>"Close"</button>
