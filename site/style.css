@@ -3,7 +3,7 @@
 
 :root { --radius: 10px; --font-heading: "Iowan Old Style", Palatino, Georgia, serif; }
 html, body { height: 100%; overflow: hidden; background: #0c1630; }
-main { color: #f4f6ff; }
+main { color: #f4f6ff; --yours: #f2c260; --left-alone: #8fd0ff; }
 
 canvas { position: fixed; inset: 0; width: 100%; height: 100%; touch-action: none; cursor: crosshair; }
 canvas[data-tool="look"] { cursor: grab; }
@@ -43,11 +43,19 @@ canvas[data-tool="look"] { cursor: grab; }
 .tally dt, .father dt { color: #b9c3e4; font-weight: 400; }
 .tally dd, .father dd, .father h2, .father p, .spring h2 { margin: 0; }
 .father h2, .spring h2 { font-size: 1.1rem; font-weight: 500; }
+.tally dl { display: block; margin: 0; }
 .father dl { display: block; margin: 0 0 0.5rem; }
 .father button { width: 100%; background: rgb(255 255 255 / 0.12); pointer-events: auto; }
 .spring p { margin: 0.2rem 0 0.6rem; }
 .spring button { width: 100%; pointer-events: auto; }
 .doing { color: #f2c260; }
+
+.comparison { width: 100%; margin: 0.35rem 0 0; border-top: 1px solid rgb(255 255 255 / 0.18); font-size: inherit; font-variant-numeric: tabular-nums; }
+.comparison :is(th, td) { padding: 0 0 0 0.7rem; border: 0; font: inherit; color: inherit; text-align: right; white-space: nowrap; }
+.comparison thead th { padding-top: 0.3rem; }
+.comparison tbody th { padding: 0; color: #b9c3e4; text-align: left; }
+.comparison tr > :nth-child(2) { color: var(--yours); }
+.comparison tr > :nth-child(3) { color: var(--left-alone); }
 
 .thermometer { position: relative; height: 5px; margin: 0.55rem 0; border-radius: 3px; background: linear-gradient(to right, #2a56e8, #62c8f0 35%, #f4e9c4 50%, #f7a325 75%, #ee3d1c); }
 .thermometer span { position: absolute; top: -3px; width: 11px; height: 11px; translate: -50%; border: 2px solid #0e142c; border-radius: 50%; background: white; }
@@ -85,7 +93,7 @@ canvas[data-tool="look"] { cursor: grab; }
   pointer-events: none;
 }
 
-@media (max-width: 1050px) {
+@media (max-width: 1100px) {
   .tally, .father, .spring { top: 4.5rem; bottom: auto; }
 }
 

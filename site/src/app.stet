@@ -81,7 +81,7 @@ task play {
       last_frame = now
       painter.paint(canvas, world.winter, world.scene())
       if now - reported_at >= milliseconds_between_reports {
-        (@latest, reported_at) = (Report.of(world.winter, followed: world.followed), now)
+        (@latest, reported_at) = (world.report(), now)
       }
     }
   }

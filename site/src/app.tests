@@ -269,7 +269,9 @@ test "what's at the floe's edge isn't smeared out to sea, on any side" {
 // The day, and the birds' average fat.
 fn progress(tab: BrowserTab) -> (Text, Text) {
   wait(600ms)
-  (tab.texts(css(".day"))[0], tab.texts(css(".tally dd"))[3])
+  compared = tab.texts(css(".tally tbody td"))
+  fat = if compared.is_empty() { tab.texts(css(".tally dd"))[3] } else { compared[2] }
+  (tab.texts(css(".day"))[0], fat)
 }
 
 test "no button, key or drag gives fat back or turns back the days, but those that begin a winter" {
@@ -661,4 +663,30 @@ test "once the eggs have hatched, the button for the other kind of winter doesn'
   wait(9s)
   tab.click("Begin an ordinary winter")
   expect day_and_kind(tab) == ["Day 1 of 64", "Ordinary winter"] and tab.count(css("dialog")) == 0
+}
+
+// ## Left alone
+
+test "the tally shows the winter left alone from the first touch, and not for looking or hurrying" {
+  set_time_limit(20m)
+  tab = open_unseen("/?storms=1&fathers=1&day=8")
+  for label in ["Hurry", "Pause", "Play", "Heat camera", "Look", "Show the huddle"] {
+    tab.click(label)
+  }
+
+  drag(tab, (100.0, 400.0), (200.0, 450.0))
+  for key in ["z", "f", "escape", "p"] { tab.press(key) }
+  wait(600ms)
+  fat = tab.texts(css(".tally dd"))[3]
+  expect tab.count(css(".comparison")) == 0
+  tab.press("r")
+  wait(600ms)
+  expect tab.texts(css(".tally th")) == ["Yours", "Left alone", "Out of fat", "Average fat"]
+  expect tab.texts(css(".tally tbody td")) == ["0", "0", fat, fat]
+
+  // The ridge keeps him going for longer.
+  tab.click("Hurry")
+  while tab.texts(css(".tally tbody td"))[1] == "0" { wait(1s) }
+  [spent, _, mine, alone] = tab.texts(css(".tally tbody td"))[..] else panic("there are two rows")
+  expect spent == "0" and mine != "0.0 kg" and alone == "0.0 kg"
 }

@@ -8,6 +8,7 @@ import ./life/calendar { Day, season_at, turn_seconds }
 import ./life/storms { Kind }
 import ./life/weather { Wind }
 import ./life/winter { Winter }
+import ./page/report { Report }
 import ./rules/colony { birds_untouched, no_fat_gained }
 import ./viewpoint { Viewpoint }
 
@@ -36,9 +37,12 @@ pub type Request =
   | begin_again
   | begin_other_kind
 
-// `unplayed` is the seconds that have passed since the last turn, and `time` is all that have.
+// `left_alone` is the winter as it would be if the viewer had never touched it. There's none until
+// he does, since it's the same. `unplayed` is the seconds that have passed since the last turn, and
+// `time` is all that have.
 pub type World {
   pub readonly winter: Winter,
+  pub readonly left_alone: Winter? = none,
   seed: Int,
   count: Fathers,
   cast: Cast,
@@ -88,8 +92,14 @@ pub fn World.grant(edit self, request: Request) {
   claim @shows_heat == old @shows_heat and identical(@heat_view, old @heat_view)
 
   match request {
-    :blow(from, to) => @winter.weather.hold(@wind_of(to - from))
-    :adjust_wind(turn, stronger) => @winter.weather.adjust(turn, stronger)
+    :blow(from, to) => {
+      @touch()
+      @winter.weather.hold(@wind_of(to - from))
+    }
+    :adjust_wind(turn, stronger) => {
+      @touch()
+      @winter.weather.adjust(turn, stronger)
+    }
     :raise_ridge(from, to) => @raise_ridge(@eye.camera.path_under(from, to))
     :raise_windbreak => @raise_ridge(@windbreak())
     :level_ice => @level_ice()
@@ -109,6 +119,11 @@ fn World.next_winter(self, kind: Kind) -> World {
   next.resize(@eye.camera.aspect)
   (next.shows_heat, next.heat_view) = (@shows_heat, @heat_view)
   next
+}
+
+// Call this before the viewer changes the winter. After the hatching, he's too late to matter.
+fn World.touch(edit self) {
+  if @left_alone is none and not @winter.is_over() { @left_alone = @winter }
 }
 
 // The wind that looks, on the slanted ground, as if it blows along a drag.
@@ -131,12 +146,17 @@ fn World.windbreak(self) -> List<Vec2> {
   [middle - reach.perpendicular() * 0.8, middle + reach.perpendicular() * 0.8]
 }
 
+// A ridge that raises no block isn't a touch, so it mustn't even make the birds survey afresh.
 fn World.raise_ridge(edit self, path: [Vec2]) {
+  if @left_alone is none and not @winter.has_room_along(path) { return }
+  @touch()
   @winter.raise_ridge(path)
   @cast.follow_ice(@winter)
 }
 
 fn World.level_ice(edit self) {
+  if @winter.colony.ice().is_empty() { return }
+  @touch()
   @winter.level_ice()
   @cast.follow_ice(@winter)
 }
@@ -179,6 +199,7 @@ pub fn World.pass(edit self, seconds: F32, pace: F32) {
 fn World.play_turn(edit self) {
   was_over = @winter.is_over()
   @winter.play_turn()
+  if not was_over and edit @left_alone is some(twin) { twin.play_turn() }
   @cast.follow_birds(@winter)
   if @winter.is_over() and not was_over and @followed is none { @show_chicks() }
 }
@@ -196,6 +217,10 @@ fn World.show_chicks(edit self) {
 fn World.lag(self) -> F32 { 1 - @unplayed / turn_seconds }
 
 fn World.pinned(self) -> Vec2? { @followed.map(id => @cast.figures[id].pose_at(@lag()).at) }
+
+pub fn World.report(self) -> Report {
+  Report.of(@winter, left_alone: @left_alone, followed: @followed)
+}
 
 pub fn World.scene(self) -> Scene {
   (lens, time) = (@eye.camera, F32(@time))

@@ -283,3 +283,71 @@ test "during a warning a windbreak faces the coming storm, and at other times th
   expect ice.size > 30
   expect ice.all(spot => 6 < (meters.of(spot) - world.winter.shelter.middle).dot(upwind) < 7.5)
 }
+
+// ## Left alone
+
+// Plays a winter that no viewer is anywhere near, until it has caught up with another.
+fn catch_up(edit model: Winter, other: Winter) {
+  while model.turn < other.turn { model.play_turn() }
+}
+
+fn is_same_winter(a: Winter, b: Winter) -> Bool {
+  a.turn == b.turn
+    and a.colony.birds == b.colony.birds
+    and a.colony.floe.spots == b.colony.floe.spots
+    and a.loner == b.loner
+}
+
+test "whatever the viewer does, at any pace, the winter left alone is the one that nobody touched" (
+  moves: [(Whim, u8); 5],
+  kind: Kind,
+  first_day: Day,
+) {
+  set_time_limit(5m)
+  var world = World(1, count: 30, first_day: first_day, kind: kind)
+  var model = Winter(30, 1, first_day: first_day, kind: kind)
+  for (whim, pace) in moves {
+    world.grant(whim.request())
+    if whim == :again { model = Winter(30, world.seed, kind: kind) }
+    for _ in 0..10 { world.pass(0.06, F32(pace % 5)) }
+    catch_up(edit model, world.winter)
+    expect is_same_winter(world.left_alone else world.winter, model)
+  }
+}
+
+test "wind and ice are touching, from the moment that they're asked for" {
+  var world = World(1, count: 30)
+  world.grant(
+    each(
+      Request.blow(vec2(0, 0), vec2(0, 0)),
+      :adjust_wind(0.4, 0),
+      :raise_windbreak,
+      :raise_ridge(vec2(0.2, 0.4), vec2(0.2, 0.8)),
+    )
+  )
+  expect world.report().left_alone == world.report().toll
+  world.grant(:level_ice)
+  expect world.report().left_alone is not none
+  world.grant(each(Request.begin_again, :begin_other_kind))
+  expect world.report().left_alone is none
+}
+
+test "looking, following, a ridge in the sky and leveling no ice leave a winter just as it was" {
+  var world = World(1, count: 300), model = Winter(300, 1)
+  for request in [
+    Request.raise_ridge(vec2(0.1, 0.1), vec2(0.9, 0.1)),
+    :level_ice,
+    :pan(vec2(0.5, 0.5), vec2(0.6, 0.6)),
+    :zoom(2, vec2(0.5, 0.5)),
+    :follow(vec2(0.5, 0.6)),
+    :follow_a_walker,
+    :show_huddle,
+  ] {
+    world.run_for(1)
+    world.grant(request)
+  }
+
+  world.run_for(1)
+  catch_up(edit model, world.winter)
+  expect world.left_alone is none and is_same_winter(world.winter, model)
+}

@@ -89,6 +89,11 @@ fn Winter.survey(edit self) {
   @surveys += 1
 }
 
+// Whether there's room for any of a ridge's blocks.
+pub fn Winter.has_room_along(self, path: [Vec2]) -> Bool {
+  ridge.spots_along(path).any(spot => @colony.floe.has_room(spot, @colony.floe.spots.size))
+}
+
 pub fn Winter.raise_ridge(edit self, path: [Vec2]) {
   claim @colony.floe.spots.starts_with(old @colony.floe.spots)
 

@@ -26,16 +26,34 @@ pub view Masthead(news: Report) {
 }
 
 pub view Tally(news: Report) {
-  <dl class="tally glass">
-    <Row label="In the huddle" figure={news.standing.with_commas()}/>
-    <Row label="Walking around" figure={news.walking.with_commas()}/>
-    <Row label="Too hot" figure={news.overheated.with_commas()}/>
-    if news.spent > 0 {
-      <Row label="Out of fat" figure={news.spent.with_commas()}/>
+  <section class="tally glass" aria-label="The colony">
+    <dl>
+      <Row label="In the huddle" figure={news.standing.with_commas()}/>
+      <Row label="Walking around" figure={news.walking.with_commas()}/>
+      <Row label="Too hot" figure={news.overheated.with_commas()}/>
+      if news.left_alone is none {
+        if news.toll.spent > 0 {
+          <Row label="Out of fat" figure={news.toll.spent.with_commas()}/>
+        }
+        <Row label="Average fat" figure={kilograms(news.toll.mean_fat)}/>
+      }
+      <Row label="A lone bird's fat" figure={news.loners_fate()}/>
+    </dl>
+    if news.left_alone is some(alone) {
+      <Comparison>
+        <Pair
+          label="Out of fat"
+          yours={news.toll.spent.with_commas()}
+          alone={alone.spent.with_commas()}
+        />
+        <Pair
+          label="Average fat"
+          yours={kilograms(news.toll.mean_fat)}
+          alone={kilograms(alone.mean_fat)}
+        />
+      </Comparison>
     }
-    <Row label="Average fat" figure={kilograms(news.mean_fat)}/>
-    <Row label="A lone bird's fat" figure={news.loners_fate()}/>
-  </dl>
+  </section>
 }
 
 pub view Father(portrait: Portrait) {
@@ -64,4 +82,15 @@ pub view Spring(news: Report) {
 
 view Row(label: Str, figure: Str) {
   <div><dt>{label}</dt><dd>{figure}</dd></div>
+}
+
+view Comparison(children: view()) {
+  <table class="comparison">
+    <thead><tr><td></td><th scope="col">"Yours"</th><th scope="col">"Left alone"</th></tr></thead>
+    <tbody>children()</tbody>
+  </table>
+}
+
+view Pair(label: Str, yours: Str, alone: Str) {
+  <tr><th scope="row">{label}</th><td>{yours}</td><td>{alone}</td></tr>
 }

@@ -6,7 +6,7 @@ import ../life/weather { Wind }
 import ../life/winter { Winter }
 import ../rules/bird { Bird, Doing }
 
-// `mean_fat` is in milligrams, and is over the birds who have any left.
+// `left_alone` is none until the viewer has touched the winter.
 pub data Report {
   day: Int,
   is_spring: Bool,
@@ -16,11 +16,19 @@ pub data Report {
   standing: Int,
   walking: Int,
   overheated: Int,
-  spent: Int,
-  mean_fat: Int,
+  toll: Toll,
+  left_alone: Toll?,
   loner: Loner,
   ice_blocks: Int,
   portrait: Portrait?,
+}
+
+// What a winter has cost so far. `mean_fat` is in milligrams, and is over the birds who have any
+// left.
+pub data Toll { spent: Int, mean_fat: Int }
+
+fn Toll.of(season: Winter) -> Toll {
+  Toll { spent: season.colony.spent(), mean_fat: season.colony.mean_fat() }
 }
 
 // The bird who's being followed. People count him and his egg from 1.
@@ -32,9 +40,8 @@ fn Portrait.of(season: Winter, id: Size) -> Portrait {
   Portrait { number: id + 1, egg_number: egg + 1, father: season.colony.birds[id] }
 }
 
-pub fn Report.of(season: Winter, followed: Size? = none) -> Report {
+pub fn Report.of(season: Winter, left_alone: Winter? = none, followed: Size? = none) -> Report {
   birds = season.colony.birds
-  spent = birds.count(father => father.doing == :spent)
   Report {
     day: day_of(season.turn),
     is_spring: season.is_over(),
@@ -44,8 +51,8 @@ pub fn Report.of(season: Winter, followed: Size? = none) -> Report {
     standing: birds.count(father => father.doing.is_standing()),
     walking: birds.count(father => father.doing == :walking_around),
     overheated: birds.count(father => father.doing == :getting_out),
-    spent,
-    mean_fat: birds.sum(father => father.fat) / max(birds.size - spent, 1),
+    toll: Toll.of(season),
+    left_alone: left_alone.map(twin => Toll.of(twin)),
     loner: season.loner,
     ice_blocks: season.colony.ice().size,
     portrait: followed.map(id => Portrait.of(season, id)),
@@ -54,7 +61,7 @@ pub fn Report.of(season: Winter, followed: Size? = none) -> Report {
 
 pub fn Report.hatched(self) -> Text {
   living = @standing + @walking + @overheated
-  "{living.with_commas()} of {(living + @spent).with_noun("egg", "eggs")} hatched."
+  "{living.with_commas()} of {(living + @toll.spent).with_noun("egg", "eggs")} hatched."
 }
 
 pub fn kilograms(milligrams: Int) -> Text { "{(F64(milligrams) / 1e6).to_fixed(1)} kg" }

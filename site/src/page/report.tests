@@ -17,8 +17,8 @@ test "every bird is counted once, and the huddle does better than the loner" {
   for _ in 0..500 { season.play_turn() }
   report = Report.of(season)
   expect report.day == 4 and report.walking > 0
-  expect report.standing + report.walking + report.overheated + report.spent == 300
-  expect season.loner.body.fat + 500_000 < report.mean_fat < 17_000_000
+  expect report.standing + report.walking + report.overheated + report.toll.spent == 300
+  expect season.loner.body.fat + 500_000 < report.toll.mean_fat < 17_000_000
 }
 
 test "a loner in a blizzard burns 3,488 mg a turn, and his last day is kept" {
@@ -51,8 +51,8 @@ fn mixed_winter() -> Winter {
 
 test "each figure counts the right birds, and only those with fat hatch their eggs" {
   report = Report.of(mixed_winter())
-  expect (report.walking, report.overheated, report.spent, report.standing) == (1, 2, 3, 4)
-  expect report.mean_fat == 2_000_000 and report.hatched() == "7 of 10 eggs hatched."
+  expect (report.walking, report.overheated, report.toll.spent, report.standing) == (1, 2, 3, 4)
+  expect report.toll.mean_fat == 2_000_000 and report.hatched() == "7 of 10 eggs hatched."
 }
 
 test "a portrait is of the bird who's followed, with his own egg" {

@@ -48,6 +48,15 @@ pub fn Colony.new(arrivals: [(Spot, Bird)], most: Size) -> Colony {
   Colony { floe: ground, birds, eggs, census }
 }
 
+pub fn Colony.spent(self) -> Int {
+  claim result == @birds.size - survivors(@birds)
+
+  @birds.size - @census.living
+}
+
+// This is in milligrams, and is over the birds who have any left.
+pub fn Colony.mean_fat(self) -> Int { @birds.sum(father => father.fat) / max(@census.living, 1) }
+
 pub fn Colony.is_ice(self, body: Int) -> Bool { body >= @birds.size }
 
 pub fn Colony.ice(self) -> [Spot] { @floe.spots[@birds.size..] }
