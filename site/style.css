@@ -39,15 +39,18 @@ canvas[data-tool="look"] { cursor: grab; }
 .vane { display: grid; place-items: center; width: 2rem; height: 2rem; border: 1px solid rgb(255 255 255 / 0.3); border-radius: 50%; color: #f2c260; }
 
 .tally, .father, .spring { position: fixed; left: 0.75rem; bottom: 0.75rem; display: block; min-width: 13rem; margin: 0; padding: 0.6rem 0.85rem; font-size: 0.82rem; pointer-events: none; }
-.tally div, .father dl div { display: flex; justify-content: space-between; gap: 1rem; }
-.tally dt, .father dt { color: #b9c3e4; font-weight: 400; }
-.tally dd, .father dd, .father h2, .father p, .spring h2 { margin: 0; }
+:is(.tally, .father, .spring) dl div { display: flex; justify-content: space-between; gap: 1rem; }
+:is(.tally, .father, .spring) dt { color: #b9c3e4; font-weight: 400; }
+:is(.tally, .father, .spring) :is(dd, h2, p) { margin: 0; }
 .father h2, .spring h2 { font-size: 1.1rem; font-weight: 500; }
-.tally dl { display: block; margin: 0; }
+.tally dl, .spring dl { display: block; margin: 0; }
 .father dl { display: block; margin: 0 0 0.5rem; }
-.father button { width: 100%; background: rgb(255 255 255 / 0.12); pointer-events: auto; }
-.spring p { margin: 0.2rem 0 0.6rem; }
-.spring button { width: 100%; pointer-events: auto; }
+.father button { width: 100%; pointer-events: auto; }
+.father button, .spring button:not(.primary) { background: rgb(255 255 255 / 0.12); }
+.spring { width: min(22.875rem, 100vw - 1.5rem); }
+.verdict { font-size: 1rem; font-weight: 600; color: var(--yours); }
+.spring footer { display: flex; flex-wrap: wrap; gap: 0.4rem; margin-top: 0.5rem; }
+.spring button { flex: 1; padding-inline: 0.5rem; white-space: nowrap; pointer-events: auto; }
 .doing { color: #f2c260; }
 
 .comparison { width: 100%; margin: 0.35rem 0 0; border-top: 1px solid rgb(255 255 255 / 0.18); font-size: inherit; font-variant-numeric: tabular-nums; }

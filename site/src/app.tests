@@ -387,7 +387,8 @@ test "a father's egg shows on his feet, and is a chick when the sun is back" {
   tab.press("f")
   for _ in 0..3 { tab.press("z") }
   skip(tab, 9s)
-  expect tab.texts(css(".spring h2, .spring p")) == ["The sun is back", "1 of 1 egg hatched."]
+  expect tab.texts(css(".spring h2, .spring p"))
+    == ["The sun is back", "You left this winter alone", "1 of 1 egg hatched."]
   expect toes(tab, 175.0).any(is_eggshell)
 
   // The chick's black cap shows against his father's belly, between the black flippers.
@@ -689,4 +690,30 @@ test "the tally shows the winter left alone from the first touch, and not for lo
   while tab.texts(css(".tally tbody td"))[1] == "0" { wait(1s) }
   [spent, _, mine, alone] = tab.texts(css(".tally tbody td"))[..] else panic("there are two rows")
   expect spent == "0" and mine != "0.0 kg" and alone == "0.0 kg"
+}
+
+fn wait_for_spring(tab: BrowserTab) {
+  while tab.count(css(".spring")) == 0 { wait(1s) }
+}
+
+test "the ending compares both winters, and the winter can be tried again" {
+  set_time_limit(20m)
+  tab = open_unseen("/?storms=1&fathers=20&day=52")
+  tab.press("r")
+  wait_for_spring(tab)
+  expect tab.texts(css(".spring p")) == ["You saved none and lost none", "20 of 20 eggs hatched."]
+  expect tab.texts(css(".spring th")) == ["Yours", "Left alone", "Eggs hatched", "Average fat"]
+  [eggs, eggs_alone, fat, fat_alone] =
+    tab.texts(css(".spring tbody td"))[..] else panic("there are two rows")
+  expect (eggs, eggs_alone) == ("20", "20") and fat > fat_alone
+
+  tab.click("Try this winter again")
+  expect day_and_kind(tab) == ["Day 52 of 64", "Storm winter"] and tab.is_disabled("Level the ice")
+  wait_for_spring(tab)
+  for key in ["r", "up"] { tab.press(key) }
+  wait(1s)
+  expect tab.texts(css(".verdict, .spring dd")) == ["You left this winter alone", fat_alone]
+  expect tab.count(css(".comparison")) == 0
+  tab.click("Begin another winter")
+  expect day_and_kind(tab) == ["Day 1 of 64", "Storm winter"]
 }

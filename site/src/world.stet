@@ -36,6 +36,7 @@ pub type Request =
   | show_huddle
   | begin_again
   | begin_other_kind
+  | try_again
 
 // `left_alone` is the winter as it would be if the viewer had never touched it. There's none until
 // he does, since it's the same. `unplayed` is the seconds that have passed since the last turn, and
@@ -45,6 +46,7 @@ pub type World {
   pub readonly left_alone: Winter? = none,
   seed: Int,
   count: Fathers,
+  first_day: Day,
   cast: Cast,
   eye: Viewpoint,
   pub readonly followed: Size? = none,
@@ -76,6 +78,7 @@ pub fn World.new(
     winter: season,
     seed,
     count,
+    first_day,
   }
 }
 
@@ -84,7 +87,8 @@ pub fn World.resize(edit self, aspect: F32) { @eye.resize(aspect) }
 
 pub fn World.grant(edit self, request: Request) {
   // Short of beginning another winter, nothing that the viewer asks for feeds or moves a bird.
-  claim request is :begin_again | :begin_other_kind or same_moment(old @winter, @winter)
+  claim request is :begin_again | :begin_other_kind | :try_again
+    or same_moment(old @winter, @winter)
   claim if request is :level_ice { @winter.colony.ice().is_empty() }
 
   // The window and the heat camera are the viewer's, and outlast a winter.
@@ -109,13 +113,14 @@ pub fn World.grant(edit self, request: Request) {
     :follow(at) => if @cast.bird_at(at, @eye.camera, @lag()) is some(id) { @follow(id) }
     :follow_a_walker => @follow(@next_walker())
     :show_huddle => @show_huddle()
-    :begin_again => self = @next_winter(@winter.kind)
-    :begin_other_kind => self = @next_winter(@winter.kind.other())
+    :begin_again => self = @new_winter(@seed + 1, 1, @winter.kind)
+    :begin_other_kind => self = @new_winter(@seed + 1, 1, @winter.kind.other())
+    :try_again => self = @new_winter(@seed, @first_day, @winter.kind)
   }
 }
 
-fn World.next_winter(self, kind: Kind) -> World {
-  var next = World(@seed + 1, count: @count, kind: kind)
+fn World.new_winter(self, seed: Int, first_day: Day, kind: Kind) -> World {
+  var next = World(seed, count: @count, first_day: first_day, kind: kind)
   next.resize(@eye.camera.aspect)
   (next.shows_heat, next.heat_view) = (@shows_heat, @heat_view)
   next

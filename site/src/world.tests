@@ -1,4 +1,5 @@
 import ./life/meters
+import ./page/report { kilograms }
 import ./life/shelter { Shelter }
 
 fn World.run_for(edit self, seconds: Size) {
@@ -350,4 +351,76 @@ test "looking, following, a ridge in the sky and leveling no ice leave a winter 
   world.run_for(1)
   catch_up(edit model, world.winter)
   expect world.left_alone is none and is_same_winter(world.winter, model)
+}
+
+fn World.run_to_spring(edit self) {
+  while not @winter.is_over() { @pass(0.25, 1) }
+}
+
+test "left alone, each of three storm winters starves some, and a ridge at each warning saves most" {
+  set_time_limit(30m)
+  var starved_alone = 0, starved_with_help = 0
+  for seed in 1..=3 {
+    var untouched = World(seed, kind: :stormy), helped = copy untouched
+    untouched.run_to_spring()
+    alone = untouched.report()
+    expect 40 <= alone.toll.spent <= 400 and alone.verdict() == "You left this winter alone"
+
+    while not helped.winter.is_over() {
+      before = helped.winter.outlook()
+      helped.pass(0.25, 1)
+      if before == :clear and helped.winter.outlook() != :clear { helped.grant(:raise_windbreak) }
+    }
+
+    mine = helped.report()
+    expect mine.toll.spent < alone.toll.spent and mine.left_alone == alone.toll
+    expect mine.verdict() == "You saved {alone.toll.spent - mine.toll.spent} eggs"
+    starved_alone += alone.toll.spent
+    starved_with_help += mine.toll.spent
+  }
+
+  expect 2 * starved_with_help <= starved_alone
+}
+
+test "a ridge in an ordinary winter saves fat but no egg, and nothing changes the ending" {
+  set_time_limit(15m)
+  var world = World(1)
+  world.grant(:raise_windbreak)
+  for frame in 0..3000 {
+    world.pass(0.03, if frame < 1000 { 4 } else if frame < 1100 { 0 } else { 1 })
+    expect world.left_alone?.turn == world.winter.turn
+  }
+
+  world.run_to_spring()
+  ending = world.report()
+  alone = ending.left_alone else panic("it was touched")
+  expect (ending.toll.living, alone.living) == (2400, 2400)
+  expect ending.verdict() == "You saved none and lost none"
+  expect kilograms(alone.mean_fat) == "7.3 kg" and alone.mean_fat == 17_550_366_642 / 2400
+  expect ending.toll.mean_fat > alone.mean_fat + 100_000
+
+  for request in [Request.raise_windbreak, :adjust_wind(2, 1), :level_ice] {
+    world.grant(request)
+    world.run_for(2)
+    expect world.report().toll == ending.toll and world.report().left_alone == alone
+  }
+}
+
+test "a winter that's tried again begins as it first did, and ends as it would have left alone" {
+  set_time_limit(5m)
+  var world = World(each(1, 2), count: 600, first_day: 45, kind: :stormy)
+  first = copy world.winter
+  world.grant(:raise_windbreak)
+  world.run_for(30)
+  world.grant(:adjust_wind(2, 0))
+  world.run_to_spring()
+  ending = world.report()
+  expect ending.left_alone != ending.toll
+
+  world.grant(:try_again)
+  expect world.report().day == 45 and world.winter.kind == :stormy
+  expect world.cast.blocks.is_empty() and not world.winter.weather.is_held()
+  expect is_same_winter(world.winter, first)
+  world.run_to_spring()
+  expect world.report().left_alone is none and ending.left_alone == world.report().toll
 }

@@ -81,7 +81,8 @@ pub fn Winter.is_over(self) -> Bool { @turn >= last_turn }
 
 pub fn Winter.outlook(self) -> Outlook { outlook_on(day_of(@turn), @storms) }
 
-// This is different after each survey of the shelter, and in each winter.
+// This is different after each survey of the shelter, and in each winter but one that's tried
+// again.
 pub fn Winter.latest_survey(self) -> (Int, Int) { (@seed, @surveys) }
 
 fn Winter.survey(edit self) {

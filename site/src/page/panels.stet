@@ -75,8 +75,28 @@ pub view Father(portrait: Portrait) {
 pub view Spring(news: Report) {
   <section class="spring glass" role="status">
     <h2>"The sun is back"</h2>
+    <p class="verdict">{news.verdict()}</p>
     <p>{news.hatched()}</p>
-    <button class="primary" on.click={controls.ask(:begin_again)}>"Begin another winter"</button>
+    if news.left_alone is some(alone) {
+      <Comparison>
+        <Pair
+          label="Eggs hatched"
+          yours={news.toll.living.with_commas()}
+          alone={alone.living.with_commas()}
+        />
+        <Pair
+          label="Average fat"
+          yours={kilograms(news.toll.mean_fat)}
+          alone={kilograms(alone.mean_fat)}
+        />
+      </Comparison>
+    } else {
+      <dl><Row label="Average fat" figure={kilograms(news.toll.mean_fat)}/></dl>
+    }
+    <footer>
+      <button on.click={controls.ask(:try_again)}>"Try this winter again"</button>
+      <button class="primary" on.click={controls.ask(:begin_again)}>"Begin another winter"</button>
+    </footer>
   </section>
 }
 

@@ -25,10 +25,11 @@ pub data Report {
 
 // What a winter has cost so far. `mean_fat` is in milligrams, and is over the birds who have any
 // left.
-pub data Toll { spent: Int, mean_fat: Int }
+pub data Toll { living: Int, spent: Int, mean_fat: Int }
 
 fn Toll.of(season: Winter) -> Toll {
-  Toll { spent: season.colony.spent(), mean_fat: season.colony.mean_fat() }
+  living = season.colony.living()
+  Toll { living, spent: season.colony.birds.size - living, mean_fat: season.colony.mean_fat() }
 }
 
 // The bird who's being followed. People count him and his egg from 1.
@@ -60,8 +61,14 @@ pub fn Report.of(season: Winter, left_alone: Winter? = none, followed: Size? = n
 }
 
 pub fn Report.hatched(self) -> Text {
-  living = @standing + @walking + @overheated
-  "{living.with_commas()} of {(living + @toll.spent).with_noun("egg", "eggs")} hatched."
+  "{@toll.living.with_commas()} of {(@toll.living + @toll.spent).with_noun("egg", "eggs")} hatched."
+}
+
+pub fn Report.verdict(self) -> Text {
+  alone = @left_alone else return "You left this winter alone"
+  saved = @toll.living - alone.living
+  if saved == 0 { return "You saved none and lost none" }
+  "You {if saved > 0 { "saved" } else { "lost" }} {saved.abs().with_noun("egg", "eggs")}"
 }
 
 pub fn kilograms(milligrams: Int) -> Text { "{(F64(milligrams) / 1e6).to_fixed(1)} kg" }

@@ -61,3 +61,20 @@ test "a portrait is of the bird who's followed, with his own egg" {
   expect Report.of(season, followed: id).portrait
     == Portrait { number: id + 1, egg_number: id + 1, father: season.colony.birds[id] }
 }
+
+// The verdict on a winter in which seven birds lived, if this many would have when it was left
+// alone.
+fn verdict_beside(living: Int?) -> Text {
+  var report = Report.of(mixed_winter())
+  report.left_alone = living.map(count => Toll { ..report.toll, living: count })
+  report.verdict()
+}
+
+test verdict_beside {
+  none => "You left this winter alone"
+  7    => "You saved none and lost none"
+  6    => "You saved 1 egg"
+  0    => "You saved 7 eggs"
+  8    => "You lost 1 egg"
+  1207 => "You lost 1,200 eggs"
+}

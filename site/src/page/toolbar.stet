@@ -113,6 +113,10 @@ pub view Help() {
       "days' warning of each, to raise a ridge against it. A storm ends your wind as it begins, and "
       "then you can turn it, but not weaken it."
     </p>
+    <p>
+      "Once you've touched the wind or raised ice, your figures are shown beside those of the same "
+      "winter left alone, and the ending counts the eggs that you saved."
+    </p>
     <shortcuts.Sheet commands={controls.commands}/>
     <button class="primary" on.click={controls.obey(:toggle_help)}>"Close"</button>
   </dialog.Dialog>

@@ -48,10 +48,10 @@ pub fn Colony.new(arrivals: [(Spot, Bird)], most: Size) -> Colony {
   Colony { floe: ground, birds, eggs, census }
 }
 
-pub fn Colony.spent(self) -> Int {
-  claim result == @birds.size - survivors(@birds)
+pub fn Colony.living(self) -> Int {
+  claim result == survivors(@birds)
 
-  @birds.size - @census.living
+  @census.living
 }
 
 // This is in milligrams, and is over the birds who have any left.
