@@ -706,6 +706,8 @@ test "the ending compares both winters, and the winter can be tried again" {
   [eggs, eggs_alone, fat, fat_alone] =
     tab.texts(css(".spring tbody td"))[..] else panic("there are two rows")
   expect (eggs, eggs_alone) == ("20", "20") and fat > fat_alone
+  line_left_alone = tab.attribute(css("polyline.left-alone"), "points")
+  expect tab.attribute(css("polyline.yours"), "points") != line_left_alone
 
   tab.click("Try this winter again")
   expect day_and_kind(tab) == ["Day 52 of 64", "Storm winter"] and tab.is_disabled("Level the ice")
@@ -714,6 +716,55 @@ test "the ending compares both winters, and the winter can be tried again" {
   wait(1s)
   expect tab.texts(css(".verdict, .spring dd")) == ["You left this winter alone", fat_alone]
   expect tab.count(css(".comparison")) == 0
+  expect tab.texts(css(".chart figcaption span")) == ["Left alone", "Storms"]
+  expect tab.count(css(".chart polyline")) == 1
+  expect tab.attribute(css("polyline.left-alone"), "points") == line_left_alone
   tab.click("Begin another winter")
   expect day_and_kind(tab) == ["Day 1 of 64", "Storm winter"]
+}
+
+// Each of these is inside the window, and clear of the others.
+fn expect_to_fit(tab: BrowserTab, width: Int, height: Int, parts: [Text]) {
+  boxes = parts.map(part => tab.bounding_box(part))
+  for k, box in boxes {
+    expect box.x >= 0.0 and box.x + box.width <= F64(width)
+    expect box.y >= 0.0 and box.y + box.height <= F64(height)
+    expect not boxes[..k].any(other => other.overlaps(box))
+  }
+}
+
+test "a storm winter that's been touched fits a phone, and so does its ending with its chart" {
+  set_time_limit(20m)
+  tab = open_unseen("/?storms=1&fathers=20&day=36")
+  tab.press("r")
+  wait(600ms)
+  expect tab.texts(css(".storm")) == ["Storm from the northeast in 2 days"]
+  always_there: List<Text> = [css("h1"), css(".day"), css(".kind"), css(".wind"), css(".toolbar")]
+  for (width, height) in [(360, 640), (800, 360), (1110, 700), (390, 800)] {
+    tab.resize(width, height)
+    expect_to_fit(tab, width, height, always_there + [css(".storm"), css(".hint"), css(".tally")])
+    expect tab.bounding_box(css(".toolbar")).height < 60.0
+  }
+
+  wait_for_spring(tab)
+  expect tab.texts(css(".chart .days span")) == ["Day 36", "Average fat", "Day 64"]
+  expect tab.texts(css(".chart figcaption span")) == ["Your winter", "Left alone", "Storms"]
+
+  // The storms begin two and twelve days in, of twenty-nine.
+  expect tab.attribute(css(".chart svg"), "viewBox")?.starts_with("0 0 29 ") == true
+  expect tab.count(css(".chart rect")) == 2
+  expect tab.count(css(".chart rect[width='5']:is([x='2'], [x='12'])")) == 2
+
+  buttons: List<Text> = [css(".spring button.primary"), css(".spring button:not(.primary)")]
+  expect_to_fit(tab, 390, 800, always_there + buttons + [css(".chart"), css(".comparison")])
+  for (width, height) in [(390, 800), (360, 640), (800, 360), (1280, 720), (1330, 720)] {
+    tab.resize(width, height)
+    expect_to_fit(tab, width, height, always_there + buttons)
+    expect_to_fit(tab, width, height, always_there + [css(".spring")])
+
+    // The chick that the camera goes to is in the middle, and 55% to 60% of the way down.
+    ending = tab.bounding_box(css(".spring"))
+    expect ending.y + ending.height < F64(height) * 0.55
+      or ending.x + ending.width < F64(width) * 0.47
+  }
 }

@@ -46,7 +46,6 @@ pub type World {
   pub readonly left_alone: Winter? = none,
   seed: Int,
   count: Fathers,
-  first_day: Day,
   cast: Cast,
   eye: Viewpoint,
   pub readonly followed: Size? = none,
@@ -78,7 +77,6 @@ pub fn World.new(
     winter: season,
     seed,
     count,
-    first_day,
   }
 }
 
@@ -115,7 +113,7 @@ pub fn World.grant(edit self, request: Request) {
     :show_huddle => @show_huddle()
     :begin_again => self = @new_winter(@seed + 1, 1, @winter.kind)
     :begin_other_kind => self = @new_winter(@seed + 1, 1, @winter.kind.other())
-    :try_again => self = @new_winter(@seed, @first_day, @winter.kind)
+    :try_again => self = @new_winter(@seed, @winter.first_day, @winter.kind)
   }
 }
 

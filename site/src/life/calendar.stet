@@ -6,7 +6,7 @@ pub const turn_seconds = 1 / F32(turns_a_second)
 
 // A father keeps the egg for 64 days.
 pub const days = 64
-const turns_a_day = 8 * turns_a_second
+pub const turns_a_day = 8 * turns_a_second
 pub const last_turn = days * turns_a_day
 
 pub type Day = Int where 1 <= it <= days

@@ -7,7 +7,7 @@ import ../rules/colony {
 }
 import ../rules/floe { Spot, are_apart }
 import ./arrival
-import ./calendar { Day, day_of, last_turn, thaw_at, turn_before, turn_seconds }
+import ./calendar { Day, day_of, last_turn, thaw_at, turn_before, turn_seconds, turns_a_day }
 import ./company { Company }
 import ./loner { Loner }
 import ./meters
@@ -34,6 +34,7 @@ const starting_place = vec2(55, 100)
 // What's kept of a bird from turn to turn, beyond what the rules need.
 pub data Memory { nature: Nature, exposure: Exposure = 0, cover: F32 = 1, wave: Wave = Wave {} }
 
+// `daily_fat` has the birds' mean fat as the winter began, and at the end of each day since.
 pub type Winter {
   pub readonly colony: Colony,
   pub readonly memories: List<Memory>,
@@ -43,7 +44,9 @@ pub type Winter {
   pub readonly kind: Kind,
   pub readonly storms: List<Storm>,
   pub readonly loner: Loner,
+  pub readonly first_day: Day,
   pub readonly turn: Int = 0,
+  pub readonly daily_fat: List<Int>,
   waves_begun: Int = 0,
   seed: Int,
   surveys: Int = 0,
@@ -67,11 +70,13 @@ pub fn Winter.new(fathers: Size, seed: Int, first_day: Day = 1, kind: Kind = :or
     memories: List.filled_by(crowd.birds.size, id => Memory { nature: Nature.of(id) }),
     shelter: Shelter(crowd, sky.wind.downwind()),
     track: Track(crowd),
+    daily_fat: [crowd.mean_fat()],
     colony: crowd,
     weather: sky,
     kind,
     storms: due,
     loner: Loner(kind),
+    first_day,
     turn: turn_before(first_day),
     seed,
   }
@@ -171,6 +176,7 @@ pub fn Winter.play_turn(edit self) {
   @play_birds()
   @track.follow(@colony, @turn)
   @loner.endure(@weather.wind, day_of(@turn), thaw: thaw_at(@turn), is_held: @weather.is_held())
+  if @turn % turns_a_day == 0 { @daily_fat.push(@colony.mean_fat()) }
 }
 
 fn Winter.play_birds(edit self) {

@@ -527,3 +527,15 @@ test "whatever the viewer asks of it, a storm never weakens" (asks: [(i8, i8, u8
     }
   }
 }
+
+test "the mean fat is noted as the winter begins and as each day ends, until the hatching" {
+  var winter = Winter(10, 1, first_day: 61)
+  var expected: List<Int> = [winter.fat() / 10]
+  for day in 61..=64 {
+    winter.play_until(day, 160)
+    expected.push(winter.fat() / 10)
+  }
+
+  winter.play_in(Wind { angle: 0, strength: 1 }, 9)
+  expect winter.daily_fat == expected
+}

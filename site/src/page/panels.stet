@@ -3,6 +3,7 @@ import icons { Icon }
 import ../art/camera { tilt }
 import ../life/calendar { days }
 import ../rules/bird { feeling_at, most_warmth }
+import ./chart { Chart }
 import ./controls
 import ./report { Portrait, Report, describe, kilograms }
 
@@ -93,6 +94,7 @@ pub view Spring(news: Report) {
     } else {
       <dl><Row label="Average fat" figure={kilograms(news.toll.mean_fat)}/></dl>
     }
+    <Chart news={news}/>
     <footer>
       <button on.click={controls.ask(:try_again)}>"Try this winter again"</button>
       <button class="primary" on.click={controls.ask(:begin_again)}>"Begin another winter"</button>

@@ -1,16 +1,18 @@
 // The figures and words that the page shows about a winter.
 import ../life/calendar { day_of }
 import ../life/loner { Loner }
-import ../life/storms { Kind, Outlook }
+import ../life/storms { Kind, Outlook, Storm }
 import ../life/weather { Wind }
 import ../life/winter { Winter }
 import ../rules/bird { Bird, Doing }
 
 // `left_alone` is none until the viewer has touched the winter.
 pub data Report {
+  first_day: Int,
   day: Int,
   is_spring: Bool,
   kind: Kind,
+  storms: List<Storm>,
   outlook: Outlook,
   wind: Wind,
   standing: Int,
@@ -25,11 +27,16 @@ pub data Report {
 
 // What a winter has cost so far. `mean_fat` is in milligrams, and is over the birds who have any
 // left.
-pub data Toll { living: Int, spent: Int, mean_fat: Int }
+pub data Toll { living: Int, spent: Int, mean_fat: Int, daily_fat: List<Int> }
 
 fn Toll.of(season: Winter) -> Toll {
   living = season.colony.living()
-  Toll { living, spent: season.colony.birds.size - living, mean_fat: season.colony.mean_fat() }
+  Toll {
+    living,
+    spent: season.colony.birds.size - living,
+    mean_fat: season.colony.mean_fat(),
+    daily_fat: season.daily_fat,
+  }
 }
 
 // The bird who's being followed. People count him and his egg from 1.
@@ -44,9 +51,11 @@ fn Portrait.of(season: Winter, id: Size) -> Portrait {
 pub fn Report.of(season: Winter, left_alone: Winter? = none, followed: Size? = none) -> Report {
   birds = season.colony.birds
   Report {
+    first_day: season.first_day,
     day: day_of(season.turn),
     is_spring: season.is_over(),
     kind: season.kind,
+    storms: season.storms,
     outlook: season.outlook(),
     wind: season.weather.wind,
     standing: birds.count(father => father.doing.is_standing()),

@@ -20,7 +20,7 @@ table pace_icon(pace: Pace) -> icons.Drawing {
 }
 
 table kind_icon(kind: Kind) -> icons.Drawing {
-  :ordinary => icons.snowflake
+  :ordinary => icons.cloud_sun
   :stormy   => icons.cloud_snow
 }
 
