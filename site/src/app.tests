@@ -666,6 +666,59 @@ test "once the eggs have hatched, the button for the other kind of winter doesn'
   expect day_and_kind(tab) == ["Day 1 of 64", "Ordinary winter"] and tab.count(css("dialog")) == 0
 }
 
+// The first storm winter and the ordinary one, at the same moment.
+fn both_kinds(query: Str, later: Duration) -> (BrowserTab, BrowserTab) {
+  (stormy, ordinary) = (open_unseen("/?storms=1&{query}"), open_unseen("/?{query}"))
+  for tab in [stormy, ordinary] { tab.resize(480, 300) }
+  wait(later)
+  for tab in [stormy, ordinary] { tab.set_gpu_drawing(true) }
+  wait(600ms)
+  (stormy, ordinary)
+}
+
+test "late on day 27 a dark bank of snow shows in the west, and not in the east" {
+  set_time_limit(20m)
+  (stormy, ordinary) = both_kinds("day=27", 4s)
+  expect stormy.texts(css(".storm")) == ["Storm from the west in 1 day"]
+  for y in [100.0, 180.0, 260.0] {
+    expect mean(strip(stormy, 20.0, y), brightness) + 30
+      < mean(strip(ordinary, 20.0, y), brightness)
+    expect (
+      mean(strip(stormy, 440.0, y), brightness) - mean(strip(ordinary, 440.0, y), brightness)
+    ).abs() < 12
+  }
+}
+
+// How bright the air is over a stretch of open ground.
+fn veil(tab: BrowserTab, x: F64, y: F64) -> Int {
+  mean(strip(tab, x, y - 4.0) + strip(tab, x, y) + strip(tab, x, y + 4.0), brightness)
+}
+
+// A flake in a west wind is a level streak, so this counts pixels that outshine those above and
+// below.
+fn streaks(tab: BrowserTab) -> Int {
+  [60.0, 150.0, 240.0, 330.0, 420.0].sum(x => {
+    column = List.filled_by(30, k => brightness(tab.color_at(css("canvas"), x, 62.0 + F64(k))))
+    List.filled_by(28, k => column[k + 1] - max(column[k], column[k + 2])).count(lead => lead > 8)
+  })
+}
+
+test "on day 30 the snow is thicker, but the huddle shows, and so does a ridge's clear lee" {
+  set_time_limit(20m)
+  (stormy, ordinary) = both_kinds("day=30", 4s)
+  expect veil(stormy, 40.0, 190.0) > veil(ordinary, 40.0, 190.0) + 30
+  expect veil(stormy, 230.0, 100.0) > veil(ordinary, 230.0, 100.0) + 30
+  expect veil(stormy, 230.0, 215.0) + 80 < veil(stormy, 40.0, 190.0)
+  expect streaks(stormy) > 2 * streaks(ordinary)
+  ordinary.close()
+
+  before = veil(stormy, 230.0, 100.0)
+  stormy.click("Ice")
+  drag(stormy, (210.0, 85.0), (210.0, 115.0))
+  skip(stormy, 1s)
+  expect veil(stormy, 230.0, 100.0) + 25 < before
+}
+
 // ## Left alone
 
 test "the tally shows the winter left alone from the first touch, and not for looking or hurrying" {

@@ -4,6 +4,7 @@ import ./art/camera { tilt }
 import ./art/cast { Cast }
 import ./art/light { Light }
 import ./art/scene { Scene, arrange }
+import ./art/squall
 import ./life/calendar { Day, season_at, turn_seconds }
 import ./life/storms { Kind }
 import ./life/weather { Wind }
@@ -230,9 +231,14 @@ pub fn World.scene(self) -> Scene {
   light = Light(season_at(@winter.turn), time, @winter.weather.wind.strength, lens.aspect)
   Scene {
     camera: lens,
-    light: Light { ..light, heat_view: @heat_view },
+    light: Light {
+      ..light,
+      whiteout: squall.whiteout_at(@winter.turn, @winter.storms),
+      heat_view: @heat_view,
+    },
     things: arrange(@cast.things(@winter, @lag()), lens),
     steam: @cast.steam(@winter, @lag(), time),
+    bank: squall.bank_at(@winter.turn, @winter.storms),
     pinned: @pinned(),
   }
 }

@@ -7,7 +7,9 @@ import ./maps { Maps, Patch }
 
 // Everything that's behind the birds. `shade` is how much of the beam they keep from this point.
 pub fn backdrop_at(point: Vec2, shade: F32, camera: Camera, light: Light, maps: Maps) -> Rgb {
-  if point.y < horizon { return skyline_at(point, camera, light) }
+  if point.y < horizon {
+    return skyline_at(point, camera, light).mix(light.haze_at(point.x), light.whiteout * 0.7)
+  }
 
   place = camera.ground_at(point)
   patch = maps.at(place + direction(noise(place * 3.1) * 9) * 0.12)
@@ -15,7 +17,11 @@ pub fn backdrop_at(point: Vec2, shade: F32, camera: Camera, light: Light, maps: 
   nearby = snow.mix(water_at(place, point, light), offshore(place))
 
   // A storm veils the ground in drift, except in a lee.
-  veiled = nearby.mix(light.on_snow() * 1.2, light.storm * smoothstep(0.6, 0, patch.lee) * 0.14)
+  drift = light.storm * smoothstep(0.6, 0, patch.lee)
+  veiled = nearby.mix(
+    light.on_snow() * (1.2 + light.whiteout * 0.7),
+    drift * (0.14 + light.whiteout * 0.45),
+  )
   veiled.mix(
     light.haze_at(point.x),
     smoothstep(horizon + 0.11 + light.storm * 0.1, horizon - 0.01, point.y).powi(3),

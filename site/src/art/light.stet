@@ -5,8 +5,8 @@ import shading { Rgb, Vec2, exp, noise, random, rgb, saturate, sin, smoothstep, 
 import ./camera { horizon }
 
 // `beam` comes from the sun or the moon, which is at `source` in the picture, and `ambient` comes
-// from the whole sky. `time` is in seconds. The other numbers run from 0.0 to 1.0, and `heat_view`
-// fades the picture into a heat camera's.
+// from the whole sky. `time` is in seconds. The other numbers run from 0.0 to 1.0. `whiteout`
+// is a storm winter's thicker snow, and `heat_view` fades the picture into a heat camera's.
 pub data Light {
   time: F32,
   sunshine: F32,
@@ -17,6 +17,7 @@ pub data Light {
   ambient: Rgb,
   zenith: Rgb,
   haze: Rgb,
+  whiteout: F32 = 0,
   heat_view: F32 = 0,
 }
 

@@ -14,13 +14,16 @@ import ./pin
 import ./scene { Scene, Thing }
 import ./shadows
 import ./spindrift { Snow }
+import ./squall { Bank }
 
+// The storm's snow only moves and shows in a whiteout.
 pub type Painter {
   maps: Maps,
   mapped_survey: (Int, Int),
   painted_time: F32,
   flakes: gpu.Buffer<Snow>,
   wisps: gpu.Buffer<Snow>,
+  storm_snow: gpu.Buffer<Snow>,
 }
 
 pub fn Painter.new(winter: Winter, scene: Scene) -> Painter {
@@ -30,6 +33,7 @@ pub fn Painter.new(winter: Winter, scene: Scene) -> Painter {
     painted_time: scene.light.time,
     flakes: spindrift.scatter(3600, scene.camera),
     wisps: spindrift.scatter(900, scene.camera),
+    storm_snow: spindrift.scatter(9000, scene.camera),
   }
 }
 
@@ -41,8 +45,10 @@ pub fn Painter.paint(edit self, canvas: HTMLCanvasElement, winter: Winter, scene
   picture = frame.render_to_texture(frame.width, frame.height, transparent, (edit pass) => {
     pass.camera = scene.camera.frame()
     @draw_ground(edit pass, shade, scene.camera, scene.light)
+    if scene.bank is some(bank) { draw_bank(edit pass, bank, scene.camera, scene.light) }
     draw_things(edit pass, things, rows, scene.camera, scene.light)
     @draw_air(edit pass, scene.steam, scene.camera, scene.light)
+    if scene.light.whiteout > 0 { @draw_whiteout(edit pass, scene.camera, scene.light) }
     if scene.pinned is some(foot) { draw_pin(edit pass, foot, scene.camera) }
   })
 
@@ -60,6 +66,9 @@ fn Painter.catch_up(edit self, winter: Winter, scene: Scene) {
   seconds = max(scene.light.time - replace(edit @painted_time, scene.light.time), 0)
   spindrift.blow(edit @flakes, seconds, winter.weather.wind, @maps, scene.camera)
   spindrift.blow(edit @wisps, seconds, winter.weather.wind, @maps, scene.camera)
+  if scene.light.whiteout > 0 {
+    spindrift.blow(edit @storm_snow, seconds, winter.weather.wind, @maps, scene.camera)
+  }
 }
 
 // Shadows are soft, so half as many pixels each way will do. Where they cross, the darkest wins.
@@ -123,6 +132,25 @@ fn Painter.draw_air(self, edit pass: RenderPass, steam: [Puff], camera: Camera, 
     :alpha,
     flake => flake.flake_quad(camera),
     (pixel, flake) => flake.flake_color(pixel.uv, light),
+  )
+}
+
+fn Painter.draw_whiteout(self, edit pass: RenderPass, camera: Camera, light: Light) {
+  pass.draw_quads(
+    @storm_snow,
+    :alpha,
+    flake => flake.flake_quad(camera, size: 2),
+    (pixel, flake) => flake.flake_color(pixel.uv, light, thickness: light.whiteout),
+  )
+}
+
+// It's drawn behind the birds and the ice, so that it hides no ridge that's raised against it.
+fn draw_bank(edit pass: RenderPass, bank: Bank, camera: Camera, light: Light) {
+  pass.draw_quads(
+    gpu.Buffer.of([bank]),
+    :alpha,
+    _ => squall.whole_picture(camera),
+    (pixel, gathered) => gathered.color_at(pixel.uv, camera, light),
   )
 }
 

@@ -8,6 +8,7 @@ import ./ice { Block }
 import ./light { Light }
 import ./penguin { Penguin }
 import ./shadows { Caster }
+import ./squall { Bank }
 
 // Anything that stands on the floe. These are drawn together, so that each can hide the others.
 pub type Thing = father(Penguin) | egg(Egg) | chick(Chick) | block(Block)
@@ -18,6 +19,7 @@ pub data Scene {
   light: Light,
   things: List<Thing>,
   steam: List<Puff>,
+  bank: Bank?,
   pinned: Vec2?,
 }
 

@@ -48,9 +48,9 @@ fn Snow.fly(edit self, seconds: F32, wind: Wind, veer: F32, lee: F32) {
 }
 
 // A flake flies at about head height, and is smeared by its speed.
-pub fn Snow.flake_quad(self, camera: Camera) -> Quad {
+pub fn Snow.flake_quad(self, camera: Camera, size: F32 = 1) -> Quad {
   lift = vec2(0, random(@seed +% 2) * -1.6 * camera.scale_at(@at))
-  tail = @at - @velocity * (0.002 * min(camera.span, 40))
+  tail = @at - @velocity * (0.002 * min(camera.span, 40) * size)
   Quad.stroke(
     camera.project(tail) + lift,
     camera.project(@at) + lift,
@@ -58,9 +58,9 @@ pub fn Snow.flake_quad(self, camera: Camera) -> Quad {
   )
 }
 
-pub fn Snow.flake_color(self, uv: Vec2, light: Light) -> Rgba {
+pub fn Snow.flake_color(self, uv: Vec2, light: Light, thickness: F32 = 0.8) -> Rgba {
   shape = uv.x * smoothstep(0.5, 0.1, (uv.y - 0.5).abs())
-  (light.on_snow() * 1.7).with_alpha(shape * @strength * 0.8)
+  (light.on_snow() * (1.7 + light.whiteout * 1.3)).with_alpha(shape * @strength * thickness)
 }
 
 // A wisp is a long, thin veil that snakes along the ground.
@@ -78,5 +78,7 @@ pub fn Snow.wisp_color(self, uv: Vec2, light: Light) -> Rgba {
   across = uv.y * 2 - 1 + sin(uv.x * 7 + phase + @age * 5) * 0.3
   threads = noise(vec2(uv.x * 3 + phase, across * 6))
   shape = sin(uv.x * pi).powi(2) * smoothstep(0.7, 0, across.abs()) * threads
-  (light.on_snow() * 1.9).with_alpha(shape * @strength * (0.25 + light.storm * 0.45))
+  (light.on_snow() * (1.9 + light.whiteout * 0.9)).with_alpha(
+    shape * @strength * (0.25 + light.storm * 0.45)
+  )
 }

@@ -14,7 +14,7 @@ pub fn Kind.other(self) -> Kind {
 
 pub data Storm { first_day: Day, last_day: Day, origin: Point }
 
-const days_of_warning = 2
+pub const days_of_warning = 2
 
 const first_winters_storms: [Storm; _] = [
   Storm { first_day: 8, last_day: 12, origin: :north },
