@@ -60,9 +60,41 @@ pub type World {
   }
   // Birds only move, and time only passes, as turns are played.
   claim every method except [grant, pass, play_turn] { same_moment(old @winter, @winter) }
+  // The two winters are always at the same moment.
+  claim if @left_alone is some(twin) { twin.turn == @winter.turn }
+  // Only a request or the clock changes either of them.
+  claim every pub method except [grant, pass] {
+    identical(@winter, old @winter) and identical(@left_alone, old @left_alone)
+  }
 
 spec fn same_moment(before: Winter, after: Winter) -> Bool {
   birds_untouched(before.colony, after.colony) and after.turn == before.turn
+}
+
+// The winter that nobody has touched, which is the viewer's own until he does.
+spec fn World.untouched(self) -> Winter { @left_alone else @winter }
+
+// Before the hatching, the untouched winter is just as it was. After it, so is all that the ending
+// shows.
+spec fn keeps_the_comparison(before: World, after: World) -> Bool {
+  if before.winter.is_over() {
+    identical(after.left_alone, before.left_alone)
+      and same_moment(before.winter, after.winter)
+      and after.winter.daily_fat == before.winter.daily_fat
+  } else {
+    identical(after.untouched(), before.untouched())
+  }
+}
+
+// This is only for claims, which can't call a method that edits.
+fn a_turn_later(season: Winter) -> Winter {
+  var later = copy season
+  later.play_turn()
+  later
+}
+
+spec fn turns_later(season: Winter, turns: Int) -> Winter {
+  if turns <= 0 { season } else { a_turn_later(turns_later(season, turns - 1)) }
 }
 
 pub fn World.new(
@@ -86,8 +118,17 @@ pub fn World.resize(edit self, aspect: F32) { @eye.resize(aspect) }
 
 pub fn World.grant(edit self, request: Request) {
   // Short of beginning another winter, nothing that the viewer asks for feeds or moves a bird.
-  claim request is :begin_again | :begin_other_kind | :try_again
-    or same_moment(old @winter, @winter)
+  claim if request is :begin_again | :begin_other_kind | :try_again {
+    @left_alone is none
+  } else {
+    same_moment(old @winter, @winter) and keeps_the_comparison(old self, self)
+  }
+
+  // Looking isn't touching.
+  claim if request is :pan(_, _) | :zoom(_, _) | :follow(_) | :follow_a_walker | :show_huddle {
+    identical(@winter, old @winter) and identical(@left_alone, old @left_alone)
+  }
+
   claim if request is :level_ice { @winter.colony.ice().is_empty() }
 
   // The window and the heat camera are the viewer's, and outlast a winter.
@@ -187,6 +228,15 @@ fn World.show_huddle(edit self) {
 
 // The winter goes `pace` times as fast as the viewer's clock.
 pub fn World.pass(edit self, seconds: F32, pace: F32) {
+  // At any pace, the winter that's left alone has one plain turn for each of the viewer's.
+  claim if old @winter.is_over() {
+    keeps_the_comparison(old self, self)
+  } else if @left_alone is not none or not @winter.is_over() {
+    identical(@untouched(), turns_later(old @untouched(), @winter.turn - old @winter.turn))
+  }
+
+  claim (@left_alone is none) == (old @left_alone is none)
+
   played = min(seconds * pace, most_seconds_at_once)
   @time += played
   @unplayed += played
@@ -201,6 +251,12 @@ pub fn World.pass(edit self, seconds: F32, pace: F32) {
 }
 
 fn World.play_turn(edit self) {
+  claim if old @winter.is_over() {
+    keeps_the_comparison(old self, self)
+  } else {
+    identical(@untouched(), a_turn_later(old @untouched()))
+  }
+
   was_over = @winter.is_over()
   @winter.play_turn()
   if not was_over and edit @left_alone is some(twin) { twin.play_turn() }

@@ -52,11 +52,19 @@ pub fn Weather.adjust(edit self, turn: F32, stronger: F32) {
 
 // A storm ends the viewer's wind as it begins.
 pub fn Weather.set_storm(edit self, origin: Point?) {
+  claim @storm == origin
+  claim if origin is not none and old @storm is none { not @is_held() }
+
   if origin is not none and @storm is none { @held_for = 0 }
   @storm = origin
 }
 
 pub fn Weather.pass(edit self, seconds: F32, huddle: Vec2, thaw: F32 = 0) {
+  // Whatever the viewer has asked for, a storm never weakens.
+  claim if @storm is not none and 0 <= seconds <= 1 and 0 <= old @wind.strength <= 1 {
+    @wind.strength >= old @wind.strength
+  }
+
   @time += seconds
   @held_for = max(@held_for - seconds, 0)
   (goal, haste) = @goal(huddle, thaw)
@@ -67,6 +75,9 @@ pub fn Weather.pass(edit self, seconds: F32, huddle: Vec2, thaw: F32 = 0) {
 // The wind that this one is turning into, and how fast. The viewer can turn a storm, but his own
 // strength has to wait until it's over.
 fn Weather.goal(self, huddle: Vec2, thaw: F32) -> (Wind, F32) {
+  claim if @storm is not none { result.0.strength == 1 }
+  claim if @storm is none and @is_held() { identical(result.0, @wanted) }
+
   if @is_held() {
     return (if @storm is none { @wanted } else { Wind { ..@wanted, strength: 1 } }, 5)
   }

@@ -5,6 +5,7 @@ import ../life/storms { Kind, Outlook, Storm }
 import ../life/weather { Wind }
 import ../life/winter { Winter }
 import ../rules/bird { Bird, Doing }
+import ../rules/colony { survivors }
 
 // `left_alone` is none until the viewer has touched the winter.
 pub data Report {
@@ -30,6 +31,9 @@ pub data Report {
 pub data Toll { living: Int, spent: Int, mean_fat: Int, daily_fat: List<Int> }
 
 fn Toll.of(season: Winter) -> Toll {
+  claim result.living == survivors(season.colony.birds)
+  claim result.living + result.spent == season.colony.birds.size
+
   living = season.colony.living()
   Toll {
     living,
