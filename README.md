@@ -10,7 +10,7 @@ thaw. Then the egg of every father who still has any fat hatches.
 
 ## What you can do
 - **Swing the wind** by dragging, or with the arrow keys. A longer drag blows harder. Your wind lasts
-  a minute, and then the weather takes over again. It bites even in the thaw.
+  a minute, unless a storm begins, and then the weather takes over again. It bites even in the thaw.
 - **Raise ridges** with the Ice tool, or press R for one upwind of where you're looking. One upwind
   lets the huddle rest, and it flows round one that's in its way. There are 4,000 blocks, which the
   eraser gives back.
@@ -28,8 +28,9 @@ thaw. Then the egg of every father who still has any fat hatches.
 
 ## The rules
 ### Proved
-The claims are in site/src/rules for a bird and a step, in life/winter.stet for a turn, and in
-world.stet and app.stet for the viewer.
+The claims are in site/src/rules for a bird and a step, in life/winter.stet for a turn, in
+life/weather.stet for a storm, and in world.stet and app.stet for the viewer. They hold in winters of
+both kinds.
 
 - **A bird steps only into free space.** No two bodies, whether birds or ice, are ever closer than a
   body's width. A step is taken exactly when the bird has chosen to move and its end is free and on
@@ -54,11 +55,18 @@ world.stet and app.stet for the viewer.
   second is in proportion to the step's length, which is measured to between 3% under and 7% over,
   and rounded down to a millimeter. A bird is spent just when he has no fat, and then never moves.
 - **The viewer can't feed or move a bird.** No request changes a bird, his place or the day, except
-  the one to begin another winter.
+  those that begin a winter or try it again.
 - **Only a cold bird begins a wave.** Any other can only take one up from a neighbor who's stepping
   in it. A new one begins every 2.8 seconds, if a cold bird stands well into the windward side.
 - **Every egg stays with its own father.** There's one egg for each bird, it names him, and it's
   always where he stands.
+- **Nothing that you do reaches the winter left alone.** It's yours as it stood before your first
+  touch, and then has one plain turn for each of yours, at any pace. Looking and following change
+  neither winter.
+- **After the hatching, nothing that you do changes the ending's figures,** short of beginning a
+  winter: not the birds, their fat day by day, or the winter left alone.
+- **Once a storm has begun, its wind never drops,** whatever you ask for, and it ends your wind as it
+  begins. That each begins and ends on its day is only tested.
 
 ### Where the proofs stop
 They show that a turn uses the formulas for exposure, pushing and steering, which are in floats, and
@@ -83,16 +91,25 @@ checked at run time, as is that a bird who's followed has an egg.
 - That a huddle goes along each of the four shores, either way, however squarely a blizzard blows
   onto it. That's 300 birds, and the usual colony at the western shore, where at most 24 starve.
 - That your wind counts in full in the thaw, for the colony and the lone bird, and nothing else does.
+- That an ordinary winter is as it was before there were storms. That's the first one, whose fat at
+  the end is pinned to the milligram.
+- The storms' days, directions and warnings, the 3 kg, that a storm sets in within half a day, that
+  you can turn it, and that R faces the one that's coming.
+- That 40 to 400 starve in each of the first three storm winters left alone, and that a ridge at each
+  warning saves some in each, and at least half over the three.
+- That the tally, the ending and its chart show the right figures of each winter, that a winter
+  that's tried again is the same one, and that it all fits a phone.
 - That ice rises all along a drag, and that a straight ridge has no gap, however fast it's drawn. One
   that's drawn through birds does have gaps where they stood.
 - That the lee follows the ice and the wind in a pause and in spring too.
 - That a tap picks the bird who's painted there, that a pinch keeps hold of the ground and works no
   tool, and that every kind of request has a key or a button.
 - That each father and his egg are drawn where he stands, that the panels' figures are right, and
-  that no button or key but the one for it begins a new winter.
+  that no button or key but those for it begins a new winter.
 - The picture. Tests with a GPU look for the huddle, walkers, a wave, the track, blowing snow, ice, a
-  shadow, an egg, a chick, steam, a buried bird, open water on each side, the sun, the moon and the
-  aurora, and try a pinch. Nothing tests the icebergs, and it has only been run on a software GPU.
+  shadow, an egg, a chick, steam, a buried bird, open water on each side, the sun, the moon, the
+  aurora, a storm's bank and its thicker snow, and try a pinch. Nothing tests the icebergs, and it has
+  only been run on a software GPU.
 
 ## Other rules and limits
 - A bird who isn't cold still moves for a neighbor: he makes room when he's leaned on, and keeps in
@@ -102,12 +119,12 @@ checked at run time, as is that a bird who's followed has an egg.
 - Birds plan no route, so ice can split or trap them.
 - Ridges stay as they are until the eraser or a new winter takes them all, with no question and no
   undo. A reload keeps nothing.
-- A colony of 300 or more keeps a standing huddle until the thaw, though a small one loses some birds
-  even in its own weather. One of fewer than 300 may perish.
+- In an ordinary winter, a colony of 300 or more keeps a standing huddle until the thaw, though a
+  small one loses some birds even in its own weather. One of fewer than 300 may perish.
 - The thaw takes away every bird's exposure from day 56 to day 58, and the lone bird's too. But while
   your wind lasts, the part that comes from wind counts in full, on any day until the hatching.
-- A bird whose fat runs out stays where he is, with his egg, and the snow covers him. The weather by
-  itself seldom does that to a full colony. A long blizzard, ice or a corner can.
+- A bird whose fat runs out stays where he is, with his egg, and the snow covers him. Ordinary weather
+  seldom does that to a full colony. A storm winter, a long blizzard, ice or a corner can.
 - The floe is 200 meters square. A huddle that's blown to its edge goes along the shore, the way that
   the wind slants. Within six degrees of square, it keeps on the way that it was going. A corner may
   still trap it.
@@ -128,7 +145,8 @@ checked at run time, as is that a bird who's followed has an egg.
 - That's the same winter, with the same fathers and first day, had you never touched the wind or
   raised ice. Looking, following, pausing and hurrying aren't touching. Nor is a ridge that raises no
   block, such as one that's drawn in the sky.
-- Nothing that you do after the hatching changes the ending.
+- From your first touch the page plays both winters, which nearly doubles a turn's work. A slow
+  machine then hurries less fast, and gives the same figures.
 - Average fat is that of the birds who have any left, so saving thin birds can lower it.
 - "Try this winter again" begins it from the same first day, with none of your ice or wind. Any other
   new winter begins on day 1.
@@ -139,13 +157,14 @@ It's all in site/src.
 | | |
 |-|-|
 | rules/ | The floe, a bird and the colony, with their claims. Start here |
-| life/ | Wind, shelter, senses, steering and waves. winter.stet plays a turn, and promises.stet has the words that its claims use |
+| life/ | Wind, storms, shelter, senses, steering and waves. winter.stet plays a turn, and promises.stet has the words that its claims use |
 | art/ | The camera, the light and every shader. painter.stet draws a frame |
-| page/ | The pointer, the keys, the toolbar and the panels |
-| world.stet, app.stet | A winter with its viewer, and the page that runs it |
+| page/ | The pointer, the keys, the toolbar, the panels and the chart |
+| world.stet, app.stet | A winter with its viewer, the same one left alone, and the page that runs them |
 
 The birds move on the CPU, 20 turns a second, and the blowing snow on the GPU. There are no images.
 
 The page uses Stet's look, icons, dialog, tooltips, shortcuts and extra/gestures. It leaves
 extra/zoomable, which scales a finished picture, since zooming here moves the camera. It leaves toasts
-too, since its only notices have to stay until they're acted on.
+too, since its notices have to stay for as long as they're true, and extra/data_table, since its only
+table is two fixed rows of figures, with nothing to sort, search or select.
