@@ -147,6 +147,8 @@ checked at run time, as is that a bird who's followed has an egg.
   block, such as one that's drawn in the sky.
 - From your first touch the page plays both winters, which nearly doubles a turn's work. A slow
   machine then hurries less fast, and gives the same figures.
+- At the hatching, the camera goes to a father near the front who isn't behind a ridge, unless you're
+  following one. In a short window the ending scrolls, so as not to cover him.
 - Average fat is that of the birds who have any left, so saving thin birds can lower it.
 - "Try this winter again" begins it from the same first day, with none of your ice or wind. Any other
   new winter begins on day 1.

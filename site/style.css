@@ -126,11 +126,14 @@ canvas[data-tool="look"] { cursor: grab; }
 /* The camera goes to a chick who's just below the middle, so the ending scrolls before it would hide him. */
 @media (max-height: 699px) {
   .spring { max-height: calc(54dvh - var(--below-masthead)); padding-bottom: 0; overflow-y: auto; pointer-events: auto; }
+  .spring p:has(+ .comparison) { display: none; }
+  .chart svg { height: 2.75rem; }
   .spring footer { position: sticky; bottom: 0; margin: 0; padding-block: 0.5rem; background: inherit; }
 }
 
 @media (max-height: 699px) and (orientation: landscape) {
   .spring { max-width: calc(50vw - 2.5rem); max-height: calc(100dvh - var(--below-masthead) - 4rem); }
+  main:has(.spring) .hint { display: none; }
 }
 
 @media (max-height: 499px) {

@@ -264,13 +264,16 @@ fn World.play_turn(edit self) {
   if @winter.is_over() and not was_over and @followed is none { @show_chicks() }
 }
 
-// Chicks are too small to see from afar, so the camera goes to a father who's near the front.
+// Chicks are too small to see from afar, so the camera goes to a father who's near the front. If it
+// can, it takes one who isn't behind a ridge.
 fn World.show_chicks(edit self) {
   front = @winter.shelter.middle + vec2(0, @winter.shelter.radius * 1.6)
-  living =
-    List.filled_by(@cast.figures.size, id => id).filter(id => @winter.colony.birds[id].fat > 0)
-  nearest = living.min_by(id => (@cast.figures[id].pose.at - front).length().to_int_clamped())
-  @follow(nearest else return)
+  living = List
+    .filled_by(@cast.figures.size, id => id)
+    .filter(id => @winter.colony.birds[id].fat > 0)
+    .sorted_by(id => (@cast.figures[id].pose.at - front).length().to_int_clamped())
+  nearest = living.first() else return
+  @follow(living.first_where(id => not @cast.is_behind_ice(id)) else nearest)
 }
 
 // The share of the last turn that has still to be shown.

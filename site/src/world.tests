@@ -424,3 +424,19 @@ test "a winter that's tried again begins as it first did, and ends as it would h
   world.run_to_spring()
   expect world.report().left_alone is none and ending.left_alone == world.report().toll
 }
+
+test "at the hatching the camera goes to a chick who isn't hidden by a ridge in the south" {
+  var world = World(1, count: 600, first_day: 64)
+  front = world.winter.shelter.middle + vec2(0, world.winter.shelter.radius + each(F32(1), 2.5))
+  world.raise_ridge([front - vec2(12, 0), front + vec2(12, 0)])
+  world.run_to_spring()
+  world.run_for(10)
+  scene = world.scene()
+  foot = scene.pinned else panic("the camera follows a father")
+  chick = scene.camera.project(foot) - vec2(0, 0.15 * scene.camera.scale_at(foot))
+  for thing in scene.things {
+    quad = thing.quad(scene.camera)
+    within = (chick - quad.center) / vec2(quad.across.x, quad.down.y)
+    expect thing is not :block(_) or within.max_abs_component() > 1
+  }
+}

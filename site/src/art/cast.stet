@@ -58,6 +58,12 @@ pub fn Cast.steam(self, winter: Winter, lag: F32, time: F32) -> List<Puff> {
   puffs
 }
 
+// Whether a ridge could hide his feet, or his neighbors'.
+pub fn Cast.is_behind_ice(self, id: Size) -> Bool {
+  at = @figures[id].pose.at
+  @blocks.any(block => (block.at.x - at.x).abs() < 2 and 0 < block.at.y - at.y < 5)
+}
+
 // The bird who shows at a point of the window, or else the nearest within a finger's width.
 pub fn Cast.bird_at(self, uv: Vec2, lens: Camera, lag: F32) -> Size? {
   var nearest: Size? = none, least = finger_width, front: F32 = 0
