@@ -14,6 +14,8 @@ thaw. Then the egg of every father who still has any fat hatches.
 - **Raise ridges** with the Ice tool, or press R for one upwind of where you're looking. One upwind
   lets the huddle rest, and it flows round one that's in its way. There are 4,000 blocks, which the
   eraser gives back.
+- **Take back a slip of the eraser.** Once you've leveled the ice, its button becomes "Put the ice
+  back". That, or U, raises the ridges again where they stood.
 - **Tap a bird** to follow him, and see what he's doing, how he feels and how much fat he has. B
   picks the one in the middle. Once the eggs hatch, their count takes the place of his figures.
 - **Switch on the heat camera,** zoom with the wheel or a pinch, look around, pause or hurry. `?`
@@ -117,8 +119,8 @@ checked at run time, as is that a bird who's followed has an egg.
   he never seeks shelter.
 - Only a step's end has to be free, so on the way a bird may brush a neighbor by about a centimeter.
 - Birds plan no route, so ice can split or trap them.
-- Ridges stay as they are until the eraser or a new winter takes them all, with no question and no
-  undo. A reload keeps nothing.
+- Ridges stay as they are until the eraser or a new winter takes them all, with no question. Only the
+  eraser can be taken back. A reload keeps nothing.
 - In an ordinary winter, a colony of 300 or more keeps a standing huddle until the thaw, though a
   small one loses some birds even in its own weather. One of fewer than 300 may perish.
 - The thaw takes away every bird's exposure from day 56 to day 58, and the lone bird's too. But while
@@ -129,6 +131,16 @@ checked at run time, as is that a bird who's followed has an egg.
   the wind slants. Within six degrees of square, it keeps on the way that it was going. A corner may
   still trap it.
 - The glow between the birds is their warmth, drawn as if it were light.
+
+### Putting the ice back
+- Only the last leveling can be taken back. The offer stands however many days pass, at any pace, in a
+  pause and after the hatching.
+- It ends when you take it, when you raise a block of new ice, or when any winter begins, even the
+  same one again. Blowing and looking don't end it, and nor does a ridge that raises no block.
+- While there's no offer, U does nothing, and isn't a touch.
+- Ice never rises under a bird, living or buried, and never moves him. So a block whose place he has
+  taken since is left out for good, and the ridge has a gap there, as one that's drawn through birds
+  does. The offer ends even if no block could rise.
 
 ### A storm winter
 - Each father, and the lone bird, begins with 3 kg less than in the ordinary winter of that number.
