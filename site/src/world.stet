@@ -11,6 +11,7 @@ import ./life/weather { Wind }
 import ./life/winter { Winter }
 import ./page/report { Report }
 import ./rules/colony { birds_untouched, no_fat_gained }
+import ./rules/floe { Spot }
 import ./viewpoint { Viewpoint }
 
 pub const usual_fathers = 2400
@@ -30,6 +31,7 @@ pub type Request =
   | raise_ridge(from: Vec2, to: Vec2)
   | raise_windbreak
   | level_ice
+  | put_ice_back
   | pan(from: Vec2, to: Vec2)
   | zoom(scale: F32, at: Vec2)
   | follow(at: Vec2)
@@ -40,11 +42,13 @@ pub type Request =
   | try_again
 
 // `left_alone` is the winter as it would be if the viewer had never touched it. There's none until
-// he does, since it's the same. `unplayed` is the seconds that have passed since the last turn, and
-// `time` is all that have.
+// he does, since it's the same. `leveled` is the ice that he last leveled, for as long as he can
+// put it back. `unplayed` is the seconds that have passed since the last turn, and `time` is all
+// that have.
 pub type World {
   pub readonly winter: Winter,
   pub readonly left_alone: Winter? = none,
+  leveled: List<Spot> = [],
   seed: Int,
   count: Fathers,
   cast: Cast,
@@ -147,6 +151,7 @@ pub fn World.grant(edit self, request: Request) {
     :raise_ridge(from, to) => @raise_ridge(@eye.camera.path_under(from, to))
     :raise_windbreak => @raise_ridge(@windbreak())
     :level_ice => @level_ice()
+    :put_ice_back => @put_ice_back()
     :pan(from, to) => @eye.pan(from, to)
     :zoom(scale, at) =>
       @eye.zoom(scale, if @followed is none { at } else { camera.focus_in_window })
@@ -196,13 +201,23 @@ fn World.raise_ridge(edit self, path: [Vec2]) {
   if @left_alone is none and not @winter.has_room_along(path) { return }
   @touch()
   @winter.raise_ridge(path)
+  if not @winter.colony.ice().is_empty() { @leveled.clear() }
   @cast.follow_ice(@winter)
 }
 
 fn World.level_ice(edit self) {
   if @winter.colony.ice().is_empty() { return }
   @touch()
+  @leveled = @winter.colony.ice()
   @winter.level_ice()
+  @cast.follow_ice(@winter)
+}
+
+fn World.put_ice_back(edit self) {
+  if @leveled.is_empty() { return }
+  @touch()
+  @winter.put_ice_back(@leveled)
+  @leveled.clear()
   @cast.follow_ice(@winter)
 }
 

@@ -156,7 +156,7 @@ test "a new winter's first picture fits the window, and keeps the heat camera on
 }
 
 // These are the viewer's requests, with points that are anywhere in or near the window.
-type Whim = blow(i8, i8) | ridge(u8, u8, u8, u8) | level | zoom(u8) | tap(u8, u8) | again
+type Whim = blow(i8, i8) | ridge(u8, u8, u8, u8) | level | put_back | zoom(u8) | tap(u8, u8) | again
 
 fn point(x: u8, y: u8) -> Vec2 { vec2(F32(x), F32(y)) / 200 - 0.1 }
 
@@ -165,6 +165,7 @@ fn Whim.request(self) -> Request {
     :blow(x, y) => :blow(vec2(0, 0), vec2(F32(x), F32(y)) / 100)
     :ridge(a, b, c, d) => :raise_ridge(point(a, b), point(c, d))
     :level => :level_ice
+    :put_back => :put_ice_back
     :zoom(scale) => :zoom(F32(scale) / 50, point(scale, 100))
     :tap(x, y) => :follow(point(x, y))
     :again => :begin_again
@@ -338,6 +339,7 @@ test "looking, following, a ridge in the sky and leveling no ice leave a winter 
   for request in [
     Request.raise_ridge(vec2(0.1, 0.1), vec2(0.9, 0.1)),
     :level_ice,
+    :put_ice_back,
     :pan(vec2(0.5, 0.5), vec2(0.6, 0.6)),
     :zoom(2, vec2(0.5, 0.5)),
     :follow(vec2(0.5, 0.6)),
@@ -399,7 +401,7 @@ test "a ridge in an ordinary winter saves fat but no egg, and nothing changes th
   expect kilograms(alone.mean_fat) == "7.3 kg" and alone.mean_fat == 17_550_366_642 / 2400
   expect ending.toll.mean_fat > alone.mean_fat + 100_000
 
-  for request in [Request.raise_windbreak, :adjust_wind(2, 1), :level_ice] {
+  for request in [Request.raise_windbreak, :adjust_wind(2, 1), :level_ice, :put_ice_back] {
     world.grant(request)
     world.run_for(2)
     expect world.report().toll == ending.toll and world.report().left_alone == alone
@@ -439,4 +441,150 @@ test "at the hatching the camera goes to a chick who isn't hidden by a ridge in 
     within = (chick - quad.center) / vec2(quad.across.x, quad.down.y)
     expect thing is not :block(_) or within.max_abs_component() > 1
   }
+}
+
+// ## Putting the ice back
+
+fn World.ice(self) -> List<Spot> { @winter.colony.ice() }
+
+fn World.run_to_day(edit self, day: Int) {
+  while calendar.day_of(@winter.turn) < day { @pass(turn_seconds, 1) }
+}
+
+test "the ice that's put back is the same, with the same shelter, in a pause or after the hatching" {
+  set_time_limit(5m)
+  is_spring = each(false, true)
+  var world = World(1, first_day: if is_spring { 64 } else { 1 })
+  if is_spring { world.run_to_spring() }
+  world.grant(:show_huddle)
+  world.grant(:raise_windbreak)
+  world.pass(10, 0)
+  raised = copy world
+  expect raised.ice().size > 100
+  for _ in 0..2 {
+    world.grant(:level_ice)
+    expect world.ice().is_empty()
+
+    // A second tap on the eraser can come before its button has changed.
+    world.grant(:level_ice)
+    world.grant(:put_ice_back)
+    world.pass(10, 0)
+    expect world.ice() == raised.ice() and world.cast.blocks == raised.cast.blocks
+    is_as_sheltered = world.winter.shelter.lee == raised.winter.shelter.lee
+    expect is_as_sheltered and world.leveled.is_empty()
+    expect (world.left_alone is none) == is_spring
+  }
+}
+
+test "with no offer, putting the ice back doesn't even make the birds survey afresh" {
+  var world = World(1, count: 50)
+  if each(true, false) {
+    for request in [Request.raise_windbreak, :level_ice, :put_ice_back] { world.grant(request) }
+  }
+
+  before = copy world
+  world.grant(:put_ice_back)
+  expect world.ice() == before.ice()
+  expect world.winter.latest_survey() == before.winter.latest_survey()
+  expect world.report() == before.report()
+}
+
+test "a ridge that's put back in a storm saves fat, and the winter left alone is the same" {
+  set_time_limit(10m)
+  var world = World(1, first_day: 26, kind: :stormy)
+  world.grant(:raise_windbreak)
+  raised = world.ice()
+  expect raised.size > 100
+  expect raised.all(spot => meters.of(spot).x < world.winter.shelter.middle.x - 10)
+  world.run_to_day(28)
+  world.grant(:level_ice)
+  world.run_to_day(29)
+  var left_leveled = copy world
+  world.grant(:put_ice_back)
+  expect world.ice() == raised
+  behind = meters.of(raised[raised.size / 4]) + vec2(2, 0)
+  expect left_leveled.winter.shelter.lee.at(behind) < 0.1
+  expect world.winter.shelter.lee.at(behind) > 0.8
+
+  world.run_to_day(33)
+  left_leveled.run_to_day(33)
+  (mine, other) = (world.report(), left_leveled.report())
+  expect mine.toll.mean_fat > other.toll.mean_fat
+  expect mine.left_alone is not none and mine.left_alone == other.left_alone
+}
+
+test "the offer outlasts days, wind, looking and ridges that raise nothing, but not new ice" {
+  set_time_limit(5m)
+  var world = World(1, count: 50, first_day: 62)
+  world.grant(:raise_windbreak)
+  raised = world.ice()
+  world.grant(:level_ice)
+  for request in [
+    Request.blow(vec2(0.2, 0.5), vec2(0.4, 0.5)),
+    :adjust_wind(0.1, 0),
+    :zoom(0.8, vec2(0.5, 0.5)),
+    :pan(vec2(0.5, 0.5), vec2(0.52, 0.5)),
+    :raise_ridge(vec2(0.1, 0.1), vec2(0.9, 0.1)),
+    :follow_a_walker,
+    :show_huddle,
+  ] {
+    world.grant(request)
+    world.run_for(4)
+  }
+
+  // This one is drawn on a bird's back.
+  father = meters.of(world.winter.colony.floe.spots[0])
+  world.raise_ridge([father, father])
+  expect world.winter.is_over() and world.ice().is_empty() and world.leveled == raised
+
+  world.grant(:raise_ridge(vec2(0.9, 0.6), vec2(0.9, 0.65)))
+  short = world.ice()
+  world.grant(:put_ice_back)
+  expect 0 < short.size < raised.size and world.ice() == short
+  world.grant(:level_ice)
+  world.grant(:put_ice_back)
+  expect world.ice() == short
+}
+
+test "the offer ends when any winter begins" {
+  var world = World(1, count: 50)
+  for request in [Request.raise_windbreak, :level_ice] { world.grant(request) }
+  expect not world.leveled.is_empty()
+  world.grant(each(Request.try_again, :begin_again, :begin_other_kind))
+  world.grant(:put_ice_back)
+  expect world.ice().is_empty() and world.left_alone is none
+}
+
+test "a ridge that the huddle has wandered onto rises all round the birds, and under none" {
+  set_time_limit(5m)
+  var world = World(1, count: 300, first_day: 20)
+  downwind = world.winter.shelter.middle + vec2(world.winter.shelter.radius + 1, 0)
+  world.raise_ridge([downwind - vec2(0, 12), downwind + vec2(0, 12)])
+  raised = world.ice()
+  world.grant(:level_ice)
+  world.grant(:blow(vec2(0.2, 0.5), vec2(0.5, 0.5)))
+  while world.winter.shelter.middle.x < downwind.x { world.run_for(1) }
+  birds = copy world.winter.colony.floe.spots
+  world.grant(:put_ice_back)
+  free = raised.filter(
+    spot => birds.all(bird => (bird.x - spot.x).pow(2) + (bird.y - spot.y).pow(2) >= 360 * 360)
+  )
+  expect 20 < free.size < raised.size - 20
+  expect world.winter.colony.floe.spots == birds + free and world.leveled.is_empty()
+}
+
+test "all 4,000 blocks can be put back" {
+  set_time_limit(5m)
+  var world = World(1)
+  world.grant(:zoom(0.1, camera.focus_in_window))
+  world.pass(10, 0)
+  for row in 0..12 {
+    y = 0.75 + F32(row) * 0.02
+    world.grant(:raise_ridge(vec2(0.3, y), vec2(0.95, y)))
+  }
+
+  raised = world.ice()
+  world.grant(:level_ice)
+  world.grant(:put_ice_back)
+  expect raised.size == 4000 and world.ice() == raised
 }

@@ -125,6 +125,12 @@ pub fn Winter.level_ice(edit self) {
   @survey()
 }
 
+// A block whose place a bird has taken since it was leveled is left out.
+pub fn Winter.put_ice_back(edit self, leveled: [Spot]) {
+  @raise_blocks(leveled)
+  @survey()
+}
+
 // Once the eggs have hatched, only the wind goes on, and its lee swings with it.
 pub fn Winter.play_turn(edit self) {
   claim @colony.ice() == old @colony.ice()

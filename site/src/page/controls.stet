@@ -130,6 +130,7 @@ pub const commands: List<Command<Order>> = [
   Command { id: :send(:adjust_wind(0, 0.2)), label: "Blow harder", keys: "up" },
   Command { id: :send(:adjust_wind(0, -0.2)), label: "Blow more gently", keys: "down" },
   Command { id: :send(:raise_windbreak), label: "Raise a ridge upwind", keys: "r" },
+  Command { id: :send(:put_ice_back), label: "Put the ice back", keys: "u" },
   Command { id: :use_tool(:wind), label: "Drag to blow", keys: "w" },
   Command { id: :use_tool(:ice), label: "Drag to raise ice", keys: "i" },
   Command { id: :use_tool(:look), label: "Drag to look around", keys: "l" },

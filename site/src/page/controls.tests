@@ -9,7 +9,8 @@ test "whatever the viewer can ask for, he can ask for with a keyboard" (wanted: 
       :zoom(_, _) => by_key is :zoom(_, _)
       :follow(_) => by_key is :follow(_)
       :level_ice | :try_again => true  // They have buttons.
-      :follow_a_walker | :show_huddle | :begin_again | :begin_other_kind => by_key == wanted
+      :put_ice_back | :follow_a_walker | :show_huddle | :begin_again | :begin_other_kind =>
+        by_key == wanted
     }
   })
 }
