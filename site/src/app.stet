@@ -116,6 +116,7 @@ view Page() {
     }
     if controls.shows_help { <Help/> }
     <dialog.ConfirmDialog/>
-    <tooltips.Tooltips/>
+    // An open tooltip keeps its words, so it has to go when the eraser's button changes.
+    <tooltips.Tooltips key={@latest?.can_put_ice_back == true}/>
   </main>
 }

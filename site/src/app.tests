@@ -1,5 +1,5 @@
 // These tests look at the picture, in a window of 480 by 300.
-import test_tabs { BrowserTab, TestColor, becomes_true, css, open_blank_tab, open_tab, wait }
+import test_tabs { BrowserTab, TestColor, becomes_true, css, open_blank_tab, open_tab, role, wait }
 
 with test_tabs
 
@@ -292,6 +292,7 @@ test "no button, key or drag gives fat back or turns back the days, but those th
 
   for label in [
     "Level the ice",
+    "Put the ice back",
     "Heat camera",
     "Show the huddle",
     "Help",
@@ -304,7 +305,8 @@ test "no button, key or drag gives fat back or turns back the days, but those th
   }
 
   for key in [
-    "left", "right", "up", "down", "w", "i", "l", "z", "x", "h", "n", "f", "r", "b", "shift+left",
+    "left", "right", "up", "down", "w", "i", "l", "z", "x", "h", "n", "f", "r", "u", "b",
+    "shift+left",
   ] {
     tab.press(key)
     tab.press("escape")
@@ -560,6 +562,7 @@ test "the help lists the keys, and everything fits on a phone" {
   expect not tab.bounding_box(css("h1")).overlaps(tab.bounding_box(css(".wind")))
   tab.click("Help")
   expect tab.has_text(css("dialog"), "Follow a walker")
+  expect tab.has_text(css("dialog"), "Put the ice back")
   expect tab.has_text(css("dialog"), "In a storm winter")
   tab.click("Close")
   expect tab.count(css("dialog")) == 0
@@ -820,4 +823,159 @@ test "a storm winter that's been touched fits a phone, and so does its ending wi
     expect ending.y + ending.height < F64(height) * 0.55
       or ending.x + ending.width < F64(width) * 0.47
   }
+}
+
+// ## Putting the ice back
+
+// The button between Look and Pause.
+const ice_button = ".toolbar > .segmented:first-child + button"
+
+fn expect_ice_button(tab: BrowserTab, label: Str, is_disabled: Bool = false) {
+  wait(600ms)
+  expect tab.attribute(css(ice_button), "aria-label") == label
+  expect tab.is_disabled(label) == is_disabled
+}
+
+fn raise_and_level(tab: BrowserTab) {
+  tab.press("r")
+  expect_ice_button(tab, "Level the ice")
+  tab.click("Level the ice")
+  expect_ice_button(tab, "Put the ice back")
+}
+
+// Moves the huddle to the right of the window, so that what's west of it is clear of the tally.
+fn look_west(tab: BrowserTab, tenths: Int) {
+  for _ in 0..tenths { tab.press("shift+left") }
+}
+
+// How many of 24 pixels are as blue-green as ice. Much of a ridge is white with snow.
+fn icy_pixels(tab: BrowserTab, x: F64, y: F64) -> Int {
+  [y - 2.0, y, y + 2.0].sum(row => strip(tab, x, row).count(color => color.g - color.r > 25))
+}
+
+test "the eraser's button, or U, puts the ice back, and it shows in a pause" {
+  set_time_limit(20m)
+  tab = open_world()
+  tab.set_gpu_drawing(false)
+  tab.click("Pause")
+  tab.press("u")
+  expect_ice_button(tab, "Level the ice", is_disabled: true)
+  expect tab.count(css(".comparison")) == 0
+  eraser = tab.attribute(css("{ice_button} path:first-child"), "d")
+  place = tab.bounding_box("Level the ice")
+
+  raise_and_level(tab)
+  look_west(tab, 5)
+  skip(tab, 2s)
+  expect icy_pixels(tab, 295.0, 160.0) == 0 and tab.bounding_box("Put the ice back") == place
+  expect tab.attribute(css("{ice_button} path:first-child"), "d") != eraser
+  tab.click("Put the ice back")
+  skip(tab, 1s)
+  expect_ice_button(tab, "Level the ice")
+  expect icy_pixels(tab, 295.0, 160.0) >= 3
+  ridge = strip(tab, 295.0, 160.0)
+  tab.press("u")
+  expect_ice_button(tab, "Level the ice")
+  expect look_alike(ridge, strip(tab, 295.0, 160.0))
+
+  tab.click("Level the ice")
+  expect_ice_button(tab, "Put the ice back")
+  tab.press("u")
+  skip(tab, 1s)
+  expect_ice_button(tab, "Level the ice")
+  expect look_alike(ridge, strip(tab, 295.0, 160.0))
+}
+
+test "the eraser's button keeps the focus as it changes, and no tooltip keeps its old words" {
+  set_time_limit(20m)
+  tab = open_unseen("/?fathers=20")
+  raise_and_level(tab)
+
+  // A key makes the focus show on a button that was clicked, and so opens its tooltip.
+  tab.press("u")
+  expect_ice_button(tab, "Level the ice")
+  expect tab.is_focused("Level the ice") and tab.texts(role(:tooltip)) != ["Put the ice back"]
+  tab.press("enter")
+  expect_ice_button(tab, "Put the ice back")
+  for label in ["Pause", "Put the ice back"] { tab.hover(label) }
+  wait(1s)
+  expect tab.texts(role(:tooltip)) == ["Put the ice back"]
+}
+
+test "a ridge that's put back a day into a storm clears the air behind it" {
+  set_time_limit(20m)
+  tab = open_unseen("/?storms=1&day=26")
+  tab.resize(480, 300)
+  tab.press("r")
+  look_west(tab, 6)
+  wait_for_day(tab, 28)
+  tab.click("Level the ice")
+  wait_for_day(tab, 29)
+  skip(tab, 0s)
+  before = veil(tab, 345.0, 130.0)
+  tab.press("u")
+  skip(tab, 1s)
+  expect veil(tab, 345.0, 130.0) + 25 < before
+}
+
+test "the offer stands through wind, a zoom and a ridge in the sky, and ends with new ice" {
+  set_time_limit(20m)
+  tab = open_world()
+  tab.set_gpu_drawing(false)
+  tab.click("Pause")
+  for key in ["r", "x"] { tab.press(key) }
+  look_west(tab, 3)
+  skip(tab, 2s)
+  expect icy_pixels(tab, 255.0, 160.0) >= 3
+  tab.set_gpu_drawing(false)
+  tab.click("Level the ice")
+  drag(tab, (400.0, 120.0), (300.0, 120.0))
+  for key in ["z", "x", "i"] { tab.press(key) }
+  drag(tab, (220.0, 20.0), (270.0, 20.0))
+  expect_ice_button(tab, "Put the ice back")
+
+  drag(tab, (420.0, 112.0), (460.0, 112.0))
+  expect_ice_button(tab, "Level the ice")
+  tab.press("u")
+  skip(tab, 1s)
+  expect icy_pixels(tab, 430.0, 109.0) >= 3 and icy_pixels(tab, 255.0, 160.0) == 0
+  tab.click("Level the ice")
+  expect_ice_button(tab, "Put the ice back")
+  tab.press("u")
+  skip(tab, 1s)
+  expect icy_pixels(tab, 430.0, 109.0) >= 3 and icy_pixels(tab, 255.0, 160.0) == 0
+}
+
+test "the offer stands at the ending, and goes when any winter begins" {
+  set_time_limit(20m)
+  tab = open_unseen("/?day=64")
+  raise_and_level(tab)
+  wait_for_spring(tab)
+  expect_ice_button(tab, "Put the ice back")
+  tab.click(each("Try this winter again", "Begin another winter", "Begin a storm winter"))
+  expect_ice_button(tab, "Level the ice", is_disabled: true)
+  tab.press("u")
+  expect_ice_button(tab, "Level the ice", is_disabled: true)
+  expect tab.count(css(".spring, .comparison")) == 0
+}
+
+test "once all 4,000 blocks are back, the page says again that there are no more" {
+  set_time_limit(20m)
+  tab = open_unseen("/")
+  for key in ["p", "x", "x", "x", "x", "i"] { tab.press(key) }
+  wait(3s)
+  for row in 0..12 {
+    y = 560.0 + F64(row) * 8.0
+    drag(tab, (100.0, y), (380.0, y))
+  }
+
+  no_more = "That's all the ice there is. Level it to raise more."
+  expect_ice_button(tab, "Level the ice")
+  expect tab.is_visible(no_more)
+  tab.click("Level the ice")
+  expect_ice_button(tab, "Put the ice back")
+  expect not tab.is_visible(no_more)
+  tab.click("Put the ice back")
+  expect_ice_button(tab, "Level the ice")
+  expect tab.is_visible(no_more)
 }

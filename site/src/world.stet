@@ -297,7 +297,12 @@ fn World.lag(self) -> F32 { 1 - @unplayed / turn_seconds }
 fn World.pinned(self) -> Vec2? { @followed.map(id => @cast.figures[id].pose_at(@lag()).at) }
 
 pub fn World.report(self) -> Report {
-  Report.of(@winter, left_alone: @left_alone, followed: @followed)
+  Report.of(
+    @winter,
+    left_alone: @left_alone,
+    followed: @followed,
+    can_put_ice_back: not @leveled.is_empty(),
+  )
 }
 
 pub fn World.scene(self) -> Scene {

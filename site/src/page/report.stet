@@ -23,6 +23,7 @@ pub data Report {
   left_alone: Toll?,
   loner: Loner,
   ice_blocks: Int,
+  can_put_ice_back: Bool,
   portrait: Portrait?,
 }
 
@@ -52,7 +53,12 @@ fn Portrait.of(season: Winter, id: Size) -> Portrait {
   Portrait { number: id + 1, egg_number: egg + 1, father: season.colony.birds[id] }
 }
 
-pub fn Report.of(season: Winter, left_alone: Winter? = none, followed: Size? = none) -> Report {
+pub fn Report.of(
+  season: Winter,
+  left_alone: Winter? = none,
+  followed: Size? = none,
+  can_put_ice_back: Bool = false,
+) -> Report {
   birds = season.colony.birds
   Report {
     first_day: season.first_day,
@@ -69,6 +75,7 @@ pub fn Report.of(season: Winter, left_alone: Winter? = none, followed: Size? = n
     left_alone: left_alone.map(twin => Toll.of(twin)),
     loner: season.loner,
     ice_blocks: season.colony.ice().size,
+    can_put_ice_back,
     portrait: followed.map(id => Portrait.of(season, id)),
   }
 }

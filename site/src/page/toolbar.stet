@@ -46,11 +46,12 @@ pub view Toolbar(news: Report) {
           </button>
         }
       </div>
+      // It's one button that changes, so that it keeps the keyboard's focus.
       <IconButton
-        label="Level the ice"
-        icon={icons.eraser}
-        disabled={news.ice_blocks == 0}
-        on.click={controls.ask(:level_ice)}
+        label={if news.can_put_ice_back { "Put the ice back" } else { "Level the ice" }}
+        icon={if news.can_put_ice_back { icons.undo_2 } else { icons.eraser }}
+        disabled={news.ice_blocks == 0 and not news.can_put_ice_back}
+        on.click={controls.ask(if news.can_put_ice_back { :put_ice_back } else { :level_ice })}
       />
       <div class="segmented" role="group" aria-label="Pace">
         for pace in Pace.all {
