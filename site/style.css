@@ -30,7 +30,9 @@ canvas[data-tool="look"] { cursor: grab; }
 .masthead h1, .masthead p { margin: 0; }
 .masthead h1 { font-size: clamp(1.05rem, 3vw, 1.6rem); font-weight: 500; }
 .date { display: flex; flex-wrap: wrap; align-items: baseline; column-gap: 0.6rem; line-height: 1.25; }
-.kind { padding: 0 0.45rem; border-radius: 1rem; font-size: 0.8rem; background: rgb(14 20 44 / 0.78); }
+/* This has room for two digits, so that the label beside it stays put on day 10. */
+.day { min-width: 10.5ch; }
+.kind { padding: 0 0.45rem; border-radius: 1rem; font-size: 0.8rem; white-space: nowrap; background: rgb(14 20 44 / 0.78); }
 .masthead h1, .day { text-shadow: 0 1px 2px rgb(14 20 44 / 0.8), 0 0 14px rgb(14 20 44 / 0.7); }
 .day, .wind, .tally { font-variant-numeric: tabular-nums; }
 
@@ -117,6 +119,12 @@ canvas[data-tool="look"] { cursor: grab; }
 
 @media (max-width: 1100px) {
   .tally, .father { top: var(--below-masthead); bottom: auto; }
+}
+
+/* A phone has no room for every kind's label beside the day, so it always has a line of its own. */
+@media (max-width: 440px) {
+  main { --below-masthead: 5rem; }
+  .date { flex-direction: column; }
 }
 
 @media (max-width: 370px) {

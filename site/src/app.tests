@@ -979,3 +979,35 @@ test "once all 4,000 blocks are back, the page says again that there are no more
   expect_ice_button(tab, "Level the ice")
   expect tab.is_visible(no_more)
 }
+
+// ## The label and the chart
+
+// Where the kind's label begins in each of these windows. It has to be clear of the panel below.
+fn label_places(tab: BrowserTab, panel: Text) -> List<(F64, F64)> {
+  var places = List<(F64, F64)>()
+  for (width, height) in [(320, 568), (360, 640), (412, 915), (441, 800), (1100, 690), (390, 800)] {
+    tab.resize(width, height)
+    label = tab.bounding_box(css(".kind"))
+    expect label.y + label.height + 6.0 <= tab.bounding_box(panel).y
+    places.push((label.x, label.y))
+  }
+
+  places
+}
+
+test "either kind's label stays in one place all winter, with clear space under it" {
+  set_time_limit(20m)
+  query = each("storms=1", "storms=0")
+  tab = open_unseen("/?{query}&day=9")
+  on_day_9 = label_places(tab, css(".tally"))
+  wait_for_day(tab, 10)
+  expect label_places(tab, css(".tally")) == on_day_9
+  raise_and_level(tab)
+  expect tab.bounding_box(css(".toolbar")).height < 60.0
+
+  tab.visit("/?{query}&day=64")
+  wait(1s)
+  expect label_places(tab, css(".tally")) == on_day_9
+  wait_for_spring(tab)
+  expect label_places(tab, css(".spring")) == on_day_9
+}
