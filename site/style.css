@@ -144,6 +144,11 @@ canvas[data-tool="look"] { cursor: grab; }
   main:has(.spring) .hint { display: none; }
 }
 
+/* On a laptop the ending is beside the chick, so its chart can use the room below. */
+@media (min-width: 900px) and (min-height: 540px) {
+  .chart svg { height: 7rem; }
+}
+
 @media (max-height: 499px) {
   .tally, .father, .spring { min-width: 0; font-size: 0.7rem; }
 }

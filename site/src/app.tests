@@ -1011,3 +1011,25 @@ test "either kind's label stays in one place all winter, with clear space under 
   wait_for_spring(tab)
   expect label_places(tab, css(".spring")) == on_day_9
 }
+
+test "on a laptop the ending's chart is tall, and the buttons, the toolbar and the chick all show" {
+  set_time_limit(20m)
+  tab = open_unseen("/?storms=1&day=52")
+  tab.press("r")
+  wait_for_spring(tab)
+  for (width, height) in [(900, 540), (1100, 700), (1366, 650), (1920, 1080), (1100, 690)] {
+    tab.resize(width, height)
+    expect tab.bounding_box(css(".chart svg")).height >= 100.0
+    expect_to_fit(tab, width, height, [css(".kind"), css(".spring"), css(".toolbar")])
+
+    // Buttons that had to be scrolled to would stick to the bottom, over the chart's legend.
+    expect_to_fit(tab, width, height, [css(".chart"), css(".spring footer")])
+    ending = tab.bounding_box(css(".spring"))
+    expect ending.x + ending.width < F64(width) * 0.47
+  }
+
+  // The chick's black cap shows against the belly of the father who's in the middle.
+  skip(tab, 10s)
+  expect brightness(tab.color_at(css("canvas"), 549.0, 363.0)) < 70
+  expect brightness(tab.color_at(css("canvas"), 549.0, 335.0)) > 170
+}
