@@ -6,6 +6,7 @@ import ./art/light { Light }
 import ./art/scene { Scene, arrange }
 import ./art/squall
 import ./life/calendar { Day, season_at, turn_seconds }
+import ./life/promises { clear_of, fit_together }
 import ./life/storms { Kind }
 import ./life/weather { Wind }
 import ./life/winter { Winter }
@@ -70,6 +71,10 @@ pub type World {
   claim every pub method except [grant, pass] {
     identical(@winter, old @winter) and identical(@left_alone, old @left_alone)
   }
+  // There's only an offer to put ice back while none stands, and only a request makes or ends one.
+  claim @leveled.is_empty() or @winter.colony.ice().is_empty()
+  claim fit_together(@leveled)
+  claim every pub method except [grant] { @leveled == old @leveled }
 
 spec fn same_moment(before: Winter, after: Winter) -> Bool {
   birds_untouched(before.colony, after.colony) and after.turn == before.turn
@@ -134,6 +139,33 @@ pub fn World.grant(edit self, request: Request) {
   }
 
   claim if request is :level_ice { @winter.colony.ice().is_empty() }
+
+  // The offer is of just what the last leveling took away. It lasts until it's taken, new ice rises
+  // or a winter begins.
+  spec old_ice = old @winter.colony.ice()
+  claim match request {
+    :level_ice => @leveled == if old_ice.is_empty() { old @leveled } else { old_ice }
+    :put_ice_back | :begin_again | :begin_other_kind | :try_again => @leveled.is_empty()
+    else => if @winter.colony.ice().size > old_ice.size {
+      @leveled.is_empty()
+    } else {
+      @leveled == old @leveled
+    }
+  }
+
+  // Taking it raises every block that no bird is in the way of. With no offer, nothing happens.
+  claim if request is :put_ice_back {
+    if old @leveled.is_empty() {
+      identical(self, old self)
+    } else {
+      @winter.colony.ice() == clear_of(old @winter.colony.floe.spots, old @leveled)
+    }
+  }
+
+  // It never raises ice anywhere else.
+  claim if request is :put_ice_back {
+    every block in @winter.colony.ice() { old_ice.has(block) or (old @leveled).has(block) }
+  }
 
   // The window and the heat camera are the viewer's, and outlast a winter.
   claim identical(@eye.camera.aspect, old @eye.camera.aspect)

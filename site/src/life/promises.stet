@@ -2,13 +2,13 @@
 import shading { Vec2 }
 import ../rules/bird { Senses }
 import ../rules/colony { landing }
-import ../rules/floe { Spot, are_neighbors }
+import ../rules/floe { Spot, are_apart, are_neighbors }
 import ./calendar { thaw_at }
 import ./company { Company }
 import ./meters
 import ./senses
 import ./wave { Wave }
-import ./winter { Memory, Winter }
+import ./winter { Memory, Winter, most_ice }
 
 pub spec fn are_his_neighbors(spots: [Spot], id: Size, bodies: [Int]) -> Bool {
   require id < spots.size
@@ -16,6 +16,18 @@ pub spec fn are_his_neighbors(spots: [Spot], id: Size, bodies: [Int]) -> Bool {
   every other in bodies {
     0 <= other < spots.size and are_neighbors(spots[other], spots[id])
   }
+}
+
+// Whether all of these blocks of ice could stand at once, on an empty floe.
+pub spec fn fit_together(blocks: [Spot]) -> Bool {
+  blocks.size <= most_ice and every later in 0..blocks.size {
+    every earlier in 0..later { are_apart(blocks[earlier], blocks[later]) }
+  }
+}
+
+// Those of these blocks that no body is in the way of.
+pub spec fn clear_of(bodies: [Spot], blocks: [Spot]) -> [Spot] {
+  blocks.filter(block => bodies.all(body => are_apart(body, block)))
 }
 
 pub spec fn other_memories_kept(before: [Memory], after: [Memory], id: Int) -> Bool {

@@ -12,8 +12,8 @@ import ./company { Company }
 import ./loner { Loner }
 import ./meters
 import ./promises {
-  are_his_neighbors, end_of_step, follows_a_neighbor, kept_or_joined, other_memories_kept,
-  senses_of,
+  are_his_neighbors, clear_of, end_of_step, fit_together, follows_a_neighbor, kept_or_joined,
+  other_memories_kept, senses_of,
 }
 import ./ridge
 import ./senses { Nature }
@@ -113,7 +113,16 @@ fn Winter.raise_blocks(edit self, spots: [Spot]) {
     any body in @colony.floe.spots { not are_apart(body, spot) }
   }
 
-  for spot in spots {
+  // On level ice, blocks that fit together all rise, but for those that a bird is in the way of.
+  spec birds = old @colony.floe.spots
+  spec is_simple = old @colony.ice().is_empty() and fit_together(spots)
+  claim if is_simple { @colony.ice() == clear_of(birds, spots) }
+
+  for tried, spot in spots {
+    invariant if is_simple {
+      @colony.floe.spots == birds + clear_of(birds, spots[..tried])
+    }
+
     if @colony.ice().size < most_ice { _ = @colony.raise_ice(spot) }
   }
 }
@@ -127,6 +136,9 @@ pub fn Winter.level_ice(edit self) {
 
 // A block whose place a bird has taken since it was leveled is left out.
 pub fn Winter.put_ice_back(edit self, leveled: [Spot]) {
+  proved require @colony.ice().is_empty() and fit_together(leveled)
+  claim @colony.ice() == clear_of(old @colony.floe.spots, leveled)
+
   @raise_blocks(leveled)
   @survey()
 }
