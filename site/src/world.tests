@@ -588,3 +588,22 @@ test "all 4,000 blocks can be put back" {
   world.grant(:put_ice_back)
   expect raised.size == 4000 and world.ice() == raised
 }
+
+// The figure is from before ice could be put back.
+test "a winter whose ice is leveled and never put back goes as it did, to the milligram" {
+  set_time_limit(5m)
+  var world = World(1, count: 300, first_day: 26, kind: :stormy)
+  for request in [
+    Request.raise_windbreak,
+    :level_ice,
+    :raise_ridge(vec2(0.1, 0.1), vec2(0.9, 0.1)),
+    :level_ice,
+    :raise_windbreak,
+    :level_ice,
+  ] {
+    world.grant(request)
+    world.run_for(8)
+  }
+
+  expect world.winter.colony.birds.sum(father => father.fat) == 3_844_843_372
+}
