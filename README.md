@@ -67,6 +67,10 @@ both kinds.
   neither winter.
 - **After the hatching, nothing that you do changes the ending's figures,** short of beginning a
   winter: not the birds, their fat day by day, or the winter left alone.
+- **Putting the ice back raises it only where the last leveling took it away.** Every one of those
+  blocks rises, unless a bird is in its way. With no offer, asking changes nothing at all.
+- **The offer lasts until you take it, raise a block or begin a winter,** and then it's gone. No other
+  request ends it or changes its blocks, and nor does time.
 - **Once a storm has begun, its wind never drops,** whatever you ask for, and it ends your wind as it
   begins. That each begins and ends on its day is only tested.
 
@@ -104,6 +108,12 @@ checked at run time, as is that a bird who's followed has an egg.
 - That ice rises all along a drag, and that a straight ridge has no gap, however fast it's drawn. One
   that's drawn through birds does have gaps where they stood.
 - That the lee follows the ice and the wind in a pause and in spring too.
+- That ice which is put back shows, and shelters as it did, and that the eraser's button shows the
+  offer. That a winter in which none is put back is as it was before. That's six days of one with
+  300 birds, pinned to the milligram.
+- That the kind's label stays in one place, clear of the panel below, and that the ending's chart is
+  at least 100 pixels high in windows from 900 by 540 up. That's in a few windows, with one set of
+  fonts.
 - That a tap picks the bird who's painted there, that a pinch keeps hold of the ground and works no
   tool, and that every kind of request has a key or a button.
 - That each father and his egg are drawn where he stands, that the panels' figures are right, and
