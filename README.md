@@ -34,51 +34,56 @@ The claims are in site/src/rules for a bird and a step, in life/winter.stet for 
 life/weather.stet for a storm, and in world.stet and app.stet for the viewer. They hold in winters of
 both kinds.
 
-- **A bird steps only into free space.** No two bodies, whether birds or ice, are ever closer than a
+- **A bird steps only into free space.** No two bodies, whether birds or ice, ever stand closer than a
   body's width. A step is taken exactly when the bird has chosen to move and its end is free and on
-  the floe, and it moves nothing else. Ice rises only where nothing stands, and leaves none of a
-  ridge's spots free until there are 4,000 blocks.
-- **Every bird has his turn, and one step at most.** That's shorter than half a body, so he can't
-  hop over one. While his fat lasts, he takes the first of five steps toward his goal that there's
-  room for. Once the winter is over, nobody moves or burns fat.
-- **A bird seeks more shelter only when he's cold.** He's never shuffling closer or walking around
-  otherwise, and one who's holding still takes no step. One who isn't cold, overheated or cooling
-  off either stays put or gives way, by a step that's worked out from his neighbors' push and his
-  wave alone. One who's overheated does try to get out, as long as he has fat. One who's tucked in
-  seeks no more.
-- **A freezing bird in the open who has fat walks, unless a third of the living are walking
-  already.** Only then does he wait to set out, and if he's walking he still goes on. No turn
-  raises the number of walkers above a third of the living, rounded up.
-- **Exposure is what makes him cold.** While he has fat, less of it never leaves him colder. At a
-  tenth of the worst or less, he never turns cold, and warms up if he is. At three tenths or more, he
-  cools in every turn, down to nothing.
+  the floe, and it moves nothing else.
+- **Ice rises only where nothing stands.** Each block that's tried rises if there's room for it, until
+  there are 4,000. That a drag or R tries the right blocks, and so makes a whole ridge, is only tested.
+- **Every bird has his turn, and one step at most.** A step is shorter than half a body, so he can't
+  hop over one. If he has chosen to move, he tries five steps toward his goal, and takes the first that
+  there's room for. Once the winter is over, nobody moves or burns fat.
+- **A bird seeks more shelter only when he's cold,** and never once he's tucked in. Seeking it means
+  shuffling closer or walking around. One who's holding still takes no step.
+- **A bird who's overheated tries to get out,** as long as he has fat. One who isn't cold, overheated
+  or cooling off either stays put or gives way, by a step that depends only on his neighbors and the
+  wave that he's in.
+- **A freezing bird in the open sets out to walk, unless a third of the living are walking already.**
+  Once he has set out, that limit doesn't stop him. No turn raises the number of walkers above a third
+  of the living, rounded up.
+- **Exposure is what makes him cold.** While he has fat, less exposure never leaves him colder. At a
+  tenth of the worst exposure or less, he never turns cold, and warms up if he is. At three tenths or
+  more, he cools in every turn, until he has no warmth left.
 - **Fat falls by whole milligrams, and never rises.** In each turn, every bird burns exactly what his
-  exposure and his step cost, down to zero. The first grows with exposure, and is never nothing. The
-  second is in proportion to the step's length, which is measured to between 3% under and 7% over,
-  and rounded down to a millimeter. A bird is spent just when he has no fat, and then never moves.
-- **The viewer can't feed or move a bird.** No request changes a bird, his place or the day, except
-  those that begin a winter or try it again.
+  exposure and his step cost, down to zero. Standing always costs something, and more exposure costs
+  more. A step's cost is in proportion to its length, which is measured to between 3% under and 7%
+  over, and rounded down to a millimeter. A bird with no fat never moves again.
 - **Only a cold bird begins a wave.** Any other can only take one up from a neighbor who's stepping
   in it. A new one begins every 2.8 seconds, if a cold bird stands well into the windward side.
 - **Every egg stays with its own father.** There's one egg for each bird, it names him, and it's
   always where he stands.
-- **Nothing that you do reaches the winter left alone.** It's yours as it stood before your first
-  touch, and then has one plain turn for each of yours, at any pace. Looking and following change
-  neither winter.
+- **You can't feed or move a bird.** No request of yours changes a bird, his place or the day, except
+  those that begin a winter or try it again.
+- **Nothing that you do reaches the winter left alone.** It starts as a copy of yours from just before
+  your first touch, and then plays one turn for each of yours, at any pace. Looking and following
+  change neither winter. It isn't proved that every egg that you save or lose is your doing, and some
+  can be chance.
 - **After the hatching, nothing that you do changes the ending's figures,** short of beginning a
   winter: not the birds, their fat day by day, or the winter left alone.
 - **Putting the ice back raises it only where the last leveling took it away.** Every one of those
-  blocks rises, unless a bird is in its way. With no offer, asking changes nothing at all.
-- **The offer lasts until you take it, raise a block or begin a winter,** and then it's gone. No other
+  blocks rises, unless a bird is in its way. With no offer to put it back, asking changes nothing.
+- **That offer lasts until you take it, raise a block or begin a winter,** and then it's gone. No other
   request ends it or changes its blocks, and nor does time.
-- **Once a storm has begun, its wind never drops,** whatever you ask for, and it ends your wind as it
-  begins. That each begins and ends on its day is only tested.
+- **A storm ends your wind as it begins, and never weakens while it blows.** What's proved is that it
+  doesn't weaken as time passes, whatever wind you've asked for. No claim covers the moment at which
+  you ask. That each storm begins and ends on its day is only tested.
 
 ### Where the proofs stop
 They show that a turn uses the formulas for exposure, pushing and steering, which are in floats, and
-not that those are right. They say nothing of what's drawn, or of which request a button sends.
+not that those are right. They also take most figures from the code, such as the 4,000 blocks, the
+2.8 seconds and the warmth that counts as cold, so they wouldn't notice a wrong one. They say nothing
+of what's drawn, or of which request a button sends.
 
-They also don't rule out a panic. Indexes, sums and `require` lines that aren't proved safe are
+They don't rule out a panic either. Indexes, sums and `require` lines that aren't proved safe are
 checked at run time, as is that a bird who's followed has an egg.
 
 ### Only tested
