@@ -607,3 +607,42 @@ test "a winter whose ice is leveled and never put back goes as it did, to the mi
 
   expect world.winter.colony.birds.sum(father => father.fat) == 3_844_843_372
 }
+
+// ## Ice that no bird feels
+
+test "a ridge that's raised and leveled in a pause saves no egg and loses none" {
+  set_time_limit(15m)
+  var world = World(1, kind: :stormy)
+  world.run_to_day(each(3, 9, 20))
+  world.grant(:raise_windbreak)
+  world.pass(1, 0)
+  expect world.ice().size > 100
+  world.grant(:level_ice)
+  world.run_to_spring()
+  ending = world.report()
+  expect ending.verdict() == "You saved none and lost none"
+  expect ending.toll.living == 2301 and ending.left_alone == ending.toll
+  expect is_same_winter(world.winter, world.left_alone else panic("it was touched"))
+}
+
+test "in a winter that's been touched, a drag in the sky or a slip that's taken back changes no bird" {
+  set_time_limit(15m)
+  is_drag = each(true, false)
+  var world = World(1, kind: :stormy)
+  world.run_to_day(6)
+  world.grant(if is_drag { :adjust_wind(0, -0.2) } else { :raise_windbreak })
+  world.run_to_day(9)
+  var without = copy world.winter
+  if is_drag {
+    world.grant(:raise_ridge(vec2(400, 30) / vec2(960, 600), vec2(560, 30) / vec2(960, 600)))
+  } else {
+    for request in [Request.level_ice, :put_ice_back] { world.grant(request) }
+  }
+
+  world.run_to_spring()
+  catch_up(edit without, world.winter)
+  expect is_same_winter(world.winter, without)
+  if is_drag {
+    expect world.report().verdict() == "You saved none and lost none"
+  }
+}
