@@ -1,3 +1,4 @@
+import random
 import ./life/meters
 import ./page/report { kilograms }
 import ./life/shelter { Shelter }
@@ -645,4 +646,34 @@ test "in a winter that's been touched, a drag in the sky or a slip that's taken 
   if is_drag {
     expect world.report().verdict() == "You saved none and lost none"
   }
+}
+
+// A ridge is drawn through the huddle, so that birds lean on it. `shuffle` is the order in which
+// its blocks come back.
+test "whatever's done with the ice in a pause, no bird can tell, if the same blocks stand after it" (
+  has_ridge: Bool,
+  turns_before: u8,
+  whims: [Whim; 3],
+  shuffle: Int,
+  kind: Kind,
+  first_day: Day,
+) {
+  set_time_limit(5m)
+  var world = World(1, count: 60, first_day: first_day, kind: kind)
+  if has_ridge { world.grant(:raise_ridge(vec2(0.47, 0.4), vec2(0.53, 0.8))) }
+  for _ in 0..turns_before { world.pass(turn_seconds, 1) }
+  var without = copy world.winter, blocks = world.ice(), luck = random.new(shuffle)
+  for whim in whims {
+    if whim is :blow(_, _) | :again { continue }
+    world.grant(whim.request())
+    world.pass(1, 0)
+  }
+
+  luck.shuffle(edit blocks)
+  world.grant(:level_ice)
+  if has_ridge { world.winter.put_ice_back(blocks) }
+  world.run_for(5)
+  catch_up(edit without, world.winter)
+  expect world.winter.colony.birds == without.colony.birds
+  expect world.winter.colony.eggs == without.colony.eggs
 }
