@@ -63,6 +63,8 @@ both kinds.
   always where he stands.
 - **You can't feed or move a bird.** No request of yours changes a bird, his place or the day, except
   those that begin a winter or try it again.
+- **Raising, leveling or putting back ice changes only the ice and the shelter.** It tells the birds
+  nothing new of each other or of the wind. That the same blocks give the same shelter is only tested.
 - **Nothing that you do reaches the winter left alone.** It starts as a copy of yours from just before
   your first touch, and then plays one turn for each of yours, at any pace. Looking and following
   change neither winter. It isn't proved that every egg that you save or lose is your doing, and some
@@ -113,9 +115,10 @@ checked at run time, as is that a bird who's followed has an egg.
 - That ice rises all along a drag, and that a straight ridge has no gap, however fast it's drawn. One
   that's drawn through birds does have gaps where they stood.
 - That the lee follows the ice and the wind in a pause and in spring too.
+- That whatever you do with the ice in a pause, no bird can tell, if the same blocks stand when time
+  goes on, in whatever order they rose. That's 60 birds for five seconds, and five whole storm winters.
 - That ice which is put back shows, and shelters as it did, and that the eraser's button shows the
-  offer. That a winter in which none is put back is as it was before. That's six days of one with
-  300 birds, pinned to the milligram.
+  offer. Six days of a winter with 300 birds, in which none is put back, are pinned to the milligram.
 - That the kind's label stays in one place, clear of the panel below, and that the ending's chart is
   at least 100 pixels high in windows from 900 by 540 up. That's in a few windows, with one set of
   fonts.
@@ -134,6 +137,7 @@ checked at run time, as is that a bird who's followed has an egg.
   he never seeks shelter.
 - Only a step's end has to be free, so on the way a bird may brush a neighbor by about a centimeter.
 - Birds plan no route, so ice can split or trap them.
+- Only the ice that stands while time passes matters to the birds.
 - Ridges stay as they are until the eraser or a new winter takes them all, with no question. Only the
   eraser can be taken back. A reload keeps nothing.
 - In an ordinary winter, a colony of 300 or more keeps a standing huddle until the thaw, though a

@@ -9,7 +9,7 @@ import ./life/calendar { Day, season_at, turn_seconds }
 import ./life/promises { clear_of, fit_together }
 import ./life/storms { Kind }
 import ./life/weather { Wind }
-import ./life/winter { Winter }
+import ./life/winter { Winter, same_but_for_ice }
 import ./page/report { Report }
 import ./rules/colony { birds_untouched, no_fat_gained }
 import ./rules/floe { Spot }
@@ -138,6 +138,11 @@ pub fn World.grant(edit self, request: Request) {
     identical(@winter, old @winter) and identical(@left_alone, old @left_alone)
   }
 
+  // Working the ice tells the birds nothing new of each other or of the wind.
+  claim if request is :raise_ridge(_, _) | :raise_windbreak | :level_ice | :put_ice_back {
+    same_but_for_ice(old @winter, @winter)
+  }
+
   claim if request is :level_ice { @winter.colony.ice().is_empty() }
 
   // The offer is of just what the last leveling took away. It lasts until it's taken, new ice rises
@@ -228,7 +233,7 @@ fn World.windbreak(self) -> List<Vec2> {
   [middle - reach.perpendicular() * 0.8, middle + reach.perpendicular() * 0.8]
 }
 
-// A ridge that raises no block isn't a touch, so it mustn't even make the birds survey afresh.
+// A ridge that raises no block isn't a touch.
 fn World.raise_ridge(edit self, path: [Vec2]) {
   if @left_alone is none and not @winter.has_room_along(path) { return }
   @touch()

@@ -23,11 +23,18 @@ pub fn Company.new(colony: Colony, id: Size, nearby: [Int]) -> Company {
   var pull_x = 0.0, pull_y = 0.0, push_x = 0.0, push_y = 0.0
   for other in nearby {
     if other == id { continue }
-    theirs = if colony.is_ice(other) { Doing.spent } else { colony.birds[other].doing }
+
+    // A block's number only says when it rose, so it has no stoutness.
+    (theirs, their_stoutness) = if colony.is_ice(other) {
+      (Doing.spent, 0.0)
+    } else {
+      (colony.birds[other].doing, stoutness(other))
+    }
+
     x = F64(colony.floe.spots[other].x - here.x) / 1000.0
     y = F64(colony.floe.spots[other].y - here.y) / 1000.0
     distance = (x * x + y * y).sqrt()
-    crowding = elbow_room(mine, theirs) + stoutness(id) + stoutness(other) - distance
+    crowding = elbow_room(mine, theirs) + stoutness(id) + their_stoutness - distance
     if crowding > 0.0 {
       push_x -= x * crowding * 10.0 / distance
       push_y -= y * crowding * 10.0 / distance

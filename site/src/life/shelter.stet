@@ -1,6 +1,7 @@
 // Where the crowd is, and where it and the ice keep the wind off.
 import shading { Vec2, mix, saturate, sign, smoothstep }
 import ../rules/colony { Colony }
+import ../rules/floe { Spot }
 import ./arrival
 import ./field { Field, across }
 import ./meters
@@ -19,6 +20,9 @@ const ice_weight: F32 = 6
 // a guide to which way to go along it.
 const least_slant: F32 = 0.1
 
+// A living bird, as the last survey found him.
+data Sighting { place: Vec2, mass: F32 }
+
 // `mass` is about 1.0 in a huddle and 0.0 in the open, and counts ice, but hardly birds who are
 // walking. `lee` is the share of the wind that has been stopped. `middle` and `radius` are those of
 // the living birds, as if they stood in a circle. `back` points to the side that they walk round
@@ -30,7 +34,13 @@ pub type Shelter {
   pub readonly radius: F32 = 0,
   pub readonly downwind: Vec2 = Vec2.zero(),
   pub readonly back: Vec2 = Vec2.zero(),
+  crowd: List<Sighting> = [],
   obstacles: Field = Field(),
+}
+
+// Whether two shelters know just the same of the birds and the wind.
+pub spec fn same_survey(a: Shelter, b: Shelter) -> Bool {
+  identical(a, Shelter { ..b, mass: a.mass, lee: a.lee, obstacles: a.obstacles })
 }
 
 pub fn Shelter.new(colony: Colony, downwind: Vec2) -> Shelter {
@@ -41,28 +51,40 @@ pub fn Shelter.new(colony: Colony, downwind: Vec2) -> Shelter {
 
 // `downwind` is a direction, of length 1.
 pub fn Shelter.survey(edit self, colony: Colony, downwind: Vec2) {
-  @mass.clear()
-  @obstacles.clear()
+  @crowd.clear()
   var sum = Vec2.zero(), living: F32 = 0
   for id, father in colony.birds {
     if father.doing == :spent { continue }
     place = meters.of(colony.floe.spots[id])
     (sum, living) = (sum + place, living + 1)
-    @mass.add(place, if father.doing == :walking_around { footprint * 0.1 } else { footprint })
-    @obstacles.add(place, footprint)
-  }
-
-  for spot in colony.ice() {
-    @mass.add(meters.of(spot), footprint * 2)
-    @obstacles.add(meters.of(spot), footprint * ice_weight)
+    mass = if father.doing == :walking_around { footprint * 0.1 } else { footprint }
+    @crowd.push(Sighting { place, mass })
   }
 
   if living > 0 { @middle = sum / living }
   (@radius, @downwind) = (arrival.radius_of(living.to_int_clamped(0, 1_000_000)), downwind)
   @back = (downwind + @away_from_shore() + @along_shore(downwind)).normalize() else downwind
+  @follow_ice(colony.ice())
+}
+
+// Makes the shelter what the last survey would have found, had this ice stood then.
+pub fn Shelter.follow_ice(edit self, ice: [Spot]) {
+  @mass.clear()
+  @obstacles.clear()
+  for father in @crowd {
+    @mass.add(father.place, father.mass)
+    @obstacles.add(father.place, footprint)
+  }
+
+  // A sum of floats depends on its order, and the order in which the blocks rose mustn't matter.
+  for spot in ice.sorted_by(block => block.y * floe.side + block.x) {
+    @mass.add(meters.of(spot), footprint * 2)
+    @obstacles.add(meters.of(spot), footprint * ice_weight)
+  }
+
   @mass.blur()
   @mass.blur()
-  @blow(downwind)
+  @blow(@downwind)
 }
 
 // There's no room behind a huddle that's on a lee shore, so it goes along the shore instead.

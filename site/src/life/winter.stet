@@ -17,7 +17,7 @@ import ./promises {
 }
 import ./ridge
 import ./senses { Nature }
-import ./shelter { Shelter }
+import ./shelter { Shelter, same_survey }
 import ./steering
 import ./storms { Kind, Outlook, Storm, outlook_on }
 import ./track { Track }
@@ -61,6 +61,13 @@ pub type Winter {
     birds_untouched(old @colony, @colony) and @turn == old @turn
   }
 
+// Nothing differs that a bird could feel or remember, but for the ice and the shelter that it gives.
+pub spec fn same_but_for_ice(a: Winter, b: Winter) -> Bool {
+  birds_untouched(a.colony, b.colony)
+    and same_survey(a.shelter, b.shelter)
+    and identical(a, Winter { ..b, colony: a.colony, shelter: a.shelter, surveys: a.surveys })
+}
+
 pub fn Winter.new(fathers: Size, seed: Int, first_day: Day = 1, kind: Kind = :ordinary) -> Winter {
   (crowd, due) =
     (arrival.gather(fathers, starting_place, seed, kind: kind), storms.of_winter(kind, seed))
@@ -95,6 +102,13 @@ fn Winter.survey(edit self) {
   @surveys += 1
 }
 
+// Where the birds are and how the wind blows have to wait for the next survey that's due. A look
+// at them out of turn would change the rest of the winter, even if the ice was as it had been.
+fn Winter.survey_ice(edit self) {
+  @shelter.follow_ice(@colony.ice())
+  @surveys += 1
+}
+
 // Whether there's room for any of a ridge's blocks.
 pub fn Winter.has_room_along(self, path: [Vec2]) -> Bool {
   ridge.spots_along(path).any(spot => @colony.floe.has_room(spot, @colony.floe.spots.size))
@@ -104,7 +118,7 @@ pub fn Winter.raise_ridge(edit self, path: [Vec2]) {
   claim @colony.floe.spots.starts_with(old @colony.floe.spots)
 
   @raise_blocks(ridge.spots_along(path))
-  @survey()
+  @survey_ice()
 }
 
 fn Winter.raise_blocks(edit self, spots: [Spot]) {
@@ -131,7 +145,7 @@ pub fn Winter.level_ice(edit self) {
   claim @colony.ice().is_empty()
 
   @colony.level_ice()
-  @survey()
+  @survey_ice()
 }
 
 // A block whose place a bird has taken since it was leveled is left out.
@@ -140,7 +154,7 @@ pub fn Winter.put_ice_back(edit self, leveled: [Spot]) {
   claim @colony.ice() == clear_of(old @colony.floe.spots, leveled)
 
   @raise_blocks(leveled)
-  @survey()
+  @survey_ice()
 }
 
 // Once the eggs have hatched, only the wind goes on, and its lee swings with it.
