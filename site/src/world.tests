@@ -677,3 +677,38 @@ test "whatever's done with the ice in a pause, no bird can tell, if the same blo
   expect world.winter.colony.birds == without.colony.birds
   expect world.winter.colony.eggs == without.colony.eggs
 }
+
+// ## Turning the wind
+
+const right_arrow = Request.adjust_wind(0.4, 0)
+
+fn World.wind_panel(self) -> Text { "{@report().wind_force()}, {@report().wind_origin()}" }
+
+test "a storm that's turned on its last day dies down as it would have" {
+  set_time_limit(10m)
+  var world = World(1, kind: :stormy)
+  world.run_to_day(32)
+  world.grant(right_arrow)
+  world.run_to_day(35)
+  expect world.wind_panel() == "Blizzard, 100 km/h, from the northwest"
+  world.run_to_day(37)
+  expect world.wind_panel() == "Gale, 90 km/h, from the northwest"
+}
+
+test "a wind that's only turned dies down in the thaw, and doesn't bite" {
+  var world = World(1, count: 300, first_day: 59)
+  world.grant(right_arrow)
+  world.run_to_spring()
+  ending = world.report()
+  expect (ending.wind_force(), ending.loners_fate()) == ("Breeze, 20 km/h", "16.5 kg")
+  expect world.left_alone?.loner == ending.loner
+}
+
+test "a blizzard that the viewer asked for keeps its strength when he turns it" {
+  var world = World(1, count: 20)
+  for _ in 0..3 { world.grant(:adjust_wind(0, 0.2)) }
+  world.run_for(2)
+  world.grant(right_arrow)
+  world.run_to_day(7)
+  expect world.report().wind_force() == "Blizzard, 120 km/h"
+}
