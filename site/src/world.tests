@@ -712,3 +712,51 @@ test "a blizzard that the viewer asked for keeps its strength when he turns it" 
   world.run_to_day(7)
   expect world.report().wind_force() == "Blizzard, 120 km/h"
 }
+
+type Gust = left | right | up | down | drag(u8)
+
+// The model is only ever told of strengths, and always blows them due east. The lone bird shows
+// whether the wind bites. Half of the cases are in the last twenty days.
+test "turning the wind never changes how hard it blows, but renews a strength that was asked for" (
+  moves: [(Gust, u8); 5],
+  kind: Kind,
+  any_day: Day,
+  is_late: Bool,
+) {
+  set_time_limit(5m)
+  first_day = if is_late { 64 - any_day % 20 } else { any_day }
+  var world = World(1, count: 1, first_day: first_day, kind: kind)
+  var model = copy world.winter, asked: F32 = 0
+  for (gust, wait) in moves {
+    world.grant(gust.request())
+    latest = if model.weather.is_held() { asked } else { model.weather.wind.strength }
+    asked = match gust {
+      :left | :right => asked
+      :up => saturate(latest + 0.2)
+      :down => saturate(latest - 0.2)
+      :drag(length) => world.wind_of(vec2(0, F32(length) / 500)).strength.clamp(0, 1)
+    }
+
+    if model.weather.is_held() or gust is not :left | :right {
+      model.weather.hold(Wind { angle: 0, strength: asked })
+    }
+
+    // One wait in eight outlasts the minute.
+    for _ in 0..(if wait % 8 == 7 { 1250 } else { Int(wait) }) {
+      world.pass(turn_seconds, 1)
+      model.play_turn()
+      expect world.winter.weather.wind.strength == model.weather.wind.strength
+      expect world.winter.loner == model.loner
+    }
+  }
+}
+
+fn Gust.request(self) -> Request {
+  match self {
+    :left => :adjust_wind(-0.4, 0)
+    :right => right_arrow
+    :up => :adjust_wind(0, 0.2)
+    :down => :adjust_wind(0, -0.2)
+    :drag(length) => :blow(vec2(0, 0), vec2(0, F32(length) / 500))
+  }
+}
