@@ -10,7 +10,9 @@ thaw. Then the egg of every father who still has any fat hatches.
 
 ## What you can do
 - **Swing the wind** by dragging, or with the arrow keys. A longer drag blows harder. Your wind lasts
-  a minute, unless a storm begins, and then the weather takes over again. It bites even in the thaw.
+  a minute, unless a storm begins, and then the weather takes over again. With ← and → alone, only
+  its direction is yours. A drag, ↑ or ↓ makes its strength yours too, and then it bites even in the
+  thaw.
 - **Raise ridges** with the Ice tool, or press R for one upwind of where you're looking. One upwind
   lets the huddle rest, and it flows round one that's in its way. There are 4,000 blocks, which the
   eraser gives back.
@@ -75,6 +77,9 @@ both kinds.
   blocks rises, unless a bird is in its way. With no offer to put it back, asking changes nothing.
 - **That offer lasts until you take it, raise a block or begin a winter,** and then it's gone. No other
   request ends it or changes its blocks, and nor does time.
+- **Turning the wind doesn't change how hard it blows, or whether it bites,** then or as time passes,
+  except that it renews the minute of a strength that you asked for. That ← and → ask for nothing but
+  a turn is only tested.
 - **A storm ends your wind as it begins, and never weakens while it blows.** What's proved is that it
   doesn't weaken as time passes, whatever wind you've asked for. No claim covers the moment at which
   you ask. That each storm begins and ends on its day is only tested.
@@ -103,7 +108,8 @@ checked at run time, as is that a bird who's followed has an egg.
   that it stains the snow, that ridges shelter it, and that it loosens in the thaw.
 - That a huddle goes along each of the four shores, either way, however squarely a blizzard blows
   onto it. That's 300 birds, and the usual colony at the western shore, where at most 24 starve.
-- That your wind counts in full in the thaw, for the colony and the lone bird, and nothing else does.
+- That a wind whose strength is yours counts in full in the thaw, for the colony and the lone bird, and
+  nothing else does.
 - That an ordinary winter is as it was before there were storms. That's the first one, whose fat at
   the end is pinned to the milligram.
 - The storms' days, directions and warnings, the 3 kg, that a storm sets in within half a day, that
@@ -143,7 +149,8 @@ checked at run time, as is that a bird who's followed has an egg.
 - In an ordinary winter, a colony of 300 or more keeps a standing huddle until the thaw, though a
   small one loses some birds even in its own weather. One of fewer than 300 may perish.
 - The thaw takes away every bird's exposure from day 56 to day 58, and the lone bird's too. But while
-  your wind lasts, the part that comes from wind counts in full, on any day until the hatching.
+  the wind's strength is yours, the part that comes from wind counts in full, on any day until the
+  hatching.
 - A bird whose fat runs out stays where he is, with his egg, and the snow covers him. Ordinary weather
   seldom does that to a full colony. A storm winter, a long blizzard, ice or a corner can.
 - The floe is 200 meters square. A huddle that's blown to its edge goes along the shore, the way that
@@ -170,7 +177,8 @@ checked at run time, as is that a bird who's followed has an egg.
   picture, and R raises its ridge against it. While it blows, the snow is thicker and the page counts
   the days left, including today.
 - A storm ends your wind as it begins. After that you can turn it for your usual minute, but not
-  weaken it. If your minute outlasts it, your wind goes on at the strength that you asked for.
+  weaken it. If your minute outlasts it, your wind goes on at the strength that you asked for. If you
+  only turned it, it dies down as it would have.
 
 ### Left alone
 - That's the same winter, with the same fathers and first day, had you never touched the wind or

@@ -11,9 +11,9 @@ pub fn Loner.new(kind: Kind) -> Loner {
   Loner { body: Bird(17_000_000 - kind.missing_fat, 50_000) }
 }
 
-// `is_held` says that the wind is the viewer's.
-pub fn Loner.endure(edit self, wind: Wind, day: Int, thaw: F32 = 0, is_held: Bool = false) {
+// `bites` says that the wind's strength is the viewer's.
+pub fn Loner.endure(edit self, wind: Wind, day: Int, thaw: F32 = 0, bites: Bool = false) {
   if @body.fat > 0 { @last_day = day }
-  exposure = senses.thawed_exposure(0, wind.strength, 0, thaw, is_held)
+  exposure = senses.thawed_exposure(0, wind.strength, 0, thaw, bites)
   @body.live_a_turn(Senses { exposure, place: :in_the_open })
 }

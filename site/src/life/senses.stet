@@ -23,9 +23,9 @@ fn exposure(cover: F32, gust: F32, coat: F32) -> Exposure {
   (76 - coat * 72 + (1 - cover) * 260 + wind_chill(cover, gust)).to_int_clamped(0, 1000)
 }
 
-// The thaw takes away his exposure, except for the wind's part while the viewer has hold of it.
-pub fn thawed_exposure(cover: F32, gust: F32, coat: F32, thaw: F32, is_held: Bool) -> Exposure {
-  kept = if is_held { wind_chill(cover, gust).to_int_clamped(0, 1000) } else { 0 }
+// The thaw takes away his exposure, except for the wind's part while the viewer's wind bites.
+pub fn thawed_exposure(cover: F32, gust: F32, coat: F32, thaw: F32, bites: Bool) -> Exposure {
+  kept = if bites { wind_chill(cover, gust).to_int_clamped(0, 1000) } else { 0 }
   kept + (F32(exposure(cover, gust, coat) - kept) * (1 - thaw)).to_int_clamped(0, 1000 - kept)
 }
 
@@ -39,7 +39,7 @@ pub fn at(
 ) -> Senses {
   gust = weather.wind.strength * (1 - shelter.lee.at(place - shelter.downwind * 0.6))
   Senses {
-    exposure: thawed_exposure(company.cover, gust, nature.coat, thaw, weather.is_held()),
+    exposure: thawed_exposure(company.cover, gust, nature.coat, thaw, weather.bites()),
     place: place_of(
       company,
       gust,

@@ -2,10 +2,16 @@
 // viewer has hold of it.
 import math { pi, tau }
 import shading { Vec2, direction, modulo, noise, saturate, smoothstep, vec2 }
+import ./calendar { turn_seconds }
 import ./meters { floe_middle }
 
 // The viewer's wind lasts this many seconds before the weather takes over again.
 const held_seconds: F32 = 60
+
+// How fast the wind becomes what the viewer, a storm or the weather itself would have it be.
+const viewers_haste: F32 = 5
+const storms_haste: F32 = 2
+const own_haste: F32 = 0.12
 
 // `angle` is the way that the wind blows, clockwise from east, and `strength` runs from 0.0 to 1.0.
 pub data Wind { angle: F32, strength: F32 }
@@ -27,10 +33,12 @@ pub fn Point.turned(self, clockwise: Int) -> Point {
 pub fn Point.blizzard(self) -> Wind { Wind { angle: F32(Int(self)) * tau / 8, strength: 1 } }
 
 // `storm` is where the storm that's blowing came from, however the viewer has turned it.
+// `wanted_strength` is none if turning the wind is all that he has done.
 pub type Weather {
   pub readonly wind: Wind = Wind { angle: 0.15, strength: 0.6 },
   pub readonly storm: Point? = none,
-  wanted: Wind = Wind { angle: 0, strength: 0 },
+  wanted_angle: F32 = 0,
+  wanted_strength: F32? = none,
   held_for: F32 = 0,
   time: F32 = 0,
   luck: F32,
@@ -40,14 +48,33 @@ pub fn Weather.new(seed: Int) -> Weather { Weather { luck: F32(seed.floor_mod(10
 
 pub fn Weather.is_held(self) -> Bool { @held_for > 0 }
 
+fn Weather.held_strength(self) -> F32? {
+  if @is_held() { @wanted_strength } else { none }
+}
+
+// A wind whose strength is the viewer's bites even in the thaw.
+pub fn Weather.bites(self) -> Bool { @held_strength() is not none }
+
 pub fn Weather.hold(edit self, wind: Wind) {
-  @wanted = Wind { angle: wind.angle, strength: saturate(wind.strength) }
+  (@wanted_angle, @wanted_strength) = (wind.angle, saturate(wind.strength))
   @held_for = held_seconds
 }
 
 pub fn Weather.adjust(edit self, turn: F32, stronger: F32) {
-  latest = if @is_held() { @wanted } else { @wind }
-  @hold(Wind { angle: latest.angle + turn, strength: latest.strength + stronger })
+  // Turning the wind does nothing to its strength, but renew the minute of one that was asked for.
+  claim if stronger == 0 {
+    blow_alike(self, if old @bites() { Weather { ..old self, held_for: 60 } } else { old self })
+  }
+
+  asked = @held_strength()
+  @wanted_strength = if stronger == 0 {
+    asked
+  } else {
+    saturate((asked else @wind.strength) + stronger)
+  }
+
+  @wanted_angle = (if @is_held() { @wanted_angle } else { @wind.angle }) + turn
+  @held_for = held_seconds
 }
 
 // A storm ends the viewer's wind as it begins.
@@ -67,35 +94,60 @@ pub fn Weather.pass(edit self, seconds: F32, huddle: Vec2, thaw: F32 = 0) {
 
   @time += seconds
   @held_for = max(@held_for - seconds, 0)
-  (goal, haste) = @goal(huddle, thaw)
-  @wind.angle += turn_between(@wind.angle, goal.angle) * haste * seconds
-  @wind.strength += (goal.strength - @wind.strength) * haste * seconds
+  (angle, turning_haste) = @angle_goal(huddle)
+  (strength, haste) = @strength_goal(thaw)
+  @wind.angle += turn_between(@wind.angle, angle) * turning_haste * seconds
+  @wind.strength += (strength - @wind.strength) * haste * seconds
 }
 
-// The wind that this one is turning into, and how fast. The viewer can turn a storm, but his own
-// strength has to wait until it's over.
-fn Weather.goal(self, huddle: Vec2, thaw: F32) -> (Wind, F32) {
-  claim if @storm is not none { result.0.strength == 1 }
-  claim if @storm is none and @is_held() { identical(result.0, @wanted) }
+// The angle that the wind is turning to, and how fast.
+fn Weather.angle_goal(self, huddle: Vec2) -> (F32, F32) {
+  claim if @is_held() { identical(result.0, @wanted_angle) }
 
-  if @is_held() {
-    return (if @storm is none { @wanted } else { Wind { ..@wanted, strength: 1 } }, 5)
-  }
+  if @is_held() { return (@wanted_angle, viewers_haste) }
+  if @storm is some(origin) { return (origin.blizzard().angle, storms_haste) }
 
-  if @storm is some(origin) { (origin.blizzard(), 2) } else { (@own_wind(huddle, thaw), 0.12) }
-}
-
-// The wind is mostly from the west, but it turns inland before it drives the huddle to the shore.
-fn Weather.own_wind(self, huddle: Vec2, thaw: F32) -> Wind {
+  // The wind is mostly from the west, but it turns inland before it drives the huddle to the shore.
   roaming = (noise(vec2(@time / 70, @luck)) - 0.5) * 3
   inland = (floe_middle - huddle).normalize_or_zero()
   heading = direction(roaming).mix(inland, smoothstep(55, 85, (floe_middle - huddle).length()))
-  Wind {
-    angle: heading.y.atan2(heading.x),
-    strength: (0.42 + smoothstep(0.1, 0.9, noise(vec2(@luck, @time / 40))) * 0.53)
-      * (1 - thaw * 0.8),
+  (heading.y.atan2(heading.x), own_haste)
+}
+
+// The same for its strength. The viewer's has to wait until a storm is over.
+fn Weather.strength_goal(self, thaw: F32) -> (F32, F32) {
+  claim if @storm is not none { result.0 == 1 }
+  claim if @storm is none and @held_strength() is some(asked) { identical(result.0, asked) }
+
+  if @held_strength() is some(asked) {
+    return (if @storm is none { asked } else { 1 }, viewers_haste)
   }
+
+  if @storm is not none { return (1, storms_haste) }
+  gusting = smoothstep(0.1, 0.9, noise(vec2(@luck, @time / 40)))
+  ((0.42 + gusting * 0.53) * (1 - thaw * 0.8), own_haste)
 }
 
 // The shorter way round from one angle to another.
 fn turn_between(from: F32, to: F32) -> F32 { modulo(to - from + pi, tau) - pi }
+
+// Whether two weathers are the same in all that bears on how hard they blow and whether they bite.
+spec fn blow_alike(a: Weather, b: Weather) -> Bool {
+  identical((a.wind.strength, a.storm, a.time, a.luck), (b.wind.strength, b.storm, b.time, b.luck))
+    and identical(a.held_strength(), b.held_strength())
+    and (a.held_strength() is none or identical(a.held_for, b.held_for))
+}
+
+// So a wind that has been turned goes on blowing exactly as hard, wherever that takes the huddle.
+pub proof fn go_on_alike(a: Weather, b: Weather, huddles: (Vec2, Vec2), thaw: F32, storm: Point?) {
+  require blow_alike(a, b)
+  claim blow_alike(a_turn_later(a, huddles.0, thaw, storm), a_turn_later(b, huddles.1, thaw, storm))
+}
+
+// This is only for claims, which can't call a method that edits.
+fn a_turn_later(weather: Weather, huddle: Vec2, thaw: F32, storm: Point?) -> Weather {
+  var later = copy weather
+  later.pass(turn_seconds, huddle, thaw: thaw)
+  later.set_storm(storm)
+  later
+}

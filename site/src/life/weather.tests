@@ -18,3 +18,12 @@ test "the wind turns a huddle back from the shore" (seed: Int) {
   weather.run_for(60, huddle: vec2(190, 100))
   expect weather.wind.downwind().x < -0.9
 }
+
+test "a wind that's only turned keeps its direction for a minute, and turns on from there" {
+  var weather = Weather(1)
+  for _ in 0..2 { weather.adjust(1, 0) }
+  weather.run_for(59)
+  expect (weather.wind.angle - 2.15).abs() < 0.001 and not weather.bites()
+  weather.run_for(2)
+  expect not weather.is_held()
+}

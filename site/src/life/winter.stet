@@ -61,7 +61,8 @@ pub type Winter {
     birds_untouched(old @colony, @colony) and @turn == old @turn
   }
 
-// Nothing differs that a bird could feel or remember, but for the ice and the shelter that it gives.
+// Nothing differs that a bird could feel or remember, but for the ice and the shelter that it
+// gives.
 pub spec fn same_but_for_ice(a: Winter, b: Winter) -> Bool {
   birds_untouched(a.colony, b.colony)
     and same_survey(a.shelter, b.shelter)
@@ -207,7 +208,7 @@ pub fn Winter.play_turn(edit self) {
 
   @play_birds()
   @track.follow(@colony, @turn)
-  @loner.endure(@weather.wind, day_of(@turn), thaw: thaw_at(@turn), is_held: @weather.is_held())
+  @loner.endure(@weather.wind, day_of(@turn), thaw: thaw_at(@turn), bites: @weather.bites())
   if @turn % turns_a_day == 0 { @daily_fat.push(@colony.mean_fat()) }
 }
 
