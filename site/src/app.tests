@@ -1033,3 +1033,52 @@ test "on a laptop the ending's chart is tall, and the buttons, the toolbar and t
   expect brightness(tab.color_at(css("canvas"), 549.0, 363.0)) < 70
   expect brightness(tab.color_at(css("canvas"), 549.0, 335.0)) > 170
 }
+
+// ## Fingers on the panels
+
+fn open_on_a_phone(address: Str) -> BrowserTab {
+  tab = open_blank_tab()
+  tab.add_gpu()
+  tab.add_touch_screen()
+  tab.resize(390, 664)
+  tab.set_frame_rate(4)
+  tab.set_gpu_drawing(false)
+  tab.visit(address)
+  wait(1s)
+  tab
+}
+
+// Two fingers spread from `gap` pixels apart to 70 more. A test's browser forgets its zoom as they
+// lift, so this looks before they do.
+fn expect_a_pinch_to_keep_the_size(tab: BrowserTab, x: F64, y: F64, gap: F64) {
+  (page, before) = (css("html"), tab.bounding_box(css("canvas")))
+  tab.finger_down(page, x - gap / 2.0, y, finger: 1)
+  tab.finger_down(page, x + gap / 2.0, y, finger: 2)
+  tab.finger_move(page, x - gap / 2.0 - 35.0, y, finger: 1)
+  tab.finger_move(page, x + gap / 2.0 + 35.0, y, finger: 2)
+  expect tab.bounding_box(css("canvas")) == before
+  for finger in [1, 2] { tab.finger_up(finger: finger) }
+}
+
+test "a pinch on the ending or on Help leaves the toolbar on the screen, and a finger scrolls them" {
+  set_time_limit(20m)
+  panel = each(".spring", "dialog")
+  tab = open_on_a_phone("/?fathers=20&day=64")
+  tab.press("r")
+  wait_for_spring(tab)
+  if panel == "dialog" { tab.tap("Help") }
+  chart = tab.bounding_box(css(".chart svg"))
+  (x, y) = (chart.x + chart.width / 2.0, chart.y + chart.height / 2.0)
+  expect_a_pinch_to_keep_the_size(tab, x, y, 100.0)
+
+  top = tab.bounding_box(css("{panel} h2")).y
+  tab.finger_down(css("html"), x, y)
+  tab.finger_move(css("html"), x, y - 80.0)
+  tab.finger_up()
+  expect tab.bounding_box(css("{panel} h2")).y < top - 10.0
+
+  if panel == "dialog" { tab.tap("Close") }
+  tab.tap("Begin another winter")
+  expect day_and_kind(tab) == ["Day 1 of 64", "Ordinary winter"]
+  expect_to_fit(tab, 390, 664, [css(".day"), css(".wind"), css(".toolbar")])
+}
