@@ -1082,3 +1082,23 @@ test "a pinch on the ending or on Help leaves the toolbar on the screen, and a f
   expect day_and_kind(tab) == ["Day 1 of 64", "Ordinary winter"]
   expect_to_fit(tab, 390, 664, [css(".day"), css(".wind"), css(".toolbar")])
 }
+
+// Each row is tried with both fingers near the middle, and with them far enough apart to be on
+// different things.
+test "no pinch magnifies the page, wherever it is and whatever is showing" {
+  set_time_limit(20m)
+  showing = each("the tally", "a father", "the question", "Help", "the ending")
+  tab = open_on_a_phone("/?fathers=1&day={if showing == "the ending" { 64 } else { 1 }}")
+  match showing {
+    "a father" => tab.press("f")
+    "the question" => tab.tap("Begin a storm winter")
+    "Help" => tab.tap("Help")
+    "the ending" => wait_for_spring(tab)
+    else => {}
+  }
+
+  wait(600ms)
+  for y in [8.0, 120.0, 190.0, 260.0, 330.0, 390.0, 520.0, 632.0] {
+    for gap in [40.0, 300.0] { expect_a_pinch_to_keep_the_size(tab, 195.0, y, gap) }
+  }
+}
