@@ -5,6 +5,8 @@
 html, body { height: 100%; overflow: hidden; background: #0c1630; }
 main { color: #f4f6ff; --below-masthead: 4.5rem; --yours: #f2c260; --left-alone: #8fd0ff; }
 
+/* A finger may scroll, but no pinch may magnify the page, since one on the snow couldn't undo that. */
+*, ::backdrop { touch-action: pan-x pan-y; }
 canvas { position: fixed; inset: 0; width: 100%; height: 100%; touch-action: none; cursor: crosshair; }
 canvas[data-tool="look"] { cursor: grab; }
 

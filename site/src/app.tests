@@ -1048,14 +1048,22 @@ fn open_on_a_phone(address: Str) -> BrowserTab {
   tab
 }
 
+// What takes a touch, and where a point of the window is on it. A dialog covers all the rest.
+fn touched_at(tab: BrowserTab, x: F64, y: F64) -> (Text, F64, F64) {
+  target = if tab.count(css("dialog")) > 0 { css("dialog") } else { css("html") }
+  box = tab.bounding_box(target)
+  (target, x - box.x, y - box.y)
+}
+
 // Two fingers spread from `gap` pixels apart to 70 more. A test's browser forgets its zoom as they
 // lift, so this looks before they do.
 fn expect_a_pinch_to_keep_the_size(tab: BrowserTab, x: F64, y: F64, gap: F64) {
-  (page, before) = (css("html"), tab.bounding_box(css("canvas")))
-  tab.finger_down(page, x - gap / 2.0, y, finger: 1)
-  tab.finger_down(page, x + gap / 2.0, y, finger: 2)
-  tab.finger_move(page, x - gap / 2.0 - 35.0, y, finger: 1)
-  tab.finger_move(page, x + gap / 2.0 + 35.0, y, finger: 2)
+  before = tab.bounding_box(css("canvas"))
+  (target, across, down) = touched_at(tab, x, y)
+  tab.finger_down(target, across - gap / 2.0, down, finger: 1)
+  tab.finger_down(target, across + gap / 2.0, down, finger: 2)
+  tab.finger_move(target, across - gap / 2.0 - 35.0, down, finger: 1)
+  tab.finger_move(target, across + gap / 2.0 + 35.0, down, finger: 2)
   expect tab.bounding_box(css("canvas")) == before
   for finger in [1, 2] { tab.finger_up(finger: finger) }
 }
@@ -1071,12 +1079,16 @@ test "a pinch on the ending or on Help leaves the toolbar on the screen, and a f
   (x, y) = (chart.x + chart.width / 2.0, chart.y + chart.height / 2.0)
   expect_a_pinch_to_keep_the_size(tab, x, y, 100.0)
 
+  // The ending only has anything to scroll on a shorter phone.
+  tab.resize(390, 560)
   top = tab.bounding_box(css("{panel} h2")).y
-  tab.finger_down(css("html"), x, y)
-  tab.finger_move(css("html"), x, y - 80.0)
+  (target, across, down) = touched_at(tab, x, 200.0)
+  tab.finger_down(target, across, down)
+  tab.finger_move(target, across, down - 80.0)
   tab.finger_up()
   expect tab.bounding_box(css("{panel} h2")).y < top - 10.0
 
+  tab.resize(390, 664)
   if panel == "dialog" { tab.tap("Close") }
   tab.tap("Begin another winter")
   expect day_and_kind(tab) == ["Day 1 of 64", "Ordinary winter"]
