@@ -1114,3 +1114,26 @@ test "no pinch magnifies the page, wherever it is and whatever is showing" {
     for gap in [40.0, 300.0] { expect_a_pinch_to_keep_the_size(tab, 195.0, y, gap) }
   }
 }
+
+// ## One drag, one ridge
+
+test "a ridge goes on from where it had got to if the camera moves, unless the pointer is let go" {
+  set_time_limit(20m)
+  lets_go = each(false, true)
+  tab = open_world(address: "/?fathers=1")
+  tab.set_gpu_drawing(false)
+  for key in ["p", "i"] { tab.press(key) }
+  tab.point_at(css("canvas"), 420.0, 110.0)
+  tab.pointer_down()
+  tab.point_at(css("canvas"), 420.0, 140.0)
+  if lets_go { tab.pointer_up() }
+
+  // The end of the ridge goes about 95 pixels to the left.
+  for _ in 0..2 { tab.press("shift+right") }
+  wait(1s)
+  if lets_go { tab.pointer_down() }
+  tab.point_at(css("canvas"), 420.0, 170.0)
+  tab.pointer_up()
+  skip(tab, 1s)
+  expect (icy_pixels(tab, 365.0, 137.0) > 0) == not lets_go
+}

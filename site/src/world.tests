@@ -760,3 +760,64 @@ fn Gust.request(self) -> Request {
     :drag(length) => :blow(vec2(0, 0), vec2(0, F32(length) / 500))
   }
 }
+
+// ## One drag, one ridge
+
+// These are what the Ice tool asks for, at a drag's first move and at each later one.
+fn World.begin_drag(edit self, from: Vec2, to: Vec2) { @grant(:raise_ridge(from, to)) }
+
+fn World.drag_on(edit self, from: Vec2, to: Vec2) { @grant(:raise_ridge(from, to)) }
+
+fn World.ground_under(self, uv: Vec2) -> Vec2 {
+  @eye.camera.ground_under(uv) else panic("it's in the sky")
+}
+
+// Whether a chain of these bodies runs from the first place past all the others. Two that are under
+// 69 cm apart shut off 20 cm of the way between them, which is more than a step.
+fn is_one_wall(bodies: [Spot], places: [Vec2]) -> Bool {
+  var rest = bodies.map(meters.of), wall = List<Vec2>(), done = 0
+  first = rest.find_where(body => (body - places[0]).length() < 0.41) else return false
+  wall.push(rest.swap_remove(first))
+  while done < wall.size {
+    link = copy wall[done]
+    wall.extend(rest.filter(body => (body - link).length() < 0.69))
+    rest.retain(body => (body - link).length() >= 0.69)
+    done += 1
+  }
+
+  places.all(place => wall.any(body => (body - place).length() < 0.41))
+}
+
+fn pixel(x: F32, y: F32) -> Vec2 { vec2(x / 960, y / 600) }
+
+test "a drag that rests in a hurry raises one ridge, and two if it's let go" {
+  set_time_limit(5m)
+  var on_day_3 = World(1)
+  on_day_3.run_to_day(3)
+  for (meanwhile, lets_go) in [
+    (Request.show_huddle, false),
+    (Request.zoom(0.67, camera.focus_in_window), false),
+    (Request.follow_a_walker, false),
+    (Request.show_huddle, true),
+  ] {
+    var world = copy on_day_3
+    start = world.ground_under(pixel(850, 240))
+    world.begin_drag(pixel(850, 240), pixel(850, 360))
+    world.grant(meanwhile)
+    for _ in 0..60 { world.pass(0.05, 4) }
+    if lets_go {
+      world.begin_drag(pixel(850, 360), pixel(850, 480))
+    } else {
+      world.drag_on(pixel(850, 360), pixel(850, 480))
+    }
+
+    // A walker takes the camera, and so the pointer, across the huddle.
+    bodies = if meanwhile == :follow_a_walker {
+      world.winter.colony.floe.spots
+    } else {
+      world.ice()
+    }
+
+    expect is_one_wall(bodies, [start, world.ground_under(pixel(850, 480))]) == not lets_go
+  }
+}
