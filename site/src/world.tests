@@ -821,3 +821,50 @@ test "a drag that rests in a hurry raises one ridge, and two if it's let go" {
     expect is_one_wall(bodies, [start, world.ground_under(pixel(850, 480))]) == not lets_go
   }
 }
+
+// What may happen between two moves of the pointer.
+type Meanwhile = hurry(u8) | zoom(u8) | pan(i8, i8) | follow | show_huddle | resize(u8) | windbreak
+
+fn World.undergo(edit self, meanwhile: Meanwhile) {
+  middle = camera.focus_in_window
+  match meanwhile {
+    :hurry(frames) => for _ in 0..frames / 4 { @pass(0.05, 4) }
+    :zoom(scale) => @grant(:zoom(0.8 + F32(scale) / 100, middle))
+    :pan(x, y) => @grant(:pan(middle, middle + vec2(F32(x), F32(y)) / 800))
+    :follow => @grant(:follow_a_walker)
+    :show_huddle => @grant(:show_huddle)
+    :resize(aspect) => @resize(1 + F32(aspect) / 255)
+    :windbreak => @grant(:raise_windbreak)
+  }
+
+  @pass(0.1, 0)
+}
+
+// The pointer keeps below the far distance, and so on the floe. Wherever the one bird stood as ice
+// rose counts as part of the wall.
+test "whatever happens during a drag, its ridge goes straight on from where it was, with no gap" (
+  start: (u8, u8),
+  moves: [(u8, u8, Meanwhile); 4],
+) {
+  set_time_limit(5m)
+  var world = World(1, count: 1), at = on_the_snow(start.0, start.1)
+  var passed = List<Vec2>(), in_the_way = List<Spot>()
+  for (x, y, meanwhile) in moves {
+    (to, under) = (on_the_snow(x, y), world.ground_under(at))
+    if passed.last() is some(end) {
+      passed.append(List.filled_by(10, k => end.mix(under, F32(k) / 10)))
+      world.drag_on(at, to)
+    } else {
+      world.begin_drag(at, to)
+    }
+
+    passed.extend([under, world.ground_under(to)])
+    in_the_way.push(world.winter.colony.floe.spots[0])
+    at = to
+    world.undergo(meanwhile)
+  }
+
+  expect is_one_wall(world.ice() + in_the_way, passed)
+}
+
+fn on_the_snow(x: u8, y: u8) -> Vec2 { vec2(0.2 + F32(x) / 425, 0.4 + F32(y) / 500) }
