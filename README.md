@@ -120,6 +120,7 @@ checked at run time, as is that a bird who's followed has an egg.
   that's tried again is the same one, and that it all fits a phone.
 - That ice rises all along a drag, and that a straight ridge has no gap, however fast it's drawn. One
   that's drawn through birds does have gaps where they stood.
+- That one drag's ridge is whole however the camera moves, and that separate drags aren't joined.
 - That the lee follows the ice and the wind in a pause and in spring too.
 - That whatever you do with the ice in a pause, no bird can tell, if the same blocks stand when time
   goes on, in whatever order they rose. That's 60 birds for five seconds, and five whole storm winters.
@@ -146,6 +147,8 @@ checked at run time, as is that a bird who's followed has an egg.
 - Only a step's end has to be free, so on the way a bird may brush a neighbor by about a centimeter.
 - Birds plan no route, so ice can split or trap them.
 - Only the ice that stands while time passes matters to the birds.
+- One drag raises one ridge. If the camera moves meanwhile, the ridge goes on in a straight line from
+  where it had got to. It isn't joined across the sky, to another drag, or into a new winter.
 - Ridges stay as they are until the eraser or a new winter takes them all, with no question. Only the
   eraser can be taken back. A reload keeps nothing.
 - In an ordinary winter, a colony of 300 or more keeps a standing huddle until the thaw, though a

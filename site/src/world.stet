@@ -25,11 +25,13 @@ const most_seconds_at_once: F32 = 0.25
 // A drag of this share of the window's height makes the strongest wind.
 const blizzard_drag: F32 = 0.45
 
-// What the viewer can ask for. Points run from (0, 0) to (1, 1) across the window.
+// What the viewer can ask for. Points run from (0, 0) to (1, 1) across the window. A drag's first
+// move raises a ridge, and each later one extends it.
 pub type Request =
   | blow(from: Vec2, to: Vec2)
   | adjust_wind(turn: F32, stronger: F32)
   | raise_ridge(from: Vec2, to: Vec2)
+  | extend_ridge(from: Vec2, to: Vec2)
   | raise_windbreak
   | level_ice
   | put_ice_back
@@ -44,12 +46,14 @@ pub type Request =
 
 // `left_alone` is the winter as it would be if the viewer had never touched it. There's none until
 // he does, since it's the same. `leveled` is the ice that he last leveled, for as long as he can
-// put it back. `unplayed` is the seconds that have passed since the last turn, and `time` is all
-// that have.
+// put it back. `ridge_end` is the ground that his latest drag of ice had got to, unless it was in
+// the sky. `unplayed` is the seconds that have passed since the last turn, and `time` is all that
+// have.
 pub type World {
   pub readonly winter: Winter,
   pub readonly left_alone: Winter? = none,
   leveled: List<Spot> = [],
+  ridge_end: Vec2? = none,
   seed: Int,
   count: Fathers,
   cast: Cast,
@@ -139,7 +143,11 @@ pub fn World.grant(edit self, request: Request) {
   }
 
   // Working the ice tells the birds nothing new of each other or of the wind.
-  claim if request is :raise_ridge(_, _) | :raise_windbreak | :level_ice | :put_ice_back {
+  claim if request is :raise_ridge(_, _)
+      | :extend_ridge(_, _)
+      | :raise_windbreak
+      | :level_ice
+      | :put_ice_back {
     same_but_for_ice(old @winter, @winter)
   }
 
@@ -185,7 +193,8 @@ pub fn World.grant(edit self, request: Request) {
       @touch()
       @winter.weather.adjust(turn, stronger)
     }
-    :raise_ridge(from, to) => @raise_ridge(@eye.camera.path_under(from, to))
+    :raise_ridge(from, to) => @draw_ridge(none, from, to)
+    :extend_ridge(from, to) => @draw_ridge(@ridge_end, from, to)
     :raise_windbreak => @raise_ridge(@windbreak())
     :level_ice => @level_ice()
     :put_ice_back => @put_ice_back()
@@ -231,6 +240,15 @@ fn World.windbreak(self) -> List<Vec2> {
   reach = threat.downwind() * (@winter.shelter.radius * 1.2 + 2)
   middle = @eye.camera.focus - reach
   [middle - reach.perpendicular() * 0.8, middle + reach.perpendicular() * 0.8]
+}
+
+// The ground may have moved under the pointer since the drag `reached` it, so the ridge goes on
+// from there.
+fn World.draw_ridge(edit self, reached: Vec2?, from: Vec2, to: Vec2) {
+  var path = @eye.camera.path_under(from, to)
+  if reached is some(end) { path.insert(0, end) }
+  @raise_ridge(path)
+  @ridge_end = @eye.camera.ground_under(to)
 }
 
 // A ridge that raises no block isn't a touch.

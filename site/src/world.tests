@@ -766,7 +766,7 @@ fn Gust.request(self) -> Request {
 // These are what the Ice tool asks for, at a drag's first move and at each later one.
 fn World.begin_drag(edit self, from: Vec2, to: Vec2) { @grant(:raise_ridge(from, to)) }
 
-fn World.drag_on(edit self, from: Vec2, to: Vec2) { @grant(:raise_ridge(from, to)) }
+fn World.drag_on(edit self, from: Vec2, to: Vec2) { @grant(:extend_ridge(from, to)) }
 
 fn World.ground_under(self, uv: Vec2) -> Vec2 {
   @eye.camera.ground_under(uv) else panic("it's in the sky")
@@ -868,3 +868,19 @@ test "whatever happens during a drag, its ridge goes straight on from where it w
 }
 
 fn on_the_snow(x: u8, y: u8) -> Vec2 { vec2(0.2 + F32(x) / 425, 0.4 + F32(y) / 500) }
+
+test "a drag isn't joined across the sky, or to what it drew in the winter before" {
+  var world = World(1, count: 1)
+  world.begin_drag(pixel(200, 200), pixel(200, 300))
+  if each(true, false) {
+    world.drag_on(pixel(200, 300), pixel(200, 50))
+    world.drag_on(pixel(200, 50), pixel(760, 50))
+    world.drag_on(pixel(760, 50), pixel(760, 300))
+  } else {
+    world.grant(each(Request.begin_again, :begin_other_kind, :try_again))
+    world.drag_on(pixel(760, 200), pixel(760, 300))
+  }
+
+  east_of_middle = world.ice().map(spot => meters.of(spot).x - world.eye.camera.focus.x)
+  expect east_of_middle.any(x => x > 10) and east_of_middle.all(x => x.abs() > 10)
+}

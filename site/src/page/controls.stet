@@ -42,6 +42,9 @@ task hide_hint {
 // Fingers never lift together, so a pinch lasts until the last of them has.
 var is_pinch = false
 
+// Whether this drag has begun a ridge.
+var has_ridge = false
+
 var pointers = gestures.Pointers()
 var listener = shortcuts.Listener()
 var requests: List<Request> = []
@@ -59,7 +62,7 @@ fn size_of(event: PointerEvent) -> Vec2 {
 pub fn press(event: PointerEvent) {
   if event.button != 0 { return }
   @pointers.press(event)
-  @is_pinch = @pointers.count() > 1
+  (@is_pinch, @has_ridge) = (@pointers.count() > 1, false)
 }
 
 // One pointer works the tool, and two move the camera whatever the tool is.
@@ -75,7 +78,9 @@ pub fn move(event: PointerEvent) {
   (to, size) = (vec2(F32(motion.x), F32(motion.y)), size_of(event))
   last = to - vec2(F32(motion.dx), F32(motion.dy))
   if @tool == :ice {
-    ask(:raise_ridge(last / size, to / size))
+    (start, end) = (last / size, to / size)
+    ask(if @has_ridge { :extend_ridge(start, end) } else { :raise_ridge(start, end) })
+    @has_ridge = true
   } else {
     from = @drag?.from else last
     @drag = Drag { from, to }

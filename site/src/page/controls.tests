@@ -4,7 +4,7 @@ test "whatever the viewer can ask for, he can ask for with a keyboard" (wanted: 
     :send(by_key) = command.id else return false
     match wanted {
       :blow(_, _) | :adjust_wind(_, _) => by_key is :adjust_wind(_, _)
-      :raise_ridge(_, _) | :raise_windbreak => by_key is :raise_windbreak
+      :raise_ridge(_, _) | :extend_ridge(_, _) | :raise_windbreak => by_key is :raise_windbreak
       :pan(_, _) => by_key is :pan(_, _)
       :zoom(_, _) => by_key is :zoom(_, _)
       :follow(_) => by_key is :follow(_)
