@@ -1,6 +1,7 @@
 import shading { direction, vec2 }
 import ../rules/colony { longest_stride }
 import ../rules/floe { Floe }
+import ./winter { Winter }
 
 const length: F32 = 8
 
@@ -59,4 +60,16 @@ test "the search does find a gap that's a bird's width" {
   }
 
   expect can_be_crossed(ice, vec2(20, 20), vec2(1, 0))
+}
+
+test "a ridge that's drawn by a shaky hand has no gap either" {
+  var season = Winter(1, 1), at = vec2(20, 20)
+  for k in 1..=60 {
+    to = vec2(20, 20)
+      + vec2(F32(k) * 8 / 60, if k == 60 { 0 } else { (random(2_448_400 + k) - 0.5) / 2 })
+    season.raise_ridge([at, to])
+    at = to
+  }
+
+  expect not can_be_crossed(season.colony.floe, vec2(20, 20), vec2(1, 0))
 }
