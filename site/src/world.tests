@@ -1,5 +1,6 @@
 import random
 import ./life/meters
+import ./life/ridge { is_one_wall }
 import ./page/report { kilograms }
 import ./life/shelter { Shelter }
 
@@ -770,22 +771,6 @@ fn World.drag_on(edit self, from: Vec2, to: Vec2) { @grant(:extend_ridge(from, t
 
 fn World.ground_under(self, uv: Vec2) -> Vec2 {
   @eye.camera.ground_under(uv) else panic("it's in the sky")
-}
-
-// Whether a chain of these bodies runs from the first place past all the others. Two that are under
-// 69 cm apart shut off 20 cm of the way between them, which is more than a step.
-fn is_one_wall(bodies: [Spot], places: [Vec2]) -> Bool {
-  var rest = bodies.map(meters.of), wall = List<Vec2>(), done = 0
-  first = rest.find_where(body => (body - places[0]).length() < 0.41) else return false
-  wall.push(rest.swap_remove(first))
-  while done < wall.size {
-    link = copy wall[done]
-    wall.extend(rest.filter(body => (body - link).length() < 0.69))
-    rest.retain(body => (body - link).length() >= 0.69)
-    done += 1
-  }
-
-  places.all(place => wall.any(body => (body - place).length() < 0.41))
 }
 
 fn pixel(x: F32, y: F32) -> Vec2 { vec2(x / 960, y / 600) }

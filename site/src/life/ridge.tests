@@ -5,12 +5,16 @@ import ./winter { Winter }
 
 const length: F32 = 8
 
+fn draw(edit ice: Floe, path: [Vec2]) {
+  for spot in spots_along(path) { _ = ice.add(spot) }
+}
+
 // A drag comes as a piece for each move of the pointer.
 fn drawn(from: Vec2, way: Vec2, pieces: Size) -> Floe {
   var ice = Floe()
   for k in 0..pieces {
     (near, far) = (F32(k) / F32(pieces) * length, F32(k + 1) / F32(pieces) * length)
-    for spot in spots_along([from + way * near, from + way * far]) { _ = ice.add(spot) }
+    draw(edit ice, [from + way * near, from + way * far])
   }
 
   ice
@@ -72,4 +76,44 @@ test "a ridge that's drawn by a shaky hand has no gap either" {
   }
 
   expect not can_be_crossed(season.colony.floe, vec2(20, 20), vec2(1, 0))
+}
+
+// Whether a chain of these bodies runs from the first place past all the others. Two that are under
+// 70 cm apart shut off 17 cm of the way between them, and no bird steps more than 10.
+pub fn is_one_wall(bodies: [Spot], places: [Vec2]) -> Bool {
+  var rest = bodies.map(meters.of), wall = List<Vec2>(), done = 0
+  first = rest.find_where(body => (body - places[0]).length() < 0.41) else return false
+  wall.push(rest.swap_remove(first))
+  while done < wall.size {
+    link = copy wall[done]
+    wall.extend(rest.filter(body => (body - link).length() < 0.7))
+    rest.retain(body => (body - link).length() >= 0.7)
+    done += 1
+  }
+
+  places.all(place => wall.any(body => (body - place).length() < 0.41))
+}
+
+// A slit is rare, so each case is a thousand drags.
+test "a ridge is one wall, however it wanders and whatever ice it crosses" (seed: u16) {
+  set_time_limit(5m)
+  var ice = Floe()
+  for drag in 0..1000 {
+    luck = (Int(seed) * 1000 + drag) * 50
+    ice.keep_first(0)
+    for k in 0..drag % 4 {
+      (middle, way) = (vec2(21 + F32(k), 20), direction(random(luck + k) * 7))
+      draw(edit ice, [middle - way, middle + way])
+    }
+
+    var passed: List<Vec2> = [vec2(20, 20)]
+    for k in 0..30 {
+      passed.push(
+        passed[k] + direction((random(luck + 10 + k) - 0.5) * 4) * (random(luck + 9) * 0.5)
+      )
+      draw(edit ice, passed[k..])
+    }
+
+    expect is_one_wall(ice.spots, passed)
+  }
 }
