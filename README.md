@@ -118,8 +118,8 @@ checked at run time, as is that a bird who's followed has an egg.
   warning saves some in each, and at least half over the three.
 - That the tally, the ending and its chart show the right figures of each winter, that a winter
   that's tried again is the same one, and that it all fits a phone.
-- That ice rises all along a drag, and that a straight ridge has no gap, however fast it's drawn. One
-  that's drawn through birds does have gaps where they stood.
+- That ice rises all along a drag, and that a ridge has no gap, however fast it's drawn, however it
+  bends and whatever ice it crosses. One that's drawn through birds does have gaps where they stood.
 - That one drag's ridge is whole however the camera moves, and that separate drags aren't joined.
 - That the lee follows the ice and the wind in a pause and in spring too.
 - That whatever you do with the ice in a pause, no bird can tell, if the same blocks stand when time

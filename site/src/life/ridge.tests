@@ -7,6 +7,7 @@ const length: F32 = 8
 
 fn draw(edit ice: Floe, path: [Vec2]) {
   for spot in spots_along(path) { _ = ice.add(spot) }
+  for spot in plugs_along(path, ice, 0) { _ = ice.add(spot) }
 }
 
 // A drag comes as a piece for each move of the pointer.

@@ -119,6 +119,7 @@ pub fn Winter.raise_ridge(edit self, path: [Vec2]) {
   claim @colony.floe.spots.starts_with(old @colony.floe.spots)
 
   @raise_blocks(ridge.spots_along(path))
+  @raise_blocks(ridge.plugs_along(path, @colony.floe, @colony.birds.size))
   @survey_ice()
 }
 
