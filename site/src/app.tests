@@ -1137,3 +1137,47 @@ test "a ridge goes on from where it had got to if the camera moves, unless the p
   skip(tab, 1s)
   expect (icy_pixels(tab, 365.0, 137.0) > 0) == not lets_go
 }
+
+// ## Double clicks
+
+// The second click is on whatever is there by then. Frames come as often as on a real screen.
+fn click_twice(tab: BrowserTab, button: Str, gap: Duration) {
+  tab.set_frame_rate(60)
+  tab.hover(button)
+  for pause in [gap, 0ms] {
+    tab.pointer_down()
+    tab.pointer_up()
+    wait(pause)
+  }
+
+  tab.set_frame_rate(4)
+}
+
+test "at the ending, a double click on the storm button begins one storm winter" {
+  set_time_limit(20m)
+  tab = open_unseen("/?fathers=20&day=64")
+  wait_for_spring(tab)
+  click_twice(tab, "Begin a storm winter", each(50ms, 180ms, 300ms))
+  expect day_and_kind(tab) == ["Day 1 of 64", "Storm winter"] and tab.count(css("dialog")) == 0
+
+  // It's the second winter.
+  tab.click("Hurry")
+  wait_for_day(tab, 6)
+  expect tab.texts(css(".storm")) == ["Storm from the northeast in 2 days"]
+}
+
+test "a double click on the eraser levels the ice, and one a second later puts it back" {
+  set_time_limit(20m)
+  tab = open_unseen("/?fathers=20")
+  tab.press("r")
+  expect_ice_button(tab, "Level the ice")
+  for gap in [50ms, 150ms, 300ms] {
+    for (before, after) in [
+      ("Level the ice", "Put the ice back"), ("Put the ice back", "Level the ice"),
+    ] {
+      click_twice(tab, before, gap)
+      wait(400ms)
+      expect_ice_button(tab, after)
+    }
+  }
+}
