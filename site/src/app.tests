@@ -1141,12 +1141,20 @@ test "a ridge goes on from where it had got to if the camera moves, unless the p
 // ## Double clicks
 
 // The second click is on whatever is there by then. Frames come as often as on a real screen.
-fn click_twice(tab: BrowserTab, button: Str, gap: Duration) {
+fn click_twice(tab: BrowserTab, button: Str, gap: Duration, by_finger: Bool = false) {
   tab.set_frame_rate(60)
   tab.hover(button)
+  box = tab.bounding_box(button)
   for pause in [gap, 0ms] {
-    tab.pointer_down()
-    tab.pointer_up()
+    if by_finger {
+      (target, x, y) = touched_at(tab, box.x + box.width / 2.0, box.y + box.height / 2.0)
+      tab.finger_down(target, x, y)
+      tab.finger_up()
+    } else {
+      tab.pointer_down()
+      tab.pointer_up()
+    }
+
     wait(pause)
   }
 
@@ -1180,4 +1188,48 @@ test "a double click on the eraser levels the ice, and one a second later puts i
       expect_ice_button(tab, after)
     }
   }
+}
+
+// The panels change five times a second, so these gaps fall on both sides of a change.
+test "in any state, by mouse or finger, a double click does just what its button said before it" {
+  set_time_limit(20m)
+  by_finger = each(false, true)
+  tab = open_on_a_phone("/")
+  for step in 0..6 {
+    gap = 50ms + 50ms * step
+    (kind, other, invitation) = if step % 2 == 0 {
+      ("storms=0", "Storm winter", "Begin a storm winter")
+    } else {
+      ("storms=1", "Ordinary winter", "Begin an ordinary winter")
+    }
+
+    tab.visit("/?fathers=1&day=64&{kind}")
+    wait(1s)
+    click_twice(tab, invitation, gap, by_finger: by_finger)
+    expect tab.has_text(css("dialog"), "{invitation}?")
+    tab.click("Cancel")
+    tab.press("r")
+    expect day_and_kind(tab)[0] == "Day 64 of 64" and tab.count(css("dialog")) == 0
+
+    click_twice(tab, "Level the ice", gap, by_finger: by_finger)
+    expect_ice_button(tab, "Put the ice back")
+    click_twice(tab, "Put the ice back", gap, by_finger: by_finger)
+    expect_ice_button(tab, "Level the ice")
+
+    wait_for_spring(tab)
+    click_twice(tab, invitation, gap, by_finger: by_finger)
+    expect day_and_kind(tab) == ["Day 1 of 64", other] and tab.count(css("dialog")) == 0
+  }
+}
+
+test "clicks that are a second apart both count, and so do quick ones on different buttons" {
+  set_time_limit(20m)
+  tab = open_unseen("/?fathers=20&day=64")
+  tab.press("r")
+  wait_for_spring(tab)
+  click_twice(tab, "Level the ice", 1s)
+  expect_ice_button(tab, "Level the ice")
+  tab.click("Level the ice")
+  click_twice(tab, "Begin a storm winter", 1s)
+  expect tab.has_text(css("dialog"), "Begin an ordinary winter?")
 }
