@@ -131,6 +131,8 @@ checked at run time, as is that a bird who's followed has an egg.
   fonts.
 - That a tap picks the bird who's painted there, that a pinch keeps hold of the ground and works no
   tool, and that every kind of request has a key or a button.
+- That a double click or tap on the storm button or the eraser's counts once, and that clicks a second
+  apart both count.
 - That no pinch magnifies the page, and that a finger scrolls Help and the ending. That's in Chromium,
   with a phone emulated.
 - That each father and his egg are drawn where he stands, that the panels' figures are right, and
@@ -161,6 +163,8 @@ checked at run time, as is that a bird who's followed has an egg.
 - The floe is 200 meters square. A huddle that's blown to its edge goes along the shore, the way that
   the wind slants. Within six degrees of square, it keeps on the way that it was going. A corner may
   still trap it.
+- On the storm button and the eraser's, a press within half a second of the last doesn't count, so a
+  double click does what the button said before it.
 - On a touch screen, a pinch on the snow zooms the camera, and none magnifies the page. One finger
   scrolls Help and the ending.
 - The glow between the birds is their warmth, drawn as if it were light.

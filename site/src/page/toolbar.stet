@@ -7,6 +7,8 @@ import ../life/winter { most_ice }
 import ./controls { Drag, Pace, Tool }
 import ./report { Report }
 
+const double_click_milliseconds = 500.0
+
 table tool_icon(tool: Tool) -> icons.Drawing {
   :wind => icons.wind
   :ice  => icons.mountain
@@ -47,11 +49,11 @@ pub view Toolbar(news: Report) {
         }
       </div>
       // It's one button that changes, so that it keeps the keyboard's focus.
-      <IconButton
+      <ChangingButton
         label={if news.can_put_ice_back { "Put the ice back" } else { "Level the ice" }}
         icon={if news.can_put_ice_back { icons.undo_2 } else { icons.eraser }}
         disabled={news.ice_blocks == 0 and not news.can_put_ice_back}
-        on.click={controls.ask(if news.can_put_ice_back { :put_ice_back } else { :level_ice })}
+        on.press={controls.ask(if news.can_put_ice_back { :put_ice_back } else { :level_ice })}
       />
       <div class="segmented" role="group" aria-label="Pace">
         for pace in Pace.all {
@@ -74,10 +76,10 @@ pub view Toolbar(news: Report) {
         icon={icons.locate_fixed}
         on.click={controls.ask(:show_huddle)}
       />
-      <IconButton
+      <ChangingButton
         label={controls.invitation_to(other)}
         icon={kind_icon(other)}
-        on.click={controls.offer_other_kind(other, news.is_spring)}
+        on.press={controls.offer_other_kind(other, news.is_spring)}
       />
       <IconButton label="Help" icon={icons.info} on.click={controls.obey(:toggle_help)}/>
     </div>
@@ -86,6 +88,18 @@ pub view Toolbar(news: Report) {
 
 view IconButton(label: Str, icon: icons.Drawing, ...button) {
   <button class="ghost icon" aria-label={label} data-tip={label} ...><Icon name={icon}/></button>
+}
+
+// A press turns this button into its opposite, so a double click counts as one, or it would undo
+// itself. It goes by the time, since a count of clicks depends on the device and its settings.
+view ChangingButton(label: Str, icon: icons.Drawing, disabled: Bool = false, on.press) {
+  var clicked_at = -double_click_milliseconds
+
+  fn click(now: F64) {
+    if now - replace(edit @clicked_at, now) >= double_click_milliseconds { on.press() }
+  }
+
+  <IconButton label={label} icon={icon} disabled={disabled} on.click={click(event.time_stamp)}/>
 }
 
 pub view WindArrow(drag: Drag) {
