@@ -564,6 +564,8 @@ test "the help lists the keys, and everything fits on a phone" {
   expect tab.has_text(css("dialog"), "Follow a walker")
   expect tab.has_text(css("dialog"), "Put the ice back")
   expect tab.has_text(css("dialog"), "In a storm winter")
+  expect tab.has_text(css("dialog"), "can drift onto an old ridge, so it's wise to level")
+  expect tab.has_text(css("dialog"), "Your wind bites even in the thaw")
   tab.click("Close")
   expect tab.count(css("dialog")) == 0
 }

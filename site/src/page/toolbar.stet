@@ -129,6 +129,10 @@ pub view Help() {
       "then you can turn it, but not weaken it."
     </p>
     <p>
+      "The huddle can drift onto an old ridge, so it's wise to level one that has done its job. Your "
+      "wind bites even in the thaw, unless you've only turned it with ← or →."
+    </p>
+    <p>
       "Once you've touched the wind or raised ice, your figures are shown beside those of the same "
       "winter left alone, and the ending counts the eggs that you saved."
     </p>
