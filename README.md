@@ -117,7 +117,7 @@ checked at run time, as is that a bird who's followed has an egg.
 - That 40 to 400 starve in each of the first three storm winters left alone, and that a ridge at each
   warning saves some in each, and at least half over the three.
 - That the tally, the ending and its chart show the right figures of each winter, that a winter
-  that's tried again is the same one, and that it all fits a phone.
+  that's tried again is the same one, and that it all fits a phone of 360 by 640 or 800 by 360.
 - That ice rises all along a drag, and that a ridge has no gap, however fast it's drawn, however it
   bends and whatever ice it crosses. One that's drawn through birds does have gaps where they stood.
 - That one drag's ridge is whole however the camera moves, and that separate drags aren't joined.
@@ -168,6 +168,24 @@ checked at run time, as is that a bird who's followed has an egg.
 - On a touch screen, a pinch on the snow zooms the camera, and none magnifies the page. One finger
   scrolls Help and the ending.
 - The glow between the birds is their warmth, drawn as if it were light.
+
+### Rough edges
+The reviews found these, and the owner has chosen to leave them.
+
+- The huddle can drift onto an old ridge, which can cost more eggs than the ridge saved.
+- In the thaw, even a wind that you've made gentler bites, and can starve birds.
+- No ice rises on a band of snow along the shore, which can be 13 m wide, and the page doesn't say why.
+- Ice that's put back even a second later can lose a third of its blocks to birds who were pressed
+  against it, and the page doesn't say so.
+- In a pause, the wind that you ask for has yet to blow, so R raises its ridge against the old one.
+- A pinch whose first finger slides about 12 pixels before the second lands works the tool. So it can
+  calm the wind for a minute, and counts as a touch.
+- Holding P flips the pause at each repeat.
+- A number in the address that can't be used, as in `/?fathers=6001`, is ignored without a word.
+- On a small phone that's held sideways, a storm's warning, the hint or the toolbar can cover part of
+  the tally.
+- The storm button's tooltip keeps its words if the kind of winter changes while it's open.
+- The heat camera shows ice in its daylight colors, so a ridge can look warmer than a freezing bird.
 
 ### Putting the ice back
 - Only the last leveling can be taken back. The offer stands however many days pass, at any pace, in a
