@@ -78,8 +78,8 @@ both kinds.
 - **That offer lasts until you take it, raise a block or begin a winter,** and then it's gone. No other
   request ends it or changes its blocks, and nor does time.
 - **Turning the wind doesn't change how hard it blows, or whether it bites,** then or as time passes,
-  except that it renews the minute of a strength that you asked for. That ← and → ask for nothing but
-  a turn is only tested.
+  except that it renews the minute of a strength that you asked for. That's proved of the weather by
+  itself. That ← and → only turn it, and that nothing else in a winter changes it, is only tested.
 - **A storm ends your wind as it begins, and never weakens while it blows.** What's proved is that it
   doesn't weaken as time passes, whatever wind you've asked for. No claim covers the moment at which
   you ask. That each storm begins and ends on its day is only tested.

@@ -109,6 +109,16 @@ test "a blizzard that's dragged up in the thaw sets birds walking" {
   expect standing_and_walking(tab).1 > 100
 }
 
+test "a wind that's turned with either arrow key dies down in the thaw, and spares the lone bird" {
+  set_time_limit(20m)
+  tab = open_unseen("/?fathers=300&day=59")
+  tab.press(each("left", "right"))
+  wait_for_day(tab, 64)
+  wait(6s)
+  expect tab.texts(css(".wind b")) == ["Breeze, 20 km/h"]
+  expect tab.texts(css(".tally dd"))[3] == "16.5 kg" and tab.count(css(".comparison")) == 1
+}
+
 test "the days pass unless it's paused, and go on after the GPU is lost" {
   set_time_limit(20m)
   tab = open_world()

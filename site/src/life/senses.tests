@@ -25,11 +25,11 @@ test "before the thaw it doesn't matter whose wind it is, and after it only the 
   cover: Percent,
   gust: Percent,
   coat: Percent,
-  is_held: Bool,
+  bites: Bool,
 ) {
   in_winter = exposure(share(cover), share(gust), share(coat))
   from_wind = in_winter - exposure(share(cover), 0, share(coat))
-  expect thawed_exposure(share(cover), share(gust), share(coat), 0, is_held) == in_winter
-  in_spring = thawed_exposure(share(cover), share(gust), share(coat), 1, is_held)
-  expect if is_held { (in_spring - from_wind).abs() <= 1 } else { in_spring == 0 }
+  expect thawed_exposure(share(cover), share(gust), share(coat), 0, bites) == in_winter
+  in_spring = thawed_exposure(share(cover), share(gust), share(coat), 1, bites)
+  expect if bites { (in_spring - from_wind).abs() <= 1 } else { in_spring == 0 }
 }
