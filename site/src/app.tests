@@ -1245,3 +1245,101 @@ test "clicks that are a second apart both count, and so do quick ones on differe
   click_twice(tab, "Begin a storm winter", 1s)
   expect tab.has_text(css("dialog"), "Begin an ordinary winter?")
 }
+
+// ## Keys, hints and the tally
+
+test "each press of an arrow key makes the wind a step harder or gentler" {
+  set_time_limit(20m)
+  tab = open_unseen("/?fathers=20")
+  for _ in 0..3 { tab.press("up") }
+  wait(2s)
+  expect tab.texts(css(".wind b")) == ["Blizzard, 120 km/h"]
+  for force in [
+    "Gale, 95 km/h", "Gale, 70 km/h", "Wind, 50 km/h", "Breeze, 25 km/h", "Calm, 0 km/h",
+  ] {
+    tab.press("down")
+    wait(2s)
+    expect tab.texts(css(".wind b")) == [force]
+  }
+}
+
+fn lit_pace(tab: BrowserTab) -> Text {
+  tab.name_of(css("[aria-label='Pace'] [aria-pressed='true']"))
+}
+
+test "P pauses a hurry, and then plays on at the usual pace" {
+  set_time_limit(20m)
+  tab = open_unseen("/?fathers=20")
+  tab.click("Hurry")
+  expect lit_pace(tab) == "Hurry"
+  tab.press("p")
+  expect lit_pace(tab) == "Pause"
+  tab.press("p")
+  expect lit_pace(tab) == "Play"
+}
+
+test "a tool's hint shows for about 25 seconds, or until the tool is used" {
+  set_time_limit(20m)
+  tab = open_unseen("/?fathers=20")
+
+  // The page has been open for a second already.
+  wait(22s)
+  expect tab.texts(css(".hint"))
+    == ["Drag to swing the wind. A longer drag blows harder. Tap a bird to follow him."]
+  wait(4s)
+  expect tab.count(css(".hint")) == 0
+  tab.press("l")
+  expect tab.texts(css(".hint")) == ["Drag to look around, and scroll or pinch to zoom."]
+  drag(tab, (100.0, 400.0), (200.0, 450.0))
+  expect tab.count(css(".hint")) == 0
+}
+
+test "with nobody walking, F follows each father in turn, and Esc brings back the tally" {
+  set_time_limit(20m)
+  tab = open_unseen("/?fathers=3&day=60")
+  tab.press("p")
+  for name in ["Father 1", "Father 2", "Father 3", "Father 1"] {
+    tab.press("f")
+    wait(600ms)
+    expect tab.texts(css(".father h2")) == [name] and tab.count(css(".tally")) == 0
+  }
+
+  tab.press("escape")
+  wait(600ms)
+  expect tab.count(css(".father")) == 0 and standing_and_walking(tab).1 == 0
+}
+
+test "the tally and the ending tell of a colony that has starved" {
+  set_time_limit(20m)
+  tab = open_unseen("/?fathers=1&storms=1")
+  wait_for_day(tab, 50)
+  expect tab.texts(css(".tally dt")) == [
+    "In the huddle", "Walking around", "Too hot", "Out of fat", "Average fat", "A lone bird's fat",
+  ]
+  expect tab.texts(css(".tally dd")) == ["0", "0", "0", "1", "0.0 kg", "gone on day 29"]
+  wait_for_spring(tab)
+  expect tab.texts(css(".spring p")) == ["You left this winter alone", "0 of 1 egg hatched."]
+}
+
+test "quick presses of Enter on the eraser count once, but U counts just after a click" {
+  set_time_limit(20m)
+  presses_u = each(true, false)
+  tab = open_unseen("/?fathers=20")
+  tab.set_frame_rate(60)
+  tab.press("r")
+  wait(1s)
+  tab.click("Level the ice")
+  wait(1s)
+  for pause in [300ms, 300ms, 300ms, 1s] {
+    tab.press("enter")
+    wait(pause)
+  }
+
+  expect tab.attribute(css(ice_button), "aria-label") == "Level the ice"
+  tab.click("Level the ice")
+  wait(100ms)
+
+  // The run without U shows that the click counted.
+  if presses_u { tab.press("u") }
+  expect_ice_button(tab, if presses_u { "Level the ice" } else { "Put the ice back" })
+}

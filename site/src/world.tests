@@ -369,6 +369,7 @@ test "left alone, each of three storm winters starves some, and a ridge at each 
     untouched.run_to_spring()
     alone = untouched.report()
     expect 40 <= alone.toll.spent <= 400 and alone.verdict() == "You left this winter alone"
+    expect alone.toll.living == [2301, 2250, 2136][seed - 1]
 
     while not helped.winter.is_over() {
       before = helped.winter.outlook()
@@ -685,8 +686,8 @@ const right_arrow = Request.adjust_wind(0.4, 0)
 
 fn World.wind_panel(self) -> Text { "{@report().wind_force()}, {@report().wind_origin()}" }
 
-test "a storm that's turned on its last day dies down as it would have" {
-  set_time_limit(10m)
+test "a storm that's turned on its last day dies down as it would have, and the ending is pinned" {
+  set_time_limit(15m)
   var world = World(1, kind: :stormy)
   world.run_to_day(32)
   world.grant(right_arrow)
@@ -694,6 +695,13 @@ test "a storm that's turned on its last day dies down as it would have" {
   expect world.wind_panel() == "Blizzard, 100 km/h, from the northwest"
   world.run_to_day(37)
   expect world.wind_panel() == "Gale, 90 km/h, from the northwest"
+
+  world.run_to_spring()
+  ending = world.report()
+  alone = ending.left_alone else panic("it was touched")
+  expect ending.verdict() == "You lost 49 eggs"
+  expect (ending.toll.living, ending.toll.mean_fat) == (2252, 3_659_504)
+  expect (alone.living, alone.mean_fat) == (2301, 3_473_606)
 }
 
 test "a wind that's only turned dies down in the thaw, and doesn't bite" {
