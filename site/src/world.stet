@@ -315,7 +315,7 @@ pub fn World.pass(edit self, seconds: F32, pace: F32) {
     @play_turn()
   }
 
-  @cast.raise_blocks(seconds)
+  @cast.animate_blocks(seconds)
   @heat_view = saturate(@heat_view + (if @shows_heat { seconds } else { -seconds }) * 3)
   @eye.follow(@pinned() else @winter.shelter.middle, seconds)
 }
@@ -362,14 +362,16 @@ pub fn World.report(self) -> Report {
 
 pub fn World.scene(self) -> Scene {
   (lens, time) = (@eye.camera, F32(@time))
-  light = Light(season_at(@winter.turn), time, @winter.weather.wind.strength, lens.aspect)
   Scene {
     camera: lens,
-    light: Light {
-      ..light,
+    light: Light(
+      season_at(@winter.turn),
+      time,
+      @winter.weather.wind.strength,
+      lens.aspect,
       whiteout: squall.whiteout_at(@winter.turn, @winter.storms),
       heat_view: @heat_view,
-    },
+    ),
     things: arrange(@cast.things(@winter, @lag()), lens),
     steam: @cast.steam(@winter, @lag(), time),
     bank: squall.bank_at(@winter.turn, @winter.storms),

@@ -479,7 +479,7 @@ test "the ice that's put back is the same, with the same shelter, in a pause or 
   }
 }
 
-test "with no offer, putting the ice back doesn't even make the birds survey afresh" {
+test "with no offer, putting the ice back doesn't even have the shelter worked out afresh" {
   var world = World(1, count: 50)
   if each(true, false) {
     for request in [Request.raise_windbreak, :level_ice, :put_ice_back] { world.grant(request) }
@@ -488,7 +488,7 @@ test "with no offer, putting the ice back doesn't even make the birds survey afr
   before = copy world
   world.grant(:put_ice_back)
   expect world.ice() == before.ice()
-  expect world.winter.latest_survey() == before.winter.latest_survey()
+  expect world.winter.shelter_version() == before.winter.shelter_version()
   expect world.report() == before.report()
 }
 

@@ -23,14 +23,16 @@ pub fn Cast.follow_birds(edit self, winter: Winter) {
   for id, edit figure in @figures { figure.follow(winter, id) }
 }
 
-// Call this after ice is raised or leveled.
+// Call this after every change to the ice. It only compares counts, which works because a change
+// either adds blocks at the end or takes them all away. It would miss one that swapped blocks, as
+// leveling and then raising would if it weren't called in between.
 pub fn Cast.follow_ice(edit self, winter: Winter) {
   spots = winter.colony.ice()
   @blocks.truncate(spots.size)
   for number in @blocks.size..spots.size { @blocks.push(Block(meters.of(spots[number]), number)) }
 }
 
-pub fn Cast.raise_blocks(edit self, seconds: F32) {
+pub fn Cast.animate_blocks(edit self, seconds: F32) {
   for edit block in @blocks { block.rise(seconds) }
 }
 

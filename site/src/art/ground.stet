@@ -16,15 +16,15 @@ pub fn backdrop_at(point: Vec2, shade: F32, camera: Camera, light: Light, maps: 
   snow = snow_at(place, point, shade, patch, light) * tint_of(patch, place, light)
   nearby = snow.mix(water_at(place, point, light), offshore(place))
 
-  // A storm veils the ground in drift, except in a lee.
-  drift = light.storm * smoothstep(0.6, 0, patch.lee)
+  // A hard wind veils the ground in drift, except in a lee.
+  drift = light.windiness * smoothstep(0.6, 0, patch.lee)
   veiled = nearby.mix(
     light.on_snow() * (1.2 + light.whiteout * 0.7),
     drift * (0.14 + light.whiteout * 0.45),
   )
   veiled.mix(
     light.haze_at(point.x),
-    smoothstep(horizon + 0.11 + light.storm * 0.1, horizon - 0.01, point.y).powi(3),
+    smoothstep(horizon + 0.11 + light.windiness * 0.1, horizon - 0.01, point.y).powi(3),
   )
 }
 
@@ -34,8 +34,10 @@ fn skyline_at(point: Vec2, camera: Camera, light: Light) -> Rgb {
   outline = noise(vec2(along, 3.5)) + noise(vec2(along * 9, 1.5)) * 0.06
   top = smoothstep(0.6, 0.63, outline) * (0.008 + noise(vec2(along * 0.8, 9.5)) * 0.016)
   facets = noise(vec2(along * 22, point.y * 60))
-  berg =
-    (light.ambient * (0.6 + facets * 0.35)).mix(light.haze_at(point.x), 0.3 + light.storm * 0.45)
+  berg = (light.ambient * (0.6 + facets * 0.35)).mix(
+    light.haze_at(point.x),
+    0.3 + light.windiness * 0.45,
+  )
   light.sky_at(point).mix(berg, smoothstep(0, 0.0012, top - (horizon - point.y)))
 }
 

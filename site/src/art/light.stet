@@ -5,24 +5,32 @@ import shading { Rgb, Vec2, exp, noise, random, rgb, saturate, sin, smoothstep, 
 import ./camera { horizon }
 
 // `beam` comes from the sun or the moon, which is at `source` in the picture, and `ambient` comes
-// from the whole sky. `time` is in seconds. The other numbers run from 0.0 to 1.0. `whiteout`
-// is a storm winter's thicker snow, and `heat_view` fades the picture into a heat camera's.
+// from the whole sky. `time` is in seconds. The other numbers run from 0.0 to 1.0. `windiness` is
+// how hard the wind blows, in any winter, and `whiteout` is a storm's thicker snow. `heat_view`
+// fades the picture into a heat camera's.
 pub data Light {
   time: F32,
   sunshine: F32,
   night: F32,
-  storm: F32,
+  windiness: F32,
   source: Vec2,
   beam: Rgb,
   ambient: Rgb,
   zenith: Rgb,
   haze: Rgb,
-  whiteout: F32 = 0,
-  heat_view: F32 = 0,
+  whiteout: F32,
+  heat_view: F32,
 }
 
 // `season` runs from 0.0 to 1.0 through the winter.
-pub fn Light.new(season: F32, time: F32, wind_strength: F32, aspect: F32) -> Light {
+pub fn Light.new(
+  season: F32,
+  time: F32,
+  wind_strength: F32,
+  aspect: F32,
+  whiteout: F32 = 0,
+  heat_view: F32 = 0,
+) -> Light {
   depth = min(season, 1 - season)
   (sunshine, night) = (smoothstep(0.2, 0.03, depth), smoothstep(0.17, 0.3, depth))
   height = 0.03 - 0.3 * min(depth, 0.2) + 0.14 * smoothstep(0.2, 0.45, depth)
@@ -30,7 +38,7 @@ pub fn Light.new(season: F32, time: F32, wind_strength: F32, aspect: F32) -> Lig
     time,
     sunshine,
     night,
-    storm: smoothstep(0.3, 1.1, wind_strength),
+    windiness: smoothstep(0.3, 1.1, wind_strength),
     source: vec2((season - 0.5) * 0.6 * aspect, horizon - height),
     beam: rgb(0.5, 0.2, 0.22)
       .mix(rgb(1.15, 0.62, 0.26), sunshine)
@@ -44,6 +52,8 @@ pub fn Light.new(season: F32, time: F32, wind_strength: F32, aspect: F32) -> Lig
     haze: rgb(0.56, 0.3, 0.48)
       .mix(rgb(1.05, 0.68, 0.6), sunshine)
       .mix(rgb(0.05, 0.12, 0.24), night),
+    whiteout,
+    heat_view,
   }
 }
 

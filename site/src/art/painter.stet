@@ -19,7 +19,7 @@ import ./squall { Bank }
 // The storm's snow only moves and shows in a whiteout.
 pub type Painter {
   maps: Maps,
-  mapped_survey: (Int, Int),
+  mapped_version: (Int, Int),
   painted_time: F32,
   flakes: gpu.Buffer<Snow>,
   wisps: gpu.Buffer<Snow>,
@@ -29,7 +29,7 @@ pub type Painter {
 pub fn Painter.new(winter: Winter, scene: Scene) -> Painter {
   Painter {
     maps: Maps(winter),
-    mapped_survey: winter.latest_survey(),
+    mapped_version: winter.shelter_version(),
     painted_time: scene.light.time,
     flakes: spindrift.scatter(3600, scene.camera),
     wisps: spindrift.scatter(900, scene.camera),
@@ -59,8 +59,8 @@ pub fn Painter.paint(edit self, canvas: HTMLCanvasElement, winter: Winter, scene
 }
 
 fn Painter.catch_up(edit self, winter: Winter, scene: Scene) {
-  if winter.latest_survey() != @mapped_survey {
-    (@maps, @mapped_survey) = (Maps(winter), winter.latest_survey())
+  if winter.shelter_version() != @mapped_version {
+    (@maps, @mapped_version) = (Maps(winter), winter.shelter_version())
   }
 
   seconds = max(scene.light.time - replace(edit @painted_time, scene.light.time), 0)

@@ -79,6 +79,6 @@ pub fn Snow.wisp_color(self, uv: Vec2, light: Light) -> Rgba {
   threads = noise(vec2(uv.x * 3 + phase, across * 6))
   shape = sin(uv.x * pi).powi(2) * smoothstep(0.7, 0, across.abs()) * threads
   (light.on_snow() * (1.9 + light.whiteout * 0.9)).with_alpha(
-    shape * @strength * (0.25 + light.storm * 0.45)
+    shape * @strength * (0.25 + light.windiness * 0.45)
   )
 }

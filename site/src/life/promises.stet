@@ -1,4 +1,5 @@
-// The words that winter.stet's claims use. None of this runs.
+// The words that claims about a winter use, both here in life/ and where the viewer changes one.
+// None of this runs.
 import shading { Vec2 }
 import ../rules/bird { Senses }
 import ../rules/colony { landing }

@@ -49,7 +49,7 @@ pub type Winter {
   pub readonly daily_fat: List<Int>,
   waves_begun: Int = 0,
   seed: Int,
-  surveys: Int = 0,
+  shelter_changes: Int = 0,
 }
   claim @memories.size == @colony.birds.size
   claim @colony.ice().size <= most_ice
@@ -66,7 +66,12 @@ pub type Winter {
 pub spec fn same_but_for_ice(a: Winter, b: Winter) -> Bool {
   birds_untouched(a.colony, b.colony)
     and same_survey(a.shelter, b.shelter)
-    and identical(a, Winter { ..b, colony: a.colony, shelter: a.shelter, surveys: a.surveys })
+    and identical(a, Winter {
+      ..b,
+      colony: a.colony,
+      shelter: a.shelter,
+      shelter_changes: a.shelter_changes,
+    })
 }
 
 pub fn Winter.new(fathers: Size, seed: Int, first_day: Day = 1, kind: Kind = :ordinary) -> Winter {
@@ -94,20 +99,21 @@ pub fn Winter.is_over(self) -> Bool { @turn >= last_turn }
 
 pub fn Winter.outlook(self) -> Outlook { outlook_on(day_of(@turn), @storms) }
 
-// This is different after each survey of the shelter, and in each winter but one that's tried
-// again.
-pub fn Winter.latest_survey(self) -> (Int, Int) { (@seed, @surveys) }
+// This is different after each change to the shelter, whether by a survey or by the ice, and in
+// each winter but one that's tried again.
+pub fn Winter.shelter_version(self) -> (Int, Int) { (@seed, @shelter_changes) }
 
 fn Winter.survey(edit self) {
   @shelter.survey(@colony, @weather.wind.downwind())
-  @surveys += 1
+  @shelter_changes += 1
 }
 
-// Where the birds are and how the wind blows have to wait for the next survey that's due. A look
-// at them out of turn would change the rest of the winter, even if the ice was as it had been.
-fn Winter.survey_ice(edit self) {
+// This mustn't be a survey. Where the birds are and how the wind blows have to wait for the next
+// one that's due, since a look at them out of turn would change the rest of the winter, even if the
+// ice was as it had been.
+fn Winter.follow_ice(edit self) {
   @shelter.follow_ice(@colony.ice())
-  @surveys += 1
+  @shelter_changes += 1
 }
 
 // Whether there's room for any of a ridge's blocks.
@@ -120,7 +126,7 @@ pub fn Winter.raise_ridge(edit self, path: [Vec2]) {
 
   @raise_blocks(ridge.spots_along(path))
   @raise_blocks(ridge.plugs_along(path, @colony.floe, @colony.birds.size))
-  @survey_ice()
+  @follow_ice()
 }
 
 fn Winter.raise_blocks(edit self, spots: [Spot]) {
@@ -147,7 +153,7 @@ pub fn Winter.level_ice(edit self) {
   claim @colony.ice().is_empty()
 
   @colony.level_ice()
-  @survey_ice()
+  @follow_ice()
 }
 
 // A block whose place a bird has taken since it was leveled is left out.
@@ -156,7 +162,7 @@ pub fn Winter.put_ice_back(edit self, leveled: [Spot]) {
   claim @colony.ice() == clear_of(old @colony.floe.spots, leveled)
 
   @raise_blocks(leveled)
-  @survey_ice()
+  @follow_ice()
 }
 
 // Once the eggs have hatched, only the wind goes on, and its lee swings with it.
