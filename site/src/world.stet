@@ -7,6 +7,7 @@ import ./art/scene { Scene, arrange }
 import ./art/squall
 import ./life/calendar { Day, season_at, turn_seconds }
 import ./life/promises { clear_of, fit_together }
+import ./life/ridge
 import ./life/storms { Kind }
 import ./life/weather { Wind }
 import ./life/winter { Winter, same_but_for_ice }
@@ -253,7 +254,7 @@ fn World.draw_ridge(edit self, reached: Vec2?, from: Vec2, to: Vec2) {
 
 // A ridge that raises no block isn't a touch.
 fn World.raise_ridge(edit self, path: [Vec2]) {
-  if @left_alone is none and not @winter.has_room_along(path) { return }
+  if @left_alone is none and not ridge.has_room_along(@winter.colony, path) { return }
   @touch()
   @winter.raise_ridge(path)
   if not @winter.colony.ice().is_empty() { @leveled.clear() }

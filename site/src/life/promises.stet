@@ -2,14 +2,15 @@
 // None of this runs.
 import shading { Vec2 }
 import ../rules/bird { Senses }
-import ../rules/colony { landing }
+import ../rules/colony { Colony, landing }
 import ../rules/floe { Spot, are_apart, are_neighbors }
 import ./calendar { thaw_at }
 import ./company { Company }
 import ./meters
+import ./ridge { most_ice }
 import ./senses
 import ./wave { Wave }
-import ./winter { Memory, Winter, most_ice }
+import ./winter { Memory, Winter }
 
 pub spec fn are_his_neighbors(spots: [Spot], id: Size, bodies: [Int]) -> Bool {
   require id < spots.size
@@ -24,6 +25,10 @@ pub spec fn fit_together(blocks: [Spot]) -> Bool {
   blocks.size <= most_ice and every later in 0..blocks.size {
     every earlier in 0..later { are_apart(blocks[earlier], blocks[later]) }
   }
+}
+
+pub spec fn only_ice_was_added(before: Colony, after: Colony) -> Bool {
+  after.birds == before.birds and after.floe.spots.starts_with(before.floe.spots)
 }
 
 // Those of these blocks that no body is in the way of.

@@ -1,24 +1,18 @@
 import shading { direction, vec2 }
 import ../rules/colony { longest_stride }
-import ../rules/floe { Floe }
 import ./winter { Winter }
 
 const length: F32 = 8
 
-fn draw(edit ice: Floe, path: [Vec2]) {
-  for spot in spots_along(path) { _ = ice.add(spot) }
-  for spot in plugs_along(path, ice, 0) { _ = ice.add(spot) }
-}
-
 // A drag comes as a piece for each move of the pointer.
 fn drawn(from: Vec2, way: Vec2, pieces: Size) -> Floe {
-  var ice = Floe()
+  var birdless = Colony([], 0)
   for k in 0..pieces {
     (near, far) = (F32(k) / F32(pieces) * length, F32(k + 1) / F32(pieces) * length)
-    draw(edit ice, [from + way * near, from + way * far])
+    raise(edit birdless, [from + way * near, from + way * far])
   }
 
-  ice
+  birdless.floe
 }
 
 // Searches all that a bird could reach from one side, by steps of any length on a 2 cm grid,
@@ -98,13 +92,13 @@ pub fn is_one_wall(bodies: [Spot], places: [Vec2]) -> Bool {
 // A slit is rare, so each case is a thousand drags.
 test "a ridge is one wall, however it wanders and whatever ice it crosses" (seed: u16) {
   set_time_limit(5m)
-  var ice = Floe()
+  var birdless = Colony([], 0)
   for drag in 0..1000 {
     luck = (Int(seed) * 1000 + drag) * 50
-    ice.keep_first(0)
+    birdless.level_ice()
     for k in 0..drag % 4 {
       (middle, way) = (vec2(21 + F32(k), 20), direction(random(luck + k) * 7))
-      draw(edit ice, [middle - way, middle + way])
+      raise(edit birdless, [middle - way, middle + way])
     }
 
     var passed: List<Vec2> = [vec2(20, 20)]
@@ -112,9 +106,9 @@ test "a ridge is one wall, however it wanders and whatever ice it crosses" (seed
       passed.push(
         passed[k] + direction((random(luck + 10 + k) - 0.5) * 4) * (random(luck + 9) * 0.5)
       )
-      draw(edit ice, passed[k..])
+      raise(edit birdless, passed[k..])
     }
 
-    expect is_one_wall(ice.spots, passed)
+    expect is_one_wall(birdless.ice(), passed)
   }
 }

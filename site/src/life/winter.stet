@@ -15,7 +15,7 @@ import ./promises {
   are_his_neighbors, clear_of, end_of_step, fit_together, follows_a_neighbor, kept_or_joined,
   other_memories_kept, senses_of,
 }
-import ./ridge
+import ./ridge { most_ice }
 import ./senses { Nature }
 import ./shelter { Shelter, same_survey }
 import ./steering
@@ -26,7 +26,6 @@ import ./weather { Weather }
 
 const turns_between_surveys = 6
 const turns_between_waves = 56
-pub const most_ice = 4000
 
 // The huddle starts in the west, since the wind mostly drives it east.
 const starting_place = vec2(55, 100)
@@ -116,37 +115,11 @@ fn Winter.follow_ice(edit self) {
   @shelter_changes += 1
 }
 
-// Whether there's room for any of a ridge's blocks.
-pub fn Winter.has_room_along(self, path: [Vec2]) -> Bool {
-  ridge.spots_along(path).any(spot => @colony.floe.has_room(spot, @colony.floe.spots.size))
-}
-
 pub fn Winter.raise_ridge(edit self, path: [Vec2]) {
   claim @colony.floe.spots.starts_with(old @colony.floe.spots)
 
-  @raise_blocks(ridge.spots_along(path))
-  @raise_blocks(ridge.plugs_along(path, @colony.floe, @colony.birds.size))
+  ridge.raise(edit @colony, path)
   @follow_ice()
-}
-
-fn Winter.raise_blocks(edit self, spots: [Spot]) {
-  // Until the ice runs out, no spot is left free.
-  claim @colony.ice().size == most_ice or every spot in spots {
-    any body in @colony.floe.spots { not are_apart(body, spot) }
-  }
-
-  // On level ice, blocks that fit together all rise, but for those that a bird is in the way of.
-  spec birds = old @colony.floe.spots
-  spec is_simple = old @colony.ice().is_empty() and fit_together(spots)
-  claim if is_simple { @colony.ice() == clear_of(birds, spots) }
-
-  for tried, spot in spots {
-    invariant if is_simple {
-      @colony.floe.spots == birds + clear_of(birds, spots[..tried])
-    }
-
-    if @colony.ice().size < most_ice { _ = @colony.raise_ice(spot) }
-  }
 }
 
 pub fn Winter.level_ice(edit self) {
@@ -161,7 +134,7 @@ pub fn Winter.put_ice_back(edit self, leveled: [Spot]) {
   proved require @colony.ice().is_empty() and fit_together(leveled)
   claim @colony.ice() == clear_of(old @colony.floe.spots, leveled)
 
-  @raise_blocks(leveled)
+  ridge.raise_blocks(edit @colony, leveled)
   @follow_ice()
 }
 

@@ -2,8 +2,8 @@
 import icons { Icon }
 import widgets/dialog
 import widgets/shortcuts
+import ../life/ridge { most_ice }
 import ../life/storms { Kind }
-import ../life/winter { most_ice }
 import ./controls { Drag, Pace, Tool }
 import ./report { Report }
 
