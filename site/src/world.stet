@@ -30,7 +30,8 @@ const blizzard_drag: F32 = 0.45
 // move raises a ridge, and each later one extends it.
 pub type Request =
   | blow(from: Vec2, to: Vec2)
-  | adjust_wind(turn: F32, stronger: F32)
+  | turn_wind(clockwise: F32)
+  | strengthen_wind(amount: F32)
   | raise_ridge(from: Vec2, to: Vec2)
   | extend_ridge(from: Vec2, to: Vec2)
   | raise_windbreak
@@ -190,9 +191,13 @@ pub fn World.grant(edit self, request: Request) {
       @touch()
       @winter.weather.hold(@wind_of(to - from))
     }
-    :adjust_wind(turn, stronger) => {
+    :turn_wind(clockwise) => {
       @touch()
-      @winter.weather.adjust(turn, stronger)
+      @winter.weather.turn(clockwise)
+    }
+    :strengthen_wind(amount) => {
+      @touch()
+      @winter.weather.strengthen(amount)
     }
     :raise_ridge(from, to) => @draw_ridge(none, from, to)
     :extend_ridge(from, to) => @draw_ridge(@ridge_end, from, to)

@@ -51,7 +51,7 @@ test "a ridge rises where it's drawn, but not in the sky" {
 
 test "a windbreak shelters the huddle, whichever way the wind blows" {
   var world = World(1, count: 300)
-  world.grant(:adjust_wind(F32(each(0..6)), 0))
+  world.grant(:turn_wind(F32(each(0..6))))
   world.run_for(2)
   edge = world.winter.shelter.middle - world.winter.weather.wind.downwind() * 5
   expect world.winter.shelter.lee.at(edge) < 0.2
@@ -263,7 +263,7 @@ test "whatever the viewer does, what's drawn doesn't overlap and nothing panics"
 test "steam rises over a bird who's getting out, and over nobody at first" {
   var world = World(1, count: 500)
   expect world.scene().steam.is_empty()
-  world.grant(:adjust_wind(0, -1))
+  world.grant(:strengthen_wind(-1))
   while not world.winter.colony.birds.any(father => father.doing == :getting_out) {
     world.pass(0.05, 1)
   }
@@ -324,7 +324,8 @@ test "wind and ice are touching, from the moment that they're asked for" {
   world.grant(
     each(
       Request.blow(vec2(0, 0), vec2(0, 0)),
-      :adjust_wind(0.4, 0),
+      :turn_wind(0.4),
+      :strengthen_wind(0.2),
       :raise_windbreak,
       :raise_ridge(vec2(0.2, 0.4), vec2(0.2, 0.8)),
     )
@@ -404,7 +405,13 @@ test "a ridge in an ordinary winter saves fat but no egg, and nothing changes th
   expect kilograms(alone.mean_fat) == "7.3 kg" and alone.mean_fat == 17_550_366_642 / 2400
   expect ending.toll.mean_fat > alone.mean_fat + 100_000
 
-  for request in [Request.raise_windbreak, :adjust_wind(2, 1), :level_ice, :put_ice_back] {
+  for request in [
+    Request.raise_windbreak,
+    :turn_wind(2),
+    :strengthen_wind(1),
+    :level_ice,
+    :put_ice_back,
+  ] {
     world.grant(request)
     world.run_for(2)
     expect world.report().toll == ending.toll and world.report().left_alone == alone
@@ -417,14 +424,14 @@ test "a winter that's tried again begins as it first did, and ends as it would h
   first = copy world.winter
   world.grant(:raise_windbreak)
   world.run_for(30)
-  world.grant(:adjust_wind(2, 0))
+  world.grant(:turn_wind(2))
   world.run_to_spring()
   ending = world.report()
   expect ending.left_alone != ending.toll
 
   world.grant(:try_again)
   expect world.report().day == 45 and world.winter.kind == :stormy
-  expect world.cast.blocks.is_empty() and not world.winter.weather.is_held()
+  expect world.cast.blocks.is_empty() and world.winter.weather.held is none
   expect is_same_winter(world.winter, first)
   world.run_to_spring()
   expect world.report().left_alone is none and ending.left_alone == world.report().toll
@@ -524,7 +531,7 @@ test "the offer outlasts days, wind, looking and ridges that raise nothing, but 
   world.grant(:level_ice)
   for request in [
     Request.blow(vec2(0.2, 0.5), vec2(0.4, 0.5)),
-    :adjust_wind(0.1, 0),
+    :turn_wind(0.1),
     :zoom(0.8, vec2(0.5, 0.5)),
     :pan(vec2(0.5, 0.5), vec2(0.52, 0.5)),
     :raise_ridge(vec2(0.1, 0.1), vec2(0.9, 0.1)),
@@ -633,7 +640,7 @@ test "in a winter that's been touched, a drag in the sky or a slip that's taken 
   is_drag = each(true, false)
   var world = World(1, kind: :stormy)
   world.run_to_day(6)
-  world.grant(if is_drag { :adjust_wind(0, -0.2) } else { :raise_windbreak })
+  world.grant(if is_drag { :strengthen_wind(-0.2) } else { :raise_windbreak })
   world.run_to_day(9)
   var without = copy world.winter
   if is_drag {
@@ -682,7 +689,7 @@ test "whatever's done with the ice in a pause, no bird can tell, if the same blo
 
 // ## Turning the wind
 
-const right_arrow = Request.adjust_wind(0.4, 0)
+const right_arrow = Request.turn_wind(0.4)
 
 fn World.wind_panel(self) -> Text { "{@report().wind_force()}, {@report().wind_origin()}" }
 
@@ -715,7 +722,7 @@ test "a wind that's only turned dies down in the thaw, and doesn't bite" {
 
 test "a blizzard that the viewer asked for keeps its strength when he turns it" {
   var world = World(1, count: 20)
-  for _ in 0..3 { world.grant(:adjust_wind(0, 0.2)) }
+  for _ in 0..3 { world.grant(:strengthen_wind(0.2)) }
   world.run_for(2)
   world.grant(right_arrow)
   world.run_to_day(7)
@@ -738,7 +745,7 @@ test "turning the wind never changes how hard it blows, but renews a strength th
   var model = copy world.winter, asked: F32 = 0
   for (gust, wait) in moves {
     world.grant(gust.request())
-    latest = if model.weather.is_held() { asked } else { model.weather.wind.strength }
+    latest = if model.weather.held is not none { asked } else { model.weather.wind.strength }
     asked = match gust {
       :left | :right => asked
       :up => saturate(latest + 0.2)
@@ -746,7 +753,7 @@ test "turning the wind never changes how hard it blows, but renews a strength th
       :drag(length) => world.wind_of(vec2(0, F32(length) / 500)).strength.clamp(0, 1)
     }
 
-    if model.weather.is_held() or gust is not :left | :right {
+    if model.weather.held is not none or gust is not :left | :right {
       model.weather.hold(Wind { angle: 0, strength: asked })
     }
 
@@ -762,10 +769,10 @@ test "turning the wind never changes how hard it blows, but renews a strength th
 
 fn Gust.request(self) -> Request {
   match self {
-    :left => :adjust_wind(-0.4, 0)
+    :left => :turn_wind(-0.4)
     :right => right_arrow
-    :up => :adjust_wind(0, 0.2)
-    :down => :adjust_wind(0, -0.2)
+    :up => :strengthen_wind(0.2)
+    :down => :strengthen_wind(-0.2)
     :drag(length) => :blow(vec2(0, 0), vec2(0, F32(length) / 500))
   }
 }

@@ -32,57 +32,56 @@ pub fn Point.turned(self, clockwise: Int) -> Point {
 // The wind of a storm that comes from this point.
 pub fn Point.blizzard(self) -> Wind { Wind { angle: F32(Int(self)) * tau / 8, strength: 1 } }
 
-// `storm` is where the storm that's blowing came from, however the viewer has turned it.
-// `wanted_strength` is none if turning the wind is all that he has done.
+// The wind that the viewer has asked for. `strength` is none if he has only turned it, which leaves
+// that to the weather.
+pub data Hold { angle: F32, strength: F32?, seconds_left: F32 = held_seconds }
+
+// `storm` is where the storm that's blowing came from, however the viewer has turned it. `held` is
+// none unless the wind is his right now.
 pub type Weather {
   pub readonly wind: Wind = Wind { angle: 0.15, strength: 0.6 },
   pub readonly storm: Point? = none,
-  wanted_angle: F32 = 0,
-  wanted_strength: F32? = none,
-  held_for: F32 = 0,
+  pub readonly held: Hold? = none,
   time: F32 = 0,
   luck: F32,
 }
 
 pub fn Weather.new(seed: Int) -> Weather { Weather { luck: F32(seed.floor_mod(1000)) * 3.7 } }
 
-pub fn Weather.is_held(self) -> Bool { @held_for > 0 }
-
-fn Weather.held_strength(self) -> F32? {
-  if @is_held() { @wanted_strength } else { none }
-}
-
 // A wind whose strength is the viewer's bites even in the thaw.
-pub fn Weather.bites(self) -> Bool { @held_strength() is not none }
+pub fn Weather.bites(self) -> Bool { @held?.strength is not none }
 
+// The viewer asks for both a direction and a strength.
 pub fn Weather.hold(edit self, wind: Wind) {
-  (@wanted_angle, @wanted_strength) = (wind.angle, saturate(wind.strength))
-  @held_for = held_seconds
+  @held = Hold { angle: wind.angle, strength: saturate(wind.strength) }
 }
 
-pub fn Weather.adjust(edit self, turn: F32, stronger: F32) {
+// He asks only for a direction, which is this much clockwise of the last.
+pub fn Weather.turn(edit self, clockwise: F32) {
   // Turning the wind does nothing to its strength, but renew the minute of one that was asked for.
-  claim if stronger == 0 {
-    blow_alike(self, if old @bites() { Weather { ..old self, held_for: 60 } } else { old self })
-  }
+  claim blow_alike(self, renewed(old self))
 
-  asked = @held_strength()
-  @wanted_strength = if stronger == 0 {
-    asked
-  } else {
-    saturate((asked else @wind.strength) + stronger)
-  }
+  @held = Hold { angle: (@held?.angle else @wind.angle) + clockwise, strength: @held?.strength }
+}
 
-  @wanted_angle = (if @is_held() { @wanted_angle } else { @wind.angle }) + turn
-  @held_for = held_seconds
+// He asks for a strength, which is this much more than the last, or less if it's negative.
+pub fn Weather.strengthen(edit self, amount: F32) {
+  // From then on the strength is his, and the direction stays as it was.
+  spec angle = old @held?.angle else old @wind.angle
+  claim @bites() and @held is some(hold) and identical(hold.angle, angle)
+
+  @hold(Wind {
+    angle: @held?.angle else @wind.angle,
+    strength: (@held?.strength else @wind.strength) + amount,
+  })
 }
 
 // A storm ends the viewer's wind as it begins.
 pub fn Weather.set_storm(edit self, origin: Point?) {
   claim @storm == origin
-  claim if origin is not none and old @storm is none { not @is_held() }
+  claim if origin is not none and old @storm is none { @held is none }
 
-  if origin is not none and @storm is none { @held_for = 0 }
+  if origin is not none and @storm is none { @held = none }
   @storm = origin
 }
 
@@ -93,7 +92,11 @@ pub fn Weather.pass(edit self, seconds: F32, huddle: Vec2, thaw: F32 = 0) {
   }
 
   @time += seconds
-  @held_for = max(@held_for - seconds, 0)
+  if edit @held is some(hold) {
+    hold.seconds_left -= seconds
+    if hold.seconds_left <= 0 { @held = none }
+  }
+
   (angle, turning_haste) = @angle_goal(huddle)
   (strength, haste) = @strength_goal(thaw)
   @wind.angle += turn_between(@wind.angle, angle) * turning_haste * seconds
@@ -102,9 +105,9 @@ pub fn Weather.pass(edit self, seconds: F32, huddle: Vec2, thaw: F32 = 0) {
 
 // The angle that the wind is turning to, and how fast.
 fn Weather.angle_goal(self, huddle: Vec2) -> (F32, F32) {
-  claim if @is_held() { identical(result.0, @wanted_angle) }
+  claim if @held is some(hold) { identical(result.0, hold.angle) }
 
-  if @is_held() { return (@wanted_angle, viewers_haste) }
+  if @held is some(hold) { return (hold.angle, viewers_haste) }
   if @storm is some(origin) { return (origin.blizzard().angle, storms_haste) }
 
   // The wind is mostly from the west, but it turns inland before it drives the huddle to the shore.
@@ -117,9 +120,9 @@ fn Weather.angle_goal(self, huddle: Vec2) -> (F32, F32) {
 // The same for its strength. The viewer's has to wait until a storm is over.
 fn Weather.strength_goal(self, thaw: F32) -> (F32, F32) {
   claim if @storm is not none { result.0 == 1 }
-  claim if @storm is none and @held_strength() is some(asked) { identical(result.0, asked) }
+  claim if @storm is none and @held?.strength is some(asked) { identical(result.0, asked) }
 
-  if @held_strength() is some(asked) {
+  if @held?.strength is some(asked) {
     return (if @storm is none { asked } else { 1 }, viewers_haste)
   }
 
@@ -134,8 +137,14 @@ fn turn_between(from: F32, to: F32) -> F32 { modulo(to - from + pi, tau) - pi }
 // Whether two weathers are the same in all that bears on how hard they blow and whether they bite.
 spec fn blow_alike(a: Weather, b: Weather) -> Bool {
   identical((a.wind.strength, a.storm, a.time, a.luck), (b.wind.strength, b.storm, b.time, b.luck))
-    and identical(a.held_strength(), b.held_strength())
-    and (a.held_strength() is none or identical(a.held_for, b.held_for))
+    and identical(a.held?.strength, b.held?.strength)
+    and (a.held?.strength is none or identical(a.held?.seconds_left, b.held?.seconds_left))
+}
+
+// The same weather, with the viewer's minute begun afresh.
+spec fn renewed(weather: Weather) -> Weather {
+  hold = weather.held else return weather
+  Weather { ..weather, held: Hold { ..hold, seconds_left: 60 } }
 }
 
 // So a wind that has been turned goes on blowing exactly as hard, wherever that takes the huddle.

@@ -8,9 +8,9 @@ test "the wind goes where the viewer swings it, and is its own again after a min
   weather.run_for(2)
   expect weather.wind.downwind().dot(direction(-2.5)) > 0.999 and 0.99 < weather.wind.strength <= 1
   weather.run_for(57)
-  expect weather.is_held()
+  expect weather.held is not none
   weather.run_for(2)
-  expect not weather.is_held()
+  expect weather.held is none
 }
 
 test "the wind turns a huddle back from the shore" (seed: Int) {
@@ -21,9 +21,9 @@ test "the wind turns a huddle back from the shore" (seed: Int) {
 
 test "a wind that's only turned keeps its direction for a minute, and turns on from there" {
   var weather = Weather(1)
-  for _ in 0..2 { weather.adjust(1, 0) }
+  for _ in 0..2 { weather.turn(1) }
   weather.run_for(59)
   expect (weather.wind.angle - 2.15).abs() < 0.001 and not weather.bites()
   weather.run_for(2)
-  expect not weather.is_held()
+  expect weather.held is none
 }

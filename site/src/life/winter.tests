@@ -504,7 +504,7 @@ test "a storm can be turned but not calmed, a calm outlasts it, and the next sto
   winter.play_until(27, 10)
   winter.weather.hold(calm_from_the_north)
   winter.play_until(28, 80)
-  expect winter.is_in_a_blizzard(:west) and not winter.weather.is_held()
+  expect winter.is_in_a_blizzard(:west) and winter.weather.held is none
 }
 
 test "a storm ends a wind that's asked for just before it, but not one just after it has begun" {
@@ -519,7 +519,8 @@ test "a storm ends a wind that's asked for just before it, but not one just afte
 test "whatever the viewer asks of it, a storm never weakens" (asks: [(i8, i8, u8); 4]) {
   var winter = Winter(1, 1, first_day: 8, kind: :stormy)
   for (turn, stronger, wait) in asks {
-    winter.weather.adjust(F32(turn) / 20, F32(stronger) / 100)
+    winter.weather.turn(F32(turn) / 20)
+    if stronger != 0 { winter.weather.strengthen(F32(stronger) / 100) }
     for _ in 0..wait / 4 {
       before = copy winter.weather.wind.strength
       winter.play_turn()

@@ -126,14 +126,10 @@ const to_the_east = focus_in_window + vec2(0.1, 0)
 const to_the_south = focus_in_window + vec2(0, 0.1)
 
 pub const commands: List<Command<Order>> = [
-  Command {
-    id: :send(:adjust_wind(-0.4, 0)),
-    label: "Swing the wind counterclockwise",
-    keys: "left",
-  },
-  Command { id: :send(:adjust_wind(0.4, 0)), label: "Swing the wind clockwise", keys: "right" },
-  Command { id: :send(:adjust_wind(0, 0.2)), label: "Blow harder", keys: "up" },
-  Command { id: :send(:adjust_wind(0, -0.2)), label: "Blow more gently", keys: "down" },
+  Command { id: :send(:turn_wind(-0.4)), label: "Swing the wind counterclockwise", keys: "left" },
+  Command { id: :send(:turn_wind(0.4)), label: "Swing the wind clockwise", keys: "right" },
+  Command { id: :send(:strengthen_wind(0.2)), label: "Blow harder", keys: "up" },
+  Command { id: :send(:strengthen_wind(-0.2)), label: "Blow more gently", keys: "down" },
   Command { id: :send(:raise_windbreak), label: "Raise a ridge upwind", keys: "r" },
   Command { id: :send(:put_ice_back), label: "Put the ice back", keys: "u" },
   Command { id: :use_tool(:wind), label: "Drag to blow", keys: "w" },

@@ -3,7 +3,8 @@ test "whatever the viewer can ask for, he can ask for with a keyboard" (wanted: 
   expect commands.any(command => {
     :send(by_key) = command.id else return false
     match wanted {
-      :blow(_, _) | :adjust_wind(_, _) => by_key is :adjust_wind(_, _)
+      :blow(_, _) | :turn_wind(_) => by_key is :turn_wind(_)
+      :strengthen_wind(_) => by_key is :strengthen_wind(_)
       :raise_ridge(_, _) | :extend_ridge(_, _) | :raise_windbreak => by_key is :raise_windbreak
       :pan(_, _) => by_key is :pan(_, _)
       :zoom(_, _) => by_key is :zoom(_, _)
