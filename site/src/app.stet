@@ -69,17 +69,17 @@ task play {
     var last_frame = await Window.next_frame()
     card = @graphics_card
     if card is not :found(_) { continue }
-    var painter = Painter(world.winter, world.scene())
+    var painter = Painter(world.winter(), world.scene())
     loop {
       now = await Window.next_frame()
       if @graphics_card != card { break }
       graphics.resize_to_display(canvas, most_pixels: 2_600_000)
       world.resize(F32(max(canvas.width, 1)) / F32(max(canvas.height, 1)))
       for request in controls.take_requests() { world.grant(request) }
-      world.shows_heat = controls.shows_heat
+      world.set_heat_camera(controls.shows_heat)
       world.pass(F32((now - last_frame) / 1000.0), controls.pace.rate)
       last_frame = now
-      painter.paint(canvas, world.winter, world.scene())
+      painter.paint(canvas, world.winter(), world.scene())
       if now - reported_at >= milliseconds_between_reports {
         (@latest, reported_at) = (world.report(), now)
       }

@@ -486,7 +486,7 @@ test "the address sets the colony and the day, unless it asks for too much or to
     ("fathers=0&day=0", 2400, 1),
     ("day=x&fathers=7", 7, 1),
   )
-  report = Report.of(first_world("http://127.0.0.1/?{query}").winter)
+  report = Report.of(first_world("http://127.0.0.1/?{query}").winter())
   expect report.standing == fathers and report.day == day
 }
 
@@ -619,7 +619,7 @@ test "the address asks for a storm winter, with any colony and day" {
     ("storms=x", :ordinary),
     ("", :ordinary),
   )
-  report = Report.of(first_world("http://127.0.0.1/?fathers=600&day=45&{query}").winter)
+  report = Report.of(first_world("http://127.0.0.1/?fathers=600&day=45&{query}").winter())
   expect (report.kind, report.standing, report.day) == (kind, 600, 45)
 }
 

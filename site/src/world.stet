@@ -7,13 +7,13 @@ import ./art/scene { Scene, arrange }
 import ./art/squall
 import ./life/calendar { Day, season_at, turn_seconds }
 import ./life/promises { clear_of, fit_together }
-import ./life/ridge
 import ./life/storms { Kind }
 import ./life/weather { Wind }
 import ./life/winter { Winter, same_but_for_ice }
 import ./page/report { Report }
-import ./rules/colony { birds_untouched, no_fat_gained }
+import ./rules/colony { no_fat_gained }
 import ./rules/floe { Spot }
+import ./viewer/winters { Winters, keeps_the_comparison, same_moment, turns_later }
 import ./viewpoint { Viewpoint }
 
 pub const usual_fathers = 2400
@@ -46,71 +46,35 @@ pub type Request =
   | begin_other_kind
   | try_again
 
-// `left_alone` is the winter as it would be if the viewer had never touched it. There's none until
-// he does, since it's the same. `leveled` is the ice that he last leveled, for as long as he can
-// put it back. `ridge_end` is the ground that his latest drag of ice had got to, unless it was in
-// the sky. `unplayed` is the seconds that have passed since the last turn, and `time` is all that
-// have.
+// `leveled` is the ice that the viewer last leveled, for as long as he can put it back. `ridge_end`
+// is the ground that his latest drag of ice had got to, unless it was in the sky. `unplayed` is the
+// seconds that have passed since the last turn, and `time` is all that have.
 pub type World {
-  pub readonly winter: Winter,
-  pub readonly left_alone: Winter? = none,
+  winters: Winters,
   leveled: List<Spot> = [],
   ridge_end: Vec2? = none,
-  seed: Int,
   count: Fathers,
   cast: Cast,
   eye: Viewpoint,
   pub readonly followed: Size? = none,
-  pub shows_heat: Bool = false,
+  shows_heat: Bool = false,
   heat_view: F32 = 0,
   unplayed: F32 = 0,
   time: F64 = 0.0,
 }
   claim every method except [grant] {
-    no_fat_gained(old @winter.colony.birds, @winter.colony.birds)
+    no_fat_gained(old @winters.yours.colony.birds, @winters.yours.colony.birds)
   }
   // Birds only move, and time only passes, as turns are played.
-  claim every method except [grant, pass, play_turn] { same_moment(old @winter, @winter) }
-  // The two winters are always at the same moment.
-  claim if @left_alone is some(twin) { twin.turn == @winter.turn }
-  // Only a request or the clock changes either of them.
-  claim every pub method except [grant, pass] {
-    identical(@winter, old @winter) and identical(@left_alone, old @left_alone)
+  claim every method except [grant, pass, play_turn] {
+    same_moment(old @winters.yours, @winters.yours)
   }
+  // Only a request or the clock changes either winter.
+  claim every pub method except [grant, pass] { identical(@winters, old @winters) }
   // There's only an offer to put ice back while none stands, and only a request makes or ends one.
-  claim @leveled.is_empty() or @winter.colony.ice().is_empty()
+  claim @leveled.is_empty() or @winters.yours.colony.ice().is_empty()
   claim fit_together(@leveled)
   claim every pub method except [grant] { @leveled == old @leveled }
-
-spec fn same_moment(before: Winter, after: Winter) -> Bool {
-  birds_untouched(before.colony, after.colony) and after.turn == before.turn
-}
-
-// The winter that nobody has touched, which is the viewer's own until he does.
-spec fn World.untouched(self) -> Winter { @left_alone else @winter }
-
-// Before the hatching, the untouched winter is just as it was. After it, so is all that the ending
-// shows.
-spec fn keeps_the_comparison(before: World, after: World) -> Bool {
-  if before.winter.is_over() {
-    identical(after.left_alone, before.left_alone)
-      and same_moment(before.winter, after.winter)
-      and after.winter.daily_fat == before.winter.daily_fat
-  } else {
-    identical(after.untouched(), before.untouched())
-  }
-}
-
-// This is only for claims, which can't call a method that edits.
-fn a_turn_later(season: Winter) -> Winter {
-  var later = copy season
-  later.play_turn()
-  later
-}
-
-spec fn turns_later(season: Winter, turns: Int) -> Winter {
-  if turns <= 0 { season } else { a_turn_later(turns_later(season, turns - 1)) }
-}
 
 pub fn World.new(
   seed: Int,
@@ -122,26 +86,30 @@ pub fn World.new(
   World {
     cast: Cast(season),
     eye: Viewpoint(season.shelter.middle, 1.6),
-    winter: season,
-    seed,
+    winters: Winters(season),
     count,
   }
 }
 
+// This is the viewer's own, which is the one that's drawn.
+pub fn World.winter(self) -> read Winter { @winters.yours }
+
 // `aspect` is the window's width over its height.
 pub fn World.resize(edit self, aspect: F32) { @eye.resize(aspect) }
+
+pub fn World.set_heat_camera(edit self, is_on: Bool) { @shows_heat = is_on }
 
 pub fn World.grant(edit self, request: Request) {
   // Short of beginning another winter, nothing that the viewer asks for feeds or moves a bird.
   claim if request is :begin_again | :begin_other_kind | :try_again {
-    @left_alone is none
+    @winters.left_alone is none
   } else {
-    same_moment(old @winter, @winter) and keeps_the_comparison(old self, self)
+    same_moment(old @winters.yours, @winters.yours) and keeps_the_comparison(old @winters, @winters)
   }
 
   // Looking isn't touching.
   claim if request is :pan(_, _) | :zoom(_, _) | :follow(_) | :follow_a_walker | :show_huddle {
-    identical(@winter, old @winter) and identical(@left_alone, old @left_alone)
+    identical(@winters, old @winters)
   }
 
   // Working the ice tells the birds nothing new of each other or of the wind.
@@ -150,18 +118,18 @@ pub fn World.grant(edit self, request: Request) {
       | :raise_windbreak
       | :level_ice
       | :put_ice_back {
-    same_but_for_ice(old @winter, @winter)
+    same_but_for_ice(old @winters.yours, @winters.yours)
   }
 
-  claim if request is :level_ice { @winter.colony.ice().is_empty() }
+  claim if request is :level_ice { @winters.yours.colony.ice().is_empty() }
 
   // The offer is of just what the last leveling took away. It lasts until it's taken, new ice rises
   // or a winter begins.
-  spec old_ice = old @winter.colony.ice()
+  spec old_ice = old @winters.yours.colony.ice()
   claim match request {
     :level_ice => @leveled == if old_ice.is_empty() { old @leveled } else { old_ice }
     :put_ice_back | :begin_again | :begin_other_kind | :try_again => @leveled.is_empty()
-    else => if @winter.colony.ice().size > old_ice.size {
+    else => if @winters.yours.colony.ice().size > old_ice.size {
       @leveled.is_empty()
     } else {
       @leveled == old @leveled
@@ -173,13 +141,13 @@ pub fn World.grant(edit self, request: Request) {
     if old @leveled.is_empty() {
       identical(self, old self)
     } else {
-      @winter.colony.ice() == clear_of(old @winter.colony.floe.spots, old @leveled)
+      @winters.yours.colony.ice() == clear_of(old @winters.yours.colony.floe.spots, old @leveled)
     }
   }
 
   // It never raises ice anywhere else.
   claim if request is :put_ice_back {
-    every block in @winter.colony.ice() { old_ice.has(block) or (old @leveled).has(block) }
+    every block in @winters.yours.colony.ice() { old_ice.has(block) or (old @leveled).has(block) }
   }
 
   // The window and the heat camera are the viewer's, and outlast a winter.
@@ -187,18 +155,9 @@ pub fn World.grant(edit self, request: Request) {
   claim @shows_heat == old @shows_heat and identical(@heat_view, old @heat_view)
 
   match request {
-    :blow(from, to) => {
-      @touch()
-      @winter.weather.hold(@wind_of(to - from))
-    }
-    :turn_wind(clockwise) => {
-      @touch()
-      @winter.weather.turn(clockwise)
-    }
-    :strengthen_wind(amount) => {
-      @touch()
-      @winter.weather.strengthen(amount)
-    }
+    :blow(from, to) => @winters.hold_wind(@wind_of(to - from))
+    :turn_wind(clockwise) => @winters.turn_wind(clockwise)
+    :strengthen_wind(amount) => @winters.strengthen_wind(amount)
     :raise_ridge(from, to) => @draw_ridge(none, from, to)
     :extend_ridge(from, to) => @draw_ridge(@ridge_end, from, to)
     :raise_windbreak => @raise_ridge(@windbreak())
@@ -210,9 +169,10 @@ pub fn World.grant(edit self, request: Request) {
     :follow(at) => if @cast.bird_at(at, @eye.camera, @lag()) is some(id) { @follow(id) }
     :follow_a_walker => @follow(@next_walker())
     :show_huddle => @show_huddle()
-    :begin_again => self = @new_winter(@seed + 1, 1, @winter.kind)
-    :begin_other_kind => self = @new_winter(@seed + 1, 1, @winter.kind.other())
-    :try_again => self = @new_winter(@seed, @winter.first_day, @winter.kind)
+    :begin_again => self = @new_winter(@winters.yours.seed + 1, 1, @winters.yours.kind)
+    :begin_other_kind => self = @new_winter(@winters.yours.seed + 1, 1, @winters.yours.kind.other())
+    :try_again =>
+      self = @new_winter(@winters.yours.seed, @winters.yours.first_day, @winters.yours.kind)
   }
 }
 
@@ -221,11 +181,6 @@ fn World.new_winter(self, seed: Int, first_day: Day, kind: Kind) -> World {
   next.resize(@eye.camera.aspect)
   (next.shows_heat, next.heat_view) = (@shows_heat, @heat_view)
   next
-}
-
-// Call this before the viewer changes the winter. After the hatching, he's too late to matter.
-fn World.touch(edit self) {
-  if @left_alone is none and not @winter.is_over() { @left_alone = @winter }
 }
 
 // The wind that looks, on the slanted ground, as if it blows along a drag.
@@ -237,13 +192,13 @@ fn World.wind_of(self, drag: Vec2) -> Wind {
 // A line across the wind that would shelter the huddle if it stood where the camera is looking.
 // If a storm is on its way, that's the wind to keep off.
 fn World.windbreak(self) -> List<Vec2> {
-  threat = if @winter.outlook() is :coming(origin, _) {
+  threat = if @winters.yours.outlook() is :coming(origin, _) {
     origin.blizzard()
   } else {
-    @winter.weather.wind
+    @winters.yours.weather.wind
   }
 
-  reach = threat.downwind() * (@winter.shelter.radius * 1.2 + 2)
+  reach = threat.downwind() * (@winters.yours.shelter.radius * 1.2 + 2)
   middle = @eye.camera.focus - reach
   [middle - reach.perpendicular() * 0.8, middle + reach.perpendicular() * 0.8]
 }
@@ -257,34 +212,29 @@ fn World.draw_ridge(edit self, reached: Vec2?, from: Vec2, to: Vec2) {
   @ridge_end = @eye.camera.ground_under(to)
 }
 
-// A ridge that raises no block isn't a touch.
 fn World.raise_ridge(edit self, path: [Vec2]) {
-  if @left_alone is none and not ridge.has_room_along(@winter.colony, path) { return }
-  @touch()
-  @winter.raise_ridge(path)
-  if not @winter.colony.ice().is_empty() { @leveled.clear() }
-  @cast.follow_ice(@winter)
+  @winters.raise_ridge(path)
+  if not @winters.yours.colony.ice().is_empty() { @leveled.clear() }
+  @cast.follow_ice(@winters.yours)
 }
 
 fn World.level_ice(edit self) {
-  if @winter.colony.ice().is_empty() { return }
-  @touch()
-  @leveled = @winter.colony.ice()
-  @winter.level_ice()
-  @cast.follow_ice(@winter)
+  if @winters.yours.colony.ice().is_empty() { return }
+  @leveled = @winters.yours.colony.ice()
+  @winters.level_ice()
+  @cast.follow_ice(@winters.yours)
 }
 
 fn World.put_ice_back(edit self) {
   if @leveled.is_empty() { return }
-  @touch()
-  @winter.put_ice_back(@leveled)
+  @winters.put_ice_back(@leveled)
   @leveled.clear()
-  @cast.follow_ice(@winter)
+  @cast.follow_ice(@winters.yours)
 }
 
 // The first walker after the bird who's followed now, or just the next bird if nobody's walking.
 fn World.next_walker(self) -> Size {
-  (birds, first) = (@winter.colony.birds, @followed.map(id => id + 1) else 0)
+  (birds, first) = (@winters.yours.colony.birds, @followed.map(id => id + 1) else 0)
   for id in first..first + birds.size {
     if birds[id % birds.size].doing == :walking_around { return id % birds.size }
   }
@@ -305,13 +255,16 @@ fn World.show_huddle(edit self) {
 // The winter goes `pace` times as fast as the viewer's clock.
 pub fn World.pass(edit self, seconds: F32, pace: F32) {
   // At any pace, the winter that's left alone has one plain turn for each of the viewer's.
-  claim if old @winter.is_over() {
-    keeps_the_comparison(old self, self)
-  } else if @left_alone is not none or not @winter.is_over() {
-    identical(@untouched(), turns_later(old @untouched(), @winter.turn - old @winter.turn))
+  claim if old @winters.yours.is_over() {
+    keeps_the_comparison(old @winters, @winters)
+  } else if @winters.left_alone is not none or not @winters.yours.is_over() {
+    identical(
+      @winters.untouched(),
+      turns_later(old @winters.untouched(), @winters.yours.turn - old @winters.yours.turn),
+    )
   }
 
-  claim (@left_alone is none) == (old @left_alone is none)
+  claim (@winters.left_alone is none) == (old @winters.left_alone is none)
 
   played = min(seconds * pace, most_seconds_at_once)
   @time += played
@@ -323,30 +276,23 @@ pub fn World.pass(edit self, seconds: F32, pace: F32) {
 
   @cast.animate_blocks(seconds)
   @heat_view = saturate(@heat_view + (if @shows_heat { seconds } else { -seconds }) * 3)
-  @eye.follow(@pinned() else @winter.shelter.middle, seconds)
+  @eye.follow(@pinned() else @winters.yours.shelter.middle, seconds)
 }
 
 fn World.play_turn(edit self) {
-  claim if old @winter.is_over() {
-    keeps_the_comparison(old self, self)
-  } else {
-    identical(@untouched(), a_turn_later(old @untouched()))
-  }
-
-  was_over = @winter.is_over()
-  @winter.play_turn()
-  if not was_over and edit @left_alone is some(twin) { twin.play_turn() }
-  @cast.follow_birds(@winter)
-  if @winter.is_over() and not was_over and @followed is none { @show_chicks() }
+  was_over = @winters.yours.is_over()
+  @winters.play_turn()
+  @cast.follow_birds(@winters.yours)
+  if @winters.yours.is_over() and not was_over and @followed is none { @show_chicks() }
 }
 
 // Chicks are too small to see from afar, so the camera goes to a father who's near the front. If it
 // can, it takes one who isn't behind a ridge.
 fn World.show_chicks(edit self) {
-  front = @winter.shelter.middle + vec2(0, @winter.shelter.radius * 1.6)
+  front = @winters.yours.shelter.middle + vec2(0, @winters.yours.shelter.radius * 1.6)
   living = List
     .filled_by(@cast.figures.size, id => id)
-    .filter(id => @winter.colony.birds[id].fat > 0)
+    .filter(id => @winters.yours.colony.birds[id].fat > 0)
     .sorted_by(id => (@cast.figures[id].pose.at - front).length().to_int_clamped())
   nearest = living.first() else return
   @follow(living.first_where(id => not @cast.is_behind_ice(id)) else nearest)
@@ -359,8 +305,8 @@ fn World.pinned(self) -> Vec2? { @followed.map(id => @cast.figures[id].pose_at(@
 
 pub fn World.report(self) -> Report {
   Report.of(
-    @winter,
-    left_alone: @left_alone,
+    @winters.yours,
+    left_alone: @winters.left_alone,
     followed: @followed,
     can_put_ice_back: not @leveled.is_empty(),
   )
@@ -371,16 +317,16 @@ pub fn World.scene(self) -> Scene {
   Scene {
     camera: lens,
     light: Light(
-      season_at(@winter.turn),
+      season_at(@winters.yours.turn),
       time,
-      @winter.weather.wind.strength,
+      @winters.yours.weather.wind.strength,
       lens.aspect,
-      whiteout: squall.whiteout_at(@winter.turn, @winter.storms),
+      whiteout: squall.whiteout_at(@winters.yours.turn, @winters.yours.storms),
       heat_view: @heat_view,
     ),
-    things: arrange(@cast.things(@winter, @lag()), lens),
-    steam: @cast.steam(@winter, @lag(), time),
-    bank: squall.bank_at(@winter.turn, @winter.storms),
+    things: arrange(@cast.things(@winters.yours, @lag()), lens),
+    steam: @cast.steam(@winters.yours, @lag(), time),
+    bank: squall.bank_at(@winters.yours.turn, @winters.yours.storms),
     pinned: @pinned(),
   }
 }

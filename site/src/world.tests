@@ -12,21 +12,22 @@ test "a drag blows the way that it points, and harder if it's longer" {
   var world = World(1, count: 50)
   world.grant(:blow(vec2(0.5, 0.8), vec2(0.5, 0.2)))
   world.run_for(2)
-  expect world.winter.weather.wind.downwind().y < -0.99
-    and world.winter.weather.wind.strength > 0.99
+  expect world.winter().weather.wind.downwind().y < -0.99
+    and world.winter().weather.wind.strength > 0.99
   world.grant(:blow(vec2(0.5, 0.5), vec2(0.45, 0.5)))
   world.run_for(2)
-  expect world.winter.weather.wind.downwind().x < -0.99 and world.winter.weather.wind.strength < 0.2
+  expect world.winter().weather.wind.downwind().x < -0.99
+    and world.winter().weather.wind.strength < 0.2
 }
 
 test "the pace sets how many turns are played, but a long gap isn't made up" {
   var world = World(1, count: 50)
   world.pass(1, 0)
-  expect world.winter.turn == 0
+  expect world.winter().turn == 0
   world.pass(0.055, 4)
-  expect world.winter.turn == 4
+  expect world.winter().turn == 4
   world.pass(3600, 1)
-  expect world.winter.turn == 9
+  expect world.winter().turn == 9
 }
 
 test "birds are drawn from north to south, so that near ones hide far ones" {
@@ -41,34 +42,34 @@ test "a ridge rises where it's drawn, but not in the sky" {
   expect world.cast.blocks.is_empty()
   world.grant(:raise_ridge(vec2(0.2, 0.4), vec2(0.2, 0.8)))
   lens = world.eye.camera
-  expect world.cast.blocks.size == world.winter.colony.ice().size > 60
+  expect world.cast.blocks.size == world.winter().colony.ice().size > 60
   expect world.cast.blocks.all(
     block => (lens.to_window(lens.project(block.at)).x - 0.2).abs() < 0.03
   )
   world.grant(:level_ice)
-  expect world.cast.blocks.is_empty() and world.winter.colony.ice().is_empty()
+  expect world.cast.blocks.is_empty() and world.winter().colony.ice().is_empty()
 }
 
 test "a windbreak shelters the huddle, whichever way the wind blows" {
   var world = World(1, count: 300)
   world.grant(:turn_wind(F32(each(0..6))))
   world.run_for(2)
-  edge = world.winter.shelter.middle - world.winter.weather.wind.downwind() * 5
-  expect world.winter.shelter.lee.at(edge) < 0.2
+  edge = world.winter().shelter.middle - world.winter().weather.wind.downwind() * 5
+  expect world.winter().shelter.lee.at(edge) < 0.2
   world.grant(:raise_windbreak)
-  expect world.winter.shelter.lee.at(edge) > 0.8
+  expect world.winter().shelter.lee.at(edge) > 0.8
 }
 
 test "a quick drag raises all of its ridge, though it's long or ends in the sky" {
   var world = World(1, count: 1)
   if each(true, false) {
     world.grant(:raise_ridge(vec2(0.3, 0.9), vec2(0.3, 0.15)))
-    expect world.winter.colony.ice().any(spot => spot.y < 70_000)
+    expect world.winter().colony.ice().any(spot => spot.y < 70_000)
   } else {
     world.grant(:zoom(0.1, camera.focus_in_window))
     world.pass(10, 0)
     world.grant(:raise_ridge(vec2(0.02, 0.5), vec2(0.98, 0.5)))
-    expect world.winter.colony.ice().any(spot => spot.x > 150_000)
+    expect world.winter().colony.ice().any(spot => spot.x > 150_000)
   }
 }
 
@@ -113,8 +114,9 @@ test "all through a full colony, each father is drawn where he stands, with his 
   var world = World(1, first_day: 30)
   world.run_for(5)
   var owner = 0, eggs = 0
-  things = world.cast.things(world.winter, 0)
-  expect things[..2400].map(thing => thing.foot()) == world.winter.colony.floe.spots.map(meters.of)
+  things = world.cast.things(world.winter(), 0)
+  expect things[..2400].map(thing => thing.foot())
+    == world.winter().colony.floe.spots.map(meters.of)
 
   // Eggs come in their fathers' order, and no other father stands as close to one as its own.
   for thing in things[2400..] {
@@ -129,29 +131,31 @@ test "all through a full colony, each father is drawn where he stands, with his 
 test "a bird who runs out of fat is buried where he stands, and has no chick" {
   set_time_limit(3m)
   var world = World(1, count: 1)
-  while world.winter.colony.birds[0].fat > 0 { world.run_for(1) }
-  spot = world.winter.colony.floe.spots[0]
-  while not world.winter.is_over() { world.run_for(1) }
+  while world.winter().colony.birds[0].fat > 0 { world.run_for(1) }
+  spot = world.winter().colony.floe.spots[0]
+  while not world.winter().is_over() { world.run_for(1) }
   world.run_for(20)
-  expect world.winter.colony.eggs[0].at == spot
+  expect world.winter().colony.eggs[0].at == spot
   expect world.scene().things[..] is [:father(father)] and father.buried > 0.8
 }
 
 test "in spring every father who has fat has a chick, and then another winter can begin" {
   var world = World(1, count: 300, first_day: 60)
-  while not world.winter.is_over() { world.run_for(1) }
-  expect not world.cast.things(world.winter, 0).any(thing => thing is :chick(_))
+  while not world.winter().is_over() { world.run_for(1) }
+  expect not world.cast.things(world.winter(), 0).any(thing => thing is :chick(_))
   world.run_for(10)
-  expect world.cast.things(world.winter, 0).count(thing => thing is :chick(_)) == 300
+  expect world.cast.things(world.winter(), 0).count(thing => thing is :chick(_)) == 300
 
   world.grant(:begin_again)
-  expect world.winter.turn == 0 and world.winter.colony.birds.size == 300 and world.followed is none
+  expect world.winter().turn == 0
+    and world.winter().colony.birds.size == 300
+    and world.followed is none
 }
 
 test "a new winter's first picture fits the window, and keeps the heat camera on" {
   var world = World(1, count: 1)
   world.resize(0.5)
-  world.shows_heat = true
+  world.set_heat_camera(true)
   world.run_for(1)
   world.grant(:begin_again)
   expect world.scene().camera.aspect == 0.5 and world.scene().light.heat_view == 1
@@ -192,7 +196,7 @@ test "there's ice all along a drag, wherever it passes over open snow" (
     if uv.y < 0.215 { continue }
     place = world.eye.camera.ground_under(uv) else panic("it's below the haze")
     if not (1 < place.x < 199 and 1 < place.y < 199) { continue }
-    expect world.winter.colony.floe.spots.any(spot => (meters.of(spot) - place).length() < 0.45)
+    expect world.winter().colony.floe.spots.any(spot => (meters.of(spot) - place).length() < 0.45)
   }
 }
 
@@ -233,10 +237,10 @@ test "in a pause or in spring, the lee is still that of the ice and the wind tha
   if is_spring { world.run_for(9) }
   for whim in whims {
     world.grant(whim.request())
-    world.pass(0.25, if world.winter.is_over() { 1 } else { 0 })
-    shown = world.winter.shelter
-    expect shown.downwind.dot(world.winter.weather.wind.downwind()) > 0.99
-    fresh = Shelter(world.winter.colony, shown.downwind)
+    world.pass(0.25, if world.winter().is_over() { 1 } else { 0 })
+    shown = world.winter().shelter
+    expect shown.downwind.dot(world.winter().weather.wind.downwind()) > 0.99
+    fresh = Shelter(world.winter().colony, shown.downwind)
     is_fresh = shown.lee == fresh.lee and shown.mass == fresh.mass
     expect is_fresh
   }
@@ -264,12 +268,12 @@ test "steam rises over a bird who's getting out, and over nobody at first" {
   var world = World(1, count: 500)
   expect world.scene().steam.is_empty()
   world.grant(:strengthen_wind(-1))
-  while not world.winter.colony.birds.any(father => father.doing == :getting_out) {
+  while not world.winter().colony.birds.any(father => father.doing == :getting_out) {
     world.pass(0.05, 1)
   }
 
   world.run_for(1)
-  hot = world.winter.colony.birds.find_where(father => father.doing == :getting_out)
+  hot = world.winter().colony.birds.find_where(father => father.doing == :getting_out)
     else panic("he cooled at once")
   expect world.scene().steam.any(puff => (puff.at - world.cast.figures[hot].pose.at).length() < 0.2)
 }
@@ -283,9 +287,9 @@ test "during a warning a windbreak faces the coming storm, and at other times th
   world.grant(:blow(vec2(0.8, 0.5), vec2(0.5, 0.5)))
   world.run_for(2)
   world.grant(:raise_windbreak)
-  ice = world.winter.colony.ice()
+  ice = world.winter().colony.ice()
   expect ice.size > 30
-  expect ice.all(spot => 6 < (meters.of(spot) - world.winter.shelter.middle).dot(upwind) < 7.5)
+  expect ice.all(spot => 6 < (meters.of(spot) - world.winter().shelter.middle).dot(upwind) < 7.5)
 }
 
 // ## Left alone
@@ -312,10 +316,10 @@ test "whatever the viewer does, at any pace, the winter left alone is the one th
   var model = Winter(30, 1, first_day: first_day, kind: kind)
   for (whim, pace) in moves {
     world.grant(whim.request())
-    if whim == :again { model = Winter(30, world.seed, kind: kind) }
+    if whim == :again { model = Winter(30, world.winter().seed, kind: kind) }
     for _ in 0..10 { world.pass(0.06, F32(pace % 5)) }
-    catch_up(edit model, world.winter)
-    expect is_same_winter(world.left_alone else world.winter, model)
+    catch_up(edit model, world.winter())
+    expect is_same_winter(world.winters.left_alone else world.winter(), model)
   }
 }
 
@@ -354,12 +358,12 @@ test "looking, following, a ridge in the sky and leveling no ice leave a winter 
   }
 
   world.run_for(1)
-  catch_up(edit model, world.winter)
-  expect world.left_alone is none and is_same_winter(world.winter, model)
+  catch_up(edit model, world.winter())
+  expect world.winters.left_alone is none and is_same_winter(world.winter(), model)
 }
 
 fn World.run_to_spring(edit self) {
-  while not @winter.is_over() { @pass(0.25, 1) }
+  while not @winter().is_over() { @pass(0.25, 1) }
 }
 
 test "left alone, each of three storm winters starves some, and a ridge at each warning saves most" {
@@ -372,10 +376,10 @@ test "left alone, each of three storm winters starves some, and a ridge at each 
     expect 40 <= alone.toll.spent <= 400 and alone.verdict() == "You left this winter alone"
     expect alone.toll.living == [2301, 2250, 2136][seed - 1]
 
-    while not helped.winter.is_over() {
-      before = helped.winter.outlook()
+    while not helped.winter().is_over() {
+      before = helped.winter().outlook()
       helped.pass(0.25, 1)
-      if before == :clear and helped.winter.outlook() != :clear { helped.grant(:raise_windbreak) }
+      if before == :clear and helped.winter().outlook() != :clear { helped.grant(:raise_windbreak) }
     }
 
     mine = helped.report()
@@ -394,7 +398,7 @@ test "a ridge in an ordinary winter saves fat but no egg, and nothing changes th
   world.grant(:raise_windbreak)
   for frame in 0..3000 {
     world.pass(0.03, if frame < 1000 { 4 } else if frame < 1100 { 0 } else { 1 })
-    expect world.left_alone?.turn == world.winter.turn
+    expect world.winters.left_alone?.turn == world.winter().turn
   }
 
   world.run_to_spring()
@@ -421,7 +425,7 @@ test "a ridge in an ordinary winter saves fat but no egg, and nothing changes th
 test "a winter that's tried again begins as it first did, and ends as it would have left alone" {
   set_time_limit(5m)
   var world = World(each(1, 2), count: 600, first_day: 45, kind: :stormy)
-  first = copy world.winter
+  first = copy world.winter()
   world.grant(:raise_windbreak)
   world.run_for(30)
   world.grant(:turn_wind(2))
@@ -430,16 +434,16 @@ test "a winter that's tried again begins as it first did, and ends as it would h
   expect ending.left_alone != ending.toll
 
   world.grant(:try_again)
-  expect world.report().day == 45 and world.winter.kind == :stormy
-  expect world.cast.blocks.is_empty() and world.winter.weather.held is none
-  expect is_same_winter(world.winter, first)
+  expect world.report().day == 45 and world.winter().kind == :stormy
+  expect world.cast.blocks.is_empty() and world.winter().weather.held is none
+  expect is_same_winter(world.winter(), first)
   world.run_to_spring()
   expect world.report().left_alone is none and ending.left_alone == world.report().toll
 }
 
 test "at the hatching the camera goes to a chick who isn't hidden by a ridge in the south" {
   var world = World(1, count: 600, first_day: 64)
-  front = world.winter.shelter.middle + vec2(0, world.winter.shelter.radius + each(F32(1), 2.5))
+  front = world.winter().shelter.middle + vec2(0, world.winter().shelter.radius + each(F32(1), 2.5))
   world.raise_ridge([front - vec2(12, 0), front + vec2(12, 0)])
   world.run_to_spring()
   world.run_for(10)
@@ -455,10 +459,10 @@ test "at the hatching the camera goes to a chick who isn't hidden by a ridge in 
 
 // ## Putting the ice back
 
-fn World.ice(self) -> List<Spot> { @winter.colony.ice() }
+fn World.ice(self) -> List<Spot> { @winter().colony.ice() }
 
 fn World.run_to_day(edit self, day: Int) {
-  while calendar.day_of(@winter.turn) < day { @pass(turn_seconds, 1) }
+  while calendar.day_of(@winter().turn) < day { @pass(turn_seconds, 1) }
 }
 
 test "the ice that's put back is the same, with the same shelter, in a pause or after the hatching" {
@@ -480,9 +484,9 @@ test "the ice that's put back is the same, with the same shelter, in a pause or 
     world.grant(:put_ice_back)
     world.pass(10, 0)
     expect world.ice() == raised.ice() and world.cast.blocks == raised.cast.blocks
-    is_as_sheltered = world.winter.shelter.lee == raised.winter.shelter.lee
+    is_as_sheltered = world.winter().shelter.lee == raised.winter().shelter.lee
     expect is_as_sheltered and world.leveled.is_empty()
-    expect (world.left_alone is none) == is_spring
+    expect (world.winters.left_alone is none) == is_spring
   }
 }
 
@@ -495,7 +499,7 @@ test "with no offer, putting the ice back doesn't even have the shelter worked o
   before = copy world
   world.grant(:put_ice_back)
   expect world.ice() == before.ice()
-  expect world.winter.shelter_version() == before.winter.shelter_version()
+  expect world.winter().shelter_version() == before.winter().shelter_version()
   expect world.report() == before.report()
 }
 
@@ -505,7 +509,7 @@ test "a ridge that's put back in a storm saves fat, and the winter left alone is
   world.grant(:raise_windbreak)
   raised = world.ice()
   expect raised.size > 100
-  expect raised.all(spot => meters.of(spot).x < world.winter.shelter.middle.x - 10)
+  expect raised.all(spot => meters.of(spot).x < world.winter().shelter.middle.x - 10)
   world.run_to_day(28)
   world.grant(:level_ice)
   world.run_to_day(29)
@@ -513,8 +517,8 @@ test "a ridge that's put back in a storm saves fat, and the winter left alone is
   world.grant(:put_ice_back)
   expect world.ice() == raised
   behind = meters.of(raised[raised.size / 4]) + vec2(2, 0)
-  expect left_leveled.winter.shelter.lee.at(behind) < 0.1
-  expect world.winter.shelter.lee.at(behind) > 0.8
+  expect left_leveled.winter().shelter.lee.at(behind) < 0.1
+  expect world.winter().shelter.lee.at(behind) > 0.8
 
   world.run_to_day(33)
   left_leveled.run_to_day(33)
@@ -543,9 +547,9 @@ test "the offer outlasts days, wind, looking and ridges that raise nothing, but 
   }
 
   // This one is drawn on a bird's back.
-  father = meters.of(world.winter.colony.floe.spots[0])
+  father = meters.of(world.winter().colony.floe.spots[0])
   world.raise_ridge([father, father])
-  expect world.winter.is_over() and world.ice().is_empty() and world.leveled == raised
+  expect world.winter().is_over() and world.ice().is_empty() and world.leveled == raised
 
   world.grant(:raise_ridge(vec2(0.9, 0.6), vec2(0.9, 0.65)))
   short = world.ice()
@@ -562,25 +566,25 @@ test "the offer ends when any winter begins" {
   expect not world.leveled.is_empty()
   world.grant(each(Request.try_again, :begin_again, :begin_other_kind))
   world.grant(:put_ice_back)
-  expect world.ice().is_empty() and world.left_alone is none
+  expect world.ice().is_empty() and world.winters.left_alone is none
 }
 
 test "a ridge that the huddle has wandered onto rises all round the birds, and under none" {
   set_time_limit(5m)
   var world = World(1, count: 300, first_day: 20)
-  downwind = world.winter.shelter.middle + vec2(world.winter.shelter.radius + 1, 0)
+  downwind = world.winter().shelter.middle + vec2(world.winter().shelter.radius + 1, 0)
   world.raise_ridge([downwind - vec2(0, 12), downwind + vec2(0, 12)])
   raised = world.ice()
   world.grant(:level_ice)
   world.grant(:blow(vec2(0.2, 0.5), vec2(0.5, 0.5)))
-  while world.winter.shelter.middle.x < downwind.x { world.run_for(1) }
-  birds = copy world.winter.colony.floe.spots
+  while world.winter().shelter.middle.x < downwind.x { world.run_for(1) }
+  birds = copy world.winter().colony.floe.spots
   world.grant(:put_ice_back)
   free = raised.filter(
     spot => birds.all(bird => (bird.x - spot.x).pow(2) + (bird.y - spot.y).pow(2) >= 360 * 360)
   )
   expect 20 < free.size < raised.size - 20
-  expect world.winter.colony.floe.spots == birds + free and world.leveled.is_empty()
+  expect world.winter().colony.floe.spots == birds + free and world.leveled.is_empty()
 }
 
 test "all 4,000 blocks can be put back" {
@@ -615,7 +619,7 @@ test "a winter whose ice is leveled and never put back is pinned to the milligra
     world.run_for(8)
   }
 
-  expect world.winter.colony.birds.sum(father => father.fat) == 3_850_482_499
+  expect world.winter().colony.birds.sum(father => father.fat) == 3_850_482_499
 }
 
 // ## Ice that no bird feels
@@ -632,7 +636,7 @@ test "a ridge that's raised and leveled in a pause saves no egg and loses none" 
   ending = world.report()
   expect ending.verdict() == "You saved none and lost none"
   expect ending.toll.living == 2301 and ending.left_alone == ending.toll
-  expect is_same_winter(world.winter, world.left_alone else panic("it was touched"))
+  expect is_same_winter(world.winter(), world.winters.left_alone else panic("it was touched"))
 }
 
 test "in a winter that's been touched, a drag in the sky or a slip that's taken back changes no bird" {
@@ -642,7 +646,7 @@ test "in a winter that's been touched, a drag in the sky or a slip that's taken 
   world.run_to_day(6)
   world.grant(if is_drag { :strengthen_wind(-0.2) } else { :raise_windbreak })
   world.run_to_day(9)
-  var without = copy world.winter
+  var without = copy world.winter()
   if is_drag {
     world.grant(:raise_ridge(vec2(400, 30) / vec2(960, 600), vec2(560, 30) / vec2(960, 600)))
   } else {
@@ -650,8 +654,8 @@ test "in a winter that's been touched, a drag in the sky or a slip that's taken 
   }
 
   world.run_to_spring()
-  catch_up(edit without, world.winter)
-  expect is_same_winter(world.winter, without)
+  catch_up(edit without, world.winter())
+  expect is_same_winter(world.winter(), without)
   if is_drag {
     expect world.report().verdict() == "You saved none and lost none"
   }
@@ -671,7 +675,7 @@ test "whatever's done with the ice in a pause, no bird can tell, if the same blo
   var world = World(1, count: 60, first_day: first_day, kind: kind)
   if has_ridge { world.grant(:raise_ridge(vec2(0.47, 0.4), vec2(0.53, 0.8))) }
   for _ in 0..turns_before { world.pass(turn_seconds, 1) }
-  var without = copy world.winter, blocks = world.ice(), luck = random.new(shuffle)
+  var without = copy world.winter(), blocks = world.ice(), luck = random.new(shuffle)
   for whim in whims {
     if whim is :blow(_, _) | :again { continue }
     world.grant(whim.request())
@@ -680,11 +684,11 @@ test "whatever's done with the ice in a pause, no bird can tell, if the same blo
 
   luck.shuffle(edit blocks)
   world.grant(:level_ice)
-  if has_ridge { world.winter.put_ice_back(blocks) }
+  if has_ridge { world.winters.put_ice_back(blocks) }
   world.run_for(5)
-  catch_up(edit without, world.winter)
-  expect world.winter.colony.birds == without.colony.birds
-  expect world.winter.colony.eggs == without.colony.eggs
+  catch_up(edit without, world.winter())
+  expect world.winter().colony.birds == without.colony.birds
+  expect world.winter().colony.eggs == without.colony.eggs
 }
 
 // ## Turning the wind
@@ -717,7 +721,7 @@ test "a wind that's only turned dies down in the thaw, and doesn't bite" {
   world.run_to_spring()
   ending = world.report()
   expect (ending.wind_force(), ending.loners_fate()) == ("Breeze, 20 km/h", "16.5 kg")
-  expect world.left_alone?.loner == ending.loner
+  expect world.winters.left_alone?.loner == ending.loner
 }
 
 test "a blizzard that the viewer asked for keeps its strength when he turns it" {
@@ -742,7 +746,7 @@ test "turning the wind never changes how hard it blows, but renews a strength th
   set_time_limit(5m)
   first_day = if is_late { 64 - any_day % 20 } else { any_day }
   var world = World(1, count: 1, first_day: first_day, kind: kind)
-  var model = copy world.winter, asked: F32 = 0
+  var model = copy world.winter(), asked: F32 = 0
   for (gust, wait) in moves {
     world.grant(gust.request())
     latest = if model.weather.held is not none { asked } else { model.weather.wind.strength }
@@ -761,8 +765,8 @@ test "turning the wind never changes how hard it blows, but renews a strength th
     for _ in 0..(if wait % 8 == 7 { 1250 } else { Int(wait) }) {
       world.pass(turn_seconds, 1)
       model.play_turn()
-      expect world.winter.weather.wind.strength == model.weather.wind.strength
-      expect world.winter.loner == model.loner
+      expect world.winter().weather.wind.strength == model.weather.wind.strength
+      expect world.winter().loner == model.loner
     }
   }
 }
@@ -813,7 +817,7 @@ test "a drag that rests in a hurry raises one ridge, and two if it's let go" {
 
     // A walker takes the camera, and so the pointer, across the huddle.
     bodies = if meanwhile == :follow_a_walker {
-      world.winter.colony.floe.spots
+      world.winter().colony.floe.spots
     } else {
       world.ice()
     }
@@ -859,7 +863,7 @@ test "whatever happens during a drag, its ridge goes straight on from where it w
     }
 
     passed.extend([under, world.ground_under(to)])
-    in_the_way.push(world.winter.colony.floe.spots[0])
+    in_the_way.push(world.winter().colony.floe.spots[0])
     at = to
     world.undergo(meanwhile)
   }

@@ -46,8 +46,8 @@ pub type Winter {
   pub readonly first_day: Day,
   pub readonly turn: Int = 0,
   pub readonly daily_fat: List<Int>,
+  pub readonly seed: Int,
   waves_begun: Int = 0,
-  seed: Int,
   shelter_changes: Int = 0,
 }
   claim @memories.size == @colony.birds.size
