@@ -1,11 +1,8 @@
 // A winter, and the viewer's part in it.
-import shading { Vec2, saturate, vec2 }
+import shading { Vec2, vec2 }
 import ./art/camera { tilt }
-import ./art/cast { Cast }
-import ./art/light { Light }
-import ./art/scene { Scene, arrange }
-import ./art/squall
-import ./life/calendar { Day, season_at, turn_seconds }
+import ./art/scene { Scene }
+import ./life/calendar { Day, turn_seconds }
 import ./life/promises { clear_of, fit_together }
 import ./life/storms { Kind }
 import ./life/weather { Wind }
@@ -13,8 +10,8 @@ import ./life/winter { Winter, same_but_for_ice }
 import ./page/report { Report }
 import ./rules/colony { no_fat_gained }
 import ./rules/floe { Spot }
+import ./viewer/stage { Stage, same_settings }
 import ./viewer/winters { Winters, keeps_the_comparison, same_moment, turns_later }
-import ./viewpoint { Viewpoint }
 
 pub const usual_fathers = 2400
 pub type Fathers = Int where 1 <= it <= 6000
@@ -54,11 +51,7 @@ pub type World {
   leveled: List<Spot> = [],
   ridge_end: Vec2? = none,
   count: Fathers,
-  cast: Cast,
-  eye: Viewpoint,
-  pub readonly followed: Size? = none,
-  shows_heat: Bool = false,
-  heat_view: F32 = 0,
+  stage: Stage,
   unplayed: F32 = 0,
   time: F64 = 0.0,
 }
@@ -83,21 +76,16 @@ pub fn World.new(
   kind: Kind = :ordinary,
 ) -> World {
   season = Winter(count, seed, first_day: first_day, kind: kind)
-  World {
-    cast: Cast(season),
-    eye: Viewpoint(season.shelter.middle, 1.6),
-    winters: Winters(season),
-    count,
-  }
+  World { stage: Stage(season), winters: Winters(season), count }
 }
 
 // This is the viewer's own, which is the one that's drawn.
 pub fn World.winter(self) -> read Winter { @winters.yours }
 
 // `aspect` is the window's width over its height.
-pub fn World.resize(edit self, aspect: F32) { @eye.resize(aspect) }
+pub fn World.resize(edit self, aspect: F32) { @stage.resize(aspect) }
 
-pub fn World.set_heat_camera(edit self, is_on: Bool) { @shows_heat = is_on }
+pub fn World.set_heat_camera(edit self, is_on: Bool) { @stage.set_heat_camera(is_on) }
 
 pub fn World.grant(edit self, request: Request) {
   // Short of beginning another winter, nothing that the viewer asks for feeds or moves a bird.
@@ -151,8 +139,7 @@ pub fn World.grant(edit self, request: Request) {
   }
 
   // The window and the heat camera are the viewer's, and outlast a winter.
-  claim identical(@eye.camera.aspect, old @eye.camera.aspect)
-  claim @shows_heat == old @shows_heat and identical(@heat_view, old @heat_view)
+  claim same_settings(old @stage, @stage)
 
   match request {
     :blow(from, to) => @winters.hold_wind(@wind_of(to - from))
@@ -163,12 +150,11 @@ pub fn World.grant(edit self, request: Request) {
     :raise_windbreak => @raise_ridge(@windbreak())
     :level_ice => @level_ice()
     :put_ice_back => @put_ice_back()
-    :pan(from, to) => @eye.pan(from, to)
-    :zoom(scale, at) =>
-      @eye.zoom(scale, if @followed is none { at } else { camera.focus_in_window })
-    :follow(at) => if @cast.bird_at(at, @eye.camera, @lag()) is some(id) { @follow(id) }
-    :follow_a_walker => @follow(@next_walker())
-    :show_huddle => @show_huddle()
+    :pan(from, to) => @stage.pan(from, to)
+    :zoom(scale, at) => @stage.zoom(scale, at)
+    :follow(at) => @stage.follow_bird_at(at, @lag())
+    :follow_a_walker => @stage.follow_a_walker(@winters.yours)
+    :show_huddle => @stage.show_huddle()
     :begin_again => self = @new_winter(@winters.yours.seed + 1, 1, @winters.yours.kind)
     :begin_other_kind => self = @new_winter(@winters.yours.seed + 1, 1, @winters.yours.kind.other())
     :try_again =>
@@ -178,14 +164,13 @@ pub fn World.grant(edit self, request: Request) {
 
 fn World.new_winter(self, seed: Int, first_day: Day, kind: Kind) -> World {
   var next = World(seed, count: @count, first_day: first_day, kind: kind)
-  next.resize(@eye.camera.aspect)
-  (next.shows_heat, next.heat_view) = (@shows_heat, @heat_view)
+  next.stage.copy_settings(@stage)
   next
 }
 
 // The wind that looks, on the slanted ground, as if it blows along a drag.
 fn World.wind_of(self, drag: Vec2) -> Wind {
-  seen = drag * vec2(@eye.camera.aspect, 1)
+  seen = drag * vec2(@stage.eye.camera.aspect, 1)
   Wind { angle: (seen.y / tilt).atan2(seen.x), strength: seen.length() / blizzard_drag }
 }
 
@@ -199,57 +184,37 @@ fn World.windbreak(self) -> List<Vec2> {
   }
 
   reach = threat.downwind() * (@winters.yours.shelter.radius * 1.2 + 2)
-  middle = @eye.camera.focus - reach
+  middle = @stage.eye.camera.focus - reach
   [middle - reach.perpendicular() * 0.8, middle + reach.perpendicular() * 0.8]
 }
 
 // The ground may have moved under the pointer since the drag `reached` it, so the ridge goes on
 // from there.
 fn World.draw_ridge(edit self, reached: Vec2?, from: Vec2, to: Vec2) {
-  var path = @eye.camera.path_under(from, to)
+  var path = @stage.eye.camera.path_under(from, to)
   if reached is some(end) { path.insert(0, end) }
   @raise_ridge(path)
-  @ridge_end = @eye.camera.ground_under(to)
+  @ridge_end = @stage.eye.camera.ground_under(to)
 }
 
 fn World.raise_ridge(edit self, path: [Vec2]) {
   @winters.raise_ridge(path)
   if not @winters.yours.colony.ice().is_empty() { @leveled.clear() }
-  @cast.follow_ice(@winters.yours)
+  @stage.follow_ice(@winters.yours)
 }
 
 fn World.level_ice(edit self) {
   if @winters.yours.colony.ice().is_empty() { return }
   @leveled = @winters.yours.colony.ice()
   @winters.level_ice()
-  @cast.follow_ice(@winters.yours)
+  @stage.follow_ice(@winters.yours)
 }
 
 fn World.put_ice_back(edit self) {
   if @leveled.is_empty() { return }
   @winters.put_ice_back(@leveled)
   @leveled.clear()
-  @cast.follow_ice(@winters.yours)
-}
-
-// The first walker after the bird who's followed now, or just the next bird if nobody's walking.
-fn World.next_walker(self) -> Size {
-  (birds, first) = (@winters.yours.colony.birds, @followed.map(id => id + 1) else 0)
-  for id in first..first + birds.size {
-    if birds[id % birds.size].doing == :walking_around { return id % birds.size }
-  }
-
-  first % birds.size
-}
-
-fn World.follow(edit self, id: Size) {
-  @followed = id
-  @eye.close_in()
-}
-
-fn World.show_huddle(edit self) {
-  @followed = none
-  @eye.reset()
+  @stage.follow_ice(@winters.yours)
 }
 
 // The winter goes `pace` times as fast as the viewer's clock.
@@ -274,59 +239,26 @@ pub fn World.pass(edit self, seconds: F32, pace: F32) {
     @play_turn()
   }
 
-  @cast.animate_blocks(seconds)
-  @heat_view = saturate(@heat_view + (if @shows_heat { seconds } else { -seconds }) * 3)
-  @eye.follow(@pinned() else @winters.yours.shelter.middle, seconds)
+  @stage.animate(@winters.yours, seconds, @lag())
 }
 
 fn World.play_turn(edit self) {
   was_over = @winters.yours.is_over()
   @winters.play_turn()
-  @cast.follow_birds(@winters.yours)
-  if @winters.yours.is_over() and not was_over and @followed is none { @show_chicks() }
-}
-
-// Chicks are too small to see from afar, so the camera goes to a father who's near the front. If it
-// can, it takes one who isn't behind a ridge.
-fn World.show_chicks(edit self) {
-  front = @winters.yours.shelter.middle + vec2(0, @winters.yours.shelter.radius * 1.6)
-  living = List
-    .filled_by(@cast.figures.size, id => id)
-    .filter(id => @winters.yours.colony.birds[id].fat > 0)
-    .sorted_by(id => (@cast.figures[id].pose.at - front).length().to_int_clamped())
-  nearest = living.first() else return
-  @follow(living.first_where(id => not @cast.is_behind_ice(id)) else nearest)
+  @stage.follow_birds(@winters.yours)
+  if @winters.yours.is_over() and not was_over { @stage.show_chicks(@winters.yours) }
 }
 
 // The share of the last turn that has still to be shown.
 fn World.lag(self) -> F32 { 1 - @unplayed / turn_seconds }
 
-fn World.pinned(self) -> Vec2? { @followed.map(id => @cast.figures[id].pose_at(@lag()).at) }
-
 pub fn World.report(self) -> Report {
   Report.of(
     @winters.yours,
     left_alone: @winters.left_alone,
-    followed: @followed,
+    followed: @stage.followed,
     can_put_ice_back: not @leveled.is_empty(),
   )
 }
 
-pub fn World.scene(self) -> Scene {
-  (lens, time) = (@eye.camera, F32(@time))
-  Scene {
-    camera: lens,
-    light: Light(
-      season_at(@winters.yours.turn),
-      time,
-      @winters.yours.weather.wind.strength,
-      lens.aspect,
-      whiteout: squall.whiteout_at(@winters.yours.turn, @winters.yours.storms),
-      heat_view: @heat_view,
-    ),
-    things: arrange(@cast.things(@winters.yours, @lag()), lens),
-    steam: @cast.steam(@winters.yours, @lag(), time),
-    bank: squall.bank_at(@winters.yours.turn, @winters.yours.storms),
-    pinned: @pinned(),
-  }
-}
+pub fn World.scene(self) -> Scene { @stage.scene(@winters.yours, @lag(), F32(@time)) }

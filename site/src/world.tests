@@ -1,4 +1,5 @@
 import random
+import shading { saturate }
 import ./life/meters
 import ./life/ridge { is_one_wall }
 import ./page/report { kilograms }
@@ -39,15 +40,15 @@ test "birds are drawn from north to south, so that near ones hide far ones" {
 test "a ridge rises where it's drawn, but not in the sky" {
   var world = World(1, count: 50)
   world.grant(:raise_ridge(vec2(0.1, 0.1), vec2(0.9, 0.1)))
-  expect world.cast.blocks.is_empty()
+  expect world.stage.cast.blocks.is_empty()
   world.grant(:raise_ridge(vec2(0.2, 0.4), vec2(0.2, 0.8)))
-  lens = world.eye.camera
-  expect world.cast.blocks.size == world.winter().colony.ice().size > 60
-  expect world.cast.blocks.all(
+  lens = world.stage.eye.camera
+  expect world.stage.cast.blocks.size == world.winter().colony.ice().size > 60
+  expect world.stage.cast.blocks.all(
     block => (lens.to_window(lens.project(block.at)).x - 0.2).abs() < 0.03
   )
   world.grant(:level_ice)
-  expect world.cast.blocks.is_empty() and world.winter().colony.ice().is_empty()
+  expect world.stage.cast.blocks.is_empty() and world.winter().colony.ice().is_empty()
 }
 
 test "a windbreak shelters the huddle, whichever way the wind blows" {
@@ -76,12 +77,12 @@ test "a quick drag raises all of its ridge, though it's long or ends in the sky"
 test "a tap on a bird follows him, and a tap on the snow follows nobody" {
   var world = World(1, count: 50)
   world.grant(:follow(vec2(0.1, 0.9)))
-  expect world.followed is none
-  (lens, foot) = (world.eye.camera, world.cast.figures[33].pose.at)
+  expect world.stage.followed is none
+  (lens, foot) = (world.stage.eye.camera, world.stage.cast.figures[33].pose.at)
   world.grant(:follow(lens.to_window(lens.project(foot) - vec2(0, 0.65 / lens.span))))
   world.run_for(5)
-  expect world.followed == 33
-    and (world.eye.camera.focus - world.cast.figures[33].pose.at).length() < 0.5
+  expect world.stage.followed == 33
+    and (world.stage.eye.camera.focus - world.stage.cast.figures[33].pose.at).length() < 0.5
   world.grant(:show_huddle)
   expect world.scene().pinned is none
 }
@@ -91,10 +92,10 @@ test "from close up, a tap on a bird's head follows him, and not the one behind"
   world.grant(:zoom(7, camera.focus_in_window))
   world.pass(10, 0)
   id = each(0..10)
-  (lens, father) = (world.eye.camera, world.cast.figures[id].pose)
+  (lens, father) = (world.stage.eye.camera, world.stage.cast.figures[id].pose)
   head = vec2(father.facing.x * 0.08, -0.8 * father.height) * lens.scale_at(father.at)
   world.grant(:follow(lens.to_window(lens.project(father.at) + head)))
-  expect world.followed == id
+  expect world.stage.followed == id
 }
 
 test "every egg that's drawn is on some father's toes" {
@@ -114,7 +115,7 @@ test "all through a full colony, each father is drawn where he stands, with his 
   var world = World(1, first_day: 30)
   world.run_for(5)
   var owner = 0, eggs = 0
-  things = world.cast.things(world.winter(), 0)
+  things = world.stage.cast.things(world.winter(), 0)
   expect things[..2400].map(thing => thing.foot())
     == world.winter().colony.floe.spots.map(meters.of)
 
@@ -142,14 +143,14 @@ test "a bird who runs out of fat is buried where he stands, and has no chick" {
 test "in spring every father who has fat has a chick, and then another winter can begin" {
   var world = World(1, count: 300, first_day: 60)
   while not world.winter().is_over() { world.run_for(1) }
-  expect not world.cast.things(world.winter(), 0).any(thing => thing is :chick(_))
+  expect not world.stage.cast.things(world.winter(), 0).any(thing => thing is :chick(_))
   world.run_for(10)
-  expect world.cast.things(world.winter(), 0).count(thing => thing is :chick(_)) == 300
+  expect world.stage.cast.things(world.winter(), 0).count(thing => thing is :chick(_)) == 300
 
   world.grant(:begin_again)
   expect world.winter().turn == 0
     and world.winter().colony.birds.size == 300
-    and world.followed is none
+    and world.stage.followed is none
 }
 
 test "a new winter's first picture fits the window, and keeps the heat camera on" {
@@ -194,7 +195,7 @@ test "there's ice all along a drag, wherever it passes over open snow" (
 
     // The haze ends at 0.21.
     if uv.y < 0.215 { continue }
-    place = world.eye.camera.ground_under(uv) else panic("it's below the haze")
+    place = world.stage.eye.camera.ground_under(uv) else panic("it's below the haze")
     if not (1 < place.x < 199 and 1 < place.y < 199) { continue }
     expect world.winter().colony.floe.spots.any(spot => (meters.of(spot) - place).length() < 0.45)
   }
@@ -225,7 +226,7 @@ test "a tap follows the bird who's painted at that point" (x: u8, y: u8, zoom: u
   // This is within two meters of the huddle's middle.
   tap = scene.camera.to_window((vec2(F32(x), F32(y)) / 64 - 2) / scene.camera.span)
   world.grant(:follow(tap))
-  if father_seen_at(scene, tap) is some(foot) { expect world.pinned() == foot }
+  if father_seen_at(scene, tap) is some(foot) { expect world.scene().pinned == foot }
 }
 
 test "in a pause or in spring, the lee is still that of the ice and the wind that there are" (
@@ -255,11 +256,11 @@ test "whatever the viewer does, what's drawn doesn't overlap and nothing panics"
     world.grant(whim.request())
     world.pass(0.25, 1)
     expect world.scene().things.all(thing => thing.foot().is_finite())
-    for id, figure in world.cast.figures {
-      expect world.cast.figures[..id].all(
+    for id, figure in world.stage.cast.figures {
+      expect world.stage.cast.figures[..id].all(
         other => (other.pose.at - figure.pose.at).length() > 0.359
       )
-      expect world.cast.blocks.all(block => (block.at - figure.pose.at).length() > 0.359)
+      expect world.stage.cast.blocks.all(block => (block.at - figure.pose.at).length() > 0.359)
     }
   }
 }
@@ -275,7 +276,8 @@ test "steam rises over a bird who's getting out, and over nobody at first" {
   world.run_for(1)
   hot = world.winter().colony.birds.find_where(father => father.doing == :getting_out)
     else panic("he cooled at once")
-  expect world.scene().steam.any(puff => (puff.at - world.cast.figures[hot].pose.at).length() < 0.2)
+  expect world.scene().steam
+    .any(puff => (puff.at - world.stage.cast.figures[hot].pose.at).length() < 0.2)
 }
 
 // ## Storm winters
@@ -435,7 +437,7 @@ test "a winter that's tried again begins as it first did, and ends as it would h
 
   world.grant(:try_again)
   expect world.report().day == 45 and world.winter().kind == :stormy
-  expect world.cast.blocks.is_empty() and world.winter().weather.held is none
+  expect world.stage.cast.blocks.is_empty() and world.winter().weather.held is none
   expect is_same_winter(world.winter(), first)
   world.run_to_spring()
   expect world.report().left_alone is none and ending.left_alone == world.report().toll
@@ -483,7 +485,7 @@ test "the ice that's put back is the same, with the same shelter, in a pause or 
     world.grant(:level_ice)
     world.grant(:put_ice_back)
     world.pass(10, 0)
-    expect world.ice() == raised.ice() and world.cast.blocks == raised.cast.blocks
+    expect world.ice() == raised.ice() and world.stage.cast.blocks == raised.stage.cast.blocks
     is_as_sheltered = world.winter().shelter.lee == raised.winter().shelter.lee
     expect is_as_sheltered and world.leveled.is_empty()
     expect (world.winters.left_alone is none) == is_spring
@@ -789,7 +791,7 @@ fn World.begin_drag(edit self, from: Vec2, to: Vec2) { @grant(:raise_ridge(from,
 fn World.drag_on(edit self, from: Vec2, to: Vec2) { @grant(:extend_ridge(from, to)) }
 
 fn World.ground_under(self, uv: Vec2) -> Vec2 {
-  @eye.camera.ground_under(uv) else panic("it's in the sky")
+  @stage.eye.camera.ground_under(uv) else panic("it's in the sky")
 }
 
 fn pixel(x: F32, y: F32) -> Vec2 { vec2(x / 960, y / 600) }
@@ -885,6 +887,6 @@ test "a drag isn't joined across the sky, or to what it drew in the winter befor
     world.drag_on(pixel(760, 200), pixel(760, 300))
   }
 
-  east_of_middle = world.ice().map(spot => meters.of(spot).x - world.eye.camera.focus.x)
+  east_of_middle = world.ice().map(spot => meters.of(spot).x - world.stage.eye.camera.focus.x)
   expect east_of_middle.any(x => x > 10) and east_of_middle.all(x => x.abs() > 10)
 }

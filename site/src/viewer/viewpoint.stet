@@ -1,7 +1,7 @@
 // The camera, as it follows its subject and is panned and zoomed.
 import shading { Vec2, exp, mix, vec2 }
-import ./art/camera { Camera, tilt }
-import ./life/meters { floe_side }
+import ../art/camera { Camera, tilt }
+import ../life/meters { floe_side }
 
 // These are meters of height in a landscape window.
 const usual_span: F32 = 27
