@@ -10,6 +10,7 @@ import ./life/winter { Winter, same_but_for_ice }
 import ./page/report { Report }
 import ./rules/colony { no_fat_gained }
 import ./rules/floe { Spot }
+import ./viewer/icework { Icework }
 import ./viewer/stage { Stage, same_settings }
 import ./viewer/winters { Winters, keeps_the_comparison, same_moment, turns_later }
 
@@ -24,12 +25,12 @@ const most_seconds_at_once: F32 = 0.25
 const blizzard_drag: F32 = 0.45
 
 // What the viewer can ask for. Points run from (0, 0) to (1, 1) across the window. A drag's first
-// move raises a ridge, and each later one extends it.
+// move begins a ridge, and each later one extends it.
 pub type Request =
   | blow(from: Vec2, to: Vec2)
   | turn_wind(clockwise: F32)
   | strengthen_wind(amount: F32)
-  | raise_ridge(from: Vec2, to: Vec2)
+  | begin_ridge(from: Vec2, to: Vec2)
   | extend_ridge(from: Vec2, to: Vec2)
   | raise_windbreak
   | level_ice
@@ -43,15 +44,12 @@ pub type Request =
   | begin_other_kind
   | try_again
 
-// `leveled` is the ice that the viewer last leveled, for as long as he can put it back. `ridge_end`
-// is the ground that his latest drag of ice had got to, unless it was in the sky. `unplayed` is the
-// seconds that have passed since the last turn, and `time` is all that have.
+// `unplayed` is the seconds that have passed since the last turn, and `time` is all that have.
 pub type World {
   winters: Winters,
-  leveled: List<Spot> = [],
-  ridge_end: Vec2? = none,
-  count: Fathers,
+  ice: Icework,
   stage: Stage,
+  count: Fathers,
   unplayed: F32 = 0,
   time: F64 = 0.0,
 }
@@ -65,9 +63,10 @@ pub type World {
   // Only a request or the clock changes either winter.
   claim every pub method except [grant, pass] { identical(@winters, old @winters) }
   // There's only an offer to put ice back while none stands, and only a request makes or ends one.
-  claim @leveled.is_empty() or @winters.yours.colony.ice().is_empty()
-  claim fit_together(@leveled)
-  claim every pub method except [grant] { @leveled == old @leveled }
+  claim @ice.offer.is_empty() or @winters.yours.colony.ice().is_empty()
+  claim every pub method except [grant] { @ice.offer == old @ice.offer }
+  // The stage keeps up with the ice.
+  claim @stage.cast.blocks.size == @winters.yours.colony.ice().size
 
 pub fn World.new(
   seed: Int,
@@ -76,7 +75,7 @@ pub fn World.new(
   kind: Kind = :ordinary,
 ) -> World {
   season = Winter(count, seed, first_day: first_day, kind: kind)
-  World { stage: Stage(season), winters: Winters(season), count }
+  World { stage: Stage(season), winters: Winters(season), ice: Icework(), count }
 }
 
 // This is the viewer's own, which is the one that's drawn.
@@ -101,7 +100,7 @@ pub fn World.grant(edit self, request: Request) {
   }
 
   // Working the ice tells the birds nothing new of each other or of the wind.
-  claim if request is :raise_ridge(_, _)
+  claim if request is :begin_ridge(_, _)
       | :extend_ridge(_, _)
       | :raise_windbreak
       | :level_ice
@@ -115,27 +114,27 @@ pub fn World.grant(edit self, request: Request) {
   // or a winter begins.
   spec old_ice = old @winters.yours.colony.ice()
   claim match request {
-    :level_ice => @leveled == if old_ice.is_empty() { old @leveled } else { old_ice }
-    :put_ice_back | :begin_again | :begin_other_kind | :try_again => @leveled.is_empty()
+    :level_ice => @ice.offer == if old_ice.is_empty() { old @ice.offer } else { old_ice }
+    :put_ice_back | :begin_again | :begin_other_kind | :try_again => @ice.offer.is_empty()
     else => if @winters.yours.colony.ice().size > old_ice.size {
-      @leveled.is_empty()
+      @ice.offer.is_empty()
     } else {
-      @leveled == old @leveled
+      @ice.offer == old @ice.offer
     }
   }
 
   // Taking it raises every block that no bird is in the way of. With no offer, nothing happens.
   claim if request is :put_ice_back {
-    if old @leveled.is_empty() {
+    if old @ice.offer.is_empty() {
       identical(self, old self)
     } else {
-      @winters.yours.colony.ice() == clear_of(old @winters.yours.colony.floe.spots, old @leveled)
+      @winters.yours.colony.ice() == clear_of(old @winters.yours.colony.floe.spots, old @ice.offer)
     }
   }
 
   // It never raises ice anywhere else.
   claim if request is :put_ice_back {
-    every block in @winters.yours.colony.ice() { old_ice.has(block) or (old @leveled).has(block) }
+    every block in @winters.yours.colony.ice() { old_ice.has(block) or (old @ice.offer).has(block) }
   }
 
   // The window and the heat camera are the viewer's, and outlast a winter.
@@ -145,11 +144,11 @@ pub fn World.grant(edit self, request: Request) {
     :blow(from, to) => @winters.hold_wind(@wind_of(to - from))
     :turn_wind(clockwise) => @winters.turn_wind(clockwise)
     :strengthen_wind(amount) => @winters.strengthen_wind(amount)
-    :raise_ridge(from, to) => @draw_ridge(none, from, to)
-    :extend_ridge(from, to) => @draw_ridge(@ridge_end, from, to)
-    :raise_windbreak => @raise_ridge(@windbreak())
-    :level_ice => @level_ice()
-    :put_ice_back => @put_ice_back()
+    :begin_ridge(from, to) => @ice.begin_ridge(edit @winters, @stage.eye.camera, from, to)
+    :extend_ridge(from, to) => @ice.extend_ridge(edit @winters, @stage.eye.camera, from, to)
+    :raise_windbreak => @ice.raise_windbreak(edit @winters, @stage.eye.camera)
+    :level_ice => @ice.level(edit @winters)
+    :put_ice_back => @ice.put_back(edit @winters)
     :pan(from, to) => @stage.pan(from, to)
     :zoom(scale, at) => @stage.zoom(scale, at)
     :follow(at) => @stage.follow_bird_at(at, @lag())
@@ -160,6 +159,8 @@ pub fn World.grant(edit self, request: Request) {
     :try_again =>
       self = @new_winter(@winters.yours.seed, @winters.yours.first_day, @winters.yours.kind)
   }
+
+  @stage.follow_ice(@winters.yours)
 }
 
 fn World.new_winter(self, seed: Int, first_day: Day, kind: Kind) -> World {
@@ -172,49 +173,6 @@ fn World.new_winter(self, seed: Int, first_day: Day, kind: Kind) -> World {
 fn World.wind_of(self, drag: Vec2) -> Wind {
   seen = drag * vec2(@stage.eye.camera.aspect, 1)
   Wind { angle: (seen.y / tilt).atan2(seen.x), strength: seen.length() / blizzard_drag }
-}
-
-// A line across the wind that would shelter the huddle if it stood where the camera is looking.
-// If a storm is on its way, that's the wind to keep off.
-fn World.windbreak(self) -> List<Vec2> {
-  threat = if @winters.yours.outlook() is :coming(origin, _) {
-    origin.blizzard()
-  } else {
-    @winters.yours.weather.wind
-  }
-
-  reach = threat.downwind() * (@winters.yours.shelter.radius * 1.2 + 2)
-  middle = @stage.eye.camera.focus - reach
-  [middle - reach.perpendicular() * 0.8, middle + reach.perpendicular() * 0.8]
-}
-
-// The ground may have moved under the pointer since the drag `reached` it, so the ridge goes on
-// from there.
-fn World.draw_ridge(edit self, reached: Vec2?, from: Vec2, to: Vec2) {
-  var path = @stage.eye.camera.path_under(from, to)
-  if reached is some(end) { path.insert(0, end) }
-  @raise_ridge(path)
-  @ridge_end = @stage.eye.camera.ground_under(to)
-}
-
-fn World.raise_ridge(edit self, path: [Vec2]) {
-  @winters.raise_ridge(path)
-  if not @winters.yours.colony.ice().is_empty() { @leveled.clear() }
-  @stage.follow_ice(@winters.yours)
-}
-
-fn World.level_ice(edit self) {
-  if @winters.yours.colony.ice().is_empty() { return }
-  @leveled = @winters.yours.colony.ice()
-  @winters.level_ice()
-  @stage.follow_ice(@winters.yours)
-}
-
-fn World.put_ice_back(edit self) {
-  if @leveled.is_empty() { return }
-  @winters.put_ice_back(@leveled)
-  @leveled.clear()
-  @stage.follow_ice(@winters.yours)
 }
 
 // The winter goes `pace` times as fast as the viewer's clock.
@@ -257,7 +215,7 @@ pub fn World.report(self) -> Report {
     @winters.yours,
     left_alone: @winters.left_alone,
     followed: @stage.followed,
-    can_put_ice_back: not @leveled.is_empty(),
+    can_put_ice_back: not @ice.offer.is_empty(),
   )
 }
 

@@ -4,6 +4,7 @@ import ./life/meters
 import ./life/ridge { is_one_wall }
 import ./page/report { kilograms }
 import ./life/shelter { Shelter }
+import ./rules/floe { Spot }
 
 fn World.run_for(edit self, seconds: Size) {
   for _ in 0..seconds * 4 { @pass(0.25, 1) }
@@ -39,16 +40,16 @@ test "birds are drawn from north to south, so that near ones hide far ones" {
 
 test "a ridge rises where it's drawn, but not in the sky" {
   var world = World(1, count: 50)
-  world.grant(:raise_ridge(vec2(0.1, 0.1), vec2(0.9, 0.1)))
+  world.grant(:begin_ridge(vec2(0.1, 0.1), vec2(0.9, 0.1)))
   expect world.stage.cast.blocks.is_empty()
-  world.grant(:raise_ridge(vec2(0.2, 0.4), vec2(0.2, 0.8)))
+  world.grant(:begin_ridge(vec2(0.2, 0.4), vec2(0.2, 0.8)))
   lens = world.stage.eye.camera
-  expect world.stage.cast.blocks.size == world.winter().colony.ice().size > 60
+  expect world.stage.cast.blocks.size == world.blocks().size > 60
   expect world.stage.cast.blocks.all(
     block => (lens.to_window(lens.project(block.at)).x - 0.2).abs() < 0.03
   )
   world.grant(:level_ice)
-  expect world.stage.cast.blocks.is_empty() and world.winter().colony.ice().is_empty()
+  expect world.stage.cast.blocks.is_empty() and world.blocks().is_empty()
 }
 
 test "a windbreak shelters the huddle, whichever way the wind blows" {
@@ -64,13 +65,13 @@ test "a windbreak shelters the huddle, whichever way the wind blows" {
 test "a quick drag raises all of its ridge, though it's long or ends in the sky" {
   var world = World(1, count: 1)
   if each(true, false) {
-    world.grant(:raise_ridge(vec2(0.3, 0.9), vec2(0.3, 0.15)))
-    expect world.winter().colony.ice().any(spot => spot.y < 70_000)
+    world.grant(:begin_ridge(vec2(0.3, 0.9), vec2(0.3, 0.15)))
+    expect world.blocks().any(spot => spot.y < 70_000)
   } else {
     world.grant(:zoom(0.1, camera.focus_in_window))
     world.pass(10, 0)
-    world.grant(:raise_ridge(vec2(0.02, 0.5), vec2(0.98, 0.5)))
-    expect world.winter().colony.ice().any(spot => spot.x > 150_000)
+    world.grant(:begin_ridge(vec2(0.02, 0.5), vec2(0.98, 0.5)))
+    expect world.blocks().any(spot => spot.x > 150_000)
   }
 }
 
@@ -170,7 +171,7 @@ fn point(x: u8, y: u8) -> Vec2 { vec2(F32(x), F32(y)) / 200 - 0.1 }
 fn Whim.request(self) -> Request {
   match self {
     :blow(x, y) => :blow(vec2(0, 0), vec2(F32(x), F32(y)) / 100)
-    :ridge(a, b, c, d) => :raise_ridge(point(a, b), point(c, d))
+    :ridge(a, b, c, d) => :begin_ridge(point(a, b), point(c, d))
     :level => :level_ice
     :put_back => :put_ice_back
     :zoom(scale) => :zoom(F32(scale) / 50, point(scale, 100))
@@ -189,7 +190,7 @@ test "there's ice all along a drag, wherever it passes over open snow" (
   world.grant(:zoom(F32(zoom) / 100, camera.focus_in_window))
   world.pass(10, 0)
   (from, to) = (point(start.0, start.1), point(end.0, end.1))
-  world.grant(:raise_ridge(from, to))
+  world.grant(:begin_ridge(from, to))
   for k in 0..=200 {
     uv = from.mix(to, F32(k) / 200)
 
@@ -289,7 +290,7 @@ test "during a warning a windbreak faces the coming storm, and at other times th
   world.grant(:blow(vec2(0.8, 0.5), vec2(0.5, 0.5)))
   world.run_for(2)
   world.grant(:raise_windbreak)
-  ice = world.winter().colony.ice()
+  ice = world.blocks()
   expect ice.size > 30
   expect ice.all(spot => 6 < (meters.of(spot) - world.winter().shelter.middle).dot(upwind) < 7.5)
 }
@@ -333,7 +334,7 @@ test "wind and ice are touching, from the moment that they're asked for" {
       :turn_wind(0.4),
       :strengthen_wind(0.2),
       :raise_windbreak,
-      :raise_ridge(vec2(0.2, 0.4), vec2(0.2, 0.8)),
+      :begin_ridge(vec2(0.2, 0.4), vec2(0.2, 0.8)),
     )
   )
   expect world.report().left_alone == world.report().toll
@@ -346,7 +347,7 @@ test "wind and ice are touching, from the moment that they're asked for" {
 test "looking, following, a ridge in the sky and leveling no ice leave a winter just as it was" {
   var world = World(1, count: 300), model = Winter(300, 1)
   for request in [
-    Request.raise_ridge(vec2(0.1, 0.1), vec2(0.9, 0.1)),
+    Request.begin_ridge(vec2(0.1, 0.1), vec2(0.9, 0.1)),
     :level_ice,
     :put_ice_back,
     :pan(vec2(0.5, 0.5), vec2(0.6, 0.6)),
@@ -446,7 +447,7 @@ test "a winter that's tried again begins as it first did, and ends as it would h
 test "at the hatching the camera goes to a chick who isn't hidden by a ridge in the south" {
   var world = World(1, count: 600, first_day: 64)
   front = world.winter().shelter.middle + vec2(0, world.winter().shelter.radius + each(F32(1), 2.5))
-  world.raise_ridge([front - vec2(12, 0), front + vec2(12, 0)])
+  world.raise_along([front - vec2(12, 0), front + vec2(12, 0)])
   world.run_to_spring()
   world.run_for(10)
   scene = world.scene()
@@ -461,7 +462,13 @@ test "at the hatching the camera goes to a chick who isn't hidden by a ridge in 
 
 // ## Putting the ice back
 
-fn World.ice(self) -> List<Spot> { @winter().colony.ice() }
+// `path` is in meters.
+fn World.raise_along(edit self, path: [Vec2]) {
+  @ice.raise_along(edit @winters, path)
+  @stage.follow_ice(@winters.yours)
+}
+
+fn World.blocks(self) -> List<Spot> { @winter().colony.ice() }
 
 fn World.run_to_day(edit self, day: Int) {
   while calendar.day_of(@winter().turn) < day { @pass(turn_seconds, 1) }
@@ -476,18 +483,18 @@ test "the ice that's put back is the same, with the same shelter, in a pause or 
   world.grant(:raise_windbreak)
   world.pass(10, 0)
   raised = copy world
-  expect raised.ice().size > 100
+  expect raised.blocks().size > 100
   for _ in 0..2 {
     world.grant(:level_ice)
-    expect world.ice().is_empty()
+    expect world.blocks().is_empty()
 
     // A second tap on the eraser can come before its button has changed.
     world.grant(:level_ice)
     world.grant(:put_ice_back)
     world.pass(10, 0)
-    expect world.ice() == raised.ice() and world.stage.cast.blocks == raised.stage.cast.blocks
+    expect world.blocks() == raised.blocks() and world.stage.cast.blocks == raised.stage.cast.blocks
     is_as_sheltered = world.winter().shelter.lee == raised.winter().shelter.lee
-    expect is_as_sheltered and world.leveled.is_empty()
+    expect is_as_sheltered and world.ice.offer.is_empty()
     expect (world.winters.left_alone is none) == is_spring
   }
 }
@@ -500,7 +507,7 @@ test "with no offer, putting the ice back doesn't even have the shelter worked o
 
   before = copy world
   world.grant(:put_ice_back)
-  expect world.ice() == before.ice()
+  expect world.blocks() == before.blocks()
   expect world.winter().shelter_version() == before.winter().shelter_version()
   expect world.report() == before.report()
 }
@@ -509,7 +516,7 @@ test "a ridge that's put back in a storm saves fat, and the winter left alone is
   set_time_limit(10m)
   var world = World(1, first_day: 26, kind: :stormy)
   world.grant(:raise_windbreak)
-  raised = world.ice()
+  raised = world.blocks()
   expect raised.size > 100
   expect raised.all(spot => meters.of(spot).x < world.winter().shelter.middle.x - 10)
   world.run_to_day(28)
@@ -517,7 +524,7 @@ test "a ridge that's put back in a storm saves fat, and the winter left alone is
   world.run_to_day(29)
   var left_leveled = copy world
   world.grant(:put_ice_back)
-  expect world.ice() == raised
+  expect world.blocks() == raised
   behind = meters.of(raised[raised.size / 4]) + vec2(2, 0)
   expect left_leveled.winter().shelter.lee.at(behind) < 0.1
   expect world.winter().shelter.lee.at(behind) > 0.8
@@ -533,14 +540,14 @@ test "the offer outlasts days, wind, looking and ridges that raise nothing, but 
   set_time_limit(5m)
   var world = World(1, count: 50, first_day: 62)
   world.grant(:raise_windbreak)
-  raised = world.ice()
+  raised = world.blocks()
   world.grant(:level_ice)
   for request in [
     Request.blow(vec2(0.2, 0.5), vec2(0.4, 0.5)),
     :turn_wind(0.1),
     :zoom(0.8, vec2(0.5, 0.5)),
     :pan(vec2(0.5, 0.5), vec2(0.52, 0.5)),
-    :raise_ridge(vec2(0.1, 0.1), vec2(0.9, 0.1)),
+    :begin_ridge(vec2(0.1, 0.1), vec2(0.9, 0.1)),
     :follow_a_walker,
     :show_huddle,
   ] {
@@ -550,33 +557,33 @@ test "the offer outlasts days, wind, looking and ridges that raise nothing, but 
 
   // This one is drawn on a bird's back.
   father = meters.of(world.winter().colony.floe.spots[0])
-  world.raise_ridge([father, father])
-  expect world.winter().is_over() and world.ice().is_empty() and world.leveled == raised
+  world.raise_along([father, father])
+  expect world.winter().is_over() and world.blocks().is_empty() and world.ice.offer == raised
 
-  world.grant(:raise_ridge(vec2(0.9, 0.6), vec2(0.9, 0.65)))
-  short = world.ice()
+  world.grant(:begin_ridge(vec2(0.9, 0.6), vec2(0.9, 0.65)))
+  short = world.blocks()
   world.grant(:put_ice_back)
-  expect 0 < short.size < raised.size and world.ice() == short
+  expect 0 < short.size < raised.size and world.blocks() == short
   world.grant(:level_ice)
   world.grant(:put_ice_back)
-  expect world.ice() == short
+  expect world.blocks() == short
 }
 
 test "the offer ends when any winter begins" {
   var world = World(1, count: 50)
   for request in [Request.raise_windbreak, :level_ice] { world.grant(request) }
-  expect not world.leveled.is_empty()
+  expect not world.ice.offer.is_empty()
   world.grant(each(Request.try_again, :begin_again, :begin_other_kind))
   world.grant(:put_ice_back)
-  expect world.ice().is_empty() and world.winters.left_alone is none
+  expect world.blocks().is_empty() and world.winters.left_alone is none
 }
 
 test "a ridge that the huddle has wandered onto rises all round the birds, and under none" {
   set_time_limit(5m)
   var world = World(1, count: 300, first_day: 20)
   downwind = world.winter().shelter.middle + vec2(world.winter().shelter.radius + 1, 0)
-  world.raise_ridge([downwind - vec2(0, 12), downwind + vec2(0, 12)])
-  raised = world.ice()
+  world.raise_along([downwind - vec2(0, 12), downwind + vec2(0, 12)])
+  raised = world.blocks()
   world.grant(:level_ice)
   world.grant(:blow(vec2(0.2, 0.5), vec2(0.5, 0.5)))
   while world.winter().shelter.middle.x < downwind.x { world.run_for(1) }
@@ -586,7 +593,7 @@ test "a ridge that the huddle has wandered onto rises all round the birds, and u
     spot => birds.all(bird => (bird.x - spot.x).pow(2) + (bird.y - spot.y).pow(2) >= 360 * 360)
   )
   expect 20 < free.size < raised.size - 20
-  expect world.winter().colony.floe.spots == birds + free and world.leveled.is_empty()
+  expect world.winter().colony.floe.spots == birds + free and world.ice.offer.is_empty()
 }
 
 test "all 4,000 blocks can be put back" {
@@ -596,13 +603,13 @@ test "all 4,000 blocks can be put back" {
   world.pass(10, 0)
   for row in 0..12 {
     y = 0.75 + F32(row) * 0.02
-    world.grant(:raise_ridge(vec2(0.3, y), vec2(0.95, y)))
+    world.grant(:begin_ridge(vec2(0.3, y), vec2(0.95, y)))
   }
 
-  raised = world.ice()
+  raised = world.blocks()
   world.grant(:level_ice)
   world.grant(:put_ice_back)
-  expect raised.size == 4000 and world.ice() == raised
+  expect raised.size == 4000 and world.blocks() == raised
 }
 
 // Any change to what ice does for the birds would show in this.
@@ -612,7 +619,7 @@ test "a winter whose ice is leveled and never put back is pinned to the milligra
   for request in [
     Request.raise_windbreak,
     :level_ice,
-    :raise_ridge(vec2(0.1, 0.1), vec2(0.9, 0.1)),
+    :begin_ridge(vec2(0.1, 0.1), vec2(0.9, 0.1)),
     :level_ice,
     :raise_windbreak,
     :level_ice,
@@ -632,7 +639,7 @@ test "a ridge that's raised and leveled in a pause saves no egg and loses none" 
   world.run_to_day(each(3, 9, 20))
   world.grant(:raise_windbreak)
   world.pass(1, 0)
-  expect world.ice().size > 100
+  expect world.blocks().size > 100
   world.grant(:level_ice)
   world.run_to_spring()
   ending = world.report()
@@ -650,7 +657,7 @@ test "in a winter that's been touched, a drag in the sky or a slip that's taken 
   world.run_to_day(9)
   var without = copy world.winter()
   if is_drag {
-    world.grant(:raise_ridge(vec2(400, 30) / vec2(960, 600), vec2(560, 30) / vec2(960, 600)))
+    world.grant(:begin_ridge(vec2(400, 30) / vec2(960, 600), vec2(560, 30) / vec2(960, 600)))
   } else {
     for request in [Request.level_ice, :put_ice_back] { world.grant(request) }
   }
@@ -675,9 +682,9 @@ test "whatever's done with the ice in a pause, no bird can tell, if the same blo
 ) {
   set_time_limit(5m)
   var world = World(1, count: 60, first_day: first_day, kind: kind)
-  if has_ridge { world.grant(:raise_ridge(vec2(0.47, 0.4), vec2(0.53, 0.8))) }
+  if has_ridge { world.grant(:begin_ridge(vec2(0.47, 0.4), vec2(0.53, 0.8))) }
   for _ in 0..turns_before { world.pass(turn_seconds, 1) }
-  var without = copy world.winter(), blocks = world.ice(), luck = random.new(shuffle)
+  var without = copy world.winter(), blocks = world.blocks(), luck = random.new(shuffle)
   for whim in whims {
     if whim is :blow(_, _) | :again { continue }
     world.grant(whim.request())
@@ -786,7 +793,7 @@ fn Gust.request(self) -> Request {
 // ## One drag, one ridge
 
 // These are what the Ice tool asks for, at a drag's first move and at each later one.
-fn World.begin_drag(edit self, from: Vec2, to: Vec2) { @grant(:raise_ridge(from, to)) }
+fn World.begin_drag(edit self, from: Vec2, to: Vec2) { @grant(:begin_ridge(from, to)) }
 
 fn World.drag_on(edit self, from: Vec2, to: Vec2) { @grant(:extend_ridge(from, to)) }
 
@@ -821,7 +828,7 @@ test "a drag that rests in a hurry raises one ridge, and two if it's let go" {
     bodies = if meanwhile == :follow_a_walker {
       world.winter().colony.floe.spots
     } else {
-      world.ice()
+      world.blocks()
     }
 
     expect is_one_wall(bodies, [start, world.ground_under(pixel(850, 480))]) == not lets_go
@@ -870,7 +877,7 @@ test "whatever happens during a drag, its ridge goes straight on from where it w
     world.undergo(meanwhile)
   }
 
-  expect is_one_wall(world.ice() + in_the_way, passed)
+  expect is_one_wall(world.blocks() + in_the_way, passed)
 }
 
 fn on_the_snow(x: u8, y: u8) -> Vec2 { vec2(0.2 + F32(x) / 425, 0.4 + F32(y) / 500) }
@@ -887,6 +894,6 @@ test "a drag isn't joined across the sky, or to what it drew in the winter befor
     world.drag_on(pixel(760, 200), pixel(760, 300))
   }
 
-  east_of_middle = world.ice().map(spot => meters.of(spot).x - world.stage.eye.camera.focus.x)
+  east_of_middle = world.blocks().map(spot => meters.of(spot).x - world.stage.eye.camera.focus.x)
   expect east_of_middle.any(x => x > 10) and east_of_middle.all(x => x.abs() > 10)
 }

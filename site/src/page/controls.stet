@@ -79,7 +79,7 @@ pub fn move(event: PointerEvent) {
   last = to - vec2(F32(motion.dx), F32(motion.dy))
   if @tool == :ice {
     (start, end) = (last / size, to / size)
-    ask(if @has_ridge { :extend_ridge(start, end) } else { :raise_ridge(start, end) })
+    ask(if @has_ridge { :extend_ridge(start, end) } else { :begin_ridge(start, end) })
     @has_ridge = true
   } else {
     from = @drag?.from else last

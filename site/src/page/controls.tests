@@ -5,7 +5,7 @@ test "whatever the viewer can ask for, he can ask for with a keyboard" (wanted: 
     match wanted {
       :blow(_, _) | :turn_wind(_) => by_key is :turn_wind(_)
       :strengthen_wind(_) => by_key is :strengthen_wind(_)
-      :raise_ridge(_, _) | :extend_ridge(_, _) | :raise_windbreak => by_key is :raise_windbreak
+      :begin_ridge(_, _) | :extend_ridge(_, _) | :raise_windbreak => by_key is :raise_windbreak
       :pan(_, _) => by_key is :pan(_, _)
       :zoom(_, _) => by_key is :zoom(_, _)
       :follow(_) => by_key is :follow(_)
