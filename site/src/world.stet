@@ -1,9 +1,10 @@
-// A winter, and the viewer's part in it.
+// A winter with its viewer. This passes each of his requests to the part of viewer/ that it's
+// about, and keeps the clock.
 import shading { Vec2, vec2 }
 import ./art/camera { tilt }
 import ./art/scene { Scene }
 import ./life/calendar { Day, turn_seconds }
-import ./life/promises { clear_of, fit_together }
+import ./life/promises { clear_of }
 import ./life/storms { Kind }
 import ./life/weather { Wind }
 import ./life/winter { Winter, same_but_for_ice }
@@ -13,6 +14,8 @@ import ./rules/floe { Spot }
 import ./viewer/icework { Icework }
 import ./viewer/stage { Stage, same_settings }
 import ./viewer/winters { Winters, keeps_the_comparison, same_moment, turns_later }
+
+part viewer/promises
 
 pub const usual_fathers = 2400
 pub type Fathers = Int where 1 <= it <= 6000
@@ -87,55 +90,12 @@ pub fn World.resize(edit self, aspect: F32) { @stage.resize(aspect) }
 pub fn World.set_heat_camera(edit self, is_on: Bool) { @stage.set_heat_camera(is_on) }
 
 pub fn World.grant(edit self, request: Request) {
-  // Short of beginning another winter, nothing that the viewer asks for feeds or moves a bird.
-  claim if request is :begin_again | :begin_other_kind | :try_again {
-    @winters.left_alone is none
-  } else {
-    same_moment(old @winters.yours, @winters.yours) and keeps_the_comparison(old @winters, @winters)
-  }
-
-  // Looking isn't touching.
-  claim if request is :pan(_, _) | :zoom(_, _) | :follow(_) | :follow_a_walker | :show_huddle {
-    identical(@winters, old @winters)
-  }
-
-  // Working the ice tells the birds nothing new of each other or of the wind.
-  claim if request is :begin_ridge(_, _)
-      | :extend_ridge(_, _)
-      | :raise_windbreak
-      | :level_ice
-      | :put_ice_back {
-    same_but_for_ice(old @winters.yours, @winters.yours)
-  }
-
-  claim if request is :level_ice { @winters.yours.colony.ice().is_empty() }
-
-  // The offer is of just what the last leveling took away. It lasts until it's taken, new ice rises
-  // or a winter begins.
-  spec old_ice = old @winters.yours.colony.ice()
-  claim match request {
-    :level_ice => @ice.offer == if old_ice.is_empty() { old @ice.offer } else { old_ice }
-    :put_ice_back | :begin_again | :begin_other_kind | :try_again => @ice.offer.is_empty()
-    else => if @winters.yours.colony.ice().size > old_ice.size {
-      @ice.offer.is_empty()
-    } else {
-      @ice.offer == old @ice.offer
-    }
-  }
-
-  // Taking it raises every block that no bird is in the way of. With no offer, nothing happens.
-  claim if request is :put_ice_back {
-    if old @ice.offer.is_empty() {
-      identical(self, old self)
-    } else {
-      @winters.yours.colony.ice() == clear_of(old @winters.yours.colony.floe.spots, old @ice.offer)
-    }
-  }
-
-  // It never raises ice anywhere else.
-  claim if request is :put_ice_back {
-    every block in @winters.yours.colony.ice() { old_ice.has(block) or (old @ice.offer).has(block) }
-  }
+  // viewer/promises.stet spells these out.
+  claim spares_the_birds(request, old self, self)
+  claim looking_is_not_touching(request, old self, self)
+  claim ice_changes_only_ice(request, old self, self)
+  claim offer_lasts(request, old self, self)
+  claim offer_is_honored(request, old self, self)
 
   // The window and the heat camera are the viewer's, and outlast a winter.
   claim same_settings(old @stage, @stage)

@@ -4,7 +4,6 @@ import ./life/meters
 import ./life/ridge { is_one_wall }
 import ./page/report { kilograms }
 import ./life/shelter { Shelter }
-import ./rules/floe { Spot }
 
 fn World.run_for(edit self, seconds: Size) {
   for _ in 0..seconds * 4 { @pass(0.25, 1) }

@@ -1,4 +1,4 @@
-// The words that claims about a winter use, both here in life/ and where the viewer changes one.
+// The words that claims about a winter use, both here in life/ and in viewer/.
 // None of this runs.
 import shading { Vec2 }
 import ../rules/bird { Senses }
