@@ -1,12 +1,120 @@
+// These tests use a world as the page does, by its requests and its clock, with no browser. A point
+// of the window runs from (0, 0) to (1, 1), and the window is 1.6 times as wide as it's high.
 import random
 import shading { saturate }
+import ./art/camera { focus_in_window }
 import ./life/meters
 import ./life/ridge { is_one_wall }
-import ./page/report { kilograms }
 import ./life/shelter { Shelter }
+import ./page/report { kilograms }
+
+// ## Helpers
 
 fn World.run_for(edit self, seconds: Size) {
   for _ in 0..seconds * 4 { @pass(0.25, 1) }
+}
+
+// This stops as the day begins, before its first turn.
+fn World.run_to_day(edit self, day: Int) {
+  while calendar.day_of(@winter().turn) < day { @pass(turn_seconds, 1) }
+}
+
+fn World.run_to_spring(edit self) {
+  while not @winter().is_over() { @pass(0.25, 1) }
+}
+
+// The winter is paused while the camera gets there.
+fn World.zoom_and_settle(edit self, scale: F32) {
+  @grant(:zoom(scale, focus_in_window))
+  @pass(10, 0)
+}
+
+// `path` is in meters.
+fn World.raise_along(edit self, path: [Vec2]) {
+  @ice.raise_along(edit @winters, path)
+  @stage.follow_ice(@winters.yours)
+}
+
+fn World.blocks(self) -> List<Spot> { @winter().colony.ice() }
+
+fn World.ground_under(self, uv: Vec2) -> Vec2 {
+  @stage.eye.camera.ground_under(uv) else panic("it's in the sky")
+}
+
+// Plays a winter that no viewer is anywhere near, until it has caught up with another.
+fn catch_up(edit model: Winter, other: Winter) {
+  while model.turn < other.turn { model.play_turn() }
+}
+
+fn is_same_winter(a: Winter, b: Winter) -> Bool {
+  a.turn == b.turn
+    and a.colony.birds == b.colony.birds
+    and a.colony.floe.spots == b.colony.floe.spots
+    and a.loner == b.loner
+}
+
+// ## What a test can draw
+
+// A point of the window, which is this many steps across and down some area of it.
+data Place { across: u8, down: u8 }
+data Area { corner: Vec2, steps_a_window: Vec2 }
+
+const in_or_near_the_window = Area { corner: vec2(-0.1, -0.1), steps_a_window: vec2(200, 200) }
+
+// This keeps below the far distance, and so on the floe.
+const on_the_snow = Area { corner: vec2(0.2, 0.4), steps_a_window: vec2(425, 500) }
+
+fn Place.point(self, area: Area = in_or_near_the_window) -> Vec2 {
+  area.corner + vec2(F32(@across), F32(@down)) / area.steps_a_window
+}
+
+// Anything that a viewer does. A `blow` is in any direction and mostly too long to tell from a
+// blizzard, while a `short_blow` is due south and of any strength. A `wheel` zooms by any amount,
+// and off the middle, while a `zoom` keeps to the middle and never goes far out.
+type Whim =
+  | left
+  | right
+  | up
+  | down
+  | blow(i8, i8)
+  | short_blow(u8)
+  | ridge(Place, Place)
+  | windbreak
+  | level
+  | put_back
+  | pan(i8, i8)
+  | wheel(u8)
+  | zoom(u8)
+  | tap(Place)
+  | follow
+  | show_huddle
+  | resize(u8)
+  | hurry(u8)
+  | again
+
+fn World.indulge(edit self, whim: Whim) {
+  middle = focus_in_window
+  match whim {
+    :left => @grant(:turn_wind(-0.4))
+    :right => @grant(:turn_wind(0.4))
+    :up => @grant(:strengthen_wind(0.2))
+    :down => @grant(:strengthen_wind(-0.2))
+    :blow(x, y) => @grant(:blow(vec2(0, 0), vec2(F32(x), F32(y)) / 100))
+    :short_blow(length) => @grant(:blow(vec2(0, 0), vec2(0, F32(length) / 500)))
+    :ridge(from, to) => @grant(:begin_ridge(from.point(), to.point()))
+    :windbreak => @grant(:raise_windbreak)
+    :level => @grant(:level_ice)
+    :put_back => @grant(:put_ice_back)
+    :pan(x, y) => @grant(:pan(middle, middle + vec2(F32(x), F32(y)) / 800))
+    :wheel(scale) => @grant(:zoom(F32(scale) / 50, Place { across: scale, down: 100 }.point()))
+    :zoom(scale) => @grant(:zoom(0.8 + F32(scale) / 100, middle))
+    :tap(at) => @grant(:follow(at.point()))
+    :follow => @grant(:follow_a_walker)
+    :show_huddle => @grant(:show_huddle)
+    :resize(aspect) => @resize(1 + F32(aspect) / 255)
+    :hurry(frames) => for _ in 0..frames / 4 { @pass(0.05, 4) }
+    :again => @grant(:begin_again)
+  }
 }
 
 test "a drag blows the way that it points, and harder if it's longer" {
@@ -67,8 +175,7 @@ test "a quick drag raises all of its ridge, though it's long or ends in the sky"
     world.grant(:begin_ridge(vec2(0.3, 0.9), vec2(0.3, 0.15)))
     expect world.blocks().any(spot => spot.y < 70_000)
   } else {
-    world.grant(:zoom(0.1, camera.focus_in_window))
-    world.pass(10, 0)
+    world.zoom_and_settle(0.1)
     world.grant(:begin_ridge(vec2(0.02, 0.5), vec2(0.98, 0.5)))
     expect world.blocks().any(spot => spot.x > 150_000)
   }
@@ -89,8 +196,7 @@ test "a tap on a bird follows him, and a tap on the snow follows nobody" {
 
 test "from close up, a tap on a bird's head follows him, and not the one behind" {
   var world = World(1, count: 50)
-  world.grant(:zoom(7, camera.focus_in_window))
-  world.pass(10, 0)
+  world.zoom_and_settle(7)
   id = each(0..10)
   (lens, father) = (world.stage.eye.camera, world.stage.cast.figures[id].pose)
   head = vec2(father.facing.x * 0.08, -0.8 * father.height) * lens.scale_at(father.at)
@@ -162,33 +268,15 @@ test "a new winter's first picture fits the window, and keeps the heat camera on
   expect world.scene().camera.aspect == 0.5 and world.scene().light.heat_view == 1
 }
 
-// These are the viewer's requests, with points that are anywhere in or near the window.
-type Whim = blow(i8, i8) | ridge(u8, u8, u8, u8) | level | put_back | zoom(u8) | tap(u8, u8) | again
-
-fn point(x: u8, y: u8) -> Vec2 { vec2(F32(x), F32(y)) / 200 - 0.1 }
-
-fn Whim.request(self) -> Request {
-  match self {
-    :blow(x, y) => :blow(vec2(0, 0), vec2(F32(x), F32(y)) / 100)
-    :ridge(a, b, c, d) => :begin_ridge(point(a, b), point(c, d))
-    :level => :level_ice
-    :put_back => :put_ice_back
-    :zoom(scale) => :zoom(F32(scale) / 50, point(scale, 100))
-    :tap(x, y) => :follow(point(x, y))
-    :again => :begin_again
-  }
-}
-
 test "there's ice all along a drag, wherever it passes over open snow" (
-  start: (u8, u8),
-  end: (u8, u8),
+  start: Place,
+  end: Place,
   zoom: u8,
 ) {
   set_time_limit(5m)
   var world = World(1, count: 1)
-  world.grant(:zoom(F32(zoom) / 100, camera.focus_in_window))
-  world.pass(10, 0)
-  (from, to) = (point(start.0, start.1), point(end.0, end.1))
+  world.zoom_and_settle(F32(zoom) / 100)
+  (from, to) = (start.point(), end.point())
   world.grant(:begin_ridge(from, to))
   for k in 0..=200 {
     uv = from.mix(to, F32(k) / 200)
@@ -218,8 +306,7 @@ fn father_seen_at(scene: Scene, uv: Vec2) -> Vec2? {
 test "a tap follows the bird who's painted at that point" (x: u8, y: u8, zoom: u8, moment: u8) {
   set_time_limit(5m)
   var world = World(1, count: 100)
-  world.grant(:zoom(F32(zoom) / 36, camera.focus_in_window))
-  world.pass(10, 0)
+  world.zoom_and_settle(F32(zoom) / 36)
   world.pass(F32(moment) / 1000, 1)
   scene = world.scene()
 
@@ -230,14 +317,15 @@ test "a tap follows the bird who's painted at that point" (x: u8, y: u8, zoom: u
 }
 
 test "in a pause or in spring, the lee is still that of the ice and the wind that there are" (
-  whims: [Whim; 3],
+  whims: [Whim; 9],
   is_spring: Bool,
 ) {
   set_time_limit(5m)
   var world = World(1, count: 1, first_day: 64)
   if is_spring { world.run_for(9) }
   for whim in whims {
-    world.grant(whim.request())
+    if whim is :hurry(_) { continue }
+    world.indulge(whim)
     world.pass(0.25, if world.winter().is_over() { 1 } else { 0 })
     shown = world.winter().shelter
     expect shown.downwind.dot(world.winter().weather.wind.downwind()) > 0.99
@@ -248,12 +336,12 @@ test "in a pause or in spring, the lee is still that of the ice and the wind tha
 }
 
 test "whatever the viewer does, what's drawn doesn't overlap and nothing panics" (
-  whims: [Whim; 6],
+  whims: [Whim; 17],
 ) {
   set_time_limit(5m)
   var world = World(1, count: 40)
   for whim in whims {
-    world.grant(whim.request())
+    world.indulge(whim)
     world.pass(0.25, 1)
     expect world.scene().things.all(thing => thing.foot().is_finite())
     for id, figure in world.stage.cast.figures {
@@ -296,20 +384,8 @@ test "during a warning a windbreak faces the coming storm, and at other times th
 
 // ## Left alone
 
-// Plays a winter that no viewer is anywhere near, until it has caught up with another.
-fn catch_up(edit model: Winter, other: Winter) {
-  while model.turn < other.turn { model.play_turn() }
-}
-
-fn is_same_winter(a: Winter, b: Winter) -> Bool {
-  a.turn == b.turn
-    and a.colony.birds == b.colony.birds
-    and a.colony.floe.spots == b.colony.floe.spots
-    and a.loner == b.loner
-}
-
 test "whatever the viewer does, at any pace, the winter left alone is the one that nobody touched" (
-  moves: [(Whim, u8); 5],
+  moves: [(Whim, u8); 14],
   kind: Kind,
   first_day: Day,
 ) {
@@ -317,7 +393,7 @@ test "whatever the viewer does, at any pace, the winter left alone is the one th
   var world = World(1, count: 30, first_day: first_day, kind: kind)
   var model = Winter(30, 1, first_day: first_day, kind: kind)
   for (whim, pace) in moves {
-    world.grant(whim.request())
+    world.indulge(whim)
     if whim == :again { model = Winter(30, world.winter().seed, kind: kind) }
     for _ in 0..10 { world.pass(0.06, F32(pace % 5)) }
     catch_up(edit model, world.winter())
@@ -362,10 +438,6 @@ test "looking, following, a ridge in the sky and leveling no ice leave a winter 
   world.run_for(1)
   catch_up(edit model, world.winter())
   expect world.winters.left_alone is none and is_same_winter(world.winter(), model)
-}
-
-fn World.run_to_spring(edit self) {
-  while not @winter().is_over() { @pass(0.25, 1) }
 }
 
 test "left alone, each of three storm winters starves some, and a ridge at each warning saves most" {
@@ -460,18 +532,6 @@ test "at the hatching the camera goes to a chick who isn't hidden by a ridge in 
 }
 
 // ## Putting the ice back
-
-// `path` is in meters.
-fn World.raise_along(edit self, path: [Vec2]) {
-  @ice.raise_along(edit @winters, path)
-  @stage.follow_ice(@winters.yours)
-}
-
-fn World.blocks(self) -> List<Spot> { @winter().colony.ice() }
-
-fn World.run_to_day(edit self, day: Int) {
-  while calendar.day_of(@winter().turn) < day { @pass(turn_seconds, 1) }
-}
 
 test "the ice that's put back is the same, with the same shelter, in a pause or after the hatching" {
   set_time_limit(5m)
@@ -598,8 +658,7 @@ test "a ridge that the huddle has wandered onto rises all round the birds, and u
 test "all 4,000 blocks can be put back" {
   set_time_limit(5m)
   var world = World(1)
-  world.grant(:zoom(0.1, camera.focus_in_window))
-  world.pass(10, 0)
+  world.zoom_and_settle(0.1)
   for row in 0..12 {
     y = 0.75 + F32(row) * 0.02
     world.grant(:begin_ridge(vec2(0.3, y), vec2(0.95, y)))
@@ -656,7 +715,7 @@ test "in a winter that's been touched, a drag in the sky or a slip that's taken 
   world.run_to_day(9)
   var without = copy world.winter()
   if is_drag {
-    world.grant(:begin_ridge(vec2(400, 30) / vec2(960, 600), vec2(560, 30) / vec2(960, 600)))
+    world.grant(:begin_ridge(vec2(400.0 / 960, 0.05), vec2(560.0 / 960, 0.05)))
   } else {
     for request in [Request.level_ice, :put_ice_back] { world.grant(request) }
   }
@@ -674,7 +733,7 @@ test "in a winter that's been touched, a drag in the sky or a slip that's taken 
 test "whatever's done with the ice in a pause, no bird can tell, if the same blocks stand after it" (
   has_ridge: Bool,
   turns_before: u8,
-  whims: [Whim; 3],
+  whims: [Whim; 9],
   shuffle: Int,
   kind: Kind,
   first_day: Day,
@@ -685,8 +744,11 @@ test "whatever's done with the ice in a pause, no bird can tell, if the same blo
   for _ in 0..turns_before { world.pass(turn_seconds, 1) }
   var without = copy world.winter(), blocks = world.blocks(), luck = random.new(shuffle)
   for whim in whims {
-    if whim is :blow(_, _) | :again { continue }
-    world.grant(whim.request())
+    if whim is :left | :right | :up | :down | :blow(_, _) | :short_blow(_) | :hurry(_) | :again {
+      continue
+    }
+
+    world.indulge(whim)
     world.pass(1, 0)
   }
 
@@ -701,15 +763,13 @@ test "whatever's done with the ice in a pause, no bird can tell, if the same blo
 
 // ## Turning the wind
 
-const right_arrow = Request.turn_wind(0.4)
-
 fn World.wind_panel(self) -> Text { "{@report().wind_force()}, {@report().wind_origin()}" }
 
 test "a storm that's turned on its last day dies down as it would have, and the ending is pinned" {
   set_time_limit(15m)
   var world = World(1, kind: :stormy)
   world.run_to_day(32)
-  world.grant(right_arrow)
+  world.grant(:turn_wind(0.4))
   world.run_to_day(35)
   expect world.wind_panel() == "Blizzard, 100 km/h, from the northwest"
   world.run_to_day(37)
@@ -725,7 +785,7 @@ test "a storm that's turned on its last day dies down as it would have, and the 
 
 test "a wind that's only turned dies down in the thaw, and doesn't bite" {
   var world = World(1, count: 300, first_day: 59)
-  world.grant(right_arrow)
+  world.grant(:turn_wind(0.4))
   world.run_to_spring()
   ending = world.report()
   expect (ending.wind_force(), ending.loners_fate()) == ("Breeze, 20 km/h", "16.5 kg")
@@ -736,17 +796,17 @@ test "a blizzard that the viewer asked for keeps its strength when he turns it" 
   var world = World(1, count: 20)
   for _ in 0..3 { world.grant(:strengthen_wind(0.2)) }
   world.run_for(2)
-  world.grant(right_arrow)
+  world.grant(:turn_wind(0.4))
   world.run_to_day(7)
   expect world.report().wind_force() == "Blizzard, 120 km/h"
 }
 
-type Gust = left | right | up | down | drag(u8)
+type WindWhim = Whim where it is :left | :right | :up | :down | :short_blow(_)
 
 // The model is only ever told of strengths, and always blows them due east. The lone bird shows
 // whether the wind bites. Half of the cases are in the last twenty days.
 test "turning the wind never changes how hard it blows, but renews a strength that was asked for" (
-  moves: [(Gust, u8); 5],
+  moves: [(WindWhim, u8); 5],
   kind: Kind,
   any_day: Day,
   is_late: Bool,
@@ -755,17 +815,17 @@ test "turning the wind never changes how hard it blows, but renews a strength th
   first_day = if is_late { 64 - any_day % 20 } else { any_day }
   var world = World(1, count: 1, first_day: first_day, kind: kind)
   var model = copy world.winter(), asked: F32 = 0
-  for (gust, wait) in moves {
-    world.grant(gust.request())
+  for (whim, wait) in moves {
+    world.indulge(whim)
     latest = if model.weather.held is not none { asked } else { model.weather.wind.strength }
-    asked = match gust {
-      :left | :right => asked
+    asked = match whim {
       :up => saturate(latest + 0.2)
       :down => saturate(latest - 0.2)
-      :drag(length) => world.wind_of(vec2(0, F32(length) / 500)).strength.clamp(0, 1)
+      :short_blow(length) => world.wind_of(vec2(0, F32(length) / 500)).strength.clamp(0, 1)
+      else => asked
     }
 
-    if model.weather.held is not none or gust is not :left | :right {
+    if model.weather.held is not none or whim is not :left | :right {
       model.weather.hold(Wind { angle: 0, strength: asked })
     }
 
@@ -779,48 +839,29 @@ test "turning the wind never changes how hard it blows, but renews a strength th
   }
 }
 
-fn Gust.request(self) -> Request {
-  match self {
-    :left => :turn_wind(-0.4)
-    :right => right_arrow
-    :up => :strengthen_wind(0.2)
-    :down => :strengthen_wind(-0.2)
-    :drag(length) => :blow(vec2(0, 0), vec2(0, F32(length) / 500))
-  }
-}
-
 // ## One drag, one ridge
-
-// These are what the Ice tool asks for, at a drag's first move and at each later one.
-fn World.begin_drag(edit self, from: Vec2, to: Vec2) { @grant(:begin_ridge(from, to)) }
-
-fn World.drag_on(edit self, from: Vec2, to: Vec2) { @grant(:extend_ridge(from, to)) }
-
-fn World.ground_under(self, uv: Vec2) -> Vec2 {
-  @stage.eye.camera.ground_under(uv) else panic("it's in the sky")
-}
-
-fn pixel(x: F32, y: F32) -> Vec2 { vec2(x / 960, y / 600) }
 
 test "a drag that rests in a hurry raises one ridge, and two if it's let go" {
   set_time_limit(5m)
   var on_day_3 = World(1)
   on_day_3.run_to_day(3)
+  east: F32 = 850.0 / 960
+  (top, halfway, bottom) = (vec2(east, 0.4), vec2(east, 0.6), vec2(east, 0.8))
   for (meanwhile, lets_go) in [
     (Request.show_huddle, false),
-    (Request.zoom(0.67, camera.focus_in_window), false),
+    (Request.zoom(0.67, focus_in_window), false),
     (Request.follow_a_walker, false),
     (Request.show_huddle, true),
   ] {
     var world = copy on_day_3
-    start = world.ground_under(pixel(850, 240))
-    world.begin_drag(pixel(850, 240), pixel(850, 360))
+    start = world.ground_under(top)
+    world.grant(:begin_ridge(top, halfway))
     world.grant(meanwhile)
     for _ in 0..60 { world.pass(0.05, 4) }
     if lets_go {
-      world.begin_drag(pixel(850, 360), pixel(850, 480))
+      world.grant(:begin_ridge(halfway, bottom))
     } else {
-      world.drag_on(pixel(850, 360), pixel(850, 480))
+      world.grant(:extend_ridge(halfway, bottom))
     }
 
     // A walker takes the camera, and so the pointer, across the huddle.
@@ -830,67 +871,53 @@ test "a drag that rests in a hurry raises one ridge, and two if it's let go" {
       world.blocks()
     }
 
-    expect is_one_wall(bodies, [start, world.ground_under(pixel(850, 480))]) == not lets_go
+    expect is_one_wall(bodies, [start, world.ground_under(bottom)]) == not lets_go
   }
 }
 
-// What may happen between two moves of the pointer.
-type Meanwhile = hurry(u8) | zoom(u8) | pan(i8, i8) | follow | show_huddle | resize(u8) | windbreak
+// These leave the ridge standing, and the pointer over the floe.
+type MidDragWhim = Whim
+  where it is :windbreak | :pan(_, _) | :zoom(_) | :follow | :show_huddle | :resize(_) | :hurry(_)
 
-fn World.undergo(edit self, meanwhile: Meanwhile) {
-  middle = camera.focus_in_window
-  match meanwhile {
-    :hurry(frames) => for _ in 0..frames / 4 { @pass(0.05, 4) }
-    :zoom(scale) => @grant(:zoom(0.8 + F32(scale) / 100, middle))
-    :pan(x, y) => @grant(:pan(middle, middle + vec2(F32(x), F32(y)) / 800))
-    :follow => @grant(:follow_a_walker)
-    :show_huddle => @grant(:show_huddle)
-    :resize(aspect) => @resize(1 + F32(aspect) / 255)
-    :windbreak => @grant(:raise_windbreak)
-  }
-
-  @pass(0.1, 0)
-}
-
-// The pointer keeps below the far distance, and so on the floe. Wherever the one bird stood as ice
-// rose counts as part of the wall.
+// Wherever the one bird stood as ice rose counts as part of the wall.
 test "whatever happens during a drag, its ridge goes straight on from where it was, with no gap" (
-  start: (u8, u8),
-  moves: [(u8, u8, Meanwhile); 4],
+  start: Place,
+  moves: [(Place, MidDragWhim); 4],
 ) {
   set_time_limit(5m)
-  var world = World(1, count: 1), at = on_the_snow(start.0, start.1)
+  var world = World(1, count: 1), at = start.point(area: on_the_snow)
   var passed = List<Vec2>(), in_the_way = List<Spot>()
-  for (x, y, meanwhile) in moves {
-    (to, under) = (on_the_snow(x, y), world.ground_under(at))
+  for (next, meanwhile) in moves {
+    (to, under) = (next.point(area: on_the_snow), world.ground_under(at))
     if passed.last() is some(end) {
       passed.append(List.filled_by(10, k => end.mix(under, F32(k) / 10)))
-      world.drag_on(at, to)
+      world.grant(:extend_ridge(at, to))
     } else {
-      world.begin_drag(at, to)
+      world.grant(:begin_ridge(at, to))
     }
 
     passed.extend([under, world.ground_under(to)])
     in_the_way.push(world.winter().colony.floe.spots[0])
     at = to
-    world.undergo(meanwhile)
+    world.indulge(meanwhile)
+    world.pass(0.1, 0)
   }
 
   expect is_one_wall(world.blocks() + in_the_way, passed)
 }
 
-fn on_the_snow(x: u8, y: u8) -> Vec2 { vec2(0.2 + F32(x) / 425, 0.4 + F32(y) / 500) }
-
 test "a drag isn't joined across the sky, or to what it drew in the winter before" {
   var world = World(1, count: 1)
-  world.begin_drag(pixel(200, 200), pixel(200, 300))
+  (west, east) = (F32(200) / 960, F32(760) / 960)
+  (sky, far, near) = (F32(50) / 600, F32(200) / 600, F32(300) / 600)
+  world.grant(:begin_ridge(vec2(west, far), vec2(west, near)))
   if each(true, false) {
-    world.drag_on(pixel(200, 300), pixel(200, 50))
-    world.drag_on(pixel(200, 50), pixel(760, 50))
-    world.drag_on(pixel(760, 50), pixel(760, 300))
+    world.grant(:extend_ridge(vec2(west, near), vec2(west, sky)))
+    world.grant(:extend_ridge(vec2(west, sky), vec2(east, sky)))
+    world.grant(:extend_ridge(vec2(east, sky), vec2(east, near)))
   } else {
     world.grant(each(Request.begin_again, :begin_other_kind, :try_again))
-    world.drag_on(pixel(760, 200), pixel(760, 300))
+    world.grant(:extend_ridge(vec2(east, far), vec2(east, near)))
   }
 
   east_of_middle = world.blocks().map(spot => meters.of(spot).x - world.stage.eye.camera.focus.x)
