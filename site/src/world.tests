@@ -53,7 +53,7 @@ fn is_same_winter(a: Winter, b: Winter) -> Bool {
     and a.loner == b.loner
 }
 
-// ## What a test can draw
+// ## Generated values
 
 // A point of the window, which is this many steps across and down some area of it.
 data Place { across: u8, down: u8 }
@@ -117,17 +117,7 @@ fn World.indulge(edit self, whim: Whim) {
   }
 }
 
-test "a drag blows the way that it points, and harder if it's longer" {
-  var world = World(1, count: 50)
-  world.grant(:blow(vec2(0.5, 0.8), vec2(0.5, 0.2)))
-  world.run_for(2)
-  expect world.winter().weather.wind.downwind().y < -0.99
-    and world.winter().weather.wind.strength > 0.99
-  world.grant(:blow(vec2(0.5, 0.5), vec2(0.45, 0.5)))
-  world.run_for(2)
-  expect world.winter().weather.wind.downwind().x < -0.99
-    and world.winter().weather.wind.strength < 0.2
-}
+// ## The clock, and beginning a winter
 
 test "the pace sets how many turns are played, but a long gap isn't made up" {
   var world = World(1, count: 50)
@@ -139,69 +129,53 @@ test "the pace sets how many turns are played, but a long gap isn't made up" {
   expect world.winter().turn == 9
 }
 
+test "in spring every father who has fat has a chick, and then another winter can begin" {
+  var world = World(1, count: 300, first_day: 60)
+  while not world.winter().is_over() { world.run_for(1) }
+  expect not world.stage.cast.things(world.winter(), 0).any(thing => thing is :chick(_))
+  world.run_for(10)
+  expect world.stage.cast.things(world.winter(), 0).count(thing => thing is :chick(_)) == 300
+
+  world.grant(:begin_again)
+  expect world.winter().turn == 0
+    and world.winter().colony.birds.size == 300
+    and world.stage.followed is none
+}
+
+test "a new winter's first picture fits the window, and keeps the heat camera on" {
+  var world = World(1, count: 1)
+  world.resize(0.5)
+  world.set_heat_camera(true)
+  world.run_for(1)
+  world.grant(:begin_again)
+  expect world.scene().camera.aspect == 0.5 and world.scene().light.heat_view == 1
+}
+
+test "a winter that's tried again begins as it first did, and ends as it would have left alone" {
+  set_time_limit(5m)
+  var world = World(each(1, 2), count: 600, first_day: 45, kind: :stormy)
+  first = copy world.winter()
+  world.grant(:raise_windbreak)
+  world.run_for(30)
+  world.grant(:turn_wind(2))
+  world.run_to_spring()
+  ending = world.report()
+  expect ending.left_alone != ending.toll
+
+  world.grant(:try_again)
+  expect world.report().day == 45 and world.winter().kind == :stormy
+  expect world.stage.cast.blocks.is_empty() and world.winter().weather.held is none
+  expect is_same_winter(world.winter(), first)
+  world.run_to_spring()
+  expect world.report().left_alone is none and ending.left_alone == world.report().toll
+}
+
+// ## What's drawn
+
 test "birds are drawn from north to south, so that near ones hide far ones" {
   things = World(1, count: 50).scene().things
   expect things.count(thing => thing is :father(_)) == 50
   expect every k in 1..things.size { things[k - 1].foot().y <= things[k].foot().y }
-}
-
-test "a ridge rises where it's drawn, but not in the sky" {
-  var world = World(1, count: 50)
-  world.grant(:begin_ridge(vec2(0.1, 0.1), vec2(0.9, 0.1)))
-  expect world.stage.cast.blocks.is_empty()
-  world.grant(:begin_ridge(vec2(0.2, 0.4), vec2(0.2, 0.8)))
-  lens = world.stage.eye.camera
-  expect world.stage.cast.blocks.size == world.blocks().size > 60
-  expect world.stage.cast.blocks.all(
-    block => (lens.to_window(lens.project(block.at)).x - 0.2).abs() < 0.03
-  )
-  world.grant(:level_ice)
-  expect world.stage.cast.blocks.is_empty() and world.blocks().is_empty()
-}
-
-test "a windbreak shelters the huddle, whichever way the wind blows" {
-  var world = World(1, count: 300)
-  world.grant(:turn_wind(F32(each(0..6))))
-  world.run_for(2)
-  edge = world.winter().shelter.middle - world.winter().weather.wind.downwind() * 5
-  expect world.winter().shelter.lee.at(edge) < 0.2
-  world.grant(:raise_windbreak)
-  expect world.winter().shelter.lee.at(edge) > 0.8
-}
-
-test "a quick drag raises all of its ridge, though it's long or ends in the sky" {
-  var world = World(1, count: 1)
-  if each(true, false) {
-    world.grant(:begin_ridge(vec2(0.3, 0.9), vec2(0.3, 0.15)))
-    expect world.blocks().any(spot => spot.y < 70_000)
-  } else {
-    world.zoom_and_settle(0.1)
-    world.grant(:begin_ridge(vec2(0.02, 0.5), vec2(0.98, 0.5)))
-    expect world.blocks().any(spot => spot.x > 150_000)
-  }
-}
-
-test "a tap on a bird follows him, and a tap on the snow follows nobody" {
-  var world = World(1, count: 50)
-  world.grant(:follow(vec2(0.1, 0.9)))
-  expect world.stage.followed is none
-  (lens, foot) = (world.stage.eye.camera, world.stage.cast.figures[33].pose.at)
-  world.grant(:follow(lens.to_window(lens.project(foot) - vec2(0, 0.65 / lens.span))))
-  world.run_for(5)
-  expect world.stage.followed == 33
-    and (world.stage.eye.camera.focus - world.stage.cast.figures[33].pose.at).length() < 0.5
-  world.grant(:show_huddle)
-  expect world.scene().pinned is none
-}
-
-test "from close up, a tap on a bird's head follows him, and not the one behind" {
-  var world = World(1, count: 50)
-  world.zoom_and_settle(7)
-  id = each(0..10)
-  (lens, father) = (world.stage.eye.camera, world.stage.cast.figures[id].pose)
-  head = vec2(father.facing.x * 0.08, -0.8 * father.height) * lens.scale_at(father.at)
-  world.grant(:follow(lens.to_window(lens.project(father.at) + head)))
-  expect world.stage.followed == id
 }
 
 test "every egg that's drawn is on some father's toes" {
@@ -235,6 +209,21 @@ test "all through a full colony, each father is drawn where he stands, with his 
   expect eggs > 100
 }
 
+test "steam rises over a bird who's getting out, and over nobody at first" {
+  var world = World(1, count: 500)
+  expect world.scene().steam.is_empty()
+  world.grant(:strengthen_wind(-1))
+  while not world.winter().colony.birds.any(father => father.doing == :getting_out) {
+    world.pass(0.05, 1)
+  }
+
+  world.run_for(1)
+  hot = world.winter().colony.birds.find_where(father => father.doing == :getting_out)
+    else panic("he cooled at once")
+  expect world.scene().steam
+    .any(puff => (puff.at - world.stage.cast.figures[hot].pose.at).length() < 0.2)
+}
+
 test "a bird who runs out of fat is buried where he stands, and has no chick" {
   set_time_limit(3m)
   var world = World(1, count: 1)
@@ -246,47 +235,47 @@ test "a bird who runs out of fat is buried where he stands, and has no chick" {
   expect world.scene().things[..] is [:father(father)] and father.buried > 0.8
 }
 
-test "in spring every father who has fat has a chick, and then another winter can begin" {
-  var world = World(1, count: 300, first_day: 60)
-  while not world.winter().is_over() { world.run_for(1) }
-  expect not world.stage.cast.things(world.winter(), 0).any(thing => thing is :chick(_))
-  world.run_for(10)
-  expect world.stage.cast.things(world.winter(), 0).count(thing => thing is :chick(_)) == 300
-
-  world.grant(:begin_again)
-  expect world.winter().turn == 0
-    and world.winter().colony.birds.size == 300
-    and world.stage.followed is none
-}
-
-test "a new winter's first picture fits the window, and keeps the heat camera on" {
-  var world = World(1, count: 1)
-  world.resize(0.5)
-  world.set_heat_camera(true)
-  world.run_for(1)
-  world.grant(:begin_again)
-  expect world.scene().camera.aspect == 0.5 and world.scene().light.heat_view == 1
-}
-
-test "there's ice all along a drag, wherever it passes over open snow" (
-  start: Place,
-  end: Place,
-  zoom: u8,
+test "whatever the viewer does, what's drawn doesn't overlap and nothing panics" (
+  whims: [Whim; 17],
 ) {
   set_time_limit(5m)
-  var world = World(1, count: 1)
-  world.zoom_and_settle(F32(zoom) / 100)
-  (from, to) = (start.point(), end.point())
-  world.grant(:begin_ridge(from, to))
-  for k in 0..=200 {
-    uv = from.mix(to, F32(k) / 200)
-
-    // The haze ends at 0.21.
-    if uv.y < 0.215 { continue }
-    place = world.stage.eye.camera.ground_under(uv) else panic("it's below the haze")
-    if not (1 < place.x < 199 and 1 < place.y < 199) { continue }
-    expect world.winter().colony.floe.spots.any(spot => (meters.of(spot) - place).length() < 0.45)
+  var world = World(1, count: 40)
+  for whim in whims {
+    world.indulge(whim)
+    world.pass(0.25, 1)
+    expect world.scene().things.all(thing => thing.foot().is_finite())
+    for id, figure in world.stage.cast.figures {
+      expect world.stage.cast.figures[..id].all(
+        other => (other.pose.at - figure.pose.at).length() > 0.359
+      )
+      expect world.stage.cast.blocks.all(block => (block.at - figure.pose.at).length() > 0.359)
+    }
   }
+}
+
+// ## Following a bird
+
+test "a tap on a bird follows him, and a tap on the snow follows nobody" {
+  var world = World(1, count: 50)
+  world.grant(:follow(vec2(0.1, 0.9)))
+  expect world.stage.followed is none
+  (lens, foot) = (world.stage.eye.camera, world.stage.cast.figures[33].pose.at)
+  world.grant(:follow(lens.to_window(lens.project(foot) - vec2(0, 0.65 / lens.span))))
+  world.run_for(5)
+  expect world.stage.followed == 33
+    and (world.stage.eye.camera.focus - world.stage.cast.figures[33].pose.at).length() < 0.5
+  world.grant(:show_huddle)
+  expect world.scene().pinned is none
+}
+
+test "from close up, a tap on a bird's head follows him, and not the one behind" {
+  var world = World(1, count: 50)
+  world.zoom_and_settle(7)
+  id = each(0..10)
+  (lens, father) = (world.stage.eye.camera, world.stage.cast.figures[id].pose)
+  head = vec2(father.facing.x * 0.08, -0.8 * father.height) * lens.scale_at(father.at)
+  world.grant(:follow(lens.to_window(lens.project(father.at) + head)))
+  expect world.stage.followed == id
 }
 
 // Where the father stands who's painted last at a point of the window. It's none on the micron
@@ -316,205 +305,6 @@ test "a tap follows the bird who's painted at that point" (x: u8, y: u8, zoom: u
   if father_seen_at(scene, tap) is some(foot) { expect world.scene().pinned == foot }
 }
 
-test "in a pause or in spring, the lee is still that of the ice and the wind that there are" (
-  whims: [Whim; 9],
-  is_spring: Bool,
-) {
-  set_time_limit(5m)
-  var world = World(1, count: 1, first_day: 64)
-  if is_spring { world.run_for(9) }
-  for whim in whims {
-    if whim is :hurry(_) { continue }
-    world.indulge(whim)
-    world.pass(0.25, if world.winter().is_over() { 1 } else { 0 })
-    shown = world.winter().shelter
-    expect shown.downwind.dot(world.winter().weather.wind.downwind()) > 0.99
-    fresh = Shelter(world.winter().colony, shown.downwind)
-    is_fresh = shown.lee == fresh.lee and shown.mass == fresh.mass
-    expect is_fresh
-  }
-}
-
-test "whatever the viewer does, what's drawn doesn't overlap and nothing panics" (
-  whims: [Whim; 17],
-) {
-  set_time_limit(5m)
-  var world = World(1, count: 40)
-  for whim in whims {
-    world.indulge(whim)
-    world.pass(0.25, 1)
-    expect world.scene().things.all(thing => thing.foot().is_finite())
-    for id, figure in world.stage.cast.figures {
-      expect world.stage.cast.figures[..id].all(
-        other => (other.pose.at - figure.pose.at).length() > 0.359
-      )
-      expect world.stage.cast.blocks.all(block => (block.at - figure.pose.at).length() > 0.359)
-    }
-  }
-}
-
-test "steam rises over a bird who's getting out, and over nobody at first" {
-  var world = World(1, count: 500)
-  expect world.scene().steam.is_empty()
-  world.grant(:strengthen_wind(-1))
-  while not world.winter().colony.birds.any(father => father.doing == :getting_out) {
-    world.pass(0.05, 1)
-  }
-
-  world.run_for(1)
-  hot = world.winter().colony.birds.find_where(father => father.doing == :getting_out)
-    else panic("he cooled at once")
-  expect world.scene().steam
-    .any(puff => (puff.at - world.stage.cast.figures[hot].pose.at).length() < 0.2)
-}
-
-// ## Storm winters
-
-test "during a warning a windbreak faces the coming storm, and at other times the wind" {
-  (day, upwind) =
-    each((5, vec2(1, 0)), (6, vec2(0, -1)), (7, vec2(0, -1)), (8, vec2(1, 0)), (26, vec2(-1, 0)))
-  var world = World(1, count: 300, first_day: day, kind: :stormy)
-  world.grant(:blow(vec2(0.8, 0.5), vec2(0.5, 0.5)))
-  world.run_for(2)
-  world.grant(:raise_windbreak)
-  ice = world.blocks()
-  expect ice.size > 30
-  expect ice.all(spot => 6 < (meters.of(spot) - world.winter().shelter.middle).dot(upwind) < 7.5)
-}
-
-// ## Left alone
-
-test "whatever the viewer does, at any pace, the winter left alone is the one that nobody touched" (
-  moves: [(Whim, u8); 14],
-  kind: Kind,
-  first_day: Day,
-) {
-  set_time_limit(5m)
-  var world = World(1, count: 30, first_day: first_day, kind: kind)
-  var model = Winter(30, 1, first_day: first_day, kind: kind)
-  for (whim, pace) in moves {
-    world.indulge(whim)
-    if whim == :again { model = Winter(30, world.winter().seed, kind: kind) }
-    for _ in 0..10 { world.pass(0.06, F32(pace % 5)) }
-    catch_up(edit model, world.winter())
-    expect is_same_winter(world.winters.left_alone else world.winter(), model)
-  }
-}
-
-test "wind and ice are touching, from the moment that they're asked for" {
-  var world = World(1, count: 30)
-  world.grant(
-    each(
-      Request.blow(vec2(0, 0), vec2(0, 0)),
-      :turn_wind(0.4),
-      :strengthen_wind(0.2),
-      :raise_windbreak,
-      :begin_ridge(vec2(0.2, 0.4), vec2(0.2, 0.8)),
-    )
-  )
-  expect world.report().left_alone == world.report().toll
-  world.grant(:level_ice)
-  expect world.report().left_alone is not none
-  world.grant(each(Request.begin_again, :begin_other_kind))
-  expect world.report().left_alone is none
-}
-
-test "looking, following, a ridge in the sky and leveling no ice leave a winter just as it was" {
-  var world = World(1, count: 300), model = Winter(300, 1)
-  for request in [
-    Request.begin_ridge(vec2(0.1, 0.1), vec2(0.9, 0.1)),
-    :level_ice,
-    :put_ice_back,
-    :pan(vec2(0.5, 0.5), vec2(0.6, 0.6)),
-    :zoom(2, vec2(0.5, 0.5)),
-    :follow(vec2(0.5, 0.6)),
-    :follow_a_walker,
-    :show_huddle,
-  ] {
-    world.run_for(1)
-    world.grant(request)
-  }
-
-  world.run_for(1)
-  catch_up(edit model, world.winter())
-  expect world.winters.left_alone is none and is_same_winter(world.winter(), model)
-}
-
-test "left alone, each of three storm winters starves some, and a ridge at each warning saves most" {
-  set_time_limit(30m)
-  var starved_alone = 0, starved_with_help = 0
-  for seed in 1..=3 {
-    var untouched = World(seed, kind: :stormy), helped = copy untouched
-    untouched.run_to_spring()
-    alone = untouched.report()
-    expect 40 <= alone.toll.spent <= 400 and alone.verdict() == "You left this winter alone"
-    expect alone.toll.living == [2301, 2250, 2136][seed - 1]
-
-    while not helped.winter().is_over() {
-      before = helped.winter().outlook()
-      helped.pass(0.25, 1)
-      if before == :clear and helped.winter().outlook() != :clear { helped.grant(:raise_windbreak) }
-    }
-
-    mine = helped.report()
-    expect mine.toll.spent < alone.toll.spent and mine.left_alone == alone.toll
-    expect mine.verdict() == "You saved {alone.toll.spent - mine.toll.spent} eggs"
-    starved_alone += alone.toll.spent
-    starved_with_help += mine.toll.spent
-  }
-
-  expect 2 * starved_with_help <= starved_alone
-}
-
-test "a ridge in an ordinary winter saves fat but no egg, and nothing changes the ending" {
-  set_time_limit(15m)
-  var world = World(1)
-  world.grant(:raise_windbreak)
-  for frame in 0..3000 {
-    world.pass(0.03, if frame < 1000 { 4 } else if frame < 1100 { 0 } else { 1 })
-    expect world.winters.left_alone?.turn == world.winter().turn
-  }
-
-  world.run_to_spring()
-  ending = world.report()
-  alone = ending.left_alone else panic("it was touched")
-  expect (ending.toll.living, alone.living) == (2400, 2400)
-  expect ending.verdict() == "You saved none and lost none"
-  expect kilograms(alone.mean_fat) == "7.3 kg" and alone.mean_fat == 17_550_366_642 / 2400
-  expect ending.toll.mean_fat > alone.mean_fat + 100_000
-
-  for request in [
-    Request.raise_windbreak,
-    :turn_wind(2),
-    :strengthen_wind(1),
-    :level_ice,
-    :put_ice_back,
-  ] {
-    world.grant(request)
-    world.run_for(2)
-    expect world.report().toll == ending.toll and world.report().left_alone == alone
-  }
-}
-
-test "a winter that's tried again begins as it first did, and ends as it would have left alone" {
-  set_time_limit(5m)
-  var world = World(each(1, 2), count: 600, first_day: 45, kind: :stormy)
-  first = copy world.winter()
-  world.grant(:raise_windbreak)
-  world.run_for(30)
-  world.grant(:turn_wind(2))
-  world.run_to_spring()
-  ending = world.report()
-  expect ending.left_alone != ending.toll
-
-  world.grant(:try_again)
-  expect world.report().day == 45 and world.winter().kind == :stormy
-  expect world.stage.cast.blocks.is_empty() and world.winter().weather.held is none
-  expect is_same_winter(world.winter(), first)
-  world.run_to_spring()
-  expect world.report().left_alone is none and ending.left_alone == world.report().toll
-}
-
 test "at the hatching the camera goes to a chick who isn't hidden by a ridge in the south" {
   var world = World(1, count: 600, first_day: 64)
   front = world.winter().shelter.middle + vec2(0, world.winter().shelter.radius + each(F32(1), 2.5))
@@ -531,237 +321,19 @@ test "at the hatching the camera goes to a chick who isn't hidden by a ridge in 
   }
 }
 
-// ## Putting the ice back
+// ## The wind
 
-test "the ice that's put back is the same, with the same shelter, in a pause or after the hatching" {
-  set_time_limit(5m)
-  is_spring = each(false, true)
-  var world = World(1, first_day: if is_spring { 64 } else { 1 })
-  if is_spring { world.run_to_spring() }
-  world.grant(:show_huddle)
-  world.grant(:raise_windbreak)
-  world.pass(10, 0)
-  raised = copy world
-  expect raised.blocks().size > 100
-  for _ in 0..2 {
-    world.grant(:level_ice)
-    expect world.blocks().is_empty()
-
-    // A second tap on the eraser can come before its button has changed.
-    world.grant(:level_ice)
-    world.grant(:put_ice_back)
-    world.pass(10, 0)
-    expect world.blocks() == raised.blocks() and world.stage.cast.blocks == raised.stage.cast.blocks
-    is_as_sheltered = world.winter().shelter.lee == raised.winter().shelter.lee
-    expect is_as_sheltered and world.ice.offer.is_empty()
-    expect (world.winters.left_alone is none) == is_spring
-  }
-}
-
-test "with no offer, putting the ice back doesn't even have the shelter worked out afresh" {
+test "a drag blows the way that it points, and harder if it's longer" {
   var world = World(1, count: 50)
-  if each(true, false) {
-    for request in [Request.raise_windbreak, :level_ice, :put_ice_back] { world.grant(request) }
-  }
-
-  before = copy world
-  world.grant(:put_ice_back)
-  expect world.blocks() == before.blocks()
-  expect world.winter().shelter_version() == before.winter().shelter_version()
-  expect world.report() == before.report()
+  world.grant(:blow(vec2(0.5, 0.8), vec2(0.5, 0.2)))
+  world.run_for(2)
+  expect world.winter().weather.wind.downwind().y < -0.99
+    and world.winter().weather.wind.strength > 0.99
+  world.grant(:blow(vec2(0.5, 0.5), vec2(0.45, 0.5)))
+  world.run_for(2)
+  expect world.winter().weather.wind.downwind().x < -0.99
+    and world.winter().weather.wind.strength < 0.2
 }
-
-test "a ridge that's put back in a storm saves fat, and the winter left alone is the same" {
-  set_time_limit(10m)
-  var world = World(1, first_day: 26, kind: :stormy)
-  world.grant(:raise_windbreak)
-  raised = world.blocks()
-  expect raised.size > 100
-  expect raised.all(spot => meters.of(spot).x < world.winter().shelter.middle.x - 10)
-  world.run_to_day(28)
-  world.grant(:level_ice)
-  world.run_to_day(29)
-  var left_leveled = copy world
-  world.grant(:put_ice_back)
-  expect world.blocks() == raised
-  behind = meters.of(raised[raised.size / 4]) + vec2(2, 0)
-  expect left_leveled.winter().shelter.lee.at(behind) < 0.1
-  expect world.winter().shelter.lee.at(behind) > 0.8
-
-  world.run_to_day(33)
-  left_leveled.run_to_day(33)
-  (mine, other) = (world.report(), left_leveled.report())
-  expect mine.toll.mean_fat > other.toll.mean_fat
-  expect mine.left_alone is not none and mine.left_alone == other.left_alone
-}
-
-test "the offer outlasts days, wind, looking and ridges that raise nothing, but not new ice" {
-  set_time_limit(5m)
-  var world = World(1, count: 50, first_day: 62)
-  world.grant(:raise_windbreak)
-  raised = world.blocks()
-  world.grant(:level_ice)
-  for request in [
-    Request.blow(vec2(0.2, 0.5), vec2(0.4, 0.5)),
-    :turn_wind(0.1),
-    :zoom(0.8, vec2(0.5, 0.5)),
-    :pan(vec2(0.5, 0.5), vec2(0.52, 0.5)),
-    :begin_ridge(vec2(0.1, 0.1), vec2(0.9, 0.1)),
-    :follow_a_walker,
-    :show_huddle,
-  ] {
-    world.grant(request)
-    world.run_for(4)
-  }
-
-  // This one is drawn on a bird's back.
-  father = meters.of(world.winter().colony.floe.spots[0])
-  world.raise_along([father, father])
-  expect world.winter().is_over() and world.blocks().is_empty() and world.ice.offer == raised
-
-  world.grant(:begin_ridge(vec2(0.9, 0.6), vec2(0.9, 0.65)))
-  short = world.blocks()
-  world.grant(:put_ice_back)
-  expect 0 < short.size < raised.size and world.blocks() == short
-  world.grant(:level_ice)
-  world.grant(:put_ice_back)
-  expect world.blocks() == short
-}
-
-test "the offer ends when any winter begins" {
-  var world = World(1, count: 50)
-  for request in [Request.raise_windbreak, :level_ice] { world.grant(request) }
-  expect not world.ice.offer.is_empty()
-  world.grant(each(Request.try_again, :begin_again, :begin_other_kind))
-  world.grant(:put_ice_back)
-  expect world.blocks().is_empty() and world.winters.left_alone is none
-}
-
-test "a ridge that the huddle has wandered onto rises all round the birds, and under none" {
-  set_time_limit(5m)
-  var world = World(1, count: 300, first_day: 20)
-  downwind = world.winter().shelter.middle + vec2(world.winter().shelter.radius + 1, 0)
-  world.raise_along([downwind - vec2(0, 12), downwind + vec2(0, 12)])
-  raised = world.blocks()
-  world.grant(:level_ice)
-  world.grant(:blow(vec2(0.2, 0.5), vec2(0.5, 0.5)))
-  while world.winter().shelter.middle.x < downwind.x { world.run_for(1) }
-  birds = copy world.winter().colony.floe.spots
-  world.grant(:put_ice_back)
-  free = raised.filter(
-    spot => birds.all(bird => (bird.x - spot.x).pow(2) + (bird.y - spot.y).pow(2) >= 360 * 360)
-  )
-  expect 20 < free.size < raised.size - 20
-  expect world.winter().colony.floe.spots == birds + free and world.ice.offer.is_empty()
-}
-
-test "all 4,000 blocks can be put back" {
-  set_time_limit(5m)
-  var world = World(1)
-  world.zoom_and_settle(0.1)
-  for row in 0..12 {
-    y = 0.75 + F32(row) * 0.02
-    world.grant(:begin_ridge(vec2(0.3, y), vec2(0.95, y)))
-  }
-
-  raised = world.blocks()
-  world.grant(:level_ice)
-  world.grant(:put_ice_back)
-  expect raised.size == 4000 and world.blocks() == raised
-}
-
-// Any change to what ice does for the birds would show in this.
-test "a winter whose ice is leveled and never put back is pinned to the milligram" {
-  set_time_limit(5m)
-  var world = World(1, count: 300, first_day: 26, kind: :stormy)
-  for request in [
-    Request.raise_windbreak,
-    :level_ice,
-    :begin_ridge(vec2(0.1, 0.1), vec2(0.9, 0.1)),
-    :level_ice,
-    :raise_windbreak,
-    :level_ice,
-  ] {
-    world.grant(request)
-    world.run_for(8)
-  }
-
-  expect world.winter().colony.birds.sum(father => father.fat) == 3_850_482_499
-}
-
-// ## Ice that no bird feels
-
-test "a ridge that's raised and leveled in a pause saves no egg and loses none" {
-  set_time_limit(15m)
-  var world = World(1, kind: :stormy)
-  world.run_to_day(each(3, 9, 20))
-  world.grant(:raise_windbreak)
-  world.pass(1, 0)
-  expect world.blocks().size > 100
-  world.grant(:level_ice)
-  world.run_to_spring()
-  ending = world.report()
-  expect ending.verdict() == "You saved none and lost none"
-  expect ending.toll.living == 2301 and ending.left_alone == ending.toll
-  expect is_same_winter(world.winter(), world.winters.left_alone else panic("it was touched"))
-}
-
-test "in a winter that's been touched, a drag in the sky or a slip that's taken back changes no bird" {
-  set_time_limit(15m)
-  is_drag = each(true, false)
-  var world = World(1, kind: :stormy)
-  world.run_to_day(6)
-  world.grant(if is_drag { :strengthen_wind(-0.2) } else { :raise_windbreak })
-  world.run_to_day(9)
-  var without = copy world.winter()
-  if is_drag {
-    world.grant(:begin_ridge(vec2(400.0 / 960, 0.05), vec2(560.0 / 960, 0.05)))
-  } else {
-    for request in [Request.level_ice, :put_ice_back] { world.grant(request) }
-  }
-
-  world.run_to_spring()
-  catch_up(edit without, world.winter())
-  expect is_same_winter(world.winter(), without)
-  if is_drag {
-    expect world.report().verdict() == "You saved none and lost none"
-  }
-}
-
-// A ridge is drawn through the huddle, so that birds lean on it. `shuffle` is the order in which
-// its blocks come back.
-test "whatever's done with the ice in a pause, no bird can tell, if the same blocks stand after it" (
-  has_ridge: Bool,
-  turns_before: u8,
-  whims: [Whim; 9],
-  shuffle: Int,
-  kind: Kind,
-  first_day: Day,
-) {
-  set_time_limit(5m)
-  var world = World(1, count: 60, first_day: first_day, kind: kind)
-  if has_ridge { world.grant(:begin_ridge(vec2(0.47, 0.4), vec2(0.53, 0.8))) }
-  for _ in 0..turns_before { world.pass(turn_seconds, 1) }
-  var without = copy world.winter(), blocks = world.blocks(), luck = random.new(shuffle)
-  for whim in whims {
-    if whim is :left | :right | :up | :down | :blow(_, _) | :short_blow(_) | :hurry(_) | :again {
-      continue
-    }
-
-    world.indulge(whim)
-    world.pass(1, 0)
-  }
-
-  luck.shuffle(edit blocks)
-  world.grant(:level_ice)
-  if has_ridge { world.winters.put_ice_back(blocks) }
-  world.run_for(5)
-  catch_up(edit without, world.winter())
-  expect world.winter().colony.birds == without.colony.birds
-  expect world.winter().colony.eggs == without.colony.eggs
-}
-
-// ## Turning the wind
 
 fn World.wind_panel(self) -> Text { "{@report().wind_force()}, {@report().wind_origin()}" }
 
@@ -839,7 +411,54 @@ test "turning the wind never changes how hard it blows, but renews a strength th
   }
 }
 
-// ## One drag, one ridge
+// ## Ice: raising a ridge
+
+test "a ridge rises where it's drawn, but not in the sky" {
+  var world = World(1, count: 50)
+  world.grant(:begin_ridge(vec2(0.1, 0.1), vec2(0.9, 0.1)))
+  expect world.stage.cast.blocks.is_empty()
+  world.grant(:begin_ridge(vec2(0.2, 0.4), vec2(0.2, 0.8)))
+  lens = world.stage.eye.camera
+  expect world.stage.cast.blocks.size == world.blocks().size > 60
+  expect world.stage.cast.blocks.all(
+    block => (lens.to_window(lens.project(block.at)).x - 0.2).abs() < 0.03
+  )
+  world.grant(:level_ice)
+  expect world.stage.cast.blocks.is_empty() and world.blocks().is_empty()
+}
+
+test "a quick drag raises all of its ridge, though it's long or ends in the sky" {
+  var world = World(1, count: 1)
+  if each(true, false) {
+    world.grant(:begin_ridge(vec2(0.3, 0.9), vec2(0.3, 0.15)))
+    expect world.blocks().any(spot => spot.y < 70_000)
+  } else {
+    world.zoom_and_settle(0.1)
+    world.grant(:begin_ridge(vec2(0.02, 0.5), vec2(0.98, 0.5)))
+    expect world.blocks().any(spot => spot.x > 150_000)
+  }
+}
+
+test "there's ice all along a drag, wherever it passes over open snow" (
+  start: Place,
+  end: Place,
+  zoom: u8,
+) {
+  set_time_limit(5m)
+  var world = World(1, count: 1)
+  world.zoom_and_settle(F32(zoom) / 100)
+  (from, to) = (start.point(), end.point())
+  world.grant(:begin_ridge(from, to))
+  for k in 0..=200 {
+    uv = from.mix(to, F32(k) / 200)
+
+    // The haze ends at 0.21.
+    if uv.y < 0.215 { continue }
+    place = world.stage.eye.camera.ground_under(uv) else panic("it's below the haze")
+    if not (1 < place.x < 199 and 1 < place.y < 199) { continue }
+    expect world.winter().colony.floe.spots.any(spot => (meters.of(spot) - place).length() < 0.45)
+  }
+}
 
 test "a drag that rests in a hurry raises one ridge, and two if it's let go" {
   set_time_limit(5m)
@@ -922,4 +541,389 @@ test "a drag isn't joined across the sky, or to what it drew in the winter befor
 
   east_of_middle = world.blocks().map(spot => meters.of(spot).x - world.stage.eye.camera.focus.x)
   expect east_of_middle.any(x => x > 10) and east_of_middle.all(x => x.abs() > 10)
+}
+
+test "a windbreak shelters the huddle, whichever way the wind blows" {
+  var world = World(1, count: 300)
+  world.grant(:turn_wind(F32(each(0..6))))
+  world.run_for(2)
+  edge = world.winter().shelter.middle - world.winter().weather.wind.downwind() * 5
+  expect world.winter().shelter.lee.at(edge) < 0.2
+  world.grant(:raise_windbreak)
+  expect world.winter().shelter.lee.at(edge) > 0.8
+}
+
+test "during a warning a windbreak faces the coming storm, and at other times the wind" {
+  (day, upwind) =
+    each((5, vec2(1, 0)), (6, vec2(0, -1)), (7, vec2(0, -1)), (8, vec2(1, 0)), (26, vec2(-1, 0)))
+  var world = World(1, count: 300, first_day: day, kind: :stormy)
+  world.grant(:blow(vec2(0.8, 0.5), vec2(0.5, 0.5)))
+  world.run_for(2)
+  world.grant(:raise_windbreak)
+  ice = world.blocks()
+  expect ice.size > 30
+  expect ice.all(spot => 6 < (meters.of(spot) - world.winter().shelter.middle).dot(upwind) < 7.5)
+}
+
+test "in a pause or in spring, the lee is still that of the ice and the wind that there are" (
+  whims: [Whim; 9],
+  is_spring: Bool,
+) {
+  set_time_limit(5m)
+  var world = World(1, count: 1, first_day: 64)
+  if is_spring { world.run_for(9) }
+  for whim in whims {
+    if whim is :hurry(_) { continue }
+    world.indulge(whim)
+    world.pass(0.25, if world.winter().is_over() { 1 } else { 0 })
+    shown = world.winter().shelter
+    expect shown.downwind.dot(world.winter().weather.wind.downwind()) > 0.99
+    fresh = Shelter(world.winter().colony, shown.downwind)
+    is_fresh = shown.lee == fresh.lee and shown.mass == fresh.mass
+    expect is_fresh
+  }
+}
+
+// ## Ice: leveling it and putting it back
+
+// Any change to what ice does for the birds would show in this.
+test "a winter whose ice is leveled and never put back is pinned to the milligram" {
+  set_time_limit(5m)
+  var world = World(1, count: 300, first_day: 26, kind: :stormy)
+  for request in [
+    Request.raise_windbreak,
+    :level_ice,
+    :begin_ridge(vec2(0.1, 0.1), vec2(0.9, 0.1)),
+    :level_ice,
+    :raise_windbreak,
+    :level_ice,
+  ] {
+    world.grant(request)
+    world.run_for(8)
+  }
+
+  expect world.winter().colony.birds.sum(father => father.fat) == 3_850_482_499
+}
+
+test "the ice that's put back is the same, with the same shelter, in a pause or after the hatching" {
+  set_time_limit(5m)
+  is_spring = each(false, true)
+  var world = World(1, first_day: if is_spring { 64 } else { 1 })
+  if is_spring { world.run_to_spring() }
+  world.grant(:show_huddle)
+  world.grant(:raise_windbreak)
+  world.pass(10, 0)
+  raised = copy world
+  expect raised.blocks().size > 100
+  for _ in 0..2 {
+    world.grant(:level_ice)
+    expect world.blocks().is_empty()
+
+    // A second tap on the eraser can come before its button has changed.
+    world.grant(:level_ice)
+    world.grant(:put_ice_back)
+    world.pass(10, 0)
+    expect world.blocks() == raised.blocks() and world.stage.cast.blocks == raised.stage.cast.blocks
+    is_as_sheltered = world.winter().shelter.lee == raised.winter().shelter.lee
+    expect is_as_sheltered and world.ice.offer.is_empty()
+    expect (world.winters.left_alone is none) == is_spring
+  }
+}
+
+test "a ridge that's put back in a storm saves fat, and the winter left alone is the same" {
+  set_time_limit(10m)
+  var world = World(1, first_day: 26, kind: :stormy)
+  world.grant(:raise_windbreak)
+  raised = world.blocks()
+  expect raised.size > 100
+  expect raised.all(spot => meters.of(spot).x < world.winter().shelter.middle.x - 10)
+  world.run_to_day(28)
+  world.grant(:level_ice)
+  world.run_to_day(29)
+  var left_leveled = copy world
+  world.grant(:put_ice_back)
+  expect world.blocks() == raised
+  behind = meters.of(raised[raised.size / 4]) + vec2(2, 0)
+  expect left_leveled.winter().shelter.lee.at(behind) < 0.1
+  expect world.winter().shelter.lee.at(behind) > 0.8
+
+  world.run_to_day(33)
+  left_leveled.run_to_day(33)
+  (mine, other) = (world.report(), left_leveled.report())
+  expect mine.toll.mean_fat > other.toll.mean_fat
+  expect mine.left_alone is not none and mine.left_alone == other.left_alone
+}
+
+test "a ridge that the huddle has wandered onto rises all round the birds, and under none" {
+  set_time_limit(5m)
+  var world = World(1, count: 300, first_day: 20)
+  downwind = world.winter().shelter.middle + vec2(world.winter().shelter.radius + 1, 0)
+  world.raise_along([downwind - vec2(0, 12), downwind + vec2(0, 12)])
+  raised = world.blocks()
+  world.grant(:level_ice)
+  world.grant(:blow(vec2(0.2, 0.5), vec2(0.5, 0.5)))
+  while world.winter().shelter.middle.x < downwind.x { world.run_for(1) }
+  birds = copy world.winter().colony.floe.spots
+  world.grant(:put_ice_back)
+  free = raised.filter(
+    spot => birds.all(bird => (bird.x - spot.x).pow(2) + (bird.y - spot.y).pow(2) >= 360 * 360)
+  )
+  expect 20 < free.size < raised.size - 20
+  expect world.winter().colony.floe.spots == birds + free and world.ice.offer.is_empty()
+}
+
+test "all 4,000 blocks can be put back" {
+  set_time_limit(5m)
+  var world = World(1)
+  world.zoom_and_settle(0.1)
+  for row in 0..12 {
+    y = 0.75 + F32(row) * 0.02
+    world.grant(:begin_ridge(vec2(0.3, y), vec2(0.95, y)))
+  }
+
+  raised = world.blocks()
+  world.grant(:level_ice)
+  world.grant(:put_ice_back)
+  expect raised.size == 4000 and world.blocks() == raised
+}
+
+test "the offer outlasts days, wind, looking and ridges that raise nothing, but not new ice" {
+  set_time_limit(5m)
+  var world = World(1, count: 50, first_day: 62)
+  world.grant(:raise_windbreak)
+  raised = world.blocks()
+  world.grant(:level_ice)
+  for request in [
+    Request.blow(vec2(0.2, 0.5), vec2(0.4, 0.5)),
+    :turn_wind(0.1),
+    :zoom(0.8, vec2(0.5, 0.5)),
+    :pan(vec2(0.5, 0.5), vec2(0.52, 0.5)),
+    :begin_ridge(vec2(0.1, 0.1), vec2(0.9, 0.1)),
+    :follow_a_walker,
+    :show_huddle,
+  ] {
+    world.grant(request)
+    world.run_for(4)
+  }
+
+  // This one is drawn on a bird's back.
+  father = meters.of(world.winter().colony.floe.spots[0])
+  world.raise_along([father, father])
+  expect world.winter().is_over() and world.blocks().is_empty() and world.ice.offer == raised
+
+  world.grant(:begin_ridge(vec2(0.9, 0.6), vec2(0.9, 0.65)))
+  short = world.blocks()
+  world.grant(:put_ice_back)
+  expect 0 < short.size < raised.size and world.blocks() == short
+  world.grant(:level_ice)
+  world.grant(:put_ice_back)
+  expect world.blocks() == short
+}
+
+test "the offer ends when any winter begins" {
+  var world = World(1, count: 50)
+  for request in [Request.raise_windbreak, :level_ice] { world.grant(request) }
+  expect not world.ice.offer.is_empty()
+  world.grant(each(Request.try_again, :begin_again, :begin_other_kind))
+  world.grant(:put_ice_back)
+  expect world.blocks().is_empty() and world.winters.left_alone is none
+}
+
+test "with no offer, putting the ice back doesn't even have the shelter worked out afresh" {
+  var world = World(1, count: 50)
+  if each(true, false) {
+    for request in [Request.raise_windbreak, :level_ice, :put_ice_back] { world.grant(request) }
+  }
+
+  before = copy world
+  world.grant(:put_ice_back)
+  expect world.blocks() == before.blocks()
+  expect world.winter().shelter_version() == before.winter().shelter_version()
+  expect world.report() == before.report()
+}
+
+// ## Ice: what no bird can feel
+
+test "a ridge that's raised and leveled in a pause saves no egg and loses none" {
+  set_time_limit(15m)
+  var world = World(1, kind: :stormy)
+  world.run_to_day(each(3, 9, 20))
+  world.grant(:raise_windbreak)
+  world.pass(1, 0)
+  expect world.blocks().size > 100
+  world.grant(:level_ice)
+  world.run_to_spring()
+  ending = world.report()
+  expect ending.verdict() == "You saved none and lost none"
+  expect ending.toll.living == 2301 and ending.left_alone == ending.toll
+  expect is_same_winter(world.winter(), world.winters.left_alone else panic("it was touched"))
+}
+
+test "in a winter that's been touched, a drag in the sky or a slip that's taken back changes no bird" {
+  set_time_limit(15m)
+  is_drag = each(true, false)
+  var world = World(1, kind: :stormy)
+  world.run_to_day(6)
+  world.grant(if is_drag { :strengthen_wind(-0.2) } else { :raise_windbreak })
+  world.run_to_day(9)
+  var without = copy world.winter()
+  if is_drag {
+    world.grant(:begin_ridge(vec2(400.0 / 960, 0.05), vec2(560.0 / 960, 0.05)))
+  } else {
+    for request in [Request.level_ice, :put_ice_back] { world.grant(request) }
+  }
+
+  world.run_to_spring()
+  catch_up(edit without, world.winter())
+  expect is_same_winter(world.winter(), without)
+  if is_drag {
+    expect world.report().verdict() == "You saved none and lost none"
+  }
+}
+
+// A ridge is drawn through the huddle, so that birds lean on it. `shuffle` is the order in which
+// its blocks come back.
+test "whatever's done with the ice in a pause, no bird can tell, if the same blocks stand after it" (
+  has_ridge: Bool,
+  turns_before: u8,
+  whims: [Whim; 9],
+  shuffle: Int,
+  kind: Kind,
+  first_day: Day,
+) {
+  set_time_limit(5m)
+  var world = World(1, count: 60, first_day: first_day, kind: kind)
+  if has_ridge { world.grant(:begin_ridge(vec2(0.47, 0.4), vec2(0.53, 0.8))) }
+  for _ in 0..turns_before { world.pass(turn_seconds, 1) }
+  var without = copy world.winter(), blocks = world.blocks(), luck = random.new(shuffle)
+  for whim in whims {
+    if whim is :left | :right | :up | :down | :blow(_, _) | :short_blow(_) | :hurry(_) | :again {
+      continue
+    }
+
+    world.indulge(whim)
+    world.pass(1, 0)
+  }
+
+  luck.shuffle(edit blocks)
+  world.grant(:level_ice)
+  if has_ridge { world.winters.put_ice_back(blocks) }
+  world.run_for(5)
+  catch_up(edit without, world.winter())
+  expect world.winter().colony.birds == without.colony.birds
+  expect world.winter().colony.eggs == without.colony.eggs
+}
+
+// ## The winter left alone
+
+test "wind and ice are touching, from the moment that they're asked for" {
+  var world = World(1, count: 30)
+  world.grant(
+    each(
+      Request.blow(vec2(0, 0), vec2(0, 0)),
+      :turn_wind(0.4),
+      :strengthen_wind(0.2),
+      :raise_windbreak,
+      :begin_ridge(vec2(0.2, 0.4), vec2(0.2, 0.8)),
+    )
+  )
+  expect world.report().left_alone == world.report().toll
+  world.grant(:level_ice)
+  expect world.report().left_alone is not none
+  world.grant(each(Request.begin_again, :begin_other_kind))
+  expect world.report().left_alone is none
+}
+
+test "looking, following, a ridge in the sky and leveling no ice leave a winter just as it was" {
+  var world = World(1, count: 300), model = Winter(300, 1)
+  for request in [
+    Request.begin_ridge(vec2(0.1, 0.1), vec2(0.9, 0.1)),
+    :level_ice,
+    :put_ice_back,
+    :pan(vec2(0.5, 0.5), vec2(0.6, 0.6)),
+    :zoom(2, vec2(0.5, 0.5)),
+    :follow(vec2(0.5, 0.6)),
+    :follow_a_walker,
+    :show_huddle,
+  ] {
+    world.run_for(1)
+    world.grant(request)
+  }
+
+  world.run_for(1)
+  catch_up(edit model, world.winter())
+  expect world.winters.left_alone is none and is_same_winter(world.winter(), model)
+}
+
+test "whatever the viewer does, at any pace, the winter left alone is the one that nobody touched" (
+  moves: [(Whim, u8); 14],
+  kind: Kind,
+  first_day: Day,
+) {
+  set_time_limit(5m)
+  var world = World(1, count: 30, first_day: first_day, kind: kind)
+  var model = Winter(30, 1, first_day: first_day, kind: kind)
+  for (whim, pace) in moves {
+    world.indulge(whim)
+    if whim == :again { model = Winter(30, world.winter().seed, kind: kind) }
+    for _ in 0..10 { world.pass(0.06, F32(pace % 5)) }
+    catch_up(edit model, world.winter())
+    expect is_same_winter(world.winters.left_alone else world.winter(), model)
+  }
+}
+
+test "a ridge in an ordinary winter saves fat but no egg, and nothing changes the ending" {
+  set_time_limit(15m)
+  var world = World(1)
+  world.grant(:raise_windbreak)
+  for frame in 0..3000 {
+    world.pass(0.03, if frame < 1000 { 4 } else if frame < 1100 { 0 } else { 1 })
+    expect world.winters.left_alone?.turn == world.winter().turn
+  }
+
+  world.run_to_spring()
+  ending = world.report()
+  alone = ending.left_alone else panic("it was touched")
+  expect (ending.toll.living, alone.living) == (2400, 2400)
+  expect ending.verdict() == "You saved none and lost none"
+  expect kilograms(alone.mean_fat) == "7.3 kg" and alone.mean_fat == 17_550_366_642 / 2400
+  expect ending.toll.mean_fat > alone.mean_fat + 100_000
+
+  for request in [
+    Request.raise_windbreak,
+    :turn_wind(2),
+    :strengthen_wind(1),
+    :level_ice,
+    :put_ice_back,
+  ] {
+    world.grant(request)
+    world.run_for(2)
+    expect world.report().toll == ending.toll and world.report().left_alone == alone
+  }
+}
+
+test "left alone, each of three storm winters starves some, and a ridge at each warning saves most" {
+  set_time_limit(30m)
+  var starved_alone = 0, starved_with_help = 0
+  for seed in 1..=3 {
+    var untouched = World(seed, kind: :stormy), helped = copy untouched
+    untouched.run_to_spring()
+    alone = untouched.report()
+    expect 40 <= alone.toll.spent <= 400 and alone.verdict() == "You left this winter alone"
+    expect alone.toll.living == [2301, 2250, 2136][seed - 1]
+
+    while not helped.winter().is_over() {
+      before = helped.winter().outlook()
+      helped.pass(0.25, 1)
+      if before == :clear and helped.winter().outlook() != :clear { helped.grant(:raise_windbreak) }
+    }
+
+    mine = helped.report()
+    expect mine.toll.spent < alone.toll.spent and mine.left_alone == alone.toll
+    expect mine.verdict() == "You saved {alone.toll.spent - mine.toll.spent} eggs"
+    starved_alone += alone.toll.spent
+    starved_with_help += mine.toll.spent
+  }
+
+  expect 2 * starved_with_help <= starved_alone
 }
