@@ -1,34 +1,18 @@
-// These tests look at the picture, in a window of 480 by 300.
-import test_tabs { BrowserTab, TestColor, becomes_true, css, open_blank_tab, open_tab, role, wait }
+import test_tabs { BrowserTab, TestColor, becomes_true, css, open_tab, role, wait }
+import ./page_tests/helpers/pixels { brightness, has_black, look_alike, mean, redness, strip, veil }
+import ./page_tests/helpers/reading {
+  Pair, birds, compared, day_and_kind, expect_ice_button, expect_to_fit, figure, ice_button,
+  raise_and_level,
+}
+import ./page_tests/helpers/steps {
+  drag, open_page, settle, skip, touched_at, wait_a_frame, wait_for_day, wait_for_spring,
+}
 
 with test_tabs
 
-fn open_world(address: Str = "/") -> BrowserTab {
-  tab = open_blank_tab()
-  tab.add_gpu()
-  tab.resize(480, 300)
-  tab.set_frame_rate(4)
-  tab.visit(address)
-  wait(1s)
-  tab
-}
-
-// Eight pixels in a row, three apart.
-fn strip(tab: BrowserTab, x: F64, y: F64) -> List<TestColor> {
-  List.filled_by(8, k => tab.color_at(css("canvas"), x + F64(k) * 3.0, y))
-}
-
-fn brightness(color: TestColor) -> Int { (color.r + color.g + color.b) / 3 }
-
-fn mean(colors: [TestColor], measure: fn(TestColor) -> Int) -> Int {
-  colors.sum(measure) / colors.size
-}
-
-fn redness(color: TestColor) -> Int { color.r - color.b }
-
 test "the first screen has a dark huddle with a warm heart, a stained track and a sunset" {
   set_time_limit(20m)
-  tab = open_world()
+  tab = open_page("/", :for_picture)
   expect mean(strip(tab, 290.0, 232.0), brightness) < 70
   expect mean(strip(tab, 230.0, 185.0), redness) > 20
   expect mean(strip(tab, 420.0, 200.0), brightness) > 170
@@ -39,25 +23,10 @@ test "the first screen has a dark huddle with a warm heart, a stained track and 
   expect brightness(tab.color_at(css("canvas"), 96.0, 48.0)) > 245
 }
 
-fn drag(tab: BrowserTab, from: (F64, F64), to: (F64, F64)) {
-  tab.point_at(css("canvas"), from.0, from.1)
-  tab.pointer_down()
-  tab.point_at(css("canvas"), to.0, to.1)
-  tab.pointer_up()
-}
-
-// Lets time pass with nothing drawn, which is much quicker, and then draws.
-fn skip(tab: BrowserTab, time: Duration) {
-  tab.set_gpu_drawing(false)
-  wait(time)
-  tab.set_gpu_drawing(true)
-  wait(300ms)
-}
-
 // How many of 60 pixels of open snow change sharply from one frame to the next.
 fn flicker(tab: BrowserTab) -> Int {
   before = open_snow(tab)
-  wait(300ms)
+  wait_a_frame()
   after = open_snow(tab)
   List.filled_by(60, k => (after[k] - before[k]).abs()).count(change => change > 12)
 }
@@ -71,7 +40,7 @@ fn open_snow(tab: BrowserTab) -> List<Int> {
 
 test "a drag or the keys swing the wind, which blows snow about" {
   set_time_limit(20m)
-  tab = open_world(address: "/?fathers=100")
+  tab = open_page("/?fathers=100", :for_picture)
   drag(tab, (400.0, 120.0), (200.0, 120.0))
   skip(tab, 2s)
   expect tab.texts(css(".wind b, .wind small")) == ["Blizzard, 120 km/h", "from the east"]
@@ -85,47 +54,42 @@ test "a drag or the keys swing the wind, which blows snow about" {
   expect flicker(tab) <= 3
 }
 
-// How many birds are in the huddle, and how many are walking around.
-fn standing_and_walking(tab: BrowserTab) -> (Int, Int) {
-  figures = tab.texts(css(".tally dd"))[..2]
-    .map(figure => figure.replace(",", "").to_int() else panic("it's a count"))
-  (figures[0], figures[1])
-}
-
 test "the panel shows two thirds of a small colony still huddled in its second week" {
   set_time_limit(20m)
-  tab = open_world(address: "/?fathers=300")
+  tab = open_page("/?fathers=300", :for_picture)
   skip(tab, 72s)
-  (standing, walking) = standing_and_walking(tab)
+  (standing, walking) = (birds(tab, "In the huddle"), birds(tab, "Walking around"))
   expect tab.texts(css(".day")) == ["Day 10 of 64"] and standing >= 190 and 0 < walking <= 100
 }
 
 test "a blizzard that's dragged up in the thaw sets birds walking" {
   set_time_limit(20m)
-  tab = open_world(address: "/?day=59")
+  tab = open_page("/?day=59", :for_picture)
   drag(tab, (200.0, 120.0), (400.0, 120.0))
   skip(tab, 30s)
   expect tab.texts(css(".day, .wind b")) == ["Day 62 of 64", "Blizzard, 120 km/h"]
-  expect standing_and_walking(tab).1 > 100
+  expect birds(tab, "Walking around") > 100
 }
 
 test "a wind that's turned with either arrow key dies down in the thaw, and spares the lone bird" {
   set_time_limit(20m)
-  tab = open_unseen("/?fathers=300&day=59")
+  tab = open_page("/?fathers=300&day=59", :for_panels)
   tab.press(each("left", "right"))
   wait_for_day(tab, 64)
   wait(6s)
   expect tab.texts(css(".wind b")) == ["Breeze, 20 km/h"]
-  expect tab.texts(css(".tally dd"))[3] == "16.5 kg" and tab.count(css(".comparison")) == 1
+  expect figure(tab, ".tally", "A lone bird's fat") == "16.5 kg"
+  expect tab.count(css(".comparison")) == 1
 }
 
 test "the days pass unless it's paused, and go on after the GPU is lost" {
   set_time_limit(20m)
-  tab = open_world()
+  tab = open_page("/", :for_picture)
   expect tab.texts(css(".day")) == ["Day 1 of 64"]
   expect tab.texts(css(".tally dt"))
     == ["In the huddle", "Walking around", "Too hot", "Average fat", "A lone bird's fat"]
-  expect tab.texts(css(".tally dd"))[3..] == ["17.0 kg", "16.9 kg"]
+  expect figure(tab, ".tally", "Average fat") == "17.0 kg"
+  expect figure(tab, ".tally", "A lone bird's fat") == "16.9 kg"
   tab.click("Pause")
   skip(tab, 9s)
   expect tab.texts(css(".day")) == ["Day 1 of 64"]
@@ -141,7 +105,7 @@ test "the days pass unless it's paused, and go on after the GPU is lost" {
 
 test "a drag raises a ridge of blue ice, which can be leveled" {
   set_time_limit(20m)
-  tab = open_world(address: "/?fathers=100")
+  tab = open_page("/?fathers=100", :for_picture)
   expect tab.is_disabled("Level the ice")
   tab.click("Ice")
   expect tab.texts(css(".hint")) == ["Draw across the snow to raise a ridge of ice."]
@@ -149,17 +113,17 @@ test "a drag raises a ridge of blue ice, which can be leveled" {
   skip(tab, 1s)
   expect mean(strip(tab, 410.0, 136.0), color => color.g - color.r) > 25
   tab.click("Level the ice")
-  wait(300ms)
+  wait_a_frame()
   expect mean(strip(tab, 410.0, 136.0), color => color.g - color.r) < 5
 }
 
 test "keys alone can follow the bird in the middle, look around and raise a ridge" {
   set_time_limit(20m)
-  tab = open_world(address: "/?fathers=100")
+  tab = open_page("/?fathers=100", :for_picture)
   tab.set_gpu_drawing(false)
   tab.press("p")
   tab.press("r")
-  wait(600ms)
+  settle()
   expect not tab.is_disabled("Level the ice")
 
   // The huddle moves from the middle of the window to its upper right.
@@ -177,19 +141,15 @@ test "keys alone can follow the bird in the middle, look around and raise a ridg
   expect tab.count(css(".father")) == 1
 }
 
-fn look_alike(first: [TestColor], second: [TestColor]) -> Bool {
-  List.filled_by(first.size, k => (first[k].b - second[k].b).abs()).all(change => change <= 2)
-}
-
 test "a ridge that's leveled during a pause leaves no mark" {
   set_time_limit(20m)
-  tab = open_world(address: "/?fathers=1")
+  tab = open_page("/?fathers=1", :for_picture)
   tab.click("Ice")
   for y in [194.0, 200.0, 206.0] { drag(tab, (380.0, y), (460.0, y)) }
   skip(tab, 1s)
   tab.click("Pause")
   tab.click("Level the ice")
-  wait(600ms)
+  settle()
   expect mean(strip(tab, 410.0, 200.0), brightness) > 170
 }
 
@@ -208,7 +168,7 @@ fn paint_afresh(tab: BrowserTab) {
 
 test "a winter that's begun during a pause shows its own track" {
   set_time_limit(20m)
-  tab = open_world(address: "/?fathers=600")
+  tab = open_page("/?fathers=600", :for_picture)
   tab.click("Pause")
   tab.press("shift+n")
   paint_afresh(tab)
@@ -236,7 +196,7 @@ fn look_at_edge(tab: BrowserTab, east: F64, south: F64) {
 test "dark water shows beyond each of the floe's four edges" {
   set_time_limit(20m)
   (east, south) = each((-1.0, 0.0), (1.0, 0.0), (0.0, -1.0), (0.0, 1.0))
-  tab = open_world(address: "/?fathers=1")
+  tab = open_page("/?fathers=1", :for_picture)
   tab.set_gpu_drawing(false)
   for key in ["p", "x", "x", "x"] { tab.press(key) }
   look_at_edge(tab, east, south)
@@ -252,7 +212,7 @@ test "dark water shows beyond each of the floe's four edges" {
 test "what's at the floe's edge isn't smeared out to sea, on any side" {
   set_time_limit(20m)
   (east, south) = each((-1.0, 0.0), (1.0, 0.0), (0.0, -1.0), (0.0, 1.0))
-  tab = open_world(address: "/?fathers=1")
+  tab = open_page("/?fathers=1", :for_picture)
   tab.set_gpu_drawing(false)
   tab.click("Pause")
   look_at_edge(tab, east, south)
@@ -276,23 +236,28 @@ test "what's at the floe's edge isn't smeared out to sea, on any side" {
   expect look_alike(offshore, strip(tab, x, y))
 }
 
-// The day, and the birds' average fat.
-fn progress(tab: BrowserTab) -> (Text, Text) {
-  wait(600ms)
-  compared = tab.texts(css(".tally tbody td"))
-  fat = if compared.is_empty() { tab.texts(css(".tally dd"))[3] } else { compared[2] }
-  (tab.texts(css(".day"))[0], fat)
+data Progress { day: Text, average_fat: Text }
+
+fn progress(tab: BrowserTab) -> Progress {
+  settle()
+  average_fat = if tab.count(css(".comparison")) == 0 {
+    figure(tab, ".tally", "Average fat")
+  } else {
+    compared(tab, ".tally", "Average fat").yours
+  }
+
+  Progress { day: tab.texts(css(".day"))[0], average_fat }
 }
 
 test "no button, key or drag gives fat back or turns back the days, but those that begin a winter" {
   set_time_limit(20m)
-  tab = open_world(address: "/?fathers=20&day=30")
+  tab = open_page("/?fathers=20&day=30", :for_picture)
   tab.set_gpu_drawing(false)
   fresh = progress(tab)
   wait(10s)
   tab.click("Pause")
   paused = progress(tab)
-  expect paused.0 == "Day 31 of 64" and paused.1 < fresh.1
+  expect paused.day == "Day 31 of 64" and paused.average_fat < fresh.average_fat
 
   for tool in ["Wind", "Ice", "Look"] {
     tab.click(tool)
@@ -324,12 +289,12 @@ test "no button, key or drag gives fat back or turns back the days, but those th
   }
 
   tab.press("shift+n")
-  expect progress(tab).0 == "Day 1 of 64"
+  expect progress(tab).day == "Day 1 of 64"
 }
 
 test "a tapped bird is pinned and described, with his own egg" {
   set_time_limit(20m)
-  tab = open_world()
+  tab = open_page("/", :for_picture)
   tab.click("Pause")
   tab.point_at(css("canvas"), 240.0, 170.0)
   tab.pointer_down()
@@ -337,7 +302,7 @@ test "a tapped bird is pinned and described, with his own egg" {
   skip(tab, 2s)
   number = tab.texts(css(".father h2"))[0].strip_prefix("Father ") else panic("he has no name")
   expect tab.texts(css(".father dt")) == ["Feeling", "Fat", "On his feet"]
-  expect tab.texts(css(".father dd"))[2] == "egg {number}"
+  expect figure(tab, ".father", "On his feet") == "egg {number}"
   pin = tab.color_at(css("canvas"), 240.0, 139.0)
   expect pin.r > 245 and pin.g < 200 and pin.b < 90
   tab.click("Back to the huddle")
@@ -347,7 +312,7 @@ test "a tapped bird is pinned and described, with his own egg" {
 
 test "the heat camera shows a warm middle, and cold birds walking round it" {
   set_time_limit(20m)
-  tab = open_world()
+  tab = open_page("/", :for_picture)
   tab.click("Heat camera")
   skip(tab, 8s)
   expect mean(strip(tab, 230.0, 175.0), redness) > 50
@@ -369,16 +334,16 @@ fn red_overhead(tab: BrowserTab, x: F64) -> Int {
 
 test "steam shows above a bird who's overheated" {
   set_time_limit(20m)
-  tab = open_world(address: "/?fathers=30&day=42")
+  tab = open_page("/?fathers=30&day=42", :for_picture)
   tab.set_gpu_drawing(false)
   for _ in 0..5 { tab.press("down") }
 
   // With nobody walking, F goes from one bird to the next. The third has the thickest coat.
-  expect becomes_true(40s, () => tab.texts(css(".tally dd"))[1..3] == ["0", "1"])
+  expect becomes_true(40s, () => birds(tab, "Walking around") == 0 and birds(tab, "Too hot") == 1)
   for key in ["f", "f", "f", "z"] { tab.press(key) }
   skip(tab, 2700ms)
   expect tab.texts(css(".wind b")) == ["Calm, 0 km/h"]
-  expect tab.texts(css(".father dd"))[0] == "overheated"
+  expect figure(tab, ".father", "Feeling") == "overheated"
 
   // The steam is warmer in color than the moonlit snow behind it.
   expect red_overhead(tab, 240.0) > (red_overhead(tab, 215.0) + red_overhead(tab, 265.0)) / 2 + 8
@@ -395,7 +360,7 @@ fn is_eggshell(color: TestColor) -> Bool {
 
 test "a father's egg shows on his feet, and is a chick when the sun is back" {
   set_time_limit(20m)
-  tab = open_world(address: "/?fathers=1&day=64")
+  tab = open_page("/?fathers=1&day=64", :for_picture)
   tab.press("f")
   for _ in 0..3 { tab.press("z") }
   skip(tab, 9s)
@@ -416,7 +381,7 @@ test "a father's egg shows on his feet, and is a chick when the sun is back" {
 
 test "snow covers a bird who's out of fat, all but his feet" {
   set_time_limit(20m)
-  tab = open_world(address: "/?fathers=1")
+  tab = open_page("/?fathers=1", :for_picture)
   tab.set_gpu_drawing(false)
   for key in ["f", "z", "z", "z"] { tab.press(key) }
   expect becomes_true(6m, () => tab.texts(css(".doing")) == ["Out of fat, and still"])
@@ -435,7 +400,7 @@ test "snow covers a bird who's out of fat, all but his feet" {
 
 test "midwinter has a moon and an aurora over dark snow" {
   set_time_limit(20m)
-  tab = open_world(address: "/?fathers=100&day=33")
+  tab = open_page("/?fathers=100&day=33", :for_picture)
   expect tab.texts(css(".day")) == ["Day 33 of 64"]
   expect brightness(tab.color_at(css("canvas"), 240.0, 24.0)) > 230
   sky = List.filled_by(24, k => tab.color_at(css("canvas"), 10.0 + F64(k) * 20.0, 34.0))
@@ -445,7 +410,7 @@ test "midwinter has a moon and an aurora over dark snow" {
 
 test "a wave passes through the huddle as a ripple of light" {
   set_time_limit(20m)
-  tab = open_world()
+  tab = open_page("/", :for_picture)
   levels = List.filled_by(14, _ => {
     wait(260ms)
     mean(strip(tab, 240.0, 142.0) + strip(tab, 264.0, 142.0), brightness)
@@ -455,13 +420,9 @@ test "a wave passes through the huddle as a ripple of light" {
   expect levels[6..].any(level => level > levels[4] + 15)
 }
 
-fn has_black(tab: BrowserTab, x: F64, y: F64) -> Bool {
-  strip(tab, x, y).any(color => brightness(color) < 70)
-}
-
 test "a bird throws a shadow away from the sun, and the wheel and the Look tool move the camera" {
   set_time_limit(20m)
-  tab = open_world(address: "/?fathers=1")
+  tab = open_page("/?fathers=1", :for_picture)
   tab.click("Pause")
   for _ in 0..5 { tab.press("z") }
   skip(tab, 2s)
@@ -492,7 +453,7 @@ test "the address sets the colony and the day, unless it asks for too much or to
 
 test "a pinch zooms in, and leaves the wind alone" {
   set_time_limit(20m)
-  tab = open_world(address: "/?fathers=1")
+  tab = open_page("/?fathers=1", :for_picture)
   tab.click("Pause")
   expect not has_black(tab, 231.0, 198.0)
   tab.set_gpu_drawing(false)
@@ -514,7 +475,7 @@ test "a pinch zooms in, and leaves the wind alone" {
 
 test "the gale goes on when one finger of a pinch lifts before the other" {
   set_time_limit(20m)
-  tab = open_world(address: "/?fathers=1")
+  tab = open_page("/?fathers=1", :for_picture)
   tab.set_gpu_drawing(false)
   tab.finger_down(css("canvas"), 225.0, 175.0, finger: 1)
   tab.finger_down(css("canvas"), 255.0, 175.0, finger: 2)
@@ -564,7 +525,7 @@ test "fingers work the tool just when there has been only one since the screen w
 
 test "the help lists the keys, and everything fits on a phone" {
   set_time_limit(20m)
-  tab = open_world(address: "/?fathers=1")
+  tab = open_page("/?fathers=1", :for_picture)
   tab.set_gpu_drawing(false)
   tab.resize(390, 800)
   toolbar = tab.bounding_box(css(".toolbar"))
@@ -596,22 +557,6 @@ test "a browser with no GPU is told so" {
 
 // ## Storm winters
 
-// A page whose figures are read, and whose picture isn't.
-fn open_unseen(address: Str) -> BrowserTab {
-  tab = open_blank_tab()
-  tab.add_gpu()
-  tab.resize(390, 800)
-  tab.set_frame_rate(4)
-  tab.set_gpu_drawing(false)
-  tab.visit(address)
-  wait(1s)
-  tab
-}
-
-fn wait_for_day(tab: BrowserTab, day: Int) {
-  while tab.texts(css(".day")) != ["Day {day} of 64"] { wait(1s) }
-}
-
 test "the address asks for a storm winter, with any colony and day" {
   (query, kind) = each(
     ("storms=1", Kind.stormy),
@@ -625,7 +570,7 @@ test "the address asks for a storm winter, with any colony and day" {
 
 test "the page warns of a storm for two days, and then counts the days that are left" {
   set_time_limit(20m)
-  tab = open_unseen("/?storms=1&fathers=20")
+  tab = open_page("/?storms=1&fathers=20", :for_panels)
   expect tab.texts(css(".kind")) == ["Storm winter"]
   wait_for_day(tab, 5)
   expect tab.count(css(".storm")) == 0
@@ -649,14 +594,9 @@ test "the page warns of a storm for two days, and then counts the days that are 
   expect tab.texts(css(".kind, .storm")) == ["Storm winter", "Storm from the northeast in 2 days"]
 }
 
-fn day_and_kind(tab: BrowserTab) -> List<Text> {
-  wait(600ms)
-  tab.texts(css(".day, .kind"))
-}
-
 test "the button for the other kind of winter asks first, and its key doesn't" {
   set_time_limit(20m)
-  tab = open_unseen("/?fathers=20&day=30")
+  tab = open_page("/?fathers=20&day=30", :for_panels)
   tab.click("Begin a storm winter")
   expect tab.has_text(css("dialog"), "Begin a storm winter?")
   tab.press("shift+s")
@@ -675,7 +615,7 @@ test "the button for the other kind of winter asks first, and its key doesn't" {
 
 test "once the eggs have hatched, the button for the other kind of winter doesn't ask" {
   set_time_limit(20m)
-  tab = open_unseen("/?fathers=20&day=64&storms=1")
+  tab = open_page("/?fathers=20&day=64&storms=1", :for_panels)
   wait(9s)
   tab.click("Begin an ordinary winter")
   expect day_and_kind(tab) == ["Day 1 of 64", "Ordinary winter"] and tab.count(css("dialog")) == 0
@@ -683,11 +623,12 @@ test "once the eggs have hatched, the button for the other kind of winter doesn'
 
 // The first storm winter and the ordinary one, at the same moment.
 fn both_kinds(query: Str, later: Duration) -> (BrowserTab, BrowserTab) {
-  (stormy, ordinary) = (open_unseen("/?storms=1&{query}"), open_unseen("/?{query}"))
+  (stormy, ordinary) =
+    (open_page("/?storms=1&{query}", :for_panels), open_page("/?{query}", :for_panels))
   for tab in [stormy, ordinary] { tab.resize(480, 300) }
   wait(later)
   for tab in [stormy, ordinary] { tab.set_gpu_drawing(true) }
-  wait(600ms)
+  settle()
   (stormy, ordinary)
 }
 
@@ -702,11 +643,6 @@ test "late on day 27 a dark bank of snow shows in the west, and not in the east"
       mean(strip(stormy, 440.0, y), brightness) - mean(strip(ordinary, 440.0, y), brightness)
     ).abs() < 12
   }
-}
-
-// How bright the air is over a stretch of open ground.
-fn veil(tab: BrowserTab, x: F64, y: F64) -> Int {
-  mean(strip(tab, x, y - 4.0) + strip(tab, x, y) + strip(tab, x, y + 4.0), brightness)
 }
 
 // A flake in a west wind is a level streak, so this counts pixels that outshine those above and
@@ -738,42 +674,42 @@ test "on day 30 the snow is thicker, but the huddle shows, and so does a ridge's
 
 test "the tally shows the winter left alone from the first touch, and not for looking or hurrying" {
   set_time_limit(20m)
-  tab = open_unseen("/?storms=1&fathers=1&day=8")
+  tab = open_page("/?storms=1&fathers=1&day=8", :for_panels)
   for label in ["Hurry", "Pause", "Play", "Heat camera", "Look", "Show the huddle"] {
     tab.click(label)
   }
 
   drag(tab, (100.0, 400.0), (200.0, 450.0))
   for key in ["z", "f", "escape", "p"] { tab.press(key) }
-  wait(600ms)
-  fat = tab.texts(css(".tally dd"))[3]
+  settle()
+  fat = figure(tab, ".tally", "Average fat")
   expect tab.count(css(".comparison")) == 0
   tab.press("r")
-  wait(600ms)
+  settle()
   expect tab.texts(css(".tally th")) == ["Yours", "Left alone", "Out of fat", "Average fat"]
-  expect tab.texts(css(".tally tbody td")) == ["0", "0", fat, fat]
+  expect tab.texts(css(".tally dt"))
+    == ["In the huddle", "Walking around", "Too hot", "A lone bird's fat"]
+  expect compared(tab, ".tally", "Out of fat") == Pair { yours: "0", left_alone: "0" }
+  expect compared(tab, ".tally", "Average fat") == Pair { yours: fat, left_alone: fat }
 
   // The ridge keeps him going for longer.
   tab.click("Hurry")
-  while tab.texts(css(".tally tbody td"))[1] == "0" { wait(1s) }
-  [spent, _, mine, alone] = tab.texts(css(".tally tbody td"))[..] else panic("there are two rows")
-  expect spent == "0" and mine != "0.0 kg" and alone == "0.0 kg"
-}
-
-fn wait_for_spring(tab: BrowserTab) {
-  while tab.count(css(".spring")) == 0 { wait(1s) }
+  while compared(tab, ".tally", "Out of fat").left_alone == "0" { wait(1s) }
+  expect compared(tab, ".tally", "Out of fat").yours == "0"
+  later = compared(tab, ".tally", "Average fat")
+  expect later.yours != "0.0 kg" and later.left_alone == "0.0 kg"
 }
 
 test "the ending compares both winters, and the winter can be tried again" {
   set_time_limit(20m)
-  tab = open_unseen("/?storms=1&fathers=20&day=52")
+  tab = open_page("/?storms=1&fathers=20&day=52", :for_panels)
   tab.press("r")
   wait_for_spring(tab)
   expect tab.texts(css(".spring p")) == ["You saved none and lost none", "20 of 20 eggs hatched."]
   expect tab.texts(css(".spring th")) == ["Yours", "Left alone", "Eggs hatched", "Average fat"]
-  [eggs, eggs_alone, fat, fat_alone] =
-    tab.texts(css(".spring tbody td"))[..] else panic("there are two rows")
-  expect (eggs, eggs_alone) == ("20", "20") and fat > fat_alone
+  expect compared(tab, ".spring", "Eggs hatched") == Pair { yours: "20", left_alone: "20" }
+  fat = compared(tab, ".spring", "Average fat")
+  expect fat.yours > fat.left_alone
   line_left_alone = tab.attribute(css("polyline.left-alone"), "points")
   expect tab.attribute(css("polyline.yours"), "points") != line_left_alone
 
@@ -782,7 +718,7 @@ test "the ending compares both winters, and the winter can be tried again" {
   wait_for_spring(tab)
   for key in ["r", "up"] { tab.press(key) }
   wait(1s)
-  expect tab.texts(css(".verdict, .spring dd")) == ["You left this winter alone", fat_alone]
+  expect tab.texts(css(".verdict, .spring dd")) == ["You left this winter alone", fat.left_alone]
   expect tab.count(css(".comparison")) == 0
   expect tab.texts(css(".chart figcaption span")) == ["Left alone", "Storms"]
   expect tab.count(css(".chart polyline")) == 1
@@ -791,21 +727,11 @@ test "the ending compares both winters, and the winter can be tried again" {
   expect day_and_kind(tab) == ["Day 1 of 64", "Storm winter"]
 }
 
-// Each of these is inside the window, and clear of the others.
-fn expect_to_fit(tab: BrowserTab, width: Int, height: Int, parts: [Text]) {
-  boxes = parts.map(part => tab.bounding_box(part))
-  for k, box in boxes {
-    expect box.x >= 0.0 and box.x + box.width <= F64(width)
-    expect box.y >= 0.0 and box.y + box.height <= F64(height)
-    expect not boxes[..k].any(other => other.overlaps(box))
-  }
-}
-
 test "a storm winter that's been touched fits a phone, and so does its ending with its chart" {
   set_time_limit(20m)
-  tab = open_unseen("/?storms=1&fathers=20&day=36")
+  tab = open_page("/?storms=1&fathers=20&day=36", :for_panels)
   tab.press("r")
-  wait(600ms)
+  settle()
   expect tab.texts(css(".storm")) == ["Storm from the northeast in 2 days"]
   always_there: List<Text> = [css("h1"), css(".day"), css(".kind"), css(".wind"), css(".toolbar")]
   for (width, height) in [(360, 640), (800, 360), (1110, 700), (390, 800)] {
@@ -839,22 +765,6 @@ test "a storm winter that's been touched fits a phone, and so does its ending wi
 
 // ## Putting the ice back
 
-// The button between Look and Pause.
-const ice_button = ".toolbar > .segmented:first-child + button"
-
-fn expect_ice_button(tab: BrowserTab, label: Str, is_disabled: Bool = false) {
-  wait(600ms)
-  expect tab.attribute(css(ice_button), "aria-label") == label
-  expect tab.is_disabled(label) == is_disabled
-}
-
-fn raise_and_level(tab: BrowserTab) {
-  tab.press("r")
-  expect_ice_button(tab, "Level the ice")
-  tab.click("Level the ice")
-  expect_ice_button(tab, "Put the ice back")
-}
-
 // Moves the huddle to the right of the window, so that what's west of it is clear of the tally.
 fn look_west(tab: BrowserTab, tenths: Int) {
   for _ in 0..tenths { tab.press("shift+left") }
@@ -867,7 +777,7 @@ fn icy_pixels(tab: BrowserTab, x: F64, y: F64) -> Int {
 
 test "the eraser's button, or U, puts the ice back, and it shows in a pause" {
   set_time_limit(20m)
-  tab = open_world()
+  tab = open_page("/", :for_picture)
   tab.set_gpu_drawing(false)
   tab.click("Pause")
   tab.press("u")
@@ -900,7 +810,7 @@ test "the eraser's button, or U, puts the ice back, and it shows in a pause" {
 
 test "the eraser's button keeps the focus as it changes, and no tooltip keeps its old words" {
   set_time_limit(20m)
-  tab = open_unseen("/?fathers=20")
+  tab = open_page("/?fathers=20", :for_panels)
   raise_and_level(tab)
 
   // A key makes the focus show on a button that was clicked, and so opens its tooltip.
@@ -916,7 +826,7 @@ test "the eraser's button keeps the focus as it changes, and no tooltip keeps it
 
 test "a ridge that's put back a day into a storm clears the air behind it" {
   set_time_limit(20m)
-  tab = open_unseen("/?storms=1&day=26")
+  tab = open_page("/?storms=1&day=26", :for_panels)
   tab.resize(480, 300)
   tab.press("r")
   look_west(tab, 6)
@@ -932,7 +842,7 @@ test "a ridge that's put back a day into a storm clears the air behind it" {
 
 test "the offer stands through wind, a zoom and a ridge in the sky, and ends with new ice" {
   set_time_limit(20m)
-  tab = open_world()
+  tab = open_page("/", :for_picture)
   tab.set_gpu_drawing(false)
   tab.click("Pause")
   for key in ["r", "x"] { tab.press(key) }
@@ -960,7 +870,7 @@ test "the offer stands through wind, a zoom and a ridge in the sky, and ends wit
 
 test "the offer stands at the ending, and goes when any winter begins" {
   set_time_limit(20m)
-  tab = open_unseen("/?day=64")
+  tab = open_page("/?day=64", :for_panels)
   raise_and_level(tab)
   wait_for_spring(tab)
   expect_ice_button(tab, "Put the ice back")
@@ -973,7 +883,7 @@ test "the offer stands at the ending, and goes when any winter begins" {
 
 test "once all 4,000 blocks are back, the page says again that there are no more" {
   set_time_limit(20m)
-  tab = open_unseen("/")
+  tab = open_page("/", :for_panels)
   for key in ["p", "x", "x", "x", "x", "i"] { tab.press(key) }
   wait(3s)
   for row in 0..12 {
@@ -1010,7 +920,7 @@ fn label_places(tab: BrowserTab, panel: Text) -> List<(F64, F64)> {
 test "either kind's label stays in one place all winter, with clear space under it" {
   set_time_limit(20m)
   query = each("storms=1", "storms=0")
-  tab = open_unseen("/?{query}&day=9")
+  tab = open_page("/?{query}&day=9", :for_panels)
   on_day_9 = label_places(tab, css(".tally"))
   wait_for_day(tab, 10)
   expect label_places(tab, css(".tally")) == on_day_9
@@ -1026,7 +936,7 @@ test "either kind's label stays in one place all winter, with clear space under 
 
 test "on a laptop the ending's chart is tall, and the buttons, the toolbar and the chick all show" {
   set_time_limit(20m)
-  tab = open_unseen("/?storms=1&day=52")
+  tab = open_page("/?storms=1&day=52", :for_panels)
   tab.press("r")
   wait_for_spring(tab)
   for (width, height) in [(900, 540), (1100, 700), (1366, 650), (1920, 1080), (1100, 690)] {
@@ -1048,25 +958,6 @@ test "on a laptop the ending's chart is tall, and the buttons, the toolbar and t
 
 // ## Fingers on the panels
 
-fn open_on_a_phone(address: Str) -> BrowserTab {
-  tab = open_blank_tab()
-  tab.add_gpu()
-  tab.add_touch_screen()
-  tab.resize(390, 664)
-  tab.set_frame_rate(4)
-  tab.set_gpu_drawing(false)
-  tab.visit(address)
-  wait(1s)
-  tab
-}
-
-// What takes a touch, and where a point of the window is on it. A dialog covers all the rest.
-fn touched_at(tab: BrowserTab, x: F64, y: F64) -> (Text, F64, F64) {
-  target = if tab.count(css("dialog")) > 0 { css("dialog") } else { css("html") }
-  box = tab.bounding_box(target)
-  (target, x - box.x, y - box.y)
-}
-
 // Two fingers spread from `gap` pixels apart to 70 more. A test's browser forgets its zoom as they
 // lift, so this looks before they do.
 fn expect_a_pinch_to_keep_the_size(tab: BrowserTab, x: F64, y: F64, gap: F64) {
@@ -1083,7 +974,7 @@ fn expect_a_pinch_to_keep_the_size(tab: BrowserTab, x: F64, y: F64, gap: F64) {
 test "a pinch on the ending or on Help leaves the toolbar on the screen, and a finger scrolls them" {
   set_time_limit(20m)
   panel = each(".spring", "dialog")
-  tab = open_on_a_phone("/?fathers=20&day=64")
+  tab = open_page("/?fathers=20&day=64", :for_fingers)
   tab.press("r")
   wait_for_spring(tab)
   if panel == "dialog" { tab.tap("Help") }
@@ -1112,7 +1003,7 @@ test "a pinch on the ending or on Help leaves the toolbar on the screen, and a f
 test "no pinch magnifies the page, wherever it is and whatever is showing" {
   set_time_limit(20m)
   showing = each("the tally", "a father", "the question", "Help", "the ending")
-  tab = open_on_a_phone("/?fathers=1&day={if showing == "the ending" { 64 } else { 1 }}")
+  tab = open_page("/?fathers=1&day={if showing == "the ending" { 64 } else { 1 }}", :for_fingers)
   match showing {
     "a father" => tab.press("f")
     "the question" => tab.tap("Begin a storm winter")
@@ -1121,7 +1012,7 @@ test "no pinch magnifies the page, wherever it is and whatever is showing" {
     else => {}
   }
 
-  wait(600ms)
+  settle()
   for y in [8.0, 120.0, 190.0, 260.0, 330.0, 390.0, 520.0, 632.0] {
     for gap in [40.0, 300.0] { expect_a_pinch_to_keep_the_size(tab, 195.0, y, gap) }
   }
@@ -1132,7 +1023,7 @@ test "no pinch magnifies the page, wherever it is and whatever is showing" {
 test "a ridge goes on from where it had got to if the camera moves, unless the pointer is let go" {
   set_time_limit(20m)
   lets_go = each(false, true)
-  tab = open_world(address: "/?fathers=1")
+  tab = open_page("/?fathers=1", :for_picture)
   tab.set_gpu_drawing(false)
   for key in ["p", "i"] { tab.press(key) }
   tab.point_at(css("canvas"), 420.0, 110.0)
@@ -1175,7 +1066,7 @@ fn click_twice(tab: BrowserTab, button: Str, gap: Duration, by_finger: Bool = fa
 
 test "at the ending, a double click on the storm button begins one storm winter" {
   set_time_limit(20m)
-  tab = open_unseen("/?fathers=20&day=64")
+  tab = open_page("/?fathers=20&day=64", :for_panels)
   wait_for_spring(tab)
   click_twice(tab, "Begin a storm winter", each(50ms, 180ms, 300ms))
   expect day_and_kind(tab) == ["Day 1 of 64", "Storm winter"] and tab.count(css("dialog")) == 0
@@ -1188,7 +1079,7 @@ test "at the ending, a double click on the storm button begins one storm winter"
 
 test "a double click on the eraser levels the ice, and one a second later puts it back" {
   set_time_limit(20m)
-  tab = open_unseen("/?fathers=20")
+  tab = open_page("/?fathers=20", :for_panels)
   tab.press("r")
   expect_ice_button(tab, "Level the ice")
   for gap in [50ms, 150ms, 300ms] {
@@ -1206,7 +1097,7 @@ test "a double click on the eraser levels the ice, and one a second later puts i
 test "in any state, by mouse or finger, a double click does just what its button said before it" {
   set_time_limit(20m)
   by_finger = each(false, true)
-  tab = open_on_a_phone("/")
+  tab = open_page("/", :for_fingers)
   for step in 0..6 {
     gap = 50ms + 50ms * step
     (kind, other, invitation) = if step % 2 == 0 {
@@ -1236,7 +1127,7 @@ test "in any state, by mouse or finger, a double click does just what its button
 
 test "clicks that are a second apart both count, and so do quick ones on different buttons" {
   set_time_limit(20m)
-  tab = open_unseen("/?fathers=20&day=64")
+  tab = open_page("/?fathers=20&day=64", :for_panels)
   tab.press("r")
   wait_for_spring(tab)
   click_twice(tab, "Level the ice", 1s)
@@ -1250,7 +1141,7 @@ test "clicks that are a second apart both count, and so do quick ones on differe
 
 test "each press of an arrow key makes the wind a step harder or gentler" {
   set_time_limit(20m)
-  tab = open_unseen("/?fathers=20")
+  tab = open_page("/?fathers=20", :for_panels)
   for _ in 0..3 { tab.press("up") }
   wait(2s)
   expect tab.texts(css(".wind b")) == ["Blizzard, 120 km/h"]
@@ -1269,7 +1160,7 @@ fn lit_pace(tab: BrowserTab) -> Text {
 
 test "P pauses a hurry, and then plays on at the usual pace" {
   set_time_limit(20m)
-  tab = open_unseen("/?fathers=20")
+  tab = open_page("/?fathers=20", :for_panels)
   tab.click("Hurry")
   expect lit_pace(tab) == "Hurry"
   tab.press("p")
@@ -1280,7 +1171,7 @@ test "P pauses a hurry, and then plays on at the usual pace" {
 
 test "a tool's hint shows for about 25 seconds, or until the tool is used" {
   set_time_limit(20m)
-  tab = open_unseen("/?fathers=20")
+  tab = open_page("/?fathers=20", :for_panels)
 
   // The page has been open for a second already.
   wait(22s)
@@ -1296,27 +1187,29 @@ test "a tool's hint shows for about 25 seconds, or until the tool is used" {
 
 test "with nobody walking, F follows each father in turn, and Esc brings back the tally" {
   set_time_limit(20m)
-  tab = open_unseen("/?fathers=3&day=60")
+  tab = open_page("/?fathers=3&day=60", :for_panels)
   tab.press("p")
   for name in ["Father 1", "Father 2", "Father 3", "Father 1"] {
     tab.press("f")
-    wait(600ms)
+    settle()
     expect tab.texts(css(".father h2")) == [name] and tab.count(css(".tally")) == 0
   }
 
   tab.press("escape")
-  wait(600ms)
-  expect tab.count(css(".father")) == 0 and standing_and_walking(tab).1 == 0
+  settle()
+  expect tab.count(css(".father")) == 0 and birds(tab, "Walking around") == 0
 }
 
 test "the tally and the ending tell of a colony that has starved" {
   set_time_limit(20m)
-  tab = open_unseen("/?fathers=1&storms=1")
+  tab = open_page("/?fathers=1&storms=1", :for_panels)
   wait_for_day(tab, 50)
   expect tab.texts(css(".tally dt")) == [
     "In the huddle", "Walking around", "Too hot", "Out of fat", "Average fat", "A lone bird's fat",
   ]
-  expect tab.texts(css(".tally dd")) == ["0", "0", "0", "1", "0.0 kg", "gone on day 29"]
+  expect ["In the huddle", "Walking around", "Too hot"].all(label => birds(tab, label) == 0)
+  expect birds(tab, "Out of fat") == 1 and figure(tab, ".tally", "Average fat") == "0.0 kg"
+  expect figure(tab, ".tally", "A lone bird's fat") == "gone on day 29"
   wait_for_spring(tab)
   expect tab.texts(css(".spring p")) == ["You left this winter alone", "0 of 1 egg hatched."]
 }
@@ -1324,7 +1217,7 @@ test "the tally and the ending tell of a colony that has starved" {
 test "quick presses of Enter on the eraser count once, but U counts just after a click" {
   set_time_limit(20m)
   presses_u = each(true, false)
-  tab = open_unseen("/?fathers=20")
+  tab = open_page("/?fathers=20", :for_panels)
   tab.set_frame_rate(60)
   tab.press("r")
   wait(1s)
