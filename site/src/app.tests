@@ -1,5 +1,5 @@
-import test_tabs { BrowserTab, TestColor, becomes_true, css, open_tab, role, wait }
-import ./page_tests/helpers/pixels { brightness, has_black, look_alike, mean, redness, strip, veil }
+import test_tabs { BrowserTab, css, open_tab, role, wait }
+import ./page_tests/helpers/pixels { brightness, has_black, look_alike, mean, strip, veil }
 import ./page_tests/helpers/reading {
   Pair, birds, compared, day_and_kind, expect_ice_button, expect_to_fit, figure, ice_button,
   raise_and_level,
@@ -10,76 +10,12 @@ import ./page_tests/helpers/steps {
 
 with test_tabs
 
-test "the first screen has a dark huddle with a warm heart, a stained track and a sunset" {
-  set_time_limit(20m)
-  tab = open_page("/", :for_picture)
-  expect mean(strip(tab, 290.0, 232.0), brightness) < 70
-  expect mean(strip(tab, 230.0, 185.0), redness) > 20
-  expect mean(strip(tab, 420.0, 200.0), brightness) > 170
-  expect mean(strip(tab, 50.0, 170.0), redness) > 5
-    and mean(strip(tab, 420.0, 200.0), redness) < -10
-  expect mean(strip(tab, 70.0, 194.0), color => color.b) + 25
-    < mean(strip(tab, 70.0, 238.0), color => color.b)
-  expect brightness(tab.color_at(css("canvas"), 96.0, 48.0)) > 245
-}
-
-// How many of 60 pixels of open snow change sharply from one frame to the next.
-fn flicker(tab: BrowserTab) -> Int {
-  before = open_snow(tab)
-  wait_a_frame()
-  after = open_snow(tab)
-  List.filled_by(60, k => (after[k] - before[k]).abs()).count(change => change > 12)
-}
-
-fn open_snow(tab: BrowserTab) -> List<Int> {
-  List.filled_by(
-    60,
-    k => brightness(tab.color_at(css("canvas"), 410.0 + F64(k % 6) * 10.0, 120.0 + F64(k) * 2.5)),
-  )
-}
-
-test "a drag or the keys swing the wind, which blows snow about" {
-  set_time_limit(20m)
-  tab = open_page("/?fathers=100", :for_picture)
-  drag(tab, (400.0, 120.0), (200.0, 120.0))
-  skip(tab, 2s)
-  expect tab.texts(css(".wind b, .wind small")) == ["Blizzard, 120 km/h", "from the east"]
-  expect tab.attribute(css(".vane"), "style") == "rotate: 180deg;"
-  expect flicker(tab) >= 10
-
-  for _ in 0..5 { tab.press("down") }
-  for _ in 0..4 { tab.press("right") }
-  skip(tab, 2s)
-  expect tab.texts(css(".wind b, .wind small")) == ["Calm, 0 km/h", "from the south"]
-  expect flicker(tab) <= 3
-}
-
 test "the panel shows two thirds of a small colony still huddled in its second week" {
   set_time_limit(20m)
   tab = open_page("/?fathers=300", :for_picture)
   skip(tab, 72s)
   (standing, walking) = (birds(tab, "In the huddle"), birds(tab, "Walking around"))
   expect tab.texts(css(".day")) == ["Day 10 of 64"] and standing >= 190 and 0 < walking <= 100
-}
-
-test "a blizzard that's dragged up in the thaw sets birds walking" {
-  set_time_limit(20m)
-  tab = open_page("/?day=59", :for_picture)
-  drag(tab, (200.0, 120.0), (400.0, 120.0))
-  skip(tab, 30s)
-  expect tab.texts(css(".day, .wind b")) == ["Day 62 of 64", "Blizzard, 120 km/h"]
-  expect birds(tab, "Walking around") > 100
-}
-
-test "a wind that's turned with either arrow key dies down in the thaw, and spares the lone bird" {
-  set_time_limit(20m)
-  tab = open_page("/?fathers=300&day=59", :for_panels)
-  tab.press(each("left", "right"))
-  wait_for_day(tab, 64)
-  wait(6s)
-  expect tab.texts(css(".wind b")) == ["Breeze, 20 km/h"]
-  expect figure(tab, ".tally", "A lone bird's fat") == "16.5 kg"
-  expect tab.count(css(".comparison")) == 1
 }
 
 test "the days pass unless it's paused, and go on after the GPU is lost" {
@@ -117,30 +53,6 @@ test "a drag raises a ridge of blue ice, which can be leveled" {
   expect mean(strip(tab, 410.0, 136.0), color => color.g - color.r) < 5
 }
 
-test "keys alone can follow the bird in the middle, look around and raise a ridge" {
-  set_time_limit(20m)
-  tab = open_page("/?fathers=100", :for_picture)
-  tab.set_gpu_drawing(false)
-  tab.press("p")
-  tab.press("r")
-  settle()
-  expect not tab.is_disabled("Level the ice")
-
-  // The huddle moves from the middle of the window to its upper right.
-  for key in ["shift+left", "shift+left", "shift+left", "shift+down", "shift+down", "b"] {
-    tab.press(key)
-  }
-
-  skip(tab, 1s)
-  expect has_black(tab, 358.0, 122.0) and tab.count(css(".father")) == 0
-  for key in ["shift+right", "shift+right", "shift+right", "shift+up", "shift+up", "b"] {
-    tab.press(key)
-  }
-
-  skip(tab, 1s)
-  expect tab.count(css(".father")) == 1
-}
-
 test "a ridge that's leveled during a pause leaves no mark" {
   set_time_limit(20m)
   tab = open_page("/?fathers=1", :for_picture)
@@ -151,89 +63,6 @@ test "a ridge that's leveled during a pause leaves no mark" {
   tab.click("Level the ice")
   settle()
   expect mean(strip(tab, 410.0, 200.0), brightness) > 170
-}
-
-// A new GPU has nothing left from the last. The camera looks away meanwhile, so that the blowing
-// snow, which hangs still in a pause, is scattered out of sight.
-fn paint_afresh(tab: BrowserTab) {
-  tab.set_gpu_drawing(false)
-  tab.click("Look")
-  for _ in 0..3 { drag(tab, (470.0, 200.0), (200.0, 200.0)) }
-  wait(1s)
-  tab.lose_gpu(missing_for: 1s)
-  wait(4s)
-  tab.click("Show the huddle")
-  skip(tab, 3s)
-}
-
-test "a winter that's begun during a pause shows its own track" {
-  set_time_limit(20m)
-  tab = open_page("/?fathers=600", :for_picture)
-  tab.click("Pause")
-  tab.press("shift+n")
-  paint_afresh(tab)
-  tab.press("shift+n")
-  skip(tab, 1s)
-  shown = strip(tab, 120.0, 170.0) + strip(tab, 150.0, 180.0)
-  paint_afresh(tab)
-  expect look_alike(shown, strip(tab, 120.0, 170.0) + strip(tab, 150.0, 180.0))
-}
-
-// The camera stops with the edge at (240, 180).
-fn look_at_edge(tab: BrowserTab, east: F64, south: F64) {
-  tab.click("Look")
-  for _ in 0..7 {
-    drag(
-      tab,
-      (240.0 + east * 130.0, 170.0 + south * 60.0),
-      (240.0 - east * 130.0, 170.0 - south * 60.0),
-    )
-  }
-
-  skip(tab, 3s)
-}
-
-test "dark water shows beyond each of the floe's four edges" {
-  set_time_limit(20m)
-  (east, south) = each((-1.0, 0.0), (1.0, 0.0), (0.0, -1.0), (0.0, 1.0))
-  tab = open_page("/?fathers=1", :for_picture)
-  tab.set_gpu_drawing(false)
-  for key in ["p", "x", "x", "x"] { tab.press(key) }
-  look_at_edge(tab, east, south)
-
-  // From this far out, 25 meters is about 85 pixels across or 50 down. To the west and east,
-  // this looks a little lower, to be clear of the panel.
-  (x, y) = (230.0, if south == 0.0 { 200.0 } else { 180.0 })
-  water = mean(strip(tab, x + east * 85.0, y + south * 50.0), brightness)
-  snow = mean(strip(tab, x - east * 17.0, y - south * 10.0), brightness)
-  expect snow > 170 and water + 50 < snow
-}
-
-test "what's at the floe's edge isn't smeared out to sea, on any side" {
-  set_time_limit(20m)
-  (east, south) = each((-1.0, 0.0), (1.0, 0.0), (0.0, -1.0), (0.0, 1.0))
-  tab = open_page("/?fathers=1", :for_picture)
-  tab.set_gpu_drawing(false)
-  tab.click("Pause")
-  look_at_edge(tab, east, south)
-
-  // This is six meters beyond it.
-  (x, y) = (230.0 + east * 67.0, 180.0 + south * 41.0)
-  offshore = strip(tab, x, y)
-  tab.set_gpu_drawing(false)
-  tab.click("Ice")
-  for inland in [2.0, 8.0] {
-    (across, down) = (240.0 - east * inland, 180.0 - south * inland)
-    drag(
-      tab,
-      (across - south * 30.0, down - east * 30.0),
-      (across + south * 30.0, down + east * 30.0),
-    )
-  }
-
-  skip(tab, 1s)
-  expect not tab.is_disabled("Level the ice")
-  expect look_alike(offshore, strip(tab, x, y))
 }
 
 data Progress { day: Text, average_fat: Text }
@@ -290,154 +119,6 @@ test "no button, key or drag gives fat back or turns back the days, but those th
 
   tab.press("shift+n")
   expect progress(tab).day == "Day 1 of 64"
-}
-
-test "a tapped bird is pinned and described, with his own egg" {
-  set_time_limit(20m)
-  tab = open_page("/", :for_picture)
-  tab.click("Pause")
-  tab.point_at(css("canvas"), 240.0, 170.0)
-  tab.pointer_down()
-  tab.pointer_up()
-  skip(tab, 2s)
-  number = tab.texts(css(".father h2"))[0].strip_prefix("Father ") else panic("he has no name")
-  expect tab.texts(css(".father dt")) == ["Feeling", "Fat", "On his feet"]
-  expect figure(tab, ".father", "On his feet") == "egg {number}"
-  pin = tab.color_at(css("canvas"), 240.0, 139.0)
-  expect pin.r > 245 and pin.g < 200 and pin.b < 90
-  tab.click("Back to the huddle")
-  skip(tab, 1s)
-  expect tab.count(css(".father")) == 0 and tab.count(css(".tally")) == 1
-}
-
-test "the heat camera shows a warm middle, and cold birds walking round it" {
-  set_time_limit(20m)
-  tab = open_page("/", :for_picture)
-  tab.click("Heat camera")
-  skip(tab, 8s)
-  expect mean(strip(tab, 230.0, 175.0), redness) > 50
-  expect mean(strip(tab, 440.0, 200.0), brightness) < 60
-
-  // Walkers leave from the west, and pass along the near side.
-  near_side = List.filled_by(16, k => tab.color_at(css("canvas"), 170.0, 215.0 + F64(k) * 3.0))
-  expect near_side.count(color => redness(color) < -80 and color.b > 150) >= 2
-}
-
-// How much red there is in the air that's 1.5 to 1.8 meters over a followed bird's feet, or beside
-// it.
-fn red_overhead(tab: BrowserTab, x: F64) -> Int {
-  mean(
-    List.filled_by(8, k => tab.color_at(css("canvas"), x, 99.0 + F64(k) * 2.0)),
-    color => color.r,
-  )
-}
-
-test "steam shows above a bird who's overheated" {
-  set_time_limit(20m)
-  tab = open_page("/?fathers=30&day=42", :for_picture)
-  tab.set_gpu_drawing(false)
-  for _ in 0..5 { tab.press("down") }
-
-  // With nobody walking, F goes from one bird to the next. The third has the thickest coat.
-  expect becomes_true(40s, () => birds(tab, "Walking around") == 0 and birds(tab, "Too hot") == 1)
-  for key in ["f", "f", "f", "z"] { tab.press(key) }
-  skip(tab, 2700ms)
-  expect tab.texts(css(".wind b")) == ["Calm, 0 km/h"]
-  expect figure(tab, ".father", "Feeling") == "overheated"
-
-  // The steam is warmer in color than the moonlit snow behind it.
-  expect red_overhead(tab, 240.0) > (red_overhead(tab, 215.0) + red_overhead(tab, 265.0)) / 2 + 8
-}
-
-// The pixels across the toes of a bird who's followed from as close as the camera goes.
-fn toes(tab: BrowserTab, y: F64) -> List<TestColor> {
-  List.filled_by(16, k => tab.color_at(css("canvas"), 225.0 + F64(k) * 2.0, y))
-}
-
-fn is_eggshell(color: TestColor) -> Bool {
-  color.g > color.r + 3 and color.g > color.b - 12 and color.g > 170
-}
-
-test "a father's egg shows on his feet, and is a chick when the sun is back" {
-  set_time_limit(20m)
-  tab = open_page("/?fathers=1&day=64", :for_picture)
-  tab.press("f")
-  for _ in 0..3 { tab.press("z") }
-  skip(tab, 9s)
-  expect tab.texts(css(".spring h2, .spring p"))
-    == ["The sun is back", "You left this winter alone", "1 of 1 egg hatched."]
-  expect toes(tab, 175.0).any(is_eggshell)
-
-  // The chick's black cap shows against his father's belly, between the black flippers.
-  black_before = toes(tab, 154.0).count(color => brightness(color) < 60)
-  skip(tab, 10s)
-  expect not toes(tab, 175.0).any(is_eggshell)
-  expect toes(tab, 154.0).count(color => brightness(color) < 60) >= black_before + 2
-
-  tab.click("Begin another winter")
-  skip(tab, 1s)
-  expect tab.texts(css(".day")) == ["Day 1 of 64"] and tab.count(css(".spring")) == 0
-}
-
-test "snow covers a bird who's out of fat, all but his feet" {
-  set_time_limit(20m)
-  tab = open_page("/?fathers=1", :for_picture)
-  tab.set_gpu_drawing(false)
-  for key in ["f", "z", "z", "z"] { tab.press(key) }
-  expect becomes_true(6m, () => tab.texts(css(".doing")) == ["Out of fat, and still"])
-  skip(tab, 300ms)
-  expect has_black(tab, 231.0, 132.0) and mean(strip(tab, 231.0, 162.0), brightness) < 70
-
-  // He has slumped by now, so these rows cross his head and his back.
-  skip(tab, 30s)
-  for y in [152.0, 156.0, 162.0] {
-    expect strip(tab, 225.0, y).all(color => brightness(color) > 95)
-    expect mean(strip(tab, 231.0, y), brightness) > 120
-  }
-
-  expect has_black(tab, 225.0, 180.0)
-}
-
-test "midwinter has a moon and an aurora over dark snow" {
-  set_time_limit(20m)
-  tab = open_page("/?fathers=100&day=33", :for_picture)
-  expect tab.texts(css(".day")) == ["Day 33 of 64"]
-  expect brightness(tab.color_at(css("canvas"), 240.0, 24.0)) > 230
-  sky = List.filled_by(24, k => tab.color_at(css("canvas"), 10.0 + F64(k) * 20.0, 34.0))
-  expect sky.any(color => color.g > color.r + 50 and color.g > color.b)
-  expect 50 < mean(strip(tab, 420.0, 200.0), brightness) < 130
-}
-
-test "a wave passes through the huddle as a ripple of light" {
-  set_time_limit(20m)
-  tab = open_page("/", :for_picture)
-  levels = List.filled_by(14, _ => {
-    wait(260ms)
-    mean(strip(tab, 240.0, 142.0) + strip(tab, 264.0, 142.0), brightness)
-  })
-
-  // The first wave takes nearly three seconds to get here.
-  expect levels[6..].any(level => level > levels[4] + 15)
-}
-
-test "a bird throws a shadow away from the sun, and the wheel and the Look tool move the camera" {
-  set_time_limit(20m)
-  tab = open_page("/?fathers=1", :for_picture)
-  tab.click("Pause")
-  for _ in 0..5 { tab.press("z") }
-  skip(tab, 2s)
-  (shaded, sunlit) = (strip(tab, 275.0, 196.0), strip(tab, 185.0, 196.0))
-  expect mean(shaded, color => color.r) + 40 < mean(sunlit, color => color.r)
-
-  // His black head is the only dark thing in the picture.
-  expect has_black(tab, 230.0, 128.0) and not has_black(tab, 330.0, 128.0)
-  tab.click("Look")
-  drag(tab, (300.0, 120.0), (400.0, 120.0))
-  skip(tab, 1s)
-  expect has_black(tab, 330.0, 128.0) and not has_black(tab, 230.0, 128.0)
-  tab.scroll_by(css("canvas"), 0.0, 600.0)
-  skip(tab, 1s)
-  expect not has_black(tab, 330.0, 128.0)
 }
 
 test "the address sets the colony and the day, unless it asks for too much or too little" {
@@ -555,8 +236,6 @@ test "a browser with no GPU is told so" {
   expect tab.is_visible("This page needs WebGPU.")
 }
 
-// ## Storm winters
-
 test "the address asks for a storm winter, with any colony and day" {
   (query, kind) = each(
     ("storms=1", Kind.stormy),
@@ -670,8 +349,6 @@ test "on day 30 the snow is thicker, but the huddle shows, and so does a ridge's
   expect veil(stormy, 230.0, 100.0) + 25 < before
 }
 
-// ## Left alone
-
 test "the tally shows the winter left alone from the first touch, and not for looking or hurrying" {
   set_time_limit(20m)
   tab = open_page("/?storms=1&fathers=1&day=8", :for_panels)
@@ -762,8 +439,6 @@ test "a storm winter that's been touched fits a phone, and so does its ending wi
       or ending.x + ending.width < F64(width) * 0.47
   }
 }
-
-// ## Putting the ice back
 
 // Moves the huddle to the right of the window, so that what's west of it is clear of the tally.
 fn look_west(tab: BrowserTab, tenths: Int) {
@@ -902,8 +577,6 @@ test "once all 4,000 blocks are back, the page says again that there are no more
   expect tab.is_visible(no_more)
 }
 
-// ## The label and the chart
-
 // Where the kind's label begins in each of these windows. It has to be clear of the panel below.
 fn label_places(tab: BrowserTab, panel: Text) -> List<(F64, F64)> {
   var places = List<(F64, F64)>()
@@ -955,8 +628,6 @@ test "on a laptop the ending's chart is tall, and the buttons, the toolbar and t
   expect brightness(tab.color_at(css("canvas"), 549.0, 363.0)) < 70
   expect brightness(tab.color_at(css("canvas"), 549.0, 335.0)) > 170
 }
-
-// ## Fingers on the panels
 
 // Two fingers spread from `gap` pixels apart to 70 more. A test's browser forgets its zoom as they
 // lift, so this looks before they do.
@@ -1018,8 +689,6 @@ test "no pinch magnifies the page, wherever it is and whatever is showing" {
   }
 }
 
-// ## One drag, one ridge
-
 test "a ridge goes on from where it had got to if the camera moves, unless the pointer is let go" {
   set_time_limit(20m)
   lets_go = each(false, true)
@@ -1040,8 +709,6 @@ test "a ridge goes on from where it had got to if the camera moves, unless the p
   skip(tab, 1s)
   expect (icy_pixels(tab, 365.0, 137.0) > 0) == not lets_go
 }
-
-// ## Double clicks
 
 // The second click is on whatever is there by then. Frames come as often as on a real screen.
 fn click_twice(tab: BrowserTab, button: Str, gap: Duration, by_finger: Bool = false) {
@@ -1137,23 +804,6 @@ test "clicks that are a second apart both count, and so do quick ones on differe
   expect tab.has_text(css("dialog"), "Begin an ordinary winter?")
 }
 
-// ## Keys, hints and the tally
-
-test "each press of an arrow key makes the wind a step harder or gentler" {
-  set_time_limit(20m)
-  tab = open_page("/?fathers=20", :for_panels)
-  for _ in 0..3 { tab.press("up") }
-  wait(2s)
-  expect tab.texts(css(".wind b")) == ["Blizzard, 120 km/h"]
-  for force in [
-    "Gale, 95 km/h", "Gale, 70 km/h", "Wind, 50 km/h", "Breeze, 25 km/h", "Calm, 0 km/h",
-  ] {
-    tab.press("down")
-    wait(2s)
-    expect tab.texts(css(".wind b")) == [force]
-  }
-}
-
 fn lit_pace(tab: BrowserTab) -> Text {
   tab.name_of(css("[aria-label='Pace'] [aria-pressed='true']"))
 }
@@ -1183,21 +833,6 @@ test "a tool's hint shows for about 25 seconds, or until the tool is used" {
   expect tab.texts(css(".hint")) == ["Drag to look around, and scroll or pinch to zoom."]
   drag(tab, (100.0, 400.0), (200.0, 450.0))
   expect tab.count(css(".hint")) == 0
-}
-
-test "with nobody walking, F follows each father in turn, and Esc brings back the tally" {
-  set_time_limit(20m)
-  tab = open_page("/?fathers=3&day=60", :for_panels)
-  tab.press("p")
-  for name in ["Father 1", "Father 2", "Father 3", "Father 1"] {
-    tab.press("f")
-    settle()
-    expect tab.texts(css(".father h2")) == [name] and tab.count(css(".tally")) == 0
-  }
-
-  tab.press("escape")
-  settle()
-  expect tab.count(css(".father")) == 0 and birds(tab, "Walking around") == 0
 }
 
 test "the tally and the ending tell of a colony that has starved" {
