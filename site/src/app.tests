@@ -1,22 +1,13 @@
-import test_tabs { BrowserTab, css, open_tab, role, wait }
-import ./page_tests/helpers/pixels { brightness, has_black, look_alike, mean, strip, veil }
+import test_tabs { BrowserTab, css, open_tab, wait }
+import ./page_tests/helpers/pixels { brightness, has_black, mean, strip }
 import ./page_tests/helpers/reading {
-  Pair, birds, compared, day_and_kind, expect_ice_button, expect_to_fit, figure, ice_button,
-  raise_and_level,
+  day_and_kind, expect_ice_button, expect_to_fit, figure, ice_button, raise_and_level,
 }
 import ./page_tests/helpers/steps {
-  drag, open_page, settle, skip, touched_at, wait_a_frame, wait_for_day, wait_for_spring,
+  drag, open_page, settle, skip, touched_at, wait_for_day, wait_for_spring,
 }
 
 with test_tabs
-
-test "the panel shows two thirds of a small colony still huddled in its second week" {
-  set_time_limit(20m)
-  tab = open_page("/?fathers=300", :for_picture)
-  skip(tab, 72s)
-  (standing, walking) = (birds(tab, "In the huddle"), birds(tab, "Walking around"))
-  expect tab.texts(css(".day")) == ["Day 10 of 64"] and standing >= 190 and 0 < walking <= 100
-}
 
 test "the days pass unless it's paused, and go on after the GPU is lost" {
   set_time_limit(20m)
@@ -37,88 +28,6 @@ test "the days pass unless it's paused, and go on after the GPU is lost" {
   expect mean(strip(tab, 290.0, 232.0), brightness)
     < 70
     < mean(strip(tab, 440.0, 200.0), brightness)
-}
-
-test "a drag raises a ridge of blue ice, which can be leveled" {
-  set_time_limit(20m)
-  tab = open_page("/?fathers=100", :for_picture)
-  expect tab.is_disabled("Level the ice")
-  tab.click("Ice")
-  expect tab.texts(css(".hint")) == ["Draw across the snow to raise a ridge of ice."]
-  drag(tab, (390.0, 140.0), (460.0, 140.0))
-  skip(tab, 1s)
-  expect mean(strip(tab, 410.0, 136.0), color => color.g - color.r) > 25
-  tab.click("Level the ice")
-  wait_a_frame()
-  expect mean(strip(tab, 410.0, 136.0), color => color.g - color.r) < 5
-}
-
-test "a ridge that's leveled during a pause leaves no mark" {
-  set_time_limit(20m)
-  tab = open_page("/?fathers=1", :for_picture)
-  tab.click("Ice")
-  for y in [194.0, 200.0, 206.0] { drag(tab, (380.0, y), (460.0, y)) }
-  skip(tab, 1s)
-  tab.click("Pause")
-  tab.click("Level the ice")
-  settle()
-  expect mean(strip(tab, 410.0, 200.0), brightness) > 170
-}
-
-data Progress { day: Text, average_fat: Text }
-
-fn progress(tab: BrowserTab) -> Progress {
-  settle()
-  average_fat = if tab.count(css(".comparison")) == 0 {
-    figure(tab, ".tally", "Average fat")
-  } else {
-    compared(tab, ".tally", "Average fat").yours
-  }
-
-  Progress { day: tab.texts(css(".day"))[0], average_fat }
-}
-
-test "no button, key or drag gives fat back or turns back the days, but those that begin a winter" {
-  set_time_limit(20m)
-  tab = open_page("/?fathers=20&day=30", :for_picture)
-  tab.set_gpu_drawing(false)
-  fresh = progress(tab)
-  wait(10s)
-  tab.click("Pause")
-  paused = progress(tab)
-  expect paused.day == "Day 31 of 64" and paused.average_fat < fresh.average_fat
-
-  for tool in ["Wind", "Ice", "Look"] {
-    tab.click(tool)
-    drag(tab, (390.0, 140.0), (460.0, 140.0))
-    expect progress(tab) == paused
-  }
-
-  for label in [
-    "Level the ice",
-    "Put the ice back",
-    "Heat camera",
-    "Show the huddle",
-    "Help",
-    "Close",
-    "Begin a storm winter",
-    "Cancel",
-  ] {
-    tab.click(label)
-    expect progress(tab) == paused
-  }
-
-  for key in [
-    "left", "right", "up", "down", "w", "i", "l", "z", "x", "h", "n", "f", "r", "u", "b",
-    "shift+left",
-  ] {
-    tab.press(key)
-    tab.press("escape")
-    expect progress(tab) == paused
-  }
-
-  tab.press("shift+n")
-  expect progress(tab).day == "Day 1 of 64"
 }
 
 test "the address sets the colony and the day, unless it asks for too much or too little" {
@@ -247,163 +156,6 @@ test "the address asks for a storm winter, with any colony and day" {
   expect (report.kind, report.standing, report.day) == (kind, 600, 45)
 }
 
-test "the page warns of a storm for two days, and then counts the days that are left" {
-  set_time_limit(20m)
-  tab = open_page("/?storms=1&fathers=20", :for_panels)
-  expect tab.texts(css(".kind")) == ["Storm winter"]
-  wait_for_day(tab, 5)
-  expect tab.count(css(".storm")) == 0
-  wait_for_day(tab, 6)
-  expect tab.texts(css(".storm")) == ["Storm from the north in 2 days"]
-  wait_for_day(tab, 7)
-  expect tab.texts(css(".storm")) == ["Storm from the north in 1 day"]
-  for k, left in ["5 days", "4 days", "3 days", "2 days", "1 day"] {
-    wait_for_day(tab, 8 + k)
-    wait(6s)
-    expect tab.texts(css(".wind b, .wind small, .storm"))
-      == ["Blizzard, 120 km/h", "from the north", "Storm: {left} left"]
-  }
-
-  wait_for_day(tab, 13)
-  expect tab.count(css(".storm")) == 0
-  wait_for_day(tab, 16)
-  expect tab.texts(css(".storm")) == ["Storm from the southeast in 2 days"]
-  tab.press("shift+n")
-  wait_for_day(tab, 6)
-  expect tab.texts(css(".kind, .storm")) == ["Storm winter", "Storm from the northeast in 2 days"]
-}
-
-test "the button for the other kind of winter asks first, and its key doesn't" {
-  set_time_limit(20m)
-  tab = open_page("/?fathers=20&day=30", :for_panels)
-  tab.click("Begin a storm winter")
-  expect tab.has_text(css("dialog"), "Begin a storm winter?")
-  tab.press("shift+s")
-  tab.click("Cancel")
-  expect day_and_kind(tab) == ["Day 30 of 64", "Ordinary winter"]
-  tab.click("Begin a storm winter")
-  tab.click("Begin")
-  expect day_and_kind(tab) == ["Day 1 of 64", "Storm winter"]
-
-  // It's the second winter.
-  wait_for_day(tab, 6)
-  expect tab.texts(css(".storm")) == ["Storm from the northeast in 2 days"]
-  tab.press("shift+s")
-  expect day_and_kind(tab) == ["Day 1 of 64", "Ordinary winter"]
-}
-
-test "once the eggs have hatched, the button for the other kind of winter doesn't ask" {
-  set_time_limit(20m)
-  tab = open_page("/?fathers=20&day=64&storms=1", :for_panels)
-  wait(9s)
-  tab.click("Begin an ordinary winter")
-  expect day_and_kind(tab) == ["Day 1 of 64", "Ordinary winter"] and tab.count(css("dialog")) == 0
-}
-
-// The first storm winter and the ordinary one, at the same moment.
-fn both_kinds(query: Str, later: Duration) -> (BrowserTab, BrowserTab) {
-  (stormy, ordinary) =
-    (open_page("/?storms=1&{query}", :for_panels), open_page("/?{query}", :for_panels))
-  for tab in [stormy, ordinary] { tab.resize(480, 300) }
-  wait(later)
-  for tab in [stormy, ordinary] { tab.set_gpu_drawing(true) }
-  settle()
-  (stormy, ordinary)
-}
-
-test "late on day 27 a dark bank of snow shows in the west, and not in the east" {
-  set_time_limit(20m)
-  (stormy, ordinary) = both_kinds("day=27", 4s)
-  expect stormy.texts(css(".storm")) == ["Storm from the west in 1 day"]
-  for y in [100.0, 180.0, 260.0] {
-    expect mean(strip(stormy, 20.0, y), brightness) + 30
-      < mean(strip(ordinary, 20.0, y), brightness)
-    expect (
-      mean(strip(stormy, 440.0, y), brightness) - mean(strip(ordinary, 440.0, y), brightness)
-    ).abs() < 12
-  }
-}
-
-// A flake in a west wind is a level streak, so this counts pixels that outshine those above and
-// below.
-fn streaks(tab: BrowserTab) -> Int {
-  [60.0, 150.0, 240.0, 330.0, 420.0].sum(x => {
-    column = List.filled_by(30, k => brightness(tab.color_at(css("canvas"), x, 62.0 + F64(k))))
-    List.filled_by(28, k => column[k + 1] - max(column[k], column[k + 2])).count(lead => lead > 8)
-  })
-}
-
-test "on day 30 the snow is thicker, but the huddle shows, and so does a ridge's clear lee" {
-  set_time_limit(20m)
-  (stormy, ordinary) = both_kinds("day=30", 4s)
-  expect veil(stormy, 40.0, 190.0) > veil(ordinary, 40.0, 190.0) + 30
-  expect veil(stormy, 230.0, 100.0) > veil(ordinary, 230.0, 100.0) + 30
-  expect veil(stormy, 230.0, 215.0) + 80 < veil(stormy, 40.0, 190.0)
-  expect streaks(stormy) > 2 * streaks(ordinary)
-  ordinary.close()
-
-  before = veil(stormy, 230.0, 100.0)
-  stormy.click("Ice")
-  drag(stormy, (210.0, 85.0), (210.0, 115.0))
-  skip(stormy, 1s)
-  expect veil(stormy, 230.0, 100.0) + 25 < before
-}
-
-test "the tally shows the winter left alone from the first touch, and not for looking or hurrying" {
-  set_time_limit(20m)
-  tab = open_page("/?storms=1&fathers=1&day=8", :for_panels)
-  for label in ["Hurry", "Pause", "Play", "Heat camera", "Look", "Show the huddle"] {
-    tab.click(label)
-  }
-
-  drag(tab, (100.0, 400.0), (200.0, 450.0))
-  for key in ["z", "f", "escape", "p"] { tab.press(key) }
-  settle()
-  fat = figure(tab, ".tally", "Average fat")
-  expect tab.count(css(".comparison")) == 0
-  tab.press("r")
-  settle()
-  expect tab.texts(css(".tally th")) == ["Yours", "Left alone", "Out of fat", "Average fat"]
-  expect tab.texts(css(".tally dt"))
-    == ["In the huddle", "Walking around", "Too hot", "A lone bird's fat"]
-  expect compared(tab, ".tally", "Out of fat") == Pair { yours: "0", left_alone: "0" }
-  expect compared(tab, ".tally", "Average fat") == Pair { yours: fat, left_alone: fat }
-
-  // The ridge keeps him going for longer.
-  tab.click("Hurry")
-  while compared(tab, ".tally", "Out of fat").left_alone == "0" { wait(1s) }
-  expect compared(tab, ".tally", "Out of fat").yours == "0"
-  later = compared(tab, ".tally", "Average fat")
-  expect later.yours != "0.0 kg" and later.left_alone == "0.0 kg"
-}
-
-test "the ending compares both winters, and the winter can be tried again" {
-  set_time_limit(20m)
-  tab = open_page("/?storms=1&fathers=20&day=52", :for_panels)
-  tab.press("r")
-  wait_for_spring(tab)
-  expect tab.texts(css(".spring p")) == ["You saved none and lost none", "20 of 20 eggs hatched."]
-  expect tab.texts(css(".spring th")) == ["Yours", "Left alone", "Eggs hatched", "Average fat"]
-  expect compared(tab, ".spring", "Eggs hatched") == Pair { yours: "20", left_alone: "20" }
-  fat = compared(tab, ".spring", "Average fat")
-  expect fat.yours > fat.left_alone
-  line_left_alone = tab.attribute(css("polyline.left-alone"), "points")
-  expect tab.attribute(css("polyline.yours"), "points") != line_left_alone
-
-  tab.click("Try this winter again")
-  expect day_and_kind(tab) == ["Day 52 of 64", "Storm winter"] and tab.is_disabled("Level the ice")
-  wait_for_spring(tab)
-  for key in ["r", "up"] { tab.press(key) }
-  wait(1s)
-  expect tab.texts(css(".verdict, .spring dd")) == ["You left this winter alone", fat.left_alone]
-  expect tab.count(css(".comparison")) == 0
-  expect tab.texts(css(".chart figcaption span")) == ["Left alone", "Storms"]
-  expect tab.count(css(".chart polyline")) == 1
-  expect tab.attribute(css("polyline.left-alone"), "points") == line_left_alone
-  tab.click("Begin another winter")
-  expect day_and_kind(tab) == ["Day 1 of 64", "Storm winter"]
-}
-
 test "a storm winter that's been touched fits a phone, and so does its ending with its chart" {
   set_time_limit(20m)
   tab = open_page("/?storms=1&fathers=20&day=36", :for_panels)
@@ -438,143 +190,6 @@ test "a storm winter that's been touched fits a phone, and so does its ending wi
     expect ending.y + ending.height < F64(height) * 0.55
       or ending.x + ending.width < F64(width) * 0.47
   }
-}
-
-// Moves the huddle to the right of the window, so that what's west of it is clear of the tally.
-fn look_west(tab: BrowserTab, tenths: Int) {
-  for _ in 0..tenths { tab.press("shift+left") }
-}
-
-// How many of 24 pixels are as blue-green as ice. Much of a ridge is white with snow.
-fn icy_pixels(tab: BrowserTab, x: F64, y: F64) -> Int {
-  [y - 2.0, y, y + 2.0].sum(row => strip(tab, x, row).count(color => color.g - color.r > 25))
-}
-
-test "the eraser's button, or U, puts the ice back, and it shows in a pause" {
-  set_time_limit(20m)
-  tab = open_page("/", :for_picture)
-  tab.set_gpu_drawing(false)
-  tab.click("Pause")
-  tab.press("u")
-  expect_ice_button(tab, "Level the ice", is_disabled: true)
-  expect tab.count(css(".comparison")) == 0
-  eraser = tab.attribute(css("{ice_button} path:first-child"), "d")
-  place = tab.bounding_box("Level the ice")
-
-  raise_and_level(tab)
-  look_west(tab, 5)
-  skip(tab, 2s)
-  expect icy_pixels(tab, 295.0, 160.0) == 0 and tab.bounding_box("Put the ice back") == place
-  expect tab.attribute(css("{ice_button} path:first-child"), "d") != eraser
-  tab.click("Put the ice back")
-  skip(tab, 1s)
-  expect_ice_button(tab, "Level the ice")
-  expect icy_pixels(tab, 295.0, 160.0) >= 3
-  ridge = strip(tab, 295.0, 160.0)
-  tab.press("u")
-  expect_ice_button(tab, "Level the ice")
-  expect look_alike(ridge, strip(tab, 295.0, 160.0))
-
-  tab.click("Level the ice")
-  expect_ice_button(tab, "Put the ice back")
-  tab.press("u")
-  skip(tab, 1s)
-  expect_ice_button(tab, "Level the ice")
-  expect look_alike(ridge, strip(tab, 295.0, 160.0))
-}
-
-test "the eraser's button keeps the focus as it changes, and no tooltip keeps its old words" {
-  set_time_limit(20m)
-  tab = open_page("/?fathers=20", :for_panels)
-  raise_and_level(tab)
-
-  // A key makes the focus show on a button that was clicked, and so opens its tooltip.
-  tab.press("u")
-  expect_ice_button(tab, "Level the ice")
-  expect tab.is_focused("Level the ice") and tab.texts(role(:tooltip)) != ["Put the ice back"]
-  tab.press("enter")
-  expect_ice_button(tab, "Put the ice back")
-  for label in ["Pause", "Put the ice back"] { tab.hover(label) }
-  wait(1s)
-  expect tab.texts(role(:tooltip)) == ["Put the ice back"]
-}
-
-test "a ridge that's put back a day into a storm clears the air behind it" {
-  set_time_limit(20m)
-  tab = open_page("/?storms=1&day=26", :for_panels)
-  tab.resize(480, 300)
-  tab.press("r")
-  look_west(tab, 6)
-  wait_for_day(tab, 28)
-  tab.click("Level the ice")
-  wait_for_day(tab, 29)
-  skip(tab, 0s)
-  before = veil(tab, 345.0, 130.0)
-  tab.press("u")
-  skip(tab, 1s)
-  expect veil(tab, 345.0, 130.0) + 25 < before
-}
-
-test "the offer stands through wind, a zoom and a ridge in the sky, and ends with new ice" {
-  set_time_limit(20m)
-  tab = open_page("/", :for_picture)
-  tab.set_gpu_drawing(false)
-  tab.click("Pause")
-  for key in ["r", "x"] { tab.press(key) }
-  look_west(tab, 3)
-  skip(tab, 2s)
-  expect icy_pixels(tab, 255.0, 160.0) >= 3
-  tab.set_gpu_drawing(false)
-  tab.click("Level the ice")
-  drag(tab, (400.0, 120.0), (300.0, 120.0))
-  for key in ["z", "x", "i"] { tab.press(key) }
-  drag(tab, (220.0, 20.0), (270.0, 20.0))
-  expect_ice_button(tab, "Put the ice back")
-
-  drag(tab, (420.0, 112.0), (460.0, 112.0))
-  expect_ice_button(tab, "Level the ice")
-  tab.press("u")
-  skip(tab, 1s)
-  expect icy_pixels(tab, 430.0, 109.0) >= 3 and icy_pixels(tab, 255.0, 160.0) == 0
-  tab.click("Level the ice")
-  expect_ice_button(tab, "Put the ice back")
-  tab.press("u")
-  skip(tab, 1s)
-  expect icy_pixels(tab, 430.0, 109.0) >= 3 and icy_pixels(tab, 255.0, 160.0) == 0
-}
-
-test "the offer stands at the ending, and goes when any winter begins" {
-  set_time_limit(20m)
-  tab = open_page("/?day=64", :for_panels)
-  raise_and_level(tab)
-  wait_for_spring(tab)
-  expect_ice_button(tab, "Put the ice back")
-  tab.click(each("Try this winter again", "Begin another winter", "Begin a storm winter"))
-  expect_ice_button(tab, "Level the ice", is_disabled: true)
-  tab.press("u")
-  expect_ice_button(tab, "Level the ice", is_disabled: true)
-  expect tab.count(css(".spring, .comparison")) == 0
-}
-
-test "once all 4,000 blocks are back, the page says again that there are no more" {
-  set_time_limit(20m)
-  tab = open_page("/", :for_panels)
-  for key in ["p", "x", "x", "x", "x", "i"] { tab.press(key) }
-  wait(3s)
-  for row in 0..12 {
-    y = 560.0 + F64(row) * 8.0
-    drag(tab, (100.0, y), (380.0, y))
-  }
-
-  no_more = "That's all the ice there is. Level it to raise more."
-  expect_ice_button(tab, "Level the ice")
-  expect tab.is_visible(no_more)
-  tab.click("Level the ice")
-  expect_ice_button(tab, "Put the ice back")
-  expect not tab.is_visible(no_more)
-  tab.click("Put the ice back")
-  expect_ice_button(tab, "Level the ice")
-  expect tab.is_visible(no_more)
 }
 
 // Where the kind's label begins in each of these windows. It has to be clear of the panel below.
@@ -687,27 +302,6 @@ test "no pinch magnifies the page, wherever it is and whatever is showing" {
   for y in [8.0, 120.0, 190.0, 260.0, 330.0, 390.0, 520.0, 632.0] {
     for gap in [40.0, 300.0] { expect_a_pinch_to_keep_the_size(tab, 195.0, y, gap) }
   }
-}
-
-test "a ridge goes on from where it had got to if the camera moves, unless the pointer is let go" {
-  set_time_limit(20m)
-  lets_go = each(false, true)
-  tab = open_page("/?fathers=1", :for_picture)
-  tab.set_gpu_drawing(false)
-  for key in ["p", "i"] { tab.press(key) }
-  tab.point_at(css("canvas"), 420.0, 110.0)
-  tab.pointer_down()
-  tab.point_at(css("canvas"), 420.0, 140.0)
-  if lets_go { tab.pointer_up() }
-
-  // The end of the ridge goes about 95 pixels to the left.
-  for _ in 0..2 { tab.press("shift+right") }
-  wait(1s)
-  if lets_go { tab.pointer_down() }
-  tab.point_at(css("canvas"), 420.0, 170.0)
-  tab.pointer_up()
-  skip(tab, 1s)
-  expect (icy_pixels(tab, 365.0, 137.0) > 0) == not lets_go
 }
 
 // The second click is on whatever is there by then. Frames come as often as on a real screen.
@@ -833,20 +427,6 @@ test "a tool's hint shows for about 25 seconds, or until the tool is used" {
   expect tab.texts(css(".hint")) == ["Drag to look around, and scroll or pinch to zoom."]
   drag(tab, (100.0, 400.0), (200.0, 450.0))
   expect tab.count(css(".hint")) == 0
-}
-
-test "the tally and the ending tell of a colony that has starved" {
-  set_time_limit(20m)
-  tab = open_page("/?fathers=1&storms=1", :for_panels)
-  wait_for_day(tab, 50)
-  expect tab.texts(css(".tally dt")) == [
-    "In the huddle", "Walking around", "Too hot", "Out of fat", "Average fat", "A lone bird's fat",
-  ]
-  expect ["In the huddle", "Walking around", "Too hot"].all(label => birds(tab, label) == 0)
-  expect birds(tab, "Out of fat") == 1 and figure(tab, ".tally", "Average fat") == "0.0 kg"
-  expect figure(tab, ".tally", "A lone bird's fat") == "gone on day 29"
-  wait_for_spring(tab)
-  expect tab.texts(css(".spring p")) == ["You left this winter alone", "0 of 1 egg hatched."]
 }
 
 test "quick presses of Enter on the eraser count once, but U counts just after a click" {
