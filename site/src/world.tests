@@ -321,6 +321,14 @@ test "at the hatching the camera goes to a chick who isn't hidden by a ridge in 
   }
 }
 
+test "at the hatching the camera stays with a father who's followed already" {
+  var world = World(1, count: 50, first_day: 64)
+  id = each(0, 1)
+  for _ in 0..=id { world.grant(:follow_a_walker) }
+  world.run_to_spring()
+  expect world.stage.followed == id
+}
+
 // ## The wind
 
 test "a drag blows the way that it points, and harder if it's longer" {
